@@ -1,0 +1,85 @@
+// The span: a chain of equal segments, each with a hinge at its inner end.
+//
+// A bend turns a sixth of a circle, so every joint rests on a grid of triangles. That lets the
+// rules use whole numbers, and no contact ever depends on rounding.
+
+// `turn` is in sixths of a circle, counterclockwise.
+pub table Bend | turn: Int | label: Str {
+  up           | 1         | "Up"
+  straight     | 0         | "Straight"
+  down         | -1        | "Down"
+}
+
+// x counts half segments toward the far bank, and y counts the grid's rows upward.
+pub data Point { x: Int, y: Int }
+
+pub const base = Point { x: 0, y: 0 }
+
+// How far a segment reaches, if the hinges up to it have turned by `heading` in all.
+pub fn stride(heading: Int) -> Point {
+  match heading.floor_mod(6) {
+    0 => Point { x: 2, y: 0 }
+    1 => Point { x: 1, y: 1 }
+    2 => Point { x: -1, y: 1 }
+    3 => Point { x: -2, y: 0 }
+    4 => Point { x: -1, y: -1 }
+    else => Point { x: 1, y: -1 }
+  }
+}
+
+pub spec fn is_stride(from: Point, to: Point, heading: Int) -> Bool {
+  to.x == from.x + stride(heading).x and to.y == from.y + stride(heading).y
+}
+
+// Both lists begin at the base. Segment i runs from joint i to joint i + 1, and hinge i is at its
+// inner end.
+pub type Span { pub readonly bends: List<Bend>, pub readonly joints: List<Point> }
+  claim @bends.size >= 1 and @joints.size == @bends.size + 1 and @joints[0] == base
+  claim every i in 0..@bends.size {
+    is_stride(@joints[i], @joints[i + 1], @bends[..i + 1].sum(bend => bend.turn))
+  }
+
+pub fn Span.new(bends: [Bend]) -> Span {
+  require bends.size >= 1
+  claim result.bends == bends
+
+  var joints: List<Point> = [base]
+  var heading = 0
+  for i, bend in bends {
+    heading += bend.turn
+    step = stride(heading)
+    joints.push(Point { x: joints[i].x + step.x, y: joints[i].y + step.y })
+  }
+
+  Span { bends, joints }
+}
+
+pub fn Span.tip(self) -> Point { @joints[@bends.size] }
+
+// The span after one move. The bend that was in the last hinge falls off the tip.
+pub fn Span.fed(self, bend: Bend) -> Span {
+  claim result.bends.size == @bends.size and result.bends[0] == bend
+  claim every hinge in 1..@bends.size { result.bends[hinge] == @bends[hinge - 1] }
+
+  var bends: List<Bend> = [bend]
+  bends.extend(@bends[..@bends.size - 1])
+  Span(bends)
+}
+
+// Reads bends that are written as "^" for up, "-" for straight and "v" for down.
+pub fn read_bends(text: Str) -> List<Bend>? {
+  var bends = List<Bend>()
+  for mark in text.bytes {
+    bends.push(match mark {
+      '^' => :up
+      '-' => :straight
+      'v' => :down
+      else => return none
+    })
+  }
+
+  bends
+}
+
+// Bends that are written in the source, where a wrong mark is a bug.
+pub fn written(text: Literal) -> List<Bend> { read_bends(text) else panic("that isn't a bend") }
