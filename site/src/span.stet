@@ -15,6 +15,9 @@ pub data Point { x: Int, y: Int }
 
 pub const base = Point { x: 0, y: 0 }
 
+// Every other point of a row is a corner of the triangles.
+pub spec fn is_corner(point: Point) -> Bool { (point.x + point.y) % 2 == 0 }
+
 // How far a segment reaches, if the hinges up to it have turned by `heading` in all.
 pub fn stride(heading: Int) -> Point {
   match heading.floor_mod(6) {
@@ -38,6 +41,7 @@ pub type Span { pub readonly bends: List<Bend>, pub readonly joints: List<Point>
   claim every i in 0..@bends.size {
     is_stride(@joints[i], @joints[i + 1], @bends[..i + 1].sum(bend => bend.turn))
   }
+  claim every joint in @joints { is_corner(joint) }
 
 pub fn Span.new(bends: [Bend]) -> Span {
   require bends.size >= 1

@@ -1,0 +1,72 @@
+// The rules look for contact only at grid points. These lemmas prove that's enough: a span that
+// passes them touches nothing anywhere along its length.
+import ./contact { Obstacle, is_clear }
+import ./span { Point, Span, is_corner }
+
+// The place that's `part` out of `whole` of the way along a segment.
+data Place { from: Point, to: Point, part: Int, whole: Int }
+
+spec fn is_valid(place: Place) -> Bool { 0 <= place.part <= place.whole and place.whole > 0 }
+
+// A place's coordinates are multiplied by `whole`, which keeps them exact.
+spec fn x_of(place: Place) -> Int {
+  place.from.x * place.whole + (place.to.x - place.from.x) * place.part
+}
+
+spec fn y_of(place: Place) -> Int {
+  place.from.y * place.whole + (place.to.y - place.from.y) * place.part
+}
+
+spec fn is_on(place: Place, span: Span, segment: Int) -> Bool {
+  0 <= segment < span.bends.size
+    and is_valid(place)
+    and place.from == span.joints[segment]
+    and place.to == span.joints[segment + 1]
+}
+
+spec fn is_inside(place: Place, obstacle: Obstacle) -> Bool {
+  obstacle.left * place.whole <= x_of(place) <= obstacle.right * place.whole
+    and obstacle.bottom * place.whole <= y_of(place) <= obstacle.top * place.whole
+}
+
+spec fn coincide(a: Place, b: Place) -> Bool {
+  a.whole == b.whole and x_of(a) == x_of(b) and y_of(a) == y_of(b)
+}
+
+// No place on a clear span is inside an obstacle, or on its edge.
+pub proof fn clears_obstacles(span: Span, obstacles: [Obstacle], segment: Int, place: Place) {
+  require is_clear(span, obstacles) and is_on(place, span, segment)
+  claim every obstacle in obstacles { not is_inside(place, obstacle) }
+}
+
+// Two segments of a clear span share no place, except for the hinge between neighbors.
+pub proof fn clears_itself(span: Span, obstacles: [Obstacle], i: Int, j: Int, a: Place, b: Place) {
+  require is_clear(span, obstacles) and i < j and is_on(a, span, i) and is_on(b, span, j)
+  require coincide(a, b)
+  claim j == i + 1 and a.part == a.whole and b.part == 0
+
+  meet_at_corners(a, b)
+}
+
+spec fn is_on_grid(place: Place) -> Bool {
+  (across, up) = ((place.to.x - place.from.x).abs(), (place.to.y - place.from.y).abs())
+  is_valid(place) and is_corner(place.from) and (up == 0 or up == 1) and across + up == 2
+}
+
+// Two different sides of the grid's triangles can meet only at a corner.
+proof fn meet_at_corners(a: Place, b: Place) {
+  require is_on_grid(a) and is_on_grid(b) and coincide(a, b)
+  require b.from != a.from and b.to != a.from and b.to != a.to
+  claim a.to == b.from and a.part == a.whole and b.part == 0
+
+  // The sides must begin close together, which leaves only a few ways for them to lie.
+  spec (across, up) = (b.from.x - a.from.x, b.from.y - a.from.y)
+  prove -4 <= across <= 4
+  prove -2 <= up <= 2
+  prove a.to == b.from and a.part == a.whole and b.part == 0 by {
+    cases across
+    cases up
+    cases a.to.x - a.from.x
+    cases b.to.x - b.from.x
+  }
+}
