@@ -18,7 +18,7 @@ spec fn y_of(place: Place) -> Int {
 }
 
 spec fn is_on(place: Place, span: Span, segment: Int) -> Bool {
-  0 <= segment < span.bends.size
+  0 <= segment <= span.bends.size
     and is_valid(place)
     and place.from == span.joints[segment]
     and place.to == span.joints[segment + 1]

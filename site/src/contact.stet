@@ -34,7 +34,7 @@ pub spec fn misses(from: Point, to: Point, obstacle: Obstacle) -> Bool {
 
 // This looks only at grid points. clearance.stet proves that nothing can touch between them.
 pub spec fn is_clear(span: Span, obstacles: [Obstacle]) -> Bool {
-  every i in 0..span.bends.size {
+  every i in 0..=span.bends.size {
     (every earlier in 0..=i { span.joints[earlier] != span.joints[i + 1] })
       and (every obstacle in obstacles { misses(span.joints[i], span.joints[i + 1], obstacle) })
   }
@@ -42,7 +42,7 @@ pub spec fn is_clear(span: Span, obstacles: [Obstacle]) -> Bool {
 
 // Whether the span really does touch the culprit at the contact's point.
 pub spec fn is_real(contact: Contact, span: Span, obstacles: [Obstacle]) -> Bool {
-  any i in 0..span.bends.size {
+  any i in 0..=span.bends.size {
     (from, to) = (span.joints[i], span.joints[i + 1])
     match contact.culprit {
       :itself => contact.at == to and span.joints[..i + 1].has(to)
@@ -58,7 +58,7 @@ pub fn first_contact(span: Span, obstacles: [Obstacle]) -> Contact? {
   claim (result is none) == is_clear(span, obstacles)
   claim if result is some(contact) { is_real(contact, span, obstacles) }
 
-  for i in 0..span.bends.size {
+  for i in 0..=span.bends.size {
     (from, to) = (span.joints[i], span.joints[i + 1])
     if strike(from, obstacles) is some(contact) { return contact }
     if strike(midway(from, to), obstacles) is some(contact) { return contact }

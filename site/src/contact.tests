@@ -25,7 +25,8 @@ test "of two contacts, the one nearer the base is reported" {
 }
 
 test "a span that curls back onto one of its joints touches itself" {
-  expect touched_at("^^^^^", []) is none
+  expect touched_at("^^^^-", []) is none
+  expect touched_at("^^^^^", []) == some((-2, 0))
   expect first_contact(Span(written("-^^^^^")), []) == Contact { at: base, culprit: :itself }
   expect touched_at("--vvvvv", []) == some((2, 0))
 }

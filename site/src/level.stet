@@ -3,7 +3,7 @@ import ./contact { Obstacle }
 import ./span { Bend, Point }
 
 // The tower on the near bank stops a span that curls a long way back.
-pub const tower_edge = -4
+pub const tower_edge = -6
 
 // The banks, the water and the wire go on further than any span can reach.
 const far = 99
@@ -29,9 +29,9 @@ pub fn Level.obstacles(self) -> List<Obstacle> {
 
   @hazards + [
     Obstacle { kind: :water, left: -far, right: far, bottom: -far, top: @water_row },
-    Obstacle { kind: :bank, left: -far, right: -1, bottom: -far, top: 0 },
+    Obstacle { kind: :bank, left: -far, right: -1, bottom: -far, top: -1 },
     Obstacle { kind: :bank, left: @landing.x + 1, right: far, bottom: -far, top: @landing.y },
-    Obstacle { kind: :tower, left: -far, right: tower_edge, bottom: 0, top: far },
+    Obstacle { kind: :tower, left: -far, right: tower_edge, bottom: -1, top: far },
     Obstacle { kind: :wire, left: -far, right: far, bottom: @wire_row, top: far },
   ]
 }

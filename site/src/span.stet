@@ -1,4 +1,4 @@
-// The span: a chain of equal segments, each with a hinge at its inner end.
+// The span: a fixed tail, and then a chain of equal segments with a hinge at the inner end of each.
 //
 // A bend turns a sixth of a circle, so every joint rests on a grid of triangles. That lets the
 // rules use whole numbers, and no contact ever depends on rounding.
@@ -13,6 +13,8 @@ pub table Bend | turn: Int | label: Str {
 // x counts half segments toward the far bank, and y counts the grid's rows upward.
 pub data Point { x: Int, y: Int }
 
+// The tail runs from the anchor to the base, where the first hinge is.
+pub const anchor = Point { x: -2, y: 0 }
 pub const base = Point { x: 0, y: 0 }
 
 // Every other point of a row is a corner of the triangles.
@@ -34,12 +36,11 @@ pub spec fn is_stride(from: Point, to: Point, heading: Int) -> Bool {
   to.x == from.x + stride(heading).x and to.y == from.y + stride(heading).y
 }
 
-// Both lists begin at the base. Segment i runs from joint i to joint i + 1, and hinge i is at its
-// inner end.
+// Segment i runs from joint i to joint i + 1, so segment 0 is the tail. Hinge i is at joint i + 1.
 pub type Span { pub readonly bends: List<Bend>, pub readonly joints: List<Point> }
-  claim @bends.size >= 1 and @joints.size == @bends.size + 1 and @joints[0] == base
-  claim every i in 0..@bends.size {
-    is_stride(@joints[i], @joints[i + 1], @bends[..i + 1].sum(bend => bend.turn))
+  claim @bends.size >= 1 and @joints.size == @bends.size + 2 and @joints[0] == anchor
+  claim every i in 0..=@bends.size {
+    is_stride(@joints[i], @joints[i + 1], @bends[..i].sum(bend => bend.turn))
   }
   claim every joint in @joints { is_corner(joint) }
 
@@ -47,18 +48,18 @@ pub fn Span.new(bends: [Bend]) -> Span {
   require bends.size >= 1
   claim result.bends == bends
 
-  var joints: List<Point> = [base]
+  var joints: List<Point> = [anchor, base]
   var heading = 0
   for i, bend in bends {
     heading += bend.turn
     step = stride(heading)
-    joints.push(Point { x: joints[i].x + step.x, y: joints[i].y + step.y })
+    joints.push(Point { x: joints[i + 1].x + step.x, y: joints[i + 1].y + step.y })
   }
 
   Span { bends, joints }
 }
 
-pub fn Span.tip(self) -> Point { @joints[@bends.size] }
+pub fn Span.tip(self) -> Point { @joints[@bends.size + 1] }
 
 // The span after one move. The bend that was in the last hinge falls off the tip.
 pub fn Span.fed(self, bend: Bend) -> Span {

@@ -1,12 +1,12 @@
-fn corners(span: Span) -> List<(Int, Int)> { span.joints.map(joint => (joint.x, joint.y)) }
+fn corners(span: Span) -> List<(Int, Int)> { span.joints[1..].map(joint => (joint.x, joint.y)) }
 
 expect corners(Span(written("---"))) == [(0, 0), (2, 0), (4, 0), (6, 0)]
 expect corners(Span(written("^vv"))) == [(0, 0), (1, 1), (3, 1), (4, 0)]
 expect corners(Span(written("v-^"))) == [(0, 0), (1, -1), (2, -2), (4, -2)]
 
-test "six bends the same way close a ring" {
-  expect Span(written("^^^^^^")).tip() == base
-  expect Span(written("vvvvvv")).tip() == base
+test "five bends the same way close a ring with the tail" {
+  expect Span(written("^^^^^")).tip() == anchor
+  expect Span(written("vvvvv")).tip() == anchor
 }
 
 test "a move passes each bend one hinge outward" {
@@ -26,8 +26,8 @@ test "the joints are where trigonometry puts them" (first: Bend, rest: List<Bend
 
     x += degrees.to_radians().cos()
     y += degrees.to_radians().sin()
-    expect (F64(span.joints[i + 1].x) / 2.0 - x).abs() < 0.001
-    expect (F64(span.joints[i + 1].y) * 0.75.sqrt() - y).abs() < 0.001
+    expect (F64(span.joints[i + 2].x) / 2.0 - x).abs() < 0.001
+    expect (F64(span.joints[i + 2].y) * 0.75.sqrt() - y).abs() < 0.001
   }
 }
 
