@@ -3,6 +3,7 @@ import ./span { written }
 // Three segments, a parcel at (4, 2) and a mast that reaches up to (4, -1).
 const creek = Level {
   name: "Creek",
+  chapter: :morning,
   advice: "",
   start: written("^^^"),
   landing: Point { x: 6, y: 0 },

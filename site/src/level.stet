@@ -6,10 +6,17 @@ import ./span { Bend, Point }
 pub const tower_edge = -6
 
 // The banks, the water and the wire go on further than any span can reach.
-const far = 99
+pub const far = 99
+
+pub table Chapter | title: Str {
+  morning         | "Morning on the river"
+  sunset          | "The harbor at sunset"
+  night           | "Lantern night"
+}
 
 pub data Level {
   name: Text,
+  chapter: Chapter,
   advice: Text,
   start: List<Bend> where it.size >= 1,
   landing: Point,
