@@ -1,0 +1,19 @@
+.feeds { display: grid; grid-template-columns: repeat(3, 1fr); gap: 0.6rem }
+
+.feed {
+  display: grid;
+  justify-items: center;
+  gap: 0.15rem;
+  padding: 0.7rem 0.25rem 0.55rem;
+  border-radius: 14px;
+  background: var(--bend);
+  box-shadow: 0 5px 0 color-mix(in srgb, var(--bend) 55%, black);
+  color: var(--ink);
+  font-weight: 700;
+  touch-action: manipulation;
+  user-select: none;
+  --bead-size: 2.4rem;
+}
+
+.feed:hover { filter: brightness(1.07) }
+.feed:active { translate: 0 4px; box-shadow: 0 1px 0 color-mix(in srgb, var(--bend) 55%, black) }

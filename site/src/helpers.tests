@@ -1,0 +1,25 @@
+// Steps and readings that the page tests share.
+import test_tabs { BrowserTab, css, wait }
+import ./span { written }
+
+// Presses the buttons for these moves, and lets the span come to rest.
+pub fn play(tab: BrowserTab, moves: Literal) {
+  for bend in written(moves) { tab.click(bend.label) }
+  wait(2s)
+}
+
+// The moves, the par and the parcels.
+pub fn tally(tab: BrowserTab) -> List<Text> { tab.texts(css(".tally dd")) }
+
+pub fn status(tab: BrowserTab) -> Text { tab.texts(css(".message")).join("") }
+
+// Where the span's joints are drawn, from the first hinge to the tip.
+pub fn drawn_span(tab: BrowserTab) -> Text {
+  points = tab.attribute(css(".spine"), "points") else panic("there's no span")
+  points.strip_prefix("-100.0,0.0 ") else panic("the tail has moved")
+}
+
+// Whether a bead for this bend is drawn at this place on the bridge.
+pub fn has_bead(tab: BrowserTab, name: Str, place: Str) -> Bool {
+  tab.count(css(".caterpillar .bend-{name}[transform='translate({place})']")) == 1
+}

@@ -1,0 +1,1 @@
+.stage { display: block; width: 100%; height: 100%; user-select: none }

@@ -1,0 +1,12 @@
+hgroup { display: grid; gap: 0.15rem }
+.eyebrow, dt { color: #a9c4ae; font-size: 0.72rem; font-weight: 600; letter-spacing: 0.09em; text-transform: uppercase }
+h2 { font-size: 1.9rem; line-height: 1.15 }
+.advice { min-height: 2lh; color: #cfe0cd }
+
+.tally { display: grid; grid-template-columns: repeat(3, 1fr); gap: 0; padding: 0.55rem 0; border-block: 1px solid #ffffff22; text-align: center }
+.tally div { display: block }
+dd { margin: 0; font: 700 1.45rem var(--font-heading); font-variant-numeric: lining-nums tabular-nums }
+
+/* It keeps its height, so that the buttons never move under a finger. */
+.message { display: grid; align-items: center; min-height: calc(2lh + 1rem); padding: 0.5rem 0.75rem; border-radius: 10px; background: #ffffff10 }
+.message.refused { background: #8d1f2c; color: white }

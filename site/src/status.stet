@@ -1,0 +1,50 @@
+// What the panel says about the game.
+import ./levels { levels }
+import ./session { Refusal }
+
+pub view LevelHeading() {
+  <hgroup>
+    <p class="eyebrow">"Level {session.level_index + 1} of {levels.size}"</p>
+    <h2>{session.level.name}</h2>
+    <p class="advice">{session.level.advice}</p>
+  </hgroup>
+}
+
+pub view Tally() {
+  live total = session.level.parcels.size
+
+  <dl class="tally">
+    <div><dt>"Moves"</dt><dd>{session.game.moves.size}</dd></div>
+    <div><dt>"Par"</dt><dd>{session.level.par()}</dd></div>
+    <div><dt>"Parcels"</dt><dd>"{@total - session.game.waiting.size} of {@total}"</dd></div>
+  </dl>
+}
+
+pub view Status() {
+  <p role="status" class="message" class.refused={session.refusal is not none}>{message()}</p>
+}
+
+fn message() -> Text {
+  game = session.game
+  if session.refusal is some(refusal) { return explain(refusal) }
+  if game.is_won() { return "The bridge is across." }
+  if game.waiting.is_empty() {
+    return "That's all the parcels. Now rest the tip on the landing."
+  }
+
+  left = game.waiting.size.with_noun("parcel", "parcels")
+  if game.span.tip() == game.landing {
+    return "That's the landing, but there's still {left} to hook."
+  }
+
+  "Hook {left} with the tip, then reach the landing."
+}
+
+fn explain(refusal: Refusal) -> Text {
+  trouble = match refusal.contact.culprit {
+    :itself => "cross itself"
+    :obstacle(obstacle) => "hit {obstacle.kind.phrase}"
+  }
+
+  "{refusal.bend.label} is refused: the span would {trouble}."
+}
