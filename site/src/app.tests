@@ -36,3 +36,13 @@ test "a refused move is explained, and isn't counted" {
   expect status(tab) == "Down is refused: the span would hit the water."
   expect drawn_span(tab) == before and tally(tab)[0] == "3"
 }
+
+test "the mast, the parcel and the landing are drawn where the level has them" {
+  tab = open_tab("/")
+  expect tab.attribute(css(".boat"), "transform") == "translate(250.0,86.6)"
+  expect tab.attribute(css(".waiting"), "transform") == "translate(200.0,-173.2)"
+  expect tab.attribute(css(".landing"), "transform") == "translate(400.0,0.0)"
+  expect tab.count(css(".collected")) == 0 and tab.count(css(".landing.open")) == 0
+  play(tab, "--")
+  expect tab.count(css(".collected")) == 1 and tab.count(css(".landing.open")) == 1
+}

@@ -1,18 +1,18 @@
 // The bridge itself.
 import ./bead { Bead }
-import ./span { Bend, Point }
-import ./spot { Spot, along, polyline, spot_of }
+import ./span { Bend }
+import ./spot { Spot, along, polyline }
 
-// The tail slopes down to the near bank here, to make a ramp.
-pub const ramp_foot = spot_of(Point { x: -3, y: -1 })
+// A ramp slopes up from the near bank to the tail. It's a short segment, which begins here.
+pub const ramp_foot = Spot { x: -138.0, y: 66.0 }
 
 pub view Caterpillar(joints: [Spot], beads: [Bend]) {
-  line = [ramp_foot] + joints
-  (neck, tip) = (line[line.size - 2], line[line.size - 1])
+  (neck, tip) = (joints[joints.size - 2], joints[joints.size - 1])
 
   <g class="caterpillar">
-    for i in 0..line.size - 1 {
-      <Segment transform={line[i].turned(line[i].degrees_to(line[i + 1]))}/>
+    <Segment transform="{ramp_foot.turned(-60.0)} scale(0.76 1)"/>
+    for i in 0..joints.size - 1 {
+      <Segment transform={joints[i].turned(joints[i].degrees_to(joints[i + 1]))}/>
     }
     <polyline class="spine" points={polyline(joints)}/>
     <circle class="rivet" r="9" transform={joints[0].placed()}/>

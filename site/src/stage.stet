@@ -1,18 +1,37 @@
 // The picture of the level that's being played.
+import ./backdrop { Backdrop }
 import ./caterpillar { Caterpillar }
+import ./gorge { Banks, Water }
+import ./hazards { Hazards }
 import ./level { Level, tower_edge }
+import ./post { Landing, WaitingParcel }
 import ./session
 import ./spot { column, row, spots_of }
 
 // The box holds every shape that the span can rest in. The scenery runs on outside it.
 pub fn view_box(level: Level) -> Text {
-  (left, right) = (column(tower_edge) - 95.0, column(level.landing.x) + 245.0)
+  (left, right) = (column(tower_edge) - 115.0, column(level.landing.x) + 255.0)
   (top, bottom) = (row(level.wire_row) - 70.0, row(level.water_row) + 70.0)
   "{left} {top.round()} {right - left} {(bottom - top).round()}"
 }
 
 pub view Stage() {
-  <svg class="stage" viewBox={view_box(session.level)} role="group" aria-label="The bridge">
-    <Caterpillar joints={spots_of(session.game.span)} beads={session.game.span.bends}/>
+  (level, game) = (session.level, session.game)
+
+  <svg
+    class="stage {level.chapter.name}"
+    viewBox={view_box(level)}
+    role="group"
+    aria-label="The bridge"
+  >
+    <Backdrop level={level}/>
+    <Landing at={level.landing} is_open={game.waiting.is_empty()}/>
+    <Banks level={level}/>
+    <Hazards level={level}/>
+    <Water level={level}/>
+    for i, parcel in level.parcels key i {
+      <WaitingParcel at={parcel} is_collected={not game.waiting.has(parcel)}/>
+    }
+    <Caterpillar joints={spots_of(game.span)} beads={game.span.bends}/>
   </svg>
 }

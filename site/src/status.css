@@ -1,6 +1,6 @@
 hgroup { display: grid; gap: 0.15rem }
 .eyebrow, dt { color: #a9c4ae; font-size: 0.72rem; font-weight: 600; letter-spacing: 0.09em; text-transform: uppercase }
-h2 { font-size: 1.9rem; line-height: 1.15 }
+h2 { font: 700 2rem/1.15 var(--font-heading) }
 .advice { min-height: 2lh; color: #cfe0cd }
 
 .tally { display: grid; grid-template-columns: repeat(3, 1fr); gap: 0; padding: 0.55rem 0; border-block: 1px solid #ffffff22; text-align: center }

@@ -1,0 +1,15 @@
+.waiting, .parcel, .landing { stroke: var(--ink); stroke-width: 3; stroke-linecap: round; stroke-linejoin: round }
+.parcel rect { fill: #e3b072 }
+.parcel path { stroke: #c8372d; stroke-width: 5; stroke-linecap: butt }
+.string { fill: none; stroke: var(--outline); stroke-width: 2 }
+.rubber { fill: #f078a8 }
+.shine { fill: none; stroke: white; opacity: 0.8 }
+.collected .balloon { translate: 30px -260px; opacity: 0 }
+.collected .load { opacity: 0 }
+
+.jetty { fill: none; stroke: var(--timber); stroke-width: 8 }
+.ring { fill: #ffffff40; stroke: var(--outline); stroke-dasharray: 5 8.09 }
+.open .ring { fill: #ffd45ec0 }
+.pole { stroke: var(--outline); stroke-width: 4 }
+.flag { fill: var(--cream); translate: 0 40px }
+.open .flag { fill: var(--gold); translate: none }
