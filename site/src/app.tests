@@ -1,4 +1,4 @@
-import test_tabs { css, open_tab }
+import test_tabs { css, open_tab, wait }
 import ./helpers { drawn_span, has_bead, play, status, tally }
 
 with test_tabs
@@ -28,13 +28,23 @@ test "the tip hooks a parcel" {
   expect status(tab) == "That's all the parcels. Now rest the tip on the landing."
 }
 
-test "a refused move is explained, and isn't counted" {
+test "a refused move is explained and marked, and isn't counted" {
   tab = open_tab("/")
   play(tab, "---")
   before = drawn_span(tab)
   play(tab, "v")
   expect status(tab) == "Down is refused: the span would hit the water."
   expect drawn_span(tab) == before and tally(tab)[0] == "3"
+  expect tab.attribute(css(".contact"), "transform") == "translate(150.0,259.8)"
+  expect tab.attribute(css(".refused-shape"), "points")
+    == "0.0,0.0 50.0,86.6 100.0,173.2 150.0,259.8 200.0,346.4"
+
+  play(tab, "^")
+  expect status(tab) == "Up is refused: the span would hit the wire."
+  expect tab.attribute(css(".contact"), "transform") == "translate(200.0,-346.4)"
+
+  play(tab, "-")
+  expect tab.count(css(".contact")) == 0 and tab.count(css(".refused-shape")) == 0
 }
 
 test "the mast, the parcel and the landing are drawn where the level has them" {
@@ -45,4 +55,17 @@ test "the mast, the parcel and the landing are drawn where the level has them" {
   expect tab.count(css(".collected")) == 0 and tab.count(css(".landing.open")) == 0
   play(tab, "--")
   expect tab.count(css(".collected")) == 1 and tab.count(css(".landing.open")) == 1
+}
+
+test "presses during a swing all count, and the span ends where they put it" {
+  tab = open_tab("/")
+  for label in ["Straight", "Straight", "Straight", "Down", "Straight"] {
+    tab.click(label)
+    wait(150ms)
+  }
+
+  across = "0.0,0.0 100.0,0.0 200.0,0.0 300.0,0.0 400.0,0.0"
+  expect tally(tab)[0] == "4" and drawn_span(tab) != across
+  wait(1s)
+  expect drawn_span(tab) == across
 }

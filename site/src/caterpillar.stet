@@ -1,12 +1,13 @@
 // The bridge itself.
 import ./bead { Bead }
-import ./span { Bend }
 import ./spot { Spot, along, polyline }
+import ./swing { Pose }
 
 // A ramp slopes up from the near bank to the tail. It's a short segment, which begins here.
 pub const ramp_foot = Spot { x: -138.0, y: 66.0 }
 
-pub view Caterpillar(joints: [Spot], beads: [Bend]) {
+pub view Caterpillar(pose: Pose) {
+  joints = pose.joints()
   (neck, tip) = (joints[joints.size - 2], joints[joints.size - 1])
 
   <g class="caterpillar">
@@ -15,10 +16,10 @@ pub view Caterpillar(joints: [Spot], beads: [Bend]) {
       <Segment transform={joints[i].turned(joints[i].degrees_to(joints[i + 1]))}/>
     }
     <polyline class="spine" points={polyline(joints)}/>
-    <circle class="rivet" r="9" transform={joints[0].placed()}/>
-    for i, bend in beads key i {
-      <Bead bend={bend} transform={along(joints, F64(i) + 1.0).placed()}/>
+    for i, bend in pose.beads key i {
+      <Bead bend={bend} transform={along(joints, F64(i) + pose.shift).placed()}/>
     }
+    <Hopper transform={joints[0].placed()}/>
     <Head transform={tip.turned(neck.degrees_to(tip))}/>
   </g>
 }
@@ -36,6 +37,14 @@ view Segment(...g) {
     <ellipse class="skin" cx="28" rx="17" ry="20"/>
     <ellipse class="skin pale" cx="50" rx="16" ry="21"/>
     <rect class="deck" x="12" y="-23" width="76" height="7" rx="3"/>
+  </g>
+}
+
+// New beads come out from under it.
+view Hopper(...g) {
+  <g ...>
+    <circle class="hopper" r="21"/>
+    <circle class="spokes" r="11"/>
   </g>
 }
 

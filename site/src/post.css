@@ -13,3 +13,16 @@
 .pole { stroke: var(--outline); stroke-width: 4 }
 .flag { fill: var(--cream); translate: 0 40px }
 .open .flag { fill: var(--gold); translate: none }
+
+/* The delays let the tip arrive first. */
+@media (prefers-reduced-motion: no-preference) {
+  .balloon { animation: sway 3.4s ease-in-out infinite alternate }
+  .collected .balloon { transition: translate 1.6s 0.4s ease-in, opacity 1.6s 0.4s ease-in }
+  .collected .load { transition: opacity 0.1s 0.4s }
+  .flag { transition: translate 0.6s 0.4s, fill 0.6s 0.4s }
+}
+
+@keyframes sway {
+  from { rotate: -4deg }
+  to { rotate: 4deg }
+}

@@ -2,6 +2,7 @@
 import ./contact { Contact }
 import ./game { Game }
 import ./levels { levels }
+import ./motion
 import ./span { Bend }
 
 pub data Refusal { bend: Bend, contact: Contact }
@@ -18,9 +19,16 @@ fn new_game(index: Int) -> Game {
 }
 
 pub fn feed(bend: Bend) {
+  before = copy @game
   match @game.feed(bend) {
-    :moved => @refusal = none
-    :refused(contact) => @refusal = Refusal { bend, contact }
+    :moved => {
+      @refusal = none
+      motion.feed(before.span, bend)
+    }
+    :refused(contact) => {
+      @refusal = Refusal { bend, contact }
+      motion.recoil(before.span, bend)
+    }
     :already_won => {}
   }
 }

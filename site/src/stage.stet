@@ -1,12 +1,14 @@
 // The picture of the level that's being played.
 import ./backdrop { Backdrop }
 import ./caterpillar { Caterpillar }
+import ./ghosts { ContactMark, RefusedShape }
 import ./gorge { Banks, Water }
 import ./hazards { Hazards }
 import ./level { Level, tower_edge }
+import ./motion
 import ./post { Landing, WaitingParcel }
 import ./session
-import ./spot { column, row, spots_of }
+import ./spot { column, row }
 
 // The box holds every shape that the span can rest in. The scenery runs on outside it.
 pub fn view_box(level: Level) -> Text {
@@ -32,6 +34,11 @@ pub view Stage() {
     for i, parcel in level.parcels key i {
       <WaitingParcel at={parcel} is_collected={not game.waiting.has(parcel)}/>
     }
-    <Caterpillar joints={spots_of(game.span)} beads={game.span.bends}/>
+    if session.refusal is some(refusal) { <RefusedShape span={game.span} refusal={refusal}/> }
+    <MovingParts/>
+    if session.refusal is some(refusal) { <ContactMark refusal={refusal} key={refusal.bend}/> }
   </svg>
 }
+
+// Only this is drawn again on each frame of a swing.
+view MovingParts() { <Caterpillar pose={motion.shown(session.game.span)}/> }

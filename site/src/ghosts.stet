@@ -1,0 +1,28 @@
+// Outlines of shapes that the span isn't in.
+import ./session { Refusal }
+import ./span { Span }
+import ./spot { polyline, spot_of, spots_of }
+
+// An outline leaves out the tail, which never moves.
+pub fn outline(span: Span) -> Text { polyline(spots_of(span)[1..]) }
+
+pub view RefusedShape(span: Span, refusal: Refusal) {
+  <polyline class="refused-shape" points={outline(span.fed(refusal.bend))}/>
+}
+
+pub view ContactMark(refusal: Refusal) {
+  <g
+    class="contact"
+    role="img"
+    aria-label="The contact"
+    transform={spot_of(refusal.contact.at).placed()}
+  >
+    <g class="burst">
+      <path
+        class="flash"
+        d="M 0 -36 l 8 17 l 17 -7 l -6 18 l 17 8 l -17 8 l 6 18 l -17 -7 l -8 17 l -8 -17 l -17 7 l 6 -18 l -17 -8 l 17 -8 l -6 -18 l 17 7 Z"
+      />
+      <path class="cross" d="M -8 -8 L 8 8 M 8 -8 L -8 8"/>
+    </g>
+  </g>
+}
