@@ -1,10 +1,11 @@
 // The Caterpillar Bridge: the page's layout.
-import ./controls { FeedButtons }
+import ./commands
+import ./controls { FeedButtons, Tools }
 import ./stage { Stage }
 import ./status { LevelHeading, Status, Tally }
 
 view Page() {
-  <main class="dark">
+  <main class="dark" on.keydown={commands.hear(event)}>
     <header>
       <h1>"The Caterpillar Bridge"</h1>
     </header>
@@ -13,6 +14,7 @@ view Page() {
     <div class="controls">
       <Status/>
       <FeedButtons/>
+      <Tools/>
     </div>
   </main>
 }

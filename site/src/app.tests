@@ -69,3 +69,44 @@ test "presses during a swing all count, and the span ends where they put it" {
   wait(1s)
   expect drawn_span(tab) == across
 }
+
+test "Undo takes back a move, and the parcel that it hooked" {
+  tab = open_tab("/")
+  expect tab.is_disabled("Undo")
+  play(tab, "-")
+  after_one = drawn_span(tab)
+  play(tab, "-")
+  tab.click("Undo")
+  wait(1s)
+  expect drawn_span(tab) == after_one and tally(tab) == ["1", "4", "0 of 1"]
+  expect tab.count(css(".collected")) == 0
+}
+
+test "a refused move isn't a step to undo, and Undo clears its mark" {
+  tab = open_tab("/")
+  play(tab, "---v")
+  tab.click("Undo")
+  expect tally(tab)[0] == "2" and tab.count(css(".contact")) == 0
+}
+
+test "Restart can be undone, even if it's pressed twice" {
+  tab = open_tab("/")
+  start = drawn_span(tab)
+  play(tab, "---")
+  reached = drawn_span(tab)
+  tab.click("Restart")
+  tab.press("r")
+  wait(1s)
+  expect drawn_span(tab) == start and tally(tab) == ["0", "4", "0 of 1"]
+  tab.click("Undo")
+  wait(1s)
+  expect drawn_span(tab) == reached and tally(tab) == ["3", "4", "1 of 1"]
+}
+
+test "the arrow keys feed and undo" {
+  tab = open_tab("/")
+  for key in ["left", "down", "up", "right", "right", "left"] { tab.press(key) }
+  wait(1s)
+  expect tally(tab)[0] == "3"
+  expect drawn_span(tab) == "0.0,0.0 100.0,0.0 150.0,-86.6 250.0,-86.6 300.0,-173.2"
+}

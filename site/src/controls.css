@@ -17,3 +17,12 @@
 
 .feed:hover { filter: brightness(1.07) }
 .feed:active { translate: 0 4px; box-shadow: 0 1px 0 color-mix(in srgb, var(--bend) 55%, black) }
+
+.key :global(kbd) { border-color: #0003; background: #0001; color: var(--ink) }
+
+.tools { display: grid; grid-auto-flow: column; grid-auto-columns: 1fr; gap: 0.6rem }
+.tools button { padding-inline: 0.25rem; touch-action: manipulation }
+
+@media (hover: none), (max-width: 760px) {
+  .key { display: none }
+}

@@ -1,5 +1,8 @@
 // The buttons that play the game.
+import icons { Icon }
+import widgets/shortcuts { KeyCaps }
 import ./bead { BeadIcon }
+import ./commands { key_for }
 import ./session
 import ./span { Bend }
 
@@ -13,7 +16,19 @@ pub view FeedButtons() {
       >
         <BeadIcon bend={bend}/>
         <span>{bend.label}</span>
+        <span class="key" aria-hidden="true"><KeyCaps keys={key_for(:feed(bend))}/></span>
       </button>
     }
+  </div>
+}
+
+pub view Tools() {
+  <div class="tools">
+    <button disabled={not session.can_undo} on.click={session.undo()}>
+      <Icon name={icons.undo_2}/>"Undo"
+    </button>
+    <button disabled={session.game.moves.is_empty()} on.click={session.restart()}>
+      <Icon name={icons.rotate_ccw}/>"Restart"
+    </button>
   </div>
 }

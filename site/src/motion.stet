@@ -22,6 +22,13 @@ pub fn recoil(span: Span, bend: Bend) {
   perform([out, withdrawing(out.to, span, bend)])
 }
 
+pub fn withdraw(from: Span, to: Span, bend: Bend) { perform([withdrawing(shown(from), to, bend)]) }
+
+pub fn reshape(from: Span, to: Span) {
+  start = Pose { angles: shown(from).angles, beads: to.bends }
+  perform([Swing { from: start, to: resting(to), milliseconds: 600.0 }])
+}
+
 action perform(swings: List<Swing>) {
   restart if running
 

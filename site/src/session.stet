@@ -1,4 +1,5 @@
 // The game that's being played, and everything that a player can do to it.
+import extra/undo { History }
 import ./contact { Contact }
 import ./game { Game }
 import ./levels { levels }
@@ -10,6 +11,8 @@ pub data Refusal { bend: Bend, contact: Contact }
 pub var level_index = 0
 pub live level = levels[@level_index]
 pub var game = new_game(0)
+var history = History<Game>.new()
+pub live can_undo = @history.can_undo()
 
 // The move that was just refused. It stays marked until the player does something else.
 pub var refusal: Refusal? = none
@@ -24,6 +27,7 @@ pub fn feed(bend: Bend) {
     :moved => {
       @refusal = none
       motion.feed(before.span, bend)
+      @history.record(before)
     }
     :refused(contact) => {
       @refusal = Refusal { bend, contact }
@@ -31,4 +35,23 @@ pub fn feed(bend: Bend) {
     }
     :already_won => {}
   }
+}
+
+pub fn undo() {
+  before = copy @game
+  if not @history.undo(edit @game) { return }
+  @refusal = none
+  match before.moves.last() {
+    some(bend) => motion.withdraw(before.span, @game.span, bend)
+    none => motion.reshape(before.span, @game.span)
+  }
+}
+
+// Undo brings back the attempt, in case this was a slip.
+pub fn restart() {
+  @refusal = none
+  if @game.moves.is_empty() { return }
+  before = replace(edit @game, new_game(@level_index))
+  motion.reshape(before.span, @game.span)
+  @history.record(before)
 }

@@ -1,0 +1,33 @@
+// Everything that a key can do. The help sheet is made from the same list.
+import widgets/shortcuts { Command, Keys, Listener }
+import ./session
+import ./span { Bend }
+
+pub type Action = feed(Bend) | undo | restart
+
+pub const commands: List<Command<Action>> = [
+  Command { id: :feed(:up), label: "Feed Up", keys: "up" },
+  Command { id: :feed(:straight), label: "Feed Straight", keys: "right" },
+  Command { id: :feed(:down), label: "Feed Down", keys: "down" },
+  Command { id: :undo, label: "Undo", keys: "left" },
+  Command { id: :restart, label: "Restart", keys: "r" },
+]
+
+pub fn key_for(id: Action) -> Keys {
+  command = commands.first_where(command => command.id == id) else panic("that has no key")
+  command.keys
+}
+
+var listener = Listener()
+
+pub fn hear(event: KeyEvent) {
+  chosen = @listener.press(event, commands) else return
+
+  // A key that's held a little too long shouldn't spend several moves.
+  if event.repeat and chosen != :undo { return }
+  match chosen {
+    :feed(bend) => session.feed(bend)
+    :undo => session.undo()
+    :restart => session.restart()
+  }
+}
