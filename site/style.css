@@ -6,13 +6,16 @@
   --font-heading: "Iowan Old Style", "Palatino Linotype", Palatino, Georgia, serif;
   --font-size: 15px;
   --radius: 12px;
+  --panel: #16261f;
   --ink: #1d2b26;
   --cream: #fdf6e3;
   --gold: #ffd45e;
   --alarm: #e8253c;
 }
 
-body { background: #16261f }
+body { background: var(--panel) }
+button:not(.plain, .primary, .ghost) { background: #ffffff18 }
+button:not(.plain, .primary, .ghost):hover:enabled { background: #ffffff2c }
 
 /* Each bend has one color, wherever it's shown. */
 .bend-up { --bend: #ffb23e }

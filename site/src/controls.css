@@ -1,7 +1,8 @@
-.feeds { display: grid; grid-template-columns: repeat(3, 1fr); gap: 0.6rem }
+.feeds { display: grid; grid-template-columns: repeat(3, 1fr); gap: 0.6rem; min-height: var(--feed-height) }
 
 .feed {
   display: grid;
+  align-content: center;
   justify-items: center;
   gap: 0.15rem;
   padding: 0.7rem 0.25rem 0.55rem;

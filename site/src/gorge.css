@@ -1,4 +1,4 @@
-.stone { fill: var(--stone) }
+.wall { fill: var(--stone) }
 .pale-stone { fill: white; opacity: 0.07 }
 .mortar { fill: none; stroke: black; stroke-width: 2.5; opacity: 0.16 }
 .shade { opacity: 0.12 }

@@ -6,18 +6,28 @@ import ./spot { Spot, column, row }
 // The grass is drawn this far above a bank's row, which makes it level with the footpath.
 pub const turf = 22.0
 
-pub view Banks(level: Level) {
-  far_edge = Spot { x: column(level.landing.x + 1), y: row(level.landing.y) }
-
-  <g aria-hidden="true">
+// The stage draws these once, and the thumbnails share them.
+pub view Patterns() {
+  <defs>
     <pattern id="stones" width="120" height="64" patternUnits="userSpaceOnUse">
-      <rect class="stone" width="120" height="64"/>
       <rect class="pale-stone" x="60" width="60" height="32"/>
       <path
         class="mortar"
         d="M 0 0 H 120 M 0 32 H 120 M 0 64 H 120 M 0 0 v 32 M 60 0 v 32 M 120 0 v 32 M 30 32 v 32 M 90 32 v 32"
       />
     </pattern>
+    <pattern id="bunting" width="150" height="30" patternUnits="userSpaceOnUse">
+      <path fill="#ef6a4c" d="M 12 0 h 26 l -13 24 Z"/>
+      <path fill="#fdf6e3" d="M 62 0 h 26 l -13 24 Z"/>
+      <path fill="#ffd45e" d="M 112 0 h 26 l -13 24 Z"/>
+    </pattern>
+  </defs>
+}
+
+pub view Banks(level: Level) {
+  far_edge = Spot { x: column(level.landing.x + 1), y: row(level.landing.y) }
+
+  <g aria-hidden="true">
     <Wire height={row(level.wire_row)}/>
     <Tower top={row(level.wire_row)}/>
     <path class="trestle" d="M -100 0 L -108 70 M -100 0 L -62 70 M 0 0 L -50 80 M -104 40 H -26"/>
@@ -30,7 +40,8 @@ pub view Banks(level: Level) {
 // Its corner is at the origin, and it runs off to the right.
 view Bank(...g) {
   <g ...>
-    <rect class="wall" fill="url(#stones)" x="-6" y="-10" width={reach} height={reach}/>
+    <rect class="wall" x="-6" y="-10" width={reach} height={reach}/>
+    <rect fill="url(#stones)" x="-6" y="-10" width={reach} height={reach}/>
     <rect class="shade" x="-6" y="-10" width="22" height={reach}/>
     <rect class="grass" x="-12" y={-turf} width={reach} height="26" rx="12"/>
   </g>
@@ -62,11 +73,6 @@ view PostOffice(...g) {
 
 view Wire(height: F64) {
   <g transform="translate({column(tower_edge)} {height})">
-    <pattern id="bunting" width="150" height="30" patternUnits="userSpaceOnUse">
-      <path fill="#ef6a4c" d="M 12 0 h 26 l -13 24 Z"/>
-      <path fill="#fdf6e3" d="M 62 0 h 26 l -13 24 Z"/>
-      <path fill="#ffd45e" d="M 112 0 h 26 l -13 24 Z"/>
-    </pattern>
     <rect fill="url(#bunting)" width={reach} height="28"/>
     <path class="wire" d="M 0 0 H {reach}"/>
   </g>

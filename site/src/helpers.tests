@@ -23,3 +23,8 @@ pub fn drawn_span(tab: BrowserTab) -> Text {
 pub fn has_bead(tab: BrowserTab, name: Str, place: Str) -> Bool {
   tab.count(css(".caterpillar .bend-{name}[transform='translate({place})']")) == 1
 }
+
+pub fn open_level(tab: BrowserTab, name: Str) {
+  tab.click("Levels")
+  tab.click(name)
+}

@@ -29,6 +29,8 @@ pub fn reshape(from: Span, to: Span) {
   perform([Swing { from: start, to: resting(to), milliseconds: 600.0 }])
 }
 
+pub fn stop() { perform([]) }
+
 action perform(swings: List<Swing>) {
   restart if running
 

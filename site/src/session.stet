@@ -4,6 +4,7 @@ import ./contact { Contact }
 import ./game { Game }
 import ./levels { levels }
 import ./motion
+import ./progress
 import ./span { Bend }
 
 pub data Refusal { bend: Bend, contact: Contact }
@@ -21,6 +22,29 @@ fn new_game(index: Int) -> Game {
   Game.start(levels[index]) else panic("every level is proved to have a recording, so it starts")
 }
 
+task resume {
+  attempt = progress.last_attempt()
+  load(levels.find_where(level => level.name == attempt.level) else return)
+  for bend in attempt.moves {
+    before = copy @game
+    if @game.feed(bend) != :moved { return }
+    @history.record(before)
+  }
+}
+
+fn load(index: Int) {
+  @level_index = index
+  @game = new_game(index)
+  @history.clear()
+  @refusal = none
+  motion.stop()
+}
+
+pub fn open(index: Int) {
+  load(index)
+  progress.keep_attempt(@level, [])
+}
+
 pub fn feed(bend: Bend) {
   before = copy @game
   match @game.feed(bend) {
@@ -28,6 +52,8 @@ pub fn feed(bend: Bend) {
       @refusal = none
       motion.feed(before.span, bend)
       @history.record(before)
+      if @game.is_won() { progress.add_win(@level, @game.moves.size) }
+      progress.keep_attempt(@level, @game.moves)
     }
     :refused(contact) => {
       @refusal = Refusal { bend, contact }
@@ -41,6 +67,7 @@ pub fn undo() {
   before = copy @game
   if not @history.undo(edit @game) { return }
   @refusal = none
+  progress.keep_attempt(@level, @game.moves)
   match before.moves.last() {
     some(bend) => motion.withdraw(before.span, @game.span, bend)
     none => motion.reshape(before.span, @game.span)
@@ -54,4 +81,5 @@ pub fn restart() {
   before = replace(edit @game, new_game(@level_index))
   motion.reshape(before.span, @game.span)
   @history.record(before)
+  progress.keep_attempt(@level, [])
 }

@@ -3,12 +3,16 @@
 // A bend turns a sixth of a circle, so every joint rests on a grid of triangles. That lets the
 // rules use whole numbers, and no contact ever depends on rounding.
 
+import json { Json }
+
 // `turn` is in sixths of a circle, counterclockwise.
 pub table Bend | turn: Int | label: Str {
   up           | 1         | "Up"
   straight     | 0         | "Straight"
   down         | -1        | "Down"
 }
+
+pub Bend is Json
 
 // x counts half segments toward the far bank, and y counts the grid's rows upward.
 pub data Point { x: Int, y: Int }

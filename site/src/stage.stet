@@ -2,13 +2,15 @@
 import ./backdrop { Backdrop }
 import ./caterpillar { Caterpillar }
 import ./ghosts { ContactMark, RefusedShape }
-import ./gorge { Banks, Water }
+import ./gorge { Banks, Patterns, Water }
 import ./hazards { Hazards }
 import ./level { Level, tower_edge }
 import ./motion
 import ./post { Landing, WaitingParcel }
 import ./session
+import ./span { Span }
 import ./spot { column, row }
+import ./swing { resting }
 
 // The box holds every shape that the span can rest in. The scenery runs on outside it.
 pub fn view_box(level: Level) -> Text {
@@ -26,6 +28,7 @@ pub view Stage() {
     role="group"
     aria-label="The bridge"
   >
+    <Patterns/>
     <Backdrop level={level}/>
     <Landing at={level.landing} is_open={game.waiting.is_empty()}/>
     <Banks level={level}/>
@@ -42,3 +45,14 @@ pub view Stage() {
 
 // Only this is drawn again on each frame of a swing.
 view MovingParts() { <Caterpillar pose={motion.shown(session.game.span)}/> }
+
+// A level as it begins, without the fine detail.
+pub view Thumbnail(level: Level) {
+  <svg class="thumbnail {level.chapter.name}" viewBox={view_box(level)} aria-hidden="true">
+    <Banks level={level}/>
+    <Hazards level={level}/>
+    <Water level={level}/>
+    for i, parcel in level.parcels key i { <WaitingParcel at={parcel} is_collected={false}/> }
+    <Caterpillar pose={resting(Span(level.start))}/>
+  </svg>
+}

@@ -27,7 +27,7 @@ pub view Status() {
 fn message() -> Text {
   game = session.game
   if session.refusal is some(refusal) { return explain(refusal) }
-  if game.is_won() { return "The bridge is across." }
+  if game.is_won() { return praise(game.moves.size, session.level.par()) }
   if game.waiting.is_empty() {
     return "That's all the parcels. Now rest the tip on the landing."
   }
@@ -38,6 +38,11 @@ fn message() -> Text {
   }
 
   "Hook {left} with the tip, then reach the landing."
+}
+
+fn praise(moves: Int, par: Size) -> Text {
+  if moves <= par { return "Across in {moves} moves. It can't be done in fewer!" }
+  "Across in {moves} moves, which is {moves - par} over par."
 }
 
 fn explain(refusal: Refusal) -> Text {

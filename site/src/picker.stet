@@ -1,0 +1,58 @@
+// The list of levels. All of them are open from the start.
+import icons { Icon }
+import widgets/dialog { Dialog }
+import ./level { Chapter, Level }
+import ./levels { levels }
+import ./progress
+import ./records { most_stars }
+import ./result { Stars }
+import ./session
+import ./stage { Thumbnail }
+
+pub view LevelPicker(on.close) {
+  <Dialog class="picker" aria-label="Levels" on.close={on.close()}>
+    <header>
+      <h2>"Levels"</h2>
+      <p class="total">"{progress.total_stars} of {levels.size * most_stars} stars"</p>
+      <button class="ghost icon" aria-label="Close" on.click={on.close()}>
+        <Icon name={icons.x}/>
+      </button>
+    </header>
+    for chapter in Chapter.all {
+      <h3>{chapter.title}</h3>
+      <div class="tiles">
+        for index, level in levels if level.chapter == chapter key index {
+          <Tile
+            level={level}
+            index={index}
+            on.pick={
+              if index != session.level_index { session.open(index) }
+              on.close()
+            }
+          />
+        }
+      </div>
+    }
+  </Dialog>
+}
+
+view Tile(level: Level, index: Int, on.pick) {
+  is_current = index == session.level_index
+  par = "Par {level.par()}"
+  score = if progress.best(level) is some(best) { "{par}, best {best}" } else { par }
+
+  <button
+    class="plain tile"
+    aria-label={level.name}
+    aria-describedby="score-{index}"
+    aria-current={if is_current { "true" }}
+    autofocus={is_current}
+    on.click={on.pick()}
+  >
+    <Thumbnail level={level}/>
+    <strong>"{index + 1}. {level.name}"</strong>
+    <span class="score" id="score-{index}">
+      <small>{score}</small><Stars earned={progress.stars(level)}/>
+    </span>
+  </button>
+}

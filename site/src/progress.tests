@@ -1,0 +1,124 @@
+import test_tabs { css, open_tab, wait }
+import ./helpers { drawn_span, open_level, play, status, tally }
+
+with test_tabs
+
+test "a win at par earns three stars, and leads to the next level" {
+  tab = open_tab("/")
+  play(tab, "----")
+  expect status(tab) == "Across in 4 moves. It can't be done in fewer!"
+  expect tab.count(css(".result .earned")) == 3 and tab.is_focused("Next level")
+  tab.press("up")
+  expect tally(tab)[0] == "4"
+
+  tab.click("Next level")
+  expect tab.texts(css("h2")) == ["Special Delivery"] and tally(tab) == ["0", "5", "0 of 1"]
+  expect drawn_span(tab) == "0.0,0.0 50.0,-86.6 0.0,-173.2 50.0,-259.8"
+  expect tab.is_disabled("Undo")
+}
+
+test "the landing doesn't count until every parcel is hooked" {
+  tab = open_tab("/")
+  open_level(tab, "Special Delivery")
+  play(tab, "---")
+  expect status(tab) == "That's the landing, but there's still 1 parcel to hook."
+  play(tab, "^---")
+  expect status(tab) == "Across in 7 moves, which is 2 over par."
+  expect tab.count(css(".result .earned")) == 2
+}
+
+test "the list shows the best win on each level, even after a worse one and a reload" {
+  tab = open_tab("/")
+  play(tab, "----")
+  tab.click("Next level")
+  play(tab, "---^---")
+  tab.click("Restart")
+  play(tab, "-----^---")
+  expect tab.count(css(".result .earned")) == 1 and tab.is_visible("Your best is 7.")
+
+  tab.reload()
+  tab.click("Levels")
+  expect tab.texts(css(".total")) == ["5 of 45 stars"]
+  expect tab.texts(css(".score small"))[..3] == ["Par 4, best 4", "Par 5, best 7", "Par 7"]
+  expect tab.count(css("#score-1 .earned")) == 2 and tab.count(css("#score-2 .earned")) == 0
+}
+
+test "wins in two tabs are both kept" {
+  (first, second) = (open_tab("/"), open_tab("/"))
+  open_level(second, "Special Delivery")
+  play(first, "---")
+  play(second, "-^---")
+  play(first, "-")
+  second.click("Levels")
+  expect second.texts(css(".total")) == ["6 of 45 stars"]
+}
+
+test "a reload comes back to the attempt, which can still be undone" {
+  tab = open_tab("/")
+  open_level(tab, "Mind the Mast")
+  play(tab, "^v^-")
+  tab.click("Undo")
+  wait(1s)
+  before = drawn_span(tab)
+  tab.reload()
+  expect drawn_span(tab) == before and tally(tab) == ["3", "7", "1 of 1"]
+  tab.click("Undo")
+  expect tally(tab)[0] == "2"
+  tab.click("Restart")
+  tab.reload()
+  expect tally(tab) == ["0", "7", "0 of 1"]
+}
+
+test "a saved attempt stops at a move that the rules refuse" {
+  tab = open_tab("/")
+  tab.store(
+    :local,
+    "bookmark",
+    `{"level":"First Stretch","moves":["straight","straight","straight","down","straight"]}`,
+  )
+  tab.reload()
+  expect tally(tab) == ["3", "4", "1 of 1"]
+}
+
+test "a saved attempt that makes no sense is ignored" {
+  tab = open_tab("/")
+  tab.store(:local, "bookmark", each("oops", `{"level":"Gone","moves":["straight"]}`))
+  tab.reload()
+  expect tab.texts(css("h2")) == ["First Stretch"] and tally(tab)[0] == "0"
+}
+
+test "picking the level that's being played keeps the attempt, and keys in the list feed nothing" {
+  tab = open_tab("/")
+  play(tab, "-")
+  tab.click("Levels")
+  tab.press("right")
+  tab.click("First Stretch")
+  expect tally(tab)[0] == "1"
+}
+
+test "changing level in the middle of a swing shows the new span at once" {
+  tab = open_tab("/")
+  tab.click("Straight")
+  open_level(tab, "Special Delivery")
+  expect drawn_span(tab) == "0.0,0.0 50.0,-86.6 0.0,-173.2 50.0,-259.8"
+}
+
+test "a curl that meets the tail is refused" {
+  tab = open_tab("/")
+  open_level(tab, "Tail Chaser")
+  play(tab, "^")
+  expect status(tab) == "Up is refused: the span would cross itself."
+  expect tab.attribute(css(".contact"), "transform") == "translate(-100.0,0.0)"
+}
+
+test "every level can be won with the buttons, for all the stars" {
+  set_time_limit(120s)
+  tab = open_tab("/")
+  for index, level in levels {
+    if index > 0 { tab.click("Next level") }
+    for bend in level.recording { tab.click(bend.label) }
+  }
+
+  tab.click("See all levels")
+  expect tab.texts(css(".total")) == ["45 of 45 stars"]
+}

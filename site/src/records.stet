@@ -1,0 +1,34 @@
+// A player's best results, and the stars that they earn.
+import json { Json }
+
+pub const most_stars = 3
+
+// Two stars allow half as many moves again as par.
+pub fn two_star_limit(par: Size) -> Int { par + (par + 1) / 2 }
+
+pub fn stars_for(moves: Int, par: Size) -> Int {
+  claim 1 <= result <= most_stars
+  claim (result == most_stars) == (moves <= par)
+
+  if moves <= par { 3 } else if moves <= two_star_limit(par) { 2 } else { 1 }
+}
+
+pub proof fn fewer_moves_never_lose_a_star(fewer: Int, more: Int, par: Size) {
+  require fewer <= more
+  claim stars_for(fewer, par) >= stars_for(more, par)
+}
+
+// The fewest moves in which each level has been won, by the level's name.
+pub data Records { best: Map<Text, Int> = Map() }
+pub Records is Json
+
+pub fn Records.add_win(edit self, name: Str, moves: Int) {
+  claim @best.get(name) == min(moves, old @best.get(name) else moves)
+  claim every other, fewest in old @best { other == name or @best.get(other) == fewest }
+
+  @best[name] = min(moves, @best.get(name) else moves)
+}
+
+pub fn Records.stars(self, name: Str, par: Size) -> Int {
+  stars_for(@best.get(name) else return 0, par)
+}
