@@ -21,3 +21,13 @@ button:not(.plain, .primary, .ghost):hover:enabled { background: #ffffff2c }
 .bend-up { --bend: #ffb23e }
 .bend-straight { --bend: #fdf6e3 }
 .bend-down { --bend: #7ccbff }
+
+/* Pointing at a button picks out its preview. */
+@media (hover: hover) {
+  main:has(.feed.bend-up:hover) .preview.bend-up,
+  main:has(.feed.bend-straight:hover) .preview.bend-straight,
+  main:has(.feed.bend-down:hover) .preview.bend-down {
+    --preview-opacity: 1;
+    --preview-width: 12px;
+  }
+}

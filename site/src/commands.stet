@@ -3,7 +3,7 @@ import widgets/shortcuts { Command, Keys, Listener }
 import ./session
 import ./span { Bend }
 
-pub type Action = feed(Bend) | undo | restart
+pub type Action = feed(Bend) | undo | restart | hint
 
 pub const commands: List<Command<Action>> = [
   Command { id: :feed(:up), label: "Feed Up", keys: "up" },
@@ -11,6 +11,7 @@ pub const commands: List<Command<Action>> = [
   Command { id: :feed(:down), label: "Feed Down", keys: "down" },
   Command { id: :undo, label: "Undo", keys: "left" },
   Command { id: :restart, label: "Restart", keys: "r" },
+  Command { id: :hint, label: "Hint", keys: "h" },
 ]
 
 pub fn key_for(id: Action) -> Keys {
@@ -29,5 +30,6 @@ pub fn hear(event: KeyEvent) {
     :feed(bend) => session.feed(bend)
     :undo => session.undo()
     :restart => session.restart()
+    :hint => session.ask_for_hint()
   }
 }

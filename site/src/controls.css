@@ -17,6 +17,8 @@
 }
 
 .feed:hover { filter: brightness(1.07) }
+.feed.hinted { outline: 4px solid #b7e678; outline-offset: 3px }
+.feeds:has(.hinted) .feed:not(.hinted) { opacity: 0.55 }
 .feed:active { translate: 0 4px; box-shadow: 0 1px 0 color-mix(in srgb, var(--bend) 55%, black) }
 
 .key :global(kbd) { border-color: #0003; background: #0001; color: var(--ink) }

@@ -11,6 +11,7 @@ pub view FeedButtons() {
     for bend in Bend.all {
       <button
         class="plain feed bend-{bend.name}"
+        class.hinted={session.hint is some(:next(hinted, _)) and hinted == bend}
         aria-label={bend.label}
         on.click={session.feed(bend)}
       >
@@ -29,6 +30,9 @@ pub view Tools() {
     </button>
     <button disabled={session.game.moves.is_empty()} on.click={session.restart()}>
       <Icon name={icons.rotate_ccw}/>"Restart"
+    </button>
+    <button disabled={session.game.is_won()} on.click={session.ask_for_hint()}>
+      <Icon name={icons.lightbulb}/>"Hint"
     </button>
   </div>
 }

@@ -69,6 +69,14 @@ pub fn Game.feed(edit self, bend: Bend) -> Outcome {
   :moved
 }
 
+// The game as it would be after a move, or none if the move can't be made.
+pub fn Game.after(self, bend: Bend) -> Game? {
+  var next = copy self
+  if next.feed(bend) is :moved { next } else { none }
+}
+
+pub fn Game.is_stuck(self) -> Bool { not @is_won() and Bend.all.all(bend => @after(bend) is none) }
+
 // Whether these moves win the level, with none of them refused and none left over.
 pub fn completes(level: Level, moves: [Bend]) -> Bool {
   var game = Game.start(level) else return false

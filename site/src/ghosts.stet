@@ -1,10 +1,26 @@
 // Outlines of shapes that the span isn't in.
+import ./bead { Bead }
+import ./game { Game }
 import ./session { Refusal }
-import ./span { Span }
+import ./span { Bend, Span }
 import ./spot { polyline, spot_of, spots_of }
 
 // An outline leaves out the tail, which never moves.
 pub fn outline(span: Span) -> Text { polyline(spots_of(span)[1..]) }
+
+// Where each move that's allowed would leave the span.
+pub view Previews(game: Game) {
+  <g class="previews" aria-hidden="true">
+    for bend in Bend.all {
+      next = game.after(bend) else continue
+      <g class="preview bend-{bend.name}">
+        <polyline class="casing" points={outline(next.span)}/>
+        <polyline class="route" points={outline(next.span)}/>
+        <Bead bend={bend} transform="{spot_of(next.span.tip()).placed()} scale(0.75)"/>
+      </g>
+    }
+  </g>
+}
 
 pub view RefusedShape(span: Span, refusal: Refusal) {
   <polyline class="refused-shape" points={outline(span.fed(refusal.bend))}/>

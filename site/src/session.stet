@@ -5,9 +5,12 @@ import ./game { Game }
 import ./levels { levels }
 import ./motion
 import ./progress
+import ./solver { shortest_finish }
 import ./span { Bend }
 
 pub data Refusal { bend: Bend, contact: Contact }
+
+pub type Hint = next(bend: Bend, moves_left: Int) | dead_end
 
 pub var level_index = 0
 pub live level = levels[@level_index]
@@ -17,6 +20,7 @@ pub live can_undo = @history.can_undo()
 
 // The move that was just refused. It stays marked until the player does something else.
 pub var refusal: Refusal? = none
+pub var hint: Hint? = none
 
 fn new_game(index: Int) -> Game {
   Game.start(levels[index]) else panic("every level is proved to have a recording, so it starts")
@@ -32,11 +36,16 @@ task resume {
   }
 }
 
+fn clear_marks() {
+  @refusal = none
+  @hint = none
+}
+
 fn load(index: Int) {
   @level_index = index
   @game = new_game(index)
   @history.clear()
-  @refusal = none
+  clear_marks()
   motion.stop()
 }
 
@@ -49,13 +58,14 @@ pub fn feed(bend: Bend) {
   before = copy @game
   match @game.feed(bend) {
     :moved => {
-      @refusal = none
+      clear_marks()
       motion.feed(before.span, bend)
       @history.record(before)
       if @game.is_won() { progress.add_win(@level, @game.moves.size) }
       progress.keep_attempt(@level, @game.moves)
     }
     :refused(contact) => {
+      clear_marks()
       @refusal = Refusal { bend, contact }
       motion.recoil(before.span, bend)
     }
@@ -66,7 +76,7 @@ pub fn feed(bend: Bend) {
 pub fn undo() {
   before = copy @game
   if not @history.undo(edit @game) { return }
-  @refusal = none
+  clear_marks()
   progress.keep_attempt(@level, @game.moves)
   match before.moves.last() {
     some(bend) => motion.withdraw(before.span, @game.span, bend)
@@ -76,10 +86,18 @@ pub fn undo() {
 
 // Undo brings back the attempt, in case this was a slip.
 pub fn restart() {
-  @refusal = none
+  clear_marks()
   if @game.moves.is_empty() { return }
   before = replace(edit @game, new_game(@level_index))
   motion.reshape(before.span, @game.span)
   @history.record(before)
   progress.keep_attempt(@level, [])
+}
+
+pub fn ask_for_hint() {
+  clear_marks()
+  match shortest_finish(@game) {
+    some(moves) => @hint = moves.first().map(bend => Hint.next(bend, moves.size))
+    none => @hint = :dead_end
+  }
 }

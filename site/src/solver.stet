@@ -10,8 +10,7 @@ pub fn shortest_finish(game: Game) -> List<Bend>? {
   while queue.pop_front() is some(reached) {
     if reached.is_won() { return reached.moves[game.moves.size..] }
     for bend in Bend.all {
-      var next = copy reached
-      if next.feed(bend) is not :moved { continue }
+      next = reached.after(bend) else continue
       position = (next.span.bends, next.waiting)
       if seen.has(position) { continue }
       seen.add(position)

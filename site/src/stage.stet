@@ -1,7 +1,7 @@
 // The picture of the level that's being played.
 import ./backdrop { Backdrop }
 import ./caterpillar { Caterpillar }
-import ./ghosts { ContactMark, RefusedShape }
+import ./ghosts { ContactMark, Previews, RefusedShape }
 import ./gorge { Banks, Patterns, Water }
 import ./hazards { Hazards }
 import ./level { Level, tower_edge }
@@ -38,6 +38,7 @@ pub view Stage() {
       <WaitingParcel at={parcel} is_collected={not game.waiting.has(parcel)}/>
     }
     if session.refusal is some(refusal) { <RefusedShape span={game.span} refusal={refusal}/> }
+    if motion.is_at_rest { <Previews game={game}/> }
     <MovingParts/>
     if session.refusal is some(refusal) { <ContactMark refusal={refusal} key={refusal.bend}/> }
   </svg>

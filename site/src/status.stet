@@ -1,6 +1,6 @@
 // What the panel says about the game.
 import ./levels { levels }
-import ./session { Refusal }
+import ./session { Hint, Refusal }
 
 pub view LevelHeading() {
   <hgroup>
@@ -27,6 +27,8 @@ pub view Status() {
 fn message() -> Text {
   game = session.game
   if session.refusal is some(refusal) { return explain(refusal) }
+  if session.hint is some(hint) { return advise(hint) }
+  if game.is_stuck() { return "Every move from here is refused. Undo to back out." }
   if game.is_won() { return praise(game.moves.size, session.level.par()) }
   if game.waiting.is_empty() {
     return "That's all the parcels. Now rest the tip on the landing."
@@ -38,6 +40,14 @@ fn message() -> Text {
   }
 
   "Hook {left} with the tip, then reach the landing."
+}
+
+fn advise(hint: Hint) -> Text {
+  match hint {
+    :next(bend, moves_left) =>
+      "Feed {bend.label}. The shortest way from here takes {moves_left.with_noun("move", "moves")}."
+    :dead_end => "There's no way across from here. Undo to back out."
+  }
 }
 
 fn praise(moves: Int, par: Size) -> Text {
