@@ -44,3 +44,61 @@ test "a dead end is pointed out, and Undo leaves it" {
   tab.click("Undo")
   expect status(tab) == "Hook 1 parcel with the tip, then reach the landing."
 }
+
+test "picking a parcel sketches the shapes that reach it, one after another" {
+  tab = open_tab("/")
+  open_level(tab, "Special Delivery")
+  tab.click("Parcel 1")
+  expect tab.texts(css(".plan h3")) == ["Shape 1 of 3"]
+  expect tab.attribute(css(".chalk"), "points") == "0.0,0.0 50.0,-86.6 150.0,-86.6 200.0,-173.2"
+  expect tab.texts(css(".instruction")) == ["1 already in, and 2 to go."]
+
+  tab.click("Next shape")
+  tab.press_in("Parcel 1", "enter")
+  expect tab.texts(css(".plan h3")) == ["Shape 3 of 3"]
+  expect tab.texts(css(".steps li")) == ["Down", "Straight", "Up"]
+  expect tab.texts(css(".outline text")) == ["3", "2", "1"]
+  expect tab.texts(css(".instruction"))
+    == ["Feed these in order. The first ends up nearest the tip."]
+
+  tab.click("Next shape")
+  expect tab.texts(css(".plan h3")) == ["Shape 1 of 3"] and tally(tab)[0] == "0"
+  tab.click("Rub out the sketch")
+  expect tab.count(css(".chalk")) == 0
+}
+
+test "a sketch follows the moves, goes when its parcel is hooked, and comes back on Undo" {
+  tab = open_tab("/")
+  open_level(tab, "Special Delivery")
+  tab.click("Parcel 1")
+  play(tab, "v")
+  expect tab.count(css(".steps .done")) == 2
+  expect tab.texts(css(".steps [aria-current]")) == ["Up"]
+  play(tab, "^")
+  expect tally(tab)[2] == "1 of 1" and tab.count(css(".chalk")) == 0
+  tab.click("Undo")
+  expect tab.count(css(".chalk")) == 1
+}
+
+test "a sketch warns when its bends can't be fed from here" {
+  tab = open_tab("/")
+  open_level(tab, "Tail Chaser")
+  play(tab, "---")
+  tab.click("The landing")
+  warning = "From here, one of these would be refused. Feed something else first."
+  expect tab.texts(css(".instruction")) == [warning]
+  tab.click("Restart")
+  tab.click("Rub out the sketch")
+  tab.click("The landing")
+  expect tab.texts(css(".steps li")) == ["Straight", "Straight", "Down", "Up", "Straight"]
+  play(tab, "--v^-")
+  expect tab.texts(css(".instruction")) == ["The span is in this shape now."]
+}
+
+test "a sketch doesn't follow the player to another level" {
+  tab = open_tab("/")
+  tab.click("The landing")
+  expect tab.count(css(".chalk")) == 1
+  open_level(tab, "Mind the Mast")
+  expect tab.count(css(".chalk")) == 0
+}

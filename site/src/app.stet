@@ -3,6 +3,7 @@ import icons { Icon }
 import ./commands
 import ./controls { FeedButtons, Tools }
 import ./picker { LevelPicker }
+import ./plan { PlanCard }
 import ./result { Result }
 import ./session
 import ./stage { Stage }
@@ -27,6 +28,7 @@ view Page() {
       <Status/>
       if session.game.is_won() { <Result on.browse={@is_picking = true}/> } else { <FeedButtons/> }
       <Tools/>
+      if not session.game.is_won() { <PlanCard/> }
     </div>
     if @is_picking { <LevelPicker on.close={@is_picking = false}/> }
   </main>

@@ -1,5 +1,6 @@
 // The game that's being played, and everything that a player can do to it.
 import extra/undo { History }
+import ./chalk
 import ./contact { Contact }
 import ./game { Game }
 import ./levels { levels }
@@ -22,7 +23,7 @@ pub live can_undo = @history.can_undo()
 pub var refusal: Refusal? = none
 pub var hint: Hint? = none
 
-fn new_game(index: Int) -> Game {
+pub fn new_game(index: Int) -> Game {
   Game.start(levels[index]) else panic("every level is proved to have a recording, so it starts")
 }
 
@@ -47,6 +48,7 @@ fn load(index: Int) {
   @history.clear()
   clear_marks()
   motion.stop()
+  chalk.rub_out()
 }
 
 pub fn open(index: Int) {

@@ -1,14 +1,16 @@
 // The picture of the level that's being played.
 import ./backdrop { Backdrop }
 import ./caterpillar { Caterpillar }
+import ./chalk
 import ./ghosts { ContactMark, Previews, RefusedShape }
 import ./gorge { Banks, Patterns, Water }
 import ./hazards { Hazards }
 import ./level { Level, tower_edge }
 import ./motion
+import ./plan { Outline, Target }
 import ./post { Landing, WaitingParcel }
 import ./session
-import ./span { Span }
+import ./span { Point, Span }
 import ./spot { column, row }
 import ./swing { resting }
 
@@ -39,9 +41,18 @@ pub view Stage() {
     }
     if session.refusal is some(refusal) { <RefusedShape span={game.span} refusal={refusal}/> }
     if motion.is_at_rest { <Previews game={game}/> }
+    if chalk.sketch is some(sketch) { <Outline shape={sketch.shape()}/> }
     <MovingParts/>
+    if not game.is_won() { <Targets level={level} waiting={game.waiting}/> }
     if session.refusal is some(refusal) { <ContactMark refusal={refusal} key={refusal.bend}/> }
   </svg>
+}
+
+view Targets(level: Level, waiting: [Point]) {
+  for i, parcel in level.parcels if waiting.has(parcel) key i {
+    <Target at={parcel} label="Parcel {i + 1}"/>
+  }
+  <Target at={level.landing} label="The landing"/>
 }
 
 // Only this is drawn again on each frame of a swing.

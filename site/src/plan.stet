@@ -1,0 +1,91 @@
+// Shows a sketch: as an outline in the picture, and as a list of bends in the panel.
+import icons { Icon }
+import ./bead { Bead, BeadIcon }
+import ./chalk { Sketch }
+import ./ghosts { outline }
+import ./session
+import ./shapes { Recipe, recipe_for }
+import ./span { Point, Span }
+import ./spot { spot_of }
+
+// An invisible button over a parcel or the landing.
+pub view Target(at: Point, label: Str) {
+  <ellipse
+    class="target"
+    cy="-26"
+    rx="50"
+    ry="72"
+    transform={spot_of(at).placed()}
+    role="button"
+    tabindex="0"
+    aria-label={label}
+    on.click={chalk.pick(at)}
+    on.keydown.enter={chalk.pick(at)}
+    on.keydown.space.prevent={chalk.pick(at)}
+  />
+}
+
+// Its hinges are numbered in the order that their bends are fed.
+pub view Outline(shape: Span) {
+  <g class="outline" aria-hidden="true">
+    <polyline class="chalk" points={outline(shape)}/>
+    <circle class="aim" r="34" transform={spot_of(shape.tip()).placed()}/>
+    for hinge, bend in shape.bends key hinge {
+      <g transform={spot_of(shape.joints[hinge + 1]).placed()}>
+        <Bead bend={bend} transform="scale(0.8)"/>
+        <text x="22" y="38">{shape.bends.size - hinge}</text>
+      </g>
+    }
+  </g>
+}
+
+pub view PlanCard() {
+  <div class="plan" tabindex="-1">
+    if chalk.sketch is some(sketch) {
+      <Heading sketch={sketch}/>
+      <Steps recipe={recipe_for(sketch.shape(), session.game)}/>
+    } else {
+      <p class="invitation">"Pick a parcel or the landing, to sketch a shape that reaches it."</p>
+    }
+  </div>
+}
+
+view Heading(sketch: Sketch) {
+  count = sketch.shapes.size
+
+  <div class="heading">
+    <h3>"Shape {sketch.chosen + 1} of {count}"</h3>
+    if count > 1 {
+      <button class="small" on.click={chalk.pick(sketch.target)}>"Next shape"</button>
+    }
+    <button class="small ghost icon" aria-label="Rub out the sketch" on.click={chalk.rub_out()}>
+      <Icon name={icons.x}/>
+    </button>
+  </div>
+}
+
+view Steps(recipe: Recipe) {
+  <ol class="steps">
+    for i, bend in recipe.order key i {
+      <li class.done={i < recipe.already_in} aria-current={if i == recipe.already_in { "step" }}>
+        <BeadIcon bend={bend}/>
+        <span class="sr-only">{bend.label}</span>
+      </li>
+    }
+  </ol>
+  <p class="instruction">{instruction(recipe)}</p>
+}
+
+fn instruction(recipe: Recipe) -> Text {
+  left = recipe.order.size - recipe.already_in
+  if left == 0 { return "The span is in this shape now." }
+  if not recipe.is_direct {
+    return "From here, one of these would be refused. Feed something else first."
+  }
+
+  if recipe.already_in == 0 {
+    return "Feed these in order. The first ends up nearest the tip."
+  }
+
+  "{recipe.already_in} already in, and {left} to go."
+}

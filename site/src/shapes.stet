@@ -1,0 +1,57 @@
+// Finds the shapes that put the tip on a point, and what has to be fed to make one.
+import ./contact { first_contact }
+import ./game { Game }
+import ./span { Bend, Point, Span }
+
+// Every shape with its tip on `target` that some moves can lead to.
+pub fn shapes_reaching(game: Game, target: Point) -> List<Span> {
+  var reached: List<Span> = [game.span]
+  var seen = Set.of([game.span.bends])
+  var next = 0
+  while next < reached.size {
+    for bend in Bend.all {
+      span = reached[next].fed(bend)
+      if seen.has(span.bends) or first_contact(span, game.obstacles) is not none { continue }
+      seen.add(span.bends)
+      reached.push(span)
+    }
+
+    next += 1
+  }
+
+  reached.filter(span => span.tip() == target)
+}
+
+// `order` has a shape's bends as they're fed, so the tip's comes first. `is_direct` says whether
+// the ones that aren't in yet can be fed now, with none refused.
+pub data Recipe { order: List<Bend>, already_in: Int, is_direct: Bool }
+
+// It makes use of as many of the bends that are already at the base as it can.
+pub fn recipe_for(shape: Span, game: Game) -> Recipe {
+  order = shape.bends.reversed()
+  for already_in in reverse 0..=order.size {
+    is_head_start = game.span.bends[..already_in] == shape.bends[order.size - already_in..]
+    if is_head_start and can_feed(game, order[already_in..]) {
+      return Recipe { order, already_in, is_direct: true }
+    }
+  }
+
+  Recipe { order, already_in: 0, is_direct: false }
+}
+
+// The shapes that can be fed straight away come first, and of those the quickest.
+pub fn quickest_first(shapes: [Span], game: Game) -> List<Span> {
+  shapes.sorted_by(shape => {
+    recipe = recipe_for(shape, game)
+    (not recipe.is_direct, -recipe.already_in)
+  })
+}
+
+fn can_feed(game: Game, bends: [Bend]) -> Bool {
+  var trial = copy game
+  for bend in bends {
+    if trial.feed(bend) is :refused(_) { return false }
+  }
+
+  true
+}

@@ -1,0 +1,42 @@
+import ./levels { levels }
+import ./span { written }
+
+fn start(index: Int) -> Game {
+  Game.start(levels[index]) else panic("the level can't start")
+}
+
+test "three shapes of three segments reach a point, and the quickest comes first" {
+  shapes = quickest_first(shapes_reaching(start(1), Point { x: 4, y: 2 }).reversed(), start(1))
+  expect shapes.map(shape => shape.bends) == [written("^v^"), written("^-v"), written("-^-")]
+}
+
+test "bends that are already at the base needn't be fed again" {
+  // The span begins as "^^v", so its first bend is the one that "^v^" needs at its tip.
+  recipe = recipe_for(Span(written("^v^")), start(1))
+  expect recipe == Recipe { order: written("^v^"), already_in: 1, is_direct: true }
+  expect recipe_for(Span(written("^-v")), start(1)).order == written("v-^")
+  expect recipe_for(Span(written("^^v")), start(1)).already_in == 3
+}
+
+test "a recipe makes its shape exactly when it's called direct" {
+  index = each(0..levels.size)
+  for target in levels[index].parcels + [levels[index].landing] {
+    shapes = shapes_reaching(start(index), target)
+    expect not shapes.is_empty()
+    for shape in shapes {
+      var game = start(index)
+      recipe = recipe_for(shape, game)
+      outcomes = recipe.order[recipe.already_in..].map(bend => game.feed(bend))
+      expect recipe.is_direct == outcomes.all(outcome => outcome == :moved)
+      if recipe.is_direct { expect game.span == shape and game.span.tip() == target }
+    }
+  }
+}
+
+// The snail walks across at the end, and can't hang upside down.
+test "a span that reaches the landing never doubles back" {
+  index = each(0..levels.size)
+  for shape in shapes_reaching(start(index), levels[index].landing) {
+    for i in 1..shape.joints.size { expect shape.joints[i].x > shape.joints[i - 1].x }
+  }
+}
