@@ -110,3 +110,18 @@ test "the arrow keys feed and undo" {
   expect tally(tab)[0] == "3"
   expect drawn_span(tab) == "0.0,0.0 100.0,0.0 150.0,-86.6 250.0,-86.6 300.0,-173.2"
 }
+
+test "the snail takes each parcel, crosses after a win, and goes back on Undo" {
+  tab = open_tab("/")
+  home = "translate(-225.0,88.0) rotate(0.0)"
+  expect tab.count(css(".cargo")) == 0
+  play(tab, "---")
+  expect tab.count(css(".cargo")) == 1 and tab.attribute(css(".snail"), "transform") == home
+  play(tab, "-")
+  wait(5s)
+  expect tab.attribute(css(".snail"), "transform") == "translate(520.0,0.0) rotate(0.0)"
+  tab.click("Undo")
+  expect tab.attribute(css(".snail"), "transform") == home
+  tab.click("Straight")
+  expect tab.attribute(css(".snail"), "transform") == home
+}

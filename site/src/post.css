@@ -5,7 +5,7 @@
 .rubber { fill: #f078a8 }
 .shine { fill: none; stroke: white; opacity: 0.8 }
 .collected .balloon { translate: 30px -260px; opacity: 0 }
-.collected .load { opacity: 0 }
+.collected .load { scale: 0 }
 
 .jetty { fill: none; stroke: var(--timber); stroke-width: 8 }
 .ring { fill: #ffffff40; stroke: var(--outline); stroke-dasharray: 5 8.09 }
@@ -18,7 +18,7 @@
 @media (prefers-reduced-motion: no-preference) {
   .balloon { animation: sway 3.4s ease-in-out infinite alternate }
   .collected .balloon { transition: translate 1.6s 0.4s ease-in, opacity 1.6s 0.4s ease-in }
-  .collected .load { transition: opacity 0.1s 0.4s }
+  .collected .load { transition: scale 0.25s 0.4s cubic-bezier(0.4, -1.5, 0.7, 1) }
   .flag { transition: translate 0.6s 0.4s, fill 0.6s 0.4s }
 }
 

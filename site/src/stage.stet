@@ -10,6 +10,7 @@ import ./motion
 import ./plan { Outline, Target }
 import ./post { Landing, WaitingParcel }
 import ./session
+import ./snail { Postie }
 import ./span { Point, Span }
 import ./spot { column, row }
 import ./swing { resting }
@@ -43,6 +44,7 @@ pub view Stage() {
     if motion.is_at_rest { <Previews game={game}/> }
     if chalk.sketch is some(sketch) { <Outline shape={sketch.shape()}/> }
     <MovingParts/>
+    <Postie game={game} load={level.parcels.size - game.waiting.size}/>
     if not game.is_won() { <Targets level={level} waiting={game.waiting}/> }
     if session.refusal is some(refusal) { <ContactMark refusal={refusal} key={refusal.bend}/> }
   </svg>
