@@ -4,6 +4,8 @@
 .shade { opacity: 0.12 }
 .wall, .grass, .building { stroke: var(--ink); stroke-width: 3; stroke-linejoin: round }
 .grass { fill: var(--grass) }
+.arch { fill: color-mix(in srgb, var(--stone) 58%, #101830); stroke: color-mix(in srgb, var(--stone) 82%, white); stroke-width: 16 }
+.ivy { fill: none; stroke: color-mix(in srgb, var(--grass) 85%, black); stroke-width: 15; stroke-dasharray: 0 12; stroke-linecap: round }
 .trestle { fill: none; stroke: var(--timber); stroke-width: 7; stroke-linecap: round }
 .wire { stroke: var(--outline); stroke-width: 3.5 }
 

@@ -31,18 +31,35 @@ pub view Banks(level: Level) {
     <Wire height={row(level.wire_row)}/>
     <Tower top={row(level.wire_row)}/>
     <path class="trestle" d="M -100 0 L -108 70 M -100 0 L -62 70 M 0 0 L -50 80 M -104 40 H -26"/>
-    <Bank transform="translate({column(-1)} {row(-1)}) scale(-1 1)"/>
+    <Bank
+      height={row(level.water_row) - row(-1)}
+      transform="translate({column(-1)} {row(-1)}) scale(-1 1)"
+    />
     <PostOffice transform="translate({far_edge.x + 125.0} {far_edge.y - turf})"/>
-    <Bank transform={far_edge.placed()}/>
+    <Bank height={row(level.water_row) - far_edge.y} transform={far_edge.placed()}/>
   </g>
 }
 
 // Its corner is at the origin, and it runs off to the right.
-view Bank(...g) {
+view Bank(height: F64, ...g) {
+  arch_top = max(height * 0.42, 70.0)
+
   <g ...>
     <rect class="wall" x="-6" y="-10" width={reach} height={reach}/>
     <rect fill="url(#stones)" x="-6" y="-10" width={reach} height={reach}/>
     <rect class="shade" x="-6" y="-10" width="22" height={reach}/>
+    if height > 150.0 {
+      for arch in 0..5 {
+        <path
+          class="arch"
+          d="M {80 + 250 * arch} {height + 40.0} V {arch_top + 70.0} a 70 70 0 0 1 140 0 V {height + 40.0}"
+        />
+      }
+    }
+    <path
+      class="ivy"
+      d="M 36 0 q 10 30 -2 62 M 58 0 q -6 16 2 34 M 262 0 q -10 40 4 84 M 284 0 v 40 M 520 0 q 8 30 0 58"
+    />
     <rect class="grass" x="-12" y={-turf} width={reach} height="26" rx="12"/>
   </g>
 }

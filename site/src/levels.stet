@@ -54,13 +54,13 @@ pub const levels: List<Level> = [
     name: "Mind the Mast",
     chapter: :morning,
     advice: "The span may swing past anything. It just can't come to rest there.",
-    start: written("^^vv"),
+    start: written("^^^v"),
     landing: at(8, 0),
     water_row: -3,
     wire_row: 4,
     hazards: [mast(6, -1)],
-    parcels: [at(3, 1)],
-    recording: written("^v^----"),
+    parcels: [at(6, 0)],
+    recording: written("v-^----"),
   },
   Level {
     name: "Humpback",

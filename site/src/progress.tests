@@ -56,7 +56,7 @@ test "wins in two tabs are both kept" {
 test "a reload comes back to the attempt, which can still be undone" {
   tab = open_tab("/")
   open_level(tab, "Mind the Mast")
-  play(tab, "^v^-")
+  play(tab, "v-^-")
   tab.click("Undo")
   wait(1s)
   before = drawn_span(tab)
