@@ -1,9 +1,10 @@
 // The Caterpillar Bridge: the page's layout.
 import icons { Icon }
 import ./commands
-import ./controls { FeedButtons, Tools }
+import ./controls { FeedButtons, Playback, Tools }
 import ./picker { LevelPicker }
 import ./plan { PlanCard }
+import ./replay
 import ./result { Result }
 import ./session
 import ./stage { Stage }
@@ -26,9 +27,14 @@ view Page() {
     <div class="picture"><Stage key={session.level_index}/></div>
     <div class="controls">
       <Status/>
-      if session.game.is_won() { <Result on.browse={@is_picking = true}/> } else { <FeedButtons/> }
-      <Tools/>
-      if not session.game.is_won() { <PlanCard/> }
+      if replay.is_on {
+        <Playback/>
+      } else {
+        is_won = session.game.is_won()
+        if is_won { <Result on.browse={@is_picking = true}/> } else { <FeedButtons/> }
+        <Tools/>
+        if not is_won { <PlanCard/> }
+      }
     </div>
     if @is_picking { <LevelPicker on.close={@is_picking = false}/> }
   </main>

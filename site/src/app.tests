@@ -113,7 +113,7 @@ test "the arrow keys feed and undo" {
 
 test "the snail takes each parcel, crosses after a win, and goes back on Undo" {
   tab = open_tab("/")
-  home = "translate(-225.0,88.0) rotate(0.0)"
+  home = "translate(-280.0,88.0) rotate(0.0)"
   expect tab.count(css(".cargo")) == 0
   play(tab, "---")
   expect tab.count(css(".cargo")) == 1 and tab.attribute(css(".snail"), "transform") == home

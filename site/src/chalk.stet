@@ -1,4 +1,5 @@
 // The outline that a player has asked for, of a shape that reaches a parcel or the landing.
+import ./replay
 import ./session
 import ./shapes { quickest_first, shapes_reaching }
 import ./span { Point, Span }
@@ -13,6 +14,7 @@ var picked: Sketch? = none
 pub live sketch = if @picked is some(picked) and is_wanted(picked.target) { @picked } else { none }
 
 fn is_wanted(target: Point) -> Bool {
+  if replay.is_on { return false }
   game = session.game
   not game.is_won() and (target == game.landing or game.waiting.has(target))
 }

@@ -24,7 +24,10 @@
 .key :global(kbd) { border-color: #0003; background: #0001; color: var(--ink) }
 
 .tools { display: grid; grid-auto-flow: column; grid-auto-columns: 1fr; gap: 0.6rem }
-.tools button { padding-inline: 0.25rem; touch-action: manipulation }
+.tools button { flex-direction: column; gap: 0.1rem; height: auto; padding: 0.45rem 0.25rem 0.35rem; font-size: 0.87rem; touch-action: manipulation }
+
+.playback { display: grid; gap: 0.9rem }
+.playback button { min-height: 2.75rem }
 
 @media (hover: none), (max-width: 760px) {
   .key { display: none }

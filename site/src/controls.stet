@@ -3,6 +3,7 @@ import icons { Icon }
 import widgets/shortcuts { KeyCaps }
 import ./bead { BeadIcon }
 import ./commands { key_for }
+import ./plan { Steps }
 import ./session
 import ./span { Bend }
 
@@ -33,6 +34,16 @@ pub view Tools() {
     </button>
     <button disabled={session.game.is_won()} on.click={session.ask_for_hint()}>
       <Icon name={icons.lightbulb}/>"Hint"
+    </button>
+    <button on.click={session.watch_recording()}><Icon name={icons.play}/>"Watch"</button>
+  </div>
+}
+
+pub view Playback() {
+  <div class="playback">
+    <Steps bends={session.level.recording} done={session.game.moves.size}/>
+    <button class="primary" autofocus on.click={session.stop_watching()}>
+      "Back to my attempt"
     </button>
   </div>
 }

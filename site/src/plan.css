@@ -17,7 +17,7 @@ text { fill: white; stroke: #401a8c; stroke-width: 7; stroke-linejoin: round; pa
 h3 { flex: 1; margin: 0; color: #dcc8ff; font-size: 0.95rem }
 .instruction { color: #cfe0cd; font-size: 0.9rem }
 
-.steps { display: flex; gap: 0.4rem; margin: 0; padding: 0; list-style: none }
+.steps { display: flex; flex-wrap: wrap; gap: 0.4rem; margin: 0; padding: 0; list-style: none }
 .steps li { position: relative; display: flex; margin: 0; border-radius: 50% }
 .steps .done { opacity: 0.3 }
 .steps [aria-current] { box-shadow: 0 0 0 2.5px #dcc8ff }

@@ -5,7 +5,7 @@ import ./chalk { Sketch }
 import ./ghosts { outline }
 import ./session
 import ./shapes { Recipe, recipe_for }
-import ./span { Point, Span }
+import ./span { Bend, Point, Span }
 import ./spot { spot_of }
 
 // An invisible button over a parcel or the landing.
@@ -42,8 +42,10 @@ pub view Outline(shape: Span) {
 pub view PlanCard() {
   <div class="plan" tabindex="-1">
     if chalk.sketch is some(sketch) {
+      recipe = recipe_for(sketch.shape(), session.game)
       <Heading sketch={sketch}/>
-      <Steps recipe={recipe_for(sketch.shape(), session.game)}/>
+      <Steps bends={recipe.order} done={recipe.already_in}/>
+      <p class="instruction">{instruction(recipe)}</p>
     } else {
       <p class="invitation">"Pick a parcel or the landing, to sketch a shape that reaches it."</p>
     }
@@ -64,16 +66,16 @@ view Heading(sketch: Sketch) {
   </div>
 }
 
-view Steps(recipe: Recipe) {
+// Bends in the order that they're fed, of which the first few have been.
+pub view Steps(bends: [Bend], done: Int) {
   <ol class="steps">
-    for i, bend in recipe.order key i {
-      <li class.done={i < recipe.already_in} aria-current={if i == recipe.already_in { "step" }}>
+    for i, bend in bends key i {
+      <li class.done={i < done} aria-current={if i == done { "step" }}>
         <BeadIcon bend={bend}/>
         <span class="sr-only">{bend.label}</span>
       </li>
     }
   </ol>
-  <p class="instruction">{instruction(recipe)}</p>
 }
 
 fn instruction(recipe: Recipe) -> Text {

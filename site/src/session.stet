@@ -6,6 +6,7 @@ import ./game { Game }
 import ./levels { levels }
 import ./motion
 import ./progress
+import ./replay
 import ./solver { shortest_finish }
 import ./span { Bend }
 
@@ -15,9 +16,12 @@ pub type Hint = next(bend: Bend, moves_left: Int) | dead_end
 
 pub var level_index = 0
 pub live level = levels[@level_index]
-pub var game = new_game(0)
+var attempt = new_game(0)
 var history = History<Game>.new()
 pub live can_undo = @history.can_undo()
+
+// The game that's on the screen.
+pub live game = replay.game else @attempt
 
 // The move that was just refused. It stays marked until the player does something else.
 pub var refusal: Refusal? = none
@@ -28,11 +32,11 @@ pub fn new_game(index: Int) -> Game {
 }
 
 task resume {
-  attempt = progress.last_attempt()
-  load(levels.find_where(level => level.name == attempt.level) else return)
-  for bend in attempt.moves {
-    before = copy @game
-    if @game.feed(bend) != :moved { return }
+  saved = progress.last_attempt()
+  load(levels.find_where(level => level.name == saved.level) else return)
+  for bend in saved.moves {
+    before = copy @attempt
+    if @attempt.feed(bend) != :moved { return }
     @history.record(before)
   }
 }
@@ -44,9 +48,10 @@ fn clear_marks() {
 
 fn load(index: Int) {
   @level_index = index
-  @game = new_game(index)
+  @attempt = new_game(index)
   @history.clear()
   clear_marks()
+  replay.stop()
   motion.stop()
   chalk.rub_out()
 }
@@ -57,14 +62,14 @@ pub fn open(index: Int) {
 }
 
 pub fn feed(bend: Bend) {
-  before = copy @game
-  match @game.feed(bend) {
+  before = copy @attempt
+  match @attempt.feed(bend) {
     :moved => {
       clear_marks()
       motion.feed(before.span, bend)
       @history.record(before)
-      if @game.is_won() { progress.add_win(@level, @game.moves.size) }
-      progress.keep_attempt(@level, @game.moves)
+      if @attempt.is_won() { progress.add_win(@level, @attempt.moves.size) }
+      progress.keep_attempt(@level, @attempt.moves)
     }
     :refused(contact) => {
       clear_marks()
@@ -76,30 +81,42 @@ pub fn feed(bend: Bend) {
 }
 
 pub fn undo() {
-  before = copy @game
-  if not @history.undo(edit @game) { return }
+  before = copy @attempt
+  if not @history.undo(edit @attempt) { return }
   clear_marks()
-  progress.keep_attempt(@level, @game.moves)
+  progress.keep_attempt(@level, @attempt.moves)
   match before.moves.last() {
-    some(bend) => motion.withdraw(before.span, @game.span, bend)
-    none => motion.reshape(before.span, @game.span)
+    some(bend) => motion.withdraw(before.span, @attempt.span, bend)
+    none => motion.reshape(before.span, @attempt.span)
   }
 }
 
 // Undo brings back the attempt, in case this was a slip.
 pub fn restart() {
   clear_marks()
-  if @game.moves.is_empty() { return }
-  before = replace(edit @game, new_game(@level_index))
-  motion.reshape(before.span, @game.span)
+  if @attempt.moves.is_empty() { return }
+  before = replace(edit @attempt, new_game(@level_index))
+  motion.reshape(before.span, @attempt.span)
   @history.record(before)
   progress.keep_attempt(@level, [])
 }
 
 pub fn ask_for_hint() {
   clear_marks()
-  match shortest_finish(@game) {
+  match shortest_finish(@attempt) {
     some(moves) => @hint = moves.first().map(bend => Hint.next(bend, moves.size))
     none => @hint = :dead_end
   }
+}
+
+pub fn watch_recording() {
+  clear_marks()
+  start = new_game(@level_index)
+  motion.reshape(@game.span, start.span)
+  replay.play(start, @level.recording)
+}
+
+pub fn stop_watching() {
+  motion.reshape(@game.span, @attempt.span)
+  replay.stop()
 }

@@ -5,7 +5,7 @@ import ./motion
 import ./post { Parcel }
 import ./spot { Spot, along, spot_of, spots_of }
 
-const home = Spot { x: -225.0, y: ramp_foot.y + 22.0 }
+const home = Spot { x: -280.0, y: ramp_foot.y + 22.0 }
 const stretches_a_second = 2.2
 
 // The line that the snail follows. It rides a little above this, on the footpath or the grass.

@@ -9,6 +9,7 @@ import ./level { Level, tower_edge }
 import ./motion
 import ./plan { Outline, Target }
 import ./post { Landing, WaitingParcel }
+import ./replay
 import ./session
 import ./snail { Postie }
 import ./span { Point, Span }
@@ -41,11 +42,11 @@ pub view Stage() {
       <WaitingParcel at={parcel} is_collected={not game.waiting.has(parcel)}/>
     }
     if session.refusal is some(refusal) { <RefusedShape span={game.span} refusal={refusal}/> }
-    if motion.is_at_rest { <Previews game={game}/> }
+    if motion.is_at_rest and not replay.is_on { <Previews game={game}/> }
     if chalk.sketch is some(sketch) { <Outline shape={sketch.shape()}/> }
     <MovingParts/>
     <Postie game={game} load={level.parcels.size - game.waiting.size}/>
-    if not game.is_won() { <Targets level={level} waiting={game.waiting}/> }
+    if not game.is_won() and not replay.is_on { <Targets level={level} waiting={game.waiting}/> }
     if session.refusal is some(refusal) { <ContactMark refusal={refusal} key={refusal.bend}/> }
   </svg>
 }

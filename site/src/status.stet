@@ -1,5 +1,6 @@
 // What the panel says about the game.
 import ./levels { levels }
+import ./replay
 import ./session { Hint, Refusal }
 
 pub view LevelHeading() {
@@ -26,6 +27,10 @@ pub view Status() {
 
 fn message() -> Text {
   game = session.game
+  if replay.is_on {
+    return "This is the recorded crossing. Your own attempt is kept as it was."
+  }
+
   if session.refusal is some(refusal) { return explain(refusal) }
   if session.hint is some(hint) { return advise(hint) }
   if game.is_stuck() { return "Every move from here is refused. Undo to back out." }

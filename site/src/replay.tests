@@ -1,0 +1,41 @@
+import test_tabs { css, open_tab, wait }
+import ./helpers { drawn_span, open_level, play, tally }
+
+with test_tabs
+
+test "the recording crosses, earns nothing, and leaves the attempt as it was" {
+  tab = open_tab("/")
+  open_level(tab, "Special Delivery")
+  play(tab, "v")
+  before = drawn_span(tab)
+  tab.click("Watch")
+  expect tab.texts(css(".steps li")) == ["Straight", "Up", "Straight", "Straight", "Straight"]
+  wait(2500ms)
+  expect tally(tab)[0] == "2" and tab.count(css(".steps .done")) == 2
+  wait(5s)
+  expect tally(tab) == ["5", "5", "1 of 1"]
+  expect drawn_span(tab) == "0.0,0.0 100.0,0.0 200.0,0.0 300.0,0.0"
+
+  tab.click("Back to my attempt")
+  wait(1s)
+  expect drawn_span(tab) == before and tally(tab) == ["1", "5", "0 of 1"]
+  tab.click("Levels")
+  expect tab.texts(css(".total")) == ["0 of 45 stars"]
+}
+
+test "keys can't change the attempt while the recording plays" {
+  tab = open_tab("/")
+  play(tab, "--")
+  for key in ["w", "right", "left", "left", "r", "h", "w"] { tab.press(key) }
+  wait(5s)
+  expect tally(tab)[0] == "2"
+}
+
+test "changing level stops the recording" {
+  tab = open_tab("/")
+  tab.click("Watch")
+  wait(1200ms)
+  open_level(tab, "Special Delivery")
+  wait(5s)
+  expect tally(tab) == ["0", "5", "0 of 1"] and tab.is_visible("Watch")
+}
