@@ -1,11 +1,11 @@
 // Page tests of what helps a player to plan.
-import test_tabs { css, open_tab, wait }
-import ./helpers { open_level, play, status, tally }
+import test_tabs { css, wait }
+import ./helpers { open_muted, open_level, play, status, tally }
 
 with test_tabs
 
 test "each move that's allowed has a preview of where it leads" {
-  tab = open_tab("/")
+  tab = open_muted()
   open_level(tab, "Special Delivery")
   expect tab.attribute(css(".bend-up > .route"), "points")
     == "0.0,0.0 50.0,-86.6 0.0,-173.2 -100.0,-173.2"
@@ -18,7 +18,7 @@ test "each move that's allowed has a preview of where it leads" {
 }
 
 test "following the hints from a poor start wins in as many moves as the first one said" {
-  tab = open_tab("/")
+  tab = open_muted()
   open_level(tab, "Special Delivery")
   play(tab, "---")
   tab.click("Hint")
@@ -34,7 +34,7 @@ test "following the hints from a poor start wins in as many moves as the first o
 }
 
 test "a dead end is pointed out, and Undo leaves it" {
-  tab = open_tab("/")
+  tab = open_muted()
   open_level(tab, "Tail Chaser")
   play(tab, "---")
   expect status(tab) == "Every move from here is refused. Undo to back out."
@@ -46,7 +46,7 @@ test "a dead end is pointed out, and Undo leaves it" {
 }
 
 test "picking a parcel sketches the shapes that reach it, one after another" {
-  tab = open_tab("/")
+  tab = open_muted()
   open_level(tab, "Special Delivery")
   tab.click("Parcel 1")
   expect tab.texts(css(".plan h3")) == ["Shape 1 of 3"]
@@ -68,7 +68,7 @@ test "picking a parcel sketches the shapes that reach it, one after another" {
 }
 
 test "a sketch follows the moves, goes when its parcel is hooked, and comes back on Undo" {
-  tab = open_tab("/")
+  tab = open_muted()
   open_level(tab, "Special Delivery")
   tab.click("Parcel 1")
   play(tab, "v")
@@ -81,7 +81,7 @@ test "a sketch follows the moves, goes when its parcel is hooked, and comes back
 }
 
 test "a sketch warns when its bends can't be fed from here" {
-  tab = open_tab("/")
+  tab = open_muted()
   open_level(tab, "Tail Chaser")
   play(tab, "---")
   tab.click("The landing")
@@ -96,7 +96,7 @@ test "a sketch warns when its bends can't be fed from here" {
 }
 
 test "a sketch doesn't follow the player to another level" {
-  tab = open_tab("/")
+  tab = open_muted()
   tab.click("The landing")
   expect tab.count(css(".chalk")) == 1
   open_level(tab, "Mind the Mast")

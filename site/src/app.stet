@@ -1,21 +1,42 @@
 // The Caterpillar Bridge: the page's layout.
 import icons { Icon }
+import widgets/tooltips { Tooltips }
 import ./commands
 import ./controls { FeedButtons, Playback, Tools }
+import ./help { Help }
 import ./picker { LevelPicker }
 import ./plan { PlanCard }
 import ./replay
 import ./result { Result }
 import ./session
+import ./sound
 import ./stage { Stage }
 import ./status { LevelHeading, Status, Tally }
 
 view Page() {
   var is_picking = false
+  var shows_help = false
 
   <main class="dark" on.keydown={commands.hear(event)}>
     <header>
       <h1>"The Caterpillar Bridge"</h1>
+      <button
+        class="ghost icon"
+        aria-label="Mute"
+        data-tip="Mute"
+        aria-pressed={sound.is_muted}
+        on.click={sound.toggle()}
+      >
+        <Icon name={if sound.is_muted { icons.volume_x } else { icons.volume_2 }}/>
+      </button>
+      <button
+        class="ghost icon"
+        aria-label="How to play"
+        data-tip="How to play"
+        on.click={@shows_help = true}
+      >
+        <Icon name={icons.circle_question_mark}/>
+      </button>
     </header>
     <div class="about">
       <LevelHeading/>
@@ -37,5 +58,7 @@ view Page() {
       }
     </div>
     if @is_picking { <LevelPicker on.close={@is_picking = false}/> }
+    if @shows_help { <Help on.close={@shows_help = false}/> }
+    <Tooltips/>
   </main>
 }

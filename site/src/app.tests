@@ -1,10 +1,10 @@
-import test_tabs { css, open_tab, wait }
-import ./helpers { drawn_span, has_bead, play, status, tally }
+import test_tabs { css, role, wait }
+import ./helpers { open_muted, drawn_span, has_bead, play, status, tally }
 
 with test_tabs
 
 test "the page opens on the first level, with its span curled" {
-  tab = open_tab("/")
+  tab = open_muted()
   expect tab.texts(css("h2")) == ["First Stretch"]
   expect tally(tab) == ["0", "4", "0 of 1"]
   expect drawn_span(tab) == "0.0,0.0 50.0,-86.6 0.0,-173.2 50.0,-259.8 150.0,-259.8"
@@ -12,7 +12,7 @@ test "the page opens on the first level, with its span curled" {
 }
 
 test "a move passes each bead one hinge outward, and redraws the span" {
-  tab = open_tab("/")
+  tab = open_muted()
   play(tab, "-")
   expect drawn_span(tab) == "0.0,0.0 100.0,0.0 150.0,-86.6 100.0,-173.2 150.0,-259.8"
   expect tab.count(css(".caterpillar .bead")) == 4
@@ -22,14 +22,14 @@ test "a move passes each bead one hinge outward, and redraws the span" {
 }
 
 test "the tip hooks a parcel" {
-  tab = open_tab("/")
+  tab = open_muted()
   play(tab, "--")
   expect tally(tab) == ["2", "4", "1 of 1"]
   expect status(tab) == "That's all the parcels. Now rest the tip on the landing."
 }
 
 test "a refused move is explained and marked, and isn't counted" {
-  tab = open_tab("/")
+  tab = open_muted()
   play(tab, "---")
   before = drawn_span(tab)
   play(tab, "v")
@@ -48,7 +48,7 @@ test "a refused move is explained and marked, and isn't counted" {
 }
 
 test "the mast, the parcel and the landing are drawn where the level has them" {
-  tab = open_tab("/")
+  tab = open_muted()
   expect tab.attribute(css(".boat"), "transform") == "translate(250.0,86.6)"
   expect tab.attribute(css(".waiting"), "transform") == "translate(200.0,-173.2)"
   expect tab.attribute(css(".landing"), "transform") == "translate(400.0,0.0)"
@@ -58,7 +58,7 @@ test "the mast, the parcel and the landing are drawn where the level has them" {
 }
 
 test "presses during a swing all count, and the span ends where they put it" {
-  tab = open_tab("/")
+  tab = open_muted()
   for label in ["Straight", "Straight", "Straight", "Down", "Straight"] {
     tab.click(label)
     wait(150ms)
@@ -71,7 +71,7 @@ test "presses during a swing all count, and the span ends where they put it" {
 }
 
 test "Undo takes back a move, and the parcel that it hooked" {
-  tab = open_tab("/")
+  tab = open_muted()
   expect tab.is_disabled("Undo")
   play(tab, "-")
   after_one = drawn_span(tab)
@@ -83,14 +83,14 @@ test "Undo takes back a move, and the parcel that it hooked" {
 }
 
 test "a refused move isn't a step to undo, and Undo clears its mark" {
-  tab = open_tab("/")
+  tab = open_muted()
   play(tab, "---v")
   tab.click("Undo")
   expect tally(tab)[0] == "2" and tab.count(css(".contact")) == 0
 }
 
 test "Restart can be undone, even if it's pressed twice" {
-  tab = open_tab("/")
+  tab = open_muted()
   start = drawn_span(tab)
   play(tab, "---")
   reached = drawn_span(tab)
@@ -104,7 +104,7 @@ test "Restart can be undone, even if it's pressed twice" {
 }
 
 test "the arrow keys feed and undo" {
-  tab = open_tab("/")
+  tab = open_muted()
   for key in ["left", "down", "up", "right", "right", "left"] { tab.press(key) }
   wait(1s)
   expect tally(tab)[0] == "3"
@@ -112,7 +112,7 @@ test "the arrow keys feed and undo" {
 }
 
 test "the snail takes each parcel, crosses after a win, and goes back on Undo" {
-  tab = open_tab("/")
+  tab = open_muted()
   home = "translate(-280.0,88.0) rotate(0.0)"
   expect tab.count(css(".cargo")) == 0
   play(tab, "---")
@@ -124,4 +124,19 @@ test "the snail takes each parcel, crosses after a win, and goes back on Undo" {
   expect tab.attribute(css(".snail"), "transform") == home
   tab.click("Straight")
   expect tab.attribute(css(".snail"), "transform") == home
+}
+
+test "the help explains a move, and Escape closes it" {
+  tab = open_muted()
+  tab.click("How to play")
+  for hinges in [
+    "Up, Straight, Down, Straight",
+    "Down, Up, Straight, Down",
+    "Up, Down, Up, Straight",
+  ] {
+    expect tab.is_visible(role(:img, hinges))
+  }
+
+  tab.press("escape")
+  expect tab.count(css("dialog")) == 0
 }

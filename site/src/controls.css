@@ -29,6 +29,13 @@
 .playback { display: grid; gap: 0.9rem }
 .playback button { min-height: 2.75rem }
 
-@media (hover: none), (max-width: 760px) {
+@media (hover: none) {
   .key { display: none }
+}
+
+@media (max-width: 760px), (orientation: portrait) {
+  .key { display: none }
+  .feed { padding-block: 0.3rem }
+  .tools { gap: 0.35rem; margin-top: 0.2rem }
+  .tools button { flex-direction: row; gap: 0.3rem; min-height: 2.4rem; padding: 0 }
 }

@@ -1,6 +1,13 @@
 // Steps and readings that the page tests share.
-import test_tabs { BrowserTab, css, wait }
+import test_tabs { BrowserTab, css, open_tab, wait }
 import ./span { written }
+
+// The simulated browser has no audio, so with the sound on a test would move to Chromium.
+pub fn open_muted() -> BrowserTab {
+  tab = open_tab("/")
+  if tab.attribute("Mute", "aria-pressed") == "false" { tab.click("Mute") }
+  tab
+}
 
 // Presses the buttons for these moves, and lets the span come to rest.
 pub fn play(tab: BrowserTab, moves: Literal) {

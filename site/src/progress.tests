@@ -1,10 +1,10 @@
-import test_tabs { css, open_tab, wait }
-import ./helpers { drawn_span, open_level, play, status, tally }
+import test_tabs { css, wait }
+import ./helpers { open_muted, drawn_span, open_level, play, status, tally }
 
 with test_tabs
 
 test "a win at par earns three stars, and leads to the next level" {
-  tab = open_tab("/")
+  tab = open_muted()
   play(tab, "----")
   expect status(tab) == "Across in 4 moves. It can't be done in fewer!"
   expect tab.count(css(".result .earned")) == 3 and tab.is_focused("Next level")
@@ -18,7 +18,7 @@ test "a win at par earns three stars, and leads to the next level" {
 }
 
 test "the landing doesn't count until every parcel is hooked" {
-  tab = open_tab("/")
+  tab = open_muted()
   open_level(tab, "Special Delivery")
   play(tab, "---")
   expect status(tab) == "That's the landing, but there's still 1 parcel to hook."
@@ -28,7 +28,7 @@ test "the landing doesn't count until every parcel is hooked" {
 }
 
 test "the list shows the best win on each level, even after a worse one and a reload" {
-  tab = open_tab("/")
+  tab = open_muted()
   play(tab, "----")
   tab.click("Next level")
   play(tab, "---^---")
@@ -44,7 +44,7 @@ test "the list shows the best win on each level, even after a worse one and a re
 }
 
 test "wins in two tabs are both kept" {
-  (first, second) = (open_tab("/"), open_tab("/"))
+  (first, second) = (open_muted(), open_muted())
   open_level(second, "Special Delivery")
   play(first, "---")
   play(second, "-^---")
@@ -54,7 +54,7 @@ test "wins in two tabs are both kept" {
 }
 
 test "a reload comes back to the attempt, which can still be undone" {
-  tab = open_tab("/")
+  tab = open_muted()
   open_level(tab, "Mind the Mast")
   play(tab, "v-^-")
   tab.click("Undo")
@@ -70,7 +70,7 @@ test "a reload comes back to the attempt, which can still be undone" {
 }
 
 test "a saved attempt stops at a move that the rules refuse" {
-  tab = open_tab("/")
+  tab = open_muted()
   tab.store(
     :local,
     "bookmark",
@@ -81,14 +81,14 @@ test "a saved attempt stops at a move that the rules refuse" {
 }
 
 test "a saved attempt that makes no sense is ignored" {
-  tab = open_tab("/")
+  tab = open_muted()
   tab.store(:local, "bookmark", each("oops", `{"level":"Gone","moves":["straight"]}`))
   tab.reload()
   expect tab.texts(css("h2")) == ["First Stretch"] and tally(tab)[0] == "0"
 }
 
 test "picking the level that's being played keeps the attempt, and keys in the list feed nothing" {
-  tab = open_tab("/")
+  tab = open_muted()
   play(tab, "-")
   tab.click("Levels")
   tab.press("right")
@@ -97,14 +97,14 @@ test "picking the level that's being played keeps the attempt, and keys in the l
 }
 
 test "changing level in the middle of a swing shows the new span at once" {
-  tab = open_tab("/")
+  tab = open_muted()
   tab.click("Straight")
   open_level(tab, "Special Delivery")
   expect drawn_span(tab) == "0.0,0.0 50.0,-86.6 0.0,-173.2 50.0,-259.8"
 }
 
 test "a curl that meets the tail is refused" {
-  tab = open_tab("/")
+  tab = open_muted()
   open_level(tab, "Tail Chaser")
   play(tab, "^")
   expect status(tab) == "Up is refused: the span would cross itself."
@@ -113,7 +113,7 @@ test "a curl that meets the tail is refused" {
 
 test "every level can be won with the buttons, for all the stars" {
   set_time_limit(120s)
-  tab = open_tab("/")
+  tab = open_muted()
   for index, level in levels {
     if index > 0 { tab.click("Next level") }
     for bend in level.recording { tab.click(bend.label) }

@@ -2,6 +2,7 @@
 // and a recording never earns a star.
 import ./game { Game }
 import ./motion
+import ./sound
 import ./span { Bend }
 
 // This stays on its last move until the player goes back to their attempt.
@@ -15,8 +16,10 @@ pub action play(start: Game, moves: List<Bend>) {
   @game = playing
   for bend in moves {
     await sleep(1s)
+    next = playing.after(bend) else panic("no move of a recording is refused")
     motion.feed(playing.span, bend)
-    playing = playing.after(bend) else panic("no move of a recording is refused")
+    sound.move(bend, playing, next)
+    playing = next
     @game = playing
   }
 }

@@ -1,10 +1,10 @@
-import test_tabs { css, open_tab, wait }
-import ./helpers { drawn_span, open_level, play, tally }
+import test_tabs { css, wait }
+import ./helpers { open_muted, drawn_span, open_level, play, tally }
 
 with test_tabs
 
 test "the recording crosses, earns nothing, and leaves the attempt as it was" {
-  tab = open_tab("/")
+  tab = open_muted()
   open_level(tab, "Special Delivery")
   play(tab, "v")
   before = drawn_span(tab)
@@ -24,7 +24,7 @@ test "the recording crosses, earns nothing, and leaves the attempt as it was" {
 }
 
 test "keys can't change the attempt while the recording plays" {
-  tab = open_tab("/")
+  tab = open_muted()
   play(tab, "--")
   for key in ["w", "right", "left", "left", "r", "h", "w"] { tab.press(key) }
   wait(5s)
@@ -32,7 +32,7 @@ test "keys can't change the attempt while the recording plays" {
 }
 
 test "changing level stops the recording" {
-  tab = open_tab("/")
+  tab = open_muted()
   tab.click("Watch")
   wait(1200ms)
   open_level(tab, "Special Delivery")

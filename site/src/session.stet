@@ -8,6 +8,7 @@ import ./motion
 import ./progress
 import ./replay
 import ./solver { shortest_finish }
+import ./sound
 import ./span { Bend }
 
 pub data Refusal { bend: Bend, contact: Contact }
@@ -67,6 +68,7 @@ pub fn feed(bend: Bend) {
     :moved => {
       clear_marks()
       motion.feed(before.span, bend)
+      sound.move(bend, before, @attempt)
       @history.record(before)
       if @attempt.is_won() { progress.add_win(@level, @attempt.moves.size) }
       progress.keep_attempt(@level, @attempt.moves)
@@ -75,6 +77,7 @@ pub fn feed(bend: Bend) {
       clear_marks()
       @refusal = Refusal { bend, contact }
       motion.recoil(before.span, bend)
+      sound.bump()
     }
     :already_won => {}
   }

@@ -10,3 +10,13 @@ dd { margin: 0; font: 700 1.45rem var(--font-heading); font-variant-numeric: lin
 /* It keeps its height, so that the buttons never move under a finger. */
 .message { display: grid; align-items: center; min-height: calc(2lh + 1rem); padding: 0.5rem 0.75rem; border-radius: 10px; background: #ffffff10 }
 .message.refused { background: #8d1f2c; color: white }
+
+@media (max-width: 760px), (orientation: portrait) {
+  hgroup { gap: 0 }
+  h2 { font-size: 1.4rem }
+  .advice { min-height: 0; font-size: 0.87rem; line-height: 1.3 }
+  .tally { padding: 0 0 0.3rem; border: 0; display: flex; gap: 1.25rem }
+  .tally div { display: flex; align-items: baseline; gap: 0.4rem }
+  dd { font-size: 1.1rem }
+  .message { min-height: calc(2lh + 0.3rem); padding-block: 0.15rem; font-size: 0.87rem; line-height: 1.25 }
+}

@@ -1,0 +1,51 @@
+// The rules, in a player's words.
+import icons { Icon }
+import widgets/dialog { Dialog }
+import widgets/shortcuts
+import ./bead { BeadIcon }
+import ./commands { commands }
+import ./span { Bend, Span, written }
+
+pub view Help(on.close) {
+  <Dialog class="help" aria-label="How to play" on.close={on.close()}>
+    <header>
+      <h2>"How to play"</h2>
+      <button class="ghost icon" aria-label="Close" on.click={on.close()}>
+        <Icon name={icons.x}/>
+      </button>
+    </header>
+    <p>
+      "You only ever set the first hinge. Every other bend crawls one hinge outward, and the last one drops off the tip."
+    </p>
+    <Example/>
+    <ul>
+      <li>"Rest the tip on each parcel to hook it. Then rest it on the landing."</li>
+      <li>
+        "The span may swing past anything, but it can't come to rest on itself or on an obstacle. That move is refused, and costs nothing."
+      </li>
+      <li>"The dotted lines show where each allowed move leads."</li>
+      <li>"Pick a parcel or the landing to sketch a shape that reaches it."</li>
+      <li>"Par is the fewest moves possible, and earns three stars."</li>
+    </ul>
+    <shortcuts.Sheet class="wide-only" commands={commands}/>
+  </Dialog>
+}
+
+view Example() {
+  before = Span(written("^-v-"))
+
+  <div class="example">
+    <Hinges label="Before" bends={before.bends}/>
+    <Hinges label="Feed Down" bends={before.fed(:down).bends}/>
+    <Hinges label="Feed Up" bends={before.fed(:down).fed(:up).bends}/>
+  </div>
+}
+
+view Hinges(label: Str, bends: [Bend]) {
+  <strong>{label}</strong>
+  <span class="hinges" role="img" aria-label={bends.map(bend => bend.label).join(", ")}>
+    <small>"base"</small>
+    for i, bend in bends key i { <BeadIcon bend={bend}/> }
+    <small>"tip"</small>
+  </span>
+}
