@@ -14,6 +14,7 @@
 }
 
 body { background: var(--panel) }
+h1, h2, h3, p, dl { margin: 0 }
 button:not(.plain, .primary, .ghost) { background: #ffffff18 }
 button:not(.plain, .primary, .ghost):hover:enabled { background: #ffffff2c }
 

@@ -58,8 +58,7 @@ test "picking a parcel sketches the shapes that reach it, one after another" {
   expect tab.texts(css(".plan h3")) == ["Shape 3 of 3"]
   expect tab.texts(css(".steps li")) == ["Down", "Straight", "Up"]
   expect tab.texts(css(".outline text")) == ["3", "2", "1"]
-  expect tab.texts(css(".instruction"))
-    == ["Feed these in order. The first ends up nearest the tip."]
+  expect tab.texts(css(".instruction")) == ["Feed these in order. The tip's bend goes in first."]
 
   tab.click("Next shape")
   expect tab.texts(css(".plan h3")) == ["Shape 1 of 3"] and tally(tab)[0] == "0"
@@ -85,7 +84,7 @@ test "a sketch warns when its bends can't be fed from here" {
   open_level(tab, "Tail Chaser")
   play(tab, "---")
   tab.click("The landing")
-  warning = "From here, one of these would be refused. Feed something else first."
+  warning = "It's blocked from here. Feed something else first."
   expect tab.texts(css(".instruction")) == [warning]
   tab.click("Restart")
   tab.click("Rub out the sketch")

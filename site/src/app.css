@@ -14,17 +14,18 @@ h1 { flex: 1; color: #b7e678; font-size: 1.1rem; font-style: italic }
 .controls { grid-area: controls; display: flex; flex-direction: column; gap: 0.9rem; padding: 0.75rem 1.25rem 1.25rem }
 .picture { grid-area: picture; position: sticky; top: 0; height: 100dvh }
 
-/* On a tall screen the picture goes between the heading and the buttons. */
-@media (max-width: 760px), (orientation: portrait) {
-  main {
-    grid-template: "header" auto "about" auto "picture" minmax(17rem, 1fr) "controls" auto / minmax(0, 1fr);
-    --feed-height: 4.4rem;
-  }
-
+@media (orientation: portrait), (max-height: 640px) {
+  main { --feed-height: 4.4rem }
   header { padding: 0.2rem 0.4rem 0 0.75rem }
   .about { gap: 0.3rem; padding: 0.3rem 0.75rem 0 }
   .about > button { top: 0.4rem; right: 0.75rem }
+  .controls { gap: 0.55rem; padding: 0.4rem 0.75rem 0.6rem }
+}
+
+/* On a tall screen the picture goes between the heading and the buttons. */
+@media (orientation: portrait) {
+  main { grid-template: "header" auto "about" auto "picture" minmax(17rem, 1fr) "controls" auto / minmax(0, 1fr) }
   .picture { position: relative; height: auto }
   .picture > :global(svg) { position: absolute }
-  .controls { gap: 0.55rem; width: min(100%, 36rem); margin-inline: auto; padding: 0.4rem 0.75rem 0.6rem }
+  .controls { width: min(100%, 36rem); margin-inline: auto }
 }

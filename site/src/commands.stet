@@ -13,7 +13,7 @@ pub const commands: List<Command<Action>> = [
   Command { id: :undo, label: "Undo", keys: "left" },
   Command { id: :restart, label: "Restart", keys: "r" },
   Command { id: :hint, label: "Hint", keys: "h" },
-  Command { id: :watch, label: "Watch the recording, or stop", keys: "w" },
+  Command { id: :watch, label: "Watch, or stop watching", keys: "w" },
 ]
 
 pub fn key_for(id: Action) -> Keys {

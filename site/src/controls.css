@@ -33,7 +33,7 @@
   .key { display: none }
 }
 
-@media (max-width: 760px), (orientation: portrait) {
+@media (orientation: portrait), (max-height: 640px) {
   .key { display: none }
   .feed { padding-block: 0.3rem }
   .tools { gap: 0.35rem; margin-top: 0.2rem }

@@ -27,7 +27,7 @@ pub view Help(on.close) {
       <li>"Pick a parcel or the landing to sketch a shape that reaches it."</li>
       <li>"Par is the fewest moves possible, and earns three stars."</li>
     </ul>
-    <shortcuts.Sheet class="wide-only" commands={commands}/>
+    <shortcuts.Sheet class="keys" commands={commands}/>
   </Dialog>
 }
 

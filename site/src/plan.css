@@ -23,7 +23,7 @@ h3 { flex: 1; margin: 0; color: #dcc8ff; font-size: 0.95rem }
 .steps [aria-current] { box-shadow: 0 0 0 2.5px #dcc8ff }
 
 /* It keeps one height here, so that the picture doesn't jump when a sketch appears. */
-@media (max-width: 760px), (orientation: portrait) {
+@media (orientation: portrait), (max-height: 640px) {
   .plan { grid-template-columns: 1fr auto; gap: 0.15rem; min-height: 4.7rem; padding: 0.2rem 0.5rem; --bead-size: 1.45rem }
   .invitation, .instruction { grid-column: 1 / -1; font-size: 0.85rem; line-height: 1.25 }
   .heading { grid-area: 1 / 2 }

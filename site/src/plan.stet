@@ -81,13 +81,9 @@ pub view Steps(bends: [Bend], done: Int) {
 fn instruction(recipe: Recipe) -> Text {
   left = recipe.order.size - recipe.already_in
   if left == 0 { return "The span is in this shape now." }
-  if not recipe.is_direct {
-    return "From here, one of these would be refused. Feed something else first."
-  }
+  if not recipe.is_direct { return "It's blocked from here. Feed something else first." }
 
-  if recipe.already_in == 0 {
-    return "Feed these in order. The first ends up nearest the tip."
-  }
+  if recipe.already_in == 0 { return "Feed these in order. The tip's bend goes in first." }
 
   "{recipe.already_in} already in, and {left} to go."
 }

@@ -17,7 +17,7 @@ import ./spot { column, row }
 import ./swing { resting }
 
 // The box holds every shape that the span can rest in. The scenery runs on outside it.
-pub fn view_box(level: Level) -> Text {
+fn view_box(level: Level) -> Text {
   (left, right) = (column(tower_edge) - 115.0, column(level.landing.x) + 255.0)
   (top, bottom) = (row(level.wire_row) - 70.0, row(level.water_row) + 70.0)
   "{left} {top.round()} {right - left} {(bottom - top).round()}"
@@ -25,12 +25,13 @@ pub fn view_box(level: Level) -> Text {
 
 pub view Stage() {
   (level, game) = (session.level, session.game)
+  hinges = game.span.bends.map(bend => bend.label).join(", ")
 
   <svg
     class="stage {level.chapter.name}"
     viewBox={view_box(level)}
     role="group"
-    aria-label="The bridge"
+    aria-label="The bridge. From the base, its hinges are: {hinges}"
   >
     <Patterns/>
     <Backdrop level={level}/>

@@ -11,7 +11,7 @@ dd { margin: 0; font: 700 1.45rem var(--font-heading); font-variant-numeric: lin
 .message { display: grid; align-items: center; min-height: calc(2lh + 1rem); padding: 0.5rem 0.75rem; border-radius: 10px; background: #ffffff10 }
 .message.refused { background: #8d1f2c; color: white }
 
-@media (max-width: 760px), (orientation: portrait) {
+@media (orientation: portrait), (max-height: 640px) {
   hgroup { gap: 0 }
   h2 { font-size: 1.4rem }
   .advice { min-height: 0; font-size: 0.87rem; line-height: 1.3 }

@@ -1,0 +1,13 @@
+import ./levels { levels }
+
+test "every shape that the span can rest in is inside the picture" {
+  level = levels[each(0..levels.size)]
+  numbers = view_box(level).words().list().filter_map(word => word.to_float())
+  [left, top, width, height] = numbers else panic("the box has another form")
+
+  // The head is the widest part, and no joint can get further right than a straight span's tip.
+  margin = 30.0
+  expect 100.0 * F64(level.start.size) + margin < left + width
+  expect left < column(tower_edge) - margin
+  expect top < row(level.wire_row) - margin and row(level.water_row) + margin < top + height
+}
