@@ -7,6 +7,7 @@
 .result button { width: 100%; min-height: 2.75rem; font-size: 1.05rem }
 
 @media (prefers-reduced-motion: no-preference) {
+  .result button { animation: arrive 0.7s }
   .result .earned { animation: earn 0.45s 0.3s backwards }
   .result .earned:nth-child(2) { animation-delay: 0.5s }
   .result .earned:nth-child(3) { animation-delay: 0.7s }
@@ -15,4 +16,10 @@
 @keyframes earn {
   from { scale: 0; rotate: -70deg }
   65% { scale: 1.35 }
+}
+
+/* The button takes the place of the feed buttons, so it ignores a press that was meant for them. */
+@keyframes arrive {
+  from { opacity: 0; pointer-events: none }
+  to { pointer-events: none }
 }
