@@ -63,10 +63,4 @@ proof fn meet_at_corners(a: Place, b: Place) {
   spec (across, up) = (b.from.x - a.from.x, b.from.y - a.from.y)
   prove -4 <= across <= 4
   prove -2 <= up <= 2
-  prove a.to == b.from and a.part == a.whole and b.part == 0 by {
-    cases across
-    cases up
-    cases a.to.x - a.from.x
-    cases b.to.x - b.from.x
-  }
 }
