@@ -13,6 +13,8 @@ test "each move that's allowed has a preview of where it leads" {
     == "0.0,0.0 100.0,0.0 150.0,-86.6 100.0,-173.2"
   expect tab.attribute(css(".bend-down > .route"), "points")
     == "0.0,0.0 50.0,86.6 150.0,86.6 200.0,0.0"
+  expect tab.attribute(css(".preview.bend-down .bead"), "transform")
+    == "translate(200.0,0.0) scale(0.75)"
   play(tab, "---")
   expect tab.count(css(".preview")) == 2 and tab.count(css(".preview.bend-down")) == 0
 }
@@ -58,6 +60,7 @@ test "picking a parcel sketches the shapes that reach it, one after another" {
   expect tab.texts(css(".plan h3")) == ["Shape 3 of 3"]
   expect tab.texts(css(".steps li")) == ["Down", "Straight", "Up"]
   expect tab.texts(css(".outline text")) == ["3", "2", "1"]
+  expect tab.count(css(".outline [transform='translate(100.0,-173.2)'] .bend-down")) == 1
   expect tab.texts(css(".instruction")) == ["Feed these in order. The tip's bend goes in first."]
 
   tab.click("Next shape")

@@ -1,5 +1,5 @@
 import test_tabs { css, role, wait }
-import ./helpers { open_muted, drawn_span, has_bead, play, status, tally }
+import ./helpers { open_level, open_muted, drawn_span, has_bead, play, status, tally }
 
 with test_tabs
 
@@ -139,4 +139,13 @@ test "the help explains a move, and Escape closes it" {
 
   tab.press("escape")
   expect tab.count(css("dialog")) == 0
+}
+
+test "an airship, a rock and a lantern are drawn where the level has them" {
+  tab = open_muted()
+  open_level(tab, "Night Freight")
+  expect tab.attribute(role(:img, "An airship"), "transform") == "translate(200.0,-433.0)"
+  expect tab.attribute(role(:img, "A rock"), "transform") == "translate(350.0,86.6)"
+  open_level(tab, "Lamplighter")
+  expect tab.attribute(role(:img, "A lantern"), "transform") == "translate(250.0,-259.8)"
 }

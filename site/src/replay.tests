@@ -39,3 +39,12 @@ test "changing level stops the recording" {
   wait(5s)
   expect tally(tab) == ["0", "5", "0 of 1"] and tab.is_visible("Watch")
 }
+
+test "a sketch is put away during the recording" {
+  tab = open_muted()
+  tab.click("The landing")
+  tab.click("Watch")
+  expect tab.count(css(".chalk")) == 0
+  tab.click("Back to my attempt")
+  expect tab.count(css(".chalk")) == 1
+}
