@@ -85,7 +85,7 @@ view Lantern(drop: F64, ...g) {
 // It's a segment and a half long, and its tail is at the origin.
 view Airship(...g) {
   <g class="hazard" role="img" aria-label="An airship" ...>
-    <path class="pennant" d="M 40 0 L 16 -30 h -20 l 8 30 l -8 30 h 20 Z"/>
+    <path class="pennant" d="M 50 0 L 16 -35 h -22 l 8 35 l -8 35 h 22 Z"/>
     <rect class="hull" x="52" y="24" width="50" height="22" rx="8"/>
     <ellipse class="sail" cx="75" rx="88" ry="32"/>
     <path class="seams" d="M -12 0 q 87 -30 174 0 q -87 30 -174 0"/>
