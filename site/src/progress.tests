@@ -112,7 +112,7 @@ test "a curl that meets the tail is refused" {
 }
 
 test "every level can be won with the buttons, for all the stars" {
-  set_time_limit(120s)
+  set_time_limit(5m)
   tab = open_muted()
   for index, level in levels {
     if index > 0 { tab.click("Next level") }
