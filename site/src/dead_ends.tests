@@ -1,0 +1,55 @@
+// Page tests of what the message says once a level can't be won.
+import test_tabs { css }
+import ./helpers { drawn_span, open_level, open_muted, play, status, tally }
+
+with test_tabs
+
+const dead_end = "There's no way across from here. Undo to back out."
+
+test "a first move into a dead end is counted and pointed out, until it's undone" {
+  tab = open_muted()
+  play(tab, "v")
+  expect tally(tab)[0] == "1" and status(tab) == dead_end
+  tab.click("Undo")
+  expect status(tab) == "Hook 1 parcel with the tip, then reach the landing."
+}
+
+test "in a dead end a refusal still comes first, and the landing doesn't help" {
+  tab = open_muted()
+  play(tab, "v-")
+  expect status(tab) == "Straight is refused: the span would hit a mast."
+  expect tab.count(css(".contact")) == 1
+  play(tab, "^----")
+  expect drawn_span(tab) == "0.0,0.0 100.0,0.0 200.0,0.0 300.0,0.0 400.0,0.0"
+  expect tally(tab)[0] == "6" and status(tab) == dead_end
+}
+
+test "a dead end is still pointed out after a reload, the recording, or a Restart that's undone" {
+  tab = open_muted()
+  open_level(tab, "Mind the Mast")
+  play(tab, "-")
+  expect status(tab) == "Hook 1 parcel with the tip, then reach the landing."
+  play(tab, "-")
+  expect status(tab) == dead_end
+  tab.reload()
+  expect status(tab) == dead_end
+
+  tab.click("Watch")
+  expect status(tab) == "This is the recorded crossing. Your own attempt is kept as it was."
+  tab.click("Back to my attempt")
+  expect status(tab) == dead_end
+
+  tab.click("Restart")
+  expect status(tab) == "Hook 1 parcel with the tip, then reach the landing."
+  tab.click("Undo")
+  expect status(tab) == dead_end
+}
+
+test "on the largest level, a dead end is pointed out on the very move that enters it" {
+  tab = open_muted()
+  open_level(tab, "Last Post")
+  play(tab, "^---")
+  expect status(tab) == "Hook 4 parcels with the tip, then reach the landing."
+  play(tab, "-")
+  expect tally(tab)[0] == "5" and status(tab) == dead_end
+}
