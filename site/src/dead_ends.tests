@@ -1,6 +1,10 @@
 // Page tests of what the message says once a level can't be won.
-import test_tabs { css }
+import test_tabs { BrowserTab, css }
+import ./game { Game }
 import ./helpers { drawn_span, open_level, open_muted, play, status, tally }
+import ./levels { levels }
+import ./solver { shortest_finish }
+import ./span { Bend }
 
 with test_tabs
 
@@ -52,4 +56,41 @@ test "on the largest level, a dead end is pointed out on the very move that ente
   expect status(tab) == "Hook 4 parcels with the tip, then reach the landing."
   play(tab, "-")
   expect tally(tab)[0] == "5" and status(tab) == dead_end
+}
+
+// A search of the game itself says whether it can be won.
+fn expect_true_message(tab: BrowserTab, game: Game) {
+  message = status(tab)
+  if game.is_stuck() {
+    expect message == "Every move from here is refused. Undo to back out."
+  } else {
+    expect (message == dead_end) == (shortest_finish(game) is none)
+  }
+}
+
+type Walk = List<Bend> where it.size <= 8
+
+test "on any walk and back, the message gives up just when the level can't be won" (
+  choice: u8,
+  walk: Walk,
+) {
+  set_time_limit(120s)
+  level = levels[Int(choice) % levels.size]
+  tab = open_muted()
+  open_level(tab, level.name)
+  var game = Game.start(level) else panic("the level can't start")
+  var earlier = List<Game>()
+  for bend in walk {
+    next = game.after(bend) else continue
+    earlier.push(replace(edit game, next))
+    tab.click(bend.label)
+    expect_true_message(tab, game)
+  }
+
+  tab.reload()
+  expect_true_message(tab, game)
+  for before in reverse earlier {
+    tab.click("Undo")
+    expect_true_message(tab, before)
+  }
 }
