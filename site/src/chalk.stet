@@ -1,7 +1,7 @@
 // The outline that a player has asked for, of a shape that reaches a parcel or the landing.
 import ./replay
 import ./session
-import ./shapes { quickest_first, shapes_reaching }
+import ./shapes { quickest_first }
 import ./span { Point, Span }
 
 pub data Sketch { target: Point, shapes: List<Span>, chosen: Int = 0 }
@@ -24,8 +24,8 @@ pub fn pick(target: Point) {
   if edit @picked is some(sketch) and sketch.target == target {
     sketch.chosen = (sketch.chosen + 1) % sketch.shapes.size
   } else {
-    // The search begins at the level's start, so the list still holds after an Undo.
-    shapes = shapes_reaching(session.new_game(session.level_index), target)
+    // The chart begins at the level's start, so the list still holds after an Undo.
+    shapes = session.chart.shapes_reaching(target)
     @picked = Sketch { target, shapes: quickest_first(shapes, session.game) }
   }
 }

@@ -1,6 +1,7 @@
 // The game that's being played, and everything that a player can do to it.
 import extra/undo { History }
 import ./chalk
+import ./chart { Chart }
 import ./contact { Contact }
 import ./game { Game }
 import ./levels { levels }
@@ -17,6 +18,7 @@ pub type Hint = next(bend: Bend, moves_left: Int) | dead_end
 
 pub var level_index = 0
 pub live level = levels[@level_index]
+pub live chart = Chart(new_game(@level_index))
 var attempt = new_game(0)
 var history = History<Game>.new()
 pub live can_undo = @history.can_undo()
@@ -28,7 +30,7 @@ pub live game = replay.game else @attempt
 pub var refusal: Refusal? = none
 pub var hint: Hint? = none
 
-pub fn new_game(index: Int) -> Game {
+fn new_game(index: Int) -> Game {
   Game.start(levels[index]) else panic("every level is proved to have a recording, so it starts")
 }
 

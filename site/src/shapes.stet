@@ -1,26 +1,6 @@
-// Finds the shapes that put the tip on a point, and what has to be fed to make one.
-import ./contact { first_contact }
+// Finds what has to be fed to make a shape.
 import ./game { Game }
-import ./span { Bend, Point, Span }
-
-// Every shape with its tip on `target` that some moves can lead to.
-pub fn shapes_reaching(game: Game, target: Point) -> List<Span> {
-  var reached: List<Span> = [game.span]
-  var seen = Set.of([game.span.bends])
-  var next = 0
-  while next < reached.size {
-    for bend in Bend.all {
-      span = reached[next].fed(bend)
-      if seen.has(span.bends) or first_contact(span, game.obstacles) is not none { continue }
-      seen.add(span.bends)
-      reached.push(span)
-    }
-
-    next += 1
-  }
-
-  reached.filter(span => span.tip() == target)
-}
+import ./span { Bend, Span }
 
 // `order` has a shape's bends as they're fed, so the tip's comes first. `is_direct` says whether
 // the ones that aren't in yet can be fed now, with none refused.

@@ -1,12 +1,14 @@
+import ./chart { Chart }
 import ./levels { levels }
-import ./span { written }
+import ./span { Point, written }
 
 fn start(index: Int) -> Game {
   Game.start(levels[index]) else panic("the level can't start")
 }
 
 test "three shapes of three segments reach a point, and the quickest comes first" {
-  shapes = quickest_first(shapes_reaching(start(1), Point { x: 4, y: 2 }).reversed(), start(1))
+  shapes =
+    quickest_first(Chart(start(1)).shapes_reaching(Point { x: 4, y: 2 }).reversed(), start(1))
   expect shapes.map(shape => shape.bends) == [written("^v^"), written("^-v"), written("-^-")]
 }
 
@@ -21,7 +23,7 @@ test "bends that are already at the base needn't be fed again" {
 test "a recipe makes its shape exactly when it's called direct" {
   index = each(0..levels.size)
   for target in levels[index].parcels + [levels[index].landing] {
-    shapes = shapes_reaching(start(index), target)
+    shapes = Chart(start(index)).shapes_reaching(target)
     expect not shapes.is_empty()
     for shape in shapes {
       var game = start(index)
@@ -36,7 +38,7 @@ test "a recipe makes its shape exactly when it's called direct" {
 // The snail walks across at the end, and can't hang upside down.
 test "a span that reaches the landing never doubles back" {
   index = each(0..levels.size)
-  for shape in shapes_reaching(start(index), levels[index].landing) {
+  for shape in Chart(start(index)).shapes_reaching(levels[index].landing) {
     for i in 1..shape.joints.size { expect shape.joints[i].x > shape.joints[i - 1].x }
   }
 }

@@ -1,0 +1,41 @@
+// Every shape that a level's span can be brought to, and the moves between them.
+//
+// Looking for contacts is the slow part of a search. A chart does that once for the level, so a
+// search of it is quick enough to run after every move.
+import ./contact { first_contact }
+import ./game { Game }
+import ./span { Bend, Point, Span }
+
+// A shape's number is its place in `shapes`. Its exits are the numbers of the shapes that one
+// allowed move leads to.
+pub type Chart { shapes: List<Span>, numbers: Map<List<Bend>, Int>, exits: List<List<Int>> }
+
+pub fn Chart.new(start: Game) -> Chart {
+  var chart = Chart { shapes: [start.span], numbers: Map(), exits: [] }
+  chart.numbers[start.span.bends] = 0
+  while chart.exits.size < chart.shapes.size {
+    var exits = List<Int>()
+    for bend in Bend.all {
+      shape = chart.shapes[chart.exits.size].fed(bend)
+      if not chart.numbers.has(shape.bends) {
+        if first_contact(shape, start.obstacles) is not none { continue }
+        chart.numbers[shape.bends] = chart.shapes.size
+        chart.shapes.push(shape)
+      }
+
+      exits.push(chart.number_of(shape))
+    }
+
+    chart.exits.push(exits)
+  }
+
+  chart
+}
+
+fn Chart.number_of(self, shape: Span) -> Int {
+  @numbers.get(shape.bends) else panic("no moves on this level make that shape")
+}
+
+pub fn Chart.shapes_reaching(self, target: Point) -> List<Span> {
+  @shapes.filter(shape => shape.tip() == target)
+}
