@@ -11,6 +11,7 @@ It's written in Stet, whose pages are experimental. It has been tried only in Ch
 - Feed a bend with the three buttons, or with ↑, → and ↓. Undo is ←.
 - Dotted lines show where each allowed move leads.
 - Pick a parcel or the landing to sketch a shape that reaches it, with the bends to feed.
+- As soon as the level can't be won, the message says that there's no way across. The move still counts, and Undo backs out of it.
 - Hint (H) gives the next move of a shortest finish, and Watch (W) plays the level's recording. Hints are free, and a recording earns nothing.
 - Par earns three stars, up to half as many moves again (rounded up) earns two, and any other win earns one.
 
@@ -29,6 +30,7 @@ A bend turns 60°, so every joint rests on a grid of triangles and the rules use
 
 **Only tested:**
 - That the grid's six directions are real 60° turns, and that a level is won just when every parcel is collected and the tip is on the landing. Both are compared with a model that uses trigonometry.
+- That the page says there's no way across just when the level can't be won. The search behind that is compared with a plain survey of the game, at every position of every level.
 - That par can't be beaten, and that hints and sketches are right. These come from searches that aren't proved.
 - What the page shows and does: the drawn span, the contact's mark, the counts, Undo, the recording, saving, the keys and the layouts.
 
@@ -41,7 +43,7 @@ It's all in site/src. A file's styles and tests are beside it, under the same na
 |-|-|
 | span, contact, game, level, levels, records | The rules and their claims |
 | clearance | The proof that checking grid points finds every contact |
-| solver, shapes | The searches behind hints and sketches |
+| solver, chart, shapes | The searches behind hints, dead ends and sketches |
 | session, replay, chalk, motion, progress, sound, commands | The page's state |
 | spot, swing | Positions in the picture, at rest and during a swing |
 | stage, backdrop, gorge, hazards, caterpillar, bead, post, snail, ghosts | The picture |

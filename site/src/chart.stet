@@ -39,3 +39,24 @@ fn Chart.number_of(self, shape: Span) -> Int {
 pub fn Chart.shapes_reaching(self, target: Point) -> List<Span> {
   @shapes.filter(shape => shape.tip() == target)
 }
+
+// Whether the game is won, or some further moves win it.
+pub fn Chart.can_be_won(self, game: Game) -> Bool {
+  // A position is a shape's number, and a bit for each parcel that has been hooked on the way.
+  hooks = @shapes.map(shape => game.waiting.find(shape.tip()).map(parcel => 1 << parcel) else 0)
+  all_hooked = (1 << game.waiting.size) - 1
+  var seen = List.filled(@shapes.size * (all_hooked + 1), false)
+  var to_visit: List<(Int, Int)> = [(@number_of(game.span), 0)]
+  while to_visit.pop() is some((shape, hooked)) {
+    if hooked == all_hooked and @shapes[shape].tip() == game.landing { return true }
+    for next in @exits[shape] {
+      now_hooked = hooked | hooks[next]
+      position = now_hooked * @shapes.size + next
+      if seen[position] { continue }
+      seen[position] = true
+      to_visit.push((next, now_hooked))
+    }
+  }
+
+  false
+}

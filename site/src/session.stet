@@ -22,6 +22,7 @@ pub live chart = Chart(new_game(@level_index))
 var attempt = new_game(0)
 var history = History<Game>.new()
 pub live can_undo = @history.can_undo()
+pub live can_be_won = @chart.can_be_won(@attempt)
 
 // The game that's on the screen.
 pub live game = replay.game else @attempt

@@ -3,6 +3,8 @@ import ./levels { levels }
 import ./replay
 import ./session { Hint, Refusal }
 
+const no_way_across = "There's no way across from here. Undo to back out."
+
 pub view LevelHeading() {
   <hgroup>
     <p class="eyebrow">"Level {session.level_index + 1} of {levels.size}"</p>
@@ -34,6 +36,7 @@ fn message() -> Text {
   if session.refusal is some(refusal) { return explain(refusal) }
   if session.hint is some(hint) { return advise(hint) }
   if game.is_stuck() { return "Every move from here is refused. Undo to back out." }
+  if not session.can_be_won { return no_way_across }
   if game.is_won() { return praise(game.moves.size, session.level.par()) }
   if game.waiting.is_empty() {
     return "That's all the parcels. Now rest the tip on the landing."
@@ -51,7 +54,7 @@ fn advise(hint: Hint) -> Text {
   match hint {
     :next(bend, moves_left) =>
       "Feed {bend.label}. The shortest way from here takes {moves_left.with_noun("move", "moves")}."
-    :dead_end => "There's no way across from here. Undo to back out."
+    :dead_end => no_way_across
   }
 }
 
