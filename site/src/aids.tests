@@ -104,3 +104,19 @@ test "a sketch doesn't follow the player to another level" {
   open_level(tab, "Mind the Mast")
   expect tab.count(css(".chalk")) == 0
 }
+
+test "a sketch doesn't count on a win to get its bends past an obstacle" {
+  tab = open_muted()
+  open_level(tab, "Night Freight")
+  play(tab, "^vv--^^---^^-v")
+  tab.click("The landing")
+
+  // Feeding the rest of these would win the level part way, and the next bend would be refused.
+  order: List<Text> = ["Down", "Up", "Straight", "Straight", "Down", "Up"]
+  for _ in 0..20 {
+    if tab.texts(css(".steps li")) != order { tab.click("Next shape") }
+  }
+
+  expect tab.texts(css(".steps li")) == order
+  expect tab.texts(css(".instruction")) == ["It's blocked from here. Feed something else first."]
+}
