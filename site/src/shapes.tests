@@ -1,6 +1,8 @@
 import ./chart { Chart }
+import ./contact { first_contact }
 import ./levels { levels }
 import ./span { Point, written }
+import ./survey { survey_of }
 
 fn start(index: Int) -> Game {
   Game.start(levels[index]) else panic("the level can't start")
@@ -31,6 +33,23 @@ test "a recipe makes its shape exactly when it's called direct" {
       outcomes = recipe.order[recipe.already_in..].map(bend => game.feed(bend))
       expect recipe.is_direct == outcomes.all(outcome => outcome == :moved)
       if recipe.is_direct { expect game.span == shape and game.span.tip() == target }
+    }
+  }
+}
+
+test "from every position, the bends that a sketch says to feed are allowed, and make its shape" {
+  index = each(0..levels.size)
+  chart = Chart(start(index))
+  for game in survey_of(start(index)).games {
+    for shape in (game.waiting + [game.landing]).flat_map(target => chart.shapes_reaching(target)) {
+      recipe = recipe_for(shape, game)
+      var span = copy game.span, is_refused = false
+      for bend in recipe.order[recipe.already_in..] {
+        span = span.fed(bend)
+        if first_contact(span, game.obstacles) is not none { is_refused = true }
+      }
+
+      expect span == shape and recipe.is_direct == not is_refused
     }
   }
 }
