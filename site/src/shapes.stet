@@ -1,4 +1,5 @@
 // Finds what has to be fed to make a shape.
+import ./contact { first_contact }
 import ./game { Game }
 import ./span { Bend, Span }
 
@@ -27,10 +28,12 @@ pub fn quickest_first(shapes: [Span], game: Game) -> List<Span> {
   })
 }
 
+// This goes by the shapes alone, since a game that's won on the way would refuse nothing more.
 fn can_feed(game: Game, bends: [Bend]) -> Bool {
-  var trial = copy game
+  var span = copy game.span
   for bend in bends {
-    if trial.feed(bend) is :refused(_) { return false }
+    span = span.fed(bend)
+    if first_contact(span, game.obstacles) is not none { return false }
   }
 
   true

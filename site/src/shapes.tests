@@ -1,5 +1,4 @@
 import ./chart { Chart }
-import ./contact { first_contact }
 import ./levels { levels }
 import ./span { Point, written }
 import ./survey { survey_of }
