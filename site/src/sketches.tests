@@ -1,0 +1,79 @@
+// Page tests of what a sketch says when its bends can't be fed straight away.
+import test_tabs { BrowserTab, css }
+import ./helpers { open_level, open_muted, play, status }
+
+with test_tabs
+
+const blocked = "It's blocked from here. Feed something else first."
+const cannot_be_made = "This shape can't be made from here. Try another, or Undo."
+
+fn instruction(tab: BrowserTab) -> Text { tab.texts(css(".instruction")).join("") }
+
+// What's said of each of the landing's shapes, in the order that they're shown.
+fn landing_instructions(tab: BrowserTab, count: Int) -> List<Text> {
+  var said = List<Text>()
+  for number in 1..=count {
+    tab.click("The landing")
+    expect tab.texts(css(".plan h3")) == ["Shape {number} of {count}"]
+    expect tab.count(css(".chalk")) == 1
+    said.push(instruction(tab))
+  }
+
+  said
+}
+
+test "a shape that can't be made says so, until the move is undone" {
+  tab = open_muted()
+  play(tab, "v")
+  tab.click("Parcel 1")
+  expect instruction(tab) == cannot_be_made
+  tab.click("Undo")
+  expect instruction(tab) == "2 already in, and 2 to go."
+}
+
+test "a shape that can still be made is only blocked, even in a dead end" {
+  tab = open_muted()
+  play(tab, "v")
+  tab.click("The landing")
+  expect instruction(tab) == blocked
+  play(tab, "-^----")
+  expect instruction(tab) == "The span is in this shape now."
+  expect status(tab) == "There's no way across from here. Undo to back out."
+}
+
+test "no shape can be made when every move is refused" {
+  tab = open_muted()
+  open_level(tab, "Tail Chaser")
+  play(tab, "---")
+  expect status(tab) == "Every move from here is refused. Undo to back out."
+  expect landing_instructions(tab, 3) == [cannot_be_made, cannot_be_made, cannot_be_made]
+}
+
+test "the shapes that can't be made come after all the others" {
+  tab = open_muted()
+  open_level(tab, "Lamplighter")
+  play(tab, "v")
+  expect status(tab) == "Hook 2 parcels with the tip, then reach the landing."
+  expect landing_instructions(tab, 5) == [
+    "2 already in, and 4 to go.",
+    "1 already in, and 5 to go.",
+    blocked,
+    cannot_be_made,
+    cannot_be_made,
+  ]
+}
+
+test "it's no dead end when every shape is only blocked" {
+  tab = open_muted()
+  open_level(tab, "Humpback")
+  expect landing_instructions(tab, 3) == [blocked, blocked, blocked]
+  expect status(tab) == "Hook 1 parcel with the tip, then reach the landing."
+}
+
+test "a win on the way doesn't bring a shape within reach" {
+  tab = open_muted()
+  open_level(tab, "Tail Chaser")
+  play(tab, "vv-^^^v^-")
+  expect landing_instructions(tab, 3)
+    == ["3 already in, and 2 to go.", cannot_be_made, cannot_be_made]
+}
