@@ -1,10 +1,9 @@
 // Page tests of what the message says once a level can't be won.
 import test_tabs { BrowserTab, css }
 import ./game { Game }
-import ./helpers { drawn_span, open_level, open_muted, play, status, tally }
+import ./helpers { Walk, drawn_span, open_level, open_muted, play, status, tally }
 import ./levels { levels }
 import ./solver { shortest_finish }
-import ./span { Bend }
 
 with test_tabs
 
@@ -67,8 +66,6 @@ fn expect_true_message(tab: BrowserTab, game: Game) {
     expect (message == dead_end) == (shortest_finish(game) is none)
   }
 }
-
-type Walk = List<Bend> where it.size <= 8
 
 test "on any walk and back, the message gives up just when the level can't be won" (
   choice: u8,

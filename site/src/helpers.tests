@@ -1,6 +1,9 @@
 // Steps and readings that the page tests share.
 import test_tabs { BrowserTab, css, open_tab, wait }
-import ./span { written }
+import ./span { Bend, written }
+
+// A few moves to try, which is enough to get into a dead end on each level that has one.
+pub type Walk = List<Bend> where it.size <= 8
 
 // The simulated browser has no audio, so with the sound on a test would move to Chromium.
 pub fn open_muted() -> BrowserTab {

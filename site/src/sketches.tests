@@ -1,6 +1,10 @@
 // Page tests of what a sketch says when its bends can't be fed straight away.
 import test_tabs { BrowserTab, css }
-import ./helpers { open_level, open_muted, play, status }
+import ./game { Game }
+import ./helpers { Walk, open_level, open_muted, play, status }
+import ./levels { levels }
+import ./span { Bend }
+import ./survey { makeable_from }
 
 with test_tabs
 
@@ -76,4 +80,43 @@ test "a win on the way doesn't bring a shape within reach" {
   play(tab, "vv-^^^v^-")
   expect landing_instructions(tab, 3)
     == ["3 already in, and 2 to go.", cannot_be_made, cannot_be_made]
+}
+
+// The sketched shape's bends, from the base to the tip.
+fn sketched_bends(tab: BrowserTab) -> List<Bend> {
+  labels = tab.texts(css(".steps li")).reversed()
+  labels.map(label => Bend.all.first_where(bend => bend.label == label) else panic("not a bend"))
+}
+
+test "after any walk, just the shapes that can't be made say so, and they come last" (
+  level_choice: u8,
+  walk: Walk,
+  target_choice: u8,
+) {
+  set_time_limit(120s)
+  level = levels[Int(level_choice) % levels.size]
+  tab = open_muted()
+  open_level(tab, level.name)
+  var game = Game.start(level) else panic("the level can't start")
+  for bend in walk {
+    if game.feed(bend) == :moved { tab.click(bend.label) }
+  }
+
+  if game.is_won() { return }
+  var targets: List<Text> = ["The landing"]
+  for i, parcel in level.parcels {
+    if game.waiting.has(parcel) { targets.push("Parcel {i + 1}") }
+  }
+
+  makeable = makeable_from(game)
+  var has_given_up = false
+  tab.click(targets[Int(target_choice) % targets.size])
+  loop {
+    gives_up = instruction(tab) == cannot_be_made
+    expect gives_up == not makeable.has(sketched_bends(tab))
+    expect gives_up or not has_given_up
+    has_given_up = gives_up
+    if tab.is_visible("Next shape") { tab.click("Next shape") }
+    if tab.has_text(css(".plan h3"), "Shape 1 of") { return }
+  }
 }

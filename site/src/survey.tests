@@ -1,6 +1,7 @@
 // A slow, plain survey of a level, which the searches are compared with.
+import ./contact { first_contact }
 import ./game { Game }
-import ./span { Bend, Point }
+import ./span { Bend, Point, Span }
 
 // Every position that a player can get to. `next` has the ones that a move leads to from each.
 pub data Survey { games: List<Game>, next: List<List<Int>> }
@@ -32,4 +33,20 @@ pub fn Survey.winnable(self) -> List<Bool> {
     if wider == known { return known }
     known = wider
   }
+}
+
+// The bends of every shape that some run of allowed moves makes, with no heed to winning.
+pub fn makeable_from(game: Game) -> Set<List<Bend>> {
+  var found = Set.of([game.span.bends])
+  var to_visit: List<Span> = [game.span]
+  while to_visit.pop() is some(span) {
+    for bend in Bend.all {
+      next = span.fed(bend)
+      if found.has(next.bends) or first_contact(next, game.obstacles) is not none { continue }
+      found.add(next.bends)
+      to_visit.push(next)
+    }
+  }
+
+  found
 }
