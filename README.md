@@ -10,7 +10,8 @@ It's written in Stet, whose pages are experimental. It has been tried only in Ch
 ## How to play
 - Feed a bend with the three buttons, or with ↑, → and ↓. Undo is ←.
 - Dotted lines show where each allowed move leads.
-- Pick a parcel or the landing to sketch a shape that reaches it, with the bends to feed.
+- Pick a parcel or the landing to sketch a shape that reaches it, with the bends to feed. Pick it again for its next shape.
+- A sketch says that it's blocked if other moves have to come first, and that it can't be made if no allowed moves lead to its shape. That goes by the shapes alone, even if the level would be won on the way. The shapes that can't be made are listed last. The order is set when a target is first picked, and later moves don't shuffle it.
 - As soon as the level can't be won, the message says that there's no way across. The move still counts, and Undo backs out of it.
 - Hint (H) gives the next move of a shortest finish, and Watch (W) plays the level's recording. Hints are free, and a recording earns nothing.
 - Par earns three stars, up to half as many moves again (rounded up) earns two, and any other win earns one.
@@ -31,7 +32,8 @@ A bend turns 60°, so every joint rests on a grid of triangles and the rules use
 **Only tested:**
 - That the grid's six directions are real 60° turns, and that a level is won just when every parcel is collected and the tip is on the landing. Both are compared with a model that uses trigonometry.
 - That the page says there's no way across just when the level can't be won. The search behind that is compared with a plain survey of the game, at every position of every level.
-- That par can't be beaten, and that hints and sketches are right. These come from searches that aren't proved.
+- That a sketch tells you to feed only if feeding can make its shape, and that the shapes that can't be made come last. These are compared with the same survey, from every shape that a player can get to.
+- That par can't be beaten, and that hints are right. These come from searches that aren't proved.
 - What the page shows and does: the drawn span, the contact's mark, the counts, Undo, the recording, saving, the keys and the layouts.
 
 The artwork for each obstacle was matched to its rectangle by eye. The sound is run in a test, but nothing checks what it sounds like.

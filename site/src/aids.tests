@@ -87,7 +87,7 @@ test "a sketch warns when its bends can't be fed from here" {
   open_level(tab, "Tail Chaser")
   play(tab, "---")
   tab.click("The landing")
-  warning = "It's blocked from here. Feed something else first."
+  warning = "This shape can't be made from here. Try another, or Undo."
   expect tab.texts(css(".instruction")) == [warning]
   tab.click("Restart")
   tab.click("Rub out the sketch")

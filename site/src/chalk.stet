@@ -26,7 +26,7 @@ pub fn pick(target: Point) {
   } else {
     // The chart begins at the level's start, so the list still holds after an Undo.
     shapes = session.chart.shapes_reaching(target)
-    @picked = Sketch { target, shapes: quickest_first(shapes, session.game) }
+    @picked = Sketch { target, shapes: quickest_first(shapes, session.game, session.chart) }
   }
 }
 

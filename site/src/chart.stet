@@ -40,6 +40,23 @@ pub fn Chart.shapes_reaching(self, target: Point) -> List<Span> {
   @shapes.filter(shape => shape.tip() == target)
 }
 
+// Whether some run of allowed moves turns one shape into the other. A win on the way doesn't matter.
+pub fn Chart.leads(self, from: Span, to: Span) -> Bool {
+  goal = @number_of(to)
+  var seen = List.filled(@shapes.size, false)
+  var to_visit: List<Int> = [@number_of(from)]
+  while to_visit.pop() is some(shape) {
+    if shape == goal { return true }
+    for next in @exits[shape] {
+      if seen[next] { continue }
+      seen[next] = true
+      to_visit.push(next)
+    }
+  }
+
+  false
+}
+
 // Whether the game is won, or some further moves win it.
 pub fn Chart.can_be_won(self, game: Game) -> Bool {
   // A position is a shape's number, and a bit for each parcel that has been hooked on the way.

@@ -42,7 +42,7 @@ pub view Outline(shape: Span) {
 pub view PlanCard() {
   <div class="plan" tabindex="-1">
     if chalk.sketch is some(sketch) {
-      recipe = recipe_for(sketch.shape(), session.game)
+      recipe = recipe_for(sketch.shape(), session.game, session.chart)
       <Heading sketch={sketch}/>
       <Steps bends={recipe.order} done={recipe.already_in}/>
       <p class="instruction">{instruction(recipe)}</p>
@@ -80,10 +80,11 @@ pub view Steps(bends: [Bend], done: Int) {
 
 fn instruction(recipe: Recipe) -> Text {
   left = recipe.order.size - recipe.already_in
-  if left == 0 { return "The span is in this shape now." }
-  if not recipe.is_direct { return "It's blocked from here. Feed something else first." }
-
-  if recipe.already_in == 0 { return "Feed these in order. The tip's bend goes in first." }
-
-  "{recipe.already_in} already in, and {left} to go."
+  match recipe.prospect {
+    :direct if left == 0 => "The span is in this shape now."
+    :direct if recipe.already_in == 0 => "Feed these in order. The tip's bend goes in first."
+    :direct => "{recipe.already_in} already in, and {left} to go."
+    :blocked => "It's blocked from here. Feed something else first."
+    :impossible => "This shape can't be made from here. Try another, or Undo."
+  }
 }

@@ -1,30 +1,36 @@
 // Finds what has to be fed to make a shape.
+import ./chart { Chart }
 import ./contact { first_contact }
 import ./game { Game }
 import ./span { Bend, Span }
 
-// `order` has a shape's bends as they're fed, so the tip's comes first. `is_direct` says whether
-// the ones that aren't in yet can be fed now, with none refused.
-pub data Recipe { order: List<Bend>, already_in: Int, is_direct: Bool }
+// A shape is direct if the bends that aren't in yet can be fed now, with none refused. It's blocked
+// if other moves have to come first, and impossible if no moves make it.
+pub type Prospect = direct | blocked | impossible
+
+// `order` has a shape's bends as they're fed, so the tip's comes first.
+pub data Recipe { order: List<Bend>, already_in: Int, prospect: Prospect }
 
 // It makes use of as many of the bends that are already at the base as it can.
-pub fn recipe_for(shape: Span, game: Game) -> Recipe {
+pub fn recipe_for(shape: Span, game: Game, chart: Chart) -> Recipe {
   order = shape.bends.reversed()
   for already_in in reverse 0..=order.size {
     is_head_start = game.span.bends[..already_in] == shape.bends[order.size - already_in..]
     if is_head_start and can_feed(game, order[already_in..]) {
-      return Recipe { order, already_in, is_direct: true }
+      return Recipe { order, already_in, prospect: :direct }
     }
   }
 
-  Recipe { order, already_in: 0, is_direct: false }
+  prospect: Prospect = if chart.leads(game.span, shape) { :blocked } else { :impossible }
+  Recipe { order, already_in: 0, prospect }
 }
 
-// The shapes that can be fed straight away come first, and of those the quickest.
-pub fn quickest_first(shapes: [Span], game: Game) -> List<Span> {
+// The shapes that can be fed straight away come first, and of those the quickest. The ones that
+// can't be made come last.
+pub fn quickest_first(shapes: [Span], game: Game, chart: Chart) -> List<Span> {
   shapes.sorted_by(shape => {
-    recipe = recipe_for(shape, game)
-    (not recipe.is_direct, -recipe.already_in)
+    recipe = recipe_for(shape, game, chart)
+    (Int(recipe.prospect), -recipe.already_in)
   })
 }
 

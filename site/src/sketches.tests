@@ -82,6 +82,17 @@ test "a win on the way doesn't bring a shape within reach" {
     == ["3 already in, and 2 to go.", cannot_be_made, cannot_be_made]
 }
 
+test "a dead end and its sketch are left behind on opening another level" {
+  tab = open_muted()
+  play(tab, "v")
+  tab.click("Parcel 1")
+  open_level(tab, "Humpback")
+  expect tab.count(css(".instruction")) == 0
+  expect status(tab) == "Hook 1 parcel with the tip, then reach the landing."
+  tab.click("The landing")
+  expect instruction(tab) == blocked
+}
+
 // The sketched shape's bends, from the base to the tip.
 fn sketched_bends(tab: BrowserTab) -> List<Bend> {
   labels = tab.texts(css(".steps li")).reversed()
