@@ -12,7 +12,7 @@ It's written in Stet, whose pages are experimental. It has been tried only in Ch
 - Dotted lines show where each allowed move leads.
 - Pick a parcel or the landing to sketch a shape that reaches it, with the bends to feed. Pick it again for its next shape.
 - A sketch says that it's blocked if other moves have to come first, and that it can't be made if no allowed moves lead to its shape. That goes by the shapes alone, even if the level would be won on the way. The shapes that can't be made are listed last. The order is set when a target is first picked, and later moves don't shuffle it.
-- As soon as the level can't be won, the message says that there's no way across. The move still counts, and Undo backs out of it.
+- As soon as the level can't be won, the message says that there's no way across. The move still counts, and Undo backs out of it. A refusal, the recording and every move being refused have their own messages, which come first.
 - Hint (H) gives the next move of a shortest finish, and Watch (W) plays the level's recording. Hints are free, and a recording earns nothing.
 - Par earns three stars, up to half as many moves again (rounded up) earns two, and any other win earns one.
 

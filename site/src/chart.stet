@@ -40,7 +40,7 @@ pub fn Chart.shapes_reaching(self, target: Point) -> List<Span> {
   @shapes.filter(shape => shape.tip() == target)
 }
 
-// Whether some run of allowed moves turns one shape into the other. A win on the way doesn't matter.
+// Whether some run of allowed moves turns one shape into the other, even past a win.
 pub fn Chart.leads(self, from: Span, to: Span) -> Bool {
   goal = @number_of(to)
   var seen = List.filled(@shapes.size, false)
