@@ -149,3 +149,13 @@ test "an airship, a rock and a lantern are drawn where the level has them" {
   open_level(tab, "Lamplighter")
   expect tab.attribute(role(:img, "A lantern"), "transform") == "translate(250.0,-259.8)"
 }
+
+test "a far bank that's above the base is drawn there, and stops the span" {
+  tab = open_muted()
+  open_level(tab, "Night Freight")
+  expect tab.count(css(".stage [transform='translate(550.0,-173.2)'] > .grass")) == 1
+  play(tab, "----")
+  expect status(tab) == "Straight is refused: the span would hit the bank."
+  expect tab.attribute(css(".contact"), "transform") == "translate(550.0,-86.6)"
+  expect tally(tab)[0] == "3"
+}

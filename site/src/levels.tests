@@ -34,7 +34,15 @@ test "the surroundings are solid right up to their edges, and no further" {
   }
 }
 
+test "the far bank is level with the landing, whether that's high or low" {
+  expect kind_at("Night Freight", 11, 2) == :bank and kind_at("Night Freight", 11, 3) is none
+  expect kind_at("Night Freight", 10, 2) is none and kind_at("Night Freight", 10, 1) is none
+  expect kind_at("Market Day", 8, -1) == :bank and kind_at("Market Day", 8, 0) is none
+}
+
 test "each hazard is as large as its drawing" {
+  expect kind_at("Tall Ship", 6, 0) == :mast and kind_at("Tall Ship", 6, -4) == :mast
+  for (x, y) in [(6, 1), (5, 0), (7, 0)] { expect kind_at("Tall Ship", x, y) is none }
   expect kind_at("Air Mail", 4, 3) == :airship and kind_at("Air Mail", 7, 3) == :airship
   expect kind_at("Air Mail", 8, 3) is none and kind_at("Air Mail", 5, 2) is none
   expect kind_at("Market Day", 4, -2) == :rock and kind_at("Market Day", 6, -3) == :rock

@@ -1,10 +1,10 @@
 // Compares the game with a plain model that uses angles and distances, and knows nothing of the
-// grid.
-import ./contact { Obstacle }
+// grid. It has its own idea of where the surroundings are.
+import ./contact { Obstacle, first_contact }
 import ./game { Game }
 import ./level { Level }
 import ./levels { levels }
-import ./span { Bend }
+import ./span { Bend, Span }
 
 const samples_a_segment = 8
 
@@ -36,14 +36,38 @@ fn is_within(place: (F64, F64), obstacle: Obstacle) -> Bool {
     and F64(obstacle.bottom) - 0.01 < place.1 < F64(obstacle.top) + 0.01
 }
 
+fn is_in_scenery(place: (F64, F64), level: Level) -> Bool {
+  (x, y) = place
+  is_water = y < F64(level.water_row) + 0.01
+  is_wire = y > F64(level.wire_row) - 0.01
+  is_tower = x < -5.99
+  is_near_bank = x < -0.99 and y < -0.99
+  is_far_bank = x > F64(level.landing.x) + 0.99 and y < F64(level.landing.y) + 0.01
+  is_water or is_wire or is_tower or is_near_bank or is_far_bank
+}
+
 fn collides(places: [(F64, F64)], level: Level) -> Bool {
-  obstacles = level.obstacles()
   for i, place in places {
-    if obstacles.any(obstacle => is_within(place, obstacle)) { return true }
+    if is_in_scenery(place, level) { return true }
+    if level.hazards.any(hazard => is_within(place, hazard)) { return true }
     if places[..i].any(earlier => is_at(earlier, place.0, place.1)) { return true }
   }
 
   false
+}
+
+fn all_shapes(hinges: Int) -> List<List<Bend>> {
+  if hinges == 0 { return [[]] }
+  all_shapes(hinges - 1).flat_map(rest => Bend.all.map(bend => [bend] + rest))
+}
+
+test "on every level, every shape touches something just when the model says so" {
+  level = levels[each(0..levels.size)]
+  obstacles = level.obstacles()
+  for bends in all_shapes(level.start.size) {
+    touches = first_contact(Span(bends), obstacles) is not none
+    expect touches == collides(trace_span(bends), level)
+  }
 }
 
 test "any moves on any level go as the model says" (choice: u8, moves: List<Bend>) {

@@ -63,6 +63,14 @@ pub fn Span.new(bends: [Bend]) -> Span {
   Span { bends, joints }
 }
 
+// A joint is no further from the base than the segments between them are long.
+pub proof fn is_within_reach(span: Span, joint: Int) {
+  require 1 <= joint < span.joints.size
+  claim span.joints[joint].x.abs() <= 2 * (joint - 1) and span.joints[joint].y.abs() <= joint - 1
+
+  if joint > 1 { is_within_reach(span, joint - 1) }
+}
+
 pub fn Span.tip(self) -> Point { @joints[@bends.size + 1] }
 
 // The span after one move. The bend that was in the last hinge falls off the tip.
