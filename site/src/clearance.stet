@@ -1,6 +1,6 @@
 // The rules look for contact only at grid points. These lemmas prove that's enough: a span that
-// passes them touches nothing anywhere along its length.
-import ./contact { Obstacle, is_clear }
+// passes them touches nothing anywhere along its length, and one that fails them does touch.
+import ./contact { Contact, Obstacle, is_clear, is_real }
 import ./span { Point, Span, is_corner }
 
 // The place that's `part` out of `whole` of the way along a segment.
@@ -46,6 +46,28 @@ pub proof fn clears_itself(span: Span, obstacles: [Obstacle], i: Int, j: Int, a:
   claim j == i + 1 and a.part == a.whole and b.part == 0
 
   meet_at_corners(a, b)
+}
+
+// Whether the contact is at this place on a segment, and so is its culprit.
+spec fn is_touch(contact: Contact, span: Span, segment: Int, halves: Int) -> Bool {
+  require 0 <= segment <= span.bends.size and 0 <= halves <= 2
+
+  place = Place { from: span.joints[segment], to: span.joints[segment + 1], part: halves, whole: 2 }
+  x_of(place) == 2 * contact.at.x and y_of(place) == 2 * contact.at.y and match contact.culprit {
+    :itself => halves == 2 and span.joints[..=segment].has(contact.at)
+    :obstacle(obstacle) => is_inside(place, obstacle)
+  }
+}
+
+// A contact is on the span, and also in its obstacle or on an earlier joint. This doesn't rely on
+// `midway` or `covers`, so a slip in those can't refuse a shape that touches nothing.
+pub proof fn contact_is_a_touch(contact: Contact, span: Span, obstacles: [Obstacle]) {
+  require is_real(contact, span, obstacles)
+  claim any segment in 0..=span.bends.size {
+    is_touch(contact, span, segment, 0)
+      or is_touch(contact, span, segment, 1)
+      or is_touch(contact, span, segment, 2)
+  }
 }
 
 spec fn is_on_grid(place: Place) -> Bool {

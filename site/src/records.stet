@@ -9,6 +9,7 @@ pub fn two_star_limit(par: Size) -> Int { par + (par + 1) / 2 }
 pub fn stars_for(moves: Int, par: Size) -> Int {
   claim 1 <= result <= most_stars
   claim (result == most_stars) == (moves <= par)
+  claim (result >= 2) == (2 * moves <= 3 * par + 1)
 
   if moves <= par { 3 } else if moves <= two_star_limit(par) { 2 } else { 1 }
 }
@@ -25,10 +26,13 @@ pub Records is Json
 pub fn Records.add_win(edit self, name: Str, moves: Int) {
   claim @best.get(name) == min(moves, old @best.get(name) else moves)
   claim every other, fewest in old @best { other == name or @best.get(other) == fewest }
+  claim every other, _ in @best { other == name or (old @best).has(other) }
 
   @best[name] = min(moves, @best.get(name) else moves)
 }
 
 pub fn Records.stars(self, name: Str, par: Size) -> Int {
+  claim result == if @best.get(name) is some(fewest) { stars_for(fewest, par) } else { 0 }
+
   stars_for(@best.get(name) else return 0, par)
 }

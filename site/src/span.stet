@@ -26,6 +26,9 @@ pub spec fn is_corner(point: Point) -> Bool { (point.x + point.y) % 2 == 0 }
 
 // How far a segment reaches, if the hinges up to it have turned by `heading` in all.
 pub fn stride(heading: Int) -> Point {
+  // It's 2 columns long, since a row's height is a column's width times the square root of 3.
+  claim result.x * result.x + 3 * result.y * result.y == 4
+
   match heading.floor_mod(6) {
     0 => Point { x: 2, y: 0 }
     1 => Point { x: 1, y: 1 }
@@ -34,6 +37,18 @@ pub fn stride(heading: Int) -> Point {
     4 => Point { x: -1, y: -1 }
     else => Point { x: 1, y: -1 }
   }
+}
+
+// Whether `to` is `from` rotated 60° counterclockwise, allowing for the height of a row.
+spec fn is_a_sixth_on(from: Point, to: Point) -> Bool {
+  2 * to.x == from.x - 3 * from.y and 2 * to.y == from.x + from.y
+}
+
+// The tail points at the far bank, and Up and Down are real turns of 60° to either side.
+pub proof fn bends_turn_a_sixth(heading: i32) {
+  claim stride(0) == Point { x: 2, y: 0 } and Bend.straight.turn == 0
+  claim is_a_sixth_on(stride(heading), stride(heading + Bend.up.turn))
+  claim is_a_sixth_on(stride(heading + Bend.down.turn), stride(heading))
 }
 
 pub spec fn is_stride(from: Point, to: Point, heading: Int) -> Bool {
@@ -71,7 +86,11 @@ pub proof fn is_within_reach(span: Span, joint: Int) {
   if joint > 1 { is_within_reach(span, joint - 1) }
 }
 
-pub fn Span.tip(self) -> Point { @joints[@bends.size + 1] }
+pub fn Span.tip(self) -> Point {
+  claim result == @joints.last()
+
+  @joints[@bends.size + 1]
+}
 
 // The span after one move. The bend that was in the last hinge falls off the tip.
 pub fn Span.fed(self, bend: Bend) -> Span {
