@@ -1,6 +1,6 @@
 // The rules look for contact only at grid points. These lemmas prove that's enough: a span that
 // passes them touches nothing anywhere along its length, and one that fails them does touch.
-import ./contact { Contact, Obstacle, is_clear, is_real }
+import ./contact { Contact, Obstacle, is_clear, is_real, misses }
 import ./span { Point, Span, is_corner }
 
 // The place that's `part` out of `whole` of the way along a segment.
@@ -37,6 +37,10 @@ spec fn coincide(a: Place, b: Place) -> Bool {
 pub proof fn clears_obstacles(span: Span, obstacles: [Obstacle], segment: Int, place: Place) {
   require is_clear(span, obstacles) and is_on(place, span, segment)
   claim every obstacle in obstacles { not is_inside(place, obstacle) }
+
+  prove every obstacle in obstacles { not is_inside(place, obstacle) } by {
+    side_clears(place, obstacle)
+  }
 }
 
 // Two segments of a clear span share no place, except for the hinge between neighbors.
@@ -73,6 +77,12 @@ pub proof fn contact_is_a_touch(contact: Contact, span: Span, obstacles: [Obstac
 spec fn is_on_grid(place: Place) -> Bool {
   (across, up) = ((place.to.x - place.from.x).abs(), (place.to.y - place.from.y).abs())
   is_valid(place) and is_corner(place.from) and (up == 0 or up == 1) and across + up == 2
+}
+
+// A side of the grid's triangles can't enter a rectangle between its grid points.
+proof fn side_clears(place: Place, obstacle: Obstacle) {
+  require is_on_grid(place) and misses(place.from, place.to, obstacle)
+  claim not is_inside(place, obstacle)
 }
 
 // Two different sides of the grid's triangles can meet only at a corner.

@@ -29,7 +29,10 @@ pub fn midway(from: Point, to: Point) -> Point {
 }
 
 pub spec fn misses(from: Point, to: Point, obstacle: Obstacle) -> Bool {
-  not obstacle.covers(from) and not obstacle.covers(midway(from, to)) and not obstacle.covers(to)
+  is_between = from.y == to.y
+    and obstacle.left <= (from.x + to.x) / 2 <= obstacle.right
+    and obstacle.bottom <= to.y <= obstacle.top
+  not obstacle.covers(from) and not is_between and not obstacle.covers(to)
 }
 
 // This looks only at grid points. clearance.stet proves that nothing can touch between them.

@@ -1,0 +1,76 @@
+// What it means to win, stated for proofs alone. The game and the searches are held to this.
+import ./contact { Obstacle, is_clear }
+import ./span { Bend, Point, Span }
+
+// Everything that decides how a game can go on.
+pub spec data Position { bends: [Bend], waiting: [Point], obstacles: [Obstacle], landing: Point }
+
+// The bends after a move.
+pub spec fn shifted(bends: [Bend], bend: Bend) -> [Bend] {
+  if bends.is_empty() { [] } else { [bend] + bends[..bends.size - 1] }
+}
+
+// Whether a span with these bends touches nothing.
+pub spec fn fits(bends: [Bend], obstacles: [Obstacle]) -> Bool {
+  opaque
+  any span: Span { span.bends == bends and is_clear(span, obstacles) }
+}
+
+// Whether a span with these bends has its tip on the point.
+pub spec fn reaches(bends: [Bend], point: Point) -> Bool {
+  opaque
+  any span: Span { span.bends == bends and span.joints[bends.size + 1] == point }
+}
+
+pub spec fn Position.is_won(self) -> Bool { @waiting.is_empty() and reaches(@bends, @landing) }
+
+pub spec fn Position.allows(self, bend: Bend) -> Bool {
+  not @is_won() and fits(shifted(@bends, bend), @obstacles)
+}
+
+pub spec fn Position.after(self, bend: Bend) -> Position {
+  bends = shifted(@bends, bend)
+  Position { ..self, bends, waiting: @waiting.filter(parcel => not reaches(bends, parcel)) }
+}
+
+// Whether these moves win, with none of them refused and none left over.
+pub spec fn Position.is_won_by(self, moves: [Bend]) -> Bool {
+  bend = moves.first() else return @is_won()
+  @allows(bend) and @after(bend).is_won_by(moves[1..])
+}
+
+proof fn same_joint(a: Span, b: Span, joint: Int) {
+  require a.bends == b.bends and 0 <= joint < a.joints.size
+  claim a.joints[joint] == b.joints[joint]
+
+  if joint > 0 { same_joint(a, b, joint - 1) }
+}
+
+pub proof fn bends_decide_joints(a: Span, b: Span) {
+  require a.bends == b.bends
+  claim a == b
+
+  prove every joint in 0..a.joints.size { a.joints[joint] == b.joints[joint] } by {
+    same_joint(a, b, joint)
+  }
+}
+
+pub proof fn fits_if_clear(span: Span, obstacles: [Obstacle]) {
+  claim fits(span.bends, obstacles) == is_clear(span, obstacles)
+
+  prove every other: Span {
+    if other.bends == span.bends { other == span }
+  } by {
+    bends_decide_joints(other, span)
+  }
+}
+
+pub proof fn reaches_its_tip(span: Span) {
+  claim every point: Point { reaches(span.bends, point) == (span.tip() == point) }
+
+  prove every other: Span {
+    if other.bends == span.bends { other == span }
+  } by {
+    bends_decide_joints(other, span)
+  }
+}
