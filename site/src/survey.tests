@@ -35,6 +35,20 @@ pub fn Survey.winnable(self) -> List<Bool> {
   }
 }
 
+// The fewest moves that win from each position, worked out backward from the ones that are won.
+pub fn Survey.distances(self) -> List<Int?> {
+  var known: List<Int?> = @games.map(game => if game.is_won() { some(0) } else { none })
+  loop {
+    wider = List.filled_by(known.size, i => {
+      if known[i] is not none { return known[i] }
+      @next[i].filter_map(place => known[place]).min().map(moves => moves + 1)
+    })
+
+    if wider == known { return known }
+    known = wider
+  }
+}
+
 // The bends of every shape that some run of allowed moves makes, with no heed to winning.
 pub fn makeable_from(game: Game) -> Set<List<Bend>> {
   var found = Set.of([game.span.bends])
