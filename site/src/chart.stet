@@ -2,56 +2,176 @@
 //
 // Looking for contacts is the slow part of a search. A chart does that once for the level, so a
 // search of it is quick enough to run after every move.
-import ./contact { first_contact }
+import ./contact { Obstacle, first_contact }
 import ./game { Game }
 import ./span { Bend, Point, Span }
+import ./winning { Run, bends_decide_joints, can_make, fits, fits_if_clear, makes, shifted }
+
+part proofs/chart
 
 // A shape's number is its place in `shapes`. Its exits are the numbers of the shapes that one
 // allowed move leads to.
-pub type Chart { shapes: List<Span>, numbers: Map<List<Bend>, Int>, exits: List<List<Int>> }
+pub type Chart {
+  pub readonly obstacles: List<Obstacle>,
+  shapes: List<Span>,
+  numbers: Map<List<Bend>, Int>,
+  exits: List<List<Int>>,
+}
+  claim is_numbered(@shapes, @numbers)
+  claim every shape in @shapes { fits(shape.bends, @obstacles) }
+  claim @exits.size == @shapes.size
+  claim every i in 0..@shapes.size { are_exits(@exits[i], @shapes[i], @shapes, @obstacles) }
+
+spec fn is_numbered(shapes: [Span], numbers: Map<List<Bend>, Int>) -> Bool {
+  (every i, shape in shapes { numbers.get(shape.bends) == i })
+    and (every bends, i in numbers { 0 <= i < shapes.size and shapes[i].bends == bends })
+}
+
+spec fn is_exit(exit: Int, from: Span, bend: Bend, shapes: [Span]) -> Bool {
+  0 <= exit < shapes.size and shapes[exit].bends == shifted(from.bends, bend)
+}
+
+// Each exit is a move's, and each move that's allowed has an exit.
+spec fn are_exits(exits: [Int], from: Span, shapes: [Span], obstacles: [Obstacle]) -> Bool {
+  (every exit in exits {
+    any bend: Bend { is_exit(exit, from, bend, shapes) }
+  })
+    and (every bend: Bend {
+      if fits(shifted(from.bends, bend), obstacles) {
+        any exit in exits { is_exit(exit, from, bend, shapes) }
+      }
+    })
+}
+
+pub spec fn Chart.has(self, shape: Span) -> Bool { @numbers.has(shape.bends) }
 
 pub fn Chart.new(start: Game) -> Chart {
-  var chart = Chart { shapes: [start.span], numbers: Map(), exits: [] }
-  chart.numbers[start.span.bends] = 0
-  while chart.exits.size < chart.shapes.size {
-    var exits = List<Int>()
-    for bend in Bend.all {
-      shape = chart.shapes[chart.exits.size].fed(bend)
-      if not chart.numbers.has(shape.bends) {
-        if first_contact(shape, start.obstacles) is not none { continue }
-        chart.numbers[shape.bends] = chart.shapes.size
-        chart.shapes.push(shape)
-      }
+  claim result.obstacles == start.obstacles and result.has(start.span)
 
-      exits.push(chart.number_of(shape))
+  var shapes: List<Span> = [start.span]
+  var numbers = Map<List<Bend>, Int>()
+  var all_exits = List<List<Int>>()
+  numbers[start.span.bends] = 0
+  proof fits_if_clear(start.span, start.obstacles)
+  while all_exits.size < shapes.size {
+    invariant all_exits.size <= shapes.size and numbers.has(start.span.bends)
+    invariant is_numbered(shapes, numbers)
+    invariant every shape in shapes { fits(shape.bends, start.obstacles) }
+    invariant every i in 0..all_exits.size {
+      are_exits(all_exits[i], shapes[i], shapes, start.obstacles)
     }
 
-    chart.exits.push(exits)
+    var exits = List<Int>()
+    spec from = shapes[all_exits.size]
+    for tried, bend in Bend.all {
+      invariant all_exits.size < shapes.size
+        and shapes[all_exits.size] == from
+        and numbers.has(start.span.bends)
+      invariant is_numbered(shapes, numbers)
+      invariant every shape in shapes { fits(shape.bends, start.obstacles) }
+      invariant every i in 0..all_exits.size {
+        are_exits(all_exits[i], shapes[i], shapes, start.obstacles)
+      }
+
+      invariant every exit in exits {
+        any fed: Bend { is_exit(exit, from, fed, shapes) }
+      }
+
+      invariant every fed in Bend.all[..tried] {
+        if fits(shifted(from.bends, fed), start.obstacles) {
+          any exit in exits { is_exit(exit, from, fed, shapes) }
+        }
+      }
+
+      shape = shapes[all_exits.size].fed(bend)
+      prove shape.bends == shifted(from.bends, bend)
+      proof fits_if_clear(shape, start.obstacles)
+      if not numbers.has(shape.bends) {
+        if first_contact(shape, start.obstacles) is not none { continue }
+        numbers[shape.bends] = shapes.size
+        shapes.push(shape)
+      }
+
+      prove is_exit(numbers[shape.bends], from, bend, shapes)
+      exits.push(numbers[shape.bends])
+    }
+
+    all_exits.push(exits)
   }
 
-  chart
+  Chart { obstacles: start.obstacles, shapes, numbers, exits: all_exits }
 }
 
 fn Chart.number_of(self, shape: Span) -> Int {
+  claim 0 <= result < @shapes.size and @shapes[result].bends == shape.bends
+
   @numbers.get(shape.bends) else panic("no moves on this level make that shape")
 }
 
 pub fn Chart.shapes_reaching(self, target: Point) -> List<Span> {
+  claim every shape in result { @has(shape) and shape.tip() == target }
+  claim every shape: Span {
+    if @has(shape) and shape.tip() == target { result.has(shape) }
+  } by {
+    bends_decide_joints(shape, @shapes[@numbers[shape.bends]])
+  }
+
   @shapes.filter(shape => shape.tip() == target)
 }
 
 // Whether some run of allowed moves turns one shape into the other, even past a win.
 pub fn Chart.leads(self, from: Span, to: Span) -> Bool {
+  claim result == can_make(from.bends, to.bends, @obstacles)
+
   goal = @number_of(to)
   var seen = List.filled(@shapes.size, false)
   var to_visit: List<Int> = [@number_of(from)]
+  spec first = to_visit[0]
+  proof makes_itself(from.bends, @obstacles)
+  spec var found: [Int] = [first]
   while to_visit.pop() is some(shape) {
+    invariant seen.size == @shapes.size and found.has(first)
+    invariant every i in 0..seen.size {
+      if seen[i] { found.has(i) }
+    }
+
+    invariant every i in to_visit { found.has(i) }
+    invariant every i in found {
+      0 <= i < @shapes.size and can_make(from.bends, @shapes[i].bends, @obstacles)
+    }
+
+    invariant every i in found {
+      to_visit.has(i) or (i != goal and every exit in @exits[i] { found.has(exit) })
+    }
+
     if shape == goal { return true }
-    for next in @exits[shape] {
+    for tried, next in @exits[shape] {
+      invariant seen.size == @shapes.size and found.has(first)
+      invariant every i in 0..seen.size {
+        if seen[i] { found.has(i) }
+      }
+
+      invariant every i in to_visit { found.has(i) }
+      invariant every i in found {
+        0 <= i < @shapes.size and can_make(from.bends, @shapes[i].bends, @obstacles)
+      }
+
+      invariant every i in found {
+        i == shape or to_visit.has(i) or (i != goal and every exit in @exits[i] { found.has(exit) })
+      }
+
+      invariant every exit in @exits[shape][..tried] { found.has(exit) }
+
       if seen[next] { continue }
+      proof makes_an_exit(self, from.bends, shape, next)
+      spec found = found + [next]
       seen[next] = true
       to_visit.push(next)
     }
+  }
+
+  prove every run: Run { not makes(from.bends, run.moves, to.bends, @obstacles) } by {
+    stays_among(self, found, first, run.moves, to.bends)
   }
 
   false

@@ -39,6 +39,19 @@ pub spec fn Position.is_won_by(self, moves: [Bend]) -> Bool {
   @allows(bend) and @after(bend).is_won_by(moves[1..])
 }
 
+// Any number of moves. A List has a limit, which a proof would have to keep within.
+pub spec data Run { moves: [Bend] }
+
+// Whether feeding these moves turns one shape into the other, with none refused, even past a win.
+pub spec fn makes(from: [Bend], moves: [Bend], to: [Bend], obstacles: [Obstacle]) -> Bool {
+  bend = moves.first() else return from == to
+  fits(shifted(from, bend), obstacles) and makes(shifted(from, bend), moves[1..], to, obstacles)
+}
+
+pub spec fn can_make(from: [Bend], to: [Bend], obstacles: [Obstacle]) -> Bool {
+  any run: Run { makes(from, run.moves, to, obstacles) }
+}
+
 proof fn same_joint(a: Span, b: Span, joint: Int) {
   require a.bends == b.bends and 0 <= joint < a.joints.size
   claim a.joints[joint] == b.joints[joint]

@@ -1,0 +1,65 @@
+// Why the searches in chart.stet give the right answers.
+part of chart
+
+proof fn makes_itself(bends: [Bend], obstacles: [Obstacle]) {
+  claim can_make(bends, bends, obstacles)
+
+  spec run = Run { moves: [] }
+  prove makes(bends, run.moves, bends, obstacles)
+}
+
+proof fn makes_one_more(
+  from: [Bend],
+  moves: [Bend],
+  to: [Bend],
+  bend: Bend,
+  obstacles: [Obstacle],
+) {
+  require makes(from, moves, to, obstacles) and fits(shifted(to, bend), obstacles)
+  claim makes(from, moves + [bend], shifted(to, bend), obstacles)
+
+  if moves.first() is some(first) {
+    makes_one_more(shifted(from, first), moves[1..], to, bend, obstacles)
+  }
+}
+
+proof fn is_a_way(from: [Bend], run: Run, to: [Bend], obstacles: [Obstacle]) {
+  require makes(from, run.moves, to, obstacles)
+  claim can_make(from, to, obstacles)
+}
+
+proof fn makes_an_exit(chart: Chart, from: [Bend], shape: Int, exit: Int) {
+  require 0 <= shape < chart.shapes.size and chart.exits[shape].has(exit)
+  require can_make(from, chart.shapes[shape].bends, chart.obstacles)
+  claim 0 <= exit < chart.shapes.size and can_make(from, chart.shapes[exit].bends, chart.obstacles)
+
+  spec (bends, obstacles) = (chart.shapes[shape].bends, chart.obstacles)
+  prove every run: Run, bend: Bend {
+    if makes(from, run.moves, bends, obstacles)
+        and is_exit(exit, chart.shapes[shape], bend, chart.shapes) {
+      can_make(from, chart.shapes[exit].bends, obstacles)
+    }
+  } by {
+    makes_one_more(from, run.moves, bends, bend, obstacles)
+    is_a_way(from, Run { moves: run.moves + [bend] }, shifted(bends, bend), obstacles)
+  }
+}
+
+// No moves lead out of a group of shapes that has all of its own exits.
+proof fn stays_among(chart: Chart, group: [Int], at: Int, moves: [Bend], to: [Bend]) {
+  require group.has(at)
+  require every i in group {
+    0 <= i < chart.shapes.size
+      and chart.shapes[i].bends != to
+      and every exit in chart.exits[i] { group.has(exit) }
+  }
+
+  claim not makes(chart.shapes[at].bends, moves, to, chart.obstacles)
+
+  if moves.first() is some(bend) {
+    if chart.exits[at].first_where(exit => is_exit(exit, chart.shapes[at], bend, chart.shapes))
+        is some(exit) {
+      stays_among(chart, group, exit, moves[1..], to)
+    }
+  }
+}
