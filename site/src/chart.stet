@@ -5,9 +5,13 @@
 import ./contact { Obstacle, first_contact }
 import ./game { Game }
 import ./span { Bend, Point, Span }
-import ./winning { Run, bends_decide_joints, can_make, fits, fits_if_clear, makes, shifted }
+import ./winning {
+  Position, Run, bends_decide_joints, can_make, fits, fits_if_clear, is_a_win, makes, reaches,
+  reaches_its_tip, shifted,
+}
 
-part proofs/chart
+part proofs/leads
+part proofs/can_be_won
 
 // A shape's number is its place in `shapes`. Its exits are the numbers of the shapes that one
 // allowed move leads to.
@@ -177,22 +181,83 @@ pub fn Chart.leads(self, from: Span, to: Span) -> Bool {
   false
 }
 
+// A bit for each parcel that's at this point.
+fn parcels_at(point: Point, parcels: [Point]) -> u32 {
+  require parcels.size < 32
+  claim every k in 0..32 {
+    has_bit32(result, k) == (k < parcels.size and parcels[k] == point)
+  }
+
+  var bits: u32 = 0
+  proof zero_has_no_bits()
+  for i, parcel in parcels {
+    invariant every k in 0..32 { has_bit32(bits, k) == (k < i and parcels[k] == point) }
+
+    proof set_bit_if32(bits, i, parcel == point)
+    if parcel == point { bits |= u32(1) << i }
+  }
+
+  bits
+}
+
 // Whether the game is won, or some further moves win it.
 pub fn Chart.can_be_won(self, game: Game) -> Bool {
+  require game.waiting.size < 32 and game.obstacles == @obstacles
+  claim result == game.position().can_be_won()
+
   // A position is a shape's number, and a bit for each parcel that has been hooked on the way.
-  hooks = @shapes.map(shape => game.waiting.find(shape.tip()).map(parcel => 1 << parcel) else 0)
-  all_hooked = (1 << game.waiting.size) - 1
-  var seen = List.filled(@shapes.size * (all_hooked + 1), false)
-  var to_visit: List<(Int, Int)> = [(@number_of(game.span), 0)]
+  hooks = @shapes.map(shape => parcels_at(shape.tip(), game.waiting))
+  all_hooked = (u32(1) << game.waiting.size) - 1
+  var seen = List.filled(@shapes.size * (Int(all_hooked) + 1), false)
+  var to_visit: List<(Int, u32)> = [(@number_of(game.span), 0)]
+  spec first = to_visit[0]
+  spec var found: [(Int, u32)] = [first]
+  proof none_hooked(game.waiting)
+  prove position_of(self, game, first) == game.position()
+  prove are_hooks(hooks, self, game)
   while to_visit.pop() is some((shape, hooked)) {
+    invariant found.has(first)
+    invariant are_marked(seen, found, @shapes.size)
+    invariant every state in to_visit { found.has(state) }
+    invariant every state in found { is_on_the_way(self, game, state) }
+    invariant every state in found {
+      to_visit.has(state) or is_explored(self, game, hooks, found, state)
+    }
+
+    proof is_won_when_all_hooked(self, game, (shape, hooked), all_hooked)
     if hooked == all_hooked and @shapes[shape].tip() == game.landing { return true }
-    for next in @exits[shape] {
+    for tried, next in @exits[shape] {
+      invariant found.has(first)
+      invariant are_marked(seen, found, @shapes.size)
+      invariant every state in to_visit { found.has(state) }
+      invariant every state in found { is_on_the_way(self, game, state) }
+      invariant every state in found {
+        state == (shape, hooked)
+          or to_visit.has(state)
+          or is_explored(self, game, hooks, found, state)
+      }
+
+      invariant every exit in @exits[shape][..tried] { found.has((exit, hooked | hooks[exit])) }
+
       now_hooked = hooked | hooks[next]
-      position = now_hooked * @shapes.size + next
+      position = Int(now_hooked) * @shapes.size + next
+      proof takes_an_exit(self, game, hooks, (shape, hooked), next)
+      prove position == place_of((next, now_hooked), @shapes.size)
+      prove every state in found {
+        if place_of(state, @shapes.size) == position { state == (next, now_hooked) }
+      } by {
+        places_differ(state, (next, now_hooked), @shapes.size)
+      }
+
       if seen[position] { continue }
+      spec found = found + [(next, now_hooked)]
       seen[position] = true
       to_visit.push((next, now_hooked))
     }
+  }
+
+  prove every run: Run { not game.position().is_won_by(run.moves) } by {
+    never_wins(self, game, hooks, found, first, run.moves)
   }
 
   false

@@ -1,15 +1,18 @@
 // Finds the shortest way to finish a game, for hints.
 import ./game { Game }
 import ./span { Bend, Point }
-import ./winning { Position }
+import ./winning { Position, Run, is_a_win }
 
 part proofs/solver
 
 // The fewest further moves that win, or none if the game can no longer be won.
 pub fn shortest_finish(game: Game) -> List<Bend>? {
   claim if result is some(finish) { game.position().is_won_by(finish) }
-  claim every moves: List<Bend> {
-    if game.position().is_won_by(moves) { result is some(finish) and finish.size <= moves.size }
+  claim (result is not none) == game.position().can_be_won()
+  claim every run: Run {
+    if game.position().is_won_by(run.moves) {
+      result is some(finish) and finish.size <= run.moves.size
+    }
   }
 
   // The games are in the order that they were found, and every move has been tried from the first
@@ -22,13 +25,16 @@ pub fn shortest_finish(game: Game) -> List<Bend>? {
 
     from = copy reached[done]
     if from.is_won() {
-      prove every moves: List<Bend> {
-        if game.position().is_won_by(moves) { from.moves.size <= game.moves.size + moves.size }
+      prove every run: Run {
+        if game.position().is_won_by(run.moves) {
+          from.moves.size <= game.moves.size + run.moves.size
+        }
       } by {
-        no_shorter_win(reached, done, 0, moves)
+        no_shorter_win(reached, done, 0, run.moves)
       }
 
       proof ends_in_a_win(game.position(), from.moves[game.moves.size..], from.position())
+      proof is_a_win(game.position(), Run { moves: from.moves[game.moves.size..] })
       return from.moves[game.moves.size..]
     }
 
@@ -49,8 +55,8 @@ pub fn shortest_finish(game: Game) -> List<Bend>? {
     done += 1
   }
 
-  prove every moves: List<Bend> { not game.position().is_won_by(moves) } by {
-    no_shorter_win(reached, done, 0, moves)
+  prove every run: Run { not game.position().is_won_by(run.moves) } by {
+    no_shorter_win(reached, done, 0, run.moves)
   }
 
   none

@@ -42,6 +42,10 @@ pub spec fn Position.is_won_by(self, moves: [Bend]) -> Bool {
 // Any number of moves. A List has a limit, which a proof would have to keep within.
 pub spec data Run { moves: [Bend] }
 
+pub spec fn Position.can_be_won(self) -> Bool {
+  any run: Run { @is_won_by(run.moves) }
+}
+
 // Whether feeding these moves turns one shape into the other, with none refused, even past a win.
 pub spec fn makes(from: [Bend], moves: [Bend], to: [Bend], obstacles: [Obstacle]) -> Bool {
   bend = moves.first() else return from == to
@@ -50,6 +54,11 @@ pub spec fn makes(from: [Bend], moves: [Bend], to: [Bend], obstacles: [Obstacle]
 
 pub spec fn can_make(from: [Bend], to: [Bend], obstacles: [Obstacle]) -> Bool {
   any run: Run { makes(from, run.moves, to, obstacles) }
+}
+
+pub proof fn is_a_win(position: Position, run: Run) {
+  require position.is_won_by(run.moves)
+  claim position.can_be_won()
 }
 
 proof fn same_joint(a: Span, b: Span, joint: Int) {

@@ -1,4 +1,4 @@
-// Why the searches in chart.stet give the right answers.
+// Why `Chart.leads` gives the right answer.
 part of chart
 
 proof fn makes_itself(bends: [Bend], obstacles: [Obstacle]) {
