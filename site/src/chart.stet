@@ -6,8 +6,8 @@ import ./contact { Obstacle, first_contact }
 import ./game { Game }
 import ./span { Bend, Point, Span }
 import ./winning {
-  Position, Run, bends_decide_joints, can_make, fits, fits_if_clear, is_a_win, makes, reaches,
-  reaches_its_tip, shifted,
+  Position, Run, bends_decide_joints, can_make, fits, fits_if_clear, is_a_way, is_a_win, makes,
+  reaches, reaches_its_tip, shifted,
 }
 
 part proofs/leads
@@ -48,6 +48,17 @@ spec fn are_exits(exits: [Int], from: Span, shapes: [Span], obstacles: [Obstacle
 }
 
 pub spec fn Chart.has(self, shape: Span) -> Bool { @numbers.has(shape.bends) }
+
+// No allowed move leaves the chart.
+pub proof fn stays_on_chart(chart: Chart, from: Span, bend: Bend, to: Span) {
+  require chart.has(from)
+    and to.bends == shifted(from.bends, bend)
+    and fits(to.bends, chart.obstacles)
+  claim chart.has(to)
+
+  spec number = chart.numbers[from.bends]
+  prove any exit in chart.exits[number] { is_exit(exit, chart.shapes[number], bend, chart.shapes) }
+}
 
 pub fn Chart.new(start: Game) -> Chart {
   claim result.obstacles == start.obstacles and result.has(start.span)
@@ -202,7 +213,8 @@ fn parcels_at(point: Point, parcels: [Point]) -> u32 {
 
 // Whether the game is won, or some further moves win it.
 pub fn Chart.can_be_won(self, game: Game) -> Bool {
-  require game.waiting.size < 32 and game.obstacles == @obstacles
+  proved require game.obstacles == @obstacles and @has(game.span)
+  require game.waiting.size < 32
   claim result == game.position().can_be_won()
 
   // A position is a shape's number, and a bit for each parcel that has been hooked on the way.

@@ -1,9 +1,7 @@
 // The game that's being played, and everything that a player can do to it.
-import extra/undo { History }
+import ./attempt { Attempt }
 import ./chalk
-import ./chart { Chart }
 import ./contact { Contact }
-import ./game { Game }
 import ./levels { levels }
 import ./motion
 import ./progress
@@ -16,32 +14,25 @@ pub data Refusal { bend: Bend, contact: Contact }
 
 pub type Hint = next(bend: Bend, moves_left: Int) | dead_end
 
-pub var level_index = 0
+var attempt = Attempt(0)
+pub live level_index = @attempt.level_index
 pub live level = levels[@level_index]
-pub live chart = Chart(new_game(@level_index))
-var attempt = new_game(0)
-var history = History<Game>.new()
-pub live can_undo = @history.can_undo()
-pub live can_be_won = @chart.can_be_won(@attempt)
+pub live chart = @attempt.chart
+pub live can_undo = not @attempt.earlier.is_empty()
+pub live can_be_won = @attempt.can_be_won()
 
 // The game that's on the screen.
-pub live game = replay.game else @attempt
+pub live game = replay.game else @attempt.game
 
 // The move that was just refused. It stays marked until the player does something else.
 pub var refusal: Refusal? = none
 pub var hint: Hint? = none
 
-fn new_game(index: Int) -> Game {
-  Game.start(levels[index]) else panic("every level is proved to have a recording, so it starts")
-}
-
 task resume {
   saved = progress.last_attempt()
   load(levels.find_where(level => level.name == saved.level) else return)
   for bend in saved.moves {
-    before = copy @attempt
     if @attempt.feed(bend) != :moved { return }
-    @history.record(before)
   }
 }
 
@@ -51,9 +42,7 @@ fn clear_marks() {
 }
 
 fn load(index: Int) {
-  @level_index = index
-  @attempt = new_game(index)
-  @history.clear()
+  @attempt = Attempt(index)
   clear_marks()
   replay.stop()
   motion.stop()
@@ -66,15 +55,14 @@ pub fn open(index: Int) {
 }
 
 pub fn feed(bend: Bend) {
-  before = copy @attempt
+  before = copy @attempt.game
   match @attempt.feed(bend) {
     :moved => {
       clear_marks()
       motion.feed(before.span, bend)
-      sound.move(bend, before, @attempt)
-      @history.record(before)
-      if @attempt.is_won() { progress.add_win(@level, @attempt.moves.size) }
-      progress.keep_attempt(@level, @attempt.moves)
+      sound.move(bend, before, @attempt.game)
+      if @attempt.game.is_won() { progress.add_win(@level, @attempt.game.moves.size) }
+      progress.keep_attempt(@level, @attempt.game.moves)
     }
     :refused(contact) => {
       clear_marks()
@@ -87,29 +75,27 @@ pub fn feed(bend: Bend) {
 }
 
 pub fn undo() {
-  before = copy @attempt
-  if not @history.undo(edit @attempt) { return }
+  before = copy @attempt.game
+  if not @attempt.undo() { return }
   clear_marks()
-  progress.keep_attempt(@level, @attempt.moves)
+  progress.keep_attempt(@level, @attempt.game.moves)
   match before.moves.last() {
-    some(bend) => motion.withdraw(before.span, @attempt.span, bend)
-    none => motion.reshape(before.span, @attempt.span)
+    some(bend) => motion.withdraw(before.span, @attempt.game.span, bend)
+    none => motion.reshape(before.span, @attempt.game.span)
   }
 }
 
-// Undo brings back the attempt, in case this was a slip.
 pub fn restart() {
   clear_marks()
-  if @attempt.moves.is_empty() { return }
-  before = replace(edit @attempt, new_game(@level_index))
-  motion.reshape(before.span, @attempt.span)
-  @history.record(before)
+  before = copy @attempt.game.span
+  if not @attempt.restart() { return }
+  motion.reshape(before, @attempt.game.span)
   progress.keep_attempt(@level, [])
 }
 
 pub fn ask_for_hint() {
   clear_marks()
-  match shortest_finish(@attempt) {
+  match shortest_finish(@attempt.game) {
     some(moves) => @hint = moves.first().map(bend => Hint.next(bend, moves.size))
     none => @hint = :dead_end
   }
@@ -117,12 +103,11 @@ pub fn ask_for_hint() {
 
 pub fn watch_recording() {
   clear_marks()
-  start = new_game(@level_index)
-  motion.reshape(@game.span, start.span)
-  replay.play(start, @level.recording)
+  motion.reshape(@game.span, @attempt.start.span)
+  replay.play(@attempt.start, @level.recording)
 }
 
 pub fn stop_watching() {
-  motion.reshape(@game.span, @attempt.span)
+  motion.reshape(@game.span, @attempt.game.span)
   replay.stop()
 }

@@ -3,6 +3,7 @@ import ./chart { Chart }
 import ./contact { first_contact }
 import ./game { Game }
 import ./span { Bend, Span }
+import ./winning { Run, can_make, fits_if_clear, is_a_way, makes, shifted }
 
 // A shape is direct if the bends that aren't in yet can be fed now, with none refused. It's blocked
 // if other moves have to come first, and impossible if no moves make it.
@@ -13,10 +14,31 @@ pub data Recipe { order: List<Bend>, already_in: Int, prospect: Prospect }
 
 // It makes use of as many of the bends that are already at the base as it can.
 pub fn recipe_for(shape: Span, game: Game, chart: Chart) -> Recipe {
+  require chart.obstacles == game.obstacles and shape.bends.size == game.span.bends.size
+  claim result.order == shape.bends.reversed() and 0 <= result.already_in <= result.order.size
+
+  // Feeding the rest of the bends makes the shape, with none refused, just when it's called direct.
+  claim (result.prospect == :direct)
+    == makes(game.span.bends, result.order[result.already_in..], shape.bends, game.obstacles)
+  claim (result.prospect != :impossible) == can_make(game.span.bends, shape.bends, game.obstacles)
+
   order = shape.bends.reversed()
-  for already_in in reverse 0..=order.size {
+  for already_in in reverse 0..order.size + 1 {
+    invariant already_in > 0 or not makes(game.span.bends, order, shape.bends, game.obstacles)
+
     is_head_start = game.span.bends[..already_in] == shape.bends[order.size - already_in..]
+    prove if already_in == 0 { is_head_start and order[already_in..] == order }
+    prove if is_head_start {
+      after_feeding(game.span.bends, order[already_in..]) == shape.bends
+    }
+
     if is_head_start and can_feed(game, order[already_in..]) {
+      proof is_a_way(
+        game.span.bends,
+        Run { moves: order[already_in..] },
+        shape.bends,
+        game.obstacles,
+      )
       return Recipe { order, already_in, prospect: :direct }
     }
   }
@@ -28,17 +50,38 @@ pub fn recipe_for(shape: Span, game: Game, chart: Chart) -> Recipe {
 // The shapes that can be fed straight away come first, and of those the quickest. The ones that
 // can't be made come last.
 pub fn quickest_first(shapes: [Span], game: Game, chart: Chart) -> List<Span> {
+  claim is_permutation(result, shapes)
+  claim every later in 0..result.size {
+    if can_make(game.span.bends, result[later].bends, game.obstacles) {
+      every shape in result[..later] { can_make(game.span.bends, shape.bends, game.obstacles) }
+    }
+  }
+
   shapes.sorted_by(shape => {
     recipe = recipe_for(shape, game, chart)
     (Int(recipe.prospect), -recipe.already_in)
   })
 }
 
+spec fn after_feeding(bends: [Bend], moves: [Bend]) -> [Bend] {
+  (moves.reversed() + bends)[..bends.size]
+}
+
 // This goes by the shapes alone, since a game that's won on the way would refuse nothing more.
 fn can_feed(game: Game, bends: [Bend]) -> Bool {
+  spec made = after_feeding(game.span.bends, bends)
+  claim result == makes(game.span.bends, bends, made, game.obstacles)
+
   var span = copy game.span
-  for bend in bends {
+  for done, bend in bends {
+    invariant span.bends == after_feeding(game.span.bends, bends[..done])
+    invariant makes(span.bends, bends[done..], made, game.obstacles)
+      == makes(game.span.bends, bends, made, game.obstacles)
+
+    spec before = span.bends
     span = span.fed(bend)
+    prove span.bends == shifted(before, bend)
+    proof fits_if_clear(span, game.obstacles)
     if first_contact(span, game.obstacles) is not none { return false }
   }
 

@@ -1,7 +1,7 @@
 // Finds the shortest way to finish a game, for hints.
 import ./game { Game }
 import ./span { Bend, Point }
-import ./winning { Position, Run, is_a_win }
+import ./winning { Position, Run, ends_in_a_win, is_a_win, leads_to, one_move_further }
 
 part proofs/solver
 

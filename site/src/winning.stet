@@ -39,6 +39,12 @@ pub spec fn Position.is_won_by(self, moves: [Bend]) -> Bool {
   @allows(bend) and @after(bend).is_won_by(moves[1..])
 }
 
+// Whether these moves lead from one position to the other, with none refused.
+pub spec fn leads_to(from: Position, moves: [Bend], to: Position) -> Bool {
+  bend = moves.first() else return from == to
+  from.allows(bend) and leads_to(from.after(bend), moves[1..], to)
+}
+
 // Any number of moves. A List has a limit, which a proof would have to keep within.
 pub spec data Run { moves: [Bend] }
 
@@ -59,6 +65,25 @@ pub spec fn can_make(from: [Bend], to: [Bend], obstacles: [Obstacle]) -> Bool {
 pub proof fn is_a_win(position: Position, run: Run) {
   require position.is_won_by(run.moves)
   claim position.can_be_won()
+}
+
+pub proof fn is_a_way(from: [Bend], run: Run, to: [Bend], obstacles: [Obstacle]) {
+  require makes(from, run.moves, to, obstacles)
+  claim can_make(from, to, obstacles)
+}
+
+pub proof fn one_move_further(from: Position, moves: [Bend], to: Position, bend: Bend) {
+  require leads_to(from, moves, to) and to.allows(bend)
+  claim leads_to(from, moves + [bend], to.after(bend))
+
+  if moves.first() is some(first) { one_move_further(from.after(first), moves[1..], to, bend) }
+}
+
+pub proof fn ends_in_a_win(from: Position, moves: [Bend], to: Position) {
+  require leads_to(from, moves, to) and to.is_won()
+  claim from.is_won_by(moves)
+
+  if moves.first() is some(first) { ends_in_a_win(from.after(first), moves[1..], to) }
 }
 
 proof fn same_joint(a: Span, b: Span, joint: Int) {

@@ -23,11 +23,6 @@ proof fn makes_one_more(
   }
 }
 
-proof fn is_a_way(from: [Bend], run: Run, to: [Bend], obstacles: [Obstacle]) {
-  require makes(from, run.moves, to, obstacles)
-  claim can_make(from, to, obstacles)
-}
-
 proof fn makes_an_exit(chart: Chart, from: [Bend], shape: Int, exit: Int) {
   require 0 <= shape < chart.shapes.size and chart.exits[shape].has(exit)
   require can_make(from, chart.shapes[shape].bends, chart.obstacles)

@@ -1,25 +1,6 @@
 // Why the search in solver.stet finds a shortest finish.
 part of solver
 
-spec fn leads_to(from: Position, moves: [Bend], to: Position) -> Bool {
-  bend = moves.first() else return from == to
-  from.allows(bend) and leads_to(from.after(bend), moves[1..], to)
-}
-
-proof fn one_move_further(from: Position, moves: [Bend], to: Position, bend: Bend) {
-  require leads_to(from, moves, to) and to.allows(bend)
-  claim leads_to(from, moves + [bend], to.after(bend))
-
-  if moves.first() is some(first) { one_move_further(from.after(first), moves[1..], to, bend) }
-}
-
-proof fn ends_in_a_win(from: Position, moves: [Bend], to: Position) {
-  require leads_to(from, moves, to) and to.is_won()
-  claim from.is_won_by(moves)
-
-  if moves.first() is some(first) { ends_in_a_win(from.after(first), moves[1..], to) }
-}
-
 // Whether the moves that `later` has made since `game` do lead from the one to the other.
 spec fn follows(game: Game, later: Game) -> Bool {
   later.obstacles == game.obstacles

@@ -1,0 +1,115 @@
+// The level that's open, with its chart, the player's game and what Undo brings back. They're one
+// value so that no handler can mix up two levels.
+import ./chart { Chart, stays_on_chart }
+import ./game { Game, Outcome, opening }
+import ./levels { levels }
+import ./span { Bend }
+import ./winning { ends_in_a_win, leads_to, one_move_further }
+
+// Past this, the oldest step is forgotten.
+const most_undos = 1000
+
+pub type Attempt {
+  pub readonly level_index: Int,
+  pub readonly start: Game,
+  pub readonly chart: Frozen<Chart>,
+  pub readonly game: Game,
+  // What Undo brings back, with the latest at the end.
+  pub readonly earlier: List<Game> = [],
+}
+  claim 0 <= @level_index < levels.size and @start.position() == opening(levels[@level_index])
+  claim @start.moves.is_empty() and is_played_from(@start, @start, @chart.value)
+  claim is_played_from(@start, @game, @chart.value)
+  claim every game in @earlier { is_played_from(@start, game, @chart.value) }
+
+// The game is just where its moves lead from the start, and is on the chart.
+spec fn is_played_from(start: Game, game: Game, chart: Chart) -> Bool {
+  leads_to(start.position(), game.moves, game.position())
+    and game.obstacles == chart.obstacles
+    and chart.has(game.span)
+}
+
+pub fn Attempt.new(level_index: Int) -> Attempt {
+  claim result.level_index == level_index
+    and result.game == result.start
+    and result.earlier.is_empty()
+
+  start = Game.start(levels[level_index])
+    else panic("every level is proved to have a recording, so it starts")
+  Attempt { level_index, start, chart: Frozen.of(Chart(start)), game: start }
+}
+
+// The history after a step, which has `game` to come back to.
+spec fn remembering(earlier: [Game], game: Game) -> [Game] {
+  (if earlier.size < most_undos { earlier } else { earlier[1..] }) + [game]
+}
+
+fn remember(edit earlier: List<Game>, take game: Game) {
+  if earlier.size >= most_undos { earlier.remove(0) }
+  earlier.push(game)
+}
+
+pub fn Attempt.feed(edit self, bend: Bend) -> Outcome {
+  spec was = old self
+  claim (result is :moved) == was.game.position().allows(bend)
+  claim if result is :moved {
+    @game.moves == was.game.moves + [bend]
+      and @game.position() == was.game.position().after(bend)
+      and @earlier == remembering(was.earlier, was.game)
+  }
+
+  claim if result is not :moved { identical(self, was) }
+  claim @level_index == was.level_index
+
+  before = copy @game
+  outcome = @game.feed(bend)
+  if outcome is :moved {
+    proof one_move_further(@start.position(), before.moves, before.position(), bend)
+    proof stays_on_chart(@chart.value, before.span, bend, @game.span)
+    remember(edit @earlier, before)
+  }
+
+  outcome
+}
+
+// Returns false if there's nothing to undo.
+pub fn Attempt.undo(edit self) -> Bool {
+  spec was = old self
+  claim result == not was.earlier.is_empty()
+  claim if result { @earlier + [@game] == was.earlier } else { identical(self, was) }
+  claim @level_index == was.level_index
+
+  @game = @earlier.pop() else return false
+  true
+}
+
+// Returns false if no move has been made. Undo brings back the game, in case this was a slip.
+pub fn Attempt.restart(edit self) -> Bool {
+  spec was = old self
+  claim result == not was.game.moves.is_empty()
+  claim if result {
+    @game == @start and @earlier == remembering(was.earlier, was.game)
+  } else {
+    identical(self, was)
+  }
+
+  claim @level_index == was.level_index
+
+  if @game.moves.is_empty() { return false }
+  remember(edit @earlier, replace(edit @game, @start))
+  true
+}
+
+pub fn Attempt.can_be_won(self) -> Bool {
+  claim result == @game.position().can_be_won()
+
+  @chart.can_be_won(@game)
+}
+
+// However it was undone and restarted, a game that's won has counted moves that do win its level.
+pub proof fn wins_are_earned(attempt: Attempt) {
+  require attempt.game.is_won()
+  claim opening(levels[attempt.level_index]).is_won_by(attempt.game.moves)
+
+  ends_in_a_win(attempt.start.position(), attempt.game.moves, attempt.game.position())
+}

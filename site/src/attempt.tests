@@ -1,0 +1,44 @@
+// Compares an attempt with a plain list of the moves that each Undo would come back to.
+type Step = feed(Bend) | undo | restart
+
+fn played(index: Int, moves: [Bend]) -> Game {
+  var game = Game.start(levels[index]) else panic("the level can't start")
+  for bend in moves { expect game.feed(bend) == :moved }
+  game
+}
+
+test "after any steps, the game is the one that its moves make" (choice: u8, steps: List<Step>) {
+  index = Int(choice) % levels.size
+  var attempt = Attempt(index)
+  var moves = List<Bend>(), history = List<List<Bend>>()
+  for step in steps {
+    match step {
+      :feed(bend) => {
+        var game = played(index, moves)
+        outcome = game.feed(bend)
+        expect attempt.feed(bend) == outcome
+        if outcome == :moved { history.push(replace(edit moves, moves + [bend])) }
+      }
+      :undo => {
+        expect attempt.undo() == not history.is_empty()
+        if history.pop() is some(before) { moves = before }
+      }
+      :restart => {
+        expect attempt.restart() == not moves.is_empty()
+        if not moves.is_empty() { history.push(replace(edit moves, [])) }
+      }
+    }
+
+    expect attempt.game == played(index, moves)
+  }
+}
+
+test "Undo goes back a thousand steps, and no further" {
+  var attempt = Attempt(0)
+  for _ in 0..501 {
+    expect attempt.feed(:straight) == :moved and attempt.restart()
+  }
+
+  for _ in 0..1000 { expect attempt.undo() }
+  expect not attempt.undo() and attempt.game.moves.is_empty()
+}
