@@ -1,38 +1,52 @@
-// The level that's open, with its chart, the player's game and what Undo brings back. They're one
-// value so that no handler can mix up two levels.
+// The level that's open, with its chart, the player's game, what Undo brings back and the sketch.
+// They're one value so that no handler can mix up two levels.
 import ./chart { Chart, stays_on_chart }
 import ./game { Game, Outcome, opening }
 import ./levels { levels }
-import ./span { Bend }
+import ./shapes { Recipe, quickest_first, recipe_for }
+import ./span { Bend, Point, Span }
 import ./winning { ends_in_a_win, leads_to, one_move_further }
 
 // Past this, the oldest step is forgotten.
 const most_undos = 1000
 
+// The shapes that reach a parcel or the landing, of which one is shown.
+pub type Sketch {
+  pub readonly target: Point,
+  pub readonly shapes: List<Span>,
+  pub readonly chosen: Int = 0,
+}
+  claim 0 <= @chosen < @shapes.size and every shape in @shapes { shape.tip() == @target }
+
+pub fn Sketch.shape(self) -> Span { @shapes[@chosen] }
+
 pub type Attempt {
   pub readonly level_index: Int,
   pub readonly start: Game,
-  pub readonly chart: Frozen<Chart>,
+  chart: Frozen<Chart>,
   pub readonly game: Game,
   // What Undo brings back, with the latest at the end.
   pub readonly earlier: List<Game> = [],
+  pub readonly sketch: Sketch? = none,
 }
   claim 0 <= @level_index < levels.size and @start.position() == opening(levels[@level_index])
   claim @start.moves.is_empty() and is_played_from(@start, @start, @chart.value)
   claim is_played_from(@start, @game, @chart.value)
   claim every game in @earlier { is_played_from(@start, game, @chart.value) }
+  claim if @sketch is some(sketch) {
+    every shape in sketch.shapes { @chart.has(shape) }
+  }
 
 // The game is just where its moves lead from the start, and is on the chart.
 spec fn is_played_from(start: Game, game: Game, chart: Chart) -> Bool {
-  leads_to(start.position(), game.moves, game.position())
-    and game.obstacles == chart.obstacles
-    and chart.has(game.span)
+  leads_to(start.position(), game.moves, game.position()) and chart.is_for(game)
 }
 
 pub fn Attempt.new(level_index: Int) -> Attempt {
   claim result.level_index == level_index
     and result.game == result.start
     and result.earlier.is_empty()
+    and result.sketch is none
 
   start = Game.start(levels[level_index])
     else panic("every level is proved to have a recording, so it starts")
@@ -59,7 +73,7 @@ pub fn Attempt.feed(edit self, bend: Bend) -> Outcome {
   }
 
   claim if result is not :moved { identical(self, was) }
-  claim @level_index == was.level_index
+  claim @level_index == was.level_index and @sketch == was.sketch
 
   before = copy @game
   outcome = @game.feed(bend)
@@ -77,7 +91,7 @@ pub fn Attempt.undo(edit self) -> Bool {
   spec was = old self
   claim result == not was.earlier.is_empty()
   claim if result { @earlier + [@game] == was.earlier } else { identical(self, was) }
-  claim @level_index == was.level_index
+  claim @level_index == was.level_index and @sketch == was.sketch
 
   @game = @earlier.pop() else return false
   true
@@ -93,7 +107,7 @@ pub fn Attempt.restart(edit self) -> Bool {
     identical(self, was)
   }
 
-  claim @level_index == was.level_index
+  claim @level_index == was.level_index and @sketch == was.sketch
 
   if @game.moves.is_empty() { return false }
   remember(edit @earlier, replace(edit @game, @start))
@@ -104,6 +118,28 @@ pub fn Attempt.can_be_won(self) -> Bool {
   claim result == @game.position().can_be_won()
 
   @chart.can_be_won(@game)
+}
+
+// Picking the same target again moves on to its next shape.
+pub fn Attempt.pick(edit self, target: Point) {
+  claim identical(self, Attempt { ..old self, sketch: @sketch })
+  claim if @sketch is some(sketch) { sketch.target == target }
+
+  if edit @sketch is some(sketch) and sketch.target == target {
+    sketch.chosen = (sketch.chosen + 1) % sketch.shapes.size
+  } else {
+    // The chart begins at the level's start, so the list still holds after an Undo.
+    shapes = quickest_first(@chart.shapes_reaching(target), @game, @chart.value)
+    @sketch = if shapes.is_empty() { none } else { Sketch { target, shapes } }
+  }
+}
+
+pub fn Attempt.rub_out(edit self) { @sketch = none }
+
+// How to make the shape that's sketched.
+pub fn Attempt.recipe(self) -> Recipe? {
+  sketch = try @sketch
+  recipe_for(sketch.shape(), @game, @chart.value)
 }
 
 // However it was undone and restarted, a game that's won has counted moves that do win its level.

@@ -22,7 +22,9 @@ pub type Chart {
   exits: List<List<Int>>,
 }
   claim is_numbered(@shapes, @numbers)
-  claim every shape in @shapes { fits(shape.bends, @obstacles) }
+  claim every shape in @shapes {
+    fits(shape.bends, @obstacles) and shape.bends.size == @shapes[0].bends.size
+  }
   claim @exits.size == @shapes.size
   claim every i in 0..@shapes.size { are_exits(@exits[i], @shapes[i], @shapes, @obstacles) }
 
@@ -49,6 +51,16 @@ spec fn are_exits(exits: [Int], from: Span, shapes: [Span], obstacles: [Obstacle
 
 pub spec fn Chart.has(self, shape: Span) -> Bool { @numbers.has(shape.bends) }
 
+// Whether the game is one on this chart's level.
+pub spec fn Chart.is_for(self, game: Game) -> Bool {
+  game.obstacles == @obstacles and @has(game.span)
+}
+
+pub proof fn are_as_long(chart: Chart, a: Span, b: Span) {
+  require chart.has(a) and chart.has(b)
+  claim a.bends.size == b.bends.size
+}
+
 // No allowed move leaves the chart.
 pub proof fn stays_on_chart(chart: Chart, from: Span, bend: Bend, to: Span) {
   require chart.has(from)
@@ -61,7 +73,7 @@ pub proof fn stays_on_chart(chart: Chart, from: Span, bend: Bend, to: Span) {
 }
 
 pub fn Chart.new(start: Game) -> Chart {
-  claim result.obstacles == start.obstacles and result.has(start.span)
+  claim result.is_for(start)
 
   var shapes: List<Span> = [start.span]
   var numbers = Map<List<Bend>, Int>()
@@ -71,7 +83,10 @@ pub fn Chart.new(start: Game) -> Chart {
   while all_exits.size < shapes.size {
     invariant all_exits.size <= shapes.size and numbers.has(start.span.bends)
     invariant is_numbered(shapes, numbers)
-    invariant every shape in shapes { fits(shape.bends, start.obstacles) }
+    invariant every shape in shapes {
+      fits(shape.bends, start.obstacles) and shape.bends.size == start.span.bends.size
+    }
+
     invariant every i in 0..all_exits.size {
       are_exits(all_exits[i], shapes[i], shapes, start.obstacles)
     }
@@ -83,7 +98,10 @@ pub fn Chart.new(start: Game) -> Chart {
         and shapes[all_exits.size] == from
         and numbers.has(start.span.bends)
       invariant is_numbered(shapes, numbers)
-      invariant every shape in shapes { fits(shape.bends, start.obstacles) }
+      invariant every shape in shapes {
+        fits(shape.bends, start.obstacles) and shape.bends.size == start.span.bends.size
+      }
+
       invariant every i in 0..all_exits.size {
         are_exits(all_exits[i], shapes[i], shapes, start.obstacles)
       }
@@ -117,10 +135,13 @@ pub fn Chart.new(start: Game) -> Chart {
   Chart { obstacles: start.obstacles, shapes, numbers, exits: all_exits }
 }
 
+// Every caller has to prove that its shape is on this chart, and not another level's.
 fn Chart.number_of(self, shape: Span) -> Int {
+  proved require @has(shape)
+  claim never panics
   claim 0 <= result < @shapes.size and @shapes[result].bends == shape.bends
 
-  @numbers.get(shape.bends) else panic("no moves on this level make that shape")
+  @numbers[shape.bends]
 }
 
 pub fn Chart.shapes_reaching(self, target: Point) -> List<Span> {
@@ -136,6 +157,7 @@ pub fn Chart.shapes_reaching(self, target: Point) -> List<Span> {
 
 // Whether some run of allowed moves turns one shape into the other, even past a win.
 pub fn Chart.leads(self, from: Span, to: Span) -> Bool {
+  proved require @has(from) and @has(to)
   claim result == can_make(from.bends, to.bends, @obstacles)
 
   goal = @number_of(to)
@@ -213,7 +235,7 @@ fn parcels_at(point: Point, parcels: [Point]) -> u32 {
 
 // Whether the game is won, or some further moves win it.
 pub fn Chart.can_be_won(self, game: Game) -> Bool {
-  proved require game.obstacles == @obstacles and @has(game.span)
+  proved require @is_for(game)
   require game.waiting.size < 32
   claim result == game.position().can_be_won()
 

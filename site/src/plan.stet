@@ -1,10 +1,11 @@
 // Shows a sketch: as an outline in the picture, and as a list of bends in the panel.
 import icons { Icon }
+import ./attempt { Sketch }
 import ./bead { Bead, BeadIcon }
-import ./chalk { Sketch }
+import ./chalk
 import ./ghosts { outline }
 import ./session
-import ./shapes { Recipe, recipe_for }
+import ./shapes { Recipe }
 import ./span { Bend, Point, Span }
 import ./spot { spot_of }
 
@@ -19,9 +20,9 @@ pub view Target(at: Point, label: Str) {
     role="button"
     tabindex="0"
     aria-label={label}
-    on.click={chalk.pick(at)}
-    on.keydown.enter={chalk.pick(at)}
-    on.keydown.space.prevent={chalk.pick(at)}
+    on.click={session.pick(at)}
+    on.keydown.enter={session.pick(at)}
+    on.keydown.space.prevent={session.pick(at)}
   />
 }
 
@@ -41,8 +42,7 @@ pub view Outline(shape: Span) {
 
 pub view PlanCard() {
   <div class="plan" tabindex="-1">
-    if chalk.sketch is some(sketch) {
-      recipe = recipe_for(sketch.shape(), session.game, session.chart)
+    if chalk.sketch is some(sketch) and session.recipe is some(recipe) {
       <Heading sketch={sketch}/>
       <Steps bends={recipe.order} done={recipe.already_in}/>
       <p class="instruction">{instruction(recipe)}</p>
@@ -58,9 +58,9 @@ view Heading(sketch: Sketch) {
   <div class="heading">
     <h3>"Shape {sketch.chosen + 1} of {count}"</h3>
     if count > 1 {
-      <button class="small" on.click={chalk.pick(sketch.target)}>"Next shape"</button>
+      <button class="small" on.click={session.pick(sketch.target)}>"Next shape"</button>
     }
-    <button class="small ghost icon" aria-label="Rub out the sketch" on.click={chalk.rub_out()}>
+    <button class="small ghost icon" aria-label="Rub out the sketch" on.click={session.rub_out()}>
       <Icon name={icons.x}/>
     </button>
   </div>

@@ -1,6 +1,5 @@
 // The game that's being played, and everything that a player can do to it.
 import ./attempt { Attempt }
-import ./chalk
 import ./contact { Contact }
 import ./levels { levels }
 import ./motion
@@ -8,7 +7,7 @@ import ./progress
 import ./replay
 import ./solver { shortest_finish }
 import ./sound
-import ./span { Bend }
+import ./span { Bend, Point }
 
 pub data Refusal { bend: Bend, contact: Contact }
 
@@ -17,9 +16,10 @@ pub type Hint = next(bend: Bend, moves_left: Int) | dead_end
 var attempt = Attempt(0)
 pub live level_index = @attempt.level_index
 pub live level = levels[@level_index]
-pub live chart = @attempt.chart
 pub live can_undo = not @attempt.earlier.is_empty()
 pub live can_be_won = @attempt.can_be_won()
+pub live picked = @attempt.sketch
+pub live recipe = @attempt.recipe()
 
 // The game that's on the screen.
 pub live game = replay.game else @attempt.game
@@ -46,7 +46,6 @@ fn load(index: Int) {
   clear_marks()
   replay.stop()
   motion.stop()
-  chalk.rub_out()
 }
 
 pub fn open(index: Int) {
@@ -100,6 +99,9 @@ pub fn ask_for_hint() {
     none => @hint = :dead_end
   }
 }
+
+pub fn pick(target: Point) { @attempt.pick(target) }
+pub fn rub_out() { @attempt.rub_out() }
 
 pub fn watch_recording() {
   clear_marks()

@@ -1,5 +1,5 @@
 // Finds what has to be fed to make a shape.
-import ./chart { Chart }
+import ./chart { Chart, are_as_long }
 import ./contact { first_contact }
 import ./game { Game }
 import ./span { Bend, Span }
@@ -14,7 +14,7 @@ pub data Recipe { order: List<Bend>, already_in: Int, prospect: Prospect }
 
 // It makes use of as many of the bends that are already at the base as it can.
 pub fn recipe_for(shape: Span, game: Game, chart: Chart) -> Recipe {
-  require chart.obstacles == game.obstacles and shape.bends.size == game.span.bends.size
+  proved require chart.is_for(game) and chart.has(shape)
   claim result.order == shape.bends.reversed() and 0 <= result.already_in <= result.order.size
 
   // Feeding the rest of the bends makes the shape, with none refused, just when it's called direct.
@@ -22,6 +22,7 @@ pub fn recipe_for(shape: Span, game: Game, chart: Chart) -> Recipe {
     == makes(game.span.bends, result.order[result.already_in..], shape.bends, game.obstacles)
   claim (result.prospect != :impossible) == can_make(game.span.bends, shape.bends, game.obstacles)
 
+  proof are_as_long(chart, shape, game.span)
   order = shape.bends.reversed()
   for already_in in reverse 0..order.size + 1 {
     invariant already_in > 0 or not makes(game.span.bends, order, shape.bends, game.obstacles)
@@ -50,6 +51,7 @@ pub fn recipe_for(shape: Span, game: Game, chart: Chart) -> Recipe {
 // The shapes that can be fed straight away come first, and of those the quickest. The ones that
 // can't be made come last.
 pub fn quickest_first(shapes: [Span], game: Game, chart: Chart) -> List<Span> {
+  proved require chart.is_for(game) and every shape in shapes { chart.has(shape) }
   claim is_permutation(result, shapes)
   claim every later in 0..result.size {
     if can_make(game.span.bends, result[later].bends, game.obstacles) {
