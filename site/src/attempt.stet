@@ -3,7 +3,7 @@
 import ./chart { Chart, stays_on_chart }
 import ./game { Game, Outcome, opening }
 import ./levels { levels }
-import ./shapes { Recipe, quickest_first, recipe_for }
+import ./shapes { Recipe, has_impossible_last, quickest_first, recipe_for }
 import ./span { Bend, Point, Span }
 import ./winning { ends_in_a_win, leads_to, one_move_further }
 
@@ -124,6 +124,11 @@ pub fn Attempt.can_be_won(self) -> Bool {
 pub fn Attempt.pick(edit self, target: Point) {
   claim identical(self, Attempt { ..old self, sketch: @sketch })
   claim if @sketch is some(sketch) { sketch.target == target }
+  claim if old @sketch is some(before) and before.target == target {
+    @sketch is some(sketch) and sketch.shapes == before.shapes
+  } else {
+    if @sketch is some(sketch) { has_impossible_last(sketch.shapes, @game) }
+  }
 
   if edit @sketch is some(sketch) and sketch.target == target {
     sketch.chosen = (sketch.chosen + 1) % sketch.shapes.size
@@ -138,6 +143,10 @@ pub fn Attempt.rub_out(edit self) { @sketch = none }
 
 // How to make the shape that's sketched.
 pub fn Attempt.recipe(self) -> Recipe? {
+  claim if @sketch is some(sketch) {
+    result is some(recipe) and recipe.is_true_of(sketch.shapes[sketch.chosen], @game)
+  }
+
   sketch = try @sketch
   recipe_for(sketch.shape(), @game, @chart.value)
 }

@@ -1,6 +1,7 @@
 // What the browser remembers between visits.
 import json { Json }
 import storage
+import ./attempt { Attempt }
 import ./level { Level }
 import ./levels { levels }
 import ./records { Records }
@@ -18,7 +19,12 @@ pub fn best(level: Level) -> Int? { @records.value.best.get(level.name) }
 pub fn stars(level: Level) -> Int { @records.value.stars(level.name, level.par()) }
 pub live total_stars = levels.sum(level => stars(level))
 
-pub fn add_win(level: Level, moves: Int) { @records.change(it => it.add_win(level.name, moves)) }
+// This takes the player's own attempt, so a recording can't earn anything.
+pub fn add_win(attempt: Attempt) {
+  proved require attempt.game.position().is_won()
+
+  @records.change(it => it.add_win(levels[attempt.level_index].name, attempt.game.moves.size))
+}
 
 pub fn last_attempt() -> Bookmark { @bookmark.value }
 

@@ -60,7 +60,7 @@ pub fn feed(bend: Bend) {
       clear_marks()
       motion.feed(before.span, bend)
       sound.move(bend, before, @attempt.game)
-      if @attempt.game.is_won() { progress.add_win(@level, @attempt.game.moves.size) }
+      if @attempt.game.is_won() { progress.add_win(@attempt) }
       progress.keep_attempt(@level, @attempt.game.moves)
     }
     :refused(contact) => {

@@ -12,15 +12,19 @@ pub type Prospect = direct | blocked | impossible
 // `order` has a shape's bends as they're fed, so the tip's comes first.
 pub data Recipe { order: List<Bend>, already_in: Int, prospect: Prospect }
 
+// Feeding the rest of the bends makes the shape, with none refused, just when it's called direct.
+pub spec fn Recipe.is_true_of(self, shape: Span, game: Game) -> Bool {
+  (from, obstacles) = (game.span.bends, game.obstacles)
+  @order == shape.bends.reversed()
+    and 0 <= @already_in <= @order.size
+    and (@prospect == :direct) == makes(from, @order[@already_in..], shape.bends, obstacles)
+    and (@prospect != :impossible) == can_make(from, shape.bends, obstacles)
+}
+
 // It makes use of as many of the bends that are already at the base as it can.
 pub fn recipe_for(shape: Span, game: Game, chart: Chart) -> Recipe {
   proved require chart.is_for(game) and chart.has(shape)
-  claim result.order == shape.bends.reversed() and 0 <= result.already_in <= result.order.size
-
-  // Feeding the rest of the bends makes the shape, with none refused, just when it's called direct.
-  claim (result.prospect == :direct)
-    == makes(game.span.bends, result.order[result.already_in..], shape.bends, game.obstacles)
-  claim (result.prospect != :impossible) == can_make(game.span.bends, shape.bends, game.obstacles)
+  claim result.is_true_of(shape, game)
 
   proof are_as_long(chart, shape, game.span)
   order = shape.bends.reversed()
@@ -48,16 +52,20 @@ pub fn recipe_for(shape: Span, game: Game, chart: Chart) -> Recipe {
   Recipe { order, already_in: 0, prospect }
 }
 
+pub spec fn has_impossible_last(shapes: [Span], game: Game) -> Bool {
+  every later in 0..shapes.size {
+    if can_make(game.span.bends, shapes[later].bends, game.obstacles) {
+      every shape in shapes[..later] { can_make(game.span.bends, shape.bends, game.obstacles) }
+    }
+  }
+}
+
 // The shapes that can be fed straight away come first, and of those the quickest. The ones that
 // can't be made come last.
 pub fn quickest_first(shapes: [Span], game: Game, chart: Chart) -> List<Span> {
   proved require chart.is_for(game) and every shape in shapes { chart.has(shape) }
   claim is_permutation(result, shapes)
-  claim every later in 0..result.size {
-    if can_make(game.span.bends, result[later].bends, game.obstacles) {
-      every shape in result[..later] { can_make(game.span.bends, shape.bends, game.obstacles) }
-    }
-  }
+  claim has_impossible_last(result, game)
 
   shapes.sorted_by(shape => {
     recipe = recipe_for(shape, game, chart)
