@@ -1,6 +1,7 @@
 // The level that's open, with its chart, the player's game, what Undo brings back and the sketch.
 // They're one value so that no handler can mix up two levels.
 import ./chart { Chart, stays_on_chart }
+import ./contact { is_real }
 import ./game { Game, Outcome, opening }
 import ./levels { levels }
 import ./shapes { Recipe, has_impossible_last, quickest_first, recipe_for }
@@ -72,6 +73,11 @@ pub fn Attempt.feed(edit self, bend: Bend) -> Outcome {
       and @earlier == remembering(was.earlier, was.game)
   }
 
+  claim if result is :refused(contact) {
+    is_real(contact, was.game.span.fed(bend), @game.obstacles)
+  }
+
+  claim (result is :already_won) == was.game.position().is_won()
   claim if result is not :moved { identical(self, was) }
   claim @level_index == was.level_index and @sketch == was.sketch
 
