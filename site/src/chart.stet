@@ -6,8 +6,8 @@ import ./contact { Obstacle, first_contact }
 import ./game { Game }
 import ./span { Bend, Point, Span }
 import ./winning {
-  Position, Run, bends_decide_joints, can_make, fits, fits_if_clear, is_a_way, is_a_win, makes,
-  reaches, reaches_its_tip, shifted,
+  Position, Run, bends_decide_joints, can_make, fits, fits_if_clear, is_a_win, makes, reaches,
+  reaches_its_tip, shifted,
 }
 
 part proofs/leads
@@ -163,15 +163,11 @@ pub fn Chart.leads(self, from: Span, to: Span) -> Bool {
   goal = @number_of(to)
   var seen = List.filled(@shapes.size, false)
   var to_visit: List<Int> = [@number_of(from)]
+
+  // Every shape that's been found can be made, and is either in line or has had its exits found.
   spec first = to_visit[0]
-  proof makes_itself(from.bends, @obstacles)
   spec var found: [Int] = [first]
   while to_visit.pop() is some(shape) {
-    invariant seen.size == @shapes.size and found.has(first)
-    invariant every i in 0..seen.size {
-      if seen[i] { found.has(i) }
-    }
-
     invariant every i in to_visit { found.has(i) }
     invariant every i in found {
       0 <= i < @shapes.size and can_make(from.bends, @shapes[i].bends, @obstacles)
@@ -222,11 +218,7 @@ fn parcels_at(point: Point, parcels: [Point]) -> u32 {
   }
 
   var bits: u32 = 0
-  proof zero_has_no_bits()
   for i, parcel in parcels {
-    invariant every k in 0..32 { has_bit32(bits, k) == (k < i and parcels[k] == point) }
-
-    proof set_bit_if32(bits, i, parcel == point)
     if parcel == point { bits |= u32(1) << i }
   }
 
@@ -239,18 +231,19 @@ pub fn Chart.can_be_won(self, game: Game) -> Bool {
   require game.waiting.size < 32
   claim result == game.position().can_be_won()
 
-  // A position is a shape's number, and a bit for each parcel that has been hooked on the way.
+  // A state is a shape's number, and a bit for each parcel that has been hooked on the way.
   hooks = @shapes.map(shape => parcels_at(shape.tip(), game.waiting))
   all_hooked = (u32(1) << game.waiting.size) - 1
   var seen = List.filled(@shapes.size * (Int(all_hooked) + 1), false)
   var to_visit: List<(Int, u32)> = [(@number_of(game.span), 0)]
+
+  // A win from any state that's been found wins the game. Each is in line, or has been explored.
   spec first = to_visit[0]
   spec var found: [(Int, u32)] = [first]
   proof none_hooked(game.waiting)
   prove position_of(self, game, first) == game.position()
   prove are_hooks(hooks, self, game)
   while to_visit.pop() is some((shape, hooked)) {
-    invariant found.has(first)
     invariant are_marked(seen, found, @shapes.size)
     invariant every state in to_visit { found.has(state) }
     invariant every state in found { is_on_the_way(self, game, state) }

@@ -87,12 +87,4 @@ pub proof fn stays_in_the_gorge(level: Level, span: Span) {
   prove every i in 0..span.joints.size {
     every obstacle in level.obstacles() { not obstacle.covers(span.joints[i]) }
   }
-
-  prove every joint in span.joints { -far <= joint.x <= far and -far <= joint.y <= far }
-  prove every joint in span.joints {
-    not is_there(:water, joint, level.obstacles())
-      and not is_there(:wire, joint, level.obstacles())
-      and not is_there(:bank, joint, level.obstacles())
-      and not is_there(:tower, joint, level.obstacles())
-  }
 }

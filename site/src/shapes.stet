@@ -3,7 +3,7 @@ import ./chart { Chart, are_as_long }
 import ./contact { first_contact }
 import ./game { Game }
 import ./span { Bend, Span }
-import ./winning { Run, can_make, fits_if_clear, is_a_way, makes, shifted }
+import ./winning { can_make, fits_if_clear, makes }
 
 // A shape is direct if the bends that aren't in yet can be fed now, with none refused. It's blocked
 // if other moves have to come first, and impossible if no moves make it.
@@ -26,24 +26,18 @@ pub fn recipe_for(shape: Span, game: Game, chart: Chart) -> Recipe {
   proved require chart.is_for(game) and chart.has(shape)
   claim result.is_true_of(shape, game)
 
+  // Two shapes on one chart have as many hinges, so their bends can be compared.
   proof are_as_long(chart, shape, game.span)
   order = shape.bends.reversed()
   for already_in in reverse 0..order.size + 1 {
     invariant already_in > 0 or not makes(game.span.bends, order, shape.bends, game.obstacles)
 
     is_head_start = game.span.bends[..already_in] == shape.bends[order.size - already_in..]
-    prove if already_in == 0 { is_head_start and order[already_in..] == order }
     prove if is_head_start {
       after_feeding(game.span.bends, order[already_in..]) == shape.bends
     }
 
     if is_head_start and can_feed(game, order[already_in..]) {
-      proof is_a_way(
-        game.span.bends,
-        Run { moves: order[already_in..] },
-        shape.bends,
-        game.obstacles,
-      )
       return Recipe { order, already_in, prospect: :direct }
     }
   }
@@ -88,9 +82,7 @@ fn can_feed(game: Game, bends: [Bend]) -> Bool {
     invariant makes(span.bends, bends[done..], made, game.obstacles)
       == makes(game.span.bends, bends, made, game.obstacles)
 
-    spec before = span.bends
     span = span.fed(bend)
-    prove span.bends == shifted(before, bend)
     proof fits_if_clear(span, game.obstacles)
     if first_contact(span, game.obstacles) is not none { return false }
   }

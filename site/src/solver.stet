@@ -1,7 +1,7 @@
 // Finds the shortest way to finish a game, for hints.
 import ./game { Game }
 import ./span { Bend, Point }
-import ./winning { Position, Run, ends_in_a_win, is_a_win, leads_to, one_move_further }
+import ./winning { Position, Run, ends_in_a_win, leads_to, one_move_further }
 
 part proofs/solver
 
@@ -34,7 +34,6 @@ pub fn shortest_finish(game: Game) -> List<Bend>? {
       }
 
       proof ends_in_a_win(game.position(), from.moves[game.moves.size..], from.position())
-      proof is_a_win(game.position(), Run { moves: from.moves[game.moves.size..] })
       return from.moves[game.moves.size..]
     }
 

@@ -67,11 +67,6 @@ pub proof fn is_a_win(position: Position, run: Run) {
   claim position.can_be_won()
 }
 
-pub proof fn is_a_way(from: [Bend], run: Run, to: [Bend], obstacles: [Obstacle]) {
-  require makes(from, run.moves, to, obstacles)
-  claim can_make(from, to, obstacles)
-}
-
 pub proof fn one_move_further(from: Position, moves: [Bend], to: Position, bend: Bend) {
   require leads_to(from, moves, to) and to.allows(bend)
   claim leads_to(from, moves + [bend], to.after(bend))
@@ -86,20 +81,11 @@ pub proof fn ends_in_a_win(from: Position, moves: [Bend], to: Position) {
   if moves.first() is some(first) { ends_in_a_win(from.after(first), moves[1..], to) }
 }
 
-proof fn same_joint(a: Span, b: Span, joint: Int) {
-  require a.bends == b.bends and 0 <= joint < a.joints.size
-  claim a.joints[joint] == b.joints[joint]
-
-  if joint > 0 { same_joint(a, b, joint - 1) }
-}
-
 pub proof fn bends_decide_joints(a: Span, b: Span) {
   require a.bends == b.bends
   claim a == b
 
-  prove every joint in 0..a.joints.size { a.joints[joint] == b.joints[joint] } by {
-    same_joint(a, b, joint)
-  }
+  prove every joint in 0..a.joints.size { a.joints[joint] == b.joints[joint] }
 }
 
 pub proof fn fits_if_clear(span: Span, obstacles: [Obstacle]) {

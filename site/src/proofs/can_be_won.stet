@@ -11,7 +11,6 @@ spec fn unhooked(parcels: [Point], hooked: u32) -> [Point] {
 proof fn none_hooked(parcels: [Point]) {
   claim unhooked(parcels, 0) == parcels
 
-  zero_has_no_bits()
   if parcels.size > 0 { none_hooked(parcels[..parcels.size - 1]) }
 }
 
@@ -32,16 +31,6 @@ proof fn more_hooked(parcels: [Point], before: u32, after: u32, bends: [Bend]) {
   if parcels.size > 0 {
     more_hooked(parcels[..parcels.size - 1], before, after, bends)
   }
-}
-
-proof fn all_bits(bits: u32, count: Int, all: u32) {
-  require 0 <= count < 32 and all == (u32(1) << count) - 1
-  require every k in 0..32 { k < count or not has_bit32(bits, k) }
-  claim (bits == all) == every k in 0..32 { k >= count or has_bit32(bits, k) } by bits
-}
-
-proof fn joined_bits(a: u32, b: u32) {
-  claim every k in 0..32 { has_bit32(a | b, k) == (has_bit32(a, k) or has_bit32(b, k)) }
 }
 
 spec fn position_of(chart: Chart, game: Game, state: (Int, u32)) -> Position {
@@ -127,7 +116,6 @@ proof fn is_won_when_all_hooked(chart: Chart, game: Game, state: (Int, u32), all
 
   reaches_its_tip(chart.shapes[state.0])
   none_left(game.waiting, state.1)
-  all_bits(state.1, game.waiting.size, all_hooked)
   if position_of(chart, game, state).is_won() {
     is_a_win(position_of(chart, game, state), Run { moves: [] })
   }
@@ -148,7 +136,6 @@ proof fn is_a_move(
     == position_of(chart, game, state).after(bend)
 
   reaches_its_tip(chart.shapes[exit])
-  joined_bits(state.1, hooks[exit])
   more_hooked(game.waiting, state.1, state.1 | hooks[exit], chart.shapes[exit].bends)
 }
 
@@ -160,7 +147,6 @@ proof fn takes_an_exit(chart: Chart, game: Game, hooks: [u32], state: (Int, u32)
   if Bend.all.first_where(bend => is_exit(exit, chart.shapes[state.0], bend, chart.shapes))
       is some(bend) {
     is_a_move(chart, game, hooks, state, exit, bend)
-    joined_bits(state.1, hooks[exit])
     if position_of(chart, game, state).after(bend).can_be_won() {
       wins_by_a_move(position_of(chart, game, state), bend)
     }

@@ -1,13 +1,6 @@
 // Why `Chart.leads` gives the right answer.
 part of chart
 
-proof fn makes_itself(bends: [Bend], obstacles: [Obstacle]) {
-  claim can_make(bends, bends, obstacles)
-
-  spec run = Run { moves: [] }
-  prove makes(bends, run.moves, bends, obstacles)
-}
-
 proof fn makes_one_more(
   from: [Bend],
   moves: [Bend],
@@ -36,7 +29,6 @@ proof fn makes_an_exit(chart: Chart, from: [Bend], shape: Int, exit: Int) {
     }
   } by {
     makes_one_more(from, run.moves, bends, bend, obstacles)
-    is_a_way(from, Run { moves: run.moves + [bend] }, shifted(bends, bend), obstacles)
   }
 }
 

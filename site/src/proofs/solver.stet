@@ -64,7 +64,6 @@ proof fn no_shorter_win(games: [Game], done: Int, at: Int, moves: [Bend]) {
   claim done < games.size and games[done].moves.size <= games[at].moves.size + moves.size
 
   if at < done and moves.first() is some(bend) {
-    prove has_move(games, games[at], bend)
     if games.find_where(
       found => found.position() == games[at].position().after(bend)
         and found.moves.size <= games[at].moves.size + 1
