@@ -22,19 +22,28 @@ The browser keeps your best results and the attempt that you're on. Opening anot
 A bend turns 60°, so every joint rests on a grid of triangles and the rules use only whole numbers. Only the resting shape counts: the span may swing past anything. Touching counts as crossing. The water, the banks, the tower and the wire are obstacles, and a parcel isn't. A refused move isn't counted.
 
 **Proved**, by `stet prove`:
-- After a move, the first hinge holds the bend that was fed, and every other hinge holds exactly the bend that its inner neighbor held before.
+- After a move, the first hinge holds the bend that was fed, and every other hinge holds exactly the bend that its inner neighbor held before. Up and Down are real 60° turns.
 - The span never rests on itself or on an obstacle's rectangle. That holds all along each segment, and not just at the joints.
+- The water, the banks, the tower and the wire are solid just where the level has them, with the far bank level with the landing. No span is long enough to get around one.
 - Until the level is won, a move is refused exactly when its resting shape would touch something. The contact that's reported is a point where it does touch, and the game is left as it was.
-- A move that's made adds one to the count, and collects a parcel if and only if the tip rests on it.
-- Every level's recording completes it, with no move refused. The build establishes this by playing them all.
-- Saving a win never worsens that level's best or changes another's, and fewer moves never earn fewer stars.
+- A move that's made adds one to the count, and collects a parcel if and only if the tip rests on it. A level is won just when every parcel is collected and the tip is on the landing.
+- Every level's recording wins it, with no move refused and none left over. The build establishes this by playing them all.
+- The search behind a hint finds moves that win, and no fewer would. It finds none just when the level can't be won, and so does the quicker search behind "There's no way across".
+- A sketch's shapes all reach its target. Its recipe says to feed just when those bends are all allowed and make the shape, and says that it can't be made just when no moves make it. Those shapes are last when a target is first picked.
+- The player's game, and each one that Undo can bring back, is just where its counted moves lead on the level that's open. Undo brings back the game from before the last move or Restart, for up to 1,000 steps. No shape from another level is ever looked up in a level's chart.
+- The function that saves a win can be given only an attempt that's won. Adding a win to the records never worsens that level's best or changes another's. The stars are as described above, and fewer moves never earn fewer.
+
+**Where the proofs stop:**
+- They're about values, and end at session.stet and the views. That the page calls the right function and shows its answer is only tested.
+- They cover calls that return. That the searches end, and that their indexes are in range, isn't proved. An index is checked at run time, and so is the chart's limit of 31 parcels.
+- winning.stet says what a move and a win are, and the claims about the game and the searches are only as right as it is. The tests' model and survey don't use it.
 
 **Only tested:**
-- That the grid's six directions are real 60° turns, and that a level is won just when every parcel is collected and the tip is on the landing. Both are compared with a model that uses trigonometry.
-- That the page says there's no way across just when the level can't be won. The search behind that is compared with a plain survey of the game, at every position of every level.
-- That a sketch tells you to feed only if feeding can make its shape, and that the shapes that can't be made come last. These are compared with the same survey, from every shape that a player can get to.
-- That par can't be beaten, and that hints are right. These come from searches that aren't proved.
-- What the page shows and does: the drawn span, the contact's mark, the counts, Undo, the recording, saving, the keys and the layouts.
+- That par can't be beaten. A test runs the proved search on every level.
+- Each hazard's size, that every target has a shape to sketch, that a recipe uses as many of the bends that are already in as it can, and that the quickest shape is listed first.
+- What the page shows and does: the drawn span, the contact's mark, the counts, the messages, the recording, saving, the keys and the layouts. One test follows long mixed sessions with a model, and sees that no hint, mark or sketch outstays its position or level.
+
+The proved rules are tested too. Every shape on every level is compared with a model that uses trigonometry, and has its own banks, water, tower and wire. The searches are compared with a plain survey of the game at every position of every level, except that hints on Last Post are tried at one in twenty.
 
 The artwork for each obstacle was matched to its rectangle by eye. The sound is run in a test, but nothing checks what it sounds like.
 
@@ -44,8 +53,10 @@ It's all in site/src. A file's styles and tests are beside it, under the same na
 | Files | What they have |
 |-|-|
 | span, contact, game, level, levels, records | The rules and their claims |
-| clearance | The proof that checking grid points finds every contact |
-| solver, chart, shapes | The searches behind hints, dead ends and sketches |
+| winning | What a move and a win are, for the claims alone |
+| clearance | The proof that checking grid points finds every contact, and no false one |
+| solver, chart, shapes | The searches behind hints, dead ends and sketches, with their lemmas in site/src/proofs |
+| attempt | The level that's open, with its game, history and sketch |
 | session, replay, chalk, motion, progress, sound, commands | The page's state |
 | spot, swing | Positions in the picture, at rest and during a swing |
 | stage, backdrop, gorge, hazards, caterpillar, bead, post, snail, ghosts | The picture |
@@ -53,4 +64,4 @@ It's all in site/src. A file's styles and tests are beside it, under the same na
 
 To add a level, add it to levels.stet. The proof fails unless its recording completes it, and a test fails unless that recording is a shortest one.
 
-The page uses Stet's look, dialog, shortcuts, tooltips, icons and undo. It leaves out toasts, since a refusal's message has to stay for as long as its mark does.
+The page uses Stet's look, dialog, shortcuts, tooltips and icons. It leaves out toasts, since a refusal's message has to stay for as long as its mark does. It leaves out undo, since a claim can't see the games that its history holds.
