@@ -1,5 +1,6 @@
 // Page tests that a press never lands on a control that it wasn't meant for.
-import test_tabs { css, wait }
+import random
+import test_tabs { BrowserTab, css, role, wait }
 import ./helpers { open_muted, play, tally }
 
 with test_tabs
@@ -17,4 +18,36 @@ test "Enter on Undo goes back through a win, and stays on the level" {
   }
 
   expect tab.texts(css("h2")) == ["First Stretch"] and tally(tab)[0] == "3"
+}
+
+// The controls that a player uses without meaning to leave the level.
+const controls: List<Text> = [
+  "Straight", "Down", "Undo", "Restart", "Hint", "Watch", "Back to my attempt", "The landing",
+  "Rub out the sketch",
+]
+
+fn is_offered(tab: BrowserTab, control: Str) -> Bool {
+  tab.count(role(:button, control)) == 1 and tab.is_enabled(control)
+}
+
+// Hands `use` one control after another at random. It begins at a win, so it often comes back to
+// one.
+fn use_at_random(tab: BrowserTab, seed: u64, use: fn(Str)) {
+  tab.set_frame_rate(4)
+  play(tab, "----")
+  var rng = random.new(seed)
+  for _ in 0..20 {
+    offered = controls.filter(control => is_offered(tab, control))
+    use(offered[rng.below(offered.size)])
+  }
+}
+
+test "any control that's still offered after a press keeps the focus" {
+  set_time_limit(120s)
+  tab = open_muted()
+  use_at_random(tab, u64(each(0..12)), control => {
+    tab.press_in(control, "enter")
+    wait(1s)
+    if is_offered(tab, control) { expect tab.is_focused(control) }
+  })
 }
