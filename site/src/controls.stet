@@ -25,8 +25,14 @@ pub view FeedButtons() {
 }
 
 pub view Tools() {
+  // Undo may bring back a win, whose button would otherwise take the focus and the next press.
+  fn undo() {
+    session.undo()
+    Window.focus("undo")
+  }
+
   <div class="tools">
-    <button disabled={not session.can_undo} on.click={session.undo()}>
+    <button id="undo" disabled={not session.can_undo} on.click={undo()}>
       <Icon name={icons.undo_2}/>"Undo"
     </button>
     <button disabled={session.game.moves.is_empty()} on.click={session.restart()}>
