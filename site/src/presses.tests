@@ -20,6 +20,21 @@ test "Enter on Undo goes back through a win, and stays on the level" {
   expect tab.texts(css("h2")) == ["First Stretch"] and tally(tab)[0] == "3"
 }
 
+test "one Enter too many on Straight doesn't skip the result, and a later one goes on" {
+  set_time_limit(120s)
+  tab = open_muted()
+  tab.focus("Straight")
+  for _ in 0..5 {
+    tab.press("enter")
+    wait(200ms)
+  }
+
+  expect tab.texts(css("h2")) == ["First Stretch"] and tab.count(css(".result .earned")) == 3
+  wait(500ms)
+  tab.press("enter")
+  expect tab.texts(css("h2")) == ["Special Delivery"]
+}
+
 // The controls that a player uses without meaning to leave the level.
 const controls: List<Text> = [
   "Straight", "Down", "Undo", "Restart", "Hint", "Watch", "Back to my attempt", "The landing",
