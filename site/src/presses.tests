@@ -66,3 +66,22 @@ test "any control that's still offered after a press keeps the focus" {
     if is_offered(tab, control) { expect tab.is_focused(control) }
   })
 }
+
+type Press = enter | space | click
+
+test "no press that closely follows another leaves the level, by any means" {
+  set_time_limit(120s)
+  tab = open_muted()
+  tab.set_reduced_motion(each(true, false))
+  stray = each(Press.click, Press.enter, Press.space)
+  use_at_random(tab, u64(each(0..2)), control => {
+    tab.press_in(control, "enter")
+    wait(600ms)
+    match stray {
+      :enter | :space => tab.press(stray.name)
+      :click => if is_offered(tab, "Next level") { tab.click("Next level") }
+    }
+
+    expect tab.texts(css("h2")) == ["First Stretch"]
+  })
+}
