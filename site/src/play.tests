@@ -14,8 +14,8 @@ with test_tabs
 // `finish` plays on to a win, which moves at random seldom reach.
 type Step = feed(Bend) | finish | hint | undo | restart | pick | watch | reload | open(Int)
 
-// A win moves a test to Chromium, where 200 generated runs take minutes. So there are a few long
-// ones, on the first three levels, whose spans aren't all the same length.
+// The usual 200 generated runs would take minutes. So there are a few long ones, on the first three
+// levels, whose spans aren't all the same length.
 fn steps_for(seed: u64) -> List<Step> {
   var rng = random.new(seed)
   others: List<Step> = [:finish, :hint, :undo, :restart, :pick, :watch, :reload]

@@ -114,9 +114,11 @@ test "a curl that meets the tail is refused" {
 test "every level can be won with the buttons, for all the stars" {
   set_time_limit(5m)
   tab = open_muted()
+  tab.set_frame_rate(4)
   for index, level in levels {
     if index > 0 { tab.click("Next level") }
     for bend in level.recording { tab.click(bend.label) }
+    wait(1s)
   }
 
   tab.click("See all levels")

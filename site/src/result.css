@@ -18,8 +18,4 @@
   65% { scale: 1.35 }
 }
 
-/* The button takes the place of the feed buttons, so it ignores a press that was meant for them. */
-@keyframes arrive {
-  from { opacity: 0; pointer-events: none }
-  to { pointer-events: none }
-}
+@keyframes arrive { from { opacity: 0 } }

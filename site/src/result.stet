@@ -20,11 +20,24 @@ pub view Result(on.browse) {
       <p class="best">"Your best is {best}."</p>
     }
     if session.level_index + 1 < levels.size {
-      <button class="primary" autofocus on.click={session.open(session.level_index + 1)}>
+      <Onward on.press={session.open(session.level_index + 1)}>
         "Next level"<Icon name={icons.arrow_right}/>
-      </button>
+      </Onward>
     } else {
-      <button class="primary" autofocus on.click={on.browse()}>"See all levels"</button>
+      <Onward on.press={on.browse()}>"See all levels"</Onward>
     }
   </div>
+}
+
+// It takes another button's place and focus, so while it fades in it ignores a press that was meant
+// for that one.
+view Onward(children: view(), on.press) {
+  var has_arrived = false
+
+  task arrive {
+    await sleep(700ms)
+    @has_arrived = true
+  }
+
+  <button class="primary" autofocus on.click={if @has_arrived { on.press() }}>children()</button>
 }
