@@ -69,6 +69,15 @@ test "a reload comes back to the attempt, which can still be undone" {
   expect tally(tab) == ["0", "7", "0 of 1"]
 }
 
+test "a reload keeps this tab's attempt, though another tab has opened a level since" {
+  first = open_muted()
+  open_level(first, "The Narrows")
+  play(first, "^-^v^^---")
+  open_level(open_muted(), "Humpback")
+  first.reload()
+  expect first.texts(css("h2")) == ["The Narrows"] and tally(first)[0] == "9"
+}
+
 test "a saved attempt stops at a move that the rules refuse" {
   tab = open_muted()
   tab.store(
