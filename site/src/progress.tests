@@ -1,4 +1,4 @@
-import test_tabs { css, wait }
+import test_tabs { BrowserTab, css, wait }
 import ./helpers { open_muted, drawn_span, open_level, play, status, tally }
 
 with test_tabs
@@ -76,6 +76,46 @@ test "a reload keeps this tab's attempt, though another tab has opened a level s
   open_level(open_muted(), "Humpback")
   first.reload()
   expect first.texts(css("h2")) == ["The Narrows"] and tally(first)[0] == "9"
+}
+
+type Step = feed(Bend) | undo | restart | open(u8) | reload | new_tab
+type Turns = List<(Bool, Step)> where it.size <= 10
+
+fn shown_attempt(tab: BrowserTab) -> (List<Text>, Text?) {
+  (tab.texts(css("h2, .tally dd")), tab.attribute(css(".stage"), "aria-label"))
+}
+
+test "however two tabs take turns, each keeps its attempt, and a new one has the latest" (
+  turns: Turns,
+) {
+  set_time_limit(120s)
+  var tabs: List<BrowserTab> = [open_muted()]
+  tabs[0].click("Straight")
+  tabs.push(open_muted())
+  var latest = shown_attempt(tabs[0])
+  for (is_first, step) in turns + [(true, Step.reload), (false, Step.reload)] {
+    mine = if is_first { 0 } else { 1 }
+    tab = copy tabs[mine]
+    before = tabs.map(each_tab => shown_attempt(each_tab))
+    match step {
+      :feed(bend) => if tab.count(css(".feeds")) == 1 { tab.click(bend.label) }
+      :undo => tab.press("left")
+      :restart => tab.press("r")
+      :open(choice) => open_level(tab, levels[Int(choice) % 3].name)
+      :reload => {
+        tab.reload()
+        expect shown_attempt(tab) == before[mine]
+      }
+      :new_tab => {
+        tab.close()
+        tabs[mine] = open_muted()
+        expect shown_attempt(tabs[mine]) == latest
+      }
+    }
+
+    if shown_attempt(tabs[mine]) != before[mine] { latest = shown_attempt(tabs[mine]) }
+    expect shown_attempt(tabs[1 - mine]) == before[1 - mine]
+  }
 }
 
 test "a saved attempt stops at a move that the rules refuse" {
