@@ -13,7 +13,10 @@ pub data Bookmark { level: Text = "", moves: List<Bend> = [] }
 Bookmark is Json
 
 live records = storage.slot("records", Records {})
+
+// The first is from whichever tab was played last, and the second is this tab's alone.
 live bookmark = storage.slot("bookmark", Bookmark {})
+live own_bookmark = storage.slot("own-bookmark", Bookmark {}, area: :session)
 
 pub fn best(level: Level) -> Int? { @records.value.best.get(level.name) }
 pub fn stars(level: Level) -> Int { @records.value.stars(level.name, level.par()) }
@@ -26,8 +29,14 @@ pub fn add_win(attempt: Attempt) {
   @records.change(it => it.add_win(levels[attempt.level_index].name, attempt.game.moves.size))
 }
 
-pub fn last_attempt() -> Bookmark { @bookmark.value }
+// A tab that has no attempt of its own takes up the one that was played last.
+pub fn take_up_attempt() -> Bookmark {
+  if @own_bookmark.found is none and @bookmark.found is some(latest) { @own_bookmark.set(latest) }
+  @own_bookmark.value
+}
 
 pub fn keep_attempt(level: Level, moves: [Bend]) {
-  @bookmark.set(Bookmark { level: level.name, moves })
+  latest = Bookmark { level: level.name, moves }
+  @bookmark.set(latest)
+  @own_bookmark.set(latest)
 }

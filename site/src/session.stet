@@ -29,7 +29,7 @@ pub var refusal: Refusal? = none
 pub var hint: Hint? = none
 
 task resume {
-  saved = progress.last_attempt()
+  saved = progress.take_up_attempt()
   load(levels.find_where(level => level.name == saved.level) else return)
   for bend in saved.moves {
     if @attempt.feed(bend) != :moved { return }
