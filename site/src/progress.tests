@@ -1,3 +1,4 @@
+import random
 import test_tabs { BrowserTab, css, wait }
 import ./helpers { open_muted, drawn_span, open_level, play, status, tally }
 
@@ -78,30 +79,43 @@ test "a reload keeps this tab's attempt, though another tab has opened a level s
   expect first.texts(css("h2")) == ["The Narrows"] and tally(first)[0] == "9"
 }
 
-type Step = feed(Bend) | undo | restart | open(u8) | reload | new_tab
-type Turns = List<(Bool, Step)> where it.size <= 10
+type Step = feed(Bend) | undo | restart | open(Int) | reload | new_tab
+
+// Which tab takes each step. Reloads are slow, so there are a few long runs.
+fn turns_for(seed: u64) -> List<(Int, Step)> {
+  var rng = random.new(seed)
+  List.filled_by(25, _ => {
+    step: Step = match rng.below(9) {
+      0..=2 => :feed(Bend.all[rng.below(3)])
+      3 => :undo
+      4 => :restart
+      5 => :open(rng.below(3))
+      6 => :new_tab
+      else => :reload
+    }
+
+    (rng.below(2), step)
+  })
+}
 
 fn shown_attempt(tab: BrowserTab) -> (List<Text>, Text?) {
   (tab.texts(css("h2, .tally dd")), tab.attribute(css(".stage"), "aria-label"))
 }
 
-test "however two tabs take turns, each keeps its attempt, and a new one has the latest" (
-  turns: Turns,
-) {
+test "however two tabs take turns, each keeps its attempt, and a new one has the latest" {
   set_time_limit(120s)
   var tabs: List<BrowserTab> = [open_muted()]
   tabs[0].click("Straight")
   tabs.push(open_muted())
   var latest = shown_attempt(tabs[0])
-  for (is_first, step) in turns + [(true, Step.reload), (false, Step.reload)] {
-    mine = if is_first { 0 } else { 1 }
+  for (mine, step) in turns_for(u64(each(0..10))) + [(0, Step.reload), (1, Step.reload)] {
     tab = copy tabs[mine]
     before = tabs.map(each_tab => shown_attempt(each_tab))
     match step {
       :feed(bend) => if tab.count(css(".feeds")) == 1 { tab.click(bend.label) }
       :undo => tab.press("left")
       :restart => tab.press("r")
-      :open(choice) => open_level(tab, levels[Int(choice) % 3].name)
+      :open(index) => open_level(tab, levels[index].name)
       :reload => {
         tab.reload()
         expect shown_attempt(tab) == before[mine]
