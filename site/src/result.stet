@@ -39,5 +39,7 @@ view Onward(children: view(), on.press) {
     @has_arrived = true
   }
 
-  <button class="primary" autofocus on.click={if @has_arrived { on.press() }}>children()</button>
+  <button class="primary" autofocus on.click={if @has_arrived { on.press() }}>
+    children()
+  </button>
 }
