@@ -37,6 +37,12 @@ pub type Attempt {
   claim if @sketch is some(sketch) {
     every shape in sketch.shapes { @chart.has(shape) }
   }
+  // A sketch leaves out no shape that reaches its target.
+  claim if @sketch is some(sketch) {
+    every shape: Span {
+      if @chart.has(shape) and shape.tip() == sketch.target { sketch.shapes.has(shape) }
+    }
+  }
 
 // The game is just where its moves lead from the start, and is on the chart.
 spec fn is_played_from(start: Game, game: Game, chart: Chart) -> Bool {
@@ -56,7 +62,7 @@ pub fn Attempt.new(level_index: Int) -> Attempt {
 
 // The history after a step, which has `game` to come back to.
 spec fn remembering(earlier: [Game], game: Game) -> [Game] {
-  (if earlier.size < most_undos { earlier } else { earlier[1..] }) + [game]
+  (if earlier.size < 1000 { earlier } else { earlier[1..] }) + [game]
 }
 
 fn remember(edit earlier: List<Game>, take game: Game) {
@@ -131,9 +137,18 @@ pub fn Attempt.pick(edit self, target: Point) {
   claim identical(self, Attempt { ..old self, sketch: @sketch })
   claim if @sketch is some(sketch) { sketch.target == target }
   claim if old @sketch is some(before) and before.target == target {
-    @sketch is some(sketch) and sketch.shapes == before.shapes
+    @sketch is some(sketch)
+      and sketch.shapes == before.shapes
+      and sketch.chosen == (before.chosen + 1) % before.shapes.size
   } else {
-    if @sketch is some(sketch) { has_impossible_last(sketch.shapes, @game) }
+    if @sketch is some(sketch) {
+      sketch.chosen == 0 and has_impossible_last(sketch.shapes, @game)
+    }
+  }
+
+  // There's a sketch if any shape on the chart reaches the target.
+  claim every shape: Span {
+    if @chart.has(shape) and shape.tip() == target { @sketch is not none }
   }
 
   if edit @sketch is some(sketch) and sketch.target == target {
@@ -145,7 +160,11 @@ pub fn Attempt.pick(edit self, target: Point) {
   }
 }
 
-pub fn Attempt.rub_out(edit self) { @sketch = none }
+pub fn Attempt.rub_out(edit self) {
+  claim identical(self, Attempt { ..old self, sketch: none })
+
+  @sketch = none
+}
 
 // How to make the shape that's sketched.
 pub fn Attempt.recipe(self) -> Recipe? {
