@@ -1,9 +1,9 @@
 // Finds what has to be fed to make a shape.
 import ./chart { Chart, are_as_long }
-import ./contact { first_contact }
+import ./contact { Obstacle, first_contact }
 import ./game { Game }
 import ./span { Bend, Span }
-import ./winning { can_make, fits_if_clear, makes }
+import ./winning { Run, can_make, fits_if_clear, makes, shifted }
 
 // A shape is direct if the bends that aren't in yet can be fed now, with none refused. It's blocked
 // if other moves have to come first, and impossible if no moves make it.
@@ -13,12 +13,21 @@ pub type Prospect = direct | blocked | impossible
 pub data Recipe { order: List<Bend>, already_in: Int, prospect: Prospect }
 
 // Feeding the rest of the bends makes the shape, with none refused, just when it's called direct.
+// No fewer moves make it, and one that isn't direct takes more moves than it has hinges.
 pub spec fn Recipe.is_true_of(self, shape: Span, game: Game) -> Bool {
   (from, obstacles) = (game.span.bends, game.obstacles)
+  fewest = if @prospect == :direct { @order.size - @already_in } else { @order.size + 1 }
   @order == shape.bends.reversed()
     and 0 <= @already_in <= @order.size
     and (@prospect == :direct) == makes(from, @order[@already_in..], shape.bends, obstacles)
     and (@prospect != :impossible) == can_make(from, shape.bends, obstacles)
+    and takes_at_least(fewest, shape, game)
+}
+
+spec fn takes_at_least(count: Int, shape: Span, game: Game) -> Bool {
+  every run: Run {
+    if makes(game.span.bends, run.moves, shape.bends, game.obstacles) { run.moves.size >= count }
+  }
 }
 
 // It makes use of as many of the bends that are already at the base as it can.
@@ -31,6 +40,7 @@ pub fn recipe_for(shape: Span, game: Game, chart: Chart) -> Recipe {
   order = shape.bends.reversed()
   for already_in in reverse 0..order.size + 1 {
     invariant already_in > 0 or not makes(game.span.bends, order, shape.bends, game.obstacles)
+    invariant takes_at_least(order.size + 1 - already_in, shape, game)
 
     is_head_start = game.span.bends[..already_in] == shape.bends[order.size - already_in..]
     prove if is_head_start {
@@ -39,6 +49,14 @@ pub fn recipe_for(shape: Span, game: Game, chart: Chart) -> Recipe {
 
     if is_head_start and can_feed(game, order[already_in..]) {
       return Recipe { order, already_in, prospect: :direct }
+    }
+
+    prove every run: Run {
+      if run.moves.size == order.size - already_in {
+        not makes(game.span.bends, run.moves, shape.bends, game.obstacles)
+      }
+    } by {
+      has_one_short_way(game.span.bends, run.moves, shape.bends, game.obstacles)
     }
   }
 
@@ -69,6 +87,25 @@ pub fn quickest_first(shapes: [Span], game: Game, chart: Chart) -> List<Span> {
 
 spec fn after_feeding(bends: [Bend], moves: [Bend]) -> [Bend] {
   (moves.reversed() + bends)[..bends.size]
+}
+
+proof fn makes_what_was_fed(from: [Bend], moves: [Bend], to: [Bend], obstacles: [Obstacle]) {
+  require makes(from, moves, to, obstacles)
+  claim to == after_feeding(from, moves)
+
+  if moves.first() is some(bend) {
+    makes_what_was_fed(shifted(from, bend), moves[1..], to, obstacles)
+  }
+}
+
+// If no bend that's fed has yet dropped off the tip, the shape shows what the moves were.
+proof fn has_one_short_way(from: [Bend], moves: [Bend], to: [Bend], obstacles: [Obstacle]) {
+  require makes(from, moves, to, obstacles) and moves.size <= from.size
+
+  spec kept = from.size - moves.size
+  claim to.size == from.size and from[..kept] == to[moves.size..] and moves == to.reversed()[kept..]
+
+  makes_what_was_fed(from, moves, to, obstacles)
 }
 
 // This goes by the shapes alone, since a game that's won on the way would refuse nothing more.
