@@ -4,7 +4,7 @@ import ./chart { Chart, stays_on_chart }
 import ./contact { is_real }
 import ./game { Game, Outcome, opening }
 import ./levels { levels }
-import ./shapes { Recipe, has_impossible_last, quickest_first, recipe_for }
+import ./shapes { Recipe, has_impossible_last, has_quickest_first, quickest_first, recipe_for }
 import ./span { Bend, Point, Span }
 import ./winning { ends_in_a_win, leads_to, one_move_further }
 
@@ -142,7 +142,9 @@ pub fn Attempt.pick(edit self, target: Point) {
       and sketch.chosen == (before.chosen + 1) % before.shapes.size
   } else {
     if @sketch is some(sketch) {
-      sketch.chosen == 0 and has_impossible_last(sketch.shapes, @game)
+      sketch.chosen == 0
+        and has_quickest_first(sketch.shapes, @game)
+        and has_impossible_last(sketch.shapes, @game)
     }
   }
 

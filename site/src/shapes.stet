@@ -72,12 +72,26 @@ pub spec fn has_impossible_last(shapes: [Span], game: Game) -> Bool {
   }
 }
 
+// If a shape can be fed straight away, none that takes more moves comes before it.
+pub spec fn has_quickest_first(shapes: [Span], game: Game) -> Bool {
+  every later in 0..shapes.size {
+    every earlier in 0..later {
+      every count in 0..=game.span.bends.size + 1 {
+        if takes_at_least(count, shapes[earlier], game) {
+          takes_at_least(count, shapes[later], game)
+        }
+      }
+    }
+  }
+}
+
 // The shapes that can be fed straight away come first, and of those the quickest. The ones that
 // can't be made come last.
 pub fn quickest_first(shapes: [Span], game: Game, chart: Chart) -> List<Span> {
   proved require chart.is_for(game) and every shape in shapes { chart.has(shape) }
   claim is_permutation(result, shapes)
   claim has_impossible_last(result, game)
+  claim has_quickest_first(result, game)
 
   shapes.sorted_by(shape => {
     recipe = recipe_for(shape, game, chart)
