@@ -132,6 +132,23 @@ test "however two tabs take turns, each keeps its attempt, and a new one has the
   }
 }
 
+// Results are saved under the levels' names, so renaming a level would take away its stars.
+test "results that players have already saved still count, on every level" {
+  tab = open_muted()
+  saved = """
+    \{"best": \{
+      "First Stretch": 4, "Special Delivery": 5, "Mind the Mast": 7, "Humpback": 8,
+      "Market Day": 11, "Tail Chaser": 10, "Tall Ship": 13, "Air Mail": 14, "Harbor Traffic": 13,
+      "The Regatta": 15, "Lamplighter": 11, "Smugglers' Rock": 17, "Night Freight": 16,
+      "The Narrows": 35, "Last Post": 30
+    }}
+    """
+  tab.store(:local, "records", saved)
+  tab.reload()
+  tab.click("Levels")
+  expect tab.texts(css(".total")) == ["42 of 45 stars"]
+}
+
 test "a saved attempt stops at a move that the rules refuse" {
   tab = open_muted()
   tab.store(
