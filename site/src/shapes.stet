@@ -3,7 +3,7 @@ import ./chart { Chart, are_as_long }
 import ./contact { Obstacle, first_contact }
 import ./game { Game }
 import ./span { Bend, Span }
-import ./winning { Run, can_make, fits_if_clear, makes, shifted }
+import ./winning { Run, can_make, fits_if_clear, makes }
 
 // A shape is direct if the bends that aren't in yet can be fed now, with none refused. It's blocked
 // if other moves have to come first, and impossible if no moves make it.
@@ -39,7 +39,6 @@ pub fn recipe_for(shape: Span, game: Game, chart: Chart) -> Recipe {
   proof are_as_long(chart, shape, game.span)
   order = shape.bends.reversed()
   for already_in in reverse 0..order.size + 1 {
-    invariant already_in > 0 or not makes(game.span.bends, order, shape.bends, game.obstacles)
     invariant takes_at_least(order.size + 1 - already_in, shape, game)
 
     is_head_start = game.span.bends[..already_in] == shape.bends[order.size - already_in..]
@@ -103,23 +102,12 @@ spec fn after_feeding(bends: [Bend], moves: [Bend]) -> [Bend] {
   (moves.reversed() + bends)[..bends.size]
 }
 
-proof fn makes_what_was_fed(from: [Bend], moves: [Bend], to: [Bend], obstacles: [Obstacle]) {
-  require makes(from, moves, to, obstacles)
-  claim to == after_feeding(from, moves)
-
-  if moves.first() is some(bend) {
-    makes_what_was_fed(shifted(from, bend), moves[1..], to, obstacles)
-  }
-}
-
 // If no bend that's fed has yet dropped off the tip, the shape shows what the moves were.
 proof fn has_one_short_way(from: [Bend], moves: [Bend], to: [Bend], obstacles: [Obstacle]) {
   require makes(from, moves, to, obstacles) and moves.size <= from.size
 
   spec kept = from.size - moves.size
   claim to.size == from.size and from[..kept] == to[moves.size..] and moves == to.reversed()[kept..]
-
-  makes_what_was_fed(from, moves, to, obstacles)
 }
 
 // This goes by the shapes alone, since a game that's won on the way would refuse nothing more.
