@@ -7,16 +7,22 @@ A puzzle in a web page. A jointed footbridge curls like a caterpillar, and you o
 
 It's written in Stet, whose pages are experimental. It has been tried only in Chromium.
 
+## Questions for the owner
+The spec is silent on both of these.
+- **Should each level keep its own attempt?** Today, opening another level from the list discards the moves on this one, with no warning, and Undo can't bring them back. The page could save an attempt for each level, or ask first.
+- **Should picking a target again sort its shapes afresh?** Today the order is set at the first pick, so after some moves a shape that can't be made may come before one that can. Sorting afresh would renumber the shapes under the player.
+
 ## How to play
 - Feed a bend with the three buttons, or with ↑, → and ↓. Undo is ←.
 - Dotted lines show where each allowed move leads.
 - Pick a parcel or the landing to sketch a shape that reaches it, with the bends to feed. Pick it again for its next shape.
 - A sketch says that it's blocked if other moves have to come first, and that it can't be made if no allowed moves lead to its shape. That goes by the shapes alone, even if the level would be won on the way. The shapes that can't be made are listed last. The order is set when a target is first picked, and later moves don't shuffle it.
-- As soon as the level can't be won, the message says that there's no way across. The move still counts, and Undo backs out of it. A refusal, the recording and every move being refused have their own messages, which come first.
+- As soon as the level can't be won, the message says that there's no way across. The move still counts, and Undo backs out of it. A refusal, the recording and every move being refused have their own messages, which come first. Hint says that there's no way across even when every move is refused.
 - Hint (H) gives the next move of a shortest finish, and Watch (W) plays the level's recording. Hints are free, and a recording earns nothing.
 - Par earns three stars, up to half as many moves again (rounded up) earns two, and any other win earns one.
+- After a win, "Next level" takes no press for 0.7 seconds, so that one press too many doesn't skip the result.
 
-The browser keeps your best results and the attempt that you're on. Opening another level ends that attempt.
+The browser keeps your best results and the attempt that you're on. Each tab keeps its own attempt through a reload, and a new tab takes up the one that was played last. Opening another level ends that attempt.
 
 ## The rules, and how each is kept
 A bend turns 60°, so every joint rests on a grid of triangles and the rules use only whole numbers. Only the resting shape counts: the span may swing past anything. Touching counts as crossing. The water, the banks, the tower and the wire are obstacles, and a parcel isn't. A refused move isn't counted.
@@ -29,7 +35,9 @@ A bend turns 60°, so every joint rests on a grid of triangles and the rules use
 - A move that's made adds one to the count, and collects a parcel if and only if the tip rests on it. A level is won just when every parcel is collected and the tip is on the landing.
 - Every level's recording wins it, with no move refused and none left over. The build establishes this by playing them all.
 - The search behind a hint finds moves that win, and no fewer would. It finds none just when the level can't be won, and so does the quicker search behind "There's no way across".
-- A sketch's shapes all reach its target. Its recipe says to feed just when those bends are all allowed and make the shape, and says that it can't be made just when no moves make it. Those shapes are last when a target is first picked.
+- A sketch's shapes all reach its target, and it has every such shape that can be made on the level. Picking again goes to the next one. Picking and rubbing out change nothing but the sketch.
+- A recipe says to feed just when those bends are all allowed and make the shape, and then no fewer moves make it. It says that a shape is blocked only if it takes more moves than the span has hinges, and that it can't be made just when no moves make it.
+- When a target is first picked, the shapes that can be fed straight away come first, quickest first, and those that can't be made are last.
 - The player's game, and each one that Undo can bring back, is just where its counted moves lead on the level that's open. Undo brings back the game from before the last move or Restart, for up to 1,000 steps. No shape from another level is ever looked up in a level's chart.
 - The function that saves a win can be given only an attempt that's won. Adding a win to the records never worsens that level's best or changes another's. The stars are as described above, and fewer moves never earn fewer.
 
@@ -40,12 +48,12 @@ A bend turns 60°, so every joint rests on a grid of triangles and the rules use
 
 **Only tested:**
 - That par can't be beaten. A test runs the proved search on every level.
-- Each hazard's size, that every target has a shape to sketch, that a recipe uses as many of the bends that are already in as it can, and that the quickest shape is listed first.
-- What the page shows and does: the drawn span, the contact's mark, the counts, the messages, the recording, saving, the keys and the layouts. One test follows long mixed sessions with a model, and sees that no hint, mark or sketch outstays its position or level.
+- The size of each kind of hazard, that every target has a shape to sketch, and that of several contacts the one nearest the base is reported.
+- What the page shows and does: the drawn span, the contact's mark, the counts, the messages, the recording, saving, the keys and the layouts. One test follows long mixed sessions with a model, and sees that no hint, mark or sketch outstays its position or level. Others have two tabs take turns, and see that no stray press leaves the level.
 
 The proved rules are tested too. Every shape on every level is compared with a model that uses trigonometry, and has its own banks, water, tower and wire. The searches are compared with a plain survey of the game at every position of every level, except that hints on Last Post are tried at one in twenty.
 
-The artwork for each obstacle was matched to its rectangle by eye. The sound is run in a test, but nothing checks what it sounds like.
+A test sees that each hazard's drawing reaches to the ends of its rectangle. Beyond that, the artwork was matched to the obstacles by eye. The sound is run in a test, but nothing checks what it sounds like.
 
 ## The code
 It's all in site/src. A file's styles and tests are beside it, under the same name.
@@ -62,6 +70,6 @@ It's all in site/src. A file's styles and tests are beside it, under the same na
 | stage, backdrop, gorge, hazards, caterpillar, bead, post, snail, ghosts | The picture |
 | app, status, controls, plan, result, picker, help | The panel and the dialogs |
 
-To add a level, add it to levels.stet. The proof fails unless its recording completes it, and a test fails unless that recording is a shortest one.
+To add a level, add it to levels.stet. The proof fails unless its recording completes it, and a test fails unless that recording is a shortest one. Results are saved under a level's name, so don't rename one.
 
 The page uses Stet's look, dialog, shortcuts, tooltips and icons. It leaves out toasts, since a refusal's message has to stay for as long as its mark does. It leaves out undo, since a claim can't see the games that its history holds.
