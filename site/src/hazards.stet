@@ -15,8 +15,8 @@ pub view Hazards(level: Level) {
       :rock => <Rock height={water - top.y} transform={top.placed()}/>
       :lantern => <Lantern drop={bottom.y - wire} transform={bottom.placed()}/>
       :airship => <Airship transform={top.placed()}/>
-      :water | :bank | :tower
-        | :wire => "{panic("the surroundings are never among a level's hazards")}"
+      // A Level's type keeps these out of its hazards.
+      :water | :bank | :tower | :wire => {}
     }
   }
 }

@@ -15,6 +15,11 @@ pub table Chapter | title: Str {
   night           | "Lantern night"
 }
 
+// The picture draws the surroundings from a level's rows and landing, so one that was listed here
+// would be invisible.
+pub type Hazards = List<Obstacle>
+  where it.all(hazard => hazard.kind is :mast | :rock | :lantern | :airship)
+
 pub data Level {
   name: Text,
   chapter: Chapter,
@@ -23,7 +28,7 @@ pub data Level {
   landing: Point,
   water_row: Int,
   wire_row: Int,
-  hazards: List<Obstacle> = [],
+  hazards: Hazards = [],
   parcels: List<Point> = [],
   // A sequence of moves that completes the level. Its length is the level's par.
   recording: List<Bend>,
