@@ -7,22 +7,28 @@ A puzzle in a web page. A jointed footbridge curls like a caterpillar, and you o
 
 It's written in Stet, whose pages are experimental. It has been tried only in Chromium.
 
-## Questions for the owner
-The spec is silent on both of these.
-- **Should each level keep its own attempt?** Today, opening another level from the list discards the moves on this one, with no warning, and Undo can't bring them back. The page could save an attempt for each level, or ask first.
-- **Should picking a target again sort its shapes afresh?** Today the order is set at the first pick, so after some moves a shape that can't be made may come before one that can. Sorting afresh would renumber the shapes under the player.
-
 ## How to play
 - Feed a bend with the three buttons, or with ↑, → and ↓. Undo is ←.
 - Dotted lines show where each allowed move leads.
 - Pick a parcel or the landing to sketch a shape that reaches it, with the bends to feed. Pick it again for its next shape.
-- A sketch says that it's blocked if other moves have to come first, and that it can't be made if no allowed moves lead to its shape. That goes by the shapes alone, even if the level would be won on the way. The shapes that can't be made are listed last. The order is set when a target is first picked, and later moves don't shuffle it.
+- A sketch says that it's blocked if other moves have to come first, and that it can't be made if no allowed moves lead to its shape. That goes by the shapes alone, even if the level would be won on the way. The shapes that can't be made are listed last. The order is set when a target is first picked. Neither later moves nor picking it again sorts it afresh, so a shape's number never changes under the player.
+- Only a shape that can be fed straight away marks its next bend.
+- At 360 by 640, a sketch's bends and its whole instruction are in view, with the picture and the feed buttons.
 - As soon as the level can't be won, the message says that there's no way across. The move still counts, and Undo backs out of it. A refusal, the recording and every move being refused have their own messages, which come first. Hint says that there's no way across even when every move is refused.
+- "There's no way across" and "Every move from here is refused" stand out by a warning sign, bold type and a border. A refusal is plain red.
 - Hint (H) gives the next move of a shortest finish, and Watch (W) plays the level's recording. Hints are free, and a recording earns nothing.
 - Par earns three stars, up to half as many moves again (rounded up) earns two, and any other win earns one.
 - After a win, "Next level" takes no press for 0.7 seconds, so that one press too many doesn't skip the result.
 
-The browser keeps your best results and the attempt that you're on. Each tab keeps its own attempt through a reload, and a new tab takes up the one that was played last. Opening another level ends that attempt.
+## What's saved
+The browser keeps your best results, and one attempt for each level.
+- A level's saved attempt is the one last changed by a move, Undo or Restart, in any tab. Nothing else changes it, and nothing that's done on one level changes another's.
+- Opening a level, from the list or by "Next level", takes up its saved attempt, just where its counted moves lead from the start. It's as after a reload: Undo takes those moves back one at a time, a dead end is announced, and there's no sketch, hint or contact mark.
+- If the saved attempt is won, the level opens at its start, and the best result stays. Reloading on a win still shows the win.
+- The list marks each level that would open part-way, as in "9 moves in". Picking the level that's already open changes nothing.
+- Each tab keeps the attempt that it's showing through a reload, whatever other tabs do. A new tab opens on the attempt that was last played or opened.
+- A damaged attempt stops before its first move that the rules don't allow, or opens at the start if it can't be read. It costs no stars, and no other level's attempt.
+- An attempt that was saved before each level kept its own becomes its level's.
 
 ## The rules, and how each is kept
 A bend turns 60°, so every joint rests on a grid of triangles and the rules use only whole numbers. Only the resting shape counts: the span may swing past anything. Touching counts as crossing. The water, the banks, the tower and the wire are obstacles, and a parcel isn't. A refused move isn't counted.
