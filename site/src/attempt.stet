@@ -60,6 +60,26 @@ pub fn Attempt.new(level_index: Int) -> Attempt {
   Attempt { level_index, start, chart: Frozen.of(Chart(start)), game: start }
 }
 
+// Plays saved moves again, so that they can't put the span anywhere that the rules wouldn't.
+pub fn Attempt.resumed(level_index: Int, moves: [Bend]) -> Attempt {
+  claim result.level_index == level_index and result.sketch is none
+  claim result.game.moves == opening(levels[level_index]).allowed_part(moves)
+  claim undoes_each_move(result.earlier, result.game.moves)
+
+  var attempt = Attempt(level_index)
+  for bend in moves {
+    if attempt.feed(bend) != :moved { break }
+  }
+
+  attempt
+}
+
+// Undo takes these moves back one at a time, as far as its limit, and brings back nothing else.
+pub spec fn undoes_each_move(earlier: [Game], moves: [Bend]) -> Bool {
+  earlier.size == min(moves.size, 1000)
+    and every i, game in earlier { game.moves == moves[..moves.size - earlier.size + i] }
+}
+
 // The history after a step, which has `game` to come back to.
 spec fn remembering(earlier: [Game], game: Game) -> [Game] {
   (if earlier.size < 1000 { earlier } else { earlier[1..] }) + [game]

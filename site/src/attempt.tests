@@ -42,3 +42,19 @@ test "Undo goes back a thousand steps, and no further" {
   for _ in 0..1000 { expect attempt.undo() }
   expect not attempt.undo() and attempt.game.moves.is_empty()
 }
+
+test "saved moves are played up to the first that's refused, and undone one at a time" (
+  choice: u8,
+  saved: List<Bend>,
+) {
+  index = Int(choice) % levels.size
+  var attempt = Attempt.resumed(index, saved)
+  count = attempt.game.moves.size
+  expect attempt.game == played(index, saved[..count])
+  if saved.get(count) is some(next) { expect attempt.game.after(next) is none }
+  for left in reverse 0..count {
+    expect attempt.undo() and attempt.game == played(index, saved[..left])
+  }
+
+  expect not attempt.undo()
+}

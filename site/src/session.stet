@@ -30,10 +30,8 @@ pub var hint: Hint? = none
 
 task resume {
   saved = progress.take_up_attempt()
-  load(levels.find_where(level => level.name == saved.level) else return)
-  for bend in saved.moves {
-    if @attempt.feed(bend) != :moved { return }
-  }
+  index = levels.find_where(level => level.name == saved.level) else return
+  load(Attempt.resumed(index, saved.moves))
 }
 
 fn clear_marks() {
@@ -41,15 +39,15 @@ fn clear_marks() {
   @hint = none
 }
 
-fn load(index: Int) {
-  @attempt = Attempt(index)
+fn load(take opened: Attempt) {
+  @attempt = opened
   clear_marks()
   replay.stop()
   motion.stop()
 }
 
 pub fn open(index: Int) {
-  load(index)
+  load(Attempt(index))
   progress.keep_attempt(@level, [])
 }
 

@@ -45,6 +45,12 @@ pub spec fn leads_to(from: Position, moves: [Bend], to: Position) -> Bool {
   from.allows(bend) and leads_to(from.after(bend), moves[1..], to)
 }
 
+// The moves that come before the first one that isn't allowed.
+pub spec fn Position.allowed_part(self, moves: [Bend]) -> [Bend] {
+  bend = moves.first() else return []
+  if @allows(bend) { [bend] + @after(bend).allowed_part(moves[1..]) } else { [] }
+}
+
 // Any number of moves. A List has a limit, which a proof would have to keep within.
 pub spec data Run { moves: [Bend] }
 
