@@ -32,6 +32,8 @@ data Model {
   earlier: List<Game> = [],
   has_sketch: Bool = false,
   best: Map<Int, Int> = Map(),
+  // Each level's game, as the last move, Undo or Restart on it left it.
+  left: Map<Int, Game> = Map(),
 }
 
 fn start_of(index: Int) -> Game {
@@ -47,16 +49,24 @@ fn Model.feed(edit self, bend: Bend) -> Contact? {
     :already_won => return none
   }
 
+  @left[@index] = @game
   moves = @game.moves.size
   if @game.is_won() { @best[@index] = min(moves, @best.get(@index) else moves) }
   none
 }
 
 // A reload keeps the moves, so Undo goes back through those and no further.
-fn Model.reload(edit self) {
-  moves = copy @game.moves
-  self = Model { index: @index, game: start_of(@index), best: @best }
-  for bend in moves { _ = @feed(bend) }
+fn Model.reload(edit self) { @take_up(@index, copy @game.moves) }
+
+fn Model.open(edit self, index: Int) {
+  game = copy @left.get(index) else start_of(index)
+  @take_up(index, if game.is_won() { [] } else { game.moves })
+}
+
+fn Model.take_up(edit self, index: Int, moves: [Bend]) {
+  var replayed = Model { index, game: start_of(index) }
+  for bend in moves { _ = replayed.feed(bend) }
+  self = Model { ..replayed, best: @best, left: @left }
 }
 
 table key_of(bend: Bend) -> Str {
@@ -107,6 +117,7 @@ test "whatever a player does, the page shows the right game, marks and records" 
         tab.press("left")
         if model.earlier.pop() is some(game) {
           model.game = game
+          model.left[model.index] = model.game
           (contact, hinted) = (none, none)
         }
       }
@@ -114,6 +125,7 @@ test "whatever a player does, the page shows the right game, marks and records" 
         tab.press("r")
         if not model.game.moves.is_empty() {
           model.earlier.push(replace(edit model.game, start_of(model.index)))
+          model.left[model.index] = model.game
         }
 
         (contact, hinted) = (none, none)
@@ -137,7 +149,7 @@ test "whatever a player does, the page shows the right game, marks and records" 
       :open(index) => {
         open_level(tab, levels[index].name)
         if index != model.index {
-          model = Model { index, game: start_of(index), best: model.best }
+          model.open(index)
           (contact, hinted) = (none, none)
         }
       }

@@ -4,22 +4,25 @@ import storage
 import ./attempt { Attempt }
 import ./level { Level }
 import ./levels { levels }
+import ./places { Places, read_places }
 import ./records { Records }
 import ./span { Bend }
 
-// The attempt that was last played. Its moves are played again when the page opens, so a saved
+// The attempt that a tab is showing. Its moves are played again when the page opens, so a saved
 // attempt can't put the span anywhere that the rules wouldn't.
 pub data Bookmark { level: Text = "", moves: List<Bend> = [] }
 Bookmark is Json
 
 live records = storage.slot("records", Records {})
+live places = storage.slot("places", Places {}, from_text: read_places)
 
-// The first is from whichever tab was played last, and the second is this tab's alone.
+// The first is from whichever tab was used last, and the second is this tab's alone.
 live bookmark = storage.slot("bookmark", Bookmark {})
 live own_bookmark = storage.slot("own-bookmark", Bookmark {}, area: :session)
 
 pub fn best(level: Level) -> Int? { @records.value.best.get(level.name) }
 pub fn stars(level: Level) -> Int { @records.value.stars(level.name, level.par()) }
+pub fn moves_in(level: Level) -> Int { @places.value.opening_moves(level).size }
 pub live total_stars = levels.sum(level => stars(level))
 
 // This takes the player's own attempt, so a recording can't earn anything.
@@ -35,8 +38,22 @@ pub fn take_up_attempt() -> Bookmark {
   @own_bookmark.value
 }
 
-pub fn keep_attempt(level: Level, moves: [Bend]) {
-  latest = Bookmark { level: level.name, moves }
+// Opening a level moves the bookmarks, and leaves its saved attempt as it is.
+pub fn open(level_index: Int) -> Attempt {
+  // A tab that was frozen may have missed what another has saved.
+  @places.read_again()
+  opened = @places.value.open(level_index)
+  set_bookmarks(opened)
+  opened
+}
+
+pub fn keep_attempt(attempt: Attempt) {
+  @places.change(it => it.keep(levels[attempt.level_index].name, attempt.game.moves))
+  set_bookmarks(attempt)
+}
+
+fn set_bookmarks(attempt: Attempt) {
+  latest = Bookmark { level: levels[attempt.level_index].name, moves: attempt.game.moves }
   @bookmark.set(latest)
   @own_bookmark.set(latest)
 }

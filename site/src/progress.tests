@@ -102,12 +102,15 @@ fn shown_attempt(tab: BrowserTab) -> (List<Text>, Text?) {
   (tab.texts(css("h2, .tally dd")), tab.attribute(css(".stage"), "aria-label"))
 }
 
-test "however two tabs take turns, each keeps its attempt, and a new one has the latest" {
+test "however two tabs take turns, each keeps its attempt, and opening takes up the latest" {
   set_time_limit(120s)
   var tabs: List<BrowserTab> = [open_muted()]
   tabs[0].click("Straight")
   tabs.push(open_muted())
   var latest = shown_attempt(tabs[0])
+
+  // By name, each level that the last move, Undo or Restart on it left part-way.
+  var part_way = Map.of([latest], shown => (shown.0[0], shown))
   for (mine, step) in turns_for(u64(each(0..10))) + [(0, Step.reload), (1, Step.reload)] {
     tab = copy tabs[mine]
     before = tabs.map(each_tab => shown_attempt(each_tab))
@@ -115,7 +118,16 @@ test "however two tabs take turns, each keeps its attempt, and a new one has the
       :feed(bend) => if tab.count(css(".feeds")) == 1 { tab.click(bend.label) }
       :undo => tab.press("left")
       :restart => tab.press("r")
-      :open(index) => open_level(tab, levels[index].name)
+      :open(index) => {
+        name = levels[index].name
+        open_level(tab, name)
+        expected = if name == before[mine].0[0] { some(before[mine]) } else { part_way.get(name) }
+        if expected is none {
+          expect tally(tab)[0] == "0"
+        } else {
+          expect shown_attempt(tab) == expected
+        }
+      }
       :reload => {
         tab.reload()
         expect shown_attempt(tab) == before[mine]
@@ -127,7 +139,14 @@ test "however two tabs take turns, each keeps its attempt, and a new one has the
       }
     }
 
-    if shown_attempt(tabs[mine]) != before[mine] { latest = shown_attempt(tabs[mine]) }
+    if shown_attempt(tabs[mine]) != before[mine] {
+      latest = shown_attempt(tabs[mine])
+      if step is :feed(_) | :undo | :restart {
+        part_way[latest.0[0]] = latest
+        if tab.count(css(".result")) == 1 { _ = part_way.swap_remove(latest.0[0]) }
+      }
+    }
+
     expect shown_attempt(tabs[1 - mine]) == before[1 - mine]
   }
 }

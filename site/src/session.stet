@@ -30,8 +30,11 @@ pub var hint: Hint? = none
 
 task resume {
   saved = progress.take_up_attempt()
-  index = levels.find_where(level => level.name == saved.level) else return
-  load(Attempt.resumed(index, saved.moves))
+  match levels.find_where(level => level.name == saved.level) {
+    some(index) => load(Attempt.resumed(index, saved.moves))
+    // With no bookmark to go by, the page is on the first level, which may have its own attempt.
+    none => if progress.moves_in(levels[0]) > 0 { open(0) }
+  }
 }
 
 fn clear_marks() {
@@ -46,10 +49,7 @@ fn load(take opened: Attempt) {
   motion.stop()
 }
 
-pub fn open(index: Int) {
-  load(Attempt(index))
-  progress.keep_attempt(@level, [])
-}
+pub fn open(index: Int) { load(progress.open(index)) }
 
 pub fn feed(bend: Bend) {
   before = copy @attempt.game
@@ -59,7 +59,7 @@ pub fn feed(bend: Bend) {
       motion.feed(before.span, bend)
       sound.move(bend, before, @attempt.game)
       if @attempt.game.is_won() { progress.add_win(@attempt) }
-      progress.keep_attempt(@level, @attempt.game.moves)
+      progress.keep_attempt(@attempt)
     }
     :refused(contact) => {
       clear_marks()
@@ -75,7 +75,7 @@ pub fn undo() {
   before = copy @attempt.game
   if not @attempt.undo() { return }
   clear_marks()
-  progress.keep_attempt(@level, @attempt.game.moves)
+  progress.keep_attempt(@attempt)
   match before.moves.last() {
     some(bend) => motion.withdraw(before.span, @attempt.game.span, bend)
     none => motion.reshape(before.span, @attempt.game.span)
@@ -87,7 +87,7 @@ pub fn restart() {
   before = copy @attempt.game.span
   if not @attempt.restart() { return }
   motion.reshape(before, @attempt.game.span)
-  progress.keep_attempt(@level, [])
+  progress.keep_attempt(@attempt)
 }
 
 pub fn ask_for_hint() {

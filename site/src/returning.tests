@@ -1,0 +1,146 @@
+// Page tests of leaving a level and coming back to it.
+import test_tabs { BrowserTab, css }
+import ./helpers { open_level, open_muted, play, status, tally }
+
+with test_tabs
+
+fn heading(tab: BrowserTab) -> Text { tab.texts(css("h2")).join("") }
+
+test "each level is just as it was left, and Undo takes its moves back" {
+  tab = open_muted()
+  open_level(tab, "The Narrows")
+  play(tab, "^-^v^^---")
+  open_level(tab, "Humpback")
+  play(tab, "^")
+  tab.reload()
+
+  open_level(tab, "The Narrows")
+  expect tally(tab) == ["9", "23", "3 of 4"]
+  expect tab.attribute(css(".stage"), "aria-label")
+    == "The bridge. From the base, its hinges are: Straight, Straight, Straight, Up, Up, Down"
+  tab.click("Undo")
+  expect tally(tab) == ["8", "23", "2 of 4"]
+  open_level(tab, "Humpback")
+  expect tally(tab)[0] == "1"
+}
+
+test "Next level takes up an attempt, and a level that was won opens at its start" {
+  tab = open_muted()
+  open_level(tab, "Special Delivery")
+  play(tab, "-^")
+  open_level(tab, "First Stretch")
+  play(tab, "----")
+  tab.click("Next level")
+  expect heading(tab) == "Special Delivery" and tally(tab)[0] == "2"
+  play(tab, "---")
+  expect status(tab) == "Across in 5 moves. It can't be done in fewer!"
+
+  open_level(tab, "First Stretch")
+  expect tally(tab)[0] == "0" and tab.is_disabled("Undo")
+  tab.click("Levels")
+  expect tab.texts(css("#score-0 small")) == ["Par 4, best 4"]
+  expect tab.texts(css(".total")) == ["6 of 45 stars"]
+}
+
+test "a win still shows after a reload or picking its level, until the level is opened afresh" {
+  tab = open_muted()
+  play(tab, "----")
+  tab.reload()
+  open_level(tab, "First Stretch")
+  expect status(tab) == "Across in 4 moves. It can't be done in fewer!"
+  open_level(tab, "Humpback")
+  open_level(tab, "First Stretch")
+  tab.reload()
+  expect tally(tab)[0] == "0"
+}
+
+test "a level that was restarted opens at its start, with nothing to undo" {
+  tab = open_muted()
+  open_level(tab, "Mind the Mast")
+  play(tab, "v-^")
+  tab.click("Restart")
+  open_level(tab, "Humpback")
+  open_level(tab, "Mind the Mast")
+  expect tally(tab) == ["0", "7", "0 of 1"] and tab.is_disabled("Undo")
+}
+
+test "a tab keeps what it's showing, but opening the level again takes up another tab's move" {
+  first = open_muted()
+  open_level(first, "Mind the Mast")
+  play(first, "v-^")
+  second = open_muted()
+  expect tally(second)[0] == "3"
+  play(second, "-")
+  first.reload()
+  expect tally(first)[0] == "3"
+  open_level(first, "Humpback")
+  open_level(first, "Mind the Mast")
+  expect tally(first) == ["4", "7", "1 of 1"]
+}
+
+test "a refusal, a hint, a sketch and the recording don't save over another tab's attempt" {
+  first = open_muted()
+  play(first, "---")
+  second = open_muted()
+  second.click("Undo")
+
+  play(first, "v")
+  expect first.count(css(".contact")) == 1
+  for control in ["Hint", "The landing", "Rub out the sketch", "Watch"] { first.click(control) }
+  play(first, "")
+  open_level(first, "Humpback")
+  open_level(first, "First Stretch")
+  expect tally(first)[0] == "2"
+}
+
+test "a new tab opens on the level that was last opened, with its attempt" {
+  tab = open_muted()
+  play(tab, "--")
+  open_level(tab, "Humpback")
+  expect heading(open_muted()) == "Humpback"
+  open_level(tab, "First Stretch")
+  expect tally(open_muted()) == ["2", "4", "1 of 1"]
+}
+
+test "a tab that missed another's save neither opens an older attempt nor saves over it" {
+  tab = open_muted()
+  tab.store(:local, "places", `{"moves":{"Humpback":["up"]}}`, is_heard: false)
+  if each(true, false) { play(tab, "-") }
+  open_level(tab, "Humpback")
+  expect tally(tab)[0] == "1"
+}
+
+test "while nothing can be saved, a tab still keeps its place on each level" {
+  tab = open_muted()
+  play(tab, "-")
+  tab.set_storage_full(true)
+  play(tab, "-")
+  open_level(tab, "Humpback")
+  play(tab, "^")
+  open_level(tab, "First Stretch")
+  expect tally(tab)[0] == "2"
+}
+
+test "a damaged attempt stops at a refused move or opens at the start, and costs no stars" {
+  tab = open_muted()
+  play(tab, "----")
+  tab.click("Next level")
+  (saved, moves) = each(
+    (`{"moves":{"First Stretch":["straight","straight","straight","down","straight"]}}`, "3"),
+    (`{"moves":{"First Stretch":["straight","sideways"]}}`, "0"),
+    ("oops", "0"),
+  )
+  tab.store(:local, "places", saved)
+  tab.reload()
+  open_level(tab, "First Stretch")
+  expect tally(tab)[0] == moves
+  tab.click("Levels")
+  expect tab.texts(css(".total")) == ["3 of 45 stars"]
+}
+
+test "a bookmark that makes no sense doesn't lose the first level's attempt" {
+  first = open_muted()
+  play(first, "--")
+  first.store(:local, "bookmark", each("oops", `{"level":"Gone","moves":["straight"]}`))
+  expect tally(open_muted()) == ["2", "4", "1 of 1"]
+}
