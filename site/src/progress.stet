@@ -10,7 +10,13 @@ import ./span { Bend }
 
 // The attempt that a tab is showing. Its moves are played again when the page opens, so a saved
 // attempt can't put the span anywhere that the rules wouldn't.
-pub data Bookmark { level: Text = "", moves: List<Bend> = [] }
+pub data Bookmark {
+  level: Text = "",
+  moves: List<Bend> = [],
+  // This is false if it was saved by a page that had nothing but its bookmarks.
+  has_places: Bool = false,
+}
+
 Bookmark is Json
 
 live records = storage.slot("records", Records {})
@@ -35,7 +41,21 @@ pub fn add_win(attempt: Attempt) {
 // A tab that has no attempt of its own takes up the one that was played last.
 pub fn take_up_attempt() -> Bookmark {
   if @own_bookmark.found is none and @bookmark.found is some(latest) { @own_bookmark.set(latest) }
+  adopt_old_bookmarks()
   @own_bookmark.value
+}
+
+// Makes an older page's attempts their levels' own. Every change moves the shared bookmark, so no
+// place is newer than that one, but any may be newer than this tab's.
+fn adopt_old_bookmarks() {
+  adopt(copy @bookmark.value)
+  if not @places.value.moves.has(@own_bookmark.value.level) { adopt(copy @own_bookmark.value) }
+}
+
+fn adopt(saved: Bookmark) {
+  // With no moves, its level may only have been opened.
+  if saved.has_places or saved.moves.is_empty() { return }
+  @places.change(it => it.keep(saved.level, saved.moves))
 }
 
 // Opening a level moves the bookmarks, and leaves its saved attempt as it is.
@@ -53,7 +73,8 @@ pub fn keep_attempt(attempt: Attempt) {
 }
 
 fn set_bookmarks(attempt: Attempt) {
-  latest = Bookmark { level: levels[attempt.level_index].name, moves: attempt.game.moves }
+  level = levels[attempt.level_index].name
+  latest = Bookmark { level, moves: attempt.game.moves, has_places: true }
   @bookmark.set(latest)
   @own_bookmark.set(latest)
 }

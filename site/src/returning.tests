@@ -1,5 +1,5 @@
 // Page tests of leaving a level and coming back to it.
-import test_tabs { BrowserTab, css }
+import test_tabs { BrowserTab, css, open_blank_tab }
 import ./helpers { open_level, open_muted, play, status, tally }
 
 with test_tabs
@@ -143,4 +143,62 @@ test "a bookmark that makes no sense doesn't lose the first level's attempt" {
   play(first, "--")
   first.store(:local, "bookmark", each("oops", `{"level":"Gone","moves":["straight"]}`))
   expect tally(open_muted()) == ["2", "4", "1 of 1"]
+}
+
+// These are as the page saved them before each level kept its own attempt.
+const old_mast = `{"level":"Mind the Mast","moves":["down","straight","up"]}`
+const old_mast_further = `{"level":"Mind the Mast","moves":["down","straight","up","straight"]}`
+
+fn open_after_old_page(shared: Str, own: Str?) -> BrowserTab {
+  tab = open_blank_tab()
+  tab.store(:local, "muted", "true")
+  tab.store(:local, "records", `{"best":{"First Stretch":4}}`)
+  tab.store(:local, "bookmark", shared)
+  tab.store(:session, "own-bookmark", own)
+  tab.visit("/")
+  tab
+}
+
+test "an older page's results and attempt open, and the attempt survives a visit elsewhere" {
+  tab = open_after_old_page(old_mast, each(none, some(old_mast)))
+  expect heading(tab) == "Mind the Mast" and tally(tab)[0] == "3"
+  open_level(tab, "Humpback")
+  tab.reload()
+  open_level(tab, "Mind the Mast")
+  expect tally(tab) == ["3", "7", "1 of 1"]
+  tab.click("Levels")
+  expect tab.texts(css(".total")) == ["3 of 45 stars"]
+}
+
+test "two older tabs' attempts both survive, and on one level the later is kept" {
+  (shared, on_humpback, on_mast) = each(
+    (`{"level":"Humpback","moves":["up"]}`, "1", "3"),
+    (`{"level":"Mind the Mast","moves":[]}`, "0", "3"),
+    (old_mast_further, "0", "4"),
+  )
+  tab = open_after_old_page(shared, old_mast)
+  expect heading(tab) == "Mind the Mast" and tally(tab)[0] == "3"
+  open_level(tab, "Humpback")
+  expect tally(tab)[0] == on_humpback
+  open_level(tab, "Mind the Mast")
+  expect tally(tab)[0] == on_mast
+}
+
+test "reloading an older tab doesn't bring back an attempt that has since been restarted" {
+  first = open_after_old_page(old_mast, old_mast)
+  open_muted().click("Restart")
+  first.reload()
+  expect tally(first)[0] == "3"
+  open_level(first, "Humpback")
+  open_level(first, "Mind the Mast")
+  expect tally(first)[0] == "0"
+}
+
+test "a move is kept from a tab that went on running the older page" {
+  tab = open_after_old_page(old_mast, old_mast)
+  tab.store(:local, "bookmark", old_mast_further)
+  tab.reload()
+  open_level(tab, "Humpback")
+  open_level(tab, "Mind the Mast")
+  expect tally(tab)[0] == "4"
 }
