@@ -8,7 +8,7 @@ import ./span { Bend }
 
 // The moves of each level's saved attempt, by the level's name.
 pub data Places { moves: Map<Text, List<Bend>> = Map() }
-pub Places is Json
+pub Places is Json { is_saved = true }
 
 // An attempt that can't be read is left out, and doesn't take the others with it.
 pub fn read_places(text: Str) -> Places? {
