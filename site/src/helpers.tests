@@ -34,6 +34,18 @@ pub fn has_bead(tab: BrowserTab, name: Str, place: Str) -> Bool {
   tab.count(css(".caterpillar .bend-{name}[transform='translate({place})']")) == 1
 }
 
+// Opens the list, reads each mark of an attempt with its level's number, and closes the list.
+pub fn marks(tab: BrowserTab) -> List<Text> {
+  tab.click("Levels")
+  var found = List<Text>()
+  for index in 0..tab.count(css(".tile")) {
+    for mark in tab.texts(css("#score-{index} .place")) { found.push("{index + 1}: {mark}") }
+  }
+
+  tab.click("Close")
+  found
+}
+
 pub fn open_level(tab: BrowserTab, name: Str) {
   tab.click("Levels")
   tab.click(name)

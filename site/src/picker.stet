@@ -40,6 +40,7 @@ view Tile(level: Level, index: Int, on.pick) {
   is_current = index == session.level_index
   par = "Par {level.par()}"
   score = if progress.best(level) is some(best) { "{par}, best {best}" } else { par }
+  moves_in = progress.moves_in(level)
 
   <button
     class="plain tile"
@@ -53,6 +54,7 @@ view Tile(level: Level, index: Int, on.pick) {
     <strong>"{index + 1}. {level.name}"</strong>
     <span class="score" id="score-{index}">
       <small>{score}</small><Stars earned={progress.stars(level)}/>
+      if moves_in > 0 { <span class="place">"{moves_in.with_noun("move", "moves")} in"</span> }
     </span>
   </button>
 }

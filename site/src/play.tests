@@ -3,7 +3,7 @@ import random
 import test_tabs { BrowserTab, css, wait }
 import ./contact { Contact }
 import ./game { Game }
-import ./helpers { open_level, open_muted, status, tally }
+import ./helpers { marks, open_level, open_muted, status, tally }
 import ./levels { levels }
 import ./solver { shortest_finish }
 import ./span { Bend }
@@ -67,6 +67,14 @@ fn Model.take_up(edit self, index: Int, moves: [Bend]) {
   var replayed = Model { index, game: start_of(index) }
   for bend in moves { _ = replayed.feed(bend) }
   self = Model { ..replayed, best: @best, left: @left }
+}
+
+fn Model.marks(self) -> List<Text> {
+  @left.keys().sorted().filter_map(index => {
+    count = @left[index].moves.size
+    if count == 0 or @left[index].is_won() { return none }
+    "{index + 1}: {count} {if count == 1 { "move" } else { "moves" }} in"
+  })
 }
 
 table key_of(bend: Bend) -> Str {
@@ -164,6 +172,7 @@ test "whatever a player does, the page shows the right game, marks and records" 
     }
   }
 
+  expect marks(tab) == model.marks()
   tab.click("Levels")
   for index, score in tab.texts(css(".score small"))[..3] {
     par = "Par {levels[index].recording.size}"

@@ -1,6 +1,6 @@
 // Page tests of leaving a level and coming back to it.
 import test_tabs { BrowserTab, css, open_blank_tab }
-import ./helpers { open_level, open_muted, play, status, tally }
+import ./helpers { marks, open_level, open_muted, play, status, tally }
 
 with test_tabs
 
@@ -13,6 +13,7 @@ test "each level is just as it was left, and Undo takes its moves back" {
   open_level(tab, "Humpback")
   play(tab, "^")
   tab.reload()
+  expect marks(tab) == ["4: 1 move in", "14: 9 moves in"]
 
   open_level(tab, "The Narrows")
   expect tally(tab) == ["9", "23", "3 of 4"]
@@ -36,7 +37,7 @@ test "Next level takes up an attempt, and a level that was won opens at its star
   expect status(tab) == "Across in 5 moves. It can't be done in fewer!"
 
   open_level(tab, "First Stretch")
-  expect tally(tab)[0] == "0" and tab.is_disabled("Undo")
+  expect tally(tab)[0] == "0" and tab.is_disabled("Undo") and marks(tab).is_empty()
   tab.click("Levels")
   expect tab.texts(css("#score-0 small")) == ["Par 4, best 4"]
   expect tab.texts(css(".total")) == ["6 of 45 stars"]
@@ -62,6 +63,7 @@ test "a level that was restarted opens at its start, with nothing to undo" {
   open_level(tab, "Humpback")
   open_level(tab, "Mind the Mast")
   expect tally(tab) == ["0", "7", "0 of 1"] and tab.is_disabled("Undo")
+  expect marks(tab).is_empty()
 }
 
 test "a tab keeps what it's showing, but opening the level again takes up another tab's move" {
@@ -76,6 +78,17 @@ test "a tab keeps what it's showing, but opening the level again takes up anothe
   open_level(first, "Humpback")
   open_level(first, "Mind the Mast")
   expect tally(first) == ["4", "7", "1 of 1"]
+}
+
+test "a mark goes beside the best result, and follows another tab's moves while the list is open" {
+  first = open_muted()
+  play(first, "----")
+  first.click("Undo")
+  first.click("Levels")
+  expect first.texts(css("#score-0 small, .place")) == ["Par 4, best 4", "3 moves in"]
+  expect first.count(css("#score-0 .earned")) == 3
+  open_muted().click("Undo")
+  expect first.texts(css(".place")) == ["2 moves in"]
 }
 
 test "a refusal, a hint, a sketch and the recording don't save over another tab's attempt" {
@@ -132,6 +145,7 @@ test "a damaged attempt stops at a refused move or opens at the start, and costs
   )
   tab.store(:local, "places", saved)
   tab.reload()
+  expect marks(tab) == if moves == "0" { [] } else { ["1: 3 moves in"] }
   open_level(tab, "First Stretch")
   expect tally(tab)[0] == moves
   tab.click("Levels")
