@@ -44,7 +44,7 @@ pub view PlanCard() {
   <div class="plan" tabindex="-1">
     if chalk.sketch is some(sketch) and session.recipe is some(recipe) {
       <Heading sketch={sketch}/>
-      <Steps bends={recipe.order} done={recipe.already_in}/>
+      <Steps bends={recipe.order} done={recipe.already_in} marks_next={recipe.prospect == :direct}/>
       <p class="instruction">{instruction(recipe)}</p>
     } else {
       <p class="invitation">"Pick a parcel or the landing, to sketch a shape that reaches it."</p>
@@ -67,10 +67,10 @@ view Heading(sketch: Sketch) {
 }
 
 // Bends in the order that they're fed, of which the first few have been.
-pub view Steps(bends: [Bend], done: Int) {
+pub view Steps(bends: [Bend], done: Int, marks_next: Bool = true) {
   <ol class="steps">
     for i, bend in bends key i {
-      <li class.done={i < done} aria-current={if i == done { "step" }}>
+      <li class.done={i < done} aria-current={if marks_next and i == done { "step" }}>
         <BeadIcon bend={bend}/>
         <span class="sr-only">{bend.label}</span>
       </li>

@@ -12,6 +12,7 @@ test "the recording crosses, earns nothing, and leaves the attempt as it was" {
   expect tab.texts(css(".steps li")) == ["Straight", "Up", "Straight", "Straight", "Straight"]
   wait(2500ms)
   expect tally(tab)[0] == "2" and tab.count(css(".steps .done")) == 2
+  expect tab.attribute(css(".steps li:nth-child(3)"), "aria-current") == "step"
   wait(5s)
   expect tally(tab) == ["5", "5", "1 of 1"]
   expect drawn_span(tab) == "0.0,0.0 100.0,0.0 200.0,0.0 300.0,0.0"

@@ -10,6 +10,7 @@ with test_tabs
 
 const blocked = "It's blocked from here. Feed something else first."
 const cannot_be_made = "This shape can't be made from here. Try another, or Undo."
+const next_bend = css(".steps [aria-current]")
 
 fn instruction(tab: BrowserTab) -> Text { tab.texts(css(".instruction")).join("") }
 
@@ -43,6 +44,36 @@ test "a shape that can still be made is only blocked, even in a dead end" {
   play(tab, "-^----")
   expect instruction(tab) == "The span is in this shape now."
   expect status(tab) == "There's no way across from here. Undo to back out."
+}
+
+test "only a shape that can be fed straight away marks its next bend" {
+  tab = open_muted()
+  play(tab, "v")
+  tab.click("Parcel 1")
+  expect instruction(tab) == cannot_be_made and tab.count(next_bend) == 0
+  tab.click("The landing")
+  expect instruction(tab) == blocked and tab.count(next_bend) == 0
+  tab.click("Undo")
+  expect tab.texts(css(".steps li")) == ["Straight", "Straight", "Straight", "Straight"]
+  expect tab.count(next_bend) == 1
+    and tab.attribute(css(".steps li:first-child"), "aria-current") == "step"
+}
+
+test "picking a target again keeps its shapes' numbers, whatever has been fed since" {
+  tab = open_muted()
+  open_level(tab, "Tail Chaser")
+  before = landing_shapes(tab, 3)
+  play(tab, "-v")
+  expect landing_shapes(tab, 3) == before
+  tab.click("Rub out the sketch")
+  expect landing_shapes(tab, 3) != before
+}
+
+fn landing_shapes(tab: BrowserTab, count: Int) -> List<List<Bend>> {
+  List.filled_by(count, _ => {
+    tab.click("The landing")
+    sketched_bends(tab)
+  })
 }
 
 test "no shape can be made when every move is refused" {
@@ -127,6 +158,9 @@ test "after any walk, just the shapes that can't be made say so, and they come l
     expect gives_up == not makeable.has(sketched_bends(tab))
     expect gives_up or not has_given_up
     has_given_up = gives_up
+    is_to_feed =
+      tab.has_text(css(".instruction"), "in order") or tab.has_text(css(".instruction"), "to go")
+    expect tab.count(next_bend) == if is_to_feed { 1 } else { 0 }
     if tab.is_visible("Next shape") { tab.click("Next shape") }
     if tab.has_text(css(".plan h3"), "Shape 1 of") { return }
   }
