@@ -9,6 +9,47 @@ with test_tabs
 
 const dead_end = "There's no way across from here. Undo to back out."
 
+// Whether the message has a dead end's look. Its sign shows then, and a refusal's look doesn't.
+fn stands_out(tab: BrowserTab) -> Bool {
+  has_look = tab.count(css(".message.dead-end")) == 1
+  expect has_look == (tab.count(css(".message svg")) == 1)
+  expect tab.count(css(".message.dead-end.refused")) == 0
+  has_look
+}
+
+test "both dead ends stand out, and a refusal, the recording and a useful hint don't" {
+  tab = open_muted()
+  open_level(tab, "Tail Chaser")
+  tab.click("Hint")
+  expect not stands_out(tab)
+  play(tab, "---")
+  expect status(tab) == "Every move from here is refused. Undo to back out." and stands_out(tab)
+  play(tab, "-")
+  expect tab.count(css(".message.refused")) == 1 and not stands_out(tab)
+  tab.click("Hint")
+  expect status(tab) == dead_end and stands_out(tab)
+  tab.click("Watch")
+  expect not stands_out(tab)
+}
+
+test "coming back to a dead end announces it, and brings back no sketch" {
+  tab = open_muted()
+  play(tab, "v")
+  tab.click("The landing")
+  expect tab.texts(css(".instruction")) == ["It's blocked from here. Feed something else first."]
+  expect tab.count(css(".steps [aria-current]")) == 0
+  open_level(tab, "Humpback")
+  open_level(tab, "First Stretch")
+  expect tally(tab)[0] == "1" and tab.count(css(".chalk, .steps")) == 0
+  expect status(tab) == dead_end and stands_out(tab)
+
+  tab.click("Undo")
+  tab.click("The landing")
+  expect not stands_out(tab) and tab.count(css(".message.refused")) == 0
+  expect tab.texts(css(".steps li")) == ["Straight", "Straight", "Straight", "Straight"]
+  expect tab.attribute(css(".steps li:first-child"), "aria-current") == "step"
+}
+
 test "a first move into a dead end is counted and pointed out, until it's undone" {
   tab = open_muted()
   play(tab, "v")
@@ -60,6 +101,7 @@ test "on the largest level, a dead end is pointed out on the very move that ente
 // A search of the game itself says whether it can be won.
 fn expect_true_message(tab: BrowserTab, game: Game) {
   message = status(tab)
+  expect stands_out(tab) == message.ends_with("Undo to back out.")
   if game.is_stuck() {
     expect message == "Every move from here is refused. Undo to back out."
   } else {

@@ -19,6 +19,19 @@ test "the picture and the feed buttons fit on the screen together" {
   }
 }
 
+test "a dead end's message doesn't move the buttons" {
+  set_time_limit(120s)
+  tab = open_muted()
+  open_level(tab, "Tail Chaser")
+  (width, height) = each((360, 640), (844, 390), (1280, 720))
+  tab.resize(width, height)
+  before = tab.bounding_box(css(".feeds"))
+  play(tab, "---")
+  expect tab.count(css(".dead-end")) == 1 and tab.bounding_box(css(".feeds")) == before
+  tab.press("h")
+  expect tab.count(css(".dead-end")) == 1 and tab.bounding_box(css(".feeds")) == before
+}
+
 test "the keys still work once the button with the focus is disabled or gone" {
   set_time_limit(120s)
   tab = open_muted()

@@ -1,9 +1,11 @@
 // What the panel says about the game.
+import icons { Icon }
 import ./levels { levels }
 import ./replay
 import ./session { Hint, Refusal }
 
 const no_way_across = "There's no way across from here. Undo to back out."
+const every_move_refused = "Every move from here is refused. Undo to back out."
 
 pub view LevelHeading() {
   <hgroup>
@@ -24,7 +26,13 @@ pub view Tally() {
 }
 
 pub view Status() {
-  <p role="status" class="message" class.refused={session.refusal is not none}>{message()}</p>
+  words = message()
+  is_dead_end = words == no_way_across or words == every_move_refused
+
+  <p role="status" class="message" class.refused={session.refusal is not none} class.dead-end={is_dead_end}>
+    if is_dead_end { <Icon name={icons.triangle_alert}/> }
+    {words}
+  </p>
 }
 
 fn message() -> Text {
@@ -35,7 +43,7 @@ fn message() -> Text {
 
   if session.refusal is some(refusal) { return explain(refusal) }
   if session.hint is some(hint) { return advise(hint) }
-  if game.is_stuck() { return "Every move from here is refused. Undo to back out." }
+  if game.is_stuck() { return every_move_refused }
   if not session.can_be_won { return no_way_across }
   if game.is_won() { return praise(game.moves.size, session.level.par()) }
   if game.waiting.is_empty() {
