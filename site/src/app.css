@@ -22,9 +22,9 @@ h1 { flex: 1; color: #b7e678; font-size: 1.1rem; font-style: italic }
   .controls { gap: 0.55rem; padding: 0.4rem 0.75rem 0.6rem }
 }
 
-/* On a tall screen the picture goes between the heading and the buttons. */
+/* On a tall screen the picture goes between the heading and the buttons. It gives way on a small phone, so that a sketch stays in view. */
 @media (orientation: portrait) {
-  main { grid-template: "header" auto "about" auto "picture" minmax(17rem, 1fr) "controls" auto / minmax(0, 1fr) }
+  main { grid-template: "header" auto "about" auto "picture" minmax(12rem, 1fr) "controls" auto / minmax(0, 1fr) }
   .picture { position: relative; height: auto }
   .picture > :global(svg) { position: absolute }
   .controls { width: min(100%, 36rem); margin-inline: auto }

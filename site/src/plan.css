@@ -30,3 +30,10 @@ h3 { flex: 1; margin: 0; color: #dcc8ff; font-size: 0.95rem }
   h3 { position: absolute; opacity: 0; pointer-events: none }
   .steps { gap: 0.25rem; align-items: center }
 }
+
+/* A touch screen's buttons are larger, and seven bends still have to fit beside them. */
+@media (orientation: portrait) and (pointer: coarse) {
+  .plan { min-height: 5.2rem }
+  .heading { gap: 0 }
+  .heading button:not(.icon) { padding-inline: 0.4rem }
+}

@@ -1,6 +1,10 @@
 // Page tests of different screens, and of unplanned use.
-import test_tabs { css }
+import test_tabs { BrowserTab, css, open_blank_tab }
+import ./attempt { Attempt }
 import ./helpers { open_level, open_muted, play, tally }
+import ./levels { levels }
+import ./shapes { Prospect }
+import ./span { Bend }
 
 with test_tabs
 
@@ -17,6 +21,69 @@ test "the picture and the feed buttons fit on the screen together" {
       expect box.y >= 0.0 and box.y + box.height <= F64(height)
     }
   }
+}
+
+// The fewest moves after which the landing's first shape has each prospect, of those that it can.
+fn walks_to_each_prospect(level_index: Int) -> Map<Prospect, List<Bend>> {
+  var start = Attempt(level_index)
+  start.pick(levels[level_index].landing)
+  var walks = Map<Prospect, List<Bend>>(), seen = Set<List<Bend>>(), queue = Deque<Attempt>()
+  queue.push_back(start)
+  while queue.pop_front() is some(attempt) {
+    if attempt.game.is_won() or seen.has(attempt.game.span.bends) { continue }
+    seen.add(attempt.game.span.bends)
+    recipe = attempt.recipe() else panic("the landing has no sketch")
+    if not walks.has(recipe.prospect) { walks[recipe.prospect] = attempt.game.moves }
+    for bend in Bend.all {
+      var next = copy attempt
+      if next.feed(bend) == :moved { queue.push_back(next) }
+    }
+  }
+
+  walks
+}
+
+fn expect_sketch_in_view(tab: BrowserTab) {
+  // The page is no taller than the screen, so no step can have scrolled it.
+  expect tab.bounding_box(css("main")).height <= 640.0
+  expect not tab.overflows_horizontally(css("html, .instruction"))
+  expect tab.bounding_box(css(".stage")).height >= 210.0
+  for part in [".stage", ".feed", ".steps li", ".instruction"] {
+    for box in tab.bounding_boxes(css(part)) {
+      expect box.y >= 0.0 and box.y + box.height <= 640.0
+      expect box.x >= 0.0 and box.x + box.width <= 360.0
+    }
+  }
+}
+
+test "at 360 by 640, a sketch is in view with the picture and the feed buttons, on every level" {
+  set_time_limit(5m)
+  tab = open_blank_tab()
+  if each(true, false) { tab.add_touch_screen() }
+  tab.visit("/")
+  tab.click("Mute")
+  tab.resize(360, 640)
+  tab.set_reduced_motion(true)
+  var instructions = Set<Text>()
+  for index, level in levels {
+    open_level(tab, level.name)
+    feeds = tab.bounding_box(css(".feeds"))
+    tab.click("The landing")
+    if level.name == "Smugglers' Rock" {
+      expect tab.texts(css(".steps li")) == List.filled(5, Text("Straight"))
+      expect tab.is_visible("It's blocked from here. Feed something else first.")
+    }
+
+    for _, walk in walks_to_each_prospect(index) {
+      tab.press("r")
+      for bend in walk { tab.click(bend.label) }
+      expect_sketch_in_view(tab)
+      expect tab.bounding_box(css(".feeds")) == feeds
+      instructions.add(tab.texts(css(".instruction")).join(""))
+    }
+  }
+
+  expect instructions.has("This shape can't be made from here. Try another, or Undo.")
 }
 
 test "a dead end's message doesn't move the buttons" {

@@ -10,7 +10,7 @@ dd { margin: 0; font: 700 1.45rem var(--font-heading); font-variant-numeric: lin
 /* It keeps its height, so that the buttons never move under a finger. */
 .message { display: grid; align-items: center; min-height: calc(2lh + 1rem); padding: 0.5rem 0.75rem; border-radius: 10px; background: #ffffff10 }
 .message.refused { background: #8d1f2c; color: white }
-.message.dead-end { grid-template-columns: auto 1fr; gap: 0.6rem; outline: 2px solid var(--gold); outline-offset: -2px; background: #4a3a0c; color: var(--gold); font-weight: 700 }
+.message.dead-end { grid-template-columns: auto 1fr; gap: 0.6rem; outline: 2px solid var(--gold); background: #4a3a0c; color: var(--gold); font-weight: 700 }
 .dead-end :global(svg) { width: 1.5rem; height: 1.5rem }
 
 @media (orientation: portrait), (max-height: 640px) {
