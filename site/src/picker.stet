@@ -54,7 +54,9 @@ view Tile(level: Level, index: Int, on.pick) {
     <strong>"{index + 1}. {level.name}"</strong>
     <span class="score" id="score-{index}">
       <small>{score}</small><Stars earned={progress.stars(level)}/>
-      if moves_in > 0 { <span class="place">"{moves_in.with_noun("move", "moves")} in"</span> }
+      if moves_in > 0 {
+        <span class="place">"{moves_in.with_noun("move", "moves")} in"</span>
+      }
     </span>
   </button>
 }

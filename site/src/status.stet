@@ -29,7 +29,12 @@ pub view Status() {
   words = message()
   is_dead_end = words == no_way_across or words == every_move_refused
 
-  <p role="status" class="message" class.refused={session.refusal is not none} class.dead-end={is_dead_end}>
+  <p
+    role="status"
+    class="message"
+    class.refused={session.refusal is not none}
+    class.dead-end={is_dead_end}
+  >
     if is_dead_end { <Icon name={icons.triangle_alert}/> }
     {words}
   </p>
