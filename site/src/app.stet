@@ -5,13 +5,23 @@ import ./commands
 import ./controls { FeedButtons, Playback, Tools }
 import ./help { Help }
 import ./picker { LevelPicker }
+import ./places { Places }
 import ./plan { PlanCard }
+import ./progress
 import ./replay
 import ./result { Result }
 import ./session
 import ./sound
 import ./stage { Stage }
 import ./status { LevelHeading, Status, Tally }
+
+// Only feeding, Undo and Restart save a level's attempt, apart from taking over an older page's.
+claim never uses Places.keep except [
+  session.feed,
+  session.undo,
+  session.restart,
+  progress.adopt_old_bookmarks,
+]
 
 view Page() {
   var is_picking = false

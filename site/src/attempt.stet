@@ -6,7 +6,7 @@ import ./game { Game, Outcome, opening }
 import ./levels { levels }
 import ./shapes { Recipe, has_impossible_last, has_quickest_first, quickest_first, recipe_for }
 import ./span { Bend, Point, Span }
-import ./winning { ends_in_a_win, leads_to, one_move_further }
+import ./winning { bends_decide_joints, ends_in_a_win, lead_one_way, leads_to, one_move_further }
 
 // Past this, the oldest step is forgotten.
 const most_undos = 1000
@@ -67,7 +67,12 @@ pub fn Attempt.resumed(level_index: Int, moves: [Bend]) -> Attempt {
   claim undoes_each_move(result.earlier, result.game.moves)
 
   var attempt = Attempt(level_index)
-  for bend in moves {
+  for done, bend in moves {
+    invariant attempt.level_index == level_index and attempt.sketch is none
+    invariant undoes_each_move(attempt.earlier, attempt.game.moves)
+    invariant attempt.game.moves + attempt.game.position().allowed_part(moves[done..])
+      == opening(levels[level_index]).allowed_part(moves)
+
     if attempt.feed(bend) != :moved { break }
   }
 
@@ -204,4 +209,13 @@ pub proof fn wins_are_earned(attempt: Attempt) {
   claim opening(levels[attempt.level_index]).is_won_by(attempt.game.moves)
 
   ends_in_a_win(attempt.start.position(), attempt.game.moves, attempt.game.position())
+}
+
+// A level and its counted moves decide the whole game, so they're all that has to be saved.
+pub proof fn moves_decide_the_game(a: Attempt, b: Attempt) {
+  require a.level_index == b.level_index and a.game.moves == b.game.moves
+  claim a.game == b.game
+
+  lead_one_way(a.start.position(), a.game.moves, a.game.position(), b.game.position())
+  bends_decide_joints(a.game.span, b.game.span)
 }

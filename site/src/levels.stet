@@ -8,6 +8,10 @@ import ./span { Point, written }
 const are_all_completed = levels.all(level => completes(level, level.recording))
 claim are_all_completed
 
+// Results and attempts are saved under a level's name, so no two levels share one.
+const are_named_apart = levels.all(level => levels.count(other => other.name == level.name) == 1)
+claim are_named_apart
+
 fn at(x: Int, y: Int) -> Point { Point { x, y } }
 
 fn mast(x: Int, top: Int) -> Obstacle {

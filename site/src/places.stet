@@ -1,10 +1,11 @@
 // The player's place on each level, and where a level opens.
 import json { Json, RawJson }
-import ./attempt { Attempt, undoes_each_move }
+import ./attempt { Attempt, moves_decide_the_game, undoes_each_move }
 import ./game { Game, opening }
 import ./level { Level }
 import ./levels { levels }
 import ./span { Bend }
+import ./winning { are_all_allowed, leads_to, one_move_further }
 
 // The moves of each level's saved attempt, by the level's name.
 pub data Places { moves: Map<Text, List<Bend>> = Map() }
@@ -36,13 +37,20 @@ pub fn Places.keep(edit self, name: Str, moves: [Bend]) {
 pub fn Places.opening_moves(self, level: Level) -> List<Bend> {
   spec allowed = opening(level).allowed_part(@moves.get(level.name) else [])
   claim result == if opening(level).is_won_by(allowed) { [] } else { allowed }
+  claim opening(level).allowed_part(result) == result
 
   saved = @moves.get(level.name) else return []
   var game = Game.start(level) else panic("every level is proved to have a recording, so it starts")
-  for bend in saved {
+  for done, bend in saved {
+    invariant leads_to(opening(level), game.moves, game.position())
+    invariant game.moves + game.position().allowed_part(saved[done..]) == allowed
+
+    spec before = game
     if game.feed(bend) != :moved { break }
+    proof one_move_further(opening(level), before.moves, before.position(), bend)
   }
 
+  proof are_all_allowed(opening(level), game.moves, game.position())
   if game.is_won() { [] } else { game.moves }
 }
 
@@ -54,9 +62,19 @@ pub fn Places.open(self, level_index: Int) -> Attempt {
   // Coming back finds the game that was left, with every move and parcel, unless it was won.
   claim every left: Attempt {
     if left.level_index == level_index and @moves.get(levels[level_index].name) == left.game.moves {
-      if left.game.is_won() { result.game == result.start } else { result.game == left.game }
+      if left.game.is_won() { result.game.moves.is_empty() } else { result.game == left.game }
     }
   }
 
-  Attempt.resumed(level_index, @opening_moves(levels[level_index]))
+  opened = Attempt.resumed(level_index, @opening_moves(levels[level_index]))
+  prove every left: Attempt {
+    if left.level_index == level_index and @moves.get(levels[level_index].name) == left.game.moves {
+      if left.game.is_won() { opened.game.moves.is_empty() } else { opened.game == left.game }
+    }
+  } by {
+    are_all_allowed(left.start.position(), left.game.moves, left.game.position())
+    if not left.game.is_won() { moves_decide_the_game(opened, left) }
+  }
+
+  opened
 }

@@ -87,6 +87,20 @@ pub proof fn ends_in_a_win(from: Position, moves: [Bend], to: Position) {
   if moves.first() is some(first) { ends_in_a_win(from.after(first), moves[1..], to) }
 }
 
+pub proof fn are_all_allowed(from: Position, moves: [Bend], to: Position) {
+  require leads_to(from, moves, to)
+  claim from.allowed_part(moves) == moves and from.is_won_by(moves) == to.is_won()
+
+  if moves.first() is some(first) { are_all_allowed(from.after(first), moves[1..], to) }
+}
+
+pub proof fn lead_one_way(from: Position, moves: [Bend], a: Position, b: Position) {
+  require leads_to(from, moves, a) and leads_to(from, moves, b)
+  claim a == b
+
+  if moves.first() is some(first) { lead_one_way(from.after(first), moves[1..], a, b) }
+}
+
 pub proof fn bends_decide_joints(a: Span, b: Span) {
   require a.bends == b.bends
   claim a == b
