@@ -68,8 +68,6 @@ pub fn Attempt.resumed(level_index: Int, moves: [Bend]) -> Attempt {
 
   var attempt = Attempt(level_index)
   for done, bend in moves {
-    invariant attempt.level_index == level_index and attempt.sketch is none
-    invariant undoes_each_move(attempt.earlier, attempt.game.moves)
     invariant attempt.game.moves + attempt.game.position().allowed_part(moves[done..])
       == opening(levels[level_index]).allowed_part(moves)
 

@@ -42,7 +42,6 @@ pub fn Places.opening_moves(self, level: Level) -> List<Bend> {
   saved = @moves.get(level.name) else return []
   var game = Game.start(level) else panic("every level is proved to have a recording, so it starts")
   for done, bend in saved {
-    invariant leads_to(opening(level), game.moves, game.position())
     invariant game.moves + game.position().allowed_part(saved[done..]) == allowed
 
     spec before = game
