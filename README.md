@@ -25,10 +25,10 @@ The browser keeps your best results, and one attempt for each level.
 - A level's saved attempt is the one last changed by a move, Undo or Restart, in any tab. Nothing else changes it, and nothing that's done on one level changes another's.
 - Opening a level, from the list or by "Next level", takes up its saved attempt, just where its counted moves lead from the start. It's as after a reload: Undo takes those moves back one at a time, a dead end is announced, and there's no sketch, hint or contact mark.
 - If the saved attempt is won, the level opens at its start, and the best result stays. Reloading on a win still shows the win.
-- The list marks each level that would open part-way, as in "9 moves in". Picking the level that's already open changes nothing.
-- Each tab keeps the attempt that it's showing through a reload, whatever other tabs do. A new tab opens on the attempt that was last played or opened.
+- The list marks each level that would open part-way, as in "9 moves in". The mark counts the saved attempt, even on the level that's open, where another tab may have moved on. Picking the level that's already open changes nothing.
+- Each tab keeps the attempt that it's showing through a reload, whatever other tabs do. A new tab opens on the attempt that was last played or opened. So does a reloaded tab that opened with nothing saved, and hasn't yet made a move or opened a level.
 - A damaged attempt stops before its first move that the rules don't allow, or opens at the start if it can't be read. It costs no stars, and no other level's attempt.
-- An attempt that was saved before each level kept its own becomes its level's.
+- An attempt that was saved before each level kept its own becomes its level's. If two tabs had one for the same level, the later is kept.
 
 ## The rules, and how each is kept
 A bend turns 60°, so every joint rests on a grid of triangles and the rules use only whole numbers. Only the resting shape counts: the span may swing past anything. Touching counts as crossing. The water, the banks, the tower and the wire are obstacles, and a parcel isn't. A refused move isn't counted.
@@ -45,6 +45,8 @@ A bend turns 60°, so every joint rests on a grid of triangles and the rules use
 - A recipe says to feed just when those bends are all allowed and make the shape, and then no fewer moves make it. It says that a shape is blocked only if it takes more moves than the span has hinges, and that it can't be made just when no moves make it.
 - When a target is first picked, the shapes that can be fed straight away come first, quickest first, and those that can't be made are last.
 - The player's game, and each one that Undo can bring back, is just where its counted moves lead on the level that's open. Undo brings back the game from before the last move or Restart, for up to 1,000 steps. No shape from another level is ever looked up in a level's chart.
+- A level opens after its saved moves, up to the first that the rules don't allow, or at its start if those win. So if the moves of a game that wasn't won are saved, it opens on that very game, with the same span, parcels and count. Undo takes those moves back one at a time, for up to 1,000 steps, and there's no sketch.
+- Saving one level's moves changes no other's, and no two levels share a name. Only the code for feeding, Undo and Restart can call the function that saves them, apart from the code that takes over an older page's attempt.
 - The function that saves a win can be given only an attempt that's won. Adding a win to the records never worsens that level's best or changes another's. The stars are as described above, and fewer moves never earn fewer.
 
 **Where the proofs stop:**
@@ -55,7 +57,8 @@ A bend turns 60°, so every joint rests on a grid of triangles and the rules use
 **Only tested:**
 - That par can't be beaten. A test runs the proved search on every level.
 - The size of each kind of hazard, that every target has a shape to sketch, and that of several contacts the one nearest the base is reported.
-- What the page shows and does: the drawn span, the contact's mark, the counts, the messages, the recording, saving, the keys and the layouts. One test follows long mixed sessions with a model, and sees that no hint, mark or sketch outstays its position or level. Others have two tabs take turns, and see that no stray press leaves the level.
+- That every move, Undo and Restart is saved, and a refused move isn't. Reading what was saved is only tested too, whether it's whole, damaged or an older page's.
+- What the page shows and does: the drawn span, the contact's mark, the counts, the messages and their looks, a sketch's next bend, the list's marks, the recording, saving, the keys and the layouts. One test follows long mixed sessions with a model, and sees that no hint, mark or sketch outstays its position or level. Others have two tabs take turns, and see that no stray press leaves the level.
 
 The proved rules are tested too. Every shape on every level is compared with a model that uses trigonometry, and has its own banks, water, tower and wire. The searches are compared with a plain survey of the game at every position of every level, except that hints on Last Post are tried at one in twenty.
 
@@ -71,11 +74,12 @@ It's all in site/src. A file's styles and tests are beside it, under the same na
 | clearance | The proof that checking grid points finds every contact, and no false one |
 | solver, chart, shapes | The searches behind hints, dead ends and sketches, with their lemmas in site/src/proofs |
 | attempt | The level that's open, with its game, history and sketch |
+| places | Each level's saved attempt, and where a level opens |
 | session, replay, chalk, motion, progress, sound, commands | The page's state |
 | spot, swing | Positions in the picture, at rest and during a swing |
 | stage, backdrop, gorge, hazards, caterpillar, bead, post, snail, ghosts | The picture |
 | app, status, controls, plan, result, picker, help | The panel and the dialogs |
 
-To add a level, add it to levels.stet. The proof fails unless its recording completes it, and a test fails unless that recording is a shortest one. Results are saved under a level's name, so don't rename one.
+To add a level, add it to levels.stet. The proof fails unless its recording completes it, and a test fails unless that recording is a shortest one. Results and attempts are saved under a level's name, so don't rename one.
 
 The page uses Stet's look, dialog, shortcuts, tooltips and icons. It leaves out toasts, since a refusal's message has to stay for as long as its mark does. It leaves out undo, since a claim can't see the games that its history holds.
