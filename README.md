@@ -1,6 +1,6 @@
 # The Caterpillar Bridge
 
-A puzzle in a web page. A jointed footbridge curls like a caterpillar, and you only ever set its first hinge: up, straight or down. Each move passes every other bend one hinge outward, and swings the whole span. Hook the parcels with the tip, then rest the tip on the far landing, so that the snail can cross with the post. There are fifteen levels.
+A puzzle in a web page. A jointed footbridge curls like a caterpillar, and you only ever set its first hinge: up, straight or down. Each move passes every other bend one hinge outward, and swings the whole span. Hook the parcels with the tip, then rest the tip on the far landing, so that the snail can cross with the post. There are fifteen levels, and a workshop where players make more for each other.
 
     stet run --watch    # serves it at http://127.0.0.1:8080
     stet release        # writes the site to site/dist
@@ -9,7 +9,7 @@ It's written in Stet, whose pages are experimental. It has been tried only in Ch
 
 ## How to play
 - Feed a bend with the three buttons, or with ↑, → and ↓. Undo is ←.
-- Dotted lines show where each allowed move leads.
+- Dotted lines show where each allowed move leads. Their end beads, and a sketch's numbers, are drawn over the caterpillar. A bead that would cover one of its joints sits just beside it.
 - Pick a parcel or the landing to sketch a shape that reaches it, with the bends to feed. Pick it again for its next shape.
 - A sketch says that it's blocked if other moves have to come first, and that it can't be made if no allowed moves lead to its shape. That goes by the shapes alone, even if the level would be won on the way. The shapes that can't be made are listed last. The order is set when a target is first picked. Neither later moves nor picking it again sorts it afresh, so a shape's number never changes under the player.
 - Only a shape that can be fed straight away marks its next bend.
@@ -20,15 +20,37 @@ It's written in Stet, whose pages are experimental. It has been tried only in Ch
 - Par earns three stars, up to half as many moves again (rounded up) earns two, and any other win earns one.
 - After a win, "Next level" takes no press for 0.7 seconds, so that one press too many doesn't skip the result.
 
+## The workshop
+"Build a level", in the list, starts a draft as a copy of the open level. It returns to that draft, in any tab and after a reload, until the draft is saved or discarded. "Discard" asks first.
+
+A level has:
+- a name of 1 to 30 characters, not blank, and one of the three skies. A character is a Unicode code point, and a name of only spaces or invisible characters is blank;
+- 3 to 7 hinges, each with its starting bend;
+- water at row −6 to −2, and the wire at row 4 to 7;
+- a landing at column 4 to 14, and 1 to 4 parcels, each on its own point of the grid of triangles. So a parcel can't be on the landing;
+- up to six masts, rocks, lanterns and airships in all. They may overlap anything, and each other.
+
+Each thing's place is strictly between the water and the wire, and from column −5 (0 for a mast or rock) to the landing's. A change that would break a limit isn't made, and the page says why.
+
+- A new thing appears on a free point, and the next press on the picture says where it goes. Drag a thing to move it, or select it and use the arrow keys or buttons. Delete removes it.
+- Undo takes back one change, until the page is reloaded or another tab changes the draft. Adding a thing and placing it is one change, and so is a run of arrow presses on one thing, or of typing in the name.
+- After each change, the verdict is the first of these that applies: the span starts touching something, with the contact marked; the tip can never get to a parcel or the landing, with each of those marked (starting there doesn't count); there's no way across; or the par. Only a draft with a par can be saved.
+- Saving adds it to the end of "Your levels", and opens it. It plays like any other level, and its recording is a shortest win. Its stars don't count toward the 45, and winning it offers "See all levels".
+- Your levels are told apart by their layouts: everything but the name and sky, in whatever order things were placed. Saving a layout that's already there changes just its name and sky.
+- "Delete" asks first, and removes a level with its best and its attempt. Each tab that had it open goes to First Stretch.
+- "Share" gives a link, which carries the level and no par, solution or result. Opening it adds the level and opens it. If its layout is already there, that one opens, with its own name, best and attempt. A link acts once, and leaves any draft as it is.
+- A link that's cut short, altered, past the limits or can't be won gets "This link isn't a level that can be played.", and changes nothing. Whatever follows a `#` in the address is taken for a link.
+
 ## What's saved
-The browser keeps your best results, and one attempt for each level.
-- A level's saved attempt is the one last changed by a move, Undo or Restart, in any tab. Nothing else changes it, and nothing that's done on one level changes another's.
+The browser keeps your best results, one attempt for each level, your levels and the draft.
+- A level's saved attempt is the one last changed by a move, Undo or Restart, in any tab. Nothing else changes it, short of deleting the level, and nothing that's done on one level changes another's.
 - Opening a level, from the list or by "Next level", takes up its saved attempt, just where its counted moves lead from the start. It's as after a reload: Undo takes those moves back one at a time, a dead end is announced, and there's no sketch, hint or contact mark.
 - If the saved attempt is won, the level opens at its start, and the best result stays. Reloading on a win still shows the win.
 - The list marks each level that would open part-way, as in "9 moves in". The mark counts the saved attempt, even on the level that's open, where another tab may have moved on. Picking the level that's already open changes nothing.
 - Each tab keeps the attempt that it's showing through a reload, whatever other tabs do. A new tab opens on the attempt that was last played or opened. So does a reloaded tab that opened with nothing saved, and hasn't yet made a move or opened a level.
 - A damaged attempt stops before its first move that the rules don't allow, or opens at the start if it can't be read. It costs no stars, and no other level's attempt.
 - An attempt that was saved before each level kept its own becomes its level's. If two tabs had one for the same level, the later is kept.
+- No par or recording is saved, so each is worked out from the layout. One of your levels that can't be read, is past the limits or can't be won isn't listed, and costs no other.
 
 ## The rules, and how each is kept
 A bend turns 60°, so every joint rests on a grid of triangles and the rules use only whole numbers. Only the resting shape counts: the span may swing past anything. Touching counts as crossing. The water, the banks, the tower and the wire are obstacles, and a parcel isn't. A refused move isn't counted.
