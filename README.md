@@ -24,7 +24,7 @@ It's written in Stet, whose pages are experimental. It has been tried only in Ch
 "Build a level", in the list, starts a draft as a copy of the open level. It returns to that draft, in any tab and after a reload, until the draft is saved or discarded. "Discard" asks first.
 
 A level has:
-- a name of 1 to 30 characters, not blank, and one of the three skies. A character is a Unicode code point, and a name of only spaces or invisible characters is blank;
+- a name of 1 to 30 characters, not blank, and one of the three skies. A character is a Unicode code point, and a name of only spaces, of any width, is blank;
 - 3 to 7 hinges, each with its starting bend;
 - water at row −6 to −2, and the wire at row 4 to 7;
 - a landing at column 4 to 14, and 1 to 4 parcels, each on its own point of the grid of triangles. So a parcel can't be on the landing;

@@ -1,4 +1,5 @@
 // A level: a gap to cross, what stands in it, and what's waiting to be collected.
+import json { Json }
 import ./contact { Kind, Obstacle, is_clear }
 import ./span { Bend, Point, Span, is_within_reach }
 
@@ -14,6 +15,8 @@ pub table Chapter | title: Str {
   sunset          | "The harbor at sunset"
   night           | "Lantern night"
 }
+
+pub Chapter is Json
 
 // The picture draws the surroundings from a level's rows and landing, so one that was listed here
 // would be invisible.

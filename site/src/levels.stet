@@ -14,19 +14,19 @@ claim are_named_apart
 
 fn at(x: Int, y: Int) -> Point { Point { x, y } }
 
-fn mast(x: Int, top: Int) -> Obstacle {
+pub fn mast(x: Int, top: Int) -> Obstacle {
   Obstacle { kind: :mast, left: x, right: x, bottom: -far, top }
 }
 
-fn rock(left: Int, top: Int) -> Obstacle {
+pub fn rock(left: Int, top: Int) -> Obstacle {
   Obstacle { kind: :rock, left, right: left + 2, bottom: -far, top }
 }
 
-fn lantern(x: Int, bottom: Int) -> Obstacle {
+pub fn lantern(x: Int, bottom: Int) -> Obstacle {
   Obstacle { kind: :lantern, left: x, right: x, bottom, top: far }
 }
 
-fn airship(left: Int, y: Int) -> Obstacle {
+pub fn airship(left: Int, y: Int) -> Obstacle {
   Obstacle { kind: :airship, left, right: left + 3, bottom: y, top: y }
 }
 

@@ -16,6 +16,7 @@ pub Bend is Json
 
 // x counts half segments toward the far bank, and y counts the grid's rows upward.
 pub data Point { x: Int, y: Int }
+pub Point is Json
 
 // The tail runs from the anchor to the base, where the first hinge is.
 pub const anchor = Point { x: -2, y: 0 }
