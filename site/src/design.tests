@@ -1,6 +1,5 @@
 import ./levels { levels }
-
-fn thing(sort: Sort, x: Int, y: Int) -> Thing { Thing { sort, at: Point { x, y } } }
+import ./samples { thing }
 
 // First Stretch has water at −3, the wire at 4, its landing at 8, 0, a parcel at 4, 2 and a mast.
 fn limit_after(change: fn(edit Layout)) -> Limit? {
