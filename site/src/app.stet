@@ -55,7 +55,7 @@ view Page() {
       </button>
       <Tally/>
     </div>
-    <div class="picture"><Stage key={session.level_index}/></div>
+    <div class="picture"><Stage key={session.playable.key}/></div>
     <div class="controls">
       <Status/>
       if replay.is_on {

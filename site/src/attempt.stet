@@ -3,7 +3,7 @@
 import ./chart { Chart, stays_on_chart }
 import ./contact { is_real }
 import ./game { Game, Outcome, opening }
-import ./levels { levels }
+import ./playable { Playable }
 import ./shapes { Recipe, has_impossible_last, has_quickest_first, quickest_first, recipe_for }
 import ./span { Bend, Point, Span }
 import ./winning { bends_decide_joints, ends_in_a_win, lead_one_way, leads_to, one_move_further }
@@ -22,7 +22,7 @@ pub type Sketch {
 pub fn Sketch.shape(self) -> Span { @shapes[@chosen] }
 
 pub type Attempt {
-  pub readonly level_index: Int,
+  pub readonly playable: Playable,
   pub readonly start: Game,
   chart: Frozen<Chart>,
   pub readonly game: Game,
@@ -30,7 +30,7 @@ pub type Attempt {
   pub readonly earlier: List<Game> = [],
   pub readonly sketch: Sketch? = none,
 }
-  claim 0 <= @level_index < levels.size and @start.position() == opening(levels[@level_index])
+  claim @start.position() == opening(@playable.level)
   claim @start.moves.is_empty() and is_played_from(@start, @start, @chart.value)
   claim is_played_from(@start, @game, @chart.value)
   claim every game in @earlier { is_played_from(@start, game, @chart.value) }
@@ -49,27 +49,27 @@ spec fn is_played_from(start: Game, game: Game, chart: Chart) -> Bool {
   leads_to(start.position(), game.moves, game.position()) and chart.is_for(game)
 }
 
-pub fn Attempt.new(level_index: Int) -> Attempt {
-  claim result.level_index == level_index
+pub fn Attempt.new(playable: Playable) -> Attempt {
+  claim result.playable == playable
     and result.game == result.start
     and result.earlier.is_empty()
     and result.sketch is none
 
-  start = Game.start(levels[level_index])
-    else panic("every level is proved to have a recording, so it starts")
-  Attempt { level_index, start, chart: Frozen.of(Chart(start)), game: start }
+  start =
+    Game.start(playable.level) else panic("every level is proved to have a recording, so it starts")
+  Attempt { playable, start, chart: Frozen.of(Chart(start)), game: start }
 }
 
 // Plays saved moves again, so that they can't put the span anywhere that the rules wouldn't.
-pub fn Attempt.resumed(level_index: Int, moves: [Bend]) -> Attempt {
-  claim result.level_index == level_index and result.sketch is none
-  claim result.game.moves == opening(levels[level_index]).allowed_part(moves)
+pub fn Attempt.resumed(playable: Playable, moves: [Bend]) -> Attempt {
+  claim result.playable == playable and result.sketch is none
+  claim result.game.moves == opening(playable.level).allowed_part(moves)
   claim undoes_each_move(result.earlier, result.game.moves)
 
-  var attempt = Attempt(level_index)
+  var attempt = Attempt(playable)
   for done, bend in moves {
     invariant attempt.game.moves + attempt.game.position().allowed_part(moves[done..])
-      == opening(levels[level_index]).allowed_part(moves)
+      == opening(playable.level).allowed_part(moves)
 
     if attempt.feed(bend) != :moved { break }
   }
@@ -108,7 +108,7 @@ pub fn Attempt.feed(edit self, bend: Bend) -> Outcome {
 
   claim (result is :already_won) == was.game.position().is_won()
   claim if result is not :moved { identical(self, was) }
-  claim @level_index == was.level_index and @sketch == was.sketch
+  claim @playable == was.playable and @sketch == was.sketch
 
   before = copy @game
   outcome = @game.feed(bend)
@@ -126,7 +126,7 @@ pub fn Attempt.undo(edit self) -> Bool {
   spec was = old self
   claim result == not was.earlier.is_empty()
   claim if result { @earlier + [@game] == was.earlier } else { identical(self, was) }
-  claim @level_index == was.level_index and @sketch == was.sketch
+  claim @playable == was.playable and @sketch == was.sketch
 
   @game = @earlier.pop() else return false
   true
@@ -142,7 +142,7 @@ pub fn Attempt.restart(edit self) -> Bool {
     identical(self, was)
   }
 
-  claim @level_index == was.level_index and @sketch == was.sketch
+  claim @playable == was.playable and @sketch == was.sketch
 
   if @game.moves.is_empty() { return false }
   remember(edit @earlier, replace(edit @game, @start))
@@ -204,14 +204,14 @@ pub fn Attempt.recipe(self) -> Recipe? {
 // However it was undone and restarted, a game that's won has counted moves that do win its level.
 pub proof fn wins_are_earned(attempt: Attempt) {
   require attempt.game.is_won()
-  claim opening(levels[attempt.level_index]).is_won_by(attempt.game.moves)
+  claim opening(attempt.playable.level).is_won_by(attempt.game.moves)
 
   ends_in_a_win(attempt.start.position(), attempt.game.moves, attempt.game.position())
 }
 
 // A level and its counted moves decide the whole game, so they're all that has to be saved.
 pub proof fn moves_decide_the_game(a: Attempt, b: Attempt) {
-  require a.level_index == b.level_index and a.game.moves == b.game.moves
+  require a.playable == b.playable and a.game.moves == b.game.moves
   claim a.game == b.game
 
   lead_one_way(a.start.position(), a.game.moves, a.game.position(), b.game.position())

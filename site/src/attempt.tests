@@ -1,4 +1,7 @@
 // Compares an attempt with a plain list of the moves that each Undo would come back to.
+import ./levels { levels }
+import ./playable { built_in }
+
 type Step = feed(Bend) | undo | restart
 
 fn played(index: Int, moves: [Bend]) -> Game {
@@ -9,7 +12,7 @@ fn played(index: Int, moves: [Bend]) -> Game {
 
 test "after any steps, the game is the one that its moves make" (choice: u8, steps: List<Step>) {
   index = Int(choice) % levels.size
-  var attempt = Attempt(index)
+  var attempt = Attempt(built_in[index])
   var moves = List<Bend>(), history = List<List<Bend>>()
   for step in steps {
     match step {
@@ -34,7 +37,7 @@ test "after any steps, the game is the one that its moves make" (choice: u8, ste
 }
 
 test "Undo goes back a thousand steps, and no further" {
-  var attempt = Attempt(0)
+  var attempt = Attempt(built_in[0])
   for _ in 0..501 {
     expect attempt.feed(:straight) == :moved and attempt.restart()
   }
@@ -48,7 +51,7 @@ test "saved moves are played up to the first that's refused, and undone one at a
   saved: List<Bend>,
 ) {
   index = Int(choice) % levels.size
-  var attempt = Attempt.resumed(index, saved)
+  var attempt = Attempt.resumed(built_in[index], saved)
   count = attempt.game.moves.size
   expect attempt.game == played(index, saved[..count])
   if saved.get(count) is some(next) { expect attempt.game.after(next) is none }

@@ -110,6 +110,20 @@ fn Layout.limit_at(self, place: Point, first_column: Int) -> Limit? {
 
 fn is_on_grid(point: Point) -> Bool { point.x.floor_mod(2) == point.y.floor_mod(2) }
 
+// The order that things were placed in makes no difference.
+pub spec fn are_alike(a: Layout, b: Layout) -> Bool {
+  Layout { ..a, things: b.things } == b and is_permutation(a.things, b.things)
+}
+
+fn Layout.sorted(self) -> Layout {
+  Layout { ..self, things: @things.sorted_by(thing => (Int(thing.sort), thing.at.x, thing.at.y)) }
+}
+
+pub const key_prefix = "yours/"
+
+// What a player's level has its best and its attempt saved under.
+pub fn Layout.key(self) -> Text { key_prefix + json.encode(@sorted()) }
+
 fn Thing.obstacle(self) -> Obstacle? {
   match @sort {
     :parcel => none

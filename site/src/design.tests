@@ -1,5 +1,5 @@
 import ./levels { levels }
-import ./samples { thing }
+import ./samples { random_design, thing }
 
 // First Stretch has water at −3, the wire at 4, its landing at 8, 0, a parcel at 4, 2 and a mast.
 fn limit_after(change: fn(edit Layout)) -> Limit? {
@@ -70,3 +70,24 @@ test "each reason is about what's wrong" {
 }
 
 test "no numbers make the check panic" (proposal: Proposal) { _ = proposal.broken_limit() }
+
+test "a key goes by the whole layout, in whatever order things were placed" (a: u64, b: u64) {
+  (layout, other) = (random_design(a).layout, random_design(b).layout)
+  expect Layout { ..layout, things: layout.things.reversed() }.key() == layout.key()
+  for changed in [
+    Layout { ..layout, start: other.start },
+    Layout { ..layout, water_row: other.water_row },
+    Layout { ..layout, wire_row: other.wire_row },
+    Layout { ..layout, landing: other.landing },
+    Layout { ..layout, things: layout.things + layout.things[..1] },
+  ] {
+    expect (changed.key() == layout.key()) == (changed == layout)
+  }
+}
+
+// Results and attempts are saved under it, so another spelling would take them away.
+test "a key is spelled as it always has been" {
+  expect design_of(levels[0]).layout.key()
+    == `yours/{"start":["up","up","down","down"],"water_row":-3,"wire_row":4,"landing":{"x":8,"y":0},`
+      + `"things":[{"sort":"parcel","at":{"x":4,"y":2}},{"sort":"mast","at":{"x":5,"y":-1}}]}`
+}

@@ -1,8 +1,8 @@
 // The list of levels. All of them are open from the start.
 import icons { Icon }
 import widgets/dialog { Dialog }
-import ./level { Chapter, Level }
-import ./levels { levels }
+import ./level { Chapter }
+import ./playable { Playable, built_in }
 import ./progress
 import ./records { most_stars }
 import ./result { Stars }
@@ -13,7 +13,7 @@ pub view LevelPicker(on.close) {
   <Dialog class="picker" aria-label="Levels" on.close={on.close()}>
     <header>
       <h2>"Levels"</h2>
-      <p class="total">"{progress.total_stars} of {levels.size * most_stars} stars"</p>
+      <p class="total">"{progress.total_stars} of {built_in.size * most_stars} stars"</p>
       <button class="ghost icon" aria-label="Close" on.click={on.close()}>
         <Icon name={icons.x}/>
       </button>
@@ -21,12 +21,12 @@ pub view LevelPicker(on.close) {
     for chapter in Chapter.all {
       <h3>{chapter.title}</h3>
       <div class="tiles">
-        for index, level in levels if level.chapter == chapter key index {
+        for index, playable in built_in if playable.level.chapter == chapter key index {
           <Tile
-            level={level}
+            playable={playable}
             index={index}
             on.pick={
-              if index != session.level_index { session.open(index) }
+              if playable.key != session.playable.key { session.open(playable) }
               on.close()
             }
           />
@@ -36,11 +36,12 @@ pub view LevelPicker(on.close) {
   </Dialog>
 }
 
-view Tile(level: Level, index: Int, on.pick) {
-  is_current = index == session.level_index
+view Tile(playable: Playable, index: Int, on.pick) {
+  level = playable.level
+  is_current = playable.key == session.playable.key
   par = "Par {level.par()}"
-  score = if progress.best(level) is some(best) { "{par}, best {best}" } else { par }
-  moves_in = progress.moves_in(level)
+  score = if progress.best(playable) is some(best) { "{par}, best {best}" } else { par }
+  moves_in = progress.moves_in(playable)
 
   <button
     class="plain tile"
@@ -53,7 +54,7 @@ view Tile(level: Level, index: Int, on.pick) {
     <Thumbnail level={level}/>
     <strong>"{index + 1}. {level.name}"</strong>
     <span class="score" id="score-{index}">
-      <small>{score}</small><Stars earned={progress.stars(level)}/>
+      <small>{score}</small><Stars earned={progress.stars(playable)}/>
       if moves_in > 0 {
         <span class="place">"{moves_in.with_noun("move", "moves")} in"</span>
       }

@@ -1,3 +1,4 @@
+import ./playable { built_in }
 import ./span { written }
 
 fn saved_on_first(moves: Literal) -> Places {
@@ -10,8 +11,8 @@ test "a level opens after its saved moves, as far as they're allowed, unless the
   (saved, expected): (Literal, Literal) =
     each(("", ""), ("--", "--"), ("---v-", "---"), ("----", ""), ("----^", ""))
   places = saved_on_first(saved)
-  expect places.open(0).game.moves == written(expected)
-  expect places.open(1).game.moves.is_empty()
+  expect places.open(built_in[0]).game.moves == written(expected)
+  expect places.open(built_in[1]).game.moves.is_empty()
 }
 
 test "what's saved reads back" (places: Places) {

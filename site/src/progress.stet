@@ -2,15 +2,15 @@
 import json { Json }
 import storage
 import ./attempt { Attempt }
-import ./level { Level }
-import ./levels { levels }
 import ./places { Places, read_places }
+import ./playable { Playable, built_in }
 import ./records { Records }
 import ./span { Bend }
 
 // The attempt that a tab is showing. Its moves are played again when the page opens, so a saved
 // attempt can't put the span anywhere that the rules wouldn't.
 pub data Bookmark {
+  // The level's key.
   level: Text = "",
   moves: List<Bend> = [],
   // This is false if it was saved by a page that had nothing but its bookmarks.
@@ -26,16 +26,16 @@ live places = storage.slot("places", Places {}, from_text: read_places)
 live bookmark = storage.slot("bookmark", Bookmark {})
 live own_bookmark = storage.slot("own-bookmark", Bookmark {}, area: :session)
 
-pub fn best(level: Level) -> Int? { @records.value.best.get(level.name) }
-pub fn stars(level: Level) -> Int { @records.value.stars(level.name, level.par()) }
-pub fn moves_in(level: Level) -> Int { @places.value.opening_moves(level).size }
-pub live total_stars = levels.sum(level => stars(level))
+pub fn best(playable: Playable) -> Int? { @records.value.best.get(playable.key) }
+pub fn stars(playable: Playable) -> Int { @records.value.stars(playable.key, playable.level.par()) }
+pub fn moves_in(playable: Playable) -> Int { @places.value.opening_moves(playable).size }
+pub live total_stars = built_in.sum(playable => stars(playable))
 
 // This takes the player's own attempt, so a recording can't earn anything.
 pub fn add_win(attempt: Attempt) {
   proved require attempt.game.position().is_won()
 
-  @records.change(it => it.add_win(levels[attempt.level_index].name, attempt.game.moves.size))
+  @records.change(it => it.add_win(attempt.playable.key, attempt.game.moves.size))
 }
 
 // A tab that has no attempt of its own takes up the one that was played last.
@@ -59,22 +59,21 @@ fn adopt(saved: Bookmark) {
 }
 
 // Opening a level moves the bookmarks, and leaves its saved attempt as it is.
-pub fn open(level_index: Int) -> Attempt {
+pub fn open(playable: Playable) -> Attempt {
   // A tab that was frozen may have missed what another has saved.
   @places.read_again()
-  opened = @places.value.open(level_index)
+  opened = @places.value.open(playable)
   set_bookmarks(opened)
   opened
 }
 
 pub fn keep_attempt(attempt: Attempt) {
-  @places.change(it => it.keep(levels[attempt.level_index].name, attempt.game.moves))
+  @places.change(it => it.keep(attempt.playable.key, attempt.game.moves))
   set_bookmarks(attempt)
 }
 
 fn set_bookmarks(attempt: Attempt) {
-  level = levels[attempt.level_index].name
-  latest = Bookmark { level, moves: attempt.game.moves, has_places: true }
+  latest = Bookmark { level: attempt.playable.key, moves: attempt.game.moves, has_places: true }
   @bookmark.set(latest)
   @own_bookmark.set(latest)
 }

@@ -1,6 +1,7 @@
 import random
 import test_tabs { BrowserTab, css, wait }
 import ./helpers { open_muted, drawn_span, open_level, play, status, tally }
+import ./levels { levels }
 
 with test_tabs
 

@@ -19,20 +19,20 @@ pub proof fn fewer_moves_never_lose_a_star(fewer: Int, more: Int, par: Size) {
   claim stars_for(fewer, par) >= stars_for(more, par)
 }
 
-// The fewest moves in which each level has been won, by the level's name.
+// The fewest moves in which each level has been won, by the level's key.
 pub data Records { best: Map<Text, Int> = Map() }
 pub Records is Json
 
-pub fn Records.add_win(edit self, name: Str, moves: Int) {
-  claim @best.get(name) == min(moves, old @best.get(name) else moves)
-  claim every other, fewest in old @best { other == name or @best.get(other) == fewest }
-  claim every other, _ in @best { other == name or (old @best).has(other) }
+pub fn Records.add_win(edit self, key: Str, moves: Int) {
+  claim @best.get(key) == min(moves, old @best.get(key) else moves)
+  claim every other, fewest in old @best { other == key or @best.get(other) == fewest }
+  claim every other, _ in @best { other == key or (old @best).has(other) }
 
-  @best[name] = min(moves, @best.get(name) else moves)
+  @best[key] = min(moves, @best.get(key) else moves)
 }
 
-pub fn Records.stars(self, name: Str, par: Size) -> Int {
-  claim result == if @best.get(name) is some(fewest) { stars_for(fewest, par) } else { 0 }
+pub fn Records.stars(self, key: Str, par: Size) -> Int {
+  claim result == if @best.get(key) is some(fewest) { stars_for(fewest, par) } else { 0 }
 
-  stars_for(@best.get(name) else return 0, par)
+  stars_for(@best.get(key) else return 0, par)
 }

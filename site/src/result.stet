@@ -1,6 +1,5 @@
 // What the panel shows once a level is won.
 import icons { Icon }
-import ./levels { levels }
 import ./progress
 import ./records { most_stars, stars_for }
 import ./session
@@ -16,11 +15,11 @@ pub view Result(on.browse) {
 
   <div class="result">
     <Stars earned={stars_for(moves, session.level.par())}/>
-    if progress.best(session.level) is some(best) and best < moves {
+    if progress.best(session.playable) is some(best) and best < moves {
       <p class="best">"Your best is {best}."</p>
     }
-    if session.level_index + 1 < levels.size {
-      <Onward on.press={session.open(session.level_index + 1)}>
+    if session.playable.next() is some(next) {
+      <Onward on.press={session.open(next)}>
         "Next level"<Icon name={icons.arrow_right}/>
       </Onward>
     } else {

@@ -30,8 +30,14 @@ pub fn random_design(seed: u64, most_hinges: Int = 5) -> Design {
       things.push(thing(Sort.all[1 + rng.below(4)], rng.below(15) - 5, rng.below(11) - 5))
     }
 
-    layout =
-      Layout { start, water_row: -2 - rng.below(5), wire_row: 4 + rng.below(4), landing, things }
+    layout = Layout {
+      start,
+      water_row: -2 - rng.below(5),
+      wire_row: 4 + rng.below(4),
+      landing,
+      things,
+    }
+
     return Design.of(Proposal { name: "Level {seed}", sky: Chapter.all[rng.below(3)], layout })
       else continue
   }

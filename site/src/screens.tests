@@ -3,6 +3,7 @@ import test_tabs { BrowserTab, css, open_blank_tab }
 import ./attempt { Attempt }
 import ./helpers { open_level, open_muted, play, tally }
 import ./levels { levels }
+import ./playable { built_in }
 import ./shapes { Prospect }
 import ./span { Bend }
 
@@ -25,7 +26,7 @@ test "the picture and the feed buttons fit on the screen together" {
 
 // The fewest moves after which the landing's first shape has each prospect, of those that it can.
 fn walks_to_each_prospect(level_index: Int) -> Map<Prospect, List<Bend>> {
-  var start = Attempt(level_index)
+  var start = Attempt(built_in[level_index])
   start.pick(levels[level_index].landing)
   var walks = Map<Prospect, List<Bend>>(), seen = Set<List<Bend>>(), queue = Deque<Attempt>()
   queue.push_back(start)

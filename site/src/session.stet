@@ -1,8 +1,8 @@
 // The game that's being played, and everything that a player can do to it.
 import ./attempt { Attempt }
 import ./contact { Contact }
-import ./levels { levels }
 import ./motion
+import ./playable { Playable, built_in }
 import ./progress
 import ./replay
 import ./solver { shortest_finish }
@@ -13,9 +13,9 @@ pub data Refusal { bend: Bend, contact: Contact }
 
 pub type Hint = next(bend: Bend, moves_left: Int) | dead_end
 
-var attempt = Attempt(0)
-pub live level_index = @attempt.level_index
-pub live level = levels[@level_index]
+var attempt = Attempt(built_in[0])
+pub live playable = @attempt.playable
+pub live level = @playable.level
 pub live can_undo = not @attempt.earlier.is_empty()
 pub live can_be_won = @attempt.can_be_won()
 pub live picked = @attempt.sketch
@@ -30,10 +30,10 @@ pub var hint: Hint? = none
 
 task resume {
   saved = progress.take_up_attempt()
-  match levels.find_where(level => level.name == saved.level) {
-    some(index) => load(Attempt.resumed(index, saved.moves))
+  match built_in.first_where(playable => playable.key == saved.level) {
+    some(found) => load(Attempt.resumed(found, saved.moves))
     // With no bookmark to go by, the page is on the first level, which may have its own attempt.
-    none => if progress.moves_in(levels[0]) > 0 { open(0) }
+    none => if progress.moves_in(built_in[0]) > 0 { open(built_in[0]) }
   }
 }
 
@@ -49,7 +49,7 @@ fn load(take opened: Attempt) {
   motion.stop()
 }
 
-pub fn open(index: Int) { load(progress.open(index)) }
+pub fn open(chosen: Playable) { load(progress.open(chosen)) }
 
 pub fn feed(bend: Bend) {
   before = copy @attempt.game

@@ -9,7 +9,12 @@ const every_move_refused = "Every move from here is refused. Undo to back out."
 
 pub view LevelHeading() {
   <hgroup>
-    <p class="eyebrow">"Level {session.level_index + 1} of {levels.size}"</p>
+    <p class="eyebrow">
+      match session.playable.origin {
+        :built_in(index) => "Level {index + 1} of {levels.size}"
+        :yours(_) => "One of your levels"
+      }
+    </p>
     <h2>{session.level.name}</h2>
     <p class="advice">{session.level.advice}</p>
   </hgroup>
