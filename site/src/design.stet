@@ -119,6 +119,12 @@ fn Layout.sorted(self) -> Layout {
   Layout { ..self, things: @things.sorted_by(thing => (Int(thing.sort), thing.at.x, thing.at.y)) }
 }
 
+pub fn Layout.is_like(self, other: Layout) -> Bool {
+  claim result == are_alike(self, other)
+
+  @sorted() == other.sorted()
+}
+
 pub const key_prefix = "yours/"
 
 // What a player's level has its best and its attempt saved under.

@@ -1,0 +1,65 @@
+// The player's own levels, in the order that they came. They're told apart by their layouts.
+import json { Json, RawJson }
+import ./design { Design, Layout, Proposal, are_alike }
+
+pub data Shelf { designs: List<Design> = [] }
+pub Shelf is Json { is_saved = true }
+
+// A level that can't be read is left out, and doesn't take the others with it.
+pub fn read_shelf(text: Str) -> Shelf? {
+  var shelf = Shelf {}
+  for saved in (try json.try_decode<UnreadShelf>(text)).designs {
+    _ = shelf.receive(json.try_decode<Design>(saved.text()) else continue)
+  }
+
+  shelf
+}
+
+data UnreadShelf { designs: List<RawJson> = [] }
+UnreadShelf is Json
+
+pub fn Shelf.find(self, layout: Layout) -> Design? {
+  @designs.first_where(design => design.layout.is_like(layout))
+}
+
+// Adds a level from a link, unless its layout is already here. Returns the one that's here then.
+pub fn Shelf.receive(edit self, design: Design) -> Design {
+  spec was = old @designs
+  spec is_new = every other in was { not are_alike(other.layout, design.layout) }
+  claim if is_new { @designs == was + [design] and result == design } else { @designs == was }
+  claim @designs.has(result) and are_alike(result.layout, design.layout)
+
+  if @find(design.layout) is some(found) { return found }
+  @designs.push(design)
+  design
+}
+
+// Adds a level from the workshop. If its layout is already here, that takes its name and sky.
+pub fn Shelf.save(edit self, design: Design) -> Design {
+  spec was = old @designs
+  spec is_new = every other in was { not are_alike(other.layout, design.layout) }
+  claim if is_new { @designs == was + [design] } else { @designs.size == was.size }
+  claim @designs.has(result) and are_alike(result.layout, design.layout)
+  claim result.name == design.name and result.sky == design.sky
+
+  // No layout ever changes, and no other level changes at all.
+  claim every i, other in was {
+    @designs[i].layout == other.layout
+      and (are_alike(other.layout, design.layout) or @designs[i] == other)
+  }
+
+  at = @designs.find_where(other => other.layout.is_like(design.layout)) else {
+    @designs.push(design)
+    return design
+  }
+
+  renamed: Design = Proposal { ..design, layout: @designs[at].layout }
+  @designs[at] = renamed
+  renamed
+}
+
+pub fn Shelf.remove(edit self, layout: Layout) {
+  claim @designs == (old @designs).filter(design => not are_alike(design.layout, layout))
+
+  @designs.retain(design => not design.layout.is_like(layout))
+}
