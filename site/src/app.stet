@@ -1,5 +1,6 @@
 // The Caterpillar Bridge: the page's layout.
 import icons { Icon }
+import widgets/dialog { ConfirmDialog }
 import widgets/tooltips { Tooltips }
 import ./commands
 import ./controls { FeedButtons, Playback, Tools }
@@ -8,9 +9,11 @@ import ./picker { LevelPicker }
 import ./places { Places }
 import ./plan { PlanCard }
 import ./progress
+import ./records { Records }
 import ./replay
 import ./result { Result }
 import ./session
+import ./shelf { Shelf }
 import ./sound
 import ./stage { Stage }
 import ./status { LevelHeading, Status, Tally }
@@ -22,6 +25,12 @@ claim never uses Places.keep except [
   session.restart,
   progress.adopt_old_bookmarks,
 ]
+
+// A level, a best or an attempt is only ever removed by Delete, and that asks first.
+claim before progress.delete(_) { dialog.confirm returned true }
+claim never uses Shelf.remove except [progress.delete]
+claim never uses Records.forget except [progress.delete]
+claim never uses Places.forget except [progress.delete]
 
 view Page() {
   var is_picking = false
@@ -69,6 +78,7 @@ view Page() {
     </div>
     if @is_picking { <LevelPicker on.close={@is_picking = false}/> }
     if @shows_help { <Help on.close={@shows_help = false}/> }
+    <ConfirmDialog/>
     <Tooltips/>
   </main>
 }

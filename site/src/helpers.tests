@@ -1,5 +1,8 @@
 // Steps and readings that the page tests share.
+import json
 import test_tabs { BrowserTab, css, open_tab, wait }
+import ./design { Design }
+import ./shelf { Shelf }
 import ./span { Bend, written }
 
 // A few moves to try, which is enough to get into a dead end on each level that has one.
@@ -49,4 +52,24 @@ pub fn marks(tab: BrowserTab) -> List<Text> {
 pub fn open_level(tab: BrowserTab, name: Str) {
   tab.click("Levels")
   tab.click(name)
+}
+
+pub fn heading(tab: BrowserTab) -> Text { tab.texts(css("h2")).join("") }
+
+// A tab in a browser that already has these levels.
+pub fn open_with(designs: [Design]) -> BrowserTab {
+  tab = open_muted()
+  tab.store(:local, "shelf", json.encode(Shelf { designs }))
+  tab
+}
+
+// Opens the list, reads each of your levels with its score and its mark, and closes the list.
+pub fn your_levels(tab: BrowserTab) -> List<Text> {
+  tab.click("Levels")
+  found = List.filled_by(tab.count(css(".own")), i => {
+    tab.texts(css(".own:nth-child({i + 1}) :is(strong, small, .place)")).join(" | ")
+  })
+
+  tab.click("Close")
+  found
 }

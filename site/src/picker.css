@@ -11,3 +11,9 @@ h3 { margin-block: 0.8rem 0.5rem; color: #b7e678; font: italic 700 1.1rem var(--
 strong { padding: 0.3rem 0.55rem 0; font-size: 0.9rem }
 .score { display: flex; flex-wrap: wrap; align-items: center; justify-content: space-between; padding-inline: 0.55rem; font-size: 0.9rem }
 .place { position: absolute; top: 0.35rem; right: 0.35rem; padding: 0.05rem 0.5rem; border-radius: 1rem; background: var(--panel); color: #b7e678; font-size: 0.8rem; font-weight: 700 }
+
+.yours { outline: none }
+.own { display: grid; grid-template: 1fr auto / minmax(0, 1fr); gap: 0.3rem }
+.own strong { overflow-wrap: anywhere }
+.actions { display: grid; grid-auto-flow: column; grid-auto-columns: 1fr; gap: 0.3rem }
+.none-yet { color: #cfe0cd }

@@ -1,15 +1,22 @@
 // The list of levels. All of them are open from the start.
 import icons { Icon }
 import widgets/dialog { Dialog }
-import ./level { Chapter }
-import ./playable { Playable, built_in }
+import ./design { Design, unsolved }
+import ./level { Chapter, Level }
+import ./playable { Playable, built_in, solved }
 import ./progress
 import ./records { most_stars }
 import ./result { Stars }
 import ./session
 import ./stage { Thumbnail }
+import ./yours
 
 pub view LevelPicker(on.close) {
+  fn pick(playable: Playable) {
+    if playable.key != session.playable.key { session.open(playable) }
+    on.close()
+  }
+
   <Dialog class="picker" aria-label="Levels" on.close={on.close()}>
     <header>
       <h2>"Levels"</h2>
@@ -23,41 +30,95 @@ pub view LevelPicker(on.close) {
       <div class="tiles">
         for index, playable in built_in if playable.level.chapter == chapter key index {
           <Tile
-            playable={playable}
+            level={playable.level}
+            title="{index + 1}. {playable.level.name}"
             index={index}
-            on.pick={
-              if playable.key != session.playable.key { session.open(playable) }
-              on.close()
-            }
-          />
+            is_current={playable.key == session.playable.key}
+            on.click={pick(playable)}
+          >
+            <Score playable={playable}/>
+          </Tile>
         }
       </div>
     }
+    <YourLevels on.pick={pick(value)}/>
   </Dialog>
 }
 
-view Tile(playable: Playable, index: Int, on.pick) {
-  level = playable.level
-  is_current = playable.key == session.playable.key
-  par = "Par {level.par()}"
-  score = if progress.best(playable) is some(best) { "{par}, best {best}" } else { par }
-  moves_in = progress.moves_in(playable)
+view YourLevels(on.pick: Playable) {
+  // Only damaged storage can hold a level that can't be won.
+  live listed = yours.designs.filter(design => yours.searched.get(design) is not some(none))
 
+  task search {
+    restart on yours.designs
+
+    await yours.search_all()
+  }
+
+  <h3>"Your levels"</h3>
+  <div class="tiles yours" tabindex="-1">
+    for i, design in @listed key design.layout.key() {
+      <div class="own">
+        <Tile
+          level={unsolved(design)}
+          title={design.name}
+          index={built_in.size + i}
+          is_current={design.layout.key() == session.playable.key}
+          on.click={if solved(design) is some(playable) { on.pick(playable) }}
+        >
+          if yours.searched.get(design) is some(some(playable)) {
+            <Score playable={playable}/>
+          } else {
+            <small>"Finding its par…"</small>
+          }
+        </Tile>
+        <div class="actions">
+          <button class="small" aria-label="Delete {design.name}" on.click={ask_to_delete(design)}>
+            "Delete"
+          </button>
+        </div>
+      </div>
+    }
+  </div>
+  if @listed.is_empty() {
+    <p class="none-yet">"None yet. Build a level, or open a link from a friend."</p>
+  }
+}
+
+action ask_to_delete(design: Design) {
+  skip if running
+
+  is_sure = await dialog.confirm(
+    "Delete “{design.name}”?",
+    detail: "Its best result and its attempt go with it.",
+    accept: "Delete",
+    is_destructive: true,
+  )
+  if is_sure { progress.delete(design.layout) }
+}
+
+view Tile(level: Level, title: Str, index: Int, is_current: Bool, children: view(), ...button) {
   <button
     class="plain tile"
     aria-label={level.name}
     aria-describedby="score-{index}"
     aria-current={if is_current { "true" }}
     autofocus={is_current}
-    on.click={on.pick()}
+    ...
   >
     <Thumbnail level={level}/>
-    <strong>"{index + 1}. {level.name}"</strong>
-    <span class="score" id="score-{index}">
-      <small>{score}</small><Stars earned={progress.stars(playable)}/>
-      if moves_in > 0 {
-        <span class="place">"{moves_in.with_noun("move", "moves")} in"</span>
-      }
-    </span>
+    <strong>{title}</strong>
+    <span class="score" id="score-{index}">children()</span>
   </button>
+}
+
+view Score(playable: Playable) {
+  par = "Par {playable.level.par()}"
+  score = if progress.best(playable) is some(best) { "{par}, best {best}" } else { par }
+  moves_in = progress.moves_in(playable)
+
+  <small>{score}</small><Stars earned={progress.stars(playable)}/>
+  if moves_in > 0 {
+    <span class="place">"{moves_in.with_noun("move", "moves")} in"</span>
+  }
 }

@@ -30,6 +30,14 @@ pub fn Places.keep(edit self, key: Str, moves: [Bend]) {
   @moves[key] = moves
 }
 
+pub fn Places.forget(edit self, key: Str) {
+  claim every other: Text {
+    @moves.get(other) == if other == key { none } else { (old @moves).get(other) }
+  }
+
+  _ = @moves.swap_remove(key)
+}
+
 // The saved moves as far as the rules allow them, or none of them if they win.
 pub fn Places.opening_moves(self, playable: Playable) -> List<Bend> {
   spec allowed = opening(playable.level).allowed_part(@moves.get(playable.key) else [])

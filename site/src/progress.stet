@@ -2,10 +2,12 @@
 import json { Json }
 import storage
 import ./attempt { Attempt }
+import ./design { Layout }
 import ./places { Places, read_places }
 import ./playable { Playable, built_in }
 import ./records { Records }
 import ./span { Bend }
+import ./yours
 
 // The attempt that a tab is showing. Its moves are played again when the page opens, so a saved
 // attempt can't put the span anywhere that the rules wouldn't.
@@ -35,6 +37,7 @@ pub live total_stars = built_in.sum(playable => stars(playable))
 pub fn add_win(attempt: Attempt) {
   proved require attempt.game.position().is_won()
 
+  if not yours.is_still_listed(attempt.playable) { return }
   @records.change(it => it.add_win(attempt.playable.key, attempt.game.moves.size))
 }
 
@@ -68,8 +71,17 @@ pub fn open(playable: Playable) -> Attempt {
 }
 
 pub fn keep_attempt(attempt: Attempt) {
+  if not yours.is_still_listed(attempt.playable) { return }
   @places.change(it => it.keep(attempt.playable.key, attempt.game.moves))
   set_bookmarks(attempt)
+}
+
+// Removes one of the player's levels, with its best and its attempt.
+pub fn delete(layout: Layout) {
+  key = layout.key()
+  yours.remove(layout)
+  @records.change(it => it.forget(key))
+  @places.change(it => it.forget(key))
 }
 
 fn set_bookmarks(attempt: Attempt) {

@@ -36,3 +36,11 @@ pub fn Records.stars(self, key: Str, par: Size) -> Int {
 
   stars_for(@best.get(key) else return 0, par)
 }
+
+pub fn Records.forget(edit self, key: Str) {
+  claim every other: Text {
+    @best.get(other) == if other == key { none } else { (old @best).get(other) }
+  }
+
+  _ = @best.swap_remove(key)
+}

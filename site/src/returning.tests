@@ -1,10 +1,8 @@
 // Page tests of leaving a level and coming back to it.
 import test_tabs { BrowserTab, css, open_blank_tab }
-import ./helpers { marks, open_level, open_muted, play, status, tally }
+import ./helpers { heading, marks, open_level, open_muted, play, status, tally }
 
 with test_tabs
-
-fn heading(tab: BrowserTab) -> Text { tab.texts(css("h2")).join("") }
 
 test "each level is just as it was left, and Undo takes its moves back" {
   tab = open_muted()

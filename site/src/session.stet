@@ -8,6 +8,7 @@ import ./replay
 import ./solver { shortest_finish }
 import ./sound
 import ./span { Bend, Point }
+import ./yours
 
 pub data Refusal { bend: Bend, contact: Contact }
 
@@ -15,7 +16,8 @@ pub type Hint = next(bend: Bend, moves_left: Int) | dead_end
 
 var attempt = Attempt(built_in[0])
 pub live playable = @attempt.playable
-pub live level = @playable.level
+live listed = yours.as_listed(@playable)
+pub live level = @listed else @playable.level
 pub live can_undo = not @attempt.earlier.is_empty()
 pub live can_be_won = @attempt.can_be_won()
 pub live picked = @attempt.sketch
@@ -30,11 +32,19 @@ pub var hint: Hint? = none
 
 task resume {
   saved = progress.take_up_attempt()
-  match built_in.first_where(playable => playable.key == saved.level) {
+  match built_in.first_where(one => one.key == saved.level) else yours.with_key(saved.level) {
     some(found) => load(Attempt.resumed(found, saved.moves))
     // With no bookmark to go by, the page is on the first level, which may have its own attempt.
-    none => if progress.moves_in(built_in[0]) > 0 { open(built_in[0]) }
+    // A deleted level's bookmark is replaced, in case the level comes back.
+    none => if saved.level != "" or progress.moves_in(built_in[0]) > 0 { open(built_in[0]) }
   }
+}
+
+// It may have been deleted in this tab, or in another.
+task leave_deleted_level {
+  run while @listed is none
+
+  open(built_in[0])
 }
 
 fn clear_marks() {

@@ -18,7 +18,10 @@ import ./swing { resting }
 
 // The box holds every shape that the span can rest in. The scenery runs on outside it.
 fn view_box(level: Level) -> Text {
-  (left, right) = (column(tower_edge) - 115.0, column(level.landing.x) + 255.0)
+  left = column(tower_edge) - 115.0
+
+  // A long span can lie over a near landing, and out past the post office.
+  right = max(column(level.landing.x) + 255.0, column(2 * level.start.size) + 45.0)
   (top, bottom) = (row(level.wire_row) - 70.0, row(level.water_row) + 70.0)
   "{left} {top.round()} {right - left} {(bottom - top).round()}"
 }

@@ -1,7 +1,10 @@
+import ./design { unsolved }
 import ./levels { levels }
+import ./samples { random_design }
 
 test "every shape that the span can rest in is inside the picture" {
-  level = levels[each(0..levels.size)]
+  built = List.filled_by(60, seed => unsolved(random_design(u64(seed), most_hinges: 7)))
+  level = (levels + built)[each(0..levels.size + built.size)]
   numbers = view_box(level).words().list().filter_map(word => word.to_float())
   [left, top, width, height] = numbers else panic("the box has another form")
 

@@ -1,0 +1,110 @@
+// Page tests of playing and deleting your own levels.
+import json
+import test_tabs { BrowserTab, css, wait }
+import ./design { Proposal }
+import ./helpers {
+  heading, marks, open_level, open_muted, open_with, play, status, tally, your_levels,
+}
+import ./samples { detour, first_stretch_with, thing }
+
+with test_tabs
+
+fn delete(tab: BrowserTab, name: Str, answer: Str = "Delete") {
+  tab.click("Levels")
+  tab.click("Delete {name}")
+  tab.click(css(".confirm button", text: answer))
+  tab.click("Close")
+}
+
+test "one of your levels has previews, sketches, hints and its own saved attempt" {
+  tab = open_with([detour()])
+  expect your_levels(tab) == ["Detour | Par 7"]
+  open_level(tab, "Detour")
+  expect tally(tab) == ["0", "7", "0 of 2"] and tab.count(css(".preview")) == 3
+  play(tab, "-^")
+  tab.click("Hint")
+  expect status(tab) == "Feed Up. The shortest way from here takes 5 moves."
+  tab.click("The landing")
+  expect tab.texts(css(".steps li")) == List.filled(4, Text("Straight"))
+
+  tab.reload()
+  expect heading(tab) == "Detour" and tally(tab)[0] == "2"
+  open_level(tab, "First Stretch")
+  expect tally(tab)[0] == "0" and your_levels(tab) == ["Detour | Par 7 | 2 moves in"]
+  open_level(tab, "Detour")
+  tab.click("Undo")
+  expect tally(tab)[0] == "1"
+}
+
+test "a level of yours that's named as one of the fifteen shares nothing with it" {
+  tab = open_with([first_stretch_with("First Stretch", [])])
+  play(tab, "--")
+  tab.click("Levels")
+  tab.click(css(".own .tile"))
+  play(tab, "----")
+  expect your_levels(tab) == ["First Stretch | Par 4, best 4"] and marks(tab) == ["1: 2 moves in"]
+  tab.click("See all levels")
+  expect tab.texts(css(".total, #score-0 small")) == ["0 of 45 stars", "Par 4"]
+}
+
+test "Delete asks first, and takes that level's best and attempt and no other's" {
+  other = first_stretch_with("Other", [])
+  tab = open_with([detour(), other])
+  play(tab, "-")
+  open_level(tab, "Other")
+  play(tab, "----")
+  tab.click("Undo")
+  open_level(tab, "Detour")
+  play(tab, "-^^----")
+  tab.click("Undo")
+  both = your_levels(tab)
+  expect both == ["Detour | Par 7, best 7 | 6 moves in", "Other | Par 4, best 4 | 3 moves in"]
+  delete(tab, "Detour", answer: "Cancel")
+  expect heading(tab) == "Detour" and your_levels(tab) == both
+
+  delete(tab, "Detour")
+  expect heading(tab) == "First Stretch" and tally(tab)[0] == "1"
+  tab.store(:local, "shelf", json.encode(Shelf { designs: [detour(), other] }))
+  tab.reload()
+  expect heading(tab) == "First Stretch" and your_levels(tab) == ["Detour | Par 7", both[1]]
+}
+
+test "deleting a level that isn't open leaves the one that is" {
+  tab = open_with([detour()])
+  open_level(tab, "Humpback")
+  delete(tab, "Detour")
+  expect heading(tab) == "Humpback" and your_levels(tab).is_empty()
+}
+
+test "another tab that has the level open follows its new name, and leaves when it's deleted" {
+  first = open_with([detour()])
+  open_level(first, "Detour")
+  play(first, "-")
+  renamed = Proposal { ..detour(), name: "Long Way", sky: :night }
+  first.store(:local, "shelf", json.encode(Shelf { designs: [renamed] }))
+  expect heading(first) == "Long Way" and first.count(css(".stage.night")) == 1
+  expect tally(first)[0] == "1"
+  delete(open_muted(), "Long Way")
+  expect heading(first) == "First Stretch"
+}
+
+test "a tab that missed a deletion saves no attempt or win for that level" {
+  tab = open_with([detour()])
+  open_level(tab, "Detour")
+  play(tab, "-^^---")
+  for key in ["shelf", "places"] { tab.store(:local, key, "\{}", is_heard: false) }
+  play(tab, "-")
+  expect heading(tab) == "First Stretch"
+  tab.store(:local, "shelf", json.encode(Shelf { designs: [detour()] }))
+  expect your_levels(tab) == ["Detour | Par 7"]
+}
+
+test "a saved level gets its par from its layout, and isn't played if it can't be won" {
+  spoiled = first_stretch_with("Spoiled", [each(thing(:parcel, 6, 0), thing(:mast, 1, 1))])
+  forged = json.encode(detour()).replace(`{"name"`, `{"par":2,"recording":["up","up"],"name"`)
+  tab = open_muted()
+  tab.store(:local, "shelf", `{"designs":[` + "{json.encode(spoiled)},{forged}]}")
+  tab.store(:local, "bookmark", json.fill(`{"level":?,"moves":[]}`, spoiled.layout.key()))
+  tab.reload()
+  expect heading(tab) == "First Stretch" and your_levels(tab) == ["Detour | Par 7"]
+}
