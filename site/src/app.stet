@@ -1,6 +1,8 @@
 // The Caterpillar Bridge: the page's layout.
 import icons { Icon }
+import router
 import widgets/dialog { ConfirmDialog }
+import widgets/toasts { ToastList }
 import widgets/tooltips { Tooltips }
 import ./commands
 import ./controls { FeedButtons, Playback, Tools }
@@ -13,6 +15,7 @@ import ./records { Records }
 import ./replay
 import ./result { Result }
 import ./session
+import ./share
 import ./shelf { Shelf }
 import ./sound
 import ./stage { Stage }
@@ -35,6 +38,13 @@ claim never uses Places.forget except [progress.delete]
 view Page() {
   var is_picking = false
   var shows_help = false
+
+  task follow_link {
+    restart on router.url
+
+    session.open(share.take_link() else return)
+    (@is_picking, @shows_help) = (false, false)
+  }
 
   <main class="dark" on.keydown={commands.hear(event)}>
     <header>
@@ -79,6 +89,7 @@ view Page() {
     if @is_picking { <LevelPicker on.close={@is_picking = false}/> }
     if @shows_help { <Help on.close={@shows_help = false}/> }
     <ConfirmDialog/>
+    <ToastList/>
     <Tooltips/>
   </main>
 }

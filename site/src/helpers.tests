@@ -73,3 +73,22 @@ pub fn your_levels(tab: BrowserTab) -> List<Text> {
   tab.click("Close")
   found
 }
+
+pub fn delete(tab: BrowserTab, name: Str, answer: Str = "Delete") {
+  tab.click("Levels")
+  tab.click("Delete {name}")
+  tab.click(css(".confirm button", text: answer))
+  tab.click("Close")
+}
+
+// Shares one of your levels, and returns the link that's copied.
+pub fn copy_link(tab: BrowserTab, name: Str) -> Text {
+  tab.click("Levels")
+  tab.click("Share {name}")
+  tab.click("Copy link")
+  link = tab.copied() else panic("nothing was copied")
+  expect tab.value("Link") == link and tab.is_visible("Copied.")
+  tab.press("escape")
+  tab.click("Close")
+  link
+}

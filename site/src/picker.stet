@@ -8,6 +8,7 @@ import ./progress
 import ./records { most_stars }
 import ./result { Stars }
 import ./session
+import ./share { ShareDialog }
 import ./stage { Thumbnail }
 import ./yours
 
@@ -46,6 +47,8 @@ pub view LevelPicker(on.close) {
 }
 
 view YourLevels(on.pick: Playable) {
+  var sharing: Design? = none
+
   // Only damaged storage can hold a level that can't be won.
   live listed = yours.designs.filter(design => yours.searched.get(design) is not some(none))
 
@@ -73,6 +76,9 @@ view YourLevels(on.pick: Playable) {
           }
         </Tile>
         <div class="actions">
+          <button class="small" aria-label="Share {design.name}" on.click={@sharing = design}>
+            "Share"
+          </button>
           <button class="small" aria-label="Delete {design.name}" on.click={ask_to_delete(design)}>
             "Delete"
           </button>
@@ -83,6 +89,7 @@ view YourLevels(on.pick: Playable) {
   if @listed.is_empty() {
     <p class="none-yet">"None yet. Build a level, or open a link from a friend."</p>
   }
+  if @sharing is some(design) { <ShareDialog design={design} on.close={@sharing = none}/> }
 }
 
 action ask_to_delete(design: Design) {

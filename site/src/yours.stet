@@ -26,6 +26,12 @@ pub fn is_still_listed(playable: Playable) -> Bool {
   as_listed(playable) is not none
 }
 
+// A level whose layout is already here keeps its own name and sky.
+pub fn receive(linked: Playable) -> Playable? {
+  :yours(design) = linked.origin else return none
+  solved(@shelf.change(it => it.receive(design)))
+}
+
 pub fn remove(layout: Layout) { @shelf.change(it => it.remove(layout)) }
 
 // Each level that has been searched for the list, or none if it can't be won.

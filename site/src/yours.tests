@@ -1,20 +1,13 @@
 // Page tests of playing and deleting your own levels.
 import json
-import test_tabs { BrowserTab, css, wait }
+import test_tabs { css }
 import ./design { Proposal }
 import ./helpers {
-  heading, marks, open_level, open_muted, open_with, play, status, tally, your_levels,
+  delete, heading, marks, open_level, open_muted, open_with, play, status, tally, your_levels,
 }
 import ./samples { detour, first_stretch_with, thing }
 
 with test_tabs
-
-fn delete(tab: BrowserTab, name: Str, answer: Str = "Delete") {
-  tab.click("Levels")
-  tab.click("Delete {name}")
-  tab.click(css(".confirm button", text: answer))
-  tab.click("Close")
-}
 
 test "one of your levels has previews, sketches, hints and its own saved attempt" {
   tab = open_with([detour()])

@@ -1,0 +1,129 @@
+// Page tests of sharing a level, and of opening a link.
+import json
+import test_tabs { BrowserTab, css, open_blank_tab }
+import ./design { Proposal }
+import ./helpers {
+  copy_link, delete, heading, open_level, open_muted, open_with, play, tally, your_levels,
+}
+import ./samples { detour, first_stretch_with, thing }
+import ./shelf
+
+with test_tabs
+
+const bad_link = "This link isn't a level that can be played."
+
+// A test's tab takes an address without the site's origin.
+fn local(link: Str) -> Text {
+  (_, some(rest)) = link.cut_text("://") else return link
+  "/{rest.cut('/').1 else ""}"
+}
+
+// Opens the link in a new tab of this browser.
+fn follow(link: Str, browser: Str = "tab") -> BrowserTab {
+  tab = open_blank_tab(browser)
+  tab.store(:local, "muted", "true")
+  tab.visit(local(link))
+  tab
+}
+
+test "a link opens just that level in another browser, and acts once" {
+  name = "Zoë & Co. #1 <b>100%"
+  mine = open_with([Proposal { ..detour(), name }])
+  open_level(mine, name)
+  link = copy_link(mine, name)
+  expect link.starts_with("http") and local(link).starts_with("/#")
+  play(mine, "-^^----")
+  expect copy_link(mine, name) == link
+
+  tab = follow(link, browser: "friend")
+  expect heading(tab) == name and tally(tab) == ["0", "7", "0 of 2"]
+  expect your_levels(tab) == ["{name} | Par 7"] and not tab.is_visible(bad_link)
+  play(tab, "-")
+  again = if each(true, false) {
+    follow(link, browser: "friend")
+  } else {
+    tab.visit(local(link))
+    tab
+  }
+
+  expect tally(again)[0] == "1" and your_levels(again) == ["{name} | Par 7 | 1 move in"]
+  open_level(again, "Market Day")
+  again.reload()
+  expect heading(again) == "Market Day"
+}
+
+test "a link to a layout that's already there opens that one, with its name, best and attempt" {
+  first = open_with([detour()])
+  open_level(first, "Detour")
+  play(first, "-^^----")
+  first.click("Undo")
+  open_level(first, "Humpback")
+  first.click("Levels")
+  layout = design.Layout { ..detour().layout, things: detour().layout.things.reversed() }
+  link = "/#{write_link(Proposal { name: "Twin", sky: :night, layout })}"
+  tab = if each(true, false) {
+    follow(link)
+  } else {
+    first.visit(link)
+    first
+  }
+
+  expect heading(tab) == "Detour" and tally(tab)[0] == "6" and tab.count(css(".stage.morning")) == 1
+  expect your_levels(tab) == ["Detour | Par 7, best 7 | 6 moves in"]
+}
+
+test "a link that's cut short, unreadable or can't be won is refused, and changes nothing" {
+  set_time_limit(120s)
+  sender = open_with([detour()])
+  link = copy_link(sender, "Detour")
+  first = follow("/", browser: "friend")
+  open_level(first, "Mind the Mast")
+  play(first, "v-^")
+  saved = first.stored_keys(:local).map(key => first.stored(:local, key))
+  bad = each(
+    Text(link[..link.size - 1]),
+    Text(link[..link.size / 2]),
+    "/#%ff%",
+    "/#{write_link(first_stretch_with("Spoiled", [thing(:parcel, 6, 0)]))}",
+    "/#{write_link(first_stretch_with("Spoiled", [thing(:mast, 1, 1)]))}",
+  )
+  tab = if each(true, false) {
+    follow(bad, browser: "friend")
+  } else {
+    first.visit(local(bad))
+    first
+  }
+
+  expect tab.is_visible(bad_link)
+  expect heading(tab) == "Mind the Mast" and tally(tab)[0] == "3" and your_levels(tab).is_empty()
+  expect tab.stored_keys(:local).map(key => tab.stored(:local, key)) == saved
+  tab.reload()
+  expect not tab.is_visible(bad_link) and heading(tab) == "Mind the Mast"
+}
+
+test "a level that was deleted comes back from its link with no best and no attempt" {
+  tab = open_with([detour()])
+  open_level(tab, "Detour")
+  play(tab, "-^^----")
+  link = copy_link(tab, "Detour")
+  tab.click("Restart")
+  play(tab, "-")
+  delete(tab, "Detour", answer: "Cancel")
+  expect tally(tab)[0] == "1" and your_levels(tab) == ["Detour | Par 7, best 7 | 1 move in"]
+  delete(tab, "Detour")
+  expect heading(tab) == "First Stretch" and your_levels(tab).is_empty()
+  tab.reload()
+  expect heading(tab) == "First Stretch" and your_levels(tab).is_empty()
+
+  tab.visit(local(link))
+  expect heading(tab) == "Detour" and tally(tab)[0] == "0"
+  expect your_levels(tab) == ["Detour | Par 7"]
+}
+
+test "links that are opened in two tabs are both kept, though one tab missed the other's" {
+  tab = open_muted()
+  other = first_stretch_with("Other", [])
+  tab.store(:local, "shelf", json.encode(shelf.Shelf { designs: [other] }), is_heard: false)
+  tab.visit("/#{write_link(detour())}")
+  expect your_levels(tab) == ["Other | Par 4", "Detour | Par 7"]
+}
