@@ -53,9 +53,12 @@ pub table Limit | reason: Str {
   shared_point  | "Each parcel, and the landing, needs a point of its own."
 }
 
+pub spec fn Proposal.is_within_limits(self) -> Bool {
+  not @name.is_blank() and @name.char_count() <= 30 and @layout.is_within_limits()
+}
+
 pub fn Proposal.broken_limit(self) -> Limit? {
-  claim (result is none)
-    == (not @name.is_blank() and @name.char_count() <= 30 and @layout.is_within_limits())
+  claim (result is none) == @is_within_limits()
 
   if @name.is_blank() { return :blank_name }
   if @name.char_count() > 30 { return :long_name }
@@ -108,7 +111,7 @@ fn Layout.limit_at(self, place: Point, first_column: Int) -> Limit? {
   none
 }
 
-fn is_on_grid(point: Point) -> Bool { point.x.floor_mod(2) == point.y.floor_mod(2) }
+pub fn is_on_grid(point: Point) -> Bool { point.x.floor_mod(2) == point.y.floor_mod(2) }
 
 // The order that things were placed in makes no difference.
 pub spec fn are_alike(a: Layout, b: Layout) -> Bool {
