@@ -29,3 +29,9 @@ h1 { flex: 1; color: #b7e678; font-size: 1.1rem; font-style: italic }
   .picture > :global(svg) { position: absolute }
   .controls { width: min(100%, 36rem); margin-inline: auto }
 }
+
+main.building { grid-template: "header picture" auto "controls picture" minmax(0, 1fr) / 22.5rem minmax(0, 1fr); height: 100dvh }
+
+@media (orientation: portrait) {
+  main.building { grid-template: "header" auto "picture" minmax(40dvh, 1fr) "controls" minmax(0, auto) / minmax(0, 1fr) }
+}

@@ -6,6 +6,7 @@ import widgets/toasts { ToastList }
 import widgets/tooltips { Tooltips }
 import ./commands
 import ./controls { FeedButtons, Playback, Tools }
+import ./draft
 import ./help { Help }
 import ./picker { LevelPicker }
 import ./places { Places }
@@ -20,6 +21,7 @@ import ./shelf { Shelf }
 import ./sound
 import ./stage { Stage }
 import ./status { LevelHeading, Status, Tally }
+import ./workshop { Workshop }
 
 // Only feeding, Undo and Restart save a level's attempt, apart from taking over an older page's.
 claim never uses Places.keep except [
@@ -43,10 +45,11 @@ view Page() {
     restart on router.url
 
     session.open(share.take_link() else return)
+    draft.close()
     (@is_picking, @shows_help) = (false, false)
   }
 
-  <main class="dark" on.keydown={commands.hear(event)}>
+  <main class="dark" class.building={draft.shown is not none} on.keydown={commands.hear(event)}>
     <header>
       <h1>"The Caterpillar Bridge"</h1>
       <button
@@ -67,29 +70,37 @@ view Page() {
         <Icon name={icons.circle_question_mark}/>
       </button>
     </header>
-    <div class="about">
-      <LevelHeading/>
-      <button class="small" on.click={@is_picking = true}>
-        <Icon name={icons.layout_grid}/>"Levels"
-      </button>
-      <Tally/>
-    </div>
-    <div class="picture"><Stage key={session.playable.key}/></div>
-    <div class="controls">
-      <Status/>
-      if replay.is_on {
-        <Playback/>
-      } else {
-        is_won = session.game.is_won()
-        if is_won { <Result on.browse={@is_picking = true}/> } else { <FeedButtons/> }
-        <Tools/>
-        if not is_won { <PlanCard/> }
-      }
-    </div>
+    if draft.shown is some(design) {
+      <Workshop design={design}/>
+    } else {
+      <Play on.browse={@is_picking = true}/>
+    }
     if @is_picking { <LevelPicker on.close={@is_picking = false}/> }
     if @shows_help { <Help on.close={@shows_help = false}/> }
     <ConfirmDialog/>
     <ToastList/>
     <Tooltips/>
   </main>
+}
+
+view Play(on.browse) {
+  <div class="about">
+    <LevelHeading/>
+    <button class="small" on.click={on.browse()}>
+      <Icon name={icons.layout_grid}/>"Levels"
+    </button>
+    <Tally/>
+  </div>
+  <div class="picture"><Stage key={session.playable.key}/></div>
+  <div class="controls">
+    <Status/>
+    if replay.is_on {
+      <Playback/>
+    } else {
+      is_won = session.game.is_won()
+      if is_won { <Result on.browse={on.browse()}/> } else { <FeedButtons/> }
+      <Tools/>
+      if not is_won { <PlanCard/> }
+    }
+  </div>
 }

@@ -1,5 +1,6 @@
 // Everything that a key can do. The help sheet is made from the same list.
 import widgets/shortcuts { Command, Keys, Listener }
+import ./draft
 import ./replay
 import ./session
 import ./span { Bend }
@@ -24,6 +25,8 @@ pub fn key_for(id: Action) -> Keys {
 var listener = Listener()
 
 pub fn hear(event: KeyEvent) {
+  // The attempt is out of sight in the workshop, so no key may change it.
+  if draft.shown is not none { return }
   chosen = @listener.press(event, commands) else return
 
   // A key that's held a little too long shouldn't spend several moves.

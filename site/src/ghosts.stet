@@ -2,7 +2,7 @@
 import ./bead { Bead }
 import ./game { Game }
 import ./session { Refusal }
-import ./span { Bend, Span }
+import ./span { Bend, Point, Span }
 import ./spot { polyline, spot_of, spots_of }
 
 // An outline leaves out the tail, which never moves.
@@ -26,13 +26,8 @@ pub view RefusedShape(span: Span, refusal: Refusal) {
   <polyline class="refused-shape" points={outline(span.fed(refusal.bend))}/>
 }
 
-pub view ContactMark(refusal: Refusal) {
-  <g
-    class="contact"
-    role="img"
-    aria-label="The contact"
-    transform={spot_of(refusal.contact.at).placed()}
-  >
+pub view ContactMark(at: Point) {
+  <g class="contact" role="img" aria-label="The contact" transform={spot_of(at).placed()}>
     <g class="burst">
       <path
         class="flash"

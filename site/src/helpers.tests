@@ -92,3 +92,13 @@ pub fn copy_link(tab: BrowserTab, name: Str) -> Text {
   tab.click("Close")
   link
 }
+
+pub fn build(tab: BrowserTab) {
+  tab.click("Levels")
+  tab.click("Build a level")
+}
+
+pub fn verdict(tab: BrowserTab) -> Text { tab.texts(css(".verdict")).join("") }
+
+// Why the workshop refused the last change, or "" if it didn't.
+pub fn complaint(tab: BrowserTab) -> Text { tab.texts(css(".note.refused")).join("") }

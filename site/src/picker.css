@@ -17,3 +17,8 @@ strong { padding: 0.3rem 0.55rem 0; font-size: 0.9rem }
 .own strong { overflow-wrap: anywhere }
 .actions { display: grid; grid-auto-flow: column; grid-auto-columns: 1fr; gap: 0.3rem }
 .none-yet { color: #cfe0cd }
+
+@media (max-width: 30rem) {
+  header { flex-wrap: wrap; gap: 0.3rem 1rem }
+  .build { order: 1; width: 100% }
+}

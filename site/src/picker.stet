@@ -2,6 +2,7 @@
 import icons { Icon }
 import widgets/dialog { Dialog }
 import ./design { Design, unsolved }
+import ./draft
 import ./level { Chapter, Level }
 import ./playable { Playable, built_in, solved }
 import ./progress
@@ -21,6 +22,15 @@ pub view LevelPicker(on.close) {
   <Dialog class="picker" aria-label="Levels" on.close={on.close()}>
     <header>
       <h2>"Levels"</h2>
+      <button
+        class="small build"
+        on.click={
+          draft.open()
+          on.close()
+        }
+      >
+        <Icon name={icons.hammer}/>"Build a level"
+      </button>
       <p class="total">"{progress.total_stars} of {built_in.size * most_stars} stars"</p>
       <button class="ghost icon" aria-label="Close" on.click={on.close()}>
         <Icon name={icons.x}/>
@@ -89,7 +99,9 @@ view YourLevels(on.pick: Playable) {
   if @listed.is_empty() {
     <p class="none-yet">"None yet. Build a level, or open a link from a friend."</p>
   }
-  if @sharing is some(design) { <ShareDialog design={design} on.close={@sharing = none}/> }
+  if @sharing is some(design) {
+    <ShareDialog design={design} on.close={@sharing = none}/>
+  }
 }
 
 action ask_to_delete(design: Design) {

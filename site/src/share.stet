@@ -6,7 +6,7 @@ import widgets/dialog { Dialog }
 import widgets/toasts
 import ./design { Design }
 import ./link { read_link, write_link }
-import ./playable { Playable, solved }
+import ./playable { Playable }
 import ./yours
 
 // The level that the address links to, which is added to the player's own. The link is taken out
@@ -15,15 +15,10 @@ pub fn take_link() -> Playable? {
   if not router.url.has('#') { return none }
   text = router.fragment()
   router.replace(Href.on_this_site(this_page()) else "/")
-  linked = playable_in(text) else {
-    toasts.show("This link isn't a level that can be played.", kind: :error, duration: 12s)
-    return none
-  }
-
-  yours.receive(linked)
+  if read_link(text) is some(design) and yours.receive(design) is some(linked) { return linked }
+  toasts.show("This link isn't a level that can be played.", kind: :error, duration: 12s)
+  none
 }
-
-fn playable_in(link: Str) -> Playable? { solved(try read_link(link)) }
 
 fn this_page() -> Text { router.url.cut('#').0 }
 

@@ -18,6 +18,12 @@ pub Bend is Json
 pub data Point { x: Int, y: Int }
 pub Point is Json
 
+// With a real minus sign.
+pub fn signed(number: Int) -> Text { "{number}".replace("-", "−") }
+
+// The column and the row, as a player reads them.
+pub fn Point.label(self) -> Text { "{signed(@x)}, {signed(@y)}" }
+
 // The tail runs from the anchor to the base, where the first hinge is.
 pub const anchor = Point { x: -2, y: 0 }
 pub const base = Point { x: 0, y: 0 }

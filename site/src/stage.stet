@@ -16,14 +16,18 @@ import ./span { Point, Span }
 import ./spot { column, row }
 import ./swing { resting }
 
-// The box holds every shape that the span can rest in. The scenery runs on outside it.
-fn view_box(level: Level) -> Text {
+pub data Frame { left: F64, top: F64, width: F64, height: F64 }
+
+pub fn Frame.view_box(self) -> Text { "{@left} {@top} {@width} {@height}" }
+
+// It holds every shape that the span can rest in. The scenery runs on outside it.
+pub fn frame_of(level: Level) -> Frame {
   left = column(tower_edge) - 115.0
 
   // A long span can lie over a near landing, and out past the post office.
   right = max(column(level.landing.x) + 255.0, column(2 * level.start.size) + 45.0)
   (top, bottom) = (row(level.wire_row) - 70.0, row(level.water_row) + 70.0)
-  "{left} {top.round()} {right - left} {(bottom - top).round()}"
+  Frame { left, top: top.round(), width: right - left, height: (bottom - top).round() }
 }
 
 pub view Stage() {
@@ -32,7 +36,7 @@ pub view Stage() {
 
   <svg
     class="stage {level.chapter.name}"
-    viewBox={view_box(level)}
+    viewBox={frame_of(level).view_box()}
     role="group"
     aria-label="The bridge. From the base, its hinges are: {hinges}"
   >
@@ -51,7 +55,9 @@ pub view Stage() {
     <MovingParts/>
     <Postie game={game} load={level.parcels.size - game.waiting.size}/>
     if not game.is_won() and not replay.is_on { <Targets level={level} waiting={game.waiting}/> }
-    if session.refusal is some(refusal) { <ContactMark refusal={refusal} key={refusal.bend}/> }
+    if session.refusal is some(refusal) {
+      <ContactMark at={refusal.contact.at} key={refusal.bend}/>
+    }
   </svg>
 }
 
@@ -67,7 +73,11 @@ view MovingParts() { <Caterpillar pose={motion.shown(session.game.span)}/> }
 
 // A level as it begins, without the fine detail.
 pub view Thumbnail(level: Level) {
-  <svg class="thumbnail {level.chapter.name}" viewBox={view_box(level)} aria-hidden="true">
+  <svg
+    class="thumbnail {level.chapter.name}"
+    viewBox={frame_of(level).view_box()}
+    aria-hidden="true"
+  >
     <Banks level={level}/>
     <Hazards level={level}/>
     <Water level={level}/>

@@ -7,6 +7,7 @@ import ./shelf { Shelf, read_shelf }
 
 live shelf = storage.slot("shelf", Shelf {}, from_text: read_shelf)
 pub live designs = @shelf.value.designs
+pub live has_failed = @shelf.has_failed
 
 pub fn with_key(key: Str) -> Playable? {
   solved(try @designs.first_where(design => design.layout.key() == key))
@@ -26,10 +27,15 @@ pub fn is_still_listed(playable: Playable) -> Bool {
   as_listed(playable) is not none
 }
 
-// A level whose layout is already here keeps its own name and sky.
-pub fn receive(linked: Playable) -> Playable? {
-  :yours(design) = linked.origin else return none
+// Each of these returns the level as it's then listed. If it can't be won, nothing changes.
+pub fn receive(design: Design) -> Playable? {
+  _ = try solved(design)
   solved(@shelf.change(it => it.receive(design)))
+}
+
+pub fn save(design: Design) -> Playable? {
+  _ = try solved(design)
+  solved(@shelf.change(it => it.save(design)))
 }
 
 pub fn remove(layout: Layout) { @shelf.change(it => it.remove(layout)) }

@@ -1,0 +1,110 @@
+// The level that's being built, and everything that a player can do to it.
+import json { Json }
+import storage
+import extra/undo { History }
+import ./changes { Change, try_change }
+import ./design { Design, Limit, design_of, unsolved }
+import ./level { Level }
+import ./replay
+import ./session
+import ./verdict { verdict_on }
+import ./yours
+
+data SavedDraft { design: Design? = none }
+SavedDraft is Json
+
+// Every tab has the same draft, so Undo mustn't reach back past another tab's work.
+live saved = storage.slot("draft", SavedDraft {}, on.outside_change: start_afresh())
+var is_open = false
+var history = History<Design>.new()
+
+// Changes of one kind in a row are one step for Undo.
+type Streak = typing
+var streak: Streak? = none
+
+// The draft, while the workshop is open.
+pub live shown = if @is_open { @saved.value.design } else { none }
+
+// The name and the sky don't come into the verdict, so changing them doesn't start a search.
+live course = @shown.map(design => Level { ..unsolved(design), name: "", chapter: :morning })
+pub live verdict = @course.map(level => verdict_on(level))
+
+// The limit that the last change would have broken.
+var refusal: Limit? = none
+
+// The field may be blank on the way to another name. The draft keeps its own meanwhile.
+pub var blank_name: Text? = none
+
+pub live complaint = @refusal else @blank_name.map(_ => Limit.blank_name)
+pub live can_undo = @history.can_undo() or @blank_name is not none
+pub live can_save = @verdict is some(:par(_)) and @blank_name is none
+
+fn start_afresh() {
+  @history.clear()
+  (@streak, @refusal, @blank_name) = (none, none, none)
+  if @saved.value.design is none { @is_open = false }
+}
+
+fn keep(design: Design?) { @saved.set(SavedDraft { design }) }
+
+pub fn open() {
+  @saved.read_again()
+  if @saved.value.design is none { keep(design_of(session.level)) }
+  if replay.is_on { session.stop_watching() }
+  @is_open = true
+}
+
+pub fn close() {
+  @is_open = false
+  (@streak, @refusal, @blank_name) = (none, none, none)
+}
+
+pub fn discard() {
+  keep(none)
+  start_afresh()
+}
+
+pub fn save() {
+  if not @can_save { return }
+  design = @shown else return
+  session.open(yours.save(design) else return)
+
+  // If the browser couldn't keep the level, the draft is all that a reload would find of it.
+  if yours.has_failed { close() } else { discard() }
+}
+
+// Returns false if the change was refused.
+fn make(change: Change, part_of: Streak?) -> Bool {
+  before = copy @shown else return false
+  match try_change(before, change) {
+    :refused(limit) => {
+      @refusal = limit
+      return false
+    }
+    :made(after) => {
+      @refusal = none
+      if after == before { return true }
+      if part_of is none or part_of != @streak { @history.record(before) }
+      @streak = part_of
+      keep(after)
+      true
+    }
+  }
+}
+
+pub fn change(wanted: Change) { _ = make(wanted, none) }
+
+pub fn rename(name: Str) {
+  _ = make(:rename(name), :typing)
+  @blank_name = none
+  if @refusal == :blank_name { (@refusal, @blank_name) = (none, name) }
+}
+
+pub fn end_streak() { @streak = none }
+
+pub fn undo() {
+  var design: Design = @shown else return
+  only_refills_name = @blank_name is not none and @streak != :typing
+  (@streak, @refusal, @blank_name) = (none, none, none)
+  if not only_refills_name and @history.undo(edit design) { keep(design) }
+}

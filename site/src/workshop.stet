@@ -1,0 +1,148 @@
+// The workshop's panel.
+import icons { Icon }
+import widgets/dialog
+import ./bead { BeadIcon }
+import ./board { Board }
+import ./design { Design }
+import ./draft
+import ./level { Chapter }
+import ./span { Bend, signed }
+import ./verdict { Verdict }
+
+pub view Workshop(design: Design) {
+  <div class="canvas"><Board design={design}/></div>
+  <section class="bench" aria-label="Workshop">
+    <Report/>
+    <div class="fields">
+      <Hinges bends={design.layout.start}/>
+      <Setting design={design}/>
+    </div>
+    <Actions/>
+  </section>
+}
+
+fn words_for(verdict: Verdict) -> Text {
+  match verdict {
+    :touching(_) => "The span starts touching something."
+    :out_of_reach(_) => "The tip can never get there."
+    :no_way_across => "There's no way across."
+    :par(recording) => "Par {recording.size}"
+  }
+}
+
+view Report() {
+  verdict = draft.verdict else return
+
+  <div class="report">
+    <p
+      id="verdict"
+      class="verdict"
+      class.sound={verdict is :par(_)}
+      role="status"
+      tabindex="-1"
+      autofocus
+    >
+      <Icon name={if verdict is :par(_) { icons.circle_check } else { icons.triangle_alert }}/>
+      {words_for(verdict)}
+    </p>
+    <p class="note" class.refused={draft.complaint is not none} role="status">
+      if draft.complaint is some(limit) { {limit.reason} }
+    </p>
+  </div>
+}
+
+table next_bend(bend: Bend) -> Bend {
+  :up       => :straight
+  :straight => :down
+  :down     => :up
+}
+
+view Hinges(bends: List<Bend>) {
+  fn turn(hinge: Int) {
+    var turned = copy bends
+    turned[hinge] = next_bend(turned[hinge])
+    draft.change(:set_hinges(turned))
+  }
+
+  <div class="hinges" role="group" aria-labelledby="hinges">
+    <span id="hinges">"Hinges, from the base"</span>
+    <button
+      class="small icon"
+      aria-label="Remove a hinge"
+      data-tip="Remove a hinge"
+      on.click={draft.change(:set_hinges(bends[..bends.size - 1]))}
+    >
+      <Icon name={icons.minus}/>
+    </button>
+    <button
+      class="small icon"
+      aria-label="Add a hinge"
+      data-tip="Add a hinge"
+      on.click={draft.change(:set_hinges(bends + [Bend.straight]))}
+    >
+      <Icon name={icons.plus}/>
+    </button>
+    <div class="beads">
+      for hinge, bend in bends key hinge {
+        <button class="plain" aria-label="Hinge {hinge + 1}: {bend.label}" on.click={turn(hinge)}>
+          <BeadIcon bend={bend}/>
+        </button>
+      }
+    </div>
+  </div>
+}
+
+table sky_label(sky: Chapter) -> Str {
+  :morning => "Morning"
+  :sunset  => "Sunset"
+  :night   => "Night"
+}
+
+view Setting(design: Design) {
+  <div class="setting">
+    <label>
+      "Water"
+      <select value={design.layout.water_row} on.change={draft.change(:set_water(value))}>
+        for row in reverse -6..-1 { <option value={row}>"Row {signed(row)}"</option> }
+      </select>
+    </label>
+    <label>
+      "Wire"
+      <select value={design.layout.wire_row} on.change={draft.change(:set_wire(value))}>
+        for row in reverse 4..8 { <option value={row}>"Row {row}"</option> }
+      </select>
+    </label>
+    <label>
+      "Sky"
+      <select value={design.sky} on.change={draft.change(:choose_sky(value))}>
+        for sky in Chapter.all { <option value={sky.name}>{sky_label(sky)}</option> }
+      </select>
+    </label>
+    <label class="name">
+      "Name"
+      <input
+        autocomplete="off"
+        aria-invalid={draft.blank_name is not none}
+        value={draft.blank_name else design.name}
+        on.input={draft.rename(value)}
+        on.focus={draft.end_streak()}
+      />
+    </label>
+  </div>
+}
+
+view Actions() {
+  fn ask_to_discard() {
+    is_sure = await dialog.confirm("Discard this draft?", accept: "Discard", is_destructive: true)
+    if is_sure { draft.discard() }
+  }
+
+  <div class="actions">
+    <button disabled={not draft.can_undo} on.click={draft.undo()}>
+      <Icon name={icons.undo_2}/>"Undo"
+    </button>
+    <button on.click={await ask_to_discard()}>"Discard"</button>
+    <button data-tip="Keeps the draft for later" on.click={draft.close()}>"Leave"</button>
+    <button class="primary" disabled={not draft.can_save} on.click={draft.save()}>"Save"</button>
+  </div>
+}
