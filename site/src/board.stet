@@ -1,15 +1,16 @@
 // The picture of the draft.
 import ./backdrop { Backdrop }
 import ./caterpillar { Caterpillar }
-import ./design { Design, unsolved }
+import ./changes { Piece, label_of, place_of }
+import ./design { Design, Layout, Thing, is_on_grid, unsolved }
 import ./draft
 import ./ghosts { ContactMark }
 import ./gorge { Banks, Patterns, Water }
 import ./hazards { Hazards }
 import ./level { Level }
 import ./post { Landing, WaitingParcel }
-import ./span { Point, Span }
-import ./spot { spot_of }
+import ./span { Point, Span, signed }
+import ./spot { column, row, spot_of }
 import ./stage { Frame, frame_of }
 import ./swing { resting }
 
@@ -20,6 +21,8 @@ pub view Board(design: Design) {
   level = unsolved(design)
 
   <svg
+    id="board"
+    tabindex="-1"
     class="board {level.chapter.name}"
     viewBox={frame_for(level).view_box()}
     role="group"
@@ -31,10 +34,92 @@ pub view Board(design: Design) {
     <Banks level={level}/>
     <Hazards level={level}/>
     <Water level={level}/>
+    <Grid layout={design.layout}/>
     <Caterpillar pose={resting(Span(level.start))}/>
     for i, parcel in level.parcels key i { <WaitingParcel at={parcel} is_collected={false}/> }
     <Faults/>
+
+    // The hazards are large, so they go underneath.
+    for i, thing in design.layout.things if thing.sort != :parcel key i {
+      <Handle piece={:thing(i)} layout={design.layout}/>
+    }
+    <Handle piece={:landing} layout={design.layout}/>
+    for i, thing in design.layout.things if thing.sort == :parcel key i {
+      <Handle piece={:thing(i)} layout={design.layout}/>
+    }
   </svg>
+}
+
+// The points that a parcel or the landing can be on, with the numbers of the columns and rows.
+view Grid(layout: Layout) {
+  last_column = if draft.selected == :landing { 14 } else { layout.landing.x }
+  points = grid_path(layout, last_column)
+
+  <g class="grid" aria-hidden="true">
+    <path class="casing" d={points}/>
+    <path d={points}/>
+    for x in -4..15 by 2 { <text x={column(x)} y={row(layout.water_row) + 50.0}>{signed(x)}</text> }
+    for y in layout.water_row..=layout.wire_row {
+      <text x={column(-7)} y={row(y) + 10.0}>{signed(y)}</text>
+    }
+  </g>
+}
+
+fn grid_path(layout: Layout, last_column: Int) -> Text {
+  var path = ""
+  for y in layout.water_row + 1..layout.wire_row {
+    for x in -5..=last_column {
+      if is_on_grid(Point { x, y }) { path.add("M {spot_of(Point { x, y }).pair()} h 0.1 ") }
+    }
+  }
+
+  path
+}
+
+// What a piece's drawing covers, measured from its place.
+fn extent_of(piece: Piece, layout: Layout) -> Frame {
+  :thing(index) = piece else return Frame { left: -48.0, top: -48.0, width: 96.0, height: 96.0 }
+  Thing { sort, at } = layout.things[index]
+  (depth, drop) = (row(layout.water_row) - row(at.y), row(at.y) - row(layout.wire_row))
+  match sort {
+    :parcel => Frame { left: -48.0, top: -90.0, width: 96.0, height: 134.0 }
+    :mast => Frame { left: -45.0, top: -40.0, width: 90.0, height: depth + 55.0 }
+    :rock => Frame { left: -30.0, top: -40.0, width: 160.0, height: depth + 55.0 }
+    :lantern => Frame { left: -45.0, top: -drop, width: 90.0, height: drop + 40.0 }
+    :airship => Frame { left: -30.0, top: -48.0, width: 205.0, height: 100.0 }
+  }
+}
+
+// A button over a piece, which shows its place.
+view Handle(piece: Piece, layout: Layout) {
+  (at, extent) = (place_of(piece, layout), extent_of(piece, layout))
+
+  // Tab passes over a piece without selecting it, on its way to the buttons.
+  fn hear(event: KeyEvent) {
+    if event.key is "Enter" | " " {
+      event.prevent_default()
+      draft.select(piece)
+      draft.end_streak()
+    } else if event.key.starts_with("Arrow") or event.key is "Delete" | "Backspace" {
+      draft.select(piece)
+    }
+  }
+
+  <g
+    id={if piece is :thing(index) { "thing-{index}" }}
+    class="handle"
+    transform={spot_of(at).placed()}
+    role="button"
+    tabindex="0"
+    aria-label={label_of(piece, layout)}
+    aria-pressed={draft.selected == piece}
+    on.click={draft.select(piece)}
+    on.keydown={hear(event)}
+  >
+    <rect x={extent.left} y={extent.top} width={extent.width} height={extent.height} rx="24"/>
+    <circle r="8"/>
+    <text y="62">{at.label()}</text>
+  </g>
 }
 
 view Faults() {

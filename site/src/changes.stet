@@ -54,6 +54,12 @@ pub fn place_of(piece: Piece, layout: Layout) -> Point {
   }
 }
 
+// As in "Parcel at 4, 2".
+pub fn label_of(piece: Piece, layout: Layout) -> Text {
+  name = if piece is :thing(index) { layout.things[index].sort.label } else { "Landing" }
+  "{name} at {place_of(piece, layout).label()}"
+}
+
 pub fn keeps_to_grid(piece: Piece, layout: Layout) -> Bool {
   :thing(index) = piece else return true
   layout.things[index].sort == :parcel

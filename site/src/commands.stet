@@ -1,5 +1,6 @@
 // Everything that a key can do. The help sheet is made from the same list.
 import widgets/shortcuts { Command, Keys, Listener }
+import ./changes { Direction }
 import ./draft
 import ./replay
 import ./session
@@ -22,11 +23,40 @@ pub fn key_for(id: Action) -> Keys {
   command.keys
 }
 
+pub type Edit = nudge(Direction) | remove | let_go | undo
+
+pub const edits: List<Command<Edit>> = [
+  Command { id: :nudge(:left), label: "Move it left", keys: "left" },
+  Command { id: :nudge(:right), label: "Move it right", keys: "right" },
+  Command { id: :nudge(:up), label: "Move it up", keys: "up" },
+  Command { id: :nudge(:down), label: "Move it down", keys: "down" },
+  Command { id: :remove, label: "Remove it", keys: "delete" },
+  Command { id: :remove, label: "Remove it", keys: "backspace" },
+  Command { id: :let_go, label: "Let go of it", keys: "escape" },
+  Command { id: :undo, label: "Undo a change", keys: "mod+z" },
+]
+
 var listener = Listener()
+
+fn hear_in_workshop(event: KeyEvent) {
+  offered = edits.filter(command => command.id == :undo or draft.selected is not none)
+  match @listener.press(event, offered) else return {
+    :nudge(toward) => draft.nudge(toward)
+    :remove => remove_selected()
+    :let_go => draft.select(none)
+    :undo => draft.undo()
+  }
+}
+
+// The next thing takes the removed one's element, so the focus can't stay there for another press.
+pub fn remove_selected() {
+  draft.remove_selected()
+  if draft.selected is none { Window.focus("board") }
+}
 
 pub fn hear(event: KeyEvent) {
   // The attempt is out of sight in the workshop, so no key may change it.
-  if draft.shown is not none { return }
+  if draft.shown is not none { return hear_in_workshop(event) }
   chosen = @listener.press(event, commands) else return
 
   // A key that's held a little too long shouldn't spend several moves.

@@ -45,6 +45,7 @@ pub table Limit | reason: Str {
   parcels       | "A level has 1 to 4 parcels."
   hazards       | "A level has at most six masts, rocks, lanterns and airships in all."
   landing       | "The landing has to be at column 4 to 14."
+  no_landing    | "A level needs its landing."
   too_low       | "Everything has to be above the water."
   too_high      | "Everything has to be below the wire."
   too_far_left  | "Nothing can be left of column −5, and no mast or rock left of column 0."

@@ -2,8 +2,8 @@
 import json { Json }
 import storage
 import extra/undo { History }
-import ./changes { Change, try_change }
-import ./design { Design, Limit, design_of, unsolved }
+import ./changes { Change, Direction, Piece, new_thing, step, try_change }
+import ./design { Design, Limit, Sort, design_of, unsolved }
 import ./level { Level }
 import ./replay
 import ./session
@@ -19,7 +19,7 @@ var is_open = false
 var history = History<Design>.new()
 
 // Changes of one kind in a row are one step for Undo.
-type Streak = typing
+type Streak = typing | moving(Piece)
 var streak: Streak? = none
 
 // The draft, while the workshop is open.
@@ -28,6 +28,8 @@ pub live shown = if @is_open { @saved.value.design } else { none }
 // The name and the sky don't come into the verdict, so changing them doesn't start a search.
 live course = @shown.map(design => Level { ..unsolved(design), name: "", chapter: :morning })
 pub live verdict = @course.map(level => verdict_on(level))
+
+pub var selected: Piece? = none
 
 // The limit that the last change would have broken.
 var refusal: Limit? = none
@@ -41,9 +43,11 @@ pub live can_save = @verdict is some(:par(_)) and @blank_name is none
 
 fn start_afresh() {
   @history.clear()
-  (@streak, @refusal, @blank_name) = (none, none, none)
+  let_go()
   if @saved.value.design is none { @is_open = false }
 }
+
+fn let_go() { (@streak, @selected, @refusal, @blank_name) = (none, none, none, none) }
 
 fn keep(design: Design?) { @saved.set(SavedDraft { design }) }
 
@@ -56,7 +60,7 @@ pub fn open() {
 
 pub fn close() {
   @is_open = false
-  (@streak, @refusal, @blank_name) = (none, none, none)
+  let_go()
 }
 
 pub fn discard() {
@@ -100,11 +104,42 @@ pub fn rename(name: Str) {
   if @refusal == :blank_name { (@refusal, @blank_name) = (none, name) }
 }
 
+pub fn select(piece: Piece?) {
+  if piece != @selected { (@selected, @streak, @refusal) = (piece, none, none) }
+}
+
+// Returns false if there are enough of those already.
+pub fn add(sort: Sort) -> Bool {
+  design = copy @shown else return false
+  piece = Piece.thing(design.layout.things.size)
+  @streak = none
+  if not make(:add(new_thing(sort, design)), :moving(piece)) { return false }
+  @selected = piece
+  true
+}
+
+pub fn nudge(toward: Direction) {
+  piece = @selected else return
+  _ = make(step(piece, toward, @shown else return), :moving(piece))
+}
+
+pub fn remove_selected() {
+  match @selected else return {
+    :landing => @refusal = :no_landing
+    :thing(index) => if make(:remove(index), none) { @selected = none }
+  }
+}
+
 pub fn end_streak() { @streak = none }
 
 pub fn undo() {
   var design: Design = @shown else return
   only_refills_name = @blank_name is not none and @streak != :typing
   (@streak, @refusal, @blank_name) = (none, none, none)
-  if not only_refills_name and @history.undo(edit design) { keep(design) }
+  count = design.layout.things.size
+  if only_refills_name or not @history.undo(edit design) { return }
+
+  // A thing is known by its place in the list, which has then shifted.
+  if design.layout.things.size != count { @selected = none }
+  keep(design)
 }

@@ -102,3 +102,31 @@ pub fn verdict(tab: BrowserTab) -> Text { tab.texts(css(".verdict")).join("") }
 
 // Why the workshop refused the last change, or "" if it didn't.
 pub fn complaint(tab: BrowserTab) -> Text { tab.texts(css(".note.refused")).join("") }
+
+// Each piece of the draft with its place, as in "Parcel at 4, 2": hazards, landing, then parcels.
+pub fn pieces(tab: BrowserTab) -> List<Text> {
+  List.filled_by(tab.count(css(".handle")), i => {
+    tab.name_of(css(".board > :nth-child({i + 1} of .handle)"))
+  })
+}
+
+pub fn selection(tab: BrowserTab) -> Text { tab.texts(css("#selected")).join("") }
+
+// Takes the piece that's selected to this place, by the arrow keys.
+pub fn steer(tab: BrowserTab, x: Int, y: Int) {
+  for _ in 0..30 {
+    numbers = selection(tab).replace("−", "-").replace(",", "").words().list()
+    [column, row] = numbers.filter_map(word => word.to_int()) else panic("nothing is selected")
+    if (column, row) == (x, y) { return }
+    tab.press(
+      if row < y { "up" } else if row > y { "down" } else if column < x { "right" } else { "left" },
+    )
+  }
+
+  panic("it didn't get there")
+}
+
+pub fn add_at(tab: BrowserTab, sort: Str, x: Int, y: Int) {
+  tab.click("Add {sort}")
+  steer(tab, x, y)
+}

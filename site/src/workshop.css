@@ -12,6 +12,13 @@
 .note { display: grid; align-items: center; min-height: calc(2lh + 0.3rem); padding: 0.15rem 0.75rem; border-radius: 10px; color: #cfe0cd; font-size: 0.87rem; line-height: 1.25 }
 .note.refused { background: #8d1f2c; color: white }
 
+.things { display: grid; gap: 0.4rem }
+.things button { touch-action: manipulation }
+.adders { display: flex; gap: 0.25rem }
+.adders button { flex: auto; padding-inline: 0; font-size: 0.85rem }
+.movers { display: flex; flex-flow: row nowrap; align-items: center; gap: 0.2rem; min-width: 0; margin: 0; padding: 0; border: 0 }
+.movers span { flex: 1; color: #dcc8ff; font-size: 0.87rem; font-weight: 600; line-height: 1.15 }
+
 .hinges { display: grid; grid-template-columns: 1fr auto auto; align-items: center; gap: 0.3rem }
 .hinges > span { font-weight: 500 }
 .beads { grid-column: 1 / -1; display: grid; grid-template-columns: repeat(7, 1fr); border-radius: 2rem; background: #3f7d3a; --bead-size: 2.2rem }

@@ -3,7 +3,9 @@ import icons { Icon }
 import widgets/dialog
 import ./bead { BeadIcon }
 import ./board { Board }
-import ./design { Design }
+import ./changes { Direction, label_of }
+import ./commands
+import ./design { Design, Layout, Sort }
 import ./draft
 import ./level { Chapter }
 import ./span { Bend, signed }
@@ -14,6 +16,7 @@ pub view Workshop(design: Design) {
   <section class="bench" aria-label="Workshop">
     <Report/>
     <div class="fields">
+      <Things layout={design.layout}/>
       <Hinges bends={design.layout.start}/>
       <Setting design={design}/>
     </div>
@@ -46,8 +49,53 @@ view Report() {
       {words_for(verdict)}
     </p>
     <p class="note" class.refused={draft.complaint is not none} role="status">
-      if draft.complaint is some(limit) { {limit.reason} }
+      {draft.complaint?.reason else guidance()}
     </p>
+  </div>
+}
+
+fn guidance() -> Str {
+  if draft.selected is none { return "Add a thing, or pick one in the picture." }
+  "Move it with the arrows."
+}
+
+view Things(layout: Layout) {
+  fn add(sort: Sort) {
+    index = layout.things.size
+    if draft.add(sort) { Window.focus("thing-{index}") }
+  }
+
+  <div class="things">
+    <div class="adders" role="group" aria-label="Add a thing">
+      for sort in Sort.all {
+        <button aria-label="Add {sort.name}" on.click={add(sort)}>"+ {sort.label}"</button>
+      }
+    </div>
+    <fieldset class="movers" aria-labelledby="selected" disabled={draft.selected is none}>
+      <span id="selected" aria-live="polite">
+        if draft.selected is some(piece) { {label_of(piece, layout)} } else { "Nothing picked" }
+      </span>
+      for toward in Direction.all {
+        <button class="icon" aria-label="Move {toward.name}" on.click={draft.nudge(toward)}>
+          <Icon
+            name={match toward {
+              :left => icons.arrow_left
+              :up => icons.arrow_up
+              :down => icons.arrow_down
+              :right => icons.arrow_right
+            }}
+          />
+        </button>
+      }
+      <button
+        class="icon"
+        aria-label="Remove"
+        data-tip="Remove"
+        on.click={commands.remove_selected()}
+      >
+        <Icon name={icons.trash}/>
+      </button>
+    </fieldset>
   </div>
 }
 
