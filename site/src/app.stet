@@ -71,7 +71,7 @@ view Page() {
       </button>
     </header>
     if draft.shown is some(design) {
-      <Workshop design={design}/>
+      <Workshop drafted={design}/>
     } else {
       <Play on.browse={@is_picking = true}/>
     }

@@ -1,7 +1,7 @@
-.board { display: block; width: 100%; height: 100%; user-select: none }
+.board { display: block; width: 100%; height: 100%; user-select: none; touch-action: none }
 
-.missed { fill: none; stroke: var(--alarm); stroke-width: 10; pointer-events: none }
-.missed .casing { stroke: white; stroke-width: 18 }
+.barred { fill: none; stroke: var(--alarm); stroke-width: 10; pointer-events: none }
+.barred .casing { stroke: white; stroke-width: 18 }
 
 .board, .handle { outline: none }
 .grid { fill: none; stroke: white; stroke-width: 7; stroke-linecap: round; pointer-events: none }

@@ -1,5 +1,6 @@
 // The picture of the draft.
 import ./backdrop { Backdrop }
+import ./carry
 import ./caterpillar { Caterpillar }
 import ./changes { Piece, label_of, place_of }
 import ./design { Design, Layout, Thing, is_on_grid, unsolved }
@@ -18,15 +19,25 @@ import ./swing { resting }
 fn frame_for(level: Level) -> Frame { frame_of(Level { ..level, landing: Point { x: 14, y: 0 } }) }
 
 pub view Board(design: Design) {
-  level = unsolved(design)
+  // The piece that a press landed on, until the picture hears that press too.
+  var pressed: Piece? = none
+
+  (level, frame) = (unsolved(design), frame_for(unsolved(design)))
 
   <svg
     id="board"
     tabindex="-1"
     class="board {level.chapter.name}"
-    viewBox={frame_for(level).view_box()}
+    viewBox={frame.view_box()}
     role="group"
     aria-label="The draft"
+    on.pointerdown={
+      piece = @pressed.take()
+      if event.button == 0 { carry.take_up(piece, event.id, frame.spot_under(event)) }
+    }
+    on.pointermove={carry.follow(event.id, frame.spot_under(event))}
+    on.pointerup={carry.put_down(event.id)}
+    on.pointercancel={carry.let_go(event.id)}
   >
     <Patterns/>
     <Backdrop level={level}/>
@@ -38,14 +49,17 @@ pub view Board(design: Design) {
     <Caterpillar pose={resting(Span(level.start))}/>
     for i, parcel in level.parcels key i { <WaitingParcel at={parcel} is_collected={false}/> }
     <Faults/>
+    if carry.held is some(carried) and carried.to != place_of(carried.piece, design.layout) {
+      <Barred at={carried.to} label="Not allowed at {carried.to.label()}"/>
+    }
 
     // The hazards are large, so they go underneath.
     for i, thing in design.layout.things if thing.sort != :parcel key i {
-      <Handle piece={:thing(i)} layout={design.layout}/>
+      <Handle piece={:thing(i)} layout={design.layout} on.grab={@pressed = :thing(i)}/>
     }
-    <Handle piece={:landing} layout={design.layout}/>
+    <Handle piece={:landing} layout={design.layout} on.grab={@pressed = :landing}/>
     for i, thing in design.layout.things if thing.sort == :parcel key i {
-      <Handle piece={:thing(i)} layout={design.layout}/>
+      <Handle piece={:thing(i)} layout={design.layout} on.grab={@pressed = :thing(i)}/>
     }
   </svg>
 }
@@ -91,7 +105,7 @@ fn extent_of(piece: Piece, layout: Layout) -> Frame {
 }
 
 // A button over a piece, which shows its place.
-view Handle(piece: Piece, layout: Layout) {
+view Handle(piece: Piece, layout: Layout, on.grab) {
   (at, extent) = (place_of(piece, layout), extent_of(piece, layout))
 
   // Tab passes over a piece without selecting it, on its way to the buttons.
@@ -113,7 +127,9 @@ view Handle(piece: Piece, layout: Layout) {
     tabindex="0"
     aria-label={label_of(piece, layout)}
     aria-pressed={draft.selected == piece}
-    on.click={draft.select(piece)}
+    on.pointerdown={on.grab()}
+    // A screen reader's click comes with no press.
+    on.click={if event.click_count == 0 { draft.select(piece) }}
     on.keydown={hear(event)}
   >
     <rect x={extent.left} y={extent.top} width={extent.width} height={extent.height} rx="24"/>
@@ -126,18 +142,17 @@ view Faults() {
   match draft.verdict {
     some(:touching(contact)) => <ContactMark at={contact.at}/>
     some(:out_of_reach(targets)) => for i, target in targets key i {
-      <g
-        class="missed"
-        role="img"
-        aria-label="Out of reach at {target.label()}"
-        transform={spot_of(target).placed()}
-      >
-        <path class="casing" d={no_entry}/>
-        <path d={no_entry}/>
-      </g>
+      <Barred at={target} label="Out of reach at {target.label()}"/>
     }
     else => {}
   }
+}
+
+view Barred(at: Point, label: Str) {
+  <g class="barred" role="img" aria-label={label} transform={spot_of(at).placed()}>
+    <path class="casing" d={no_entry}/>
+    <path d={no_entry}/>
+  </g>
 }
 
 const no_entry = "M -30 30 L 30 -30 A 42.4 42.4 0 0 0 -30 30 A 42.4 42.4 0 0 0 30 -30"

@@ -7,6 +7,7 @@ import ./design { Design, Limit, Sort, design_of, unsolved }
 import ./level { Level }
 import ./replay
 import ./session
+import ./span { Point }
 import ./verdict { verdict_on }
 import ./yours
 
@@ -21,6 +22,10 @@ var history = History<Design>.new()
 // Changes of one kind in a row are one step for Undo.
 type Streak = typing | moving(Piece)
 var streak: Streak? = none
+
+// The selected thing has just been added, and hasn't yet been given a place.
+pub live is_placing = @is_new and @streak is some(:moving(_))
+var is_new = false
 
 // The draft, while the workshop is open.
 pub live shown = if @is_open { @saved.value.design } else { none }
@@ -47,7 +52,9 @@ fn start_afresh() {
   if @saved.value.design is none { @is_open = false }
 }
 
-fn let_go() { (@streak, @selected, @refusal, @blank_name) = (none, none, none, none) }
+fn let_go() {
+  (@streak, @selected, @refusal, @blank_name) = (none, none, none, none)
+}
 
 fn keep(design: Design?) { @saved.set(SavedDraft { design }) }
 
@@ -89,7 +96,7 @@ fn make(change: Change, part_of: Streak?) -> Bool {
       @refusal = none
       if after == before { return true }
       if part_of is none or part_of != @streak { @history.record(before) }
-      @streak = part_of
+      (@streak, @is_new) = (part_of, change is :add(_))
       keep(after)
       true
     }
@@ -121,6 +128,12 @@ pub fn add(sort: Sort) -> Bool {
 pub fn nudge(toward: Direction) {
   piece = @selected else return
   _ = make(step(piece, toward, @shown else return), :moving(piece))
+}
+
+// A refusal leaves a new thing waiting for its place.
+pub fn put(at: Point) {
+  piece = @selected else return
+  if make(:move(piece, at), :moving(piece)) { end_streak() }
 }
 
 pub fn remove_selected() {

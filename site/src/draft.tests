@@ -140,6 +140,16 @@ test "two tabs share the draft, and neither's Undo takes back the other's work" 
   expect second.count(css(".board")) == 0
 }
 
+test "a thing that another tab removes is no longer picked" {
+  (first, second) = (open_muted(), open_muted())
+  build(first)
+  first.click("Add rock")
+  build(second)
+  second.press_in("Rock at 3, −1", "delete")
+  first.press("up")
+  expect first.is_disabled("Move up") and first.count(css(".hazard")) == 1
+}
+
 test "if the browser can't keep a level, a reload still finds its draft" {
   tab = open_muted()
   build(tab)

@@ -12,6 +12,20 @@ pub fn row(y: Int) -> F64 { F64(-y) * row_height }
 pub fn spot_of(point: Point) -> Spot { Spot { x: column(point.x), y: row(point.y) } }
 pub fn spots_of(span: Span) -> List<Spot> { span.joints.map(joint => spot_of(joint)) }
 
+pub fn nearest_point(spot: Spot) -> Point {
+  Point { x: whole(spot.x / column(1)), y: whole(spot.y / row(1)) }
+}
+
+// The nearest point of the grid of triangles, in the nearest row.
+pub fn nearest_corner(spot: Spot) -> Point {
+  y = nearest_point(spot).y
+  Point { x: y + 2 * whole((spot.x - column(y)) / column(2)), y }
+}
+
+fn whole(number: F64) -> Int {
+  number.round().to_int() else panic("that's nowhere on a screen")
+}
+
 // Clockwise, as SVG measures a rotation.
 pub fn Spot.degrees_to(self, other: Spot) -> F64 { (other.y - @y).atan2(other.x - @x).to_degrees() }
 

@@ -13,12 +13,21 @@ import ./replay
 import ./session
 import ./snail { Postie }
 import ./span { Point, Span }
-import ./spot { column, row }
+import ./spot { Spot, column, row }
 import ./swing { resting }
 
 pub data Frame { left: F64, top: F64, width: F64, height: F64 }
 
 pub fn Frame.view_box(self) -> Text { "{@left} {@top} {@width} {@height}" }
+
+// Where a pointer is in the picture, which is centered in its element and as large as will fit.
+pub fn Frame.spot_under(self, event: PointerEvent) -> Spot {
+  scale = min(event.width / @width, event.height / @height)
+  Spot {
+    x: @left + @width / 2.0 + (event.x - event.width / 2.0) / scale,
+    y: @top + @height / 2.0 + (event.y - event.height / 2.0) / scale,
+  }
+}
 
 // It holds every shape that the span can rest in. The scenery runs on outside it.
 pub fn frame_of(level: Level) -> Frame {

@@ -3,6 +3,7 @@ import icons { Icon }
 import widgets/dialog
 import ./bead { BeadIcon }
 import ./board { Board }
+import ./carry
 import ./changes { Direction, label_of }
 import ./commands
 import ./design { Design, Layout, Sort }
@@ -11,7 +12,9 @@ import ./level { Chapter }
 import ./span { Bend, signed }
 import ./verdict { Verdict }
 
-pub view Workshop(design: Design) {
+pub view Workshop(drafted: Design) {
+  design = carry.preview(drafted)
+
   <div class="canvas"><Board design={design}/></div>
   <section class="bench" aria-label="Workshop">
     <Report/>
@@ -56,7 +59,11 @@ view Report() {
 
 fn guidance() -> Str {
   if draft.selected is none { return "Add a thing, or pick one in the picture." }
-  "Move it with the arrows."
+  if draft.is_placing {
+    return "Press where it goes in the picture, or use the arrows."
+  }
+
+  "Drag it, or use the arrows."
 }
 
 view Things(layout: Layout) {

@@ -44,7 +44,7 @@ test "a level that's built plays like any other, and leaves the one that it was 
 fn expect_undone(tab: BrowserTab) {
   expect tab.is_disabled("Save")
   tab.click("Undo")
-  expect verdict(tab) == "Par 4" and tab.count(css(".missed, .contact")) == 0
+  expect verdict(tab) == "Par 4" and tab.count(css(".barred, .contact")) == 0
   expect tab.is_enabled("Save") and tab.is_disabled("Undo")
 }
 
@@ -53,16 +53,16 @@ test "a draft that can't be won says why, marks where, and can't be saved" {
   build(tab)
   add_at(tab, "parcel", 2, 2)
   expect verdict(tab) == "The tip can never get there."
-  expect tab.attribute(css(".missed"), "transform") == "translate(100.0,-173.2)"
+  expect tab.attribute(css(".barred"), "transform") == "translate(100.0,-173.2)"
   expect_undone(tab)
 
   add_at(tab, "parcel", 6, 0)
-  expect verdict(tab) == "There's no way across." and tab.count(css(".missed")) == 0
+  expect verdict(tab) == "There's no way across." and tab.count(css(".barred")) == 0
   expect_undone(tab)
 
   tab.press_in("Mast at 5, −1", "up")
   expect verdict(tab) == "The tip can never get there."
-  expect tab.attribute(css(".missed"), "transform") == "translate(400.0,0.0)"
+  expect tab.attribute(css(".barred"), "transform") == "translate(400.0,0.0)"
   expect_undone(tab)
 
   steer(tab, 1, 1)
@@ -77,9 +77,9 @@ test "every parcel that's out of reach is marked, along with the landing" {
   add_at(tab, "parcel", 2, 2)
   add_at(tab, "parcel", -3, -1)
   tab.press_in("Mast at 5, −1", "up")
-  expect tab.count(css(".missed")) == 3
+  expect tab.count(css(".barred")) == 3
   for place in ["2, 2", "−3, −1", "8, 0"] {
-    expect tab.count(css(".missed[aria-label='Out of reach at {place}']")) == 1
+    expect tab.count(css(".barred[aria-label='Out of reach at {place}']")) == 1
   }
 }
 

@@ -1,0 +1,135 @@
+// Page tests of building with a mouse or a finger. They run in Chromium.
+import test_tabs { BrowserTab, css, open_blank_tab }
+import ./helpers { build, complaint, open_level, pieces, selection, verdict }
+
+with test_tabs
+
+data Hand { tab: BrowserTab, is_finger: Bool }
+
+// A finger on a small phone, or a mouse in a wide window.
+fn open_workshop(level: Str) -> Hand {
+  is_finger = each(true, false)
+  tab = open_blank_tab()
+  if is_finger { tab.add_touch_screen() }
+  tab.visit("/")
+  if is_finger { tab.resize(360, 640) } else { tab.resize(1280, 720) }
+  open_level(tab, level)
+  build(tab)
+  Hand { tab, is_finger }
+}
+
+fn Hand.press(self, x: Int, y: Int) {
+  at = spot_of(Point { x, y })
+  if @is_finger { return @tab.finger_down(css(".board"), at.x, at.y) }
+  @tab.point_at(css(".board"), at.x, at.y)
+  @tab.pointer_down()
+}
+
+fn Hand.slide(self, x: Int, y: Int) {
+  at = spot_of(Point { x, y })
+  if @is_finger { return @tab.finger_move(css(".board"), at.x, at.y) }
+  @tab.point_at(css(".board"), at.x, at.y)
+}
+
+fn Hand.lift(self) {
+  if @is_finger { @tab.finger_up() } else { @tab.pointer_up() }
+}
+
+fn Hand.tap(self, x: Int, y: Int) {
+  @press(x, y)
+  @lift()
+}
+
+fn Hand.drag(self, from: (Int, Int), to: (Int, Int)) {
+  @press(from.0, from.1)
+  @slide(to.0, to.1)
+  @lift()
+}
+
+test "a new thing goes where the picture is pressed, even on another, as one change" {
+  set_time_limit(120s)
+  hand = open_workshop("First Stretch")
+  tab = hand.tab
+  tab.click("Add parcel")
+  hand.tap(4, 2)
+  expect complaint(tab) == "Each parcel, and the landing, needs a point of its own."
+  hand.tap(-1, 3)
+  expect verdict(tab) == "Par 7" and complaint(tab) == ""
+  tab.click("Add airship")
+  hand.tap(4, 2)
+  expect pieces(tab)
+    == ["Mast at 5, −1", "Airship at 4, 2", "Landing at 8, 0", "Parcel at 4, 2", "Parcel at −1, 3"]
+
+  hand.tap(-4, 1)
+  expect selection(tab) == "Nothing picked"
+  hand.tap(5, -2)
+  tab.click("Remove")
+  expect pieces(tab)[..2] == ["Airship at 4, 2", "Landing at 8, 0"]
+  for _ in 0..3 { tab.click("Undo") }
+  expect verdict(tab) == "Par 4" and tab.is_disabled("Undo")
+}
+
+test "each drag is one change, and one that's past a limit isn't made" {
+  set_time_limit(120s)
+  hand = open_workshop("First Stretch")
+  tab = hand.tab
+
+  // The mast is held a row below its top.
+  hand.drag((5, -2), (1, 0))
+  expect selection(tab) == "Mast at 1, 1" and verdict(tab) == "The span starts touching something."
+  hand.drag((1, 0), (3, -2))
+  hand.drag((8, 0), (14, 2))
+  moved: List<Text> = ["Mast at 3, −1", "Landing at 14, 2", "Parcel at 4, 2"]
+  expect pieces(tab) == moved
+
+  hand.press(4, 2)
+  hand.slide(5, 3)
+  hand.slide(4, 4)
+  expect tab.count(css("[aria-label='Not allowed at 4, 4']")) == 1
+  hand.lift()
+  expect pieces(tab) == moved and complaint(tab) == "Everything has to be below the wire."
+  for _ in 0..2 { tab.click("Undo") }
+  expect pieces(tab) == ["Mast at 1, 1", "Landing at 8, 0", "Parcel at 4, 2"]
+}
+
+test "a drag that's called off changes nothing" {
+  set_time_limit(120s)
+  hand = open_workshop("First Stretch")
+  hand.press(4, 2)
+  hand.slide(0, 2)
+  if hand.is_finger {
+    hand.tab.cancel_touch()
+  } else {
+    hand.tab.press("escape")
+    hand.lift()
+  }
+
+  expect pieces(hand.tab)[2] == "Parcel at 4, 2" and hand.tab.is_disabled("Undo")
+}
+
+fn expect_in_view(tab: BrowserTab, width: Int, height: Int) {
+  expect not tab.overflows_horizontally(css("html, .fields, .actions"))
+  expect tab.bounding_box(css(".board")).height >= 240.0
+  for box in tab.bounding_boxes(css("main, .board, .verdict, .note, .movers, .actions")) {
+    expect box.x >= 0.0 and box.x + box.width <= F64(width)
+    expect box.y >= 0.0 and box.y + box.height <= F64(height)
+  }
+}
+
+test "the picture and the verdict are in view together while a parcel is being moved" {
+  set_time_limit(120s)
+  hand = open_workshop("Last Post")
+  tab = hand.tab
+  for (width, height) in [(360, 640), (844, 390), (820, 1100), (1280, 720)] {
+    tab.resize(width, height)
+    board = tab.bounding_box(css(".board"))
+    hand.press(7, -3)
+    hand.slide(4, -2)
+    expect selection(tab) == "Parcel at 4, −2"
+    expect_in_view(tab, width, height)
+    hand.lift()
+    tab.click("Add parcel")
+    expect tab.bounding_box(css(".board")) == board
+    tab.click("Undo")
+  }
+}
