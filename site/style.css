@@ -15,8 +15,9 @@
 
 body { background: var(--panel) }
 h1, h2, h3, p, dl { margin: 0 }
-button:not(.plain, .primary, .ghost) { background: #ffffff18 }
-button:not(.plain, .primary, .ghost):hover:enabled { background: #ffffff2c }
+button:not(.plain, .primary, .ghost, .danger) { background: #ffffff18 }
+button:not(.plain, .primary, .ghost, .danger):hover:enabled { background: #ffffff2c }
+dialog.confirm { background: var(--panel); overflow-wrap: anywhere }
 
 /* Each bend has one color, wherever it's shown. */
 .bend-up { --bend: #ffb23e }

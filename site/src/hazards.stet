@@ -31,7 +31,8 @@ view Boat(height: F64, ...g) {
     <path class="rigging" d="M -48 {deck} L 0 10 L 52 {deck}"/>
     <path class="pennant" d="M 2 -12 l 32 9 l -32 9 Z"/>
     <rect class="timber" x="-5" y="-14" width="10" height={height} rx="5"/>
-    for sail in 0..sails {
+    // A mast that's one row tall has no room for a sail.
+    for sail in 0..sails if sail_height > 12.0 {
       <Sail height={sail_height - 12.0} transform="translate(0 {34.0 + sail_height * F64(sail)})"/>
     }
     <path

@@ -45,7 +45,7 @@ pub view PlanCard() {
     if chalk.sketch is some(sketch) and session.recipe is some(recipe) {
       <Heading sketch={sketch}/>
       <Steps bends={recipe.order} done={recipe.already_in} marks_next={recipe.prospect == :direct}/>
-      <p class="instruction">{instruction(recipe)}</p>
+      <p class="instruction">{instruction(recipe, sketch.target)}</p>
     } else {
       <p class="invitation">"Pick a parcel or the landing, to sketch a shape that reaches it."</p>
     }
@@ -78,9 +78,11 @@ pub view Steps(bends: [Bend], done: Int, marks_next: Bool = true) {
   </ol>
 }
 
-fn instruction(recipe: Recipe) -> Text {
+fn instruction(recipe: Recipe, target: Point) -> Text {
   left = recipe.order.size - recipe.already_in
   match recipe.prospect {
+    :direct if left == 0 and session.game.waiting.has(target) =>
+      "The span starts in this shape, but only a move hooks it."
     :direct if left == 0 => "The span is in this shape now."
     :direct if recipe.already_in == 0 => "Feed these in order. The tip's bend goes in first."
     :direct => "{recipe.already_in} already in, and {left} to go."

@@ -1,8 +1,10 @@
 // Page tests of different screens, and of unplanned use.
 import test_tabs { BrowserTab, css, open_blank_tab }
 import ./attempt { Attempt }
+import ./design { Proposal, design_of }
 import ./helpers { open_level, open_muted, play, tally }
 import ./levels { levels }
+import ./link { write_link }
 import ./playable { built_in }
 import ./shapes { Prospect }
 import ./span { Bend }
@@ -85,6 +87,21 @@ test "at 360 by 640, a sketch is in view with the picture and the feed buttons, 
   }
 
   expect instructions.has("This shape can't be made from here. Try another, or Undo.")
+}
+
+test "at 360 by 640, the widest name leaves room for a sketch and the Levels button" {
+  set_time_limit(120s)
+  tab = open_blank_tab()
+  if each(true, false) { tab.add_touch_screen() }
+  name = "W".repeat(30)
+  tab.visit("/#{write_link(Proposal { ..design_of(levels[14]), name })}")
+  tab.resize(360, 640)
+  tab.click("The landing")
+  expect_sketch_in_view(tab)
+  expect not tab.bounding_box(css("h2")).overlaps(tab.bounding_box("Levels"))
+  tab.click("Levels")
+  tab.click("Delete {name}")
+  expect not tab.overflows_horizontally(css("dialog"))
 }
 
 test "a dead end's message doesn't move the buttons" {

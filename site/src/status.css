@@ -1,7 +1,9 @@
 hgroup { display: grid; gap: 0.15rem }
 .eyebrow, dt { color: #a9c4ae; font-size: 0.72rem; font-weight: 600; letter-spacing: 0.09em; text-transform: uppercase }
 h2 { font: 700 2rem/1.15 var(--font-heading) }
+h2.chosen-name { font-size: 1.6rem; overflow-wrap: anywhere }
 .advice { min-height: 2lh; color: #cfe0cd }
+.advice:empty { display: none }
 
 .tally { display: grid; grid-template-columns: repeat(3, 1fr); gap: 0; padding: 0.55rem 0; border-block: 1px solid #ffffff22; text-align: center }
 .tally div { display: block }
@@ -16,6 +18,7 @@ dd { margin: 0; font: 700 1.45rem var(--font-heading); font-variant-numeric: lin
 @media (orientation: portrait), (max-height: 640px) {
   hgroup { gap: 0 }
   h2 { font-size: 1.4rem }
+  h2.chosen-name { margin-right: 6.2rem; font-size: 1.05rem }
   .advice { min-height: 0; font-size: 0.87rem; line-height: 1.3 }
   .tally { padding: 0 0 0.3rem; border: 0; display: flex; gap: 1.25rem }
   .tally div { display: flex; align-items: baseline; gap: 0.4rem }

@@ -15,7 +15,7 @@ pub view LevelHeading() {
         :yours(_) => "One of your levels"
       }
     </p>
-    <h2>{session.level.name}</h2>
+    <h2 class.chosen-name={session.playable.origin is :yours(_)}>{session.level.name}</h2>
     <p class="advice">{session.level.advice}</p>
   </hgroup>
 }

@@ -93,6 +93,8 @@ test "a draft survives a reload, and a parcel under the tip is hooked only by a 
   expect pieces(tab)[2..] == ["Parcel at 4, 2", "Parcel at 3, 3"]
   tab.click("Save")
   expect tally(tab)[2] == "0 of 2"
+  tab.click("Parcel 2")
+  expect tab.is_visible("The span starts in this shape, but only a move hooks it.")
   play(tab, "-")
   expect tally(tab)[2] == "1 of 2"
 }
