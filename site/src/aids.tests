@@ -13,10 +13,21 @@ test "each move that's allowed has a preview of where it leads" {
     == "0.0,0.0 100.0,0.0 150.0,-86.6 100.0,-173.2"
   expect tab.attribute(css(".bend-down > .route"), "points")
     == "0.0,0.0 50.0,86.6 150.0,86.6 200.0,0.0"
-  expect tab.attribute(css(".preview.bend-down .bead"), "transform")
+  expect tab.attribute(css(".preview-end.bend-down .bead"), "transform")
     == "translate(200.0,0.0) scale(0.75)"
   play(tab, "---")
   expect tab.count(css(".preview")) == 2 and tab.count(css(".preview.bend-down")) == 0
+}
+
+test "a preview's end and a sketch's numbers are over the caterpillar, and hide none of its joints" {
+  tab = open_muted()
+  tab.click("The landing")
+  expect tab.count(css(".caterpillar ~ * .preview-end")) == 3
+  expect tab.texts(css(".caterpillar ~ .numbers text")) == ["4", "3", "2", "1"]
+
+  // Straight ends just where the head is now.
+  expect tab.attribute(css(".preview-end.bend-straight .bead"), "transform")
+    == "translate(130.0,-279.8) scale(0.75)"
 }
 
 test "following the hints from a poor start wins in as many moves as the first one said" {
@@ -59,7 +70,7 @@ test "picking a parcel sketches the shapes that reach it, one after another" {
   tab.press_in("Parcel 1", "enter")
   expect tab.texts(css(".plan h3")) == ["Shape 3 of 3"]
   expect tab.texts(css(".steps li")) == ["Down", "Straight", "Up"]
-  expect tab.texts(css(".outline text")) == ["3", "2", "1"]
+  expect tab.texts(css(".numbers text")) == ["3", "2", "1"]
   expect tab.count(css(".outline [transform='translate(100.0,-173.2)'] .bend-down")) == 1
   expect tab.texts(css(".instruction")) == ["Feed these in order. The tip's bend goes in first."]
 

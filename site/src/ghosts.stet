@@ -3,7 +3,7 @@ import ./bead { Bead }
 import ./game { Game }
 import ./session { Refusal }
 import ./span { Bend, Point, Span }
-import ./spot { polyline, spot_of, spots_of }
+import ./spot { Spot, polyline, spot_of, spots_of }
 
 // An outline leaves out the tail, which never moves.
 pub fn outline(span: Span) -> Text { polyline(spots_of(span)[1..]) }
@@ -16,7 +16,19 @@ pub view Previews(game: Game) {
       <g class="preview bend-{bend.name}">
         <polyline class="casing" points={outline(next.span)}/>
         <polyline class="route" points={outline(next.span)}/>
-        <Bead bend={bend} transform="{spot_of(next.span.tip()).placed()} scale(0.75)"/>
+      </g>
+    }
+  </g>
+}
+
+// These go over the caterpillar. One that's on a joint moves aside, so as not to hide that in turn.
+pub view PreviewEnds(game: Game) {
+  <g class="previews" aria-hidden="true">
+    for bend in Bend.all {
+      tip = (game.after(bend) else continue).span.tip()
+      aside = if game.span.joints.has(tip) { Spot { x: -20.0, y: -20.0 } } else { Spot { x: 0.0, y: 0.0 } }
+      <g class="preview-end bend-{bend.name}">
+        <Bead bend={bend} transform="{(spot_of(tip) + aside).placed()} scale(0.75)"/>
       </g>
     }
   </g>

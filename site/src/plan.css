@@ -5,7 +5,7 @@
   .target:hover { fill: #ffffff38; stroke: #ffffffb0 }
 }
 
-.outline { pointer-events: none }
+.outline, .numbers { pointer-events: none }
 .chalk { fill: none; stroke: var(--chalk); stroke-width: 20; stroke-linecap: round; stroke-linejoin: round; opacity: 0.42 }
 .aim { fill: none; stroke: var(--chalk); stroke-width: 5 }
 text { fill: white; stroke: #401a8c; stroke-width: 7; stroke-linejoin: round; paint-order: stroke; font: 700 26px var(--font-sans); text-anchor: middle }

@@ -26,7 +26,6 @@ pub view Target(at: Point, label: Str) {
   />
 }
 
-// Its hinges are numbered in the order that their bends are fed.
 pub view Outline(shape: Span) {
   <g class="outline" aria-hidden="true">
     <polyline class="chalk" points={outline(shape)}/>
@@ -34,8 +33,18 @@ pub view Outline(shape: Span) {
     for hinge, bend in shape.bends key hinge {
       <g transform={spot_of(shape.joints[hinge + 1]).placed()}>
         <Bead bend={bend} transform="scale(0.8)"/>
-        <text x="22" y="38">{shape.bends.size - hinge}</text>
       </g>
+    }
+  </g>
+}
+
+// A sketch's hinges are numbered in the order that their bends are fed, over the caterpillar.
+pub view Numbers(shape: Span) {
+  <g class="numbers" aria-hidden="true">
+    for hinge in 0..shape.bends.size {
+      <text x="22" y="38" transform={spot_of(shape.joints[hinge + 1]).placed()}>
+        {shape.bends.size - hinge}
+      </text>
     }
   </g>
 }

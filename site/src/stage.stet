@@ -2,12 +2,12 @@
 import ./backdrop { Backdrop }
 import ./caterpillar { Caterpillar }
 import ./chalk
-import ./ghosts { ContactMark, Previews, RefusedShape }
+import ./ghosts { ContactMark, PreviewEnds, Previews, RefusedShape }
 import ./gorge { Banks, Patterns, Water }
 import ./hazards { Hazards }
 import ./level { Level, tower_edge }
 import ./motion
-import ./plan { Outline, Target }
+import ./plan { Numbers, Outline, Target }
 import ./post { Landing, WaitingParcel }
 import ./replay
 import ./session
@@ -40,6 +40,8 @@ pub fn frame_of(level: Level) -> Frame {
 }
 
 pub view Stage() {
+  live shows_previews = motion.is_at_rest and not replay.is_on
+
   (level, game) = (session.level, session.game)
   hinges = game.span.bends.map(bend => bend.label).join(", ")
 
@@ -59,10 +61,12 @@ pub view Stage() {
       <WaitingParcel at={parcel} is_collected={not game.waiting.has(parcel)}/>
     }
     if session.refusal is some(refusal) { <RefusedShape span={game.span} refusal={refusal}/> }
-    if motion.is_at_rest and not replay.is_on { <Previews game={game}/> }
+    if @shows_previews { <Previews game={game}/> }
     if chalk.sketch is some(sketch) { <Outline shape={sketch.shape()}/> }
     <MovingParts/>
     <Postie game={game} load={level.parcels.size - game.waiting.size}/>
+    if @shows_previews { <PreviewEnds game={game}/> }
+    if chalk.sketch is some(sketch) { <Numbers shape={sketch.shape()}/> }
     if not game.is_won() and not replay.is_on { <Targets level={level} waiting={game.waiting}/> }
     if session.refusal is some(refusal) {
       <ContactMark at={refusal.contact.at} key={refusal.bend}/>
