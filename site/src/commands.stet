@@ -26,7 +26,7 @@ pub fn key_for(id: Action) -> Keys {
 pub type Edit = nudge(Direction) | remove | let_go | undo
 
 pub const edits: List<Command<Edit>> = [
-  Command { id: :nudge(:left), label: "Move it left", keys: "left" },
+  Command { id: :nudge(:left), label: "Move a thing left", keys: "left" },
   Command { id: :nudge(:right), label: "Move it right", keys: "right" },
   Command { id: :nudge(:up), label: "Move it up", keys: "up" },
   Command { id: :nudge(:down), label: "Move it down", keys: "down" },

@@ -1,6 +1,7 @@
 .help { width: min(34rem, 100vw - 1.5rem); max-width: none; background: var(--panel) }
 header { display: flex; align-items: center }
 h2 { flex: 1; font: 700 1.7rem var(--font-heading) }
+h3 { margin-block: 1rem 0.5rem; color: #b7e678; font: italic 700 1.1rem var(--font-heading) }
 ul { display: grid; gap: 0.3rem; margin: 0; padding-inline-start: 1.2rem }
 li { margin: 0 }
 

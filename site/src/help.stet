@@ -3,7 +3,7 @@ import icons { Icon }
 import widgets/dialog { Dialog }
 import widgets/shortcuts
 import ./bead { BeadIcon }
-import ./commands { commands }
+import ./commands { commands, edits }
 import ./span { Bend, Span, written }
 
 pub view Help(on.close) {
@@ -28,7 +28,31 @@ pub view Help(on.close) {
       <li>"Par is the fewest moves possible, and earns three stars."</li>
     </ul>
     <shortcuts.Sheet class="keys" commands={commands}/>
+    <WorkshopHelp/>
   </Dialog>
+}
+
+view WorkshopHelp() {
+  <h3>"The workshop"</h3>
+  <ul>
+    <li>
+      "“Build a level”, under Levels, starts a draft as a copy of the open level. The draft is kept until you save or discard it."
+    </li>
+    <li>
+      "Add a thing, and press where it goes. Drag a thing to move it, or Tab to it and use the arrow keys. Press a hinge's bead to change its bend."
+    </li>
+    <li>
+      "A place is a column and a row, and the first hinge is at 0, 0. Parcels and the landing go on the dots."
+    </li>
+    <li>
+      "After each change, the workshop gives the par, or says why the level can't be won. Only a draft with a par can be saved."
+    </li>
+    <li>
+      "Saving adds it to Your levels. If that layout is already there, just its name and sky change. Its stars don't count toward the 45."
+    </li>
+    <li>"“Share” gives a link that adds the level to a friend's list."</li>
+  </ul>
+  <shortcuts.Sheet class="keys" commands={edits.filter(command => command.keys != "backspace")}/>
 }
 
 view Example() {
