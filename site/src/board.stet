@@ -72,7 +72,9 @@ view Grid(layout: Layout) {
   <g class="grid" aria-hidden="true">
     <path class="casing" d={points}/>
     <path d={points}/>
-    for x in -4..15 by 2 { <text x={column(x)} y={row(layout.water_row) + 50.0}>{signed(x)}</text> }
+    for x in -4..15 by 2 {
+      <text x={column(x)} y={row(layout.water_row) + 50.0}>{signed(x)}</text>
+    }
     for y in layout.water_row..=layout.wire_row {
       <text x={column(-7)} y={row(y) + 10.0}>{signed(y)}</text>
     }

@@ -134,6 +134,19 @@ pub const key_prefix = "yours/"
 // What a player's level has its best and its attempt saved under.
 pub fn Layout.key(self) -> Text { key_prefix + json.encode(@sorted()) }
 
+// Two layouts share a best and an attempt only if they're the same but for the order of things.
+pub proof fn keys_tell_layouts_apart(a: Layout, b: Layout) {
+  claim if are_alike(a, b) { a.key() == b.key() }
+  claim if a.key() == b.key() {
+    json.try_decode<Layout>(json.encode(a.sorted())) == a.sorted()
+      and a.is_like(b)
+      and are_alike(a, b)
+  }
+
+  prove a.key()[key_prefix.size..] == json.encode(a.sorted())
+  prove b.key()[key_prefix.size..] == json.encode(b.sorted())
+}
+
 fn Thing.obstacle(self) -> Obstacle? {
   match @sort {
     :parcel => none

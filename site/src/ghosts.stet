@@ -26,7 +26,11 @@ pub view PreviewEnds(game: Game) {
   <g class="previews" aria-hidden="true">
     for bend in Bend.all {
       tip = (game.after(bend) else continue).span.tip()
-      aside = if game.span.joints.has(tip) { Spot { x: -20.0, y: -20.0 } } else { Spot { x: 0.0, y: 0.0 } }
+      aside = if game.span.joints.has(tip) {
+        Spot { x: -20.0, y: -20.0 }
+      } else {
+        Spot { x: 0.0, y: 0.0 }
+      }
       <g class="preview-end bend-{bend.name}">
         <Bead bend={bend} transform="{(spot_of(tip) + aside).placed()} scale(0.75)"/>
       </g>

@@ -119,7 +119,7 @@ pub fn steer(tab: BrowserTab, x: Int, y: Int) {
     [column, row] = numbers.filter_map(word => word.to_int()) else panic("nothing is selected")
     if (column, row) == (x, y) { return }
     tab.press(
-      if row < y { "up" } else if row > y { "down" } else if column < x { "right" } else { "left" },
+      if row < y { "up" } else if row > y { "down" } else if column < x { "right" } else { "left" }
     )
   }
 

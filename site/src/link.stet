@@ -19,3 +19,6 @@ pub fn read_link(text: Str) -> Design? {
 }
 
 fn checksum(encoded: Str) -> Text { "{crc.crc32(0, encoded)}" }
+
+// A link opens exactly the level that was shared.
+pub proof fn opens_what_was_shared(design: Design) { claim read_link(write_link(design)) == design }

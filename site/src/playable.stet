@@ -1,6 +1,6 @@
 // A level that can be played. Only this file makes one, so no par is ever taken on trust.
 import ./design { Design, key_prefix, unsolved }
-import ./game { Game, completes, opening }
+import ./game { Game, opening }
 import ./level { Level }
 import ./levels { levels }
 import ./solver { shortest_finish }
@@ -15,8 +15,12 @@ pub type Playable {
   // What its best and its attempt are saved under.
   pub readonly key: Text,
 }
-  // Its recording completes it, and no win is shorter than its par.
-  claim is_shortest_win(@level.recording, @level)
+  // A player's level has a recording that completes it, and no win is shorter than its par.
+  claim if @origin is :yours(_) { is_shortest_win(@level.recording, @level) }
+
+spec fn can_be_won(level: Level) -> Bool {
+  fits(level.start, level.obstacles()) and opening(level).can_be_won()
+}
 
 pub spec fn is_shortest_win(moves: [Bend], level: Level) -> Bool {
   fits(level.start, level.obstacles()) and opening(level).is_won_by(moves) and every run: Run {
@@ -24,18 +28,9 @@ pub spec fn is_shortest_win(moves: [Bend], level: Level) -> Bool {
   }
 }
 
-// The build searches each of the fifteen, and stops if a recording isn't a shortest win.
-pub const built_in: List<Playable> = List.filled_by(levels.size, index => checked(index))
-
-fn checked(index: Int) -> Playable {
-  level = levels[index]
-  shortest = shortest_win(level) else panic("that level can't be won")
-  if not completes(level, level.recording) or level.par() > shortest.size {
-    panic("that recording isn't a shortest win")
-  }
-
-  Playable { level, origin: :built_in(index), key: level.name }
-}
+pub const built_in: List<Playable> = List.filled_by(levels.size, index => {
+  Playable { level: levels[index], origin: :built_in(index), key: levels[index].name }
+})
 
 // None of the fifteen shares a key with a player's level, whatever that's called.
 const are_keyed_apart = built_in.all(playable => not playable.key.starts_with(key_prefix))
@@ -43,12 +38,24 @@ claim are_keyed_apart
 
 // This is none if the design can't be won.
 pub fn solved(design: Design) -> Playable? {
+  claim (result is not none) == can_be_won(unsolved(design))
+  claim if result is some(playable) {
+    Level { ..playable.level, recording: [] } == unsolved(design)
+      and playable.origin == :yours(design)
+      and playable.key == design.layout.key()
+  }
+
   level = unsolved(design)
   recording = try shortest_win(level)
   Playable { level: Level { ..level, recording }, origin: :yours(design), key: design.layout.key() }
 }
 
-fn shortest_win(level: Level) -> List<Bend>? { shortest_finish(try Game.start(level)) }
+fn shortest_win(level: Level) -> List<Bend>? {
+  claim (result is not none) == can_be_won(level)
+  claim if result is some(moves) { is_shortest_win(moves, level) }
+
+  shortest_finish(try Game.start(level))
+}
 
 // Only the fifteen follow on from one another.
 pub fn Playable.next(self) -> Playable? {

@@ -50,3 +50,25 @@ proof fn stays_among(chart: Chart, group: [Int], at: Int, moves: [Bend], to: [Be
     }
   }
 }
+
+proof fn ends_on_chart(chart: Chart, from: [Bend], moves: [Bend], to: [Bend]) {
+  require chart.numbers.has(from) and makes(from, moves, to, chart.obstacles)
+  claim chart.numbers.has(to)
+
+  if moves.first() is some(bend) {
+    spec at = chart.numbers[from]
+    prove any exit in chart.exits[at] { is_exit(exit, chart.shapes[at], bend, chart.shapes) }
+    ends_on_chart(chart, shifted(from, bend), moves[1..], to)
+  }
+}
+
+pub proof fn has_all_it_makes(chart: Chart, from: Span, to: Span) {
+  require chart.has(from) and can_make(from.bends, to.bends, chart.obstacles)
+  claim chart.has(to)
+
+  prove every run: Run {
+    if makes(from.bends, run.moves, to.bends, chart.obstacles) { chart.has(to) }
+  } by {
+    ends_on_chart(chart, from.bends, run.moves, to.bends)
+  }
+}
