@@ -3,7 +3,7 @@ import json
 import test_tabs { BrowserTab, css, open_blank_tab }
 import ./design { Proposal }
 import ./helpers {
-  copy_link, delete, heading, open_level, open_muted, open_with, play, tally, your_levels,
+  build, copy_link, delete, heading, open_level, open_muted, open_with, play, tally, your_levels,
 }
 import ./samples { detour, first_stretch_with, thing }
 import ./shelf
@@ -28,8 +28,11 @@ fn follow(link: Str, browser: Str = "tab") -> BrowserTab {
 
 test "a link opens just that level in another browser, and acts once" {
   name = "Zoë & Co. #1 <b>100%"
-  mine = open_with([Proposal { ..detour(), name }])
-  open_level(mine, name)
+  mine = open_with([detour()])
+  open_level(mine, "Detour")
+  build(mine)
+  mine.type("Name", name)
+  mine.click("Save")
   link = copy_link(mine, name)
   expect link.starts_with("http") and local(link).starts_with("/#")
   play(mine, "-^^----")
