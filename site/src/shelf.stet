@@ -7,12 +7,13 @@ pub Shelf is Json { is_saved = true }
 
 // A level that can't be read is left out, and doesn't take the others with it.
 pub fn read_shelf(text: Str) -> Shelf? {
-  var shelf = Shelf {}
+  var by_key = Map<Text, Design>()
   for saved in (try json.try_decode<UnreadShelf>(text)).designs {
-    _ = shelf.receive(json.try_decode<Design>(saved.text()) else continue)
+    design = json.try_decode<Design>(saved.text()) else continue
+    _ = by_key.get_or_insert(design.layout.key(), design)
   }
 
-  shelf
+  Shelf { designs: by_key.values() }
 }
 
 data UnreadShelf { designs: List<RawJson> = [] }
