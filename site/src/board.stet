@@ -27,6 +27,7 @@ pub view Board(design: Design) {
   <svg
     id="board"
     tabindex="-1"
+    autofocus
     class="board {level.chapter.name}"
     viewBox={frame.view_box()}
     role="group"

@@ -107,6 +107,18 @@ test "a drag that's called off changes nothing" {
   expect pieces(hand.tab)[2] == "Parcel at 4, 2" and hand.tab.is_disabled("Undo")
 }
 
+test "the workshop opens with the focus on the picture, so that Tab goes to its first thing" {
+  set_time_limit(120s)
+  tab = open_workshop("First Stretch").tab
+  tab.press("tab")
+  expect tab.is_focused("Mast at 5, −1")
+}
+
+test "clicking about at random never breaks the workshop" {
+  set_time_limit(120s)
+  open_workshop("Market Day").tab.run_random_steps(60)
+}
+
 fn expect_in_view(tab: BrowserTab, width: Int, height: Int) {
   expect not tab.overflows_horizontally(css("html, .fields, .actions"))
   expect tab.bounding_box(css(".board")).height >= 240.0

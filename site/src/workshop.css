@@ -5,7 +5,7 @@
 .fields { display: grid; grid-template-columns: minmax(0, 1fr); align-content: start; gap: 1rem; overflow-y: auto }
 
 .report { display: grid; gap: 0.35rem }
-.verdict { display: flex; align-items: center; gap: 0.5rem; padding: 0.5rem 0.75rem; border: 2px solid; border-radius: 10px; outline: none; background: #4a3a0c; color: var(--gold); font-weight: 700 }
+.verdict { display: flex; align-items: center; gap: 0.5rem; padding: 0.5rem 0.75rem; border: 2px solid; border-radius: 10px; background: #4a3a0c; color: var(--gold); font-weight: 700 }
 .verdict.sound { background: #9bd45a1c; color: #b7e678 }
 
 /* It keeps its height, so that the buttons never move under a finger. */

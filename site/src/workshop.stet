@@ -40,14 +40,7 @@ view Report() {
   verdict = draft.verdict else return
 
   <div class="report">
-    <p
-      id="verdict"
-      class="verdict"
-      class.sound={verdict is :par(_)}
-      role="status"
-      tabindex="-1"
-      autofocus
-    >
+    <p class="verdict" class.sound={verdict is :par(_)} role="status">
       <Icon name={if verdict is :par(_) { icons.circle_check } else { icons.triangle_alert }}/>
       {words_for(verdict)}
     </p>
