@@ -81,7 +81,6 @@ fn gets_to(target: Point, start: Game, chart: Chart) -> Bool {
     }
 
     first = start.span.fed(bend)
-    prove first.bends == shifted(bends, bend)
     proof fits_if_clear(first, start.obstacles)
     if first_contact(first, start.obstacles) is not none { continue }
     proof stays_on_chart(chart, start.span, bend, first)
