@@ -21,7 +21,7 @@ It's written in Stet, whose pages are experimental. It has been tried only in Ch
 - After a win, "Next level" takes no press for 0.7 seconds, so that one press too many doesn't skip the result.
 
 ## The workshop
-"Build a level", in the list, starts a draft as a copy of the open level. It returns to that draft, in any tab and after a reload, until the draft is saved or discarded. "Discard" asks first.
+"Build a level", in the list, starts a draft as a copy of the open level. It returns to that draft, in any tab and after a reload, until the draft is saved or discarded. "Leave" goes back to the game and keeps it, and "Discard" asks first.
 
 A level has:
 - a name of 1 to 30 characters, not blank, and one of the three skies. A character is a Unicode code point, and a name of only spaces, of any width, is blank;
@@ -32,7 +32,8 @@ A level has:
 
 Each thing's place is strictly between the water and the wire, and from column −5 (0 for a mast or rock) to the landing's. A change that would break a limit isn't made, and the page says why.
 
-- A new thing appears on a free point, and the next press on the picture says where it goes. Drag a thing to move it, or select it and use the arrow keys or buttons. Delete removes it.
+- The name's field may be blank on the way to another name, but the draft can't be saved meanwhile.
+- A new thing appears on a free point, and the next press on the picture says where it goes. Drag a thing to move it, or pick it and use the arrow keys or buttons. The Delete key or the bin removes it.
 - Undo takes back one change, until the page is reloaded or another tab changes the draft. Adding a thing and placing it is one change, and so is a run of arrow presses on one thing, or of typing in the name.
 - After each change, the verdict is the first of these that applies: the span starts touching something, with the contact marked; the tip can never get to a parcel or the landing, with each of those marked (starting there doesn't count); there's no way across; or the par. Only a draft with a par can be saved.
 - Saving adds it to the end of "Your levels", and opens it. It plays like any other level, and its recording is a shortest win. Its stars don't count toward the 45, and winning it offers "See all levels".
@@ -50,6 +51,7 @@ The browser keeps your best results, one attempt for each level, your levels and
 - Each tab keeps the attempt that it's showing through a reload, whatever other tabs do. A new tab opens on the attempt that was last played or opened. So does a reloaded tab that opened with nothing saved, and hasn't yet made a move or opened a level.
 - A damaged attempt stops before its first move that the rules don't allow, or opens at the start if it can't be read. It costs no stars, and no other level's attempt.
 - An attempt that was saved before each level kept its own becomes its level's. If two tabs had one for the same level, the later is kept.
+- If the browser has no room for a level that's saved, its draft is kept.
 - No par or recording is saved, so each is worked out from the layout. One of your levels that can't be read, is past the limits or can't be won isn't listed, and costs no other.
 
 ## The rules, and how each is kept
@@ -61,28 +63,40 @@ A bend turns 60°, so every joint rests on a grid of triangles and the rules use
 - The water, the banks, the tower and the wire are solid just where the level has them, with the far bank level with the landing. No span is long enough to get around one.
 - Until the level is won, a move is refused exactly when its resting shape would touch something. The contact that's reported is a point where it does touch, and the game is left as it was.
 - A move that's made adds one to the count, and collects a parcel if and only if the tip rests on it. A level is won just when every parcel is collected and the tip is on the landing.
-- Every level's recording wins it, with no move refused and none left over. The build establishes this by playing them all.
+- Each of the fifteen levels' recordings wins it, with no move refused and none left over. The build establishes this by playing them all.
 - The search behind a hint finds moves that win, and no fewer would. It finds none just when the level can't be won, and so does the quicker search behind "There's no way across".
 - A sketch's shapes all reach its target, and it has every such shape that can be made on the level. Picking again goes to the next one. Picking and rubbing out change nothing but the sketch.
 - A recipe says to feed just when those bends are all allowed and make the shape, and then no fewer moves make it. It says that a shape is blocked only if it takes more moves than the span has hinges, and that it can't be made just when no moves make it.
 - When a target is first picked, the shapes that can be fed straight away come first, quickest first, and those that can't be made are last.
 - The player's game, and each one that Undo can bring back, is just where its counted moves lead on the level that's open. Undo brings back the game from before the last move or Restart, for up to 1,000 steps. No shape from another level is ever looked up in a level's chart.
 - A level opens after its saved moves, up to the first that the rules don't allow, or at its start if those win. So if the moves of a game that wasn't won are saved, it opens on that very game, with the same span, parcels and count. Undo takes those moves back one at a time, for up to 1,000 steps, and there's no sketch.
-- Saving one level's moves changes no other's, and no two levels share a name. Only the code for feeding, Undo and Restart can call the function that saves them, apart from the code that takes over an older page's attempt.
+- Saving one level's moves changes no other's, and no two of the fifteen share a name. Only the code for feeding, Undo and Restart can call the function that saves them, apart from the code that takes over an older page's attempt.
 - The function that saves a win can be given only an attempt that's won. Adding a win to the records never worsens that level's best or changes another's. The stars are as described above, and fewer moves never earn fewer.
+- Every draft, and every level that's built, linked or read from storage, is within the workshop's limits. A change is made just when its result keeps to them all.
+- One of your levels can be played just when it can be won. Its recording then completes it, and no win is shorter than its par.
+- The verdict is the first that applies. Its contact is a real one, it marks just the targets that no allowed moves bring the tip to, and its par is the fewest moves that win.
+- What's written in a link reads back as the very same name, sky and layout.
+- Two of your levels would share a best and an attempt just when their layouts are the same but for the order of things. None shares them with one of the fifteen.
+- Saving a level or taking one from a link changes no layout in the list, and no other level's name or sky. A new layout goes at the end. Removing a level, its best or its attempt leaves every other's. Only Delete can remove those, and only after a yes.
 
 **Where the proofs stop:**
-- They're about values, and end at session.stet and the views. That the page calls the right function and shows its answer is only tested.
+- They're about values, and end at session.stet, progress.stet, yours.stet, draft.stet and the views. That the page calls the right function and shows its answer is only tested.
 - They cover calls that return. That the searches end, and that their indexes are in range, isn't proved. An index is checked at run time, and so is the chart's limit of 31 parcels.
 - winning.stet says what a move and a win are, and the claims about the game and the searches are only as right as it is. The tests' model and survey don't use it.
 
 **Only tested:**
-- That par can't be beaten. A test runs the proved search on every level.
+- That par can't be beaten on the fifteen. A test runs the proved search on each.
+- That a draft's things become the right parcels and obstacles, that each change asks for the right thing, and which reason a refusal gives.
+- That a link which is cut short or altered is refused, and that a link acts once.
+- That the page gives each saved or deleted level's own key to the proved functions. A test has two tabs build, link, play and delete levels at random, and compares the list with a model.
+- The workshop's Undo, keys, mouse and touch, and that the draft is kept.
 - The size of each kind of hazard, that every target has a shape to sketch, and that of several contacts the one nearest the base is reported.
 - That every move, Undo and Restart is saved, and a refused move isn't. Reading what was saved is only tested too, whether it's whole, damaged or an older page's.
 - What the page shows and does: the drawn span, the contact's mark, the counts, the messages and their looks, a sketch's next bend, the list's marks, the recording, saving, the keys and the layouts. One test follows long mixed sessions with a model, and sees that no hint, mark or sketch outstays its position or level. Others have two tabs take turns, and see that no stray press leaves the level.
 
-The proved rules are tested too. Every shape on every level is compared with a model that uses trigonometry, and has its own banks, water, tower and wire. The searches are compared with a plain survey of the game at every position of every level, except that hints on Last Post are tried at one in twenty.
+The proved rules are tested too. Every shape on every level is compared with a model that uses trigonometry, and has its own banks, water, tower and wire. The searches are compared with a plain survey of the game at every position of every level, except that hints on Last Post are tried at one in twenty. The verdict is compared with that survey on 1,500 random drafts.
+
+The verdict's speed was measured by hand. The largest level that a random search found, with some 16,000 positions, takes about 0.15 seconds, and under one with the processor slowed six times. The list finds each of your levels' pars once a visit, and shows them as they come.
 
 A test sees that each hazard's drawing reaches to the ends of its rectangle. Beyond that, the artwork was matched to the obstacles by eye. The sound is run in a test, but nothing checks what it sounds like.
 
@@ -95,13 +109,16 @@ It's all in site/src. A file's styles and tests are beside it, under the same na
 | winning | What a move and a win are, for the claims alone |
 | clearance | The proof that checking grid points finds every contact, and no false one |
 | solver, chart, shapes | The searches behind hints, dead ends and sketches, with their lemmas in site/src/proofs |
+| design, changes, verdict | A player's level and its limits, the changes to a draft, and what the workshop says of it |
+| playable, shelf, link | A level with its par, the list of your levels, and a link's text |
 | attempt | The level that's open, with its game, history and sketch |
 | places | Each level's saved attempt, and where a level opens |
-| session, replay, chalk, motion, progress, sound, commands | The page's state |
+| session, replay, chalk, motion, progress, sound, commands, yours, draft, carry | The page's state |
 | spot, swing | Positions in the picture, at rest and during a swing |
 | stage, backdrop, gorge, hazards, caterpillar, bead, post, snail, ghosts | The picture |
-| app, status, controls, plan, result, picker, help | The panel and the dialogs |
+| app, status, controls, plan, result, picker, help, share | The panel and the dialogs |
+| workshop, board | The workshop's panel and picture |
 
-To add a level, add it to levels.stet. The proof fails unless its recording completes it, and a test fails unless that recording is a shortest one. Results and attempts are saved under a level's name, so don't rename one.
+To add a level, add it to levels.stet. The proof fails unless its recording completes it, and a test fails unless that recording is a shortest one. Results and attempts are saved under its name, so don't rename one. It has to be within the workshop's limits too, so that it can be copied. A player's level is saved and linked by its layout's JSON, so don't change how that's written.
 
-The page uses Stet's look, dialog, shortcuts, tooltips and icons. It leaves out toasts, since a refusal's message has to stay for as long as its mark does. It leaves out undo, since a claim can't see the games that its history holds.
+The page uses Stet's look, dialog, shortcuts, tooltips and icons, with toasts for a bad link and undo for the draft. A refusal isn't a toast, since its message has to stay for as long as its mark does. The game doesn't use undo, since a claim can't see the games that its history holds. The workshop leaves out sortable, which orders lists, and zoomable and gestures, where a drag or an arrow key pans the picture and here has to move a thing.
