@@ -77,7 +77,7 @@ A bend turns 60°, so every joint rests on a grid of triangles and the rules use
 - The verdict is the first that applies. Its contact is a real one, it marks just the targets that no allowed moves bring the tip to, and its par is the fewest moves that win.
 - What's written in a link reads back as the very same name, sky and layout.
 - Two of your levels would share a best and an attempt just when their layouts are the same but for the order of things. None shares them with one of the fifteen.
-- Saving a level or taking one from a link changes no layout in the list, and no other level's name or sky. A new layout goes at the end. Removing a level, its best or its attempt leaves every other's. Only Delete can remove those, and only after a yes.
+- Saving a level or taking one from a link changes no layout in the list, and no other level's name or sky. A new layout goes at the end. Removing a level, its best or its attempt leaves every other's. Only the code for Delete can call the functions that remove them, and only after a yes.
 
 **Where the proofs stop:**
 - They're about values, and end at session.stet, progress.stet, yours.stet, draft.stet and the views. That the page calls the right function and shows its answer is only tested.
