@@ -32,15 +32,25 @@ A level has:
 
 Each thing's place is strictly between the water and the wire, and from column −5 (0 for a mast or rock) to the landing's. A change that would break a limit isn't made, and the page says why.
 
-- The name's field may be blank on the way to another name, but the draft can't be saved meanwhile.
+- The name's field may be blank on the way to another name, but the draft can't be tried or saved meanwhile.
 - A new thing appears on a free point, and the next press on the picture says where it goes. Drag a thing to move it, or pick it and use the arrow keys or buttons. The Delete key or the bin removes it.
 - Undo takes back one change, until the page is reloaded or another tab changes the draft. Adding a thing and placing it is one change, and so is a run of arrow presses on one thing, or of typing in the name.
-- After each change, the verdict is the first of these that applies: the span starts touching something, with the contact marked; the tip can never get to a parcel or the landing, with each of those marked (starting there doesn't count); there's no way across; or the par. Only a draft with a par can be saved.
+- After each change, the verdict is the first of these that applies: the span starts touching something, with the contact marked; the tip can never get to a parcel or the landing, with each of those marked (starting there doesn't count); there's no way across; or the par. Only a draft with a par can be tried or saved.
 - Saving adds it to the end of "Your levels", and opens it. It plays like any other level, and its recording is a shortest win. Its stars don't count toward the 45, and winning it offers "See all levels".
 - Your levels are told apart by their layouts: everything but the name and sky, in whatever order things were placed. Saving a layout that's already there changes just its name and sky.
 - "Delete" asks first, and removes a level with its best and its attempt. Each tab that had it open goes to First Stretch.
 - "Share" gives a link, which carries the level and no par, solution or result. Opening it adds the level and opens it. If its layout is already there, that one opens, with its own name, best and attempt. A link acts once, and leaves any draft as it is.
 - A link that's cut short, altered, past the limits or can't be won gets "This link isn't a level that can be played.", and changes nothing. Whatever follows a `#` in the address is taken for a link.
+
+### Trying a draft
+"Try it" plays the draft like any level, headed "Trying your draft". "Back to the workshop" stands in for "Levels" and "See all levels", and returns to the draft with its Undo.
+- Trying a draft never changes it, and adds nothing to Your levels. A win shows its stars, and they aren't kept. Even if the same layout is one of your levels, a try neither uses nor changes that level's name, best or attempt.
+- The level that was open waits as it was, with its Undo and its sketch. "Leave", or a reload during a try, returns to it.
+- The next try carries on from the moves that were made, played again on the draft as it now is. Undo takes them back one at a time.
+- If one of those moves is now refused, the try stops before it and marks the contact. The rest are kept until the next move, Undo or Restart, so they come back if the draft is mended first.
+- If those moves now win, the try opens on that win. After a try that was left on a win, the next begins at the start.
+- The moves belong to the tab. They outlast "Leave", and are forgotten when the page is reloaded, or when any tab saves or discards the draft. That ends a try too, and so does opening a link.
+- A try keeps to the draft as it was when "Try it" was pressed, whatever another tab changes.
 
 ## What's saved
 The browser keeps your best results, one attempt for each level, your levels and the draft.
