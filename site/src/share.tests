@@ -5,6 +5,7 @@ import ./design { Proposal }
 import ./helpers {
   build, copy_link, delete, heading, open_level, open_muted, open_with, play, tally, your_levels,
 }
+import ./levels { levels }
 import ./samples { detour, first_stretch_with, thing }
 import ./shelf
 
@@ -129,4 +130,18 @@ test "links that are opened in two tabs are both kept, though one tab missed the
   tab.store(:local, "shelf", json.encode(shelf.Shelf { designs: [other] }), is_heard: false)
   tab.visit("/#{write_link(detour())}")
   expect your_levels(tab) == ["Other | Par 4", "Detour | Par 7"]
+}
+
+test "the Share box is in the middle of the window" {
+  set_time_limit(120s)
+  tab = open_with([design.design_of(levels[14])])
+  tab.set_reduced_motion(true)
+  tab.click("Levels")
+  tab.click("Share Last Post")
+  for (width, height) in [(360, 640), (1280, 720)] {
+    tab.resize(width, height)
+    box = tab.bounding_box(css(".share"))
+    expect box.y > 0.0 and (F64(height) - box.height - 2.0 * box.y).abs() < 1.0
+    expect box.x > 0.0 and (F64(width) - box.width - 2.0 * box.x).abs() < 1.0
+  }
 }
