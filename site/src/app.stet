@@ -86,9 +86,13 @@ view Page() {
 view Play(on.browse) {
   <div class="about">
     <LevelHeading/>
-    <button class="small" on.click={on.browse()}>
-      <Icon name={icons.layout_grid}/>"Levels"
-    </button>
+    if session.is_trying {
+      <button class="small" on.click={session.end_try()}>"Back to the workshop"</button>
+    } else {
+      <button class="small" on.click={on.browse()}>
+        <Icon name={icons.layout_grid}/>"Levels"
+      </button>
+    }
     <Tally/>
   </div>
   <div class="picture"><Stage key={session.playable.key}/></div>

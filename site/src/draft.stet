@@ -5,6 +5,7 @@ import extra/undo { History }
 import ./changes { Change, Direction, Piece, new_thing, step, try_change }
 import ./design { Design, Limit, Sort, design_of, unsolved }
 import ./level { Level }
+import ./playable { for_trying }
 import ./replay
 import ./session
 import ./span { Point }
@@ -27,8 +28,8 @@ var streak: Streak? = none
 pub live is_placing = @is_new and @streak is some(:moving(_))
 var is_new = false
 
-// The draft, while the workshop is open.
-pub live shown = if @is_open { @saved.value.design } else { none }
+// The draft, while the workshop is open. It's out of reach of every change during a try.
+pub live shown = if @is_open and not session.is_trying { @saved.value.design } else { none }
 
 // The name and the sky don't come into the verdict, so changing them doesn't start a search.
 live course = @shown.map(design => Level { ..unsolved(design), name: "", chapter: :morning })
@@ -49,7 +50,7 @@ pub live can_save = @verdict is some(:par(_)) and @blank_name is none
 fn start_afresh() {
   @history.clear()
   let_go()
-  if @saved.value.design is none { @is_open = false }
+  if @saved.value.design is none { close() }
 }
 
 fn let_go() {
@@ -67,6 +68,13 @@ pub fn open() {
 
 pub fn close() {
   @is_open = false
+  let_go()
+  session.end_try()
+}
+
+pub fn try_out() {
+  if not @can_save { return }
+  session.begin_try(for_trying(@shown else return) else return)
   let_go()
 }
 

@@ -1,17 +1,13 @@
 // Page tests of starting, keeping, saving and discarding a draft.
 import test_tabs { BrowserTab, css, wait }
 import ./helpers {
-  build, complaint, drawn_span, heading, open_level, open_muted, play, tally, verdict, your_levels,
+  build, complaint, drawn_span, heading, open_level, open_muted, play, press_discard, tally,
+  verdict, your_levels,
 }
 import ./link { write_link }
 import ./samples { detour }
 
 with test_tabs
-
-fn press_discard(tab: BrowserTab, answer: Str = "Discard") {
-  tab.click("Discard")
-  tab.click(css(".confirm button", text: answer))
-}
 
 fn settings(tab: BrowserTab) -> List<Text> {
   ["Name", "Sky", "Water", "Wire"].map(field => tab.value(field))

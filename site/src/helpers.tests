@@ -98,6 +98,14 @@ pub fn build(tab: BrowserTab) {
   tab.click("Build a level")
 }
 
+pub fn press_discard(tab: BrowserTab, answer: Str = "Discard") {
+  tab.click("Discard")
+  tab.click(css(".confirm button", text: answer))
+}
+
+// After a win, the heading and the result each have this button.
+pub fn go_back(tab: BrowserTab) { tab.click(css(".about button", text: "Back to the workshop")) }
+
 pub fn verdict(tab: BrowserTab) -> Text { tab.texts(css(".verdict")).join("") }
 
 // Why the workshop refused the last change, or "" if it didn't.

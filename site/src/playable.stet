@@ -7,7 +7,7 @@ import ./solver { shortest_finish }
 import ./span { Bend }
 import ./winning { Run, fits }
 
-pub type Origin = built_in(index: Int) | yours(Design)
+pub type Origin = built_in(index: Int) | yours(Design) | draft
 
 pub type Playable {
   pub readonly level: Level,
@@ -15,8 +15,9 @@ pub type Playable {
   // What its best and its attempt are saved under.
   pub readonly key: Text,
 }
-  // A player's level has a recording that completes it, and no win is shorter than its par.
-  claim if @origin is :yours(_) { is_shortest_win(@level.recording, @level) }
+  // A player's level or draft has a recording that completes it, and no win is shorter than its
+  // par.
+  claim if @origin is :yours(_) | :draft { is_shortest_win(@level.recording, @level) }
 
 spec fn can_be_won(level: Level) -> Bool {
   fits(level.start, level.obstacles()) and opening(level).can_be_won()
@@ -48,6 +49,11 @@ pub fn solved(design: Design) -> Playable? {
   level = unsolved(design)
   recording = try shortest_win(level)
   Playable { level: Level { ..level, recording }, origin: :yours(design), key: design.layout.key() }
+}
+
+// A draft, to be tried. Its key isn't its layout's, which may be one of the player's levels too.
+pub fn for_trying(design: Design) -> Playable? {
+  Playable { ..try solved(design), origin: :draft, key: "draft" }
 }
 
 fn shortest_win(level: Level) -> List<Bend>? {

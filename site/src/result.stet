@@ -22,6 +22,8 @@ pub view Result(on.browse) {
       <Onward on.press={session.open(next)}>
         "Next level"<Icon name={icons.arrow_right}/>
       </Onward>
+    } else if session.is_trying {
+      <Onward on.press={session.end_try()}>"Back to the workshop"</Onward>
     } else {
       <Onward on.press={on.browse()}>"See all levels"</Onward>
     }

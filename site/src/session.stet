@@ -16,12 +16,15 @@ pub type Hint = next(bend: Bend, moves_left: Int) | dead_end
 
 var attempt = Attempt(built_in[0])
 pub live playable = @attempt.playable
-live listed = yours.as_listed(@playable)
-pub live level = @listed else @playable.level
+pub live is_trying = @playable.origin is :draft
+pub live level = yours.as_listed(@playable) else @playable.level
 pub live can_undo = not @attempt.earlier.is_empty()
 pub live can_be_won = @attempt.can_be_won()
 pub live picked = @attempt.sketch
 pub live recipe = @attempt.recipe()
+
+// The open level's attempt, while a draft is tried in its place.
+var set_aside: Attempt? = none
 
 // The game that's on the screen.
 pub live game = replay.game else @attempt.game
@@ -42,7 +45,7 @@ task resume {
 
 // It may have been deleted in this tab, or in another.
 task leave_deleted_level {
-  run while @listed is none
+  run while yours.as_listed(@set_aside?.playable else @playable) is none
 
   open(built_in[0])
 }
@@ -59,7 +62,29 @@ fn load(take opened: Attempt) {
   motion.stop()
 }
 
-pub fn open(chosen: Playable) { load(progress.open(chosen)) }
+// During a try, the level is opened behind it.
+pub fn open(chosen: Playable) {
+  opened = progress.open(chosen)
+  if @is_trying { @set_aside = opened } else { load(opened) }
+}
+
+pub fn begin_try(drafted: Playable) {
+  if not @is_trying { @set_aside = @attempt }
+  load(Attempt(drafted))
+}
+
+pub fn end_try() { load(@set_aside.take() else return) }
+
+// Nothing of a try is saved.
+fn keep_moves() {
+  if @attempt.playable.origin is not :draft { progress.keep_attempt(@attempt) }
+}
+
+fn keep_win() {
+  if @attempt.playable.origin is not :draft and @attempt.game.is_won() {
+    progress.add_win(@attempt)
+  }
+}
 
 pub fn feed(bend: Bend) {
   before = copy @attempt.game
@@ -68,8 +93,8 @@ pub fn feed(bend: Bend) {
       clear_marks()
       motion.feed(before.span, bend)
       sound.move(bend, before, @attempt.game)
-      if @attempt.game.is_won() { progress.add_win(@attempt) }
-      progress.keep_attempt(@attempt)
+      keep_win()
+      keep_moves()
     }
     :refused(contact) => {
       clear_marks()
@@ -85,7 +110,7 @@ pub fn undo() {
   before = copy @attempt.game
   if not @attempt.undo() { return }
   clear_marks()
-  progress.keep_attempt(@attempt)
+  keep_moves()
   match before.moves.last() {
     some(bend) => motion.withdraw(before.span, @attempt.game.span, bend)
     none => motion.reshape(before.span, @attempt.game.span)
@@ -97,7 +122,7 @@ pub fn restart() {
   before = copy @attempt.game.span
   if not @attempt.restart() { return }
   motion.reshape(before, @attempt.game.span)
-  progress.keep_attempt(@attempt)
+  keep_moves()
 }
 
 pub fn ask_for_hint() {

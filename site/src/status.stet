@@ -13,9 +13,10 @@ pub view LevelHeading() {
       match session.playable.origin {
         :built_in(index) => "Level {index + 1} of {levels.size}"
         :yours(_) => "One of your levels"
+        :draft => "Trying your draft"
       }
     </p>
-    <h2 class.chosen-name={session.playable.origin is :yours(_)}>{session.level.name}</h2>
+    <h2 class.chosen-name={session.playable.origin is not :built_in(_)}>{session.level.name}</h2>
     <p class="advice">{session.level.advice}</p>
   </hgroup>
 }

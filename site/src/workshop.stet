@@ -191,6 +191,7 @@ view Actions() {
     </button>
     <button on.click={await ask_to_discard()}>"Discard"</button>
     <button data-tip="Keeps the draft for later" on.click={draft.close()}>"Leave"</button>
+    <button disabled={not draft.can_save} on.click={draft.try_out()}>"Try it"</button>
     <button class="primary" disabled={not draft.can_save} on.click={draft.save()}>"Save"</button>
   </div>
 }

@@ -1,0 +1,172 @@
+// Page tests of trying a draft.
+import test_tabs { BrowserTab, css, wait }
+import ./helpers {
+  add_at, build, delete, drawn_span, go_back, heading, open_level, open_muted, open_with, pieces,
+  play, press_discard, status, tally, verdict, your_levels,
+}
+import ./link { write_link }
+import ./samples { detour }
+
+with test_tabs
+
+fn build_detour(tab: BrowserTab) {
+  build(tab)
+  add_at(tab, "parcel", -1, 3)
+}
+
+fn try_detour() -> BrowserTab {
+  tab = open_muted()
+  build_detour(tab)
+  tab.click("Try it")
+  tab
+}
+
+fn is_trying(tab: BrowserTab) -> Bool { tab.is_visible("Trying your draft") }
+
+fn all_saved(tab: BrowserTab) -> List<Text?> {
+  tab.stored_keys(:local).map(key => tab.stored(:local, key))
+    + tab.stored_keys(:session).map(key => tab.stored(:session, key))
+}
+
+test "a try leaves the draft, its Undo, the open level and your levels as they were" {
+  tab = open_muted()
+  start = drawn_span(tab)
+  play(tab, "-")
+  build_detour(tab)
+  tab.click("Try it")
+  expect is_trying(tab) and tally(tab) == ["0", "7", "0 of 2"] and not tab.is_visible("Levels")
+  play(tab, "-^")
+  expect tally(tab)[2] == "1 of 2"
+
+  go_back(tab)
+  expect pieces(tab)[2..] == ["Parcel at 4, 2", "Parcel at −1, 3"] and verdict(tab) == "Par 7"
+  for hinge, bend in ["Up", "Up", "Down", "Down"] {
+    expect tab.is_visible("Hinge {hinge + 1}: {bend}")
+  }
+
+  expect drawn_span(tab) == start
+  tab.click("Undo")
+  expect verdict(tab) == "Par 4"
+  tab.click("Leave")
+  expect heading(tab) == "First Stretch" and tally(tab) == ["1", "4", "0 of 1"]
+  expect not is_trying(tab) and your_levels(tab).is_empty()
+}
+
+test "a try has dead ends, refusals and a recording" {
+  tab = try_detour()
+  play(tab, "v")
+  expect status(tab) == "There's no way across from here. Undo to back out."
+  tab.click("Undo")
+  play(tab, "-^v")
+  expect status(tab) == "Down is refused: the span would hit a mast." and tally(tab)[0] == "2"
+  expect tab.attribute(css(".contact"), "transform") == "translate(250.0,86.6)"
+
+  tab.click("Watch")
+  expect tab.texts(css(".steps li")) == ["Straight", "Up", "Up"] + List.filled(4, Text("Straight"))
+  wait(8s)
+  expect tally(tab) == ["7", "7", "2 of 2"]
+  tab.click("Back to my attempt")
+  expect is_trying(tab) and tally(tab)[0] == "2"
+}
+
+test "a try's win shows its stars, and neither uses nor changes a level with the same layout" {
+  tab = open_with([detour()])
+  open_level(tab, "Detour")
+  play(tab, "-^^----")
+  tab.click("Undo")
+  build(tab)
+  tab.type("Name", "Twin")
+  tab.type("Sky", "Night")
+  saved = all_saved(tab)
+  tab.click("Try it")
+  expect heading(tab) == "Twin" and tally(tab)[0] == "0" and tab.count(css(".stage.night")) == 1
+  play(tab, "-")
+  tab.click("Restart")
+  play(tab, "-^^^----")
+  expect tab.count(css(".result .earned")) == 2 and tab.count(css(".best")) == 0
+  expect not tab.is_visible("See all levels")
+  tab.click(css(".result button", text: "Back to the workshop"))
+  expect tab.value("Name") == "Twin" and all_saved(tab) == saved
+  tab.click("Leave")
+  expect your_levels(tab) == ["Detour | Par 7, best 7 | 6 moves in"]
+}
+
+test "the open level keeps its Undo and its sketch, and gets nothing of the try's" {
+  tab = open_muted()
+  play(tab, "--")
+  tab.click("Restart")
+  tab.click("The landing")
+  wait(1s)
+  before = tab.screen()
+  build_detour(tab)
+  tab.click("Try it")
+  expect tab.count(css(".chalk")) == 0 and tab.is_disabled("Undo")
+  play(tab, "-^")
+  tab.click("Parcel 1")
+  expect tab.count(css(".chalk")) == 1 and tab.count(css(".preview")) > 0
+  tab.click(each("Down", "Hint", "Watch"))
+  go_back(tab)
+  tab.click("Leave")
+  wait(3s)
+  expect tab.screen() == before
+  tab.click("Undo")
+  expect tally(tab)[0] == "2"
+}
+
+test "in a try the keys play, and none reaches the draft" {
+  tab = open_muted()
+  build_detour(tab)
+  before = pieces(tab)
+  tab.press_in("Try it", "enter")
+  for key in ["right", "up", "up", "left", "delete", "backspace", "control+z"] { tab.press(key) }
+  expect tally(tab) == ["2", "7", "1 of 2"]
+  go_back(tab)
+  tab.press("right")
+  expect pieces(tab) == before
+}
+
+test "a draft that can't be saved can't be tried" {
+  tab = open_muted()
+  build(tab)
+  if each(true, false) { add_at(tab, "parcel", 6, 0) } else { tab.type("Name", "") }
+  expect tab.is_disabled("Try it")
+  tab.click("Undo")
+  expect tab.is_enabled("Try it")
+}
+
+test "a link ends a try, and leaves the draft" {
+  tab = try_detour()
+  play(tab, "-")
+  tab.visit("/#{write_link(detour())}")
+  expect heading(tab) == "Detour" and tally(tab)[0] == "0" and not is_trying(tab)
+  build(tab)
+  expect tab.value("Name") == "First Stretch" and verdict(tab) == "Par 7"
+}
+
+test "a try goes on if another tab changes the draft, and ends if that saves or discards it" {
+  (first, second) = (try_detour(), open_muted())
+  play(first, "-")
+  build(second)
+  add_at(second, "parcel", 0, 2)
+  expect is_trying(first) and tally(first) == ["1", "7", "0 of 2"]
+  go_back(first)
+  expect verdict(first) == "Par 8"
+  first.click("Try it")
+  if each(true, false) { second.click("Save") } else { press_discard(second) }
+  expect not is_trying(first) and tally(first) == ["0", "4", "0 of 1"]
+}
+
+test "a try goes on if another tab deletes the level behind it" {
+  (first, second) = (open_with([detour()]), open_muted())
+  open_level(first, "Detour")
+  play(first, "--")
+  build(first)
+  first.click("Try it")
+  play(first, "-")
+  delete(second, "Detour")
+  second.visit("/#{write_link(detour())}")
+  expect is_trying(first) and tally(first)[0] == "1"
+  go_back(first)
+  first.click("Leave")
+  expect heading(first) == "First Stretch" and your_levels(first) == ["Detour | Par 7"]
+}
