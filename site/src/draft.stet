@@ -50,7 +50,7 @@ pub live can_save = @verdict is some(:par(_)) and @blank_name is none
 fn start_afresh() {
   @history.clear()
   let_go()
-  if @saved.value.design is none { close() }
+  if @saved.value.design is none { finish() }
 }
 
 fn let_go() {
@@ -72,6 +72,12 @@ pub fn close() {
   session.end_try()
 }
 
+// The draft has been saved or discarded.
+fn finish() {
+  close()
+  session.forget_tried_moves()
+}
+
 pub fn try_out() {
   if not @can_save { return }
   session.begin_try(for_trying(@shown else return) else return)
@@ -89,7 +95,7 @@ pub fn save() {
   session.open(yours.save(design) else return)
 
   // If the browser couldn't keep the level, the draft is all that a reload would find of it.
-  if yours.has_failed { close() } else { discard() }
+  if yours.has_failed { finish() } else { discard() }
 }
 
 // Returns false if the change was refused.

@@ -26,6 +26,9 @@ pub live recipe = @attempt.recipe()
 // The open level's attempt, while a draft is tried in its place.
 var set_aside: Attempt? = none
 
+// What the next try carries on from.
+var tried_moves: List<Bend> = []
+
 // The game that's on the screen.
 pub live game = replay.game else @attempt.game
 
@@ -70,14 +73,27 @@ pub fn open(chosen: Playable) {
 
 pub fn begin_try(drafted: Playable) {
   if not @is_trying { @set_aside = @attempt }
-  load(Attempt(drafted))
+  load(Attempt.resumed(drafted, @tried_moves))
+
+  // If the draft now refuses one of those moves, feeding it shows why the try stops short.
+  if @tried_moves.get(@attempt.game.moves.size) is some(bend) { feed(bend) }
 }
 
-pub fn end_try() { load(@set_aside.take() else return) }
+pub fn end_try() {
+  waiting = @set_aside.take() else return
+  if @attempt.game.is_won() { forget_tried_moves() }
+  load(waiting)
+}
 
-// Nothing of a try is saved.
+pub fn forget_tried_moves() { @tried_moves = [] }
+
+// Nothing of a try is saved in the browser.
 fn keep_moves() {
-  if @attempt.playable.origin is not :draft { progress.keep_attempt(@attempt) }
+  if @attempt.playable.origin is :draft {
+    @tried_moves = @attempt.game.moves
+  } else {
+    progress.keep_attempt(@attempt)
+  }
 }
 
 fn keep_win() {

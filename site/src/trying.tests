@@ -170,3 +170,140 @@ test "a try goes on if another tab deletes the level behind it" {
   first.click("Leave")
   expect heading(first) == "First Stretch" and your_levels(first) == ["Detour | Par 7"]
 }
+
+test "the next try carries on from the moves that were made, on the draft as it now is" {
+  tab = try_detour()
+  play(tab, "-^")
+  go_back(tab)
+  if each(false, true) {
+    tab.click("Leave")
+    open_level(tab, "Humpback")
+    play(tab, "-")
+    build(tab)
+  }
+
+  add_at(tab, "parcel", 0, 2)
+  expect verdict(tab) == "Par 8"
+  tab.click("Try it")
+  expect tally(tab) == ["2", "8", "1 of 3"]
+  tab.click("Hint")
+  expect status(tab) == "Feed Up. The shortest way from here takes 6 moves."
+  tab.click("Undo")
+  expect tally(tab)[0] == "1"
+  tab.click("Undo")
+  expect tally(tab) == ["0", "8", "0 of 3"] and tab.is_disabled("Undo")
+}
+
+test "after a win the next try begins at the start, and a saved level has nothing of its tries" {
+  tab = try_detour()
+  play(tab, "-^^----")
+  expect status(tab) == "Across in 7 moves. It can't be done in fewer!"
+  expect tab.count(css(".result .earned")) == 3
+  go_back(tab)
+  tab.click("Try it")
+  expect tally(tab)[0] == "0" and tab.is_disabled("Undo")
+  play(tab, "-")
+  go_back(tab)
+  tab.click("Save")
+  expect tally(tab) == ["0", "7", "0 of 2"] and your_levels(tab) == ["First Stretch | Par 7"]
+  tab.click("Levels")
+  expect tab.is_visible("0 of 45 stars")
+  tab.click("Build a level")
+  tab.click("Try it")
+  expect tally(tab)[0] == "0"
+}
+
+test "a win that was undone, or only watched, doesn't send the next try to the start" {
+  tab = try_detour()
+  play(tab, "-^^---")
+  if each(true, false) {
+    play(tab, "-")
+    tab.click("Undo")
+  } else {
+    tab.click("Watch")
+    wait(8s)
+  }
+
+  go_back(tab)
+  tab.click("Try it")
+  expect tally(tab)[0] == "6"
+}
+
+test "a reload returns to the open level, and it or Discard forgets the moves" {
+  tab = try_detour()
+  play(tab, "-")
+  tab.reload()
+  expect heading(tab) == "First Stretch" and tally(tab) == ["0", "4", "0 of 1"]
+  build(tab)
+  expect pieces(tab)[2..] == ["Parcel at 4, 2", "Parcel at −1, 3"]
+  tab.click("Try it")
+  expect tally(tab)[0] == "0"
+  play(tab, "-")
+  go_back(tab)
+  press_discard(tab)
+  build_detour(tab)
+  tab.click("Try it")
+  expect tally(tab)[0] == "0"
+}
+
+test "the moves are forgotten if another tab ends the draft, or the browser can't keep its level" {
+  (tab, other) = (try_detour(), open_muted())
+  play(tab, "-")
+  go_back(tab)
+  build(other)
+  match each(0..3) {
+    0 => other.click("Save")
+    1 => press_discard(other)
+    else => {
+      tab.set_storage_full(true)
+      tab.click("Save")
+      tab.set_storage_full(false)
+    }
+  }
+
+  build(tab)
+  tab.click("Try it")
+  expect is_trying(tab) and tally(tab)[0] == "0"
+}
+
+test "a tab that missed the discarding of a draft doesn't carry its moves to a new one" {
+  tab = try_detour()
+  play(tab, "-")
+  go_back(tab)
+  tab.click("Leave")
+  tab.store(:local, "draft", `{}`, is_heard: false)
+  build(tab)
+  tab.click("Try it")
+  expect tally(tab) == ["0", "4", "0 of 1"]
+}
+
+test "a try stops before a move that's now refused, and keeps the rest until it's played on" {
+  tab = open_muted()
+  build(tab)
+  tab.click("Try it")
+  play(tab, "-^^-")
+  go_back(tab)
+  add_at(tab, "lantern", 0, 3)
+  tab.click("Try it")
+  expect tally(tab)[0] == "1" and tab.count(css(".contact")) == 1
+  expect status(tab) == "Up is refused: the span would hit a lantern."
+  plays_on = each(false, true)
+  if plays_on { play(tab, "-") }
+  go_back(tab)
+  tab.click("Undo")
+  tab.click("Try it")
+  expect tally(tab)[0] == (if plays_on { "2" } else { "4" }) and tab.count(css(".contact")) == 0
+}
+
+test "a try whose moves now win opens on that win, and the next one at the start" {
+  tab = try_detour()
+  play(tab, "-----")
+  expect tally(tab) == ["5", "7", "1 of 2"]
+  go_back(tab)
+  tab.click("Undo")
+  tab.click("Try it")
+  expect status(tab) == "Across in 4 moves. It can't be done in fewer!"
+  go_back(tab)
+  tab.click("Try it")
+  expect tally(tab) == ["0", "4", "0 of 1"]
+}
