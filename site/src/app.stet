@@ -87,7 +87,7 @@ view Play(on.browse) {
   <div class="about">
     <LevelHeading/>
     if session.is_trying {
-      <button class="small" on.click={session.end_try()}>"Back to the workshop"</button>
+      <button class="small back" on.click={session.end_try()}>"Back to the workshop"</button>
     } else {
       <button class="small" on.click={on.browse()}>
         <Icon name={icons.layout_grid}/>"Levels"

@@ -2,7 +2,7 @@
 import test_tabs { BrowserTab, css, open_blank_tab }
 import ./attempt { Attempt }
 import ./design { Proposal, design_of }
-import ./helpers { open_level, open_muted, play, tally }
+import ./helpers { build, go_back, open_level, open_muted, play, tally }
 import ./levels { levels }
 import ./link { write_link }
 import ./playable { built_in }
@@ -102,6 +102,37 @@ test "at 360 by 640, the widest name leaves room for a sketch and the Levels but
   tab.click("Levels")
   tab.click("Delete {name}")
   expect not tab.overflows_horizontally(css("dialog"))
+}
+
+test "a try, and the buttons to and from it, fit on the screen with any name" {
+  set_time_limit(120s)
+  tab = open_blank_tab()
+  if each(true, false) { tab.add_touch_screen() }
+  tab.visit("/")
+  open_level(tab, "Last Post")
+  build(tab)
+  tab.type("Name", each(Text("Last Post"), "W".repeat(30)))
+  for (width, height) in [(360, 640), (844, 390), (1280, 720)] {
+    tab.resize(width, height)
+    expect not tab.overflows_horizontally(css(".actions button"))
+    expect_within(tab, ".actions button", width, height)
+    tab.click("Try it")
+    expect_within(tab, ".stage, .feed, .about button", width, height)
+    expect not tab.bounding_box(css("h2")).overlaps(tab.bounding_box("Back to the workshop"))
+    if width == 360 {
+      tab.click("The landing")
+      expect_sketch_in_view(tab)
+    }
+
+    go_back(tab)
+  }
+}
+
+fn expect_within(tab: BrowserTab, parts: Str, width: Int, height: Int) {
+  for box in tab.bounding_boxes(css(parts)) {
+    expect box.x >= 0.0 and box.x + box.width <= F64(width)
+    expect box.y >= 0.0 and box.y + box.height <= F64(height)
+  }
 }
 
 test "a dead end's message doesn't move the buttons" {

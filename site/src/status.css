@@ -5,6 +5,14 @@ h2.chosen-name { font-size: 1.6rem; overflow-wrap: anywhere }
 .advice { min-height: 2lh; color: #cfe0cd }
 .advice:empty { display: none }
 
+/* "Back to the workshop" is too wide to have a name beside it, so the name goes below. */
+.trying .eyebrow { display: grid; align-items: center; min-height: 1.9rem }
+.trying h2.chosen-name { margin-right: 0 }
+
+@media (pointer: coarse) {
+  .trying .eyebrow { min-height: 2.55rem }
+}
+
 .tally { display: grid; grid-template-columns: repeat(3, 1fr); gap: 0; padding: 0.55rem 0; border-block: 1px solid #ffffff22; text-align: center }
 .tally div { display: block }
 dd { margin: 0; font: 700 1.45rem var(--font-heading); font-variant-numeric: lining-nums tabular-nums }

@@ -8,7 +8,7 @@ const no_way_across = "There's no way across from here. Undo to back out."
 const every_move_refused = "Every move from here is refused. Undo to back out."
 
 pub view LevelHeading() {
-  <hgroup>
+  <hgroup class.trying={session.is_trying}>
     <p class="eyebrow">
       match session.playable.origin {
         :built_in(index) => "Level {index + 1} of {levels.size}"

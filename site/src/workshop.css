@@ -28,8 +28,8 @@
 .setting select { min-width: 0; width: 100% }
 .name { grid-column: 1 / -1 }
 
-.actions { display: grid; grid-auto-flow: column; grid-auto-columns: 1fr; gap: 0.35rem; padding-block: 0.6rem; border-top: 1px solid #ffffff22 }
-.actions button { gap: 0.25rem; padding-inline: 0 }
+.actions { display: flex; gap: 0.35rem; padding-block: 0.6rem; border-top: 1px solid #ffffff22 }
+.actions button { flex: auto; gap: 0.25rem; padding-inline: 0 }
 
 @media (orientation: portrait), (max-height: 640px) {
   .report, .fields, .actions { padding: 0.3rem 0.75rem }
