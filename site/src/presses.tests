@@ -1,7 +1,7 @@
 // Page tests that a press never lands on a control that it wasn't meant for.
 import random
-import test_tabs { BrowserTab, css, role, wait }
-import ./helpers { open_muted, play, tally }
+import test_tabs { BrowserTab, css, open_blank_tab, role, wait }
+import ./helpers { build, open_muted, play, tally }
 
 with test_tabs
 
@@ -84,4 +84,30 @@ test "no press that closely follows another leaves the level, by any means" {
 
     expect tab.texts(css("h2")) == ["First Stretch"]
   })
+}
+
+test "a second press on the way back from a try's win doesn't turn the hinge that's under it" {
+  set_time_limit(120s)
+  tab = open_blank_tab()
+  tab.add_touch_screen()
+  tab.visit("/")
+  tab.resize(360, 640)
+  build(tab)
+  hinge = tab.bounding_box("Hinge 2: Up")
+  tab.click("Try it")
+  play(tab, "----")
+  expect tab.bounding_box(css(".result button")).overlaps(hinge)
+  for pause in [200ms, 1s] {
+    tap_at(tab, hinge.x + hinge.width / 2.0, hinge.y + hinge.height / 2.0)
+    wait(pause)
+  }
+
+  expect tab.is_visible("Hinge 2: Up") and tab.is_disabled("Undo")
+  tap_at(tab, hinge.x + hinge.width / 2.0, hinge.y + hinge.height / 2.0)
+  expect tab.is_visible("Hinge 2: Straight")
+}
+
+fn tap_at(tab: BrowserTab, x: F64, y: F64) {
+  tab.finger_down(css("main"), x, y)
+  tab.finger_up()
 }
