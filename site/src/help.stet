@@ -45,7 +45,10 @@ view WorkshopHelp() {
       "A place is a column and a row, and the first hinge is at 0, 0. Parcels and the landing go on the dots."
     </li>
     <li>
-      "After each change, the workshop gives the par, or says why the level can't be won. Only a draft with a par can be saved."
+      "After each change, the workshop gives the par, or says why the level can't be won. Only a draft with a par can be tried or saved."
+    </li>
+    <li>
+      "“Try it” plays the draft without saving it, and keeps no stars. Go back, change something and try it again: it carries on from your moves, unless that try was won."
     </li>
     <li>
       "Saving adds it to Your levels. If that layout is already there, just its name and sky change. Its stars don't count toward the 45."

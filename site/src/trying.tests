@@ -307,3 +307,12 @@ test "a try whose moves now win opens on that win, and the next one at the start
   tab.click("Try it")
   expect tally(tab) == ["0", "4", "0 of 1"]
 }
+
+test "the help mentions Try it, and closing it leaves a try as it was" {
+  tab = try_detour()
+  play(tab, "-")
+  tab.click("How to play")
+  expect tab.has_text(css(".help"), "“Try it” plays the draft without saving it")
+  tab.press("escape")
+  expect is_trying(tab) and tally(tab)[0] == "1"
+}
