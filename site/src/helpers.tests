@@ -74,6 +74,11 @@ pub fn your_levels(tab: BrowserTab) -> List<Text> {
   found
 }
 
+pub fn all_saved(tab: BrowserTab) -> List<Text?> {
+  tab.stored_keys(:local).map(key => tab.stored(:local, key))
+    + tab.stored_keys(:session).map(key => tab.stored(:session, key))
+}
+
 pub fn delete(tab: BrowserTab, name: Str, answer: Str = "Delete") {
   tab.click("Levels")
   tab.click("Delete {name}")

@@ -1,8 +1,8 @@
 // Page tests of trying a draft.
 import test_tabs { BrowserTab, css, wait }
 import ./helpers {
-  add_at, build, delete, drawn_span, go_back, heading, open_level, open_muted, open_with, pieces,
-  play, press_discard, status, tally, verdict, your_levels,
+  add_at, all_saved, build, delete, drawn_span, go_back, heading, open_level, open_muted, open_with,
+  pieces, play, press_discard, status, tally, verdict, your_levels,
 }
 import ./link { write_link }
 import ./samples { detour }
@@ -22,11 +22,6 @@ fn try_detour() -> BrowserTab {
 }
 
 fn is_trying(tab: BrowserTab) -> Bool { tab.is_visible("Trying your draft") }
-
-fn all_saved(tab: BrowserTab) -> List<Text?> {
-  tab.stored_keys(:local).map(key => tab.stored(:local, key))
-    + tab.stored_keys(:session).map(key => tab.stored(:session, key))
-}
 
 test "a try leaves the draft, its Undo, the open level and your levels as they were" {
   tab = open_muted()
