@@ -37,6 +37,13 @@ claim never uses Shelf.remove except [progress.delete]
 claim never uses Records.forget except [progress.delete]
 claim never uses Places.forget except [progress.delete]
 
+// Only Save and a link add to your levels, so trying a draft adds nothing.
+claim never uses Shelf.save except [draft.save]
+claim never uses Shelf.receive except [share.take_link]
+
+// Apart from starting and ending it, only a change or Undo writes the draft. Neither can in a try.
+claim never uses draft.keep except [draft.open, draft.discard, draft.make, draft.undo]
+
 view Page() {
   var is_picking = false
   var shows_help = false

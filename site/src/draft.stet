@@ -79,6 +79,8 @@ fn finish() {
 }
 
 pub fn try_out() {
+  claim never uses keep
+
   if not @can_save { return }
   session.begin_try(for_trying(@shown else return) else return)
   let_go()
@@ -100,6 +102,8 @@ pub fn save() {
 
 // Returns false if the change was refused.
 fn make(change: Change, part_of: Streak?) -> Bool {
+  claim if old session.is_trying { keep never called }
+
   before = copy @shown else return false
   match try_change(before, change) {
     :refused(limit) => {
@@ -160,6 +164,8 @@ pub fn remove_selected() {
 pub fn end_streak() { @streak = none }
 
 pub fn undo() {
+  claim if old session.is_trying { keep never called }
+
   var design: Design = @shown else return
   only_refills_name = @blank_name is not none and @streak != :typing
   (@streak, @refusal, @blank_name) = (none, none, none)

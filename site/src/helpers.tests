@@ -109,7 +109,9 @@ pub fn press_discard(tab: BrowserTab, answer: Str = "Discard") {
 }
 
 // After a win, the heading and the result each have this button.
-pub fn go_back(tab: BrowserTab) { tab.click(css(".about button", text: "Back to the workshop")) }
+pub fn go_back(tab: BrowserTab) {
+  tab.click(css(".about button", text: "Back to the workshop"))
+}
 
 pub fn verdict(tab: BrowserTab) -> Text { tab.texts(css(".verdict")).join("") }
 

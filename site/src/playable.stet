@@ -53,6 +53,11 @@ pub fn solved(design: Design) -> Playable? {
 
 // A draft, to be tried. Its key isn't its layout's, which may be one of the player's levels too.
 pub fn for_trying(design: Design) -> Playable? {
+  claim (result is not none) == can_be_won(unsolved(design))
+  claim if result is some(playable) {
+    Level { ..playable.level, recording: [] } == unsolved(design) and playable.origin == :draft
+  }
+
   Playable { ..try solved(design), origin: :draft, key: "draft" }
 }
 

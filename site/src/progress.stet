@@ -36,6 +36,7 @@ pub live total_stars = built_in.sum(playable => stars(playable))
 // This takes the player's own attempt, so a recording can't earn anything.
 pub fn add_win(attempt: Attempt) {
   proved require attempt.game.position().is_won()
+  proved require attempt.playable.origin is not :draft
 
   if not yours.is_still_listed(attempt.playable) { return }
   @records.change(it => it.add_win(attempt.playable.key, attempt.game.moves.size))
@@ -71,6 +72,8 @@ pub fn open(playable: Playable) -> Attempt {
 }
 
 pub fn keep_attempt(attempt: Attempt) {
+  proved require attempt.playable.origin is not :draft
+
   if not yours.is_still_listed(attempt.playable) { return }
   @places.change(it => it.keep(attempt.playable.key, attempt.game.moves))
   set_bookmarks(attempt)
