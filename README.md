@@ -18,7 +18,7 @@ It's written in Stet, whose pages are experimental. It has been tried only in Ch
 - "There's no way across" and "Every move from here is refused" stand out by a warning sign, bold type and a border. A refusal is plain red.
 - Hint (H) gives the next move of a shortest finish, and Watch (W) plays the level's recording. Hints are free, and a recording earns nothing.
 - Par earns three stars, up to half as many moves again (rounded up) earns two, and any other win earns one.
-- After a win, "Next level" takes no press for 0.7 seconds, so that one press too many doesn't skip the result.
+- After a win, "Next level" or the button in its place takes no press for 0.7 seconds, so that one press too many doesn't skip the result.
 
 ## The workshop
 "Build a level", in the list, starts a draft as a copy of the open level. It returns to that draft, in any tab and after a reload, until the draft is saved or discarded. "Leave" goes back to the game and keeps it, and "Discard" asks first.
@@ -49,7 +49,7 @@ Each thing's place is strictly between the water and the wire, and from column �
 - The next try carries on from the moves that were made, played again on the draft as it now is. Undo takes them back one at a time.
 - If one of those moves is now refused, the try stops before it and marks the contact. The rest are kept until the next move, Undo or Restart, so they come back if the draft is mended first.
 - If those moves now win, the try opens on that win. After a try that was left on a win, the next begins at the start.
-- The moves belong to the tab. They outlast "Leave", and are forgotten when the page is reloaded, or when any tab saves or discards the draft. That ends a try too, and so does opening a link.
+- The moves belong to the tab. They outlast "Leave", and are forgotten when the page is reloaded, or when any tab saves or discards the draft. Saving or discarding it in another tab also ends a try, and so does opening a link.
 - A try keeps to the draft as it was when "Try it" was pressed, whatever another tab changes.
 
 ## What's saved
@@ -84,6 +84,9 @@ A bend turns 60°, so every joint rests on a grid of triangles and the rules use
 - The function that saves a win can be given only an attempt that's won. Adding a win to the records never worsens that level's best or changes another's. The stars are as described above, and fewer moves never earn fewer.
 - Every draft, and every level that's built, linked or read from storage, is within the workshop's limits. A change is made just when its result keeps to them all.
 - One of your levels can be played just when it can be won. Its recording then completes it, and no win is shorter than its par.
+- The same holds for a draft that's tried. Moves that are played again on it stop at the first that the rules don't allow, and Undo takes them back one at a time, for up to 1,000 steps.
+- The functions that save a win and an attempt can't be given a try's. Only the code for Save and for a link can call the functions that add to Your levels.
+- During a try, neither a change nor the workshop's Undo can write the draft. Nothing else writes it but the code that starts a draft and the code that discards one.
 - The verdict is the first that applies. Its contact is a real one, it marks just the targets that no allowed moves bring the tip to, and its par is the fewest moves that win.
 - What's written in a link reads back as the very same name, sky and layout.
 - Two of your levels would share a best and an attempt just when their layouts are the same but for the order of things. None shares them with one of the fifteen.
@@ -100,13 +103,14 @@ A bend turns 60°, so every joint rests on a grid of triangles and the rules use
 - That a link which is cut short or altered is refused, and that a link acts once.
 - That the page gives each saved or deleted level's own key to the proved functions. A test has two tabs build, link, play and delete levels at random, and compares the list with a model.
 - The workshop's Undo, keys, mouse and touch, and that the draft is kept.
+- Which moves a try carries on from and when they're forgotten, that the open level waits as it was, and that no control of a try saves, discards or starts anything. A test tunes and tries a draft at random, compares each try with a model, and sees that nothing saved has changed.
 - The size of each kind of hazard, that every target has a shape to sketch, and that of several contacts the one nearest the base is reported.
 - That every move, Undo and Restart is saved, and a refused move isn't. Reading what was saved is only tested too, whether it's whole, damaged or an older page's.
 - What the page shows and does: the drawn span, the contact's mark, the counts, the messages and their looks, a sketch's next bend, the list's marks, the recording, saving, the keys and the layouts. One test follows long mixed sessions with a model, and sees that no hint, mark or sketch outstays its position or level. Others have two tabs take turns, and see that no stray press leaves the level.
 
 The proved rules are tested too. Every shape on every level is compared with a model that uses trigonometry, and has its own banks, water, tower and wire. The searches are compared with a plain survey of the game at every position of every level, except that hints on Last Post are tried at one in twenty. The verdict is compared with that survey on 1,500 random drafts.
 
-The verdict's speed was measured by hand. The largest level that a random search found, with some 16,000 positions, takes about 0.15 seconds, and under one with the processor slowed six times. The list finds each of your levels' pars once a visit, and shows them as they come.
+The verdict's speed was measured by hand. The largest level that a random search found, with some 16,000 positions, takes about 0.15 seconds, and under one with the processor slowed six times. Going back to the workshop and trying again takes about 0.3 seconds in all, on Last Post without its hazards. The list finds each of your levels' pars once a visit, and shows them as they come.
 
 A test sees that each hazard's drawing reaches to the ends of its rectangle. Beyond that, the artwork was matched to the obstacles by eye. The sound is run in a test, but nothing checks what it sounds like.
 
