@@ -45,7 +45,7 @@ Each thing's place is strictly between the water and the wire, and from column â
 ### Trying a draft
 "Try it" plays the draft like any level, headed "Trying your draft". "Back to the workshop" stands in for "Levels" and "See all levels", and returns to the draft with its Undo.
 - Trying a draft never changes it, and adds nothing to Your levels. A win shows its stars, and they aren't kept. Even if the same layout is one of your levels, a try neither uses nor changes that level's name, best or attempt.
-- The level that was open waits as it was, with its Undo and its sketch. "Leave", or a reload during a try, returns to it.
+- The level that was open waits with its moves, its Undo and its sketch, though not a hint or a contact mark. "Leave", or a reload during a try, returns to it.
 - The next try carries on from the moves that were made, played again on the draft as it now is. Undo takes them back one at a time.
 - If one of those moves is now refused, the try stops before it and marks the contact. The rest are kept until the next move, Undo or Restart, so they come back if the draft is mended first.
 - If those moves now win, the try opens on that win. After a try that was left on a win, the next begins at the start.
@@ -103,7 +103,7 @@ A bend turns 60Â°, so every joint rests on a grid of triangles and the rules use
 - That a link which is cut short or altered is refused, and that a link acts once.
 - That the page gives each saved or deleted level's own key to the proved functions. A test has two tabs build, link, play and delete levels at random, and compares the list with a model.
 - The workshop's Undo, keys, mouse and touch, and that the draft is kept.
-- Which moves a try carries on from and when they're forgotten, that the open level waits as it was, and that no control of a try saves, discards or starts anything. A test tunes and tries a draft at random, compares each try with a model, and sees that nothing saved has changed.
+- Which moves a try carries on from and when they're forgotten, that the open level keeps its attempt, and that no control of a try saves, discards or starts anything. A test tunes and tries a draft at random, compares each try with a model, and sees that nothing saved has changed.
 - The size of each kind of hazard, that every target has a shape to sketch, and that of several contacts the one nearest the base is reported.
 - That every move, Undo and Restart is saved, and a refused move isn't. Reading what was saved is only tested too, whether it's whole, damaged or an older page's.
 - What the page shows and does: the drawn span, the contact's mark, the counts, the messages and their looks, a sketch's next bend, the list's marks, the recording, saving, the keys and the layouts. One test follows long mixed sessions with a model, and sees that no hint, mark or sketch outstays its position or level. Others have two tabs take turns, and see that no stray press leaves the level.
