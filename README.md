@@ -68,33 +68,45 @@ The browser keeps your best results, one attempt for each level, your levels and
 A bend turns 60°, so every joint rests on a grid of triangles and the rules use only whole numbers. Only the resting shape counts: the span may swing past anything. Touching counts as crossing. The water, the banks, the tower and the wire are obstacles, and a parcel isn't. A refused move isn't counted.
 
 **Proved**, by `stet prove`:
+
+Moves and wins:
 - After a move, the first hinge holds the bend that was fed, and every other hinge holds exactly the bend that its inner neighbor held before. Up and Down are real 60° turns.
 - The span never rests on itself or on an obstacle's rectangle. That holds all along each segment, and not just at the joints.
 - The water, the banks, the tower and the wire are solid just where the level has them, with the far bank level with the landing. No span is long enough to get around one.
 - Until the level is won, a move is refused exactly when its resting shape would touch something. The contact that's reported is a point where it does touch, and the game is left as it was.
-- A move that's made adds one to the count, and collects a parcel if and only if the tip rests on it. A level is won just when every parcel is collected and the tip is on the landing.
+- A move that's made adds one to the count, and collects a parcel just when the tip rests on it. A level is won just when every parcel is collected and the tip is on the landing.
+- The span and the parcels are always just where the counted moves lead from the level's start. Undo brings back the game from before the last move or Restart, for up to 1,000 steps.
 - Each of the fifteen levels' recordings wins it, with no move refused and none left over. The build establishes this by playing them all.
-- The search behind a hint finds moves that win, and no fewer would. It finds none just when the level can't be won, and so does the quicker search behind "There's no way across".
-- A sketch's shapes all reach its target, and it has every such shape that can be made on the level. Picking again goes to the next one. Picking and rubbing out change nothing but the sketch.
-- A recipe says to feed just when those bends are all allowed and make the shape, and then no fewer moves make it. It says that a shape is blocked only if it takes more moves than the span has hinges, and that it can't be made just when no moves make it.
+
+Hints and sketches:
+- The search behind a hint finds moves that win, and no fewer would. It finds none just when the level can't be won. The quicker search behind "There's no way across" is never wrong about that either.
+- A sketch's shapes belong to the open level, and all reach its target. None that can be made from the level's start is left out. Picking again goes to the next one. Picking and rubbing out change nothing but the sketch.
+- A sketch says to feed its bends just when they're all allowed and make its shape, and then no fewer moves make it. It says that a shape is blocked only if it takes more moves than the span has hinges, and that it can't be made just when no moves make it.
 - When a target is first picked, the shapes that can be fed straight away come first, quickest first, and those that can't be made are last.
-- The player's game, and each one that Undo can bring back, is just where its counted moves lead on the level that's open. Undo brings back the game from before the last move or Restart, for up to 1,000 steps. No shape from another level is ever looked up in a level's chart.
-- A level opens after its saved moves, up to the first that the rules don't allow, or at its start if those win. So if the moves of a game that wasn't won are saved, it opens on that very game, with the same span, parcels and count. Undo takes those moves back one at a time, for up to 1,000 steps, and there's no sketch.
-- Saving one level's moves changes no other's, and no two of the fifteen share a name. Only the code for feeding, Undo and Restart can call the function that saves them, apart from the code that takes over an older page's attempt.
-- The function that saves a win can be given only an attempt that's won. Adding a win to the records never worsens that level's best or changes another's. The stars are as described above, and fewer moves never earn fewer.
+
+Attempts and stars:
+- Opening a level plays its saved moves again, up to the first that the rules don't allow. So a game that wasn't won comes back with the same span, parcels and count, and one that was won opens at the start. Undo takes those moves back one at a time, and there's no sketch.
+- Saving one level's moves changes no other's. The step that saves them is reached only by a move, Undo, Restart, or taking over an older page's attempt.
+- The step that saves a win takes only an attempt that's won. It never worsens that level's best or changes another's. The stars are as described above, and fewer moves never earn fewer.
+- No two of the fifteen share a best or an attempt, and none shares them with one of your levels. Two of yours would share them just when their layouts are the same but for the order of things.
+
+The workshop and your levels:
 - Every draft, and every level that's built, linked or read from storage, is within the workshop's limits. A change is made just when its result keeps to them all.
-- One of your levels can be played just when it can be won. Its recording then completes it, and no win is shorter than its par.
-- The same holds for a draft that's tried. Moves that are played again on it stop at the first that the rules don't allow, and Undo takes them back one at a time, for up to 1,000 steps.
-- The functions that save a win and an attempt can't be given a try's. Only the code for Save and for a link can call the functions that add to Your levels.
-- During a try, neither a change nor the workshop's Undo can write the draft. Nothing else writes it but the code that starts a draft and the code that discards one.
 - The verdict is the first that applies. Its contact is a real one, it marks just the targets that no allowed moves bring the tip to, and its par is the fewest moves that win.
+- One of your levels, or a draft, can be played just when it can be won. Its recording then completes it, and no win is shorter than its par.
 - What's written in a link reads back as the very same name, sky and layout.
-- Two of your levels would share a best and an attempt just when their layouts are the same but for the order of things. None shares them with one of the fifteen.
-- Saving a level or taking one from a link changes no layout in the list, and no other level's name or sky. A new layout goes at the end. Removing a level, its best or its attempt leaves every other's. Only the code for Delete can call the functions that remove them, and only after a yes.
+- Saving a level or taking one from a link changes no layout in the list, and no other level's name or sky. A new layout goes at the end. The steps that add a level are reached only by Save and by a link.
+- Removing a level, its best or its attempt leaves every other's. The steps that remove them are reached only by Delete, after a yes.
+
+Trying a draft:
+- Moves that are carried on stop at the first that the rules don't allow, and Undo takes them back one at a time.
+- The steps that save a win and an attempt never take a try's.
+- The step that writes the draft is reached only by starting, changing, undoing, saving or discarding it. During a try, a change or the workshop's Undo never reaches it.
 
 **Where the proofs stop:**
-- They're about values, and end at session.stet, progress.stet, yours.stet, draft.stet and the views. That the page calls the right function and shows its answer is only tested.
-- They cover calls that return. That the searches end, and that their indexes are in range, isn't proved. An index is checked at run time, and so is the chart's limit of 31 parcels.
+- They don't cover the controls or what's drawn. That a press or a key takes the right step, on the right level or thing, and that the page shows its answer, is only tested.
+- The rules on saving are proved of the steps that they name. That the browser's storage is changed in no other way isn't proved, and nor is anything about two tabs. So "trying a draft never changes it, and adds nothing to Your levels" rests partly on tests.
+- That the searches always end, and never stop on an error, isn't proved.
 - winning.stet says what a move and a win are, and the claims about the game and the searches are only as right as it is. The tests' model and survey don't use it.
 
 **Only tested:**
@@ -102,7 +114,7 @@ A bend turns 60°, so every joint rests on a grid of triangles and the rules use
 - That a draft's things become the right parcels and obstacles, that each change asks for the right thing, and which reason a refusal gives.
 - That a link which is cut short or altered is refused, and that a link acts once.
 - That the page gives each saved or deleted level's own key to the proved functions. A test has two tabs build, link, play and delete levels at random, and compares the list with a model.
-- The workshop's Undo, keys, mouse and touch, and that the draft is kept.
+- The workshop's Undo, keys, mouse and touch, that the draft is kept, and that Discard asks first.
 - Which moves a try carries on from and when they're forgotten, that the open level keeps its attempt, and that no control of a try saves, discards or starts anything. A test tunes and tries a draft at random, compares each try with a model, and sees that nothing saved has changed.
 - The size of each kind of hazard, that every target has a shape to sketch, and that of several contacts the one nearest the base is reported.
 - That every move, Undo and Restart is saved, and a refused move isn't. Reading what was saved is only tested too, whether it's whole, damaged or an older page's.
