@@ -32,3 +32,32 @@ These are as README.md describes them, but could cost a player something.
 - Two tabs deleting one level, or removing the thing that the other had picked. Double presses, a held Enter, keys behind a dialog, and a drag out of the picture.
 - Where a second press lands at eight window sizes, and the ticket's case 6.
 - A level with 15,000 positions, where no step took over 0.2 seconds, and 1,200 moves carried on it. A par of 46 at 360 by 640. A list of 121 large levels, which opened in 0.8 seconds and had every par in 8.
+
+## 2027-01-09, a second review, at 821d91d
+The code is as it was, so the three bugs above are still open. Each case here was seen in the released page, in Chromium, starting with nothing saved.
+
+### Bugs, worst first
+**4. When two links load at the same time, one of the levels is lost without a word.**
+- Input: get the links of two different levels, "Ann" and "Ben", and put them on another site's page. In a browser with nothing saved, middle-click one and then, a second later, the other. The game's script takes two seconds to arrive, as on a first visit over a slow connection.
+- Right: each tab opens its level, and Your levels has both. README.md says that opening a link adds the level and opens it, and that taking one changes no layout in the list.
+- Seen, 5 times in 5: one tab has its level, and the other shows First Stretch with no message. Your levels has only one of the two. The link has gone from that tab's address, so a reload doesn't bring the level back, and the player has to find the link again.
+- It needs no slow connection if the tabs open together, as a folder of bookmarks does. Two small levels lost one in 4 runs of 5, and four levels lost at least one in every run. With large levels, it happened with the tabs opened a quarter of a second apart, but never at half a second.
+
+**5. In a small window that's wider than it's tall, there's no picture.**
+- Input: open the page at 360 by 320, which is half of a phone's split screen. A 1280 by 720 window that's zoomed to 400% has the same trouble, at 320 by 180. Both were tried by setting the window's size.
+- Right: the bridge can be seen, even if that takes scrolling. At 360 by 361 it's 360 wide.
+- Seen: the picture's width is 0, and no scrolling reaches it. The buttons still feed a bridge that can't be seen, and the workshop has no picture at 360 by 320 either. At 412 by 400 it's 52 pixels wide.
+
+### For the owner to decide
+- **One move in a forgotten tab replaces a long attempt.** Open Last Post in two tabs, play 18 of its 19 moves in one, and close that one. The other still shows Moves 0, and one move there leaves "1 move in", with no way back to the 18. README.md says that the last change wins. Should a tab that's behind catch up, or say so?
+- **A "Delete?" that's left open takes a level that has been saved since.** Leave "Delete “Detour”?" unanswered. In another tab, build from Detour, name it "Keep" and save. The question still names Detour, and "Delete" removes Keep. They're one level by their layout, but it's worth settling along with bug 2.
+- **One damaged best costs every star.** With one of three saved bests changed by hand to `"x"`, the list says "0 of 45 stars", and the next win starts the results afresh. A damaged attempt or level costs no other.
+- **A name that's rubbed out leaves its first letter.** Backspace over all of "Hello", press "Leave", and come back: the draft is called "H", and can be saved so.
+
+### What else was tried, and held
+- Sketches on 168 random levels from links, after random moves, against a separate model: the par, and for 1,913 shapes their count, order, bends already in, and whether they're blocked or can't be made. No first pick took over 0.1 seconds.
+- 5,600 random steps in pairs of tabs, mixing presses, keys in the middle of a drag, a second finger, resizing and reloads. There was no error.
+- Back to a page whose draft, picked thing, level or results another tab had changed. A frozen tab whose draft was discarded. Back and Forward over a link, a link after a query, and a link to a level that had just been deleted.
+- Storage that's blocked, that's cleared while the workshop is open, or that's full at Save.
+- The name typed with an input method, past 30 characters, and with the field's own Undo. The workshop's keys while a menu has the focus.
+- Double presses on the list's levels, Watch, "Back to my attempt" and "Next level". Phones on their sides, down to 568 by 320, and forced colors.
