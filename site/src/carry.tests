@@ -69,6 +69,35 @@ test "a new thing goes where the picture is pressed, even on another, as one cha
   expect verdict(tab) == "Par 4" and tab.is_disabled("Undo")
 }
 
+test "the Delete key removes a new thing that was placed over another" {
+  set_time_limit(120s)
+  hand = open_workshop("Last Post")
+  tab = hand.tab
+  before = pieces(tab)
+  tab.click("Add rock")
+  hand.tap(10, -2)
+  expect selection(tab) == "Rock at 10, −2"
+  tab.press("delete")
+  expect pieces(tab) == before and before.has("Mast at 10, 1") and verdict(tab) == "Par 19"
+  tab.click("Undo")
+  expect pieces(tab).has("Rock at 10, −2")
+}
+
+test "the keys act on a new thing, and not on the parcel or the mast that it was placed over" {
+  set_time_limit(120s)
+  hand = open_workshop("First Stretch")
+  tab = hand.tab
+  tab.click("Add lantern")
+  hand.tap(4, 3)
+  tab.press("delete")
+  expect pieces(tab) == ["Mast at 5, −1", "Landing at 8, 0", "Parcel at 4, 2"]
+  expect complaint(tab) == ""
+  tab.click("Add parcel")
+  hand.tap(5, -1)
+  tab.press("up")
+  expect selection(tab) == "Parcel at 4, 0" and pieces(tab)[0] == "Mast at 5, −1"
+}
+
 test "each drag is one change, and one that's past a limit isn't made" {
   set_time_limit(120s)
   hand = open_workshop("First Stretch")
