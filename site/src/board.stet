@@ -18,9 +18,28 @@ import ./swing { resting }
 // It has room for the furthest landing, so it holds still while the landing moves.
 fn frame_for(level: Level) -> Frame { frame_of(Level { ..level, landing: Point { x: 14, y: 0 } }) }
 
+fn id_of(piece: Piece) -> HtmlName {
+  if piece is :thing(index) { "thing-{index}" } else { "landing" }
+}
+
+// Whether the focus was last put on a piece along with the pick, and not by Tab.
+var is_focus_with_pick = false
+
+// A key picks the piece that has the focus, so only Tab may take the focus to any other.
+pub fn focus_pick() {
+  @is_focus_with_pick = true
+  Window.focus(draft.selected.map(piece => id_of(piece)) else "board")
+}
+
 pub view Board(design: Design) {
   // The piece that a press landed on, until the picture hears that press too.
   var pressed: Piece? = none
+
+  task give_up_focus {
+    run while @is_focus_with_pick and draft.selected is none
+
+    if Window.find(".handle", "id").any(((_, has_focus)) => has_focus) { Window.focus("board") }
+  }
 
   (level, frame) = (unsolved(design), frame_for(unsolved(design)))
 
@@ -35,7 +54,10 @@ pub view Board(design: Design) {
     on.pointerdown={
       piece = @pressed.take()
       if event.button == 0 { carry.take_up(piece, event.id, frame.spot_under(event)) }
+      focus_pick()
     }
+    // The browser would give the focus to whichever piece is on top.
+    on.mousedown={event.prevent_default()}
     on.pointermove={carry.follow(event.id, frame.spot_under(event))}
     on.pointerup={carry.put_down(event.id)}
     on.pointercancel={carry.let_go(event.id)}
@@ -123,7 +145,7 @@ view Handle(piece: Piece, layout: Layout, on.grab) {
   }
 
   <g
-    id={if piece is :thing(index) { "thing-{index}" }}
+    id={id_of(piece)}
     class="handle"
     transform={spot_of(at).placed()}
     role="button"
@@ -133,6 +155,7 @@ view Handle(piece: Piece, layout: Layout, on.grab) {
     on.pointerdown={on.grab()}
     // A screen reader's click comes with no press.
     on.click={if event.click_count == 0 { draft.select(piece) }}
+    on.focus={if draft.selected != piece { @is_focus_with_pick = false }}
     on.keydown={hear(event)}
   >
     <rect x={extent.left} y={extent.top} width={extent.width} height={extent.height} rx="24"/>

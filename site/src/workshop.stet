@@ -2,7 +2,7 @@
 import icons { Icon }
 import widgets/dialog
 import ./bead { BeadIcon }
-import ./board { Board }
+import ./board { Board, focus_pick }
 import ./carry
 import ./changes { Direction, label_of }
 import ./commands
@@ -61,8 +61,7 @@ fn guidance() -> Str {
 
 view Things(layout: Layout) {
   fn add(sort: Sort) {
-    index = layout.things.size
-    if draft.add(sort) { Window.focus("thing-{index}") }
+    if draft.add(sort) { focus_pick() }
   }
 
   <div class="things">
