@@ -145,3 +145,19 @@ pub fn add_at(tab: BrowserTab, sort: Str, x: Int, y: Int) {
   tab.click("Add {sort}")
   steer(tab, x, y)
 }
+
+// What all of a browser's tabs share.
+pub type Stored = Map<Text, Text?>
+
+pub fn stored(tab: BrowserTab) -> Stored {
+  Map.of(tab.stored_keys(:local), key => (key, tab.stored(:local, key)))
+}
+
+// Makes these writes reach the tab's browser. A test's tabs take turns and hear of every write, so
+// a tab that runs at the same time as another, or is away, is given a browser of its own.
+pub fn pass_on(tab: BrowserTab, before: Stored, after: Stored, is_heard: Bool = true) {
+  for key in Set.of(before.keys() + after.keys()) {
+    text = after.get(key) else none
+    if text != (before.get(key) else none) { tab.store(:local, key, text, is_heard: is_heard) }
+  }
+}
