@@ -1,7 +1,10 @@
 // Page tests of links that are opened at the same moment.
+import random
 import test_tabs { BrowserTab, open_blank_tab }
-import ./design { Design }
-import ./helpers { Stored, delete, heading, open_muted, pass_on, stored, your_levels }
+import ./design { Design, Proposal }
+import ./helpers {
+  Stored, build, delete, heading, open_level, open_muted, open_with, pass_on, stored, your_levels,
+}
 import ./link { write_link }
 import ./samples { first_stretch_with, thing }
 
@@ -46,5 +49,56 @@ test "links that load together each open their own level, and every tab lists th
   for tab in tabs {
     tab.reload()
     expect your_levels(tab).sorted() == ["Ann | Par 4", "Cy | Par 8", "Di | Par 4"]
+  }
+}
+
+fn names(tab: BrowserTab) -> List<Text> {
+  your_levels(tab).map(line => Text(line.cut_text(" | ").0))
+}
+
+test "a level stays, in its place, until it's deleted, whatever links load at the same moment" {
+  set_time_limit(5m)
+  designs = friends()
+  var rng = random.new(u64(each(0..6)))
+
+  // The name of each of those levels that's listed. Some were saved by an older page.
+  var model = Map.of(designs[..rng.below(3)], design => (design.layout, design.name))
+  home = open_with(designs[..model.size])
+  for round in 0..6 {
+    (seen, listed) = (stored(home), names(home))
+
+    // The player deletes or renames one level, while links to the others load.
+    handled = designs[rng.below(4)].layout
+    if copy model.get(handled) is some(name) {
+      if rng.below(3) > 0 {
+        delete(home, name)
+        _ = model.swap_remove(handled)
+      } else {
+        open_level(home, name)
+        build(home)
+        home.type("Name", "{name}+")
+        home.click("Save")
+        model[handled] = "{name}+"
+      }
+    }
+
+    var writes: List<Stored> = [stored(home)]
+    for design in designs {
+      if design.layout == handled or rng.below(2) == 0 { continue }
+      linked: Design = Proposal { ..design, name: "{design.name} {round}" }
+      tab = open_apart(linked, seen, linked.name)
+      expect heading(tab) == model.get_or_insert(linked.layout, linked.name)
+      writes.push(stored(tab))
+      tab.close()
+    }
+
+    rng.shuffle(edit writes)
+    for written in writes { pass_on(home, seen, written) }
+    if rng.below(2) == 0 { home.reload() }
+    now = names(home)
+    expect now.sorted() == model.values().sorted()
+    kept = now.map(name => name.replace("+", ""))
+    earlier = listed.map(name => name.replace("+", "")).filter(name => kept.has(name))
+    expect kept[..earlier.size] == earlier
   }
 }
