@@ -41,6 +41,7 @@ Each thing's place is strictly between the water and the wire, and from column â
 - Your levels are told apart by their layouts: everything but the name and sky, in whatever order things were placed. Saving a layout that's already there changes just its name and sky.
 - "Delete" asks first, and removes a level with its best and its attempt. Each tab that had it open goes to First Stretch.
 - "Share" gives a link, which carries the level and no par, solution or result. Opening it adds the level and opens it. If its layout is already there, that one opens, with its own name, best and attempt. A link acts once, and leaves any draft as it is.
+- Links that load at the same moment each open their own level, and the list gets them all, in any order. A level that a link has added stays until it's deleted.
 - A link that's cut short, altered, past the limits or can't be won gets "This link isn't a level that can be played.", and changes nothing. Whatever follows a `#` in the address is taken for a link.
 
 ### Trying a draft
@@ -62,7 +63,8 @@ The browser keeps your best results, one attempt for each level, your levels and
 - Each tab keeps the attempt that it's showing through a reload, whatever other tabs do. A new tab opens on the attempt that was last played or opened. So does a reloaded tab that opened with nothing saved, and hasn't yet made a move or opened a level.
 - A damaged attempt stops before its first move that the rules don't allow, or opens at the start if it can't be read. It costs no stars, and no other level's attempt.
 - An attempt that was saved before each level kept its own becomes its level's. If two tabs had one for the same level, the later is kept.
-- If the browser has no room for a level that's saved, its draft is kept.
+- Each of your levels is saved by itself, so that no tab's write can lose another's level. Those that an older page saved in one list are read from there, and come first.
+- If the browser has no room for a level, the page says so, and lists it for that visit. If it came from Save, its draft is kept.
 - No par or recording is saved, so each is worked out from the layout. One of your levels that can't be read, is past the limits or can't be won isn't listed, and costs no other.
 
 ## The rules, and how each is kept
@@ -140,7 +142,7 @@ It's all in site/src. A file's styles and tests are beside it, under the same na
 | playable, shelf, link | A level with its par, the list of your levels, and a link's text |
 | attempt | The level that's open, with its game, history and sketch |
 | places | Each level's saved attempt, and where a level opens |
-| session, replay, chalk, motion, progress, sound, commands, yours, draft, carry | The page's state |
+| session, replay, chalk, motion, progress, sound, commands, yours, entries, draft, carry | The page's state |
 | spot, swing | Positions in the picture, at rest and during a swing |
 | stage, backdrop, gorge, hazards, caterpillar, bead, post, snail, ghosts | The picture |
 | app, status, controls, plan, result, picker, help, share | The panel and the dialogs |

@@ -7,6 +7,7 @@ import widgets/tooltips { Tooltips }
 import ./commands
 import ./controls { FeedButtons, Playback, Tools }
 import ./draft
+import ./entries
 import ./help { Help }
 import ./picker { LevelPicker }
 import ./places { Places }
@@ -34,12 +35,14 @@ claim never uses Places.keep except [
 // A level, a best or an attempt is only ever removed by Delete, and that asks first.
 claim before progress.delete(_) { dialog.confirm returned true }
 claim never uses Shelf.remove except [progress.delete]
+claim never uses entries.remove except [progress.delete]
 claim never uses Records.forget except [progress.delete]
 claim never uses Places.forget except [progress.delete]
 
 // Only Save and a link add to your levels, so trying a draft adds nothing.
 claim never uses Shelf.save except [draft.save]
 claim never uses Shelf.receive except [share.take_link]
+claim never uses entries.keep except [draft.save, share.take_link]
 
 // Apart from starting and ending it, only a change or Undo writes the draft. Neither can in a try.
 claim never uses draft.keep except [draft.open, draft.discard, draft.make, draft.undo]

@@ -94,10 +94,11 @@ pub fn discard() {
 pub fn save() {
   if not @can_save { return }
   design = @shown else return
-  session.open(yours.save(design) else return)
+  listed = yours.save(design) else return
+  session.open(listed)
 
   // If the browser couldn't keep the level, the draft is all that a reload would find of it.
-  if yours.has_failed { finish() } else { discard() }
+  if yours.is_saved(listed) { discard() } else { finish() }
 }
 
 // Returns false if the change was refused.

@@ -56,7 +56,7 @@ pub fn open_level(tab: BrowserTab, name: Str) {
 
 pub fn heading(tab: BrowserTab) -> Text { tab.texts(css("h2")).join("") }
 
-// A tab in a browser that already has these levels.
+// A tab in a browser that already has these levels, as an older page saved them.
 pub fn open_with(designs: [Design]) -> BrowserTab {
   tab = open_muted()
   tab.store(:local, "shelf", json.encode(Shelf { designs }))

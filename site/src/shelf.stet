@@ -19,6 +19,44 @@ pub fn read_shelf(text: Str) -> Shelf? {
 data UnreadShelf { designs: List<RawJson> = [] }
 UnreadShelf is Json
 
+// One level, as it's saved under its layout's key. Levels are listed in the order of their places.
+pub data Entry { design: Design, place: Int }
+pub Entry is Json { is_saved = true }
+
+// One that can't be read, or is under another layout's key, is left out.
+pub fn read_entries(texts: Map<Text, Text>) -> Map<Text, Entry> {
+  claim every key, entry in result { entry.design.layout.key() == key }
+  claim every key, text in texts {
+    if json.try_decode<Entry>(text) is some(entry) and entry.design.layout.key() == key {
+      result.get(key) == entry
+    }
+  }
+
+  var entries = Map<Text, Entry>()
+  for key, text in texts {
+    entry = json.try_decode<Entry>(text) else continue
+    if entry.design.layout.key() == key { entries[key] = entry }
+  }
+
+  entries
+}
+
+// An older page's list, and then the entries. One for a level in that list stands in for it.
+pub fn Shelf.followed_by(self, entries: Map<Text, Entry>) -> Shelf {
+  claim every _, entry in entries { result.designs.has(entry.design) }
+
+  var by_key = Map.of(@designs, design => (design.layout.key(), design))
+  keys = entries.keys().sorted_by(key => (entries[key].place, key[..]))
+  for done, key in keys {
+    invariant every other in keys[..done] { by_key.get(other) == entries[other].design }
+
+    by_key[key] = entries[key].design
+  }
+
+  prove every key, entry in entries { keys.has(key) and by_key.get(key) == entry.design }
+  Shelf { designs: by_key.values() }
+}
+
 pub fn Shelf.find(self, layout: Layout) -> Design? {
   @designs.first_where(design => design.layout.is_like(layout))
 }

@@ -1,13 +1,27 @@
 // The player's own levels, as the browser keeps them.
 import storage
 import ./design { Design, Layout }
+import ./entries
 import ./level { Level }
 import ./playable { Playable, solved }
 import ./shelf { Shelf, read_shelf }
 
-live shelf = storage.slot("shelf", Shelf {}, from_text: read_shelf)
-pub live designs = @shelf.value.designs
-pub live has_failed = @shelf.has_failed
+// An older page kept them all in one list. Only Delete still writes it, and a level that another
+// tab has deleted from it mustn't come back as an entry.
+live older = storage.slot(
+  "shelf",
+  Shelf {},
+  from_text: read_shelf,
+  on.outside_change: entries.forget_unsaved(),
+)
+
+live shelf = @older.value.followed_by(entries.all)
+pub live designs = @shelf.designs
+
+fn read_again() {
+  @older.read_again()
+  entries.read_again()
+}
 
 pub fn with_key(key: Str) -> Playable? {
   solved(try @designs.first_where(design => design.layout.key() == key))
@@ -17,28 +31,42 @@ pub fn with_key(key: Str) -> Playable? {
 // it has been deleted.
 pub fn as_listed(playable: Playable) -> Level? {
   :yours(opened) = playable.origin else return playable.level
-  design = try @shelf.value.find(opened.layout)
+  design = try @shelf.find(opened.layout)
   Level { ..playable.level, name: design.name, chapter: design.sky }
 }
 
 // A tab that was frozen may have missed a deletion.
 pub fn is_still_listed(playable: Playable) -> Bool {
-  if playable.origin is :yours(_) { @shelf.read_again() }
+  if playable.origin is :yours(_) { read_again() }
   as_listed(playable) is not none
 }
 
 // Each of these returns the level as it's then listed. If it can't be won, nothing changes.
 pub fn receive(design: Design) -> Playable? {
   _ = try solved(design)
-  solved(@shelf.change(it => it.receive(design)))
+  read_again()
+  var after = copy @shelf
+  listed = after.receive(design)
+  if after != @shelf { entries.keep(listed) }
+  solved(listed)
 }
 
 pub fn save(design: Design) -> Playable? {
   _ = try solved(design)
-  solved(@shelf.change(it => it.save(design)))
+  read_again()
+  var after = copy @shelf
+  listed = after.save(design)
+  entries.keep(listed)
+  solved(listed)
 }
 
-pub fn remove(layout: Layout) { @shelf.change(it => it.remove(layout)) }
+pub fn is_saved(playable: Playable) -> Bool { not entries.is_unsaved(playable.key) }
+
+pub fn remove(layout: Layout) {
+  read_again()
+  if @older.value.find(layout) is not none { @older.change(it => it.remove(layout)) }
+  entries.remove(layout.key())
+}
 
 // Each level that has been searched for the list, or none if it can't be won.
 pub var searched = Map<Design, Playable?>()

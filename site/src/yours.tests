@@ -1,10 +1,12 @@
 // Page tests of playing and deleting your own levels.
 import json
-import test_tabs { css }
+import test_tabs { BrowserTab, css }
 import ./design { Proposal }
 import ./helpers {
-  delete, heading, marks, open_level, open_muted, open_with, play, status, tally, your_levels,
+  build, delete, heading, marks, open_level, open_muted, open_with, play, status, tally,
+  your_levels,
 }
+import ./link { write_link }
 import ./samples { detour, first_stretch_with, thing }
 
 with test_tabs
@@ -100,4 +102,68 @@ test "a saved level gets its par from its layout, and isn't played if it can't b
   tab.store(:local, "bookmark", json.fill(`{"level":?,"moves":[]}`, spoiled.layout.key()))
   tab.reload()
   expect heading(tab) == "First Stretch" and your_levels(tab) == ["Detour | Par 7"]
+}
+
+fn follow(tab: BrowserTab, design: Design) { tab.visit("/#{write_link(design)}") }
+
+test "a tab that missed the deletion of a linked level doesn't bring it back" {
+  tab = open_muted()
+  follow(tab, detour())
+  tab.store(:local, detour().layout.key(), none, is_heard: false)
+  play(tab, "-")
+  expect heading(tab) == "First Stretch" and your_levels(tab).is_empty()
+}
+
+test "an older page's levels come first, keep their places when renamed, and stay deleted" {
+  tab = open_with([detour(), first_stretch_with("Other", [])])
+  follow(tab, first_stretch_with("New", [thing(:lantern, -5, 3)]))
+  open_level(tab, "Detour")
+  build(tab)
+  tab.type("Name", "Long Way")
+  tab.click("Save")
+  tab.reload()
+  expect your_levels(tab) == ["Long Way | Par 7", "Other | Par 4", "New | Par 4"]
+  delete(tab, "Long Way")
+  tab.reload()
+  expect your_levels(tab) == ["Other | Par 4", "New | Par 4"]
+  follow(tab, detour())
+  expect your_levels(tab) == ["Other | Par 4", "New | Par 4", "Detour | Par 7"]
+}
+
+test "a damaged entry costs no other level, and its link mends it" {
+  (tab, other) = (open_muted(), first_stretch_with("Other", []))
+  for design in [detour(), other] { follow(tab, design) }
+  damaged = each(Text("oops"), tab.stored(:local, other.layout.key()) else panic("it isn't saved"))
+  tab.store(:local, detour().layout.key(), damaged)
+  expect your_levels(tab) == ["Other | Par 4"]
+  follow(tab, detour())
+  expect your_levels(tab) == ["Other | Par 4", "Detour | Par 7"]
+}
+
+test "a level that there's no room for can be played, and is saved once another is deleted" {
+  tab = open_muted()
+  follow(tab, first_stretch_with("Other", []))
+  tab.set_storage_full(true)
+  follow(tab, detour())
+  expect tab.is_visible("This level couldn't be saved on this device.")
+  play(tab, "-")
+  expect heading(tab) == "Detour" and tally(tab)[0] == "1"
+  tab.set_storage_full(false)
+  delete(tab, "Other")
+  tab.reload()
+  expect your_levels(tab).size == 1 and your_levels(tab)[0].starts_with("Detour")
+}
+
+test "a new name that there was no room for doesn't bring back a level that another tab deletes" {
+  tab = if each(true, false) { open_with([detour()]) } else { open_muted() }
+  follow(tab, detour())
+  build(tab)
+  tab.type("Name", "Long Way")
+  tab.set_storage_full(true)
+  tab.click("Save")
+  expect heading(tab) == "Long Way"
+  tab.set_storage_full(false)
+  delete(open_muted(), "Detour")
+  follow(tab, first_stretch_with("Other", []))
+  expect your_levels(tab) == ["Other | Par 4"]
 }
