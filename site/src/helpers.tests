@@ -161,3 +161,17 @@ pub fn pass_on(tab: BrowserTab, before: Stored, after: Stored, is_heard: Bool = 
     if text != (before.get(key) else none) { tab.store(:local, key, text, is_heard: is_heard) }
   }
 }
+
+// Makes First Stretch into the Detour draft.
+pub fn build_detour(tab: BrowserTab) {
+  build(tab)
+  add_at(tab, "parcel", -1, 3)
+}
+
+pub fn save_as(tab: BrowserTab, name: Str) {
+  tab.type("Name", name)
+  tab.click("Save")
+}
+
+// The question that's waiting for an answer, or "" if there's none.
+pub fn question(tab: BrowserTab) -> Text { tab.texts(css(".confirm h2")).join("") }

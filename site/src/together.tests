@@ -3,7 +3,8 @@ import random
 import test_tabs { BrowserTab, open_blank_tab }
 import ./design { Design, Proposal }
 import ./helpers {
-  Stored, build, delete, heading, open_level, open_muted, open_with, pass_on, stored, your_levels,
+  Stored, build, delete, heading, open_level, open_muted, open_with, pass_on, save_as, stored,
+  your_levels,
 }
 import ./link { write_link }
 import ./samples { first_stretch_with, thing }
@@ -76,8 +77,7 @@ test "a level stays, in its place, until it's deleted, whatever links load at th
       } else {
         open_level(home, name)
         build(home)
-        home.type("Name", "{name}+")
-        home.click("Save")
+        save_as(home, "{name}+")
         model[handled] = "{name}+"
       }
     }

@@ -1,18 +1,13 @@
 // Page tests of trying a draft.
 import test_tabs { BrowserTab, css, wait }
 import ./helpers {
-  add_at, all_saved, build, delete, drawn_span, go_back, heading, open_level, open_muted, open_with,
-  pieces, play, press_discard, status, tally, verdict, your_levels,
+  add_at, all_saved, build, build_detour, delete, drawn_span, go_back, heading, open_level,
+  open_muted, open_with, pieces, play, press_discard, status, tally, verdict, your_levels,
 }
 import ./link { write_link }
 import ./samples { detour }
 
 with test_tabs
-
-fn build_detour(tab: BrowserTab) {
-  build(tab)
-  add_at(tab, "parcel", -1, 3)
-}
 
 fn try_detour() -> BrowserTab {
   tab = open_muted()

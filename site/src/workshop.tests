@@ -1,16 +1,11 @@
 // Page tests of building a level, and playing what was built.
 import test_tabs { BrowserTab, css, role, wait }
 import ./helpers {
-  add_at, build, complaint, heading, marks, open_level, open_muted, pieces, play, selection, status,
-  steer, tally, verdict, your_levels,
+  add_at, build, complaint, heading, marks, open_level, open_muted, pieces, play, save_as,
+  selection, status, steer, tally, verdict, your_levels,
 }
 
 with test_tabs
-
-fn save_as(tab: BrowserTab, name: Str) {
-  tab.type("Name", name)
-  tab.click("Save")
-}
 
 test "a level that's built plays like any other, and leaves the one that it was copied from" {
   tab = open_muted()

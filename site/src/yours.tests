@@ -3,7 +3,7 @@ import json
 import test_tabs { BrowserTab, css }
 import ./design { Proposal }
 import ./helpers {
-  build, delete, heading, marks, open_level, open_muted, open_with, play, status, tally,
+  build, delete, heading, marks, open_level, open_muted, open_with, play, save_as, status, tally,
   your_levels,
 }
 import ./link { write_link }
@@ -119,8 +119,7 @@ test "an older page's levels come first, keep their places when renamed, and sta
   follow(tab, first_stretch_with("New", [thing(:lantern, -5, 3)]))
   open_level(tab, "Detour")
   build(tab)
-  tab.type("Name", "Long Way")
-  tab.click("Save")
+  save_as(tab, "Long Way")
   tab.reload()
   expect your_levels(tab) == ["Long Way | Par 7", "Other | Par 4", "New | Par 4"]
   delete(tab, "Long Way")
