@@ -1,8 +1,12 @@
 // Page tests of a question that's left unanswered while another tab works.
-import test_tabs { css }
+import random
+import test_tabs { BrowserTab, css }
 import ./helpers {
   add_at, build, build_detour, open_level, open_muted, pieces, question, save_as, your_levels,
+  delete, press_discard, verdict,
 }
+import ./link { write_link }
+import ./samples { detour, first_stretch_with }
 
 with test_tabs
 
@@ -43,4 +47,80 @@ test "a Delete that's unanswered closes when the level is renamed" {
   expect question(first) == "Delete “Keep”?"
   first.click(css(".confirm button", text: "Delete"))
   expect your_levels(second).is_empty()
+}
+
+// What another tab may do meanwhile. Every draft that it begins is Detour, so looks are no guide.
+type Deed = change | discard | save | save_as_keep | delete | link | other_link
+
+// The name that Detour's layout is listed under, and what has happened since the question.
+data Model {
+  name: Text? = "Detour",
+  has_draft: Bool = true,
+  is_same_draft: Bool = true,
+  is_same_level: Bool = true,
+}
+
+fn open_draft(tab: BrowserTab) {
+  build(tab)
+  if verdict(tab) == "Par 4" { add_at(tab, "parcel", -1, 3) }
+}
+
+fn Model.act(edit self, tab: BrowserTab, deed: Deed) {
+  before = copy @name
+  match deed {
+    :change => {
+      open_draft(tab)
+      tab.type("Sky", if tab.value("Sky") == "night" { "Morning" } else { "Night" })
+      tab.click("Leave")
+      @has_draft = true
+    }
+    :discard | :save | :save_as_keep => {
+      open_draft(tab)
+      name = if deed == :save { "Detour" } else { "Keep" }
+      if deed == :discard { press_discard(tab) } else { save_as(tab, name) }
+      if deed != :discard { @name = name }
+      (@has_draft, @is_same_draft) = (false, false)
+    }
+    :delete => if @name.take() is some(name) { delete(tab, name) }
+    :link => {
+      tab.visit("/#{write_link(detour())}")
+      @name = @name else "Detour"
+    }
+    :other_link => tab.visit("/#{write_link(first_stretch_with("Other", []))}")
+  }
+
+  if @name != before { @is_same_level = false }
+}
+
+fn Model.expect_saved(self, tab: BrowserTab) {
+  listed = your_levels(tab).filter(line => line != "Other | Par 4")
+  expect listed == if @name is some(name) { ["{name} | Par 7"] } else { [] }
+  open_level(tab, "Humpback")
+  build(tab)
+  expect verdict(tab) == if @has_draft { "Par 7" } else { "Par 8" }
+}
+
+test "a question stands just while its draft or level does, and a yes removes only that" {
+  set_time_limit(5m)
+  (seed, is_about_draft) = (each(0..8), each(true, false))
+  (tab, other) = (open_muted(), open_muted())
+  tab.visit("/#{write_link(detour())}")
+  build(tab)
+  if not is_about_draft {
+    for control in ["Leave", "Levels"] { tab.click(control) }
+  }
+
+  tab.click(if is_about_draft { "Discard" } else { "Delete Detour" })
+  asked = question(tab)
+
+  var rng = random.new(u64(seed)), model = Model {}
+  for _ in 0..1 + rng.below(3) { model.act(other, Deed.all[rng.below(Deed.all.size)]) }
+  stands = if is_about_draft { model.is_same_draft } else { model.is_same_level }
+  expect asked != "" and question(tab) == if stands { asked } else { "" }
+  if stands {
+    tab.click(css(".confirm button", text: if is_about_draft { "Discard" } else { "Delete" }))
+    if is_about_draft { model.has_draft = false } else { model.name = none }
+  }
+
+  model.expect_saved(other)
 }
