@@ -23,6 +23,7 @@ import ./sound
 import ./stage { Stage }
 import ./status { LevelHeading, Status, Tally }
 import ./workshop { Workshop }
+import ./yours
 
 // Only feeding, Undo and Restart save a level's attempt, apart from taking over an older page's.
 claim never uses Places.keep except [
@@ -38,6 +39,11 @@ claim never uses Shelf.remove except [progress.delete]
 claim never uses entries.remove except [progress.delete]
 claim never uses Records.forget except [progress.delete]
 claim never uses Places.forget except [progress.delete]
+
+// That level has been looked up again, in case another tab has renamed or deleted it.
+claim before progress.delete(layout) {
+  any yours.still_has(listing) returned true { listing.layout == layout }
+}
 
 // Only Save and a link add to your levels, so trying a draft adds nothing.
 claim never uses Shelf.save except [draft.save]

@@ -2,6 +2,7 @@
 import json { Json }
 import storage
 import extra/undo { History }
+import widgets/dialog
 import ./changes { Change, Direction, Piece, new_thing, step, try_change }
 import ./design { Design, Limit, Sort, design_of, unsolved }
 import ./level { Level }
@@ -74,6 +75,7 @@ pub fn close() {
 
 // The draft has been saved or discarded.
 fn finish() {
+  @is_asking = false
   close()
   session.forget_tried_moves()
 }
@@ -86,7 +88,21 @@ pub fn try_out() {
   let_go()
 }
 
-pub fn discard() {
+// "Discard this draft?" is showing. It goes when its draft does.
+var is_asking = false
+
+pub fn ask_to_discard() { @is_asking = true }
+
+task ask {
+  run while @is_asking
+
+  is_sure = await dialog.confirm("Discard this draft?", accept: "Discard", is_destructive: true)
+  @saved.read_again()
+  if is_sure and @is_asking { discard() }
+  @is_asking = false
+}
+
+fn discard() {
   keep(none)
   start_afresh()
 }

@@ -11,7 +11,7 @@ import ./result { Stars }
 import ./session
 import ./share { ShareDialog }
 import ./stage { Thumbnail }
-import ./yours
+import ./yours { Listing }
 
 pub view LevelPicker(on.close) {
   fn pick(playable: Playable) {
@@ -104,16 +104,26 @@ view YourLevels(on.pick: Playable) {
   }
 }
 
+var asked_about: Listing? = none
+
+task withdraw_question {
+  run while ask_to_delete.running and @asked_about is some(listing) and not yours.has(listing)
+
+  ask_to_delete.stop()
+}
+
 action ask_to_delete(design: Design) {
   skip if running
 
+  listing = yours.listing_of(design)
+  @asked_about = listing
   is_sure = await dialog.confirm(
     "Delete “{design.name}”?",
     detail: "Its best result and its attempt go with it.",
     accept: "Delete",
     is_destructive: true,
   )
-  if is_sure { progress.delete(design.layout) }
+  if is_sure and yours.still_has(listing) { progress.delete(listing.layout) }
 }
 
 view Tile(level: Level, title: Str, index: Int, is_current: Bool, children: view(), ...button) {

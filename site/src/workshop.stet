@@ -1,6 +1,5 @@
 // The workshop's panel.
 import icons { Icon }
-import widgets/dialog
 import ./bead { BeadIcon }
 import ./board { Board, focus_pick }
 import ./carry
@@ -179,16 +178,11 @@ view Setting(design: Design) {
 }
 
 view Actions() {
-  fn ask_to_discard() {
-    is_sure = await dialog.confirm("Discard this draft?", accept: "Discard", is_destructive: true)
-    if is_sure { draft.discard() }
-  }
-
   <div class="actions">
     <button disabled={not draft.can_undo} on.click={draft.undo()}>
       <Icon name={icons.undo_2}/>"Undo"
     </button>
-    <button on.click={await ask_to_discard()}>"Discard"</button>
+    <button on.click={draft.ask_to_discard()}>"Discard"</button>
     <button data-tip="Keeps the draft for later" on.click={draft.close()}>"Leave"</button>
     <button disabled={not draft.can_save} on.click={draft.try_out()}>"Try it"</button>
     <button class="primary" disabled={not draft.can_save} on.click={draft.save()}>"Save"</button>

@@ -41,6 +41,22 @@ pub fn is_still_listed(playable: Playable) -> Bool {
   as_listed(playable) is not none
 }
 
+// A level as the list has it. It's no longer the same once that has been renamed or deleted.
+pub data Listing { layout: Layout, name: Text }
+
+pub fn listing_of(design: Design) -> Listing {
+  Listing { layout: design.layout, name: design.name }
+}
+
+pub fn has(listing: Listing) -> Bool {
+  @shelf.find(listing.layout).map(design => listing_of(design)) == listing
+}
+
+pub fn still_has(listing: Listing) -> Bool {
+  read_again()
+  has(listing)
+}
+
 // Each of these returns the level as it's then listed. If it can't be won, nothing changes.
 pub fn receive(design: Design) -> Playable? {
   _ = try solved(design)
