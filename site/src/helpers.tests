@@ -1,6 +1,6 @@
 // Steps and readings that the page tests share.
 import json
-import test_tabs { BrowserTab, css, open_tab, wait }
+import test_tabs { BrowserTab, css, open_blank_tab, open_tab, wait }
 import ./design { Design }
 import ./shelf { Shelf }
 import ./span { Bend, written }
@@ -175,3 +175,14 @@ pub fn save_as(tab: BrowserTab, name: Str) {
 
 // The question that's waiting for an answer, or "" if there's none.
 pub fn question(tab: BrowserTab) -> Text { tab.texts(css(".confirm h2")).join("") }
+
+// Has another tab take these steps while this one is away or frozen, so that it finds only their
+// outcome.
+pub fn while_away(tab: BrowserTab, steps: fn(BrowserTab), is_heard: Bool = true) {
+  (before, other) = (stored(tab), open_blank_tab("elsewhere"))
+  pass_on(other, stored(other), before)
+  other.visit("/")
+  steps(other)
+  pass_on(tab, before, stored(other), is_heard: is_heard)
+  other.close()
+}

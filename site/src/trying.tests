@@ -2,7 +2,8 @@
 import test_tabs { BrowserTab, css, wait }
 import ./helpers {
   add_at, all_saved, build, build_detour, delete, drawn_span, go_back, heading, open_level,
-  open_muted, open_with, pieces, play, press_discard, status, tally, verdict, your_levels,
+  open_muted, open_with, pieces, play, press_discard, status, tally, verdict, while_away,
+  your_levels,
 }
 import ./link { write_link }
 import ./samples { detour }
@@ -265,6 +266,38 @@ test "a tab that missed the discarding of a draft doesn't carry its moves to a n
   build(tab)
   tab.click("Try it")
   expect tally(tab) == ["0", "4", "0 of 1"]
+}
+
+test "a tab that was away while its draft was replaced ends its try, and forgets the moves" {
+  tab = try_detour()
+  play(tab, "-^")
+  looks_the_same = each(false, true)
+  while_away(tab, other => {
+    build(other)
+    press_discard(other)
+    if not looks_the_same { open_level(other, "Special Delivery") }
+    if looks_the_same { build_detour(other) } else { build(other) }
+  })
+
+  expect not is_trying(tab) and heading(tab) == "First Stretch"
+  build(tab)
+  tab.click("Try it")
+  expect heading(tab) == if looks_the_same { "First Stretch" } else { "Special Delivery" }
+  expect tally(tab)[..2] == ["0", if looks_the_same { "7" } else { "5" }]
+}
+
+test "a tab that was away while its draft was only changed goes on with its try" {
+  tab = try_detour()
+  play(tab, "-^")
+  while_away(tab, other => {
+    build(other)
+    add_at(other, "parcel", 0, 2)
+  })
+
+  expect is_trying(tab) and tally(tab)[..2] == ["2", "7"]
+  go_back(tab)
+  tab.click("Try it")
+  expect tally(tab)[..2] == ["2", "8"]
 }
 
 test "a try stops before a move that's now refused, and keeps the rest until it's played on" {
