@@ -178,7 +178,7 @@ pub fn question(tab: BrowserTab) -> Text { tab.texts(css(".confirm h2")).join(""
 
 // Has another tab take these steps while this one is away or frozen, so that it finds only their
 // outcome.
-pub fn while_away(tab: BrowserTab, steps: fn(BrowserTab), is_heard: Bool = true) {
+pub fn while_away(tab: BrowserTab, is_heard: Bool, steps: fn(BrowserTab)) {
   (before, other) = (stored(tab), open_blank_tab("elsewhere"))
   pass_on(other, stored(other), before)
   other.visit("/")

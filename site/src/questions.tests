@@ -1,9 +1,10 @@
-// Page tests of a question that's left unanswered while another tab works.
+// Page tests of a question that's left unanswered, or a tab that's away, while another tab works.
+import json
 import random
 import test_tabs { BrowserTab, css }
 import ./helpers {
-  add_at, build, build_detour, open_level, open_muted, pieces, question, save_as, your_levels,
-  delete, press_discard, verdict,
+  add_at, build, build_detour, delete, go_back, heading, open_level, open_muted, pieces, play,
+  press_discard, question, save_as, stored, tally, verdict, while_away, your_levels,
 }
 import ./link { write_link }
 import ./samples { detour, first_stretch_with }
@@ -123,4 +124,73 @@ test "a question stands just while its draft or level does, and a yes removes on
   }
 
   model.expect_saved(other)
+}
+
+// The first few leave things looking just as they were.
+fn histories() -> List<List<Deed>> {
+  var rng = random.new(1)
+  round_trips: List<List<Deed>> = [
+    [:discard, :change, :change],
+    [:save_as_keep, :save, :change, :change],
+    [:delete, :link],
+    [:delete, :save],
+    [:change, :change, :link],
+  ]
+
+  round_trips + List.filled_by(5, _ => List.filled_by(3, _ => Deed.all[rng.below(Deed.all.size)]))
+}
+
+test "a tab that was away ends a question or a try just when it would have if it had been there" {
+  set_time_limit(5m)
+  (number, is_heard) = (each(0..10), each(true, false))
+  (history, is_from_older_page) = (histories()[number], is_heard == (number % 2 == 0))
+  trying = open_muted()
+  if is_from_older_page {
+    trying.store(:local, "shelf", json.fill(`{"designs":[?]}`, detour()))
+    trying.store(:local, "draft", json.fill(`{"design":?}`, detour()))
+  }
+
+  trying.visit("/#{write_link(detour())}")
+  (discarding, deleting) = (open_muted(), open_muted())
+  for tab in [trying, discarding] { build(tab) }
+  trying.click("Try it")
+  play(trying, "-^")
+  discarding.click("Discard")
+  for control in ["Levels", "Delete Detour"] { deleting.click(control) }
+
+  var model = Model {}
+  while_away(trying, is_heard, other => {
+    for deed in history { model.act(other, deed) }
+  })
+
+  if is_heard {
+    expect (question(discarding) != "") == model.is_same_draft
+    expect (question(deleting) != "") == model.is_same_level
+    expect trying.is_visible("Trying your draft") == model.is_same_draft
+    if model.is_same_draft { go_back(trying) } else { open_draft(trying) }
+    trying.click("Try it")
+    expect tally(trying)[0] == if model.is_same_draft { "2" } else { "0" }
+  } else {
+    // Each answer comes before the tab has heard anything.
+    discarding.click(css(".confirm button", text: "Discard"))
+    deleting.click(css(".confirm button", text: "Delete"))
+    if model.is_same_draft { model.has_draft = false }
+    if model.is_same_level { model.name = none }
+    model.expect_saved(open_muted())
+  }
+}
+
+test "a tab that hasn't heard of a new draft neither changes it nor saves the old one" {
+  tab = open_muted()
+  build_detour(tab)
+  while_away(tab, is_heard: false, steps: other => {
+    build(other)
+    press_discard(other)
+    open_level(other, "Humpback")
+    build(other)
+  })
+
+  saved = stored(tab)
+  tab.click(each("Save", "Undo", "Try it", "Add rock", "Move up", "Remove"))
+  expect stored(tab) == saved and heading(tab) == "First Stretch" and tab.is_visible("Levels")
 }

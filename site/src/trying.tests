@@ -272,7 +272,7 @@ test "a tab that was away while its draft was replaced ends its try, and forgets
   tab = try_detour()
   play(tab, "-^")
   looks_the_same = each(false, true)
-  while_away(tab, other => {
+  while_away(tab, is_heard: true, steps: other => {
     build(other)
     press_discard(other)
     if not looks_the_same { open_level(other, "Special Delivery") }
@@ -289,7 +289,7 @@ test "a tab that was away while its draft was replaced ends its try, and forgets
 test "a tab that was away while its draft was only changed goes on with its try" {
   tab = try_detour()
   play(tab, "-^")
-  while_away(tab, other => {
+  while_away(tab, is_heard: true, steps: other => {
     build(other)
     add_at(other, "parcel", 0, 2)
   })
