@@ -41,6 +41,7 @@ Each thing's place is strictly between the water and the wire, and from column â
 - Your levels are told apart by their layouts: everything but the name and sky, in whatever order things were placed. Saving a layout that's already there changes just its name and sky.
 - "Delete" asks first, and removes a level with its best and its attempt. Each tab that had it open goes to First Stretch.
 - An unanswered "Discard" or "Delete" closes, and removes nothing, once another tab saves or discards that draft, or renames or deletes that level. A change to the same draft, or to the level's sky alone, leaves it standing.
+- A tab that was away or frozen closes its question, ends its try and forgets its moves just as if it had been there, even if the new draft or level looks like the old. A press in the workshop does nothing if the tab turns out to have missed a change to the draft.
 - "Share" gives a link, which carries the level and no par, solution or result. Opening it adds the level and opens it. If its layout is already there, that one opens, with its own name, best and attempt. A link acts once, and leaves any draft as it is.
 - Links that load at the same moment each open their own level, and the list gets them all, in any order. A level that a link has added stays until it's deleted.
 - A link that's cut short, altered, past the limits or can't be won gets "This link isn't a level that can be played.", and changes nothing. Whatever follows a `#` in the address is taken for a link.

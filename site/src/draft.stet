@@ -1,5 +1,6 @@
 // The level that's being built, and everything that a player can do to it.
 import json { Json }
+import page
 import storage
 import extra/undo { History }
 import widgets/dialog
@@ -13,12 +14,17 @@ import ./span { Point }
 import ./verdict { verdict_on }
 import ./yours
 
-data SavedDraft { design: Design? = none }
+// Each draft has an id of its own, since a tab that was away sees only the latest, which may look
+// just like the one before. An older page's is "".
+data SavedDraft { design: Design? = none, id: Text = "" }
 SavedDraft is Json
 
 // Every tab has the same draft, so Undo mustn't reach back past another tab's work.
 live saved = storage.slot("draft", SavedDraft {}, on.outside_change: start_afresh())
 var is_open = false
+
+// The id of the draft that this tab last opened.
+var id = ""
 var history = History<Design>.new()
 
 // Changes of one kind in a row are one step for Undo.
@@ -51,18 +57,27 @@ pub live can_save = @verdict is some(:par(_)) and @blank_name is none
 fn start_afresh() {
   @history.clear()
   let_go()
-  if @saved.value.design is none { finish() }
+  if @saved.value.design is none or @saved.value.id != @id { finish() }
+}
+
+// Catches up with the other tabs. If one has changed the draft, the page was showing an old one.
+fn was_behind() -> Bool {
+  before = copy @saved.value
+  @saved.read_again()
+  @saved.value != before
 }
 
 fn let_go() {
   (@streak, @selected, @refusal, @blank_name) = (none, none, none, none)
 }
 
-fn keep(design: Design?) { @saved.set(SavedDraft { design }) }
+fn keep(design: Design?) { @saved.set(SavedDraft { design, id: @id }) }
 
 pub fn open() {
   @saved.read_again()
-  if @saved.value.design is none { keep(design_of(session.level)) }
+  is_starting = @saved.value.design is none
+  @id = if is_starting { page.uuid() } else { @saved.value.id }
+  if is_starting { keep(design_of(session.level)) }
   if replay.is_on { session.stop_watching() }
   @is_open = true
 }
@@ -83,7 +98,7 @@ fn finish() {
 pub fn try_out() {
   claim never uses keep
 
-  if not @can_save { return }
+  if not @can_save or was_behind() { return }
   session.begin_try(for_trying(@shown else return) else return)
   let_go()
 }
@@ -108,7 +123,7 @@ fn discard() {
 }
 
 pub fn save() {
-  if not @can_save { return }
+  if not @can_save or was_behind() { return }
   design = @shown else return
   listed = yours.save(design) else return
   session.open(listed)
@@ -122,6 +137,7 @@ fn make(change: Change, part_of: Streak?) -> Bool {
   claim if old session.is_trying { keep never called }
 
   before = copy @shown else return false
+  if was_behind() { return false }
   match try_change(before, change) {
     :refused(limit) => {
       @refusal = limit
@@ -184,6 +200,7 @@ pub fn undo() {
   claim if old session.is_trying { keep never called }
 
   var design: Design = @shown else return
+  if was_behind() { return }
   only_refills_name = @blank_name is not none and @streak != :typing
   (@streak, @refusal, @blank_name) = (none, none, none)
   count = design.layout.things.size

@@ -38,11 +38,11 @@ pub fn is_unsaved(key: Str) -> Bool { @unsaved.has(key) }
 pub fn forget_unsaved() { @unsaved.clear() }
 
 // A level that has an entry keeps its place, and any other goes after them all.
-pub fn keep(design: Design) {
+pub fn keep(design: Design, stamp: Str) {
   key = design.layout.key()
   last = @all.values().map(entry => entry.place).max() else 0
   place = @all.get(key)?.place else (last.checked_add(1) else last)
-  @unsaved[key] = json.encode(Entry { design, place })
+  @unsaved[key] = json.encode(Entry { design, place, stamp })
   write_unsaved()
   if is_unsaved(key) {
     toasts.show("This level couldn't be saved on this device.", kind: :error, duration: 12s)

@@ -101,28 +101,42 @@ fn Model.expect_saved(self, tab: BrowserTab) {
   expect verdict(tab) == if @has_draft { "Par 7" } else { "Par 8" }
 }
 
+// A tab in the workshop, with Detour as both a level and the draft.
+fn open_on_detour(is_from_older_page: Bool) -> BrowserTab {
+  tab = open_muted()
+  if is_from_older_page {
+    tab.store(:local, "shelf", json.fill(`{"designs":[?]}`, detour()))
+    tab.store(:local, "draft", json.fill(`{"design":?}`, detour()))
+  }
+
+  tab.visit("/#{write_link(detour())}")
+  build(tab)
+  tab
+}
+
+fn ask(tab: BrowserTab, is_about_draft: Bool) {
+  if is_about_draft { return tab.click("Discard") }
+  for control in ["Leave", "Levels", "Delete Detour"] { tab.click(control) }
+}
+
+fn Model.answer_yes(edit self, tab: BrowserTab, is_about_draft: Bool) {
+  tab.click(css(".confirm button", text: if is_about_draft { "Discard" } else { "Delete" }))
+  if is_about_draft and @is_same_draft { @has_draft = false }
+  if not is_about_draft and @is_same_level { @name = none }
+}
+
 test "a question stands just while its draft or level does, and a yes removes only that" {
   set_time_limit(5m)
   (seed, is_about_draft) = (each(0..8), each(true, false))
-  (tab, other) = (open_muted(), open_muted())
-  tab.visit("/#{write_link(detour())}")
-  build(tab)
-  if not is_about_draft {
-    for control in ["Leave", "Levels"] { tab.click(control) }
-  }
-
-  tab.click(if is_about_draft { "Discard" } else { "Delete Detour" })
+  (tab, other) = (open_on_detour(is_from_older_page: false), open_muted())
+  ask(tab, is_about_draft)
   asked = question(tab)
 
   var rng = random.new(u64(seed)), model = Model {}
   for _ in 0..1 + rng.below(3) { model.act(other, Deed.all[rng.below(Deed.all.size)]) }
   stands = if is_about_draft { model.is_same_draft } else { model.is_same_level }
   expect asked != "" and question(tab) == if stands { asked } else { "" }
-  if stands {
-    tab.click(css(".confirm button", text: if is_about_draft { "Discard" } else { "Delete" }))
-    if is_about_draft { model.has_draft = false } else { model.name = none }
-  }
-
+  if stands { model.answer_yes(tab, is_about_draft) }
   model.expect_saved(other)
 }
 
@@ -140,44 +154,42 @@ fn histories() -> List<List<Deed>> {
   round_trips + List.filled_by(5, _ => List.filled_by(3, _ => Deed.all[rng.below(Deed.all.size)]))
 }
 
-test "a tab that was away ends a question or a try just when it would have if it had been there" {
-  set_time_limit(5m)
-  (number, is_heard) = (each(0..10), each(true, false))
-  (history, is_from_older_page) = (histories()[number], is_heard == (number % 2 == 0))
-  trying = open_muted()
-  if is_from_older_page {
-    trying.store(:local, "shelf", json.fill(`{"designs":[?]}`, detour()))
-    trying.store(:local, "draft", json.fill(`{"design":?}`, detour()))
-  }
-
-  trying.visit("/#{write_link(detour())}")
-  (discarding, deleting) = (open_muted(), open_muted())
-  for tab in [trying, discarding] { build(tab) }
-  trying.click("Try it")
-  play(trying, "-^")
-  discarding.click("Discard")
-  for control in ["Levels", "Delete Detour"] { deleting.click(control) }
-
+fn miss(tab: BrowserTab, history: [Deed], is_heard: Bool) -> Model {
   var model = Model {}
-  while_away(trying, is_heard, other => {
+  while_away(tab, is_heard, other => {
     for deed in history { model.act(other, deed) }
   })
 
-  if is_heard {
-    expect (question(discarding) != "") == model.is_same_draft
-    expect (question(deleting) != "") == model.is_same_level
-    expect trying.is_visible("Trying your draft") == model.is_same_draft
-    if model.is_same_draft { go_back(trying) } else { open_draft(trying) }
-    trying.click("Try it")
-    expect tally(trying)[0] == if model.is_same_draft { "2" } else { "0" }
-  } else {
-    // Each answer comes before the tab has heard anything.
-    discarding.click(css(".confirm button", text: "Discard"))
-    deleting.click(css(".confirm button", text: "Delete"))
-    if model.is_same_draft { model.has_draft = false }
-    if model.is_same_level { model.name = none }
-    model.expect_saved(open_muted())
-  }
+  model
+}
+
+test "a tab that was away ends a question or a try just when it would have if it had been there" {
+  set_time_limit(5m)
+  history = histories()[each(0..10)]
+  (trying, discarding, deleting) = (open_on_detour(each(true, false)), open_muted(), open_muted())
+  trying.click("Try it")
+  play(trying, "-^")
+  build(discarding)
+  discarding.click("Discard")
+  for control in ["Levels", "Delete Detour"] { deleting.click(control) }
+
+  model = miss(trying, history, is_heard: true)
+  expect (question(discarding) != "") == model.is_same_draft
+  expect (question(deleting) != "") == model.is_same_level
+  expect trying.is_visible("Trying your draft") == model.is_same_draft
+  if model.is_same_draft { go_back(trying) } else { open_draft(trying) }
+  trying.click("Try it")
+  expect tally(trying)[0] == if model.is_same_draft { "2" } else { "0" }
+}
+
+test "a yes that comes before the tab has heard anything removes only what was asked about" {
+  set_time_limit(5m)
+  (number, is_about_draft) = (each(0..10), each(true, false))
+  tab = open_on_detour(number % 2 == 0)
+  ask(tab, is_about_draft)
+  var model = miss(tab, histories()[number], is_heard: false)
+  model.answer_yes(tab, is_about_draft)
+  model.expect_saved(open_muted())
 }
 
 test "a tab that hasn't heard of a new draft neither changes it nor saves the old one" {

@@ -20,7 +20,8 @@ data UnreadShelf { designs: List<RawJson> = [] }
 UnreadShelf is Json
 
 // One level, as it's saved under its layout's key. Levels are listed in the order of their places.
-pub data Entry { design: Design, place: Int }
+// The stamp is new each time that the level is added or renamed.
+pub data Entry { design: Design, place: Int, stamp: Text = "" }
 pub Entry is Json { is_saved = true }
 
 // One that can't be read, or is under another layout's key, is left out.

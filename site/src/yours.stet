@@ -1,4 +1,5 @@
 // The player's own levels, as the browser keeps them.
+import page
 import storage
 import ./design { Design, Layout }
 import ./entries
@@ -41,11 +42,13 @@ pub fn is_still_listed(playable: Playable) -> Bool {
   as_listed(playable) is not none
 }
 
-// A level as the list has it. It's no longer the same once that has been renamed or deleted.
-pub data Listing { layout: Layout, name: Text }
+// A level as the list has it. It's no longer the same once that has been renamed or deleted, even
+// if it has since been put back as it was.
+pub data Listing { layout: Layout, name: Text, stamp: Text }
 
 pub fn listing_of(design: Design) -> Listing {
-  Listing { layout: design.layout, name: design.name }
+  stamp = entries.all.get(design.layout.key())?.stamp else ""
+  Listing { layout: design.layout, name: design.name, stamp }
 }
 
 pub fn has(listing: Listing) -> Bool {
@@ -63,7 +66,7 @@ pub fn receive(design: Design) -> Playable? {
   read_again()
   var after = copy @shelf
   listed = after.receive(design)
-  if after != @shelf { entries.keep(listed) }
+  if after != @shelf { entries.keep(listed, page.uuid()) }
   solved(listed)
 }
 
@@ -72,7 +75,8 @@ pub fn save(design: Design) -> Playable? {
   read_again()
   var after = copy @shelf
   listed = after.save(design)
-  entries.keep(listed)
+  listing = listing_of(listed)
+  entries.keep(listed, if has(listing) { listing.stamp } else { page.uuid() })
   solved(listed)
 }
 
