@@ -2,7 +2,7 @@
 import test_tabs { BrowserTab, css, open_blank_tab }
 import ./attempt { Attempt }
 import ./design { Proposal, design_of }
-import ./helpers { build, go_back, open_level, open_muted, play, tally }
+import ./helpers { build, go_back, open_level, open_muted, play, tally, your_levels }
 import ./levels { levels }
 import ./link { write_link }
 import ./playable { built_in }
@@ -176,4 +176,29 @@ test "clicking about at random never breaks the page" {
   set_time_limit(120s)
   tab = open_muted()
   tab.run_random_steps(80)
+}
+
+fn expect_picture(tab: BrowserTab) {
+  box = tab.bounding_box(css(".stage, .board"))
+  expect box.width >= 200.0 and box.height >= 150.0
+  expect not tab.overflows_horizontally(css("html"))
+}
+
+test "a small window has a picture, and a level can be won, tried and saved in it" {
+  set_time_limit(120s)
+  tab = open_muted()
+  (width, height) = each((360, 320), (412, 400), (480, 320), (320, 180))
+  tab.resize(width, height)
+  expect_picture(tab)
+  play(tab, "----")
+  expect tab.count(css(".result .earned")) == 3
+  open_level(tab, "Last Post")
+  expect_picture(tab)
+  build(tab)
+  expect_picture(tab)
+  tab.click("Try it")
+  expect_picture(tab)
+  go_back(tab)
+  tab.click("Save")
+  expect your_levels(tab) == ["Last Post | Par 19"]
 }
