@@ -1,5 +1,5 @@
 // Page tests of different screens, and of unplanned use.
-import test_tabs { BrowserTab, css, open_blank_tab }
+import test_tabs { BrowserTab, css, open_blank_tab, wait }
 import ./attempt { Attempt }
 import ./design { Proposal, design_of }
 import ./helpers { build, go_back, open_level, open_muted, play, tally, your_levels }
@@ -201,4 +201,74 @@ test "a small window has a picture, and a level can be won, tried and saved in i
   go_back(tab)
   tab.click("Save")
   expect your_levels(tab) == ["Last Post | Par 19"]
+}
+
+type Screen = sketch | win | recording | trying | workshop
+
+fn open_screen(screen: Screen) -> BrowserTab {
+  tab = open_blank_tab()
+  if each(true, false) { tab.add_touch_screen() }
+  tab.visit("/#{write_link(Proposal { ..design_of(levels[14]), name: "W".repeat(30) })}")
+  tab.set_reduced_motion(true)
+  tab.set_frame_rate(4)
+  match screen {
+    :sketch => tab.click("The landing")
+    :win => for bend in levels[14].recording { tab.click(bend.label) }
+    :recording => tab.click("Watch")
+    :trying | :workshop => build(tab)
+  }
+
+  if screen == :trying { tab.click("Try it") }
+  tab
+}
+
+// Sizes on both sides of each point where the layout changes, and some between.
+const widths = [320, 360, 412, 480, 559, 560, 568, 640, 844, 1280]
+const heights = [180, 240, 320, 360, 400, 480, 559, 641]
+
+test "in any window, the picture is large enough, and each control can be scrolled to" {
+  set_time_limit(10m)
+  screen = Screen.all[each(0..5)]
+  tab = open_screen(screen)
+  for width in widths {
+    for height in heights {
+      tab.resize(width, height)
+      expect_picture(tab)
+      (page, picture) = (tab.bounding_box(css("main")), tab.bounding_box(css(".stage, .board")))
+      expect picture.x >= 0.0 and picture.x + picture.width <= F64(width)
+      for box in tab.bounding_boxes(css("button:not(.fields *), .fields, .message, .verdict")) {
+        expect box.x >= 0.0 and box.x + box.width <= F64(width) and not box.overlaps(picture)
+        expect box.y >= page.y and box.y + box.height <= page.y + page.height
+      }
+
+      if screen != :workshop { continue }
+      fields = tab.bounding_box(css(".fields"))
+      expect not tab.overflows_horizontally(
+        css(".fields, .actions, .actions button, .adders button")
+      )
+      expect tab.bounding_boxes(css(".fields :is(button, select, input)"))
+        .all(box => box.height <= fields.height)
+
+      // A finger on the draft moves things, so it needs somewhere else to scroll by.
+      expect picture.width < F64(width) or picture.height <= F64(height - 30)
+    }
+  }
+}
+
+test "every dialog can be used in the smallest window" {
+  set_time_limit(120s)
+  tab = open_screen(:sketch)
+  tab.resize(320, 180)
+  name = "W".repeat(30)
+  for control in [
+    "How to play", "Close", "Levels", "Share {name}", "Copy link", css(".share [aria-label=Close]"),
+    "Delete {name}", css(".confirm button", text: "Delete"), "Build a level", "Discard",
+    css(".confirm button", text: "Discard"),
+  ] {
+    tab.click(control)
+    wait(1s)
+    expect not tab.overflows_horizontally(css("html, dialog"))
+  }
+
+  expect tally(tab) == ["0", "4", "0 of 1"] and your_levels(tab).is_empty()
 }
