@@ -14,6 +14,7 @@ It's written in Stet, whose pages are experimental. It has been tried only in Ch
 - A sketch says that it's blocked if other moves have to come first, and that it can't be made if no allowed moves lead to its shape. That goes by the shapes alone, even if the level would be won on the way. The shapes that can't be made are listed last. The order is set when a target is first picked. Neither later moves nor picking it again sorts it afresh, so a shape's number never changes under the player.
 - Only a shape that can be fed straight away marks its next bend.
 - At 360 by 640, a sketch's bends and its whole instruction are in view, with the picture and the feed buttons.
+- In any window of 320 by 180 or more, the picture is at least 200 by 150 and shows the whole crossing, in the game and the workshop. It and every button can be reached, by scrolling down if need be, and never sideways.
 - As soon as the level can't be won, the message says that there's no way across. The move still counts, and Undo backs out of it. A refusal, the recording and every move being refused have their own messages, which come first. Hint says that there's no way across even when every move is refused.
 - "There's no way across" and "Every move from here is refused" stand out by a warning sign, bold type and a border. A refusal is plain red.
 - Hint (H) gives the next move of a shortest finish, and Watch (W) plays the level's recording. Hints are free, and a recording earns nothing.

@@ -1,10 +1,11 @@
 main {
   display: grid;
-  grid-template: "header picture" auto "about picture" auto "controls picture" 1fr / 22.5rem minmax(0, 1fr);
+  grid-template: "header picture" auto "about picture" auto "controls picture" 1fr / var(--columns);
   min-height: 100dvh;
   background: var(--panel);
   color: var(--cream);
   --feed-height: 6.75rem;
+  --columns: minmax(0, 22.5rem) minmax(200px, 1fr);
 }
 
 header { grid-area: header; display: flex; align-items: center; gap: 0.1rem; padding: 1rem 0.75rem 0.75rem 1.25rem }
@@ -23,16 +24,21 @@ h1 { flex: 1; color: #b7e678; font-size: 1.1rem; font-style: italic }
   .controls { gap: 0.55rem; padding: 0.4rem 0.75rem 0.6rem }
 }
 
-/* On a tall screen the picture goes between the heading and the buttons. It gives way on a small phone, so that a sketch stays in view. */
-@media (orientation: portrait) {
-  main { grid-template: "header" auto "about" auto "picture" minmax(12rem, 1fr) "controls" auto / minmax(0, 1fr) }
+/* On a tall or narrow screen the picture goes between the heading and the buttons. It gives way on a small phone, so that a sketch stays in view. */
+@media (orientation: portrait), (width < 35rem) {
+  main { grid-template: "header" auto "about" auto "picture" minmax(clamp(150px, 60dvh, 12rem), 1fr) "controls" auto / minmax(0, 1fr) }
   .picture { position: relative; height: auto }
   .picture > :global(svg) { position: absolute }
   .controls { width: min(100%, 36rem); margin-inline: auto }
 }
 
-main.building { grid-template: "header picture" auto "controls picture" minmax(0, 1fr) / 22.5rem minmax(0, 1fr); height: 100dvh }
+main.building { grid-template: "header picture" auto "controls picture" minmax(0, 1fr) / var(--columns); height: 100dvh }
 
-@media (orientation: portrait) {
-  main.building { grid-template: "header" auto "picture" minmax(40dvh, 1fr) "controls" minmax(0, auto) / minmax(0, 1fr) }
+@media (orientation: portrait), (width < 35rem) {
+  main.building { grid-template: "header" auto "picture" minmax(max(40dvh, 150px), 1fr) "controls" minmax(0, auto) / minmax(0, 1fr) }
+}
+
+/* A low window has no room for the workshop's fields to scroll in, so the whole page does. */
+@media (height < 18rem), (width < 35rem) and (height < 28rem) {
+  main.building { height: auto }
 }

@@ -41,7 +41,7 @@
 }
 
 /* On a small phone each label goes beside its bead, which leaves more room for the picture. */
-@media (orientation: portrait) and (max-height: 700px) {
+@media (orientation: portrait) and (max-height: 700px), (width < 35rem) and (max-height: 700px) {
   .feeds { min-height: 3rem }
   .feed { grid-auto-flow: column; place-content: center; align-items: center; gap: 0.2rem; --bead-size: 1.6rem }
 }

@@ -32,7 +32,7 @@ h3 { flex: 1; margin: 0; color: #dcc8ff; font-size: 0.95rem }
 }
 
 /* A touch screen's buttons are larger, and seven bends still have to fit beside them. */
-@media (orientation: portrait) and (pointer: coarse) {
+@media (orientation: portrait) and (pointer: coarse), (width < 35rem) and (pointer: coarse) {
   .plan { min-height: 5.2rem }
   .heading { gap: 0 }
   .heading button:not(.icon) { padding-inline: 0.4rem }

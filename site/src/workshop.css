@@ -1,4 +1,4 @@
-/* Only the fields scroll, so the picture and the verdict are always in view together. */
+/* Where there's room, only the fields scroll, so the picture and the verdict are in view together. */
 .canvas { grid-area: picture; min-height: 0 }
 .bench { grid-area: controls; display: grid; grid-template: auto minmax(0, 1fr) auto / minmax(0, 1fr); min-height: 0 }
 .report, .fields, .actions { padding: 0.4rem 1.25rem }
@@ -38,6 +38,15 @@
   .fields { gap: 0.5rem }
 }
 
-@media (orientation: portrait) {
+@media (orientation: portrait), (width < 35rem) {
   .bench { width: min(100%, 36rem); margin-inline: auto }
+}
+
+/* Where the whole page scrolls, the picture keeps its size, and stays in view if it's beside the panel. */
+@media (width >= 35rem) and (height < 18rem) {
+  .canvas { position: sticky; top: 0; height: 100dvh }
+}
+
+@media (width < 35rem) and (height < 28rem) {
+  .canvas { height: max(40dvh, 150px) }
 }
