@@ -28,7 +28,7 @@ var is_focus_with_pick = false
 // A key picks the piece that has the focus, so only Tab may take the focus to any other.
 pub fn focus_pick() {
   @is_focus_with_pick = true
-  Window.focus(draft.selected.map(piece => id_of(piece)) else "board")
+  if draft.selected is some(piece) { Window.focus(id_of(piece)) }
 }
 
 pub view Board(design: Design) {
@@ -54,13 +54,18 @@ pub view Board(design: Design) {
     on.pointerdown={
       piece = @pressed.take()
       if event.button == 0 { carry.take_up(piece, event.id, frame.spot_under(event)) }
+    }
+    on.pointermove={carry.follow(event.id, frame.spot_under(event))}
+    on.pointerup={
+      carry.put_down(event.id)
+
+      // Any sooner, the focus might scroll the picture from under the pointer.
       focus_pick()
     }
-    // The browser would give the focus to whichever piece is on top.
-    on.mousedown={event.prevent_default()}
-    on.pointermove={carry.follow(event.id, frame.spot_under(event))}
-    on.pointerup={carry.put_down(event.id)}
-    on.pointercancel={carry.let_go(event.id)}
+    on.pointercancel={
+      carry.let_go(event.id)
+      focus_pick()
+    }
   >
     <Patterns/>
     <Backdrop level={level}/>
@@ -135,6 +140,8 @@ view Handle(piece: Piece, layout: Layout, on.grab) {
 
   // Tab passes over a piece without selecting it, on its way to the buttons.
   fn hear(event: KeyEvent) {
+    // A finger may be holding another, which doesn't yet have the focus.
+    if carry.held is not none { return }
     if event.key is "Enter" | " " {
       event.prevent_default()
       draft.select(piece)
@@ -153,6 +160,8 @@ view Handle(piece: Piece, layout: Layout, on.grab) {
     aria-label={label_of(piece, layout)}
     aria-pressed={draft.selected == piece}
     on.pointerdown={on.grab()}
+    // The browser would give this the focus, even if the press is placing another thing.
+    on.mousedown={if draft.selected != piece { event.prevent_default() }}
     // A screen reader's click comes with no press.
     on.click={if event.click_count == 0 { draft.select(piece) }}
     on.focus={if draft.selected != piece { @is_focus_with_pick = false }}

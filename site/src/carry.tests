@@ -174,3 +174,36 @@ test "the picture and the verdict are in view together while a parcel is being m
     tab.click("Undo")
   }
 }
+
+test "a press on a thing that's partly scrolled away doesn't scroll it from under the pointer" {
+  set_time_limit(120s)
+  hand = open_workshop("Last Post")
+  tab = hand.tab
+  tab.set_reduced_motion(true)
+  tab.resize(320, 180)
+  tab.scroll_by(css(".note"), 0.0, tab.bounding_box(css(".board")).y + 100.0)
+  (page, mast) = (tab.bounding_box(css("main")), tab.bounding_box("Mast at 10, 1"))
+  expect mast.y < 0.0
+
+  // A step on the picture itself would first scroll it all into view.
+  (x, y) = (mast.x + mast.width / 2.0, 20.0 - page.y)
+  if hand.is_finger {
+    tab.finger_down(css("main"), x, y)
+  } else {
+    tab.point_at(css("main"), x, y)
+    tab.pointer_down()
+  }
+
+  expect selection(tab) == "Mast at 10, 1" and tab.bounding_box(css("main")) == page
+}
+
+test "a key in the middle of a drag acts on the thing that's held" {
+  set_time_limit(120s)
+  hand = open_workshop("First Stretch")
+  hand.tab.click("Add lantern")
+  hand.tap(7, 3)
+  hand.press(5, -2)
+  hand.tab.press("delete")
+  hand.lift()
+  expect pieces(hand.tab) == ["Lantern at 7, 3", "Landing at 8, 0", "Parcel at 4, 2"]
+}
