@@ -1,7 +1,8 @@
-import ./design { design_of }
+import ./design { design_of, unsolved }
 import ./levels { levels }
 import ./samples { detour, first_stretch_with, thing }
 import ./span { written }
+import ./verdict { verdict_on }
 
 fn made(design: Design, change: Change) -> Design {
   :made(changed) = try_change(design, change) else panic("that was refused")
@@ -35,6 +36,14 @@ test "a new thing is refused only when there are enough of its kind, even in the
   expect Set.of(design.layout.things.map(thing => thing.at)).size == 10
   expect try_change(design, :add(new_thing(:parcel, design))) == :refused(:parcels)
   expect try_change(design, :add(new_thing(:rock, design))) == :refused(:hazards)
+}
+
+test "on each of the fifteen, a new hazard is on a point of its own, and clear of the span" {
+  design = design_of(levels[each(0..15)])
+  added = new_thing(each(Sort.mast, :rock, :lantern, :airship), design)
+  expect added.at != design.layout.landing
+    and design.layout.things.all(other => other.at != added.at)
+  expect verdict_on(unsolved(made(design, :add(added)))) is not :touching(_)
 }
 
 test "steps take a piece to every place that it's allowed, and to no other" {

@@ -66,6 +66,15 @@ test "a draft that can't be won says why, marks where, and can't be saved" {
   expect_undone(tab)
 }
 
+test "a new lantern appears clear of the span, and can still be moved onto it" {
+  tab = open_muted()
+  build(tab)
+  tab.click("Add lantern")
+  expect verdict(tab) != "The span starts touching something."
+  steer(tab, 3, 3)
+  expect verdict(tab) == "The span starts touching something." and complaint(tab) == ""
+}
+
 test "every parcel that's out of reach is marked, along with the landing" {
   tab = open_muted()
   build(tab)
