@@ -1,7 +1,8 @@
 // The changes that the workshop makes to a draft.
+import ./contact { keeps_off }
 import ./design { Design, Layout, Limit, Proposal, Sort, Thing, is_on_grid }
 import ./level { Chapter }
-import ./span { Bend, Point }
+import ./span { Bend, Point, Span, is_corner }
 
 // Something that has a place in the picture.
 pub type Piece = landing | thing(index: Int)
@@ -71,8 +72,31 @@ table usual_row(sort: Sort) -> Int {
   :lantern or :airship => 3
 }
 
+// Whether the limits allow the thing where it is, and there's nothing else on that point.
+spec fn has_a_free_point(thing: Thing, layout: Layout) -> Bool {
+  layout.water_row < thing.at.y < layout.wire_row
+    and (if thing.sort is :mast | :rock { 0 } else { -5 }) <= thing.at.x <= layout.landing.x
+    and (thing.sort != :parcel or is_corner(thing.at))
+    and thing.at != layout.landing
+    and every other in layout.things { other.at != thing.at }
+}
+
+spec fn is_clear_at_start(thing: Thing, layout: Layout) -> Bool {
+  if thing.obstacle() is some(hazard) { keeps_off(Span(layout.start), hazard) }
+}
+
 // A new thing, on a point of the grid where there's nothing else.
 pub fn new_thing(sort: Sort, design: Design) -> Thing {
+  claim result.sort == sort and has_a_free_point(result, design.layout)
+
+  // It's clear of the starting span if any free point would be.
+  claim every at: Point {
+    other = Thing { sort, at }
+    if has_a_free_point(other, design.layout) and is_clear_at_start(other, design.layout) {
+      is_clear_at_start(result, design.layout)
+    }
+  }
+
   layout = design.layout
   var free = List<Point>()
   for x in 0..=layout.landing.x {

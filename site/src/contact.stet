@@ -35,6 +35,10 @@ pub spec fn misses(from: Point, to: Point, obstacle: Obstacle) -> Bool {
   not obstacle.covers(from) and not is_between and not obstacle.covers(to)
 }
 
+pub spec fn keeps_off(span: Span, obstacle: Obstacle) -> Bool {
+  every i in 0..=span.bends.size { misses(span.joints[i], span.joints[i + 1], obstacle) }
+}
+
 // This looks only at grid points. clearance.stet proves that nothing can touch between them.
 pub spec fn is_clear(span: Span, obstacles: [Obstacle]) -> Bool {
   every i in 0..=span.bends.size {

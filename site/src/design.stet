@@ -147,7 +147,7 @@ pub proof fn keys_tell_layouts_apart(a: Layout, b: Layout) {
   prove b.key()[key_prefix.size..] == json.encode(b.sorted())
 }
 
-fn Thing.obstacle(self) -> Obstacle? {
+pub fn Thing.obstacle(self) -> Obstacle? {
   match @sort {
     :parcel => none
     :mast => mast(@at.x, @at.y)
