@@ -34,7 +34,7 @@ A level has:
 Each thing's place is strictly between the water and the wire, and from column −5 (0 for a mast or rock) to the landing's. A change that would break a limit isn't made, and the page says why.
 
 - The name's field may be blank on the way to another name, but the draft can't be tried or saved meanwhile.
-- A new thing appears on a free point, and the next press on the picture says where it goes. Drag a thing to move it, or pick it and use the arrow keys or buttons. The Delete key or the bin removes it.
+- A new thing appears on a free point. A hazard appears clear of the starting span, if any free point allows that. The next press on the picture says where it goes. Drag a thing to move it, or pick it and use the arrow keys or buttons. The Delete key or the bin removes it.
 - The arrow keys and the Delete key act on the thing that's shown as picked, whatever it overlaps. On a thing that Tab has gone to, they pick that one first. Otherwise they do nothing while nothing is picked.
 - Undo takes back one change, until the page is reloaded or another tab changes the draft. Adding a thing and placing it is one change, and so is a run of arrow presses on one thing, or of typing in the name.
 - After each change, the verdict is the first of these that applies: the span starts touching something, with the contact marked; the tip can never get to a parcel or the landing, with each of those marked (starting there doesn't count); there's no way across; or the par. Only a draft with a par can be tried or saved.

@@ -1,5 +1,5 @@
 // The changes that the workshop makes to a draft.
-import ./contact { keeps_off }
+import ./contact { keeps_off, touches }
 import ./design { Design, Layout, Limit, Proposal, Sort, Thing, is_on_grid }
 import ./level { Chapter }
 import ./span { Bend, Point, Span, is_corner }
@@ -85,7 +85,7 @@ spec fn is_clear_at_start(thing: Thing, layout: Layout) -> Bool {
   if thing.obstacle() is some(hazard) { keeps_off(Span(layout.start), hazard) }
 }
 
-// A new thing, on a point of the grid where there's nothing else.
+// A new thing, on a point where there's nothing else.
 pub fn new_thing(sort: Sort, design: Design) -> Thing {
   claim result.sort == sort and has_a_free_point(result, design.layout)
 
@@ -97,19 +97,51 @@ pub fn new_thing(sort: Sort, design: Design) -> Thing {
     }
   }
 
-  layout = design.layout
+  (layout, span) = (design.layout, Span(design.layout.start))
+  free = free_points(sort, layout)
+  clear = free.filter(at => not touches_at_start(Thing { sort, at }, span))
+  at = handiest(sort, clear)
+    else handiest(sort, free)
+    else panic("the smallest gorge has more points than a level has things")
+  Thing { sort, at }
+}
+
+fn touches_at_start(thing: Thing, span: Span) -> Bool {
+  thing.obstacle() is some(hazard) and touches(span, hazard)
+}
+
+fn free_points(sort: Sort, layout: Layout) -> List<Point> {
+  claim every at: Point {
+    result.has(at) == has_a_free_point(Thing { sort, at }, layout)
+  }
+
   var free = List<Point>()
-  for x in 0..=layout.landing.x {
+  for x in sort.first_column..=layout.landing.x {
+    invariant every point: Point {
+      free.has(point) == (point.x < x and has_a_free_point(Thing { sort, at: point }, layout))
+    }
+
     for y in layout.water_row + 1..layout.wire_row {
+      invariant every point: Point {
+        free.has(point)
+          == ((point.x < x or (point.x == x and point.y < y))
+            and has_a_free_point(Thing { sort, at: point }, layout))
+      }
+
       at = Point { x, y }
       is_taken = at == layout.landing or layout.things.any(thing => thing.at == at)
-      if is_on_grid(at) and not is_taken { free.push(at) }
+      if (sort != :parcel or is_on_grid(at)) and not is_taken { free.push(at) }
     }
   }
 
-  at = free.min_by(at => (at.x - 3).abs() + 3 * (at.y - usual_row(sort)).abs())
-    else panic("the smallest gorge has more points than a level has things")
-  Thing { sort, at }
+  free
+}
+
+// A point of the grid that's over the gorge comes first, and then the nearest to the usual place.
+fn handiest(sort: Sort, points: [Point]) -> Point? {
+  points.min_by(at => {
+    (at.x < 0 or not is_on_grid(at), (at.x - 3).abs() + 3 * (at.y - usual_row(sort)).abs())
+  })
 }
 
 pub table Direction | x: Int | y: Int {

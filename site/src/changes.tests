@@ -46,6 +46,20 @@ test "on each of the fifteen, a new hazard is on a point of its own, and clear o
   expect verdict_on(unsolved(made(design, :add(added)))) is not :touching(_)
 }
 
+test "a hazard goes off the grid to keep clear of the span, and is still added if it can't" {
+  layout = Layout {
+    start: written("v^--"),
+    water_row: -2,
+    wire_row: 4,
+    landing: Point { x: 4, y: 0 },
+    things: [thing(:parcel, 2, 2)],
+  }
+
+  design: Design = Proposal { ..detour(), layout }
+  expect new_thing(:mast, design) == thing(:mast, 0, -1)
+  expect new_thing(:rock, design) == thing(:rock, 3, -1)
+}
+
 test "steps take a piece to every place that it's allowed, and to no other" {
   design = first_stretch_with("A", [thing(:airship, 0, 3)])
   piece = each(Piece.landing, Piece.thing(0), Piece.thing(1), Piece.thing(2))

@@ -76,6 +76,20 @@ pub fn first_contact(span: Span, obstacles: [Obstacle]) -> Contact? {
   none
 }
 
+// Whether the span touches this obstacle anywhere, whatever else it touches first.
+pub fn touches(span: Span, obstacle: Obstacle) -> Bool {
+  claim result == not keeps_off(span, obstacle)
+
+  for i in 0..=span.bends.size {
+    (from, to) = (span.joints[i], span.joints[i + 1])
+    if obstacle.covers(from) or obstacle.covers(midway(from, to)) or obstacle.covers(to) {
+      return true
+    }
+  }
+
+  false
+}
+
 fn strike(point: Point, obstacles: [Obstacle]) -> Contact? {
   obstacle = try obstacles.first_where(obstacle => obstacle.covers(point))
   Contact { at: point, culprit: :obstacle(obstacle) }

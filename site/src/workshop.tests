@@ -162,7 +162,7 @@ test "a level can be built and saved by keyboard alone" {
   tab_to(tab, "Add airship")
   tab.press("enter")
   tab.press("right")
-  expect tab.is_focused("Airship at 4, 3")
+  expect tab.is_focused("Airship at 6, 3")
   tab.press("control+z")
   tab_to(tab, "Save")
   tab.press("enter")
