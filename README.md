@@ -33,7 +33,7 @@ A level has:
 
 Each thing's place is strictly between the water and the wire, and from column −5 (0 for a mast or rock) to the landing's. A change that would break a limit isn't made, and the page says why.
 
-- The name's field may be blank on the way to another name, but the draft can't be tried or saved meanwhile.
+- The name's field may be blank on the way to another name, but the draft can't be tried or saved meanwhile. Leaving with it blank keeps the last name that wasn't, which may be just a first letter.
 - A new thing appears on a free point. A hazard appears clear of the starting span, if any free point allows that. The next press on the picture says where it goes. Drag a thing to move it, or pick it and use the arrow keys or buttons. The Delete key or the bin removes it.
 - The arrow keys and the Delete key act on the thing that's shown as picked, whatever it overlaps. On a thing that Tab has gone to, they pick that one first. Otherwise they do nothing while nothing is picked.
 - Undo takes back one change, until the page is reloaded or another tab changes the draft. Adding a thing and placing it is one change, and so is a run of arrow presses on one thing, or of typing in the name.
@@ -65,6 +65,7 @@ The browser keeps your best results, one attempt for each level, your levels and
 - The list marks each level that would open part-way, as in "9 moves in". The mark counts the saved attempt, even on the level that's open, where another tab may have moved on. Picking the level that's already open changes nothing.
 - Each tab keeps the attempt that it's showing through a reload, whatever other tabs do. A new tab opens on the attempt that was last played or opened. So does a reloaded tab that opened with nothing saved, and hasn't yet made a move or opened a level.
 - A damaged attempt stops before its first move that the rules don't allow, or opens at the start if it can't be read. It costs no stars, and no other level's attempt.
+- A damaged best resets the stars. Every level's best is lost with it, and the next win starts them afresh.
 - An attempt that was saved before each level kept its own becomes its level's. If two tabs had one for the same level, the later is kept.
 - Each of your levels is saved by itself, so that no tab's write can lose another's level. Those that an older page saved in one list are read from there, and come first.
 - If the browser has no room for a level, the page says so, and lists it for that visit. If it came from Save, its draft is kept.

@@ -112,6 +112,17 @@ test "a blank name can be typed over or undone, but not saved" {
   expect tab.is_enabled("Save")
 }
 
+test "leaving with the name blank keeps the last name that wasn't" {
+  tab = open_muted()
+  build(tab)
+  tab.type("Name", "Hello")
+  for _ in 0..5 { tab.press("backspace") }
+  expect tab.value("Name") == ""
+  tab.click("Leave")
+  build(tab)
+  expect tab.value("Name") == "H" and tab.is_enabled("Save")
+}
+
 test "in the workshop, no key plays the level that's behind it, and its recording stops" {
   tab = open_muted()
   play(tab, "-")

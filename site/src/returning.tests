@@ -150,6 +150,14 @@ test "a damaged attempt stops at a refused move or opens at the start, and costs
   expect tab.texts(css(".total")) == ["3 of 45 stars"]
 }
 
+test "a damaged best resets the stars, and the next win starts them afresh" {
+  tab = open_muted()
+  tab.store(:local, "records", `{"best":{"Humpback":8,"Tall Ship":"x"}}`)
+  play(tab, "----")
+  tab.click("Levels")
+  expect tab.texts(css(".total, #score-3 small")) == ["3 of 45 stars", "Par 8"]
+}
+
 test "a bookmark that makes no sense doesn't lose the first level's attempt" {
   first = open_muted()
   play(first, "--")
