@@ -99,11 +99,13 @@ Attempts and stars:
 
 The workshop and your levels:
 - Every draft, and every level that's built, linked or read from storage, is within the workshop's limits. A change is made just when its result keeps to them all.
+- A new thing is on a point that the limits allow, where there's nothing else. A new hazard is clear of the starting span if any such point would be. That there's always a free point is only tested.
 - The verdict is the first that applies. Its contact is a real one, it marks just the targets that no allowed moves bring the tip to, and its par is the fewest moves that win.
 - One of your levels, or a draft, can be played just when it can be won. Its recording then completes it, and no win is shorter than its par.
 - What's written in a link reads back as the very same name, sky and layout.
-- Saving a level or taking one from a link changes no layout in the list, and no other level's name or sky. A new layout goes at the end. The steps that add a level are reached only by Save and by a link.
-- Removing a level, its best or its attempt leaves every other's. The steps that remove them are reached only by Delete, after a yes.
+- The list that Save or a link works out changes no layout, and no other level's name or sky. A new layout goes at the end. The steps that add a level are reached only by Save and by a link. That storage then holds just that list, in that order, is only tested.
+- Every level that's saved by itself and can be read is in the list that's put together from them, whatever else is damaged.
+- Removing a best, an attempt or a level of an older page's list leaves every other's. That removing a level that's saved by itself does so is only tested. The steps that remove any of them are reached only by Delete, after a yes, and after a check of that same level has passed. That the check notices a renaming or a deletion is only tested.
 
 Trying a draft:
 - Moves that are carried on stop at the first that the rules don't allow, and Undo takes them back one at a time.
@@ -121,7 +123,10 @@ Trying a draft:
 - That a draft's things become the right parcels and obstacles, that each change asks for the right thing, and which reason a refusal gives.
 - That a link which is cut short or altered is refused, and that a link acts once.
 - That the page gives each saved or deleted level's own key to the proved functions. A test has two tabs build, link, play and delete levels at random, and compares the list with a model.
-- The workshop's Undo, keys, mouse and touch, that the draft is kept, and that Discard asks first.
+- That links which load together lose no level, and undo no other tab's deletion or renaming. The tests give each tab its own copy of the storage, and merge their writes in any order. Five tabs were also raced by hand in Chromium.
+- That a question or a try ends just when its draft or level does. Tests compare that with a model, for a tab that's there, one that was away, and one that answers before it has heard. The browser's real Back button and a frozen tab were tried by hand.
+- The workshop's Undo, keys, mouse and touch, that the draft is kept, and that Discard asks first. A test places, drags, tabs and lets go at random, and sees that each key reaches only the thing that's shown.
+- The picture's least size, and that every control is in reach, in 80 window sizes from 320 by 180 up.
 - Which moves a try carries on from and when they're forgotten, that the open level keeps its attempt, and that no control of a try saves, discards or starts anything. A test tunes and tries a draft at random, compares each try with a model, and sees that nothing saved has changed.
 - The size of each kind of hazard, that every target has a shape to sketch, and that of several contacts the one nearest the base is reported.
 - That every move, Undo and Restart is saved, and a refused move isn't. Reading what was saved is only tested too, whether it's whole, damaged or an older page's.
@@ -154,4 +159,4 @@ It's all in site/src. A file's styles and tests are beside it, under the same na
 
 To add a level, add it to levels.stet. The proof fails unless its recording completes it, and a test fails unless that recording is a shortest one. Results and attempts are saved under its name, so don't rename one. It has to be within the workshop's limits too, so that it can be copied. A player's level is saved and linked by its layout's JSON, so don't change how that's written.
 
-The page uses Stet's look, dialog, shortcuts, tooltips and icons, with toasts for a bad link and undo for the draft. A refusal isn't a toast, since its message has to stay for as long as its mark does. The game doesn't use undo, since a claim can't see the games that its history holds. The workshop leaves out sortable, which orders lists, and zoomable and gestures, where a drag or an arrow key pans the picture and here has to move a thing.
+The page uses Stet's look, dialog, shortcuts, tooltips and icons, with toasts for a bad link or a level that there's no room for, and undo for the draft. A refusal isn't a toast, since its message has to stay for as long as its mark does. The game doesn't use undo, since a claim can't see the games that its history holds. Your levels don't use `storage.records`, which loads only after the page has opened, and so too late for a link or a bookmark. The workshop leaves out sortable, which orders lists, and zoomable and gestures, where a drag or an arrow key pans the picture and here has to move a thing.

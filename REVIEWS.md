@@ -1,4 +1,5 @@
 # Reviews
+The five bugs below have since been fixed, and the owner has settled the questions. README.md says what holds now.
 
 ## 2027-01-09, at 7179869
 Each case was seen in the built page, in Chromium, starting with nothing saved. The window is 1280 by 720, with a mouse.

@@ -22,10 +22,10 @@ SavedDraft is Json
 // Every tab has the same draft, so Undo mustn't reach back past another tab's work.
 live saved = storage.slot("draft", SavedDraft {}, on.outside_change: start_afresh())
 var is_open = false
+var history = History<Design>.new()
 
 // The id of the draft that this tab last opened.
 var id = ""
-var history = History<Design>.new()
 
 // Changes of one kind in a row are one step for Undo.
 type Streak = typing | moving(Piece)
