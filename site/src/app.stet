@@ -51,7 +51,7 @@ claim never uses Shelf.receive except [share.take_link]
 claim never uses entries.keep except [draft.save, share.take_link]
 
 // Apart from starting and ending it, only a change or Undo writes the draft. Neither can in a try.
-claim never uses draft.keep except [draft.open, draft.discard, draft.make, draft.undo]
+claim never uses draft.keep except [draft.open, draft.discard, draft.apply, draft.take_back]
 
 view Page() {
   var is_picking = false

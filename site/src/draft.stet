@@ -132,12 +132,13 @@ pub fn save() {
   if yours.is_saved(listed) { discard() } else { finish() }
 }
 
-// Returns false if the change was refused.
-fn make(change: Change, part_of: Streak?) -> Bool {
+// Returns false if the change was refused, or was meant for a draft that has since changed.
+fn make(change: Change, part_of: Streak?) -> Bool { not was_behind() and apply(change, part_of) }
+
+fn apply(change: Change, part_of: Streak?) -> Bool {
   claim if old session.is_trying { keep never called }
 
   before = copy @shown else return false
-  if was_behind() { return false }
   match try_change(before, change) {
     :refused(limit) => {
       @refusal = limit
@@ -197,10 +198,13 @@ pub fn remove_selected() {
 pub fn end_streak() { @streak = none }
 
 pub fn undo() {
+  if not was_behind() { take_back() }
+}
+
+fn take_back() {
   claim if old session.is_trying { keep never called }
 
   var design: Design = @shown else return
-  if was_behind() { return }
   only_refills_name = @blank_name is not none and @streak != :typing
   (@streak, @refusal, @blank_name) = (none, none, none)
   count = design.layout.things.size

@@ -35,6 +35,14 @@ pub fn read_entries(texts: Map<Text, Text>) -> Map<Text, Entry> {
 
   var entries = Map<Text, Entry>()
   for key, text in texts {
+    invariant every done, saved in texts {
+      if not _rest.has(done)
+          and json.try_decode<Entry>(saved) is some(one)
+          and one.design.layout.key() == done {
+        entries.get(done) == one
+      }
+    }
+
     entry = json.try_decode<Entry>(text) else continue
     if entry.design.layout.key() == key { entries[key] = entry }
   }
