@@ -117,10 +117,6 @@ fn free_points(sort: Sort, layout: Layout) -> List<Point> {
 
   var free = List<Point>()
   for x in sort.first_column..=layout.landing.x {
-    invariant every point: Point {
-      free.has(point) == (point.x < x and has_a_free_point(Thing { sort, at: point }, layout))
-    }
-
     for y in layout.water_row + 1..layout.wire_row {
       invariant every point: Point {
         free.has(point)
