@@ -40,7 +40,7 @@ Each thing's place is strictly between the water and the wire, and from column â
 - After each change, the verdict is the first of these that applies: the span starts touching something, with the contact marked; the tip can never get to a parcel or the landing, with each of those marked (starting there doesn't count); there's no way across; or the par. Only a draft with a par can be tried or saved.
 - Saving adds it to the end of "Your levels", and opens it. It plays like any other level, and its recording is a shortest win. Its stars don't count toward the 45, and winning it offers "See all levels".
 - Your levels are told apart by their layouts: everything but the name and sky, in whatever order things were placed. Saving a layout that's already there changes just its name and sky.
-- "Delete" asks first, and removes a level with its best and its attempt. Each tab that had it open goes to First Stretch.
+- "Delete" asks first, and removes a level with its best and its attempt. Each tab that had it open goes to First Stretch. A tab that's away while its level is deleted and added again stays on that level, with its moves.
 - An unanswered "Discard" or "Delete" closes, and removes nothing, once another tab saves or discards that draft, or renames or deletes that level. A change to the same draft, or to the level's sky alone, leaves it standing.
 - A tab that was away or frozen closes its question, ends its try and forgets its moves just as if it had been there, even if the new draft or level looks like the old. A press in the workshop does nothing if the tab turns out to have missed a change to the draft.
 - "Share" gives a link, which carries the level and no par, solution or result. Opening it adds the level and opens it. If its layout is already there, that one opens, with its own name, best and attempt. A link acts once, and leaves any draft as it is.
