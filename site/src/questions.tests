@@ -50,6 +50,24 @@ test "a Delete that's unanswered closes when the level is renamed" {
   expect your_levels(second).is_empty()
 }
 
+test "a Delete that's unanswered stands when the level gets a new sky, and a yes removes it" {
+  (first, second) = (open_muted(), open_muted())
+  build_detour(first)
+  save_as(first, "Detour")
+  first.click("Levels")
+  first.click("Delete Detour")
+  open_level(second, "Detour")
+  build(second)
+  second.type("Sky", "Night")
+  second.click("Save")
+  expect second.count(css(".stage.night")) == 1 and question(first) == "Delete “Detour”?"
+  first.click(css(".confirm button", text: "Delete"))
+  first.click("Close")
+  for tab in [first, second] {
+    expect heading(tab) == "First Stretch" and your_levels(tab).is_empty()
+  }
+}
+
 // What another tab may do meanwhile. Every draft that it begins is Detour, so looks are no guide.
 type Deed = change | discard | save | save_as_keep | delete | link | other_link
 

@@ -208,3 +208,57 @@ test "the help explains the workshop and its keys, and they do nothing while it'
   tab.press("escape")
   expect selection(tab) == "Mast at 5, −1"
 }
+
+test "the menus and the arrow keys go right up to the limits, and no further" {
+  tab = open_muted()
+  build(tab)
+  expect tab.texts(css(".setting label:nth-child(1) option"))
+    == ["Row −2", "Row −3", "Row −4", "Row −5", "Row −6"]
+  expect tab.texts(css(".setting label:nth-child(2) option"))
+    == ["Row 7", "Row 6", "Row 5", "Row 4"]
+
+  tab.press_in("Landing at 8, 0", "enter")
+  for _ in 0..3 { tab.press("right") }
+  expect selection(tab) == "Landing at 14, 0" and complaint(tab) == ""
+  tab.press("right")
+  expect selection(tab) == "Landing at 14, 0"
+  expect complaint(tab) == "The landing has to be at column 4 to 14."
+
+  tab.press_in("Mast at 5, −1", "enter")
+  for _ in 0..5 { tab.press("left") }
+  expect selection(tab) == "Mast at 0, −1" and complaint(tab) == ""
+  tab.press("left")
+  expect selection(tab) == "Mast at 0, −1"
+  expect complaint(tab) == "Nothing can be left of column −5, and no mast or rock left of column 0."
+}
+
+test "Escape ends a run of arrow presses, so that the next is another step for Undo" {
+  tab = open_muted()
+  build(tab)
+  tab.press_in("Mast at 5, −1", "enter")
+  for key in ["left", "left", "escape"] { tab.press(key) }
+  expect selection(tab) == "Nothing picked"
+  tab.press_in("Mast at 3, −1", "enter")
+  tab.press("left")
+  expect pieces(tab)[0] == "Mast at 2, −1"
+  tab.click("Undo")
+  expect pieces(tab)[0] == "Mast at 3, −1"
+  tab.click("Undo")
+  expect pieces(tab)[0] == "Mast at 5, −1" and verdict(tab) == "Par 4" and tab.is_disabled("Undo")
+}
+
+test "a thing that's refused leaves the pick, and isn't a step for Undo" {
+  set_time_limit(120s)
+  tab = open_muted()
+  build(tab)
+  for _ in 0..5 { tab.click("Add rock") }
+  tab_to(tab, "Parcel at 4, 2")
+  tab.press("enter")
+  before = pieces(tab)
+  tab.click("Add lantern")
+  expect complaint(tab) == "A level has at most six masts, rocks, lanterns and airships in all."
+  expect pieces(tab) == before and selection(tab) == "Parcel at 4, 2"
+  tab.click("Undo")
+  expect pieces(tab).count(piece => piece.starts_with("Rock")) == 4
+  expect complaint(tab) == "" and selection(tab) == "Nothing picked"
+}

@@ -4,7 +4,7 @@ import test_tabs { BrowserTab, css }
 import ./design { Proposal }
 import ./helpers {
   build, delete, heading, marks, open_level, open_muted, open_with, play, save_as, status, tally,
-  your_levels,
+  while_away, your_levels,
 }
 import ./link { write_link }
 import ./samples { detour, first_stretch_with, thing }
@@ -165,4 +165,32 @@ test "a new name that there was no room for doesn't bring back a level that anot
   delete(open_muted(), "Detour")
   follow(tab, first_stretch_with("Other", []))
   expect your_levels(tab) == ["Other | Par 4"]
+}
+
+test "a tab that's away while its level is deleted and added again stays on it, with its moves" {
+  tab = open_muted()
+  follow(tab, detour())
+  play(tab, "-^")
+  while_away(tab, is_heard: true, steps: other => {
+    delete(other, "Detour")
+    follow(other, detour())
+  })
+
+  expect heading(tab) == "Detour" and tally(tab) == ["2", "7", "1 of 2"]
+  expect your_levels(tab) == ["Detour | Par 7"]
+  play(tab, "^")
+  expect your_levels(tab) == ["Detour | Par 7 | 3 moves in"]
+}
+
+test "levels that there was no room for keep their order, and are saved with the next" {
+  tab = open_muted()
+  tab.set_storage_full(true)
+  follow(tab, detour())
+  expect tab.is_visible("This level couldn't be saved on this device.")
+  follow(tab, first_stretch_with("Ann", []))
+  expect your_levels(tab) == ["Detour | Par 7", "Ann | Par 4"]
+  tab.set_storage_full(false)
+  follow(tab, first_stretch_with("Di", [thing(:lantern, -5, 3)]))
+  tab.reload()
+  expect your_levels(tab) == ["Detour | Par 7", "Ann | Par 4", "Di | Par 4"]
 }
