@@ -9,6 +9,7 @@ import ./controls { FeedButtons, Playback, Tools }
 import ./draft
 import ./entries
 import ./help { Help }
+import ./older_list { OlderList }
 import ./picker { LevelPicker }
 import ./places { Places }
 import ./plan { PlanCard }
@@ -35,7 +36,7 @@ claim never uses Places.keep except [
 
 // A level, a best or an attempt is only ever removed by Delete, and that asks first.
 claim before progress.delete(_) { dialog.confirm returned true }
-claim never uses Shelf.remove except [progress.delete]
+claim never uses OlderList.remove except [progress.delete]
 claim never uses entries.remove except [progress.delete]
 claim never uses Records.forget except [progress.delete]
 claim never uses Places.forget except [progress.delete]

@@ -2,7 +2,7 @@
 import json
 import test_tabs { BrowserTab, css, open_blank_tab, open_tab, wait }
 import ./design { Design }
-import ./shelf { Shelf }
+import ./older_list { OlderList }
 import ./span { Bend, written }
 
 // A few moves to try, which is enough to get into a dead end on each level that has one.
@@ -59,7 +59,7 @@ pub fn heading(tab: BrowserTab) -> Text { tab.texts(css("h2")).join("") }
 // A tab in a browser that already has these levels, as an older page saved them.
 pub fn open_with(designs: [Design]) -> BrowserTab {
   tab = open_muted()
-  tab.store(:local, "shelf", json.encode(Shelf { designs }))
+  tab.store(:local, "shelf", json.encode(OlderList { designs }))
   tab
 }
 

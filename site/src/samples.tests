@@ -42,3 +42,12 @@ pub fn random_design(seed: u64, most_hinges: Int = 5) -> Design {
       else continue
   }
 }
+
+// Detour's layout, with its things placed in another order.
+pub fn twin() -> Design {
+  layout = Layout { ..detour().layout, things: detour().layout.things.reversed() }
+  Proposal { name: "Twin", sky: :night, layout }
+}
+
+// Another layout under Detour's name.
+pub fn namesake() -> Design { first_stretch_with("Detour", [thing(:parcel, 0, 2)]) }

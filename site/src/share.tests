@@ -6,8 +6,8 @@ import ./helpers {
   build, copy_link, delete, heading, open_level, open_muted, open_with, play, tally, your_levels,
 }
 import ./levels { levels }
+import ./older_list { OlderList }
 import ./samples { detour, first_stretch_with, thing }
-import ./shelf
 
 with test_tabs
 
@@ -127,7 +127,7 @@ test "a level that was deleted comes back from its link with no best and no atte
 test "links that are opened in two tabs are both kept, though one tab missed the other's" {
   tab = open_muted()
   other = first_stretch_with("Other", [])
-  tab.store(:local, "shelf", json.encode(shelf.Shelf { designs: [other] }), is_heard: false)
+  tab.store(:local, "shelf", json.encode(OlderList { designs: [other] }), is_heard: false)
   tab.visit("/#{write_link(detour())}")
   expect your_levels(tab) == ["Other | Par 4", "Detour | Par 7"]
 }

@@ -1,23 +1,8 @@
 // The player's own levels, in the order that they came. They're told apart by their layouts.
-import json { Json, RawJson }
+import json { Json }
 import ./design { Design, Layout, Proposal, are_alike }
 
 pub data Shelf { designs: List<Design> = [] }
-pub Shelf is Json { is_saved = true }
-
-// A level that can't be read is left out, and doesn't take the others with it.
-pub fn read_shelf(text: Str) -> Shelf? {
-  var by_key = Map<Text, Design>()
-  for saved in (try json.try_decode<UnreadShelf>(text)).designs {
-    design = json.try_decode<Design>(saved.text()) else continue
-    _ = by_key.get_or_insert(design.layout.key(), design)
-  }
-
-  Shelf { designs: by_key.values() }
-}
-
-data UnreadShelf { designs: List<RawJson> = [] }
-UnreadShelf is Json
 
 // One level, as it's saved under its layout's key. Levels are listed in the order of their places.
 // The stamp is new each time that the level is added or renamed.
@@ -104,10 +89,4 @@ pub fn Shelf.save(edit self, design: Design) -> Design {
   renamed: Design = Proposal { ..design, layout: @designs[at].layout }
   @designs[at] = renamed
   renamed
-}
-
-pub fn Shelf.remove(edit self, layout: Layout) {
-  claim @designs == (old @designs).filter(design => not are_alike(design.layout, layout))
-
-  @designs.retain(design => not design.layout.is_like(layout))
 }

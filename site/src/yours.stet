@@ -1,26 +1,17 @@
 // The player's own levels, as the browser keeps them.
 import page
-import storage
 import ./design { Design, Layout }
 import ./entries
 import ./level { Level }
+import ./older_list
 import ./playable { Playable, solved }
-import ./shelf { Shelf, read_shelf }
+import ./shelf { Shelf }
 
-// An older page kept them all in one list. Only Delete still writes it, and a level that another
-// tab has deleted from it mustn't come back as an entry.
-live older = storage.slot(
-  "shelf",
-  Shelf {},
-  from_text: read_shelf,
-  on.outside_change: entries.forget_unsaved(),
-)
-
-live shelf = @older.value.followed_by(entries.all)
+live shelf = Shelf { designs: older_list.designs }.followed_by(entries.all)
 pub live designs = @shelf.designs
 
 fn read_again() {
-  @older.read_again()
+  older_list.read_again()
   entries.read_again()
 }
 
@@ -84,7 +75,7 @@ pub fn is_saved(playable: Playable) -> Bool { not entries.is_unsaved(playable.ke
 
 pub fn remove(layout: Layout) {
   read_again()
-  if @older.value.find(layout) is not none { @older.change(it => it.remove(layout)) }
+  older_list.remove(layout)
   entries.remove(layout.key())
 }
 

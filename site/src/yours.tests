@@ -7,6 +7,7 @@ import ./helpers {
   while_away, your_levels,
 }
 import ./link { write_link }
+import ./older_list { OlderList }
 import ./samples { detour, first_stretch_with, thing }
 
 with test_tabs
@@ -59,7 +60,7 @@ test "Delete asks first, and takes that level's best and attempt and no other's"
 
   delete(tab, "Detour")
   expect heading(tab) == "First Stretch" and tally(tab)[0] == "1"
-  tab.store(:local, "shelf", json.encode(Shelf { designs: [detour(), other] }))
+  tab.store(:local, "shelf", json.encode(OlderList { designs: [detour(), other] }))
   tab.reload()
   expect heading(tab) == "First Stretch" and your_levels(tab) == ["Detour | Par 7", both[1]]
 }
@@ -76,7 +77,7 @@ test "another tab that has the level open follows its new name, and leaves when 
   open_level(first, "Detour")
   play(first, "-")
   renamed = Proposal { ..detour(), name: "Long Way", sky: :night }
-  first.store(:local, "shelf", json.encode(Shelf { designs: [renamed] }))
+  first.store(:local, "shelf", json.encode(OlderList { designs: [renamed] }))
   expect heading(first) == "Long Way" and first.count(css(".stage.night")) == 1
   expect tally(first)[0] == "1"
   delete(open_muted(), "Long Way")
@@ -90,7 +91,7 @@ test "a tab that missed a deletion saves no attempt or win for that level" {
   for key in ["shelf", "places"] { tab.store(:local, key, "\{}", is_heard: false) }
   play(tab, "-")
   expect heading(tab) == "First Stretch"
-  tab.store(:local, "shelf", json.encode(Shelf { designs: [detour()] }))
+  tab.store(:local, "shelf", json.encode(OlderList { designs: [detour()] }))
   expect your_levels(tab) == ["Detour | Par 7"]
 }
 
