@@ -35,20 +35,20 @@ claim never uses Places.keep except [
 ]
 
 // A level, a best or an attempt is only ever removed by Delete, and that asks first.
-claim before progress.delete(_) { dialog.confirm returned true }
-claim never uses OlderList.remove except [progress.delete]
-claim never uses entries.remove except [progress.delete]
-claim never uses Records.forget except [progress.delete]
-claim never uses Places.forget except [progress.delete]
+claim before yours.delete(_) { dialog.confirm returned true }
+claim never uses OlderList.remove except [yours.delete]
+claim never uses entries.remove except [yours.delete]
+claim never uses Records.forget except [yours.delete]
+claim never uses Places.forget except [yours.delete]
 
 // That level has been looked up again, in case another tab has renamed or deleted it.
-claim before progress.delete(layout) {
-  any yours.still_has(listing) returned true { listing.layout == layout }
+claim before yours.delete(layout) {
+  any yours.is_unchanged_in_storage(listing) returned true { listing.layout == layout }
 }
 
 // Only Save and a link add to your levels, so trying a draft adds nothing.
-claim never uses Shelf.save except [draft.save]
-claim never uses Shelf.receive except [share.take_link]
+claim never uses Shelf.entry_for_save except [draft.save]
+claim never uses Shelf.entry_for_link except [share.take_link]
 claim never uses entries.keep except [draft.save, share.take_link]
 
 // Apart from starting and ending it, only a change or Undo writes the draft. Neither can in a try.

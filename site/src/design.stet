@@ -131,7 +131,7 @@ pub fn Layout.is_like(self, other: Layout) -> Bool {
 
 pub const key_prefix = "yours/"
 
-// What a player's level has its best and its attempt saved under.
+// What a player's level is saved under, and so are its best and its attempt.
 pub fn Layout.key(self) -> Text { key_prefix + json.encode(@sorted()) }
 
 // Two layouts share a best and an attempt only if they're the same but for the order of things.

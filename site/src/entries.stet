@@ -3,8 +3,8 @@
 import json
 import storage
 import widgets/toasts
-import ./design { Design, key_prefix }
-import ./shelf { Entry, read_entries }
+import ./design { key_prefix }
+import ./shelf { Entry }
 
 var texts = read_texts()
 live other_tabs = storage.watch(key_prefix, on.outside_change: read_again())
@@ -12,10 +12,11 @@ live other_tabs = storage.watch(key_prefix, on.outside_change: read_again())
 // Those that the browser had no room for. They last for this visit, and go with the next write.
 var unsaved = Map<Text, Text>()
 
+// Each entry's text, by its key.
 pub live all = {
   var latest = copy @texts
   for key, text in @unsaved { latest[key] = text }
-  read_entries(latest)
+  latest
 }
 
 fn read_texts() -> Map<Text, Text> {
@@ -37,12 +38,9 @@ pub fn read_again() {
 pub fn is_unsaved(key: Str) -> Bool { @unsaved.has(key) }
 pub fn forget_unsaved() { @unsaved.clear() }
 
-// A level that has an entry keeps its place, and any other goes after them all.
-pub fn keep(design: Design, stamp: Str) {
-  key = design.layout.key()
-  last = @all.values().map(entry => entry.place).max() else 0
-  place = @all.get(key)?.place else (last.checked_add(1) else last)
-  @unsaved[key] = json.encode(Entry { design, place, stamp })
+pub fn keep(entry: Entry) {
+  key = entry.design.layout.key()
+  @unsaved[key] = json.encode(entry)
   write_unsaved()
   if is_unsaved(key) {
     toasts.show("This level couldn't be saved on this device.", kind: :error, duration: 12s)

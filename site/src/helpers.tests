@@ -79,7 +79,7 @@ pub fn all_saved(tab: BrowserTab) -> List<Text?> {
     + tab.stored_keys(:session).map(key => tab.stored(:session, key))
 }
 
-pub fn delete(tab: BrowserTab, name: Str, answer: Str = "Delete") {
+pub fn press_delete(tab: BrowserTab, name: Str, answer: Str = "Delete") {
   tab.click("Levels")
   tab.click("Delete {name}")
   tab.click(css(".confirm button", text: answer))

@@ -56,16 +56,29 @@ pub view LevelPicker(on.close) {
   </Dialog>
 }
 
+// Each of the player's levels that has been searched for its par, or none if it can't be won.
+var searched = Map<Design, Playable?>()
+
+// A large level takes a moment to search, so a long list is filled in while it's showing.
+fn search_all() {
+  began = Clock.monotonic()
+  for design in copy yours.designs {
+    if @searched.has(design) { continue }
+    if Clock.monotonic() - began > 300ms { _ = await Window.next_frame() }
+    @searched[design] = solved(design)
+  }
+}
+
 view YourLevels(on.pick: Playable) {
   var sharing: Design? = none
 
   // Only damaged storage can hold a level that can't be won.
-  live listed = yours.designs.filter(design => yours.searched.get(design) is not some(none))
+  live listed = yours.designs.filter(design => @searched.get(design) is not some(none))
 
   task search {
     restart on yours.designs
 
-    await yours.search_all()
+    await search_all()
   }
 
   <h3>"Your levels"</h3>
@@ -79,7 +92,7 @@ view YourLevels(on.pick: Playable) {
           is_current={design.layout.key() == session.playable.key}
           on.click={if solved(design) is some(playable) { on.pick(playable) }}
         >
-          if yours.searched.get(design) is some(some(playable)) {
+          if @searched.get(design) is some(some(playable)) {
             <Score playable={playable}/>
           } else {
             <small>"Finding its par…"</small>
@@ -107,7 +120,9 @@ view YourLevels(on.pick: Playable) {
 var asked_about: Listing? = none
 
 task withdraw_question {
-  run while ask_to_delete.running and @asked_about is some(listing) and not yours.has(listing)
+  run while ask_to_delete.running
+    and @asked_about is some(listing)
+    and not yours.is_unchanged(listing)
 
   ask_to_delete.stop()
 }
@@ -123,7 +138,7 @@ action ask_to_delete(design: Design) {
     accept: "Delete",
     is_destructive: true,
   )
-  if is_sure and yours.still_has(listing) { progress.delete(listing.layout) }
+  if is_sure and yours.is_unchanged_in_storage(listing) { yours.delete(listing.layout) }
 }
 
 view Tile(level: Level, title: Str, index: Int, is_current: Bool, children: view(), ...button) {

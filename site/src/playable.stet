@@ -12,7 +12,7 @@ pub type Origin = built_in(index: Int) | yours(Design) | draft
 pub type Playable {
   pub readonly level: Level,
   pub readonly origin: Origin,
-  // What its best and its attempt are saved under.
+  // What its best and its attempt are saved under. For a player's level, that's its layout's key.
   pub readonly key: Text,
 }
   // A player's level or draft has a recording that completes it, and no win is shorter than its

@@ -1,13 +1,11 @@
-// What the browser remembers between visits.
+// What the browser remembers of each level's play: its best, its attempt, and where each tab is.
 import json { Json }
 import storage
 import ./attempt { Attempt }
-import ./design { Layout }
 import ./places { Places, read_places }
 import ./playable { Playable, built_in }
 import ./records { Records }
 import ./span { Bend }
-import ./yours
 
 // The attempt that a tab is showing. Its moves are played again when the page opens, so a saved
 // attempt can't put the span anywhere that the rules wouldn't.
@@ -38,7 +36,6 @@ pub fn add_win(attempt: Attempt) {
   proved require attempt.game.position().is_won()
   proved require attempt.playable.origin is not :draft
 
-  if not yours.is_still_listed(attempt.playable) { return }
   @records.change(it => it.add_win(attempt.playable.key, attempt.game.moves.size))
 }
 
@@ -74,15 +71,12 @@ pub fn open(playable: Playable) -> Attempt {
 pub fn keep_attempt(attempt: Attempt) {
   proved require attempt.playable.origin is not :draft
 
-  if not yours.is_still_listed(attempt.playable) { return }
   @places.change(it => it.keep(attempt.playable.key, attempt.game.moves))
   set_bookmarks(attempt)
 }
 
-// Removes one of the player's levels, with its best and its attempt.
-pub fn delete(layout: Layout) {
-  key = layout.key()
-  yours.remove(layout)
+// Removes a level's best and its attempt.
+pub fn forget(key: Str) {
   @records.change(it => it.forget(key))
   @places.change(it => it.forget(key))
 }

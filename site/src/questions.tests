@@ -3,7 +3,7 @@ import json
 import random
 import test_tabs { BrowserTab, css }
 import ./helpers {
-  add_at, build, build_detour, delete, go_back, heading, open_level, open_muted, pieces, play,
+  add_at, build, build_detour, press_delete, go_back, heading, open_level, open_muted, pieces, play,
   press_discard, question, save_as, stored, tally, verdict, while_away, your_levels,
 }
 import ./link { write_link }
@@ -100,7 +100,7 @@ fn Model.act(edit self, tab: BrowserTab, deed: Deed) {
       if deed != :discard { @name = name }
       (@has_draft, @is_same_draft) = (false, false)
     }
-    :delete => if @name.take() is some(name) { delete(tab, name) }
+    :delete => if @name.take() is some(name) { press_delete(tab, name) }
     :link => {
       tab.visit("/#{write_link(detour())}")
       @name = @name else "Detour"

@@ -17,7 +17,7 @@ pub type Hint = next(bend: Bend, moves_left: Int) | dead_end
 var attempt = Attempt(built_in[0])
 pub live playable = @attempt.playable
 pub live is_trying = @playable.origin is :draft
-pub live level = yours.as_listed(@playable) else @playable.level
+pub live level = yours.latest_level(@playable)
 pub live can_undo = not @attempt.earlier.is_empty()
 pub live can_be_won = @attempt.can_be_won()
 pub live picked = @attempt.sketch
@@ -48,7 +48,7 @@ task resume {
 
 // It may have been deleted in this tab, or in another.
 task leave_deleted_level {
-  run while yours.as_listed(@set_aside?.playable else @playable) is none
+  run while yours.is_deleted(@set_aside?.playable else @playable)
 
   open(built_in[0])
 }
@@ -87,19 +87,18 @@ pub fn end_try() {
 
 pub fn forget_tried_moves() { @tried_moves = [] }
 
-// Nothing of a try is saved in the browser.
-fn keep_moves() {
-  if @attempt.playable.origin is :draft {
-    @tried_moves = @attempt.game.moves
-  } else {
-    progress.keep_attempt(@attempt)
+// Nothing of a try is saved in the browser, and nor is anything of a level that has been deleted.
+fn keep_moves(played: Attempt) {
+  if played.playable.origin is :draft {
+    @tried_moves = played.game.moves
+  } else if not yours.is_deleted_in_storage(played.playable) {
+    progress.keep_attempt(played)
   }
 }
 
-fn keep_win() {
-  if @attempt.playable.origin is not :draft and @attempt.game.is_won() {
-    progress.add_win(@attempt)
-  }
+fn keep_win(played: Attempt) {
+  if played.playable.origin is :draft or not played.game.is_won() { return }
+  if not yours.is_deleted_in_storage(played.playable) { progress.add_win(played) }
 }
 
 pub fn feed(bend: Bend) {
@@ -109,8 +108,8 @@ pub fn feed(bend: Bend) {
       clear_marks()
       motion.feed(before.span, bend)
       sound.move(bend, before, @attempt.game)
-      keep_win()
-      keep_moves()
+      keep_win(@attempt)
+      keep_moves(@attempt)
     }
     :refused(contact) => {
       clear_marks()
@@ -126,7 +125,7 @@ pub fn undo() {
   before = copy @attempt.game
   if not @attempt.undo() { return }
   clear_marks()
-  keep_moves()
+  keep_moves(@attempt)
   match before.moves.last() {
     some(bend) => motion.withdraw(before.span, @attempt.game.span, bend)
     none => motion.reshape(before.span, @attempt.game.span)
@@ -138,7 +137,7 @@ pub fn restart() {
   before = copy @attempt.game.span
   if not @attempt.restart() { return }
   motion.reshape(before, @attempt.game.span)
-  keep_moves()
+  keep_moves(@attempt)
 }
 
 pub fn ask_for_hint() {

@@ -3,7 +3,8 @@ import json
 import test_tabs { BrowserTab, css, open_blank_tab }
 import ./design { Proposal }
 import ./helpers {
-  build, copy_link, delete, heading, open_level, open_muted, open_with, play, tally, your_levels,
+  build, copy_link, press_delete, heading, open_level, open_muted, open_with, play, tally,
+  your_levels,
 }
 import ./levels { levels }
 import ./older_list { OlderList }
@@ -112,9 +113,9 @@ test "a level that was deleted comes back from its link with no best and no atte
   link = copy_link(tab, "Detour")
   tab.click("Restart")
   play(tab, "-")
-  delete(tab, "Detour", answer: "Cancel")
+  press_delete(tab, "Detour", answer: "Cancel")
   expect tally(tab)[0] == "1" and your_levels(tab) == ["Detour | Par 7, best 7 | 1 move in"]
-  delete(tab, "Detour")
+  press_delete(tab, "Detour")
   expect heading(tab) == "First Stretch" and your_levels(tab).is_empty()
   tab.reload()
   expect heading(tab) == "First Stretch" and your_levels(tab).is_empty()

@@ -3,7 +3,7 @@ import random
 import test_tabs { BrowserTab, open_blank_tab }
 import ./design { Design, Proposal }
 import ./helpers {
-  Stored, build, delete, heading, open_level, open_muted, open_with, pass_on, save_as, stored,
+  Stored, build, press_delete, heading, open_level, open_muted, open_with, pass_on, save_as, stored,
   your_levels,
 }
 import ./link { write_link }
@@ -44,7 +44,7 @@ test "links that load together each open their own level, and every tab lists th
   }
 
   before = stored(tabs[2])
-  delete(tabs[2], "Ben")
+  press_delete(tabs[2], "Ben")
   for tab in tabs { pass_on(tab, before, stored(tabs[2])) }
   expect tabs.map(tab => heading(tab)) == ["Ann", "First Stretch", "Cy", "Di", "Ann"]
   for tab in tabs {
@@ -72,7 +72,7 @@ test "a level stays, in its place, until it's deleted, whatever links load at th
     handled = designs[rng.below(4)].layout
     if copy model.get(handled) is some(name) {
       if rng.below(3) > 0 {
-        delete(home, name)
+        press_delete(home, name)
         _ = model.swap_remove(handled)
       } else {
         open_level(home, name)

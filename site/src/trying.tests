@@ -1,7 +1,7 @@
 // Page tests of trying a draft.
 import test_tabs { BrowserTab, css, wait }
 import ./helpers {
-  add_at, all_saved, build, build_detour, delete, drawn_span, go_back, heading, open_level,
+  add_at, all_saved, build, build_detour, press_delete, drawn_span, go_back, heading, open_level,
   open_muted, open_with, pieces, play, press_discard, status, tally, verdict, while_away,
   your_levels,
 }
@@ -154,7 +154,7 @@ test "a try goes on if another tab deletes the level behind it" {
   build(first)
   first.click("Try it")
   play(first, "-")
-  delete(second, "Detour")
+  press_delete(second, "Detour")
   second.visit("/#{write_link(detour())}")
   expect is_trying(first) and tally(first)[0] == "1"
   go_back(first)

@@ -1,36 +1,40 @@
-// The player's own levels, as the browser keeps them.
+// The player's own levels. entries.stet and older_list.stet keep them in the browser.
+//
+// A tab that was frozen may have missed another's work. So each change reads the storage again, and
+// so does each question that ends in `_in_storage`. The rest go by what this tab has heard.
 import page
 import ./design { Design, Layout }
 import ./entries
 import ./level { Level }
 import ./older_list
 import ./playable { Playable, solved }
+import ./progress
 import ./shelf { Shelf }
 
-live shelf = Shelf { designs: older_list.designs }.followed_by(entries.all)
-pub live designs = @shelf.designs
+live shelf = Shelf(entries.all, older_list.designs)
+pub live designs = @shelf.designs()
 
 fn read_again() {
   older_list.read_again()
   entries.read_again()
 }
 
-pub fn with_key(key: Str) -> Playable? {
-  solved(try @designs.first_where(design => design.layout.key() == key))
-}
+pub fn with_key(key: Str) -> Playable? { solved(try @shelf.find(key)) }
 
-// The level under its latest name and sky, which another tab may have changed. This is none once
-// it has been deleted.
-pub fn as_listed(playable: Playable) -> Level? {
-  :yours(opened) = playable.origin else return playable.level
-  design = try @shelf.find(opened.layout)
+// The level under its latest name and sky, which another tab may have changed.
+pub fn latest_level(playable: Playable) -> Level {
+  if playable.origin is not :yours(_) { return playable.level }
+  design = @shelf.find(playable.key) else return playable.level
   Level { ..playable.level, name: design.name, chapter: design.sky }
 }
 
-// A tab that was frozen may have missed a deletion.
-pub fn is_still_listed(playable: Playable) -> Bool {
+pub fn is_deleted(playable: Playable) -> Bool {
+  playable.origin is :yours(_) and @shelf.find(playable.key) is none
+}
+
+pub fn is_deleted_in_storage(playable: Playable) -> Bool {
   if playable.origin is :yours(_) { read_again() }
-  as_listed(playable) is not none
+  is_deleted(playable)
 }
 
 // A level as the list has it. It's no longer the same once that has been renamed or deleted, even
@@ -38,56 +42,39 @@ pub fn is_still_listed(playable: Playable) -> Bool {
 pub data Listing { layout: Layout, name: Text, stamp: Text }
 
 pub fn listing_of(design: Design) -> Listing {
-  stamp = entries.all.get(design.layout.key())?.stamp else ""
-  Listing { layout: design.layout, name: design.name, stamp }
+  Listing { layout: design.layout, name: design.name, stamp: @shelf.stamp_of(design.layout.key()) }
 }
 
-pub fn has(listing: Listing) -> Bool {
-  @shelf.find(listing.layout).map(design => listing_of(design)) == listing
+pub fn is_unchanged(listing: Listing) -> Bool {
+  @shelf.find(listing.layout.key()).map(design => listing_of(design)) == listing
 }
 
-pub fn still_has(listing: Listing) -> Bool {
+pub fn is_unchanged_in_storage(listing: Listing) -> Bool {
   read_again()
-  has(listing)
+  is_unchanged(listing)
 }
 
 // Each of these returns the level as it's then listed. If it can't be won, nothing changes.
 pub fn receive(design: Design) -> Playable? {
-  _ = try solved(design)
+  key = (try solved(design)).key
   read_again()
-  var after = copy @shelf
-  listed = after.receive(design)
-  if after != @shelf { entries.keep(listed, page.uuid()) }
-  solved(listed)
+  if @shelf.entry_for_link(design, page.uuid()) is some(entry) { entries.keep(entry) }
+  with_key(key)
 }
 
 pub fn save(design: Design) -> Playable? {
-  _ = try solved(design)
+  key = (try solved(design)).key
   read_again()
-  var after = copy @shelf
-  listed = after.save(design)
-  listing = listing_of(listed)
-  entries.keep(listed, if has(listing) { listing.stamp } else { page.uuid() })
-  solved(listed)
+  entries.keep(@shelf.entry_for_save(design, page.uuid()))
+  with_key(key)
 }
 
 pub fn is_saved(playable: Playable) -> Bool { not entries.is_unsaved(playable.key) }
 
-pub fn remove(layout: Layout) {
+// Removes a level, with its best and its attempt.
+pub fn delete(layout: Layout) {
   read_again()
   older_list.remove(layout)
   entries.remove(layout.key())
-}
-
-// Each level that has been searched for the list, or none if it can't be won.
-pub var searched = Map<Design, Playable?>()
-
-// A large level takes a moment to search, so a long list is filled in while it's showing.
-pub fn search_all() {
-  began = Clock.monotonic()
-  for design in copy @designs {
-    if @searched.has(design) { continue }
-    if Clock.monotonic() - began > 300ms { _ = await Window.next_frame() }
-    @searched[design] = solved(design)
-  }
+  progress.forget(layout.key())
 }

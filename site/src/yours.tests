@@ -3,8 +3,8 @@ import json
 import test_tabs { BrowserTab, css }
 import ./design { Proposal }
 import ./helpers {
-  build, delete, heading, marks, open_level, open_muted, open_with, play, save_as, status, tally,
-  while_away, your_levels,
+  build, press_delete, heading, marks, open_level, open_muted, open_with, play, save_as, status,
+  tally, while_away, your_levels,
 }
 import ./link { write_link }
 import ./older_list { OlderList }
@@ -55,10 +55,10 @@ test "Delete asks first, and takes that level's best and attempt and no other's"
   tab.click("Undo")
   both = your_levels(tab)
   expect both == ["Detour | Par 7, best 7 | 6 moves in", "Other | Par 4, best 4 | 3 moves in"]
-  delete(tab, "Detour", answer: "Cancel")
+  press_delete(tab, "Detour", answer: "Cancel")
   expect heading(tab) == "Detour" and your_levels(tab) == both
 
-  delete(tab, "Detour")
+  press_delete(tab, "Detour")
   expect heading(tab) == "First Stretch" and tally(tab)[0] == "1"
   tab.store(:local, "shelf", json.encode(OlderList { designs: [detour(), other] }))
   tab.reload()
@@ -68,7 +68,7 @@ test "Delete asks first, and takes that level's best and attempt and no other's"
 test "deleting a level that isn't open leaves the one that is" {
   tab = open_with([detour()])
   open_level(tab, "Humpback")
-  delete(tab, "Detour")
+  press_delete(tab, "Detour")
   expect heading(tab) == "Humpback" and your_levels(tab).is_empty()
 }
 
@@ -80,7 +80,7 @@ test "another tab that has the level open follows its new name, and leaves when 
   first.store(:local, "shelf", json.encode(OlderList { designs: [renamed] }))
   expect heading(first) == "Long Way" and first.count(css(".stage.night")) == 1
   expect tally(first)[0] == "1"
-  delete(open_muted(), "Long Way")
+  press_delete(open_muted(), "Long Way")
   expect heading(first) == "First Stretch"
 }
 
@@ -123,7 +123,7 @@ test "an older page's levels come first, keep their places when renamed, and sta
   save_as(tab, "Long Way")
   tab.reload()
   expect your_levels(tab) == ["Long Way | Par 7", "Other | Par 4", "New | Par 4"]
-  delete(tab, "Long Way")
+  press_delete(tab, "Long Way")
   tab.reload()
   expect your_levels(tab) == ["Other | Par 4", "New | Par 4"]
   follow(tab, detour())
@@ -149,7 +149,7 @@ test "a level that there's no room for can be played, and is saved once another 
   play(tab, "-")
   expect heading(tab) == "Detour" and tally(tab)[0] == "1"
   tab.set_storage_full(false)
-  delete(tab, "Other")
+  press_delete(tab, "Other")
   tab.reload()
   expect your_levels(tab).size == 1 and your_levels(tab)[0].starts_with("Detour")
 }
@@ -163,7 +163,7 @@ test "a new name that there was no room for doesn't bring back a level that anot
   tab.click("Save")
   expect heading(tab) == "Long Way"
   tab.set_storage_full(false)
-  delete(open_muted(), "Detour")
+  press_delete(open_muted(), "Detour")
   follow(tab, first_stretch_with("Other", []))
   expect your_levels(tab) == ["Other | Par 4"]
 }
@@ -173,7 +173,7 @@ test "a tab that's away while its level is deleted and added again stays on it, 
   follow(tab, detour())
   play(tab, "-^")
   while_away(tab, is_heard: true, steps: other => {
-    delete(other, "Detour")
+    press_delete(other, "Detour")
     follow(other, detour())
   })
 
