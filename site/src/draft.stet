@@ -3,7 +3,6 @@ import json { Json }
 import page
 import storage
 import extra/undo { History }
-import widgets/dialog
 import ./changes { Change, Direction, Piece, new_thing, step, try_change }
 import ./design { Design, Limit, Sort, design_of, unsolved }
 import ./level { Level }
@@ -26,6 +25,9 @@ var history = History<Design>.new()
 
 // The id of the draft that this tab last opened.
 var id = ""
+
+// That draft has since been saved or discarded.
+pub live has_ended = @saved.value.design is none or @saved.value.id != @id
 
 // Changes of one kind in a row are one step for Undo.
 type Streak = typing | moving(Piece)
@@ -57,8 +59,10 @@ pub live can_save = @verdict is some(:par(_)) and @blank_name is none
 fn start_afresh() {
   @history.clear()
   let_go()
-  if @saved.value.design is none or @saved.value.id != @id { finish() }
+  if @has_ended { finish() }
 }
+
+pub fn read_again() { @saved.read_again() }
 
 // Catches up with the other tabs. If one has changed the draft, the page was showing an old one.
 fn was_behind() -> Bool {
@@ -90,7 +94,6 @@ pub fn close() {
 
 // The draft has been saved or discarded.
 fn finish() {
-  @is_asking = false
   close()
   session.forget_tried_moves()
 }
@@ -103,21 +106,7 @@ pub fn try_out() {
   let_go()
 }
 
-// "Discard this draft?" is showing. It goes when its draft does.
-var is_asking = false
-
-pub fn ask_to_discard() { @is_asking = true }
-
-task ask {
-  run while @is_asking
-
-  is_sure = await dialog.confirm("Discard this draft?", accept: "Discard", is_destructive: true)
-  @saved.read_again()
-  if is_sure and @is_asking { discard() }
-  @is_asking = false
-}
-
-fn discard() {
+pub fn discard() {
   keep(none)
   start_afresh()
 }

@@ -6,12 +6,13 @@ import ./draft
 import ./level { Chapter, Level }
 import ./playable { Playable, built_in, solved }
 import ./progress
+import ./questions
 import ./records { most_stars }
 import ./result { Stars }
 import ./session
 import ./share { ShareDialog }
 import ./stage { Thumbnail }
-import ./yours { Listing }
+import ./yours
 
 pub view LevelPicker(on.close) {
   fn pick(playable: Playable) {
@@ -102,7 +103,11 @@ view YourLevels(on.pick: Playable) {
           <button class="small" aria-label="Share {design.name}" on.click={@sharing = design}>
             "Share"
           </button>
-          <button class="small" aria-label="Delete {design.name}" on.click={ask_to_delete(design)}>
+          <button
+            class="small"
+            aria-label="Delete {design.name}"
+            on.click={questions.ask_to_delete(design)}
+          >
             "Delete"
           </button>
         </div>
@@ -115,30 +120,6 @@ view YourLevels(on.pick: Playable) {
   if @sharing is some(design) {
     <ShareDialog design={design} on.close={@sharing = none}/>
   }
-}
-
-var asked_about: Listing? = none
-
-task withdraw_question {
-  run while ask_to_delete.running
-    and @asked_about is some(listing)
-    and not yours.is_unchanged(listing)
-
-  ask_to_delete.stop()
-}
-
-action ask_to_delete(design: Design) {
-  skip if running
-
-  listing = yours.listing_of(design)
-  @asked_about = listing
-  is_sure = await dialog.confirm(
-    "Delete “{design.name}”?",
-    detail: "Its best result and its attempt go with it.",
-    accept: "Delete",
-    is_destructive: true,
-  )
-  if is_sure and yours.is_unchanged_in_storage(listing) { yours.delete(listing.layout) }
 }
 
 view Tile(level: Level, title: Str, index: Int, is_current: Bool, children: view(), ...button) {

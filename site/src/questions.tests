@@ -68,6 +68,16 @@ test "a Delete that's unanswered stands when the level gets a new sky, and a yes
   }
 }
 
+test "a link closes either question and removes nothing, and only Delete leaves a notice" {
+  is_about_draft = each(true, false)
+  tab = open_on_detour(is_from_older_page: false)
+  press_to_ask(tab, is_about_draft)
+  tab.visit("/#{write_link(detour())}")
+  expect question(tab) == ""
+  expect tab.has_text(css("body"), "This page changed before you could answer") != is_about_draft
+  Model {}.expect_saved(tab)
+}
+
 // What another tab may do meanwhile. Every draft that it begins is Detour, so looks are no guide.
 type Deed = change | discard | save | save_as_keep | delete | link | other_link
 
@@ -132,7 +142,7 @@ fn open_on_detour(is_from_older_page: Bool) -> BrowserTab {
   tab
 }
 
-fn ask(tab: BrowserTab, is_about_draft: Bool) {
+fn press_to_ask(tab: BrowserTab, is_about_draft: Bool) {
   if is_about_draft { return tab.click("Discard") }
   for control in ["Leave", "Levels", "Delete Detour"] { tab.click(control) }
 }
@@ -147,14 +157,14 @@ test "a question stands just while its draft or level does, and a yes removes on
   set_time_limit(5m)
   (seed, is_about_draft) = (each(0..8), each(true, false))
   (tab, other) = (open_on_detour(is_from_older_page: false), open_muted())
-  ask(tab, is_about_draft)
-  asked = question(tab)
+  press_to_ask(tab, is_about_draft)
+  wording = question(tab)
 
   var rng = random.new(u64(seed)), model = Model {}
   for _ in 0..1 + rng.below(3) { model.act(other, Deed.all[rng.below(Deed.all.size)]) }
-  stands = if is_about_draft { model.is_same_draft } else { model.is_same_level }
-  expect asked != "" and question(tab) == if stands { asked } else { "" }
-  if stands { model.answer_yes(tab, is_about_draft) }
+  is_standing = if is_about_draft { model.is_same_draft } else { model.is_same_level }
+  expect wording != "" and question(tab) == if is_standing { wording } else { "" }
+  if is_standing { model.answer_yes(tab, is_about_draft) }
   model.expect_saved(other)
 }
 
@@ -204,7 +214,7 @@ test "a yes that comes before the tab has heard anything removes only what was a
   set_time_limit(5m)
   (number, is_about_draft) = (each(0..10), each(true, false))
   tab = open_on_detour(number % 2 == 0)
-  ask(tab, is_about_draft)
+  press_to_ask(tab, is_about_draft)
   var model = miss(tab, histories()[number], is_heard: false)
   model.answer_yes(tab, is_about_draft)
   model.expect_saved(open_muted())

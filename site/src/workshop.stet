@@ -8,6 +8,7 @@ import ./commands
 import ./design { Design, Layout, Sort }
 import ./draft
 import ./level { Chapter }
+import ./questions
 import ./span { Bend, signed }
 import ./verdict { Verdict }
 
@@ -182,7 +183,7 @@ view Actions() {
     <button disabled={not draft.can_undo} on.click={draft.undo()}>
       <Icon name={icons.undo_2}/>"Undo"
     </button>
-    <button on.click={draft.ask_to_discard()}>"Discard"</button>
+    <button on.click={questions.ask_to_discard()}>"Discard"</button>
     <button data-tip="Keeps the draft for later" on.click={draft.close()}>"Leave"</button>
     <button disabled={not draft.can_save} on.click={draft.try_out()}>"Try it"</button>
     <button class="primary" disabled={not draft.can_save} on.click={draft.save()}>"Save"</button>
