@@ -14,6 +14,7 @@ import ./span { Point, Span, signed }
 import ./spot { column, row, spot_of }
 import ./stage { Frame, frame_of }
 import ./swing { resting }
+import ./undoing
 
 // It has room for the furthest landing, so it holds still while the landing moves.
 fn frame_for(level: Level) -> Frame { frame_of(Level { ..level, landing: Point { x: 14, y: 0 } }) }
@@ -145,7 +146,7 @@ view Handle(piece: Piece, layout: Layout, on.grab) {
     if event.key is "Enter" | " " {
       event.prevent_default()
       draft.select(piece)
-      draft.end_streak()
+      undoing.end_streak()
     } else if event.key.starts_with("Arrow") or event.key is "Delete" | "Backspace" {
       draft.select(piece)
     }

@@ -4,6 +4,7 @@ import ./design { Design }
 import ./draft
 import ./span { Point }
 import ./spot { Spot, nearest_corner, nearest_point, spot_of }
+import ./undoing
 
 // `grip` is how far from its place the piece was taken hold of.
 pub data Carry { piece: Piece, pointer: Int, grip: Spot, to: Point }
@@ -29,15 +30,15 @@ pub fn preview(design: Design) -> Design {
 // A thing that has just been added goes to the press, whatever else is there.
 pub fn take_up(pressed: Piece?, pointer: Int, at: Spot) {
   if @held is some(carried) and carried.pointer != pointer { return }
-  if not draft.is_placing {
+  if not undoing.is_placing {
     draft.select(pressed)
-    draft.end_streak()
+    undoing.end_streak()
   }
 
   @carry = none
   (piece, design) = (draft.selected else return, draft.shown else return)
   to = place_of(piece, design.layout)
-  grip = if draft.is_placing { Spot { x: 0.0, y: 0.0 } } else { at - spot_of(to) }
+  grip = if undoing.is_placing { Spot { x: 0.0, y: 0.0 } } else { at - spot_of(to) }
   @carry = Carry { piece, pointer, grip, to }
   follow(pointer, at)
 }

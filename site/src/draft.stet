@@ -2,14 +2,15 @@
 import json { Json }
 import page
 import storage
-import extra/undo { History }
 import ./changes { Change, Direction, Piece, new_thing, step, try_change }
-import ./design { Design, Limit, Sort, design_of, unsolved }
+import ./complaints
+import ./design { Design, Sort, design_of, unsolved }
 import ./level { Level }
 import ./playable { for_trying }
 import ./replay
 import ./session
 import ./span { Point }
+import ./undoing { Streak }
 import ./verdict { verdict_on }
 import ./yours
 
@@ -21,21 +22,12 @@ SavedDraft is Json
 // Every tab has the same draft, so Undo mustn't reach back past another tab's work.
 live saved = storage.slot("draft", SavedDraft {}, on.outside_change: start_afresh())
 var is_open = false
-var history = History<Design>.new()
 
 // The id of the draft that this tab last opened.
 var id = ""
 
 // That draft has since been saved or discarded.
 pub live has_ended = @saved.value.design is none or @saved.value.id != @id
-
-// Changes of one kind in a row are one step for Undo.
-type Streak = typing | moving(Piece)
-var streak: Streak? = none
-
-// The selected thing has just been added, and hasn't yet been given a place.
-pub live is_placing = @is_new and @streak is some(:moving(_))
-var is_new = false
 
 // The draft, while the workshop is open. It's out of reach of every change during a try.
 pub live shown = if @is_open and not session.is_trying { @saved.value.design } else { none }
@@ -46,18 +38,11 @@ pub live verdict = @course.map(level => verdict_on(level))
 
 pub var selected: Piece? = none
 
-// The limit that the last change would have broken.
-var refusal: Limit? = none
-
-// The field may be blank on the way to another name. The draft keeps its own meanwhile.
-pub var blank_name: Text? = none
-
-pub live complaint = @refusal else @blank_name.map(_ => Limit.blank_name)
-pub live can_undo = @history.can_undo() or @blank_name is not none
-pub live can_save = @verdict is some(:par(_)) and @blank_name is none
+pub live can_undo = undoing.has_steps or complaints.blank_name is not none
+pub live can_save = @verdict is some(:par(_)) and complaints.blank_name is none
 
 fn start_afresh() {
-  @history.clear()
+  undoing.forget_steps()
   let_go()
   if @has_ended { finish() }
 }
@@ -72,7 +57,9 @@ fn was_behind() -> Bool {
 }
 
 fn let_go() {
-  (@streak, @selected, @refusal, @blank_name) = (none, none, none, none)
+  @selected = none
+  undoing.end_streak()
+  complaints.clear()
 }
 
 fn keep(design: Design?) { @saved.set(SavedDraft { design, id: @id }) }
@@ -130,14 +117,13 @@ fn apply(change: Change, part_of: Streak?) -> Bool {
   before = copy @shown else return false
   match try_change(before, change) {
     :refused(limit) => {
-      @refusal = limit
+      complaints.set_refusal(limit)
       return false
     }
     :made(after) => {
-      @refusal = none
+      complaints.set_refusal(none)
       if after == before { return true }
-      if part_of is none or part_of != @streak { @history.record(before) }
-      (@streak, @is_new) = (part_of, change is :add(_))
+      undoing.record(before, part_of)
       keep(after)
       true
     }
@@ -148,21 +134,24 @@ pub fn change(wanted: Change) { _ = make(wanted, none) }
 
 pub fn rename(name: Str) {
   _ = make(:rename(name), :typing)
-  @blank_name = none
-  if @refusal == :blank_name { (@refusal, @blank_name) = (none, name) }
+  complaints.keep_name_if_blank(name)
 }
 
 pub fn select(piece: Piece?) {
-  if piece != @selected { (@selected, @streak, @refusal) = (piece, none, none) }
+  if piece == @selected { return }
+  @selected = piece
+  undoing.end_streak()
+  complaints.set_refusal(none)
 }
 
 // Returns false if there are enough of those already.
 pub fn add(sort: Sort) -> Bool {
   design = copy @shown else return false
   piece = Piece.thing(design.layout.things.size)
-  @streak = none
-  if not make(:add(new_thing(sort, design)), :moving(piece)) { return false }
-  @selected = piece
+  undoing.end_streak()
+  if not make(:add(new_thing(sort, design)), none) { return false }
+  select(piece)
+  undoing.begin_placing(piece)
   true
 }
 
@@ -174,17 +163,15 @@ pub fn nudge(toward: Direction) {
 // A refusal leaves a new thing waiting for its place.
 pub fn put(at: Point) {
   piece = @selected else return
-  if make(:move(piece, at), :moving(piece)) { end_streak() }
+  if make(:move(piece, at), :moving(piece)) { undoing.end_streak() }
 }
 
 pub fn remove_selected() {
   match @selected else return {
-    :landing => @refusal = :no_landing
+    :landing => complaints.set_refusal(:no_landing)
     :thing(index) => if make(:remove(index), none) { @selected = none }
   }
 }
-
-pub fn end_streak() { @streak = none }
 
 pub fn undo() {
   if not was_behind() { take_back() }
@@ -194,10 +181,11 @@ fn take_back() {
   claim if old session.is_trying { keep never called }
 
   var design: Design = @shown else return
-  only_refills_name = @blank_name is not none and @streak != :typing
-  (@streak, @refusal, @blank_name) = (none, none, none)
+  only_refills_name = complaints.blank_name is not none and not undoing.is_typing
+  undoing.end_streak()
+  complaints.clear()
   count = design.layout.things.size
-  if only_refills_name or not @history.undo(edit design) { return }
+  if only_refills_name or not undoing.step_back(edit design) { return }
 
   // A thing is known by its place in the list, which has then shifted.
   if design.layout.things.size != count { @selected = none }

@@ -5,11 +5,13 @@ import ./board { Board, focus_pick }
 import ./carry
 import ./changes { Direction, label_of }
 import ./commands
+import ./complaints
 import ./design { Design, Layout, Sort }
 import ./draft
 import ./level { Chapter }
 import ./questions
 import ./span { Bend, signed }
+import ./undoing
 import ./verdict { Verdict }
 
 pub view Workshop(drafted: Design) {
@@ -44,15 +46,15 @@ view Report() {
       <Icon name={if verdict is :par(_) { icons.circle_check } else { icons.triangle_alert }}/>
       {words_for(verdict)}
     </p>
-    <p class="note" class.refused={draft.complaint is not none} role="status">
-      {draft.complaint?.reason else guidance()}
+    <p class="note" class.refused={complaints.shown is not none} role="status">
+      {complaints.shown?.reason else guidance()}
     </p>
   </div>
 }
 
 fn guidance() -> Str {
   if draft.selected is none { return "Add a thing, or pick one in the picture." }
-  if draft.is_placing {
+  if undoing.is_placing {
     return "Press where it goes in the picture, or use the arrows."
   }
 
@@ -169,10 +171,10 @@ view Setting(design: Design) {
       "Name"
       <input
         autocomplete="off"
-        aria-invalid={draft.blank_name is not none}
-        value={draft.blank_name else design.name}
+        aria-invalid={complaints.blank_name is not none}
+        value={complaints.blank_name else design.name}
         on.input={draft.rename(value)}
-        on.focus={draft.end_streak()}
+        on.focus={undoing.end_streak()}
       />
     </label>
   </div>
