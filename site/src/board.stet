@@ -9,6 +9,7 @@ import ./ghosts { ContactMark }
 import ./gorge { Banks, Patterns, Water }
 import ./hazards { Hazards }
 import ./level { Level }
+import ./picking
 import ./post { Landing, WaitingParcel }
 import ./span { Point, Span, signed }
 import ./spot { column, row, spot_of }
@@ -19,31 +20,13 @@ import ./undoing
 // It has room for the furthest landing, so it holds still while the landing moves.
 fn frame_for(level: Level) -> Frame { frame_of(Level { ..level, landing: Point { x: 14, y: 0 } }) }
 
-fn id_of(piece: Piece) -> HtmlName {
-  if piece is :thing(index) { "thing-{index}" } else { "landing" }
-}
-
-// Whether the focus was last put on a piece along with the pick, and not by Tab.
-var is_focus_with_pick = false
-
-// A key picks the piece that has the focus, so only Tab may take the focus to any other.
-pub fn focus_pick() {
-  @is_focus_with_pick = true
-  if draft.selected is some(piece) { Window.focus(id_of(piece)) }
-}
-
 pub view Board(design: Design) {
   // The piece that a press landed on, until the picture hears that press too.
   var pressed: Piece? = none
 
-  task give_up_focus {
-    run while @is_focus_with_pick and draft.selected is none
-
-    if Window.find(".handle", "id").any(((_, has_focus)) => has_focus) { Window.focus("board") }
-  }
-
   (level, frame) = (unsolved(design), frame_for(unsolved(design)))
 
+  <picking.FocusKeeper/>
   <svg
     id="board"
     tabindex="-1"
@@ -61,11 +44,11 @@ pub view Board(design: Design) {
       carry.put_down(event.id)
 
       // Any sooner, the focus might scroll the picture from under the pointer.
-      focus_pick()
+      picking.focus_pick()
     }
     on.pointercancel={
       carry.let_go(event.id)
-      focus_pick()
+      picking.focus_pick()
     }
   >
     <Patterns/>
@@ -95,7 +78,7 @@ pub view Board(design: Design) {
 
 // The points that a parcel or the landing can be on, with the numbers of the columns and rows.
 view Grid(layout: Layout) {
-  last_column = if draft.selected == :landing { 14 } else { layout.landing.x }
+  last_column = if picking.picked == :landing { 14 } else { layout.landing.x }
   points = grid_path(layout, last_column)
 
   <g class="grid" aria-hidden="true">
@@ -145,27 +128,26 @@ view Handle(piece: Piece, layout: Layout, on.grab) {
     if carry.held is not none { return }
     if event.key is "Enter" | " " {
       event.prevent_default()
-      draft.select(piece)
+      picking.pick(piece)
       undoing.end_streak()
     } else if event.key.starts_with("Arrow") or event.key is "Delete" | "Backspace" {
-      draft.select(piece)
+      picking.pick(piece)
     }
   }
 
   <g
-    id={id_of(piece)}
+    id={picking.id_of(piece)}
     class="handle"
     transform={spot_of(at).placed()}
     role="button"
     tabindex="0"
     aria-label={label_of(piece, layout)}
-    aria-pressed={draft.selected == piece}
+    aria-pressed={picking.picked == piece}
     on.pointerdown={on.grab()}
-    // The browser would give this the focus, even if the press is placing another thing.
-    on.mousedown={if draft.selected != piece { event.prevent_default() }}
+    on.mousedown={picking.hear_mouse_down(piece, event)}
     // A screen reader's click comes with no press.
-    on.click={if event.click_count == 0 { draft.select(piece) }}
-    on.focus={if draft.selected != piece { @is_focus_with_pick = false }}
+    on.click={if event.click_count == 0 { picking.pick(piece) }}
+    on.focus={picking.hear_focus(piece)}
     on.keydown={hear(event)}
   >
     <rect x={extent.left} y={extent.top} width={extent.width} height={extent.height} rx="24"/>

@@ -2,6 +2,7 @@
 import ./changes { Piece, keeps_to_grid, place_of, try_change }
 import ./design { Design }
 import ./draft
+import ./picking
 import ./span { Point }
 import ./spot { Spot, nearest_corner, nearest_point, spot_of }
 import ./undoing
@@ -12,7 +13,7 @@ pub data Carry { piece: Piece, pointer: Int, grip: Spot, to: Point }
 var carry: Carry? = none
 
 // A key, or another tab, may take the piece out of the hand.
-pub live held = if @carry?.piece == draft.selected { @carry } else { none }
+pub live held = if @carry?.piece == picking.picked { @carry } else { none }
 
 task forget_carry {
   run while @carry is not none and @held is none
@@ -31,12 +32,12 @@ pub fn preview(design: Design) -> Design {
 pub fn take_up(pressed: Piece?, pointer: Int, at: Spot) {
   if @held is some(carried) and carried.pointer != pointer { return }
   if not undoing.is_placing {
-    draft.select(pressed)
+    picking.pick(pressed)
     undoing.end_streak()
   }
 
   @carry = none
-  (piece, design) = (draft.selected else return, draft.shown else return)
+  (piece, design) = (picking.picked else return, draft.shown else return)
   to = place_of(piece, design.layout)
   grip = if undoing.is_placing { Spot { x: 0.0, y: 0.0 } } else { at - spot_of(to) }
   @carry = Carry { piece, pointer, grip, to }

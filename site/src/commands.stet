@@ -2,6 +2,7 @@
 import widgets/shortcuts { Command, Keys, Listener }
 import ./changes { Direction }
 import ./draft
+import ./picking
 import ./replay
 import ./session
 import ./span { Bend }
@@ -39,19 +40,13 @@ pub const edits: List<Command<Edit>> = [
 var listener = Listener()
 
 fn hear_in_workshop(event: KeyEvent) {
-  offered = edits.filter(command => command.id == :undo or draft.selected is not none)
+  offered = edits.filter(command => command.id == :undo or picking.picked is not none)
   match @listener.press(event, offered) else return {
     :nudge(toward) => draft.nudge(toward)
-    :remove => remove_selected()
-    :let_go => draft.select(none)
+    :remove => draft.remove_picked()
+    :let_go => picking.pick(none)
     :undo => draft.undo()
   }
-}
-
-// The next thing takes the removed one's element, so the focus can't stay there for another press.
-pub fn remove_selected() {
-  draft.remove_selected()
-  if draft.selected is none { Window.focus("board") }
 }
 
 pub fn hear(event: KeyEvent) {

@@ -6,6 +6,7 @@ import ./changes { Change, Direction, Piece, new_thing, step, try_change }
 import ./complaints
 import ./design { Design, Sort, design_of, unsolved }
 import ./level { Level }
+import ./picking
 import ./playable { for_trying }
 import ./replay
 import ./session
@@ -36,8 +37,6 @@ pub live shown = if @is_open and not session.is_trying { @saved.value.design } e
 live course = @shown.map(design => Level { ..unsolved(design), name: "", chapter: :morning })
 pub live verdict = @course.map(level => verdict_on(level))
 
-pub var selected: Piece? = none
-
 pub live can_undo = undoing.has_steps or complaints.blank_name is not none
 pub live can_save = @verdict is some(:par(_)) and complaints.blank_name is none
 
@@ -57,7 +56,7 @@ fn was_behind() -> Bool {
 }
 
 fn let_go() {
-  @selected = none
+  picking.pick(none)
   undoing.end_streak()
   complaints.clear()
 }
@@ -137,40 +136,36 @@ pub fn rename(name: Str) {
   complaints.keep_name_if_blank(name)
 }
 
-pub fn select(piece: Piece?) {
-  if piece == @selected { return }
-  @selected = piece
-  undoing.end_streak()
-  complaints.set_refusal(none)
-}
-
-// Returns false if there are enough of those already.
-pub fn add(sort: Sort) -> Bool {
-  design = copy @shown else return false
+pub fn add(sort: Sort) {
+  design = copy @shown else return
   piece = Piece.thing(design.layout.things.size)
   undoing.end_streak()
-  if not make(:add(new_thing(sort, design)), none) { return false }
-  select(piece)
+  if not make(:add(new_thing(sort, design)), none) { return }
+  picking.pick(piece)
   undoing.begin_placing(piece)
-  true
+  picking.focus_pick()
 }
 
 pub fn nudge(toward: Direction) {
-  piece = @selected else return
+  piece = picking.picked else return
   _ = make(step(piece, toward, @shown else return), :moving(piece))
 }
 
 // A refusal leaves a new thing waiting for its place.
 pub fn put(at: Point) {
-  piece = @selected else return
+  piece = picking.picked else return
   if make(:move(piece, at), :moving(piece)) { undoing.end_streak() }
 }
 
-pub fn remove_selected() {
-  match @selected else return {
+pub fn remove_picked() {
+  match picking.picked else return {
     :landing => complaints.set_refusal(:no_landing)
-    :thing(index) => if make(:remove(index), none) { @selected = none }
+    :thing(index) => if make(:remove(index), none) { picking.pick(none) }
   }
+
+  // The next thing takes the removed one's element, so the focus can't stay there for another
+  // press.
+  if picking.picked is none { picking.focus_board() }
 }
 
 pub fn undo() {
@@ -188,6 +183,6 @@ fn take_back() {
   if only_refills_name or not undoing.step_back(edit design) { return }
 
   // A thing is known by its place in the list, which has then shifted.
-  if design.layout.things.size != count { @selected = none }
+  if design.layout.things.size != count { picking.pick(none) }
   keep(design)
 }

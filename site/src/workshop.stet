@@ -1,14 +1,14 @@
 // The workshop's panel.
 import icons { Icon }
 import ./bead { BeadIcon }
-import ./board { Board, focus_pick }
+import ./board { Board }
 import ./carry
 import ./changes { Direction, label_of }
-import ./commands
 import ./complaints
 import ./design { Design, Layout, Sort }
 import ./draft
 import ./level { Chapter }
+import ./picking
 import ./questions
 import ./span { Bend, signed }
 import ./undoing
@@ -53,7 +53,7 @@ view Report() {
 }
 
 fn guidance() -> Str {
-  if draft.selected is none { return "Add a thing, or pick one in the picture." }
+  if picking.picked is none { return "Add a thing, or pick one in the picture." }
   if undoing.is_placing {
     return "Press where it goes in the picture, or use the arrows."
   }
@@ -62,19 +62,15 @@ fn guidance() -> Str {
 }
 
 view Things(layout: Layout) {
-  fn add(sort: Sort) {
-    if draft.add(sort) { focus_pick() }
-  }
-
   <div class="things">
     <div class="adders" role="group" aria-label="Add a thing">
       for sort in Sort.all {
-        <button aria-label="Add {sort.name}" on.click={add(sort)}>"+ {sort.label}"</button>
+        <button aria-label="Add {sort.name}" on.click={draft.add(sort)}>"+ {sort.label}"</button>
       }
     </div>
-    <fieldset class="movers" aria-labelledby="selected" disabled={draft.selected is none}>
+    <fieldset class="movers" aria-labelledby="selected" disabled={picking.picked is none}>
       <span id="selected" aria-live="polite">
-        if draft.selected is some(piece) { {label_of(piece, layout)} } else { "Nothing picked" }
+        if picking.picked is some(piece) { {label_of(piece, layout)} } else { "Nothing picked" }
       </span>
       for toward in Direction.all {
         <button class="icon" aria-label="Move {toward.name}" on.click={draft.nudge(toward)}>
@@ -88,12 +84,7 @@ view Things(layout: Layout) {
           />
         </button>
       }
-      <button
-        class="icon"
-        aria-label="Remove"
-        data-tip="Remove"
-        on.click={commands.remove_selected()}
-      >
+      <button class="icon" aria-label="Remove" data-tip="Remove" on.click={draft.remove_picked()}>
         <Icon name={icons.trash}/>
       </button>
     </fieldset>
