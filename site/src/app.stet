@@ -7,6 +7,7 @@ import widgets/tooltips { Tooltips }
 import ./commands
 import ./controls { FeedButtons, Playback, Tools }
 import ./draft
+import ./editor
 import ./entries
 import ./help { Help }
 import ./older_list { OlderList }
@@ -14,6 +15,7 @@ import ./picker { LevelPicker }
 import ./places { Places }
 import ./plan { PlanCard }
 import ./progress
+import ./questions
 import ./records { Records }
 import ./replay
 import ./result { Result }
@@ -52,7 +54,9 @@ claim never uses Shelf.entry_for_link except [share.take_link]
 claim never uses entries.keep except [draft.save, share.take_link]
 
 // Apart from starting and ending it, only a change or Undo writes the draft. Neither can in a try.
-claim never uses draft.keep except [draft.open, draft.discard, draft.apply, draft.take_back]
+claim never uses draft.keep except [draft.open, draft.discard, draft.revise]
+claim never uses draft.revise except [editor.make, editor.undo]
+claim never uses draft.discard except [draft.save, questions.offer_to_discard]
 
 view Page() {
   var is_picking = false
@@ -62,7 +66,7 @@ view Page() {
     restart on router.url
 
     session.open(share.take_link() else return)
-    draft.close()
+    draft.leave()
     (@is_picking, @shows_help) = (false, false)
   }
 

@@ -47,7 +47,7 @@ pub view Board(design: Design) {
       picking.focus_pick()
     }
     on.pointercancel={
-      carry.let_go(event.id)
+      carry.release(event.id)
       picking.focus_pick()
     }
   >

@@ -2,6 +2,7 @@
 import ./changes { Piece, keeps_to_grid, place_of, try_change }
 import ./design { Design }
 import ./draft
+import ./editor
 import ./picking
 import ./span { Point }
 import ./spot { Spot, nearest_corner, nearest_point, spot_of }
@@ -56,10 +57,11 @@ pub fn follow(pointer: Int, at: Spot) {
 }
 
 pub fn put_down(pointer: Int) {
-  if @held is some(carried) and carried.pointer == pointer { draft.put(carried.to) }
-  let_go(pointer)
+  if @held is some(carried) and carried.pointer == pointer { editor.put(carried.to) }
+  release(pointer)
 }
 
-pub fn let_go(pointer: Int) {
+// The piece stays where the draft has it.
+pub fn release(pointer: Int) {
   if @carry?.pointer == pointer { @carry = none }
 }

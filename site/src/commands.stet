@@ -2,6 +2,7 @@
 import widgets/shortcuts { Command, Keys, Listener }
 import ./changes { Direction }
 import ./draft
+import ./editor
 import ./picking
 import ./replay
 import ./session
@@ -24,7 +25,7 @@ pub fn key_for(id: Action) -> Keys {
   command.keys
 }
 
-pub type Edit = nudge(Direction) | remove | let_go | undo
+pub type Edit = nudge(Direction) | remove | unpick | undo
 
 pub const edits: List<Command<Edit>> = [
   Command { id: :nudge(:left), label: "Move a thing left", keys: "left" },
@@ -33,7 +34,7 @@ pub const edits: List<Command<Edit>> = [
   Command { id: :nudge(:down), label: "Move it down", keys: "down" },
   Command { id: :remove, label: "Remove it", keys: "delete" },
   Command { id: :remove, label: "Remove it", keys: "backspace" },
-  Command { id: :let_go, label: "Let go of it", keys: "escape" },
+  Command { id: :unpick, label: "Let go of it", keys: "escape" },
   Command { id: :undo, label: "Undo a change", keys: "mod+z" },
 ]
 
@@ -42,10 +43,10 @@ var listener = Listener()
 fn hear_in_workshop(event: KeyEvent) {
   offered = edits.filter(command => command.id == :undo or picking.picked is not none)
   match @listener.press(event, offered) else return {
-    :nudge(toward) => draft.nudge(toward)
-    :remove => draft.remove_picked()
-    :let_go => picking.pick(none)
-    :undo => draft.undo()
+    :nudge(toward) => editor.nudge(toward)
+    :remove => editor.remove_picked()
+    :unpick => picking.pick(none)
+    :undo => editor.undo()
   }
 }
 

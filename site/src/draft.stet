@@ -1,17 +1,16 @@
-// The level that's being built, and everything that a player can do to it.
+// The level that's being built, from when it's begun until it's saved or discarded. Every tab has
+// the same one. editor.stet has the changes that are made to it.
 import json { Json }
 import page
 import storage
-import ./changes { Change, Direction, Piece, new_thing, step, try_change }
 import ./complaints
-import ./design { Design, Sort, design_of, unsolved }
+import ./design { Design, design_of, unsolved }
 import ./level { Level }
 import ./picking
 import ./playable { for_trying }
 import ./replay
 import ./session
-import ./span { Point }
-import ./undoing { Streak }
+import ./undoing
 import ./verdict { verdict_on }
 import ./yours
 
@@ -20,51 +19,41 @@ import ./yours
 data SavedDraft { design: Design? = none, id: Text = "" }
 SavedDraft is Json
 
-// Every tab has the same draft, so Undo mustn't reach back past another tab's work.
-live saved = storage.slot("draft", SavedDraft {}, on.outside_change: start_afresh())
-var is_open = false
+live saved = storage.slot("draft", SavedDraft {}, on.outside_change: follow_other_tab())
 
-// The id of the draft that this tab last opened.
+// The id of the draft that this tab last opened, and whether that has been saved or discarded.
 var id = ""
-
-// That draft has since been saved or discarded.
 pub live has_ended = @saved.value.design is none or @saved.value.id != @id
 
-// The draft, while the workshop is open. It's out of reach of every change during a try.
+var is_open = false
+
+// The draft, while the workshop is on the screen.
 pub live shown = if @is_open and not session.is_trying { @saved.value.design } else { none }
 
 // The name and the sky don't come into the verdict, so changing them doesn't start a search.
 live course = @shown.map(design => Level { ..unsolved(design), name: "", chapter: :morning })
 pub live verdict = @course.map(level => verdict_on(level))
-
-pub live can_undo = undoing.has_steps or complaints.blank_name is not none
 pub live can_save = @verdict is some(:par(_)) and complaints.blank_name is none
 
-fn start_afresh() {
+// Undo mustn't reach back past another tab's work, and the thing that was picked may be gone.
+fn follow_other_tab() {
   undoing.forget_steps()
-  let_go()
-  if @has_ended { finish() }
+  if @has_ended { leave_for_good() } else { clear_bench() }
 }
 
 pub fn read_again() { @saved.read_again() }
 
 // Catches up with the other tabs. If one has changed the draft, the page was showing an old one.
-fn was_behind() -> Bool {
+pub fn was_behind() -> Bool {
   before = copy @saved.value
-  @saved.read_again()
+  read_again()
   @saved.value != before
-}
-
-fn let_go() {
-  picking.pick(none)
-  undoing.end_streak()
-  complaints.clear()
 }
 
 fn keep(design: Design?) { @saved.set(SavedDraft { design, id: @id }) }
 
 pub fn open() {
-  @saved.read_again()
+  read_again()
   is_starting = @saved.value.design is none
   @id = if is_starting { page.uuid() } else { @saved.value.id }
   if is_starting { keep(design_of(session.level)) }
@@ -72,16 +61,11 @@ pub fn open() {
   @is_open = true
 }
 
-pub fn close() {
-  @is_open = false
-  let_go()
-  session.end_try()
-}
+// Keeps what a change or Undo has made of the draft. Only the workshop can, so a try never does.
+pub fn revise(take design: Design) {
+  claim if old session.is_trying { keep never called }
 
-// The draft has been saved or discarded.
-fn finish() {
-  close()
-  session.forget_tried_moves()
+  if @shown is not none { keep(design) }
 }
 
 pub fn try_out() {
@@ -89,12 +73,7 @@ pub fn try_out() {
 
   if not @can_save or was_behind() { return }
   session.begin_try(for_trying(@shown else return) else return)
-  let_go()
-}
-
-pub fn discard() {
-  keep(none)
-  start_afresh()
+  clear_bench()
 }
 
 pub fn save() {
@@ -104,85 +83,33 @@ pub fn save() {
   session.open(listed)
 
   // If the browser couldn't keep the level, the draft is all that a reload would find of it.
-  if yours.is_saved(listed) { discard() } else { finish() }
+  if yours.is_saved(listed) { discard() } else { leave_for_good() }
 }
 
-// Returns false if the change was refused, or was meant for a draft that has since changed.
-fn make(change: Change, part_of: Streak?) -> Bool { not was_behind() and apply(change, part_of) }
-
-fn apply(change: Change, part_of: Streak?) -> Bool {
-  claim if old session.is_trying { keep never called }
-
-  before = copy @shown else return false
-  match try_change(before, change) {
-    :refused(limit) => {
-      complaints.set_refusal(limit)
-      return false
-    }
-    :made(after) => {
-      complaints.set_refusal(none)
-      if after == before { return true }
-      undoing.record(before, part_of)
-      keep(after)
-      true
-    }
-  }
+pub fn discard() {
+  keep(none)
+  undoing.forget_steps()
+  leave_for_good()
 }
 
-pub fn change(wanted: Change) { _ = make(wanted, none) }
+// Each of these three does all that the one before it does, and more. None touches Undo's steps.
 
-pub fn rename(name: Str) {
-  _ = make(:rename(name), :typing)
-  complaints.keep_name_if_blank(name)
-}
-
-pub fn add(sort: Sort) {
-  design = copy @shown else return
-  piece = Piece.thing(design.layout.things.size)
-  undoing.end_streak()
-  if not make(:add(new_thing(sort, design)), none) { return }
-  picking.pick(piece)
-  undoing.begin_placing(piece)
-  picking.focus_pick()
-}
-
-pub fn nudge(toward: Direction) {
-  piece = picking.picked else return
-  _ = make(step(piece, toward, @shown else return), :moving(piece))
-}
-
-// A refusal leaves a new thing waiting for its place.
-pub fn put(at: Point) {
-  piece = picking.picked else return
-  if make(:move(piece, at), :moving(piece)) { undoing.end_streak() }
-}
-
-pub fn remove_picked() {
-  match picking.picked else return {
-    :landing => complaints.set_refusal(:no_landing)
-    :thing(index) => if make(:remove(index), none) { picking.pick(none) }
-  }
-
-  // The next thing takes the removed one's element, so the focus can't stay there for another
-  // press.
-  if picking.picked is none { picking.focus_board() }
-}
-
-pub fn undo() {
-  if not was_behind() { take_back() }
-}
-
-fn take_back() {
-  claim if old session.is_trying { keep never called }
-
-  var design: Design = @shown else return
-  only_refills_name = complaints.blank_name is not none and not undoing.is_typing
+// Drops what the player was in the middle of.
+fn clear_bench() {
+  picking.pick(none)
   undoing.end_streak()
   complaints.clear()
-  count = design.layout.things.size
-  if only_refills_name or not undoing.step_back(edit design) { return }
+}
 
-  // A thing is known by its place in the list, which has then shifted.
-  if design.layout.things.size != count { picking.pick(none) }
-  keep(design)
+// Goes back to the open level, from the workshop or a try.
+pub fn leave() {
+  clear_bench()
+  @is_open = false
+  session.end_try()
+}
+
+// The draft has been saved or discarded, so its moves mustn't carry on into another's try.
+fn leave_for_good() {
+  leave()
+  session.forget_tried_moves()
 }

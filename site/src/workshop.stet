@@ -7,6 +7,7 @@ import ./changes { Direction, label_of }
 import ./complaints
 import ./design { Design, Layout, Sort }
 import ./draft
+import ./editor
 import ./level { Chapter }
 import ./picking
 import ./questions
@@ -65,7 +66,7 @@ view Things(layout: Layout) {
   <div class="things">
     <div class="adders" role="group" aria-label="Add a thing">
       for sort in Sort.all {
-        <button aria-label="Add {sort.name}" on.click={draft.add(sort)}>"+ {sort.label}"</button>
+        <button aria-label="Add {sort.name}" on.click={editor.add(sort)}>"+ {sort.label}"</button>
       }
     </div>
     <fieldset class="movers" aria-labelledby="selected" disabled={picking.picked is none}>
@@ -73,7 +74,7 @@ view Things(layout: Layout) {
         if picking.picked is some(piece) { {label_of(piece, layout)} } else { "Nothing picked" }
       </span>
       for toward in Direction.all {
-        <button class="icon" aria-label="Move {toward.name}" on.click={draft.nudge(toward)}>
+        <button class="icon" aria-label="Move {toward.name}" on.click={editor.nudge(toward)}>
           <Icon
             name={match toward {
               :left => icons.arrow_left
@@ -84,7 +85,7 @@ view Things(layout: Layout) {
           />
         </button>
       }
-      <button class="icon" aria-label="Remove" data-tip="Remove" on.click={draft.remove_picked()}>
+      <button class="icon" aria-label="Remove" data-tip="Remove" on.click={editor.remove_picked()}>
         <Icon name={icons.trash}/>
       </button>
     </fieldset>
@@ -101,7 +102,7 @@ view Hinges(bends: List<Bend>) {
   fn turn(hinge: Int) {
     var turned = copy bends
     turned[hinge] = next_bend(turned[hinge])
-    draft.change(:set_hinges(turned))
+    editor.change(:set_hinges(turned))
   }
 
   <div class="hinges" role="group" aria-labelledby="hinges">
@@ -110,7 +111,7 @@ view Hinges(bends: List<Bend>) {
       class="small icon"
       aria-label="Remove a hinge"
       data-tip="Remove a hinge"
-      on.click={draft.change(:set_hinges(bends[..bends.size - 1]))}
+      on.click={editor.change(:set_hinges(bends[..bends.size - 1]))}
     >
       <Icon name={icons.minus}/>
     </button>
@@ -118,7 +119,7 @@ view Hinges(bends: List<Bend>) {
       class="small icon"
       aria-label="Add a hinge"
       data-tip="Add a hinge"
-      on.click={draft.change(:set_hinges(bends + [Bend.straight]))}
+      on.click={editor.change(:set_hinges(bends + [Bend.straight]))}
     >
       <Icon name={icons.plus}/>
     </button>
@@ -142,19 +143,19 @@ view Setting(design: Design) {
   <div class="setting">
     <label>
       "Water"
-      <select value={design.layout.water_row} on.change={draft.change(:set_water(value))}>
+      <select value={design.layout.water_row} on.change={editor.change(:set_water(value))}>
         for row in reverse -6..-1 { <option value={row}>"Row {signed(row)}"</option> }
       </select>
     </label>
     <label>
       "Wire"
-      <select value={design.layout.wire_row} on.change={draft.change(:set_wire(value))}>
+      <select value={design.layout.wire_row} on.change={editor.change(:set_wire(value))}>
         for row in reverse 4..8 { <option value={row}>"Row {row}"</option> }
       </select>
     </label>
     <label>
       "Sky"
-      <select value={design.sky} on.change={draft.change(:choose_sky(value))}>
+      <select value={design.sky} on.change={editor.change(:choose_sky(value))}>
         for sky in Chapter.all { <option value={sky.name}>{sky_label(sky)}</option> }
       </select>
     </label>
@@ -164,7 +165,7 @@ view Setting(design: Design) {
         autocomplete="off"
         aria-invalid={complaints.blank_name is not none}
         value={complaints.blank_name else design.name}
-        on.input={draft.rename(value)}
+        on.input={editor.rename(value)}
         on.focus={undoing.end_streak()}
       />
     </label>
@@ -173,11 +174,11 @@ view Setting(design: Design) {
 
 view Actions() {
   <div class="actions">
-    <button disabled={not draft.can_undo} on.click={draft.undo()}>
+    <button disabled={not editor.can_undo} on.click={editor.undo()}>
       <Icon name={icons.undo_2}/>"Undo"
     </button>
     <button on.click={questions.ask_to_discard()}>"Discard"</button>
-    <button data-tip="Keeps the draft for later" on.click={draft.close()}>"Leave"</button>
+    <button data-tip="Keeps the draft for later" on.click={draft.leave()}>"Leave"</button>
     <button disabled={not draft.can_save} on.click={draft.try_out()}>"Try it"</button>
     <button class="primary" disabled={not draft.can_save} on.click={draft.save()}>"Save"</button>
   </div>
