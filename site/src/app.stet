@@ -25,6 +25,7 @@ import ./shelf { Shelf }
 import ./sound
 import ./stage { Stage }
 import ./status { LevelHeading, Status, Tally }
+import ./trying
 import ./workshop { Workshop }
 import ./yours
 
@@ -108,7 +109,7 @@ view Play(on.browse) {
   <div class="about">
     <LevelHeading/>
     if session.is_trying {
-      <button class="small back" on.click={session.end_try()}>"Back to the workshop"</button>
+      <button class="small back" on.click={trying.end()}>"Back to the workshop"</button>
     } else {
       <button class="small" on.click={on.browse()}>
         <Icon name={icons.layout_grid}/>"Levels"

@@ -60,6 +60,8 @@ pub fn Attempt.new(playable: Playable) -> Attempt {
   Attempt { playable, start, chart: Frozen.of(Chart(start)), game: start }
 }
 
+pub fn Attempt.is_try(self) -> Bool { @playable.origin is :draft }
+
 // Plays saved moves again, so that they can't put the span anywhere that the rules wouldn't.
 pub fn Attempt.resumed(playable: Playable, moves: [Bend]) -> Attempt {
   claim result.playable == playable and result.sketch is none

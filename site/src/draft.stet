@@ -10,6 +10,7 @@ import ./picking
 import ./playable { for_trying }
 import ./replay
 import ./session
+import ./trying
 import ./undoing
 import ./verdict { verdict_on }
 import ./yours
@@ -72,7 +73,7 @@ pub fn try_out() {
   claim never uses keep
 
   if not @can_save or was_behind() { return }
-  session.begin_try(for_trying(@shown else return) else return)
+  trying.begin(for_trying(@shown else return) else return)
   clear_bench()
 }
 
@@ -105,11 +106,11 @@ fn clear_bench() {
 pub fn leave() {
   clear_bench()
   @is_open = false
-  session.end_try()
+  trying.end()
 }
 
-// The draft has been saved or discarded, so its moves mustn't carry on into another's try.
+// The draft has been saved or discarded.
 fn leave_for_good() {
   leave()
-  session.forget_tried_moves()
+  trying.end_for_good()
 }

@@ -1,8 +1,8 @@
 // What the panel shows once a level is won.
 import icons { Icon }
-import ./progress
 import ./records { most_stars, stars_for }
 import ./session
+import ./trying
 
 pub view Stars(earned: Int) {
   <span class="stars" role="img" aria-label="{earned} of {most_stars} stars">
@@ -15,7 +15,7 @@ pub view Result(on.browse) {
 
   <div class="result">
     <Stars earned={stars_for(moves, session.level.par())}/>
-    if progress.best(session.playable) is some(best) and best < moves {
+    if session.best is some(best) and best < moves {
       <p class="best">"Your best is {best}."</p>
     }
     if session.playable.next() is some(next) {
@@ -23,7 +23,7 @@ pub view Result(on.browse) {
         "Next level"<Icon name={icons.arrow_right}/>
       </Onward>
     } else if session.is_trying {
-      <Onward on.press={session.end_try()}>"Back to the workshop"</Onward>
+      <Onward on.press={trying.end()}>"Back to the workshop"</Onward>
     } else {
       <Onward on.press={on.browse()}>"See all levels"</Onward>
     }

@@ -8,26 +8,23 @@ import ./replay
 import ./solver { shortest_finish }
 import ./sound
 import ./span { Bend, Point }
+import ./trying
 import ./yours
 
 pub data Refusal { bend: Bend, contact: Contact }
 
 pub type Hint = next(bend: Bend, moves_left: Int) | dead_end
 
-var attempt = Attempt(built_in[0])
+// The open level's attempt, or a try that's in its place.
+pub var attempt = Attempt(built_in[0])
 pub live playable = @attempt.playable
-pub live is_trying = @playable.origin is :draft
+pub live is_trying = @attempt.is_try()
 pub live level = yours.latest_level(@playable)
+pub live best = if @is_trying { none } else { progress.best(@playable) }
 pub live can_undo = not @attempt.earlier.is_empty()
 pub live can_be_won = @attempt.can_be_won()
 pub live picked = @attempt.sketch
 pub live recipe = @attempt.recipe()
-
-// The open level's attempt, while a draft is tried in its place.
-var set_aside: Attempt? = none
-
-// What the next try carries on from.
-var tried_moves: List<Bend> = []
 
 // The game that's on the screen.
 pub live game = replay.game else @attempt.game
@@ -48,7 +45,7 @@ task resume {
 
 // It may have been deleted in this tab, or in another.
 task leave_deleted_level {
-  run while yours.is_deleted(@set_aside?.playable else @playable)
+  run while yours.is_deleted(trying.waiting?.playable else @playable)
 
   open(built_in[0])
 }
@@ -58,46 +55,27 @@ fn clear_marks() {
   @hint = none
 }
 
-fn load(take opened: Attempt) {
+pub fn load(take opened: Attempt) {
   @attempt = opened
   clear_marks()
   replay.stop()
   motion.stop()
 }
 
-// During a try, the level is opened behind it.
 pub fn open(chosen: Playable) {
   opened = progress.open(chosen)
-  if @is_trying { @set_aside = opened } else { load(opened) }
+  if @is_trying { trying.open_behind(opened) } else { load(opened) }
 }
 
-pub fn begin_try(drafted: Playable) {
-  if not @is_trying { @set_aside = @attempt }
-  load(Attempt.resumed(drafted, @tried_moves))
-
-  // If the draft now refuses one of those moves, feeding it shows why the try stops short.
-  if @tried_moves.get(@attempt.game.moves.size) is some(bend) { feed(bend) }
-}
-
-pub fn end_try() {
-  waiting = @set_aside.take() else return
-  if @attempt.game.is_won() { forget_tried_moves() }
-  load(waiting)
-}
-
-pub fn forget_tried_moves() { @tried_moves = [] }
-
-// Nothing of a try is saved in the browser, and nor is anything of a level that has been deleted.
+// These two are given the attempt, and ask that whether it's a try. The prover can then see that no
+// try is saved, though reading the storage again may change any var.
 fn keep_moves(played: Attempt) {
-  if played.playable.origin is :draft {
-    @tried_moves = played.game.moves
-  } else if not yours.is_deleted_in_storage(played.playable) {
-    progress.keep_attempt(played)
-  }
+  if played.is_try() { return trying.keep_moves(played.game.moves) }
+  if not yours.is_deleted_in_storage(played.playable) { progress.keep_attempt(played) }
 }
 
 fn keep_win(played: Attempt) {
-  if played.playable.origin is :draft or not played.game.is_won() { return }
+  if played.is_try() or not played.game.is_won() { return }
   if not yours.is_deleted_in_storage(played.playable) { progress.add_win(played) }
 }
 

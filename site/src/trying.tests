@@ -82,6 +82,13 @@ test "a try's win shows its stars, and neither uses nor changes a level with the
   expect your_levels(tab) == ["Detour | Par 7, best 7 | 6 moves in"]
 }
 
+test "a try's win shows no best, whatever has been saved" {
+  tab = try_detour()
+  tab.store(:local, "records", `{"best":{"draft":1}}`)
+  play(tab, "-^^----")
+  expect tab.count(css(".result")) == 1 and tab.count(css(".best")) == 0
+}
+
 test "the open level keeps its Undo and its sketch, and gets nothing of the try's" {
   tab = open_muted()
   play(tab, "--")
