@@ -3,7 +3,7 @@ import ./backdrop { Backdrop }
 import ./carry
 import ./caterpillar { Caterpillar }
 import ./changes { Piece, label_of, place_of }
-import ./design { Design, Layout, Thing, is_on_grid, unsolved }
+import ./design { Design, Layout, Thing, is_on_grid, landing_columns, leftmost_column, unsolved }
 import ./draft
 import ./ghosts { ContactMark }
 import ./gorge { Banks, Patterns, Water }
@@ -18,7 +18,7 @@ import ./swing { resting }
 import ./undoing
 
 // It has room for the furthest landing, so it holds still while the landing moves.
-fn frame_for(level: Level) -> Frame { frame_of(Level { ..level, landing: Point { x: 14, y: 0 } }) }
+fn frame_for(level: Level) -> Frame { frame_of(Level { ..level, landing: Point { x: landing_columns.high, y: 0 } }) }
 
 pub view Board(design: Design) {
   // The piece that a press landed on, until the picture hears that press too.
@@ -78,17 +78,17 @@ pub view Board(design: Design) {
 
 // The points that a parcel or the landing can be on, with the numbers of the columns and rows.
 view Grid(layout: Layout) {
-  last_column = if picking.picked == :landing { 14 } else { layout.landing.x }
+  last_column = if picking.picked == :landing { landing_columns.high } else { layout.landing.x }
   points = grid_path(layout, last_column)
 
   <g class="grid" aria-hidden="true">
     <path class="casing" d={points}/>
     <path d={points}/>
-    for x in -4..15 by 2 {
+    for x in leftmost_column + 1..=landing_columns.high by 2 {
       <text x={column(x)} y={row(layout.water_row) + 50.0}>{signed(x)}</text>
     }
     for y in layout.water_row..=layout.wire_row {
-      <text x={column(-7)} y={row(y) + 10.0}>{signed(y)}</text>
+      <text x={column(leftmost_column - 2)} y={row(y) + 10.0}>{signed(y)}</text>
     }
   </g>
 }
@@ -96,7 +96,7 @@ view Grid(layout: Layout) {
 fn grid_path(layout: Layout, last_column: Int) -> Text {
   var path = ""
   for y in layout.water_row + 1..layout.wire_row {
-    for x in -5..=last_column {
+    for x in leftmost_column..=last_column {
       if is_on_grid(Point { x, y }) { path.add("M {spot_of(Point { x, y }).pair()} h 0.1 ") }
     }
   }

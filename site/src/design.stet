@@ -5,12 +5,27 @@ import ./level { Chapter, Level }
 import ./levels { airship, lantern, mast, rock }
 import ./span { Bend, Point, is_corner }
 
+// The numbers that a limit allows, including both ends.
+pub data Bounds { low: Int, high: Int }
+
+fn Bounds.has(self, number: Int) -> Bool { @low <= number <= @high }
+
+// The limits. `Limit` puts them in words, and the spec functions keep their own numbers.
+const longest_name = 30
+const hinge_counts = Bounds { low: 3, high: 7 }
+const parcel_counts = Bounds { low: 1, high: 4 }
+const most_hazards = 6
+pub const water_rows = Bounds { low: -6, high: -2 }
+pub const wire_rows = Bounds { low: 4, high: 7 }
+pub const landing_columns = Bounds { low: 4, high: 14 }
+pub const leftmost_column = -5
+
 pub table Sort | label: Str | first_column: Int {
-  parcel       | "Parcel"   | -5
+  parcel       | "Parcel"   | leftmost_column
   mast         | "Mast"     | 0
   rock         | "Rock"     | 0
-  lantern      | "Lantern"  | -5
-  airship      | "Airship"  | -5
+  lantern      | "Lantern"  | leftmost_column
+  airship      | "Airship"  | leftmost_column
 }
 
 pub Sort is Json
@@ -62,7 +77,7 @@ pub fn Proposal.broken_limit(self) -> Limit? {
   claim (result is none) == @is_within_limits()
 
   if @name.is_blank() { return :blank_name }
-  if @name.char_count() > 30 { return :long_name }
+  if @name.char_count() > longest_name { return :long_name }
   @layout.broken_limit()
 }
 
@@ -86,12 +101,12 @@ pub spec fn Layout.is_within_limits(self) -> Bool {
 fn Layout.broken_limit(self) -> Limit? {
   claim (result is none) == @is_within_limits()
 
-  if not (3 <= @start.size <= 7) { return :hinges }
-  if not (-6 <= @water_row <= -2) { return :water }
-  if not (4 <= @wire_row <= 7) { return :wire }
-  if not (1 <= @things.count(thing => thing.sort == :parcel) <= 4) { return :parcels }
-  if @things.count(thing => thing.sort != :parcel) > 6 { return :hazards }
-  if not (4 <= @landing.x <= 14) { return :landing }
+  if not hinge_counts.has(@start.size) { return :hinges }
+  if not water_rows.has(@water_row) { return :water }
+  if not wire_rows.has(@wire_row) { return :wire }
+  if not parcel_counts.has(@things.count(thing => thing.sort == :parcel)) { return :parcels }
+  if @things.count(thing => thing.sort != :parcel) > most_hazards { return :hazards }
+  if not landing_columns.has(@landing.x) { return :landing }
   if @limit_at(@landing, 0) is some(limit) { return limit }
   if not is_on_grid(@landing) { return :off_the_grid }
   for thing in @things {

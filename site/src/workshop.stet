@@ -5,7 +5,7 @@ import ./board { Board }
 import ./carry
 import ./changes { Direction, label_of }
 import ./complaints
-import ./design { Design, Layout, Sort }
+import ./design { Design, Layout, Sort, water_rows, wire_rows }
 import ./draft
 import ./editor
 import ./level { Chapter }
@@ -144,13 +144,17 @@ view Setting(design: Design) {
     <label>
       "Water"
       <select value={design.layout.water_row} on.change={editor.change(:set_water(value))}>
-        for row in reverse -6..-1 { <option value={row}>"Row {signed(row)}"</option> }
+        for row in reverse water_rows.low..=water_rows.high {
+          <option value={row}>"Row {signed(row)}"</option>
+        }
       </select>
     </label>
     <label>
       "Wire"
       <select value={design.layout.wire_row} on.change={editor.change(:set_wire(value))}>
-        for row in reverse 4..8 { <option value={row}>"Row {row}"</option> }
+        for row in reverse wire_rows.low..=wire_rows.high {
+          <option value={row}>"Row {row}"</option>
+        }
       </select>
     </label>
     <label>
