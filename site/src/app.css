@@ -1,3 +1,4 @@
+/* This is the wide layout. The others are in site/layouts.css. */
 main {
   display: grid;
   grid-template: "header picture" auto "about picture" auto "controls picture" 1fr / var(--columns);
@@ -16,29 +17,4 @@ h1 { flex: 1; color: #b7e678; font-size: 1.1rem; font-style: italic }
 .controls { grid-area: controls; display: flex; flex-direction: column; gap: 0.9rem; padding: 0.75rem 1.25rem 1.25rem }
 .picture { grid-area: picture; position: sticky; top: 0; height: 100dvh }
 
-@media (orientation: portrait), (max-height: 640px) {
-  main { --feed-height: 4.4rem }
-  header { padding: 0.2rem 0.4rem 0 0.75rem }
-  .about { gap: 0.3rem; padding: 0.3rem 0.75rem 0 }
-  .about > button { top: 0.4rem; right: 0.75rem }
-  .controls { gap: 0.55rem; padding: 0.4rem 0.75rem 0.6rem }
-}
-
-/* On a tall or narrow screen the picture goes between the heading and the buttons. It gives way on a small phone, so that a sketch stays in view. */
-@media (orientation: portrait), (width < 35rem) {
-  main { grid-template: "header" auto "about" auto "picture" minmax(clamp(150px, 60dvh, 12rem), 1fr) "controls" auto / minmax(0, 1fr) }
-  .picture { position: relative; height: auto }
-  .picture > :global(svg) { position: absolute }
-  .controls { width: min(100%, 36rem); margin-inline: auto }
-}
-
 main.building { grid-template: "header picture" auto "controls picture" minmax(0, 1fr) / var(--columns); height: 100dvh }
-
-@media (orientation: portrait), (width < 35rem) {
-  main.building { grid-template: "header" auto "picture" minmax(max(40dvh, 150px), 1fr) "controls" minmax(0, auto) / minmax(0, 1fr) }
-}
-
-/* A low window has no room for the workshop's fields to scroll in, so the whole page does. */
-@media (height < 18rem), (width < 35rem) and (height < 28rem) {
-  main.building { height: auto }
-}

@@ -32,16 +32,3 @@
 @media (hover: none) {
   .key { display: none }
 }
-
-@media (orientation: portrait), (max-height: 640px) {
-  .key { display: none }
-  .feed { padding-block: 0.3rem }
-  .tools { gap: 0.35rem; margin-top: 0.2rem }
-  .tools button { flex-direction: row; gap: 0.3rem; min-height: 2.4rem; padding: 0 }
-}
-
-/* On a small phone each label goes beside its bead, which leaves more room for the picture. */
-@media (orientation: portrait) and (max-height: 700px), (width < 35rem) and (max-height: 700px) {
-  .feeds { min-height: 3rem }
-  .feed { grid-auto-flow: column; place-content: center; align-items: center; gap: 0.2rem; --bead-size: 1.6rem }
-}

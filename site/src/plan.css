@@ -21,19 +21,3 @@ h3 { flex: 1; margin: 0; color: #dcc8ff; font-size: 0.95rem }
 .steps li { position: relative; display: flex; margin: 0; border-radius: 50% }
 .steps .done { opacity: 0.3 }
 .steps [aria-current] { box-shadow: 0 0 0 2.5px #dcc8ff }
-
-/* It keeps one height here, so that the picture doesn't jump when a sketch appears. */
-@media (orientation: portrait), (max-height: 640px) {
-  .plan { grid-template-columns: 1fr auto; gap: 0.15rem; min-height: 4.7rem; padding: 0.2rem 0.5rem; --bead-size: 1.45rem }
-  .invitation, .instruction { grid-column: 1 / -1; font-size: 0.85rem; line-height: 1.25 }
-  .heading { grid-area: 1 / 2 }
-  h3 { position: absolute; opacity: 0; pointer-events: none }
-  .steps { gap: 0.25rem; align-items: center }
-}
-
-/* A touch screen's buttons are larger, and seven bends still have to fit beside them. */
-@media (orientation: portrait) and (pointer: coarse), (width < 35rem) and (pointer: coarse) {
-  .plan { min-height: 5.2rem }
-  .heading { gap: 0 }
-  .heading button:not(.icon) { padding-inline: 0.4rem }
-}

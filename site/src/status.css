@@ -22,14 +22,3 @@ dd { margin: 0; font: 700 1.45rem var(--font-heading); font-variant-numeric: lin
 .message.refused { background: #8d1f2c; color: white }
 .message.dead-end { grid-template-columns: auto 1fr; gap: 0.6rem; outline: 2px solid var(--gold); background: #4a3a0c; color: var(--gold); font-weight: 700 }
 .dead-end :global(svg) { width: 1.5rem; height: 1.5rem }
-
-@media (orientation: portrait), (max-height: 640px) {
-  hgroup { gap: 0 }
-  h2 { font-size: 1.4rem }
-  h2.chosen-name { margin-right: 6.2rem; font-size: 1.05rem }
-  .advice { min-height: 0; font-size: 0.87rem; line-height: 1.3 }
-  .tally { padding: 0 0 0.3rem; border: 0; display: flex; gap: 1.25rem }
-  .tally div { display: flex; align-items: baseline; gap: 0.4rem }
-  dd { font-size: 1.1rem }
-  .message { min-height: calc(2lh + 0.3rem); padding-block: 0.15rem; font-size: 0.87rem; line-height: 1.25 }
-}

@@ -30,23 +30,3 @@
 
 .actions { display: flex; gap: 0.35rem; padding-block: 0.6rem; border-top: 1px solid #ffffff22 }
 .actions button { flex: auto; gap: 0.25rem; padding-inline: 0 }
-
-@media (orientation: portrait), (max-height: 640px) {
-  .report, .fields, .actions { padding: 0.3rem 0.75rem }
-  .report { gap: 0.2rem; padding-bottom: 0 }
-  .verdict { padding-block: 0.15rem }
-  .fields { gap: 0.5rem }
-}
-
-@media (orientation: portrait), (width < 35rem) {
-  .bench { width: min(100%, 36rem); margin-inline: auto }
-}
-
-/* Where the whole page scrolls, the picture keeps its size, and stays in view if it's beside the panel. */
-@media (width >= 35rem) and (height < 18rem) {
-  .canvas { position: sticky; top: 0; height: 100dvh }
-}
-
-@media (width < 35rem) and (height < 28rem) {
-  .canvas { height: max(40dvh, 150px) }
-}
