@@ -1,6 +1,6 @@
 // Page tests of what helps a player to plan.
-import test_tabs { css, wait }
-import ./helpers { open_muted, open_level, play, status, tally }
+import test_tabs { css }
+import ./testing/helpers { open_level, open_muted, play, status, tally }
 
 with test_tabs
 

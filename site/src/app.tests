@@ -1,5 +1,5 @@
 import test_tabs { css, role, wait }
-import ./helpers { open_level, open_muted, drawn_span, has_bead, play, status, tally }
+import ./testing/helpers { drawn_span, has_bead, open_level, open_muted, play, status, tally }
 
 with test_tabs
 

@@ -18,7 +18,9 @@ import ./swing { resting }
 import ./undoing
 
 // It has room for the furthest landing, so it holds still while the landing moves.
-fn frame_for(level: Level) -> Frame { frame_of(Level { ..level, landing: Point { x: landing_columns.high, y: 0 } }) }
+fn frame_for(level: Level) -> Frame {
+  frame_of(Level { ..level, landing: Point { x: landing_columns.high, y: 0 } })
+}
 
 pub view Board(design: Design) {
   // The piece that a press landed on, until the picture hears that press too.

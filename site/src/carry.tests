@@ -1,49 +1,17 @@
 // Page tests of building with a mouse or a finger. They run in Chromium.
-import test_tabs { BrowserTab, css, open_blank_tab }
-import ./helpers { build, complaint, open_level, pieces, selection, verdict }
+import test_tabs { css }
+import ./testing/devices { Hand, expect_on_screen, open_each_device }
+import ./testing/helpers { build, complaint, open_level, pieces, selection, verdict }
 
 with test_tabs
 
-data Hand { tab: BrowserTab, is_finger: Bool }
-
 // A finger on a small phone, or a mouse in a wide window.
 fn open_workshop(level: Str) -> Hand {
-  is_finger = each(true, false)
-  tab = open_blank_tab()
-  if is_finger { tab.add_touch_screen() }
-  tab.visit("/")
-  if is_finger { tab.resize(360, 640) } else { tab.resize(1280, 720) }
-  open_level(tab, level)
-  build(tab)
-  Hand { tab, is_finger }
-}
-
-fn Hand.press(self, x: Int, y: Int) {
-  at = spot_of(Point { x, y })
-  if @is_finger { return @tab.finger_down(css(".board"), at.x, at.y) }
-  @tab.point_at(css(".board"), at.x, at.y)
-  @tab.pointer_down()
-}
-
-fn Hand.slide(self, x: Int, y: Int) {
-  at = spot_of(Point { x, y })
-  if @is_finger { return @tab.finger_move(css(".board"), at.x, at.y) }
-  @tab.point_at(css(".board"), at.x, at.y)
-}
-
-fn Hand.lift(self) {
-  if @is_finger { @tab.finger_up() } else { @tab.pointer_up() }
-}
-
-fn Hand.tap(self, x: Int, y: Int) {
-  @press(x, y)
-  @lift()
-}
-
-fn Hand.drag(self, from: (Int, Int), to: (Int, Int)) {
-  @press(from.0, from.1)
-  @slide(to.0, to.1)
-  @lift()
+  hand = open_each_device()
+  if hand.is_finger { hand.tab.resize(360, 640) } else { hand.tab.resize(1280, 720) }
+  open_level(hand.tab, level)
+  build(hand.tab)
+  hand
 }
 
 test "a new thing goes where the picture is pressed, even on another, as one change" {
@@ -148,15 +116,6 @@ test "clicking about at random never breaks the workshop" {
   open_workshop("Market Day").tab.run_random_steps(60)
 }
 
-fn expect_in_view(tab: BrowserTab, width: Int, height: Int) {
-  expect not tab.overflows_horizontally(css("html, .fields, .actions"))
-  expect tab.bounding_box(css(".board")).height >= 240.0
-  for box in tab.bounding_boxes(css("main, .board, .verdict, .note, .movers, .actions")) {
-    expect box.x >= 0.0 and box.x + box.width <= F64(width)
-    expect box.y >= 0.0 and box.y + box.height <= F64(height)
-  }
-}
-
 test "the picture and the verdict are in view together while a parcel is being moved" {
   set_time_limit(120s)
   hand = open_workshop("Last Post")
@@ -167,7 +126,9 @@ test "the picture and the verdict are in view together while a parcel is being m
     hand.press(7, -3)
     hand.slide(4, -2)
     expect selection(tab) == "Parcel at 4, −2"
-    expect_in_view(tab, width, height)
+    expect not tab.overflows_horizontally(css("html, .fields, .actions"))
+    expect tab.bounding_box(css(".board")).height >= 240.0
+    expect_on_screen(tab, "main, .board, .verdict, .note, .movers, .actions", width, height)
     hand.lift()
     tab.click("Add parcel")
     expect tab.bounding_box(css(".board")) == board
@@ -186,14 +147,7 @@ test "a press on a thing that's partly scrolled away doesn't scroll it from unde
   expect mast.y < 0.0
 
   // A step on the picture itself would first scroll it all into view.
-  (x, y) = (mast.x + mast.width / 2.0, 20.0 - page.y)
-  if hand.is_finger {
-    tab.finger_down(css("main"), x, y)
-  } else {
-    tab.point_at(css("main"), x, y)
-    tab.pointer_down()
-  }
-
+  hand.press_on(css("main"), Spot { x: mast.x + mast.width / 2.0, y: 20.0 - page.y })
   expect selection(tab) == "Mast at 10, 1" and tab.bounding_box(css("main")) == page
 }
 

@@ -1,7 +1,7 @@
 import ./design { design_of, unsolved }
 import ./levels { levels }
-import ./samples { detour, first_stretch_with, thing }
 import ./span { written }
+import ./testing/samples { detour, first_stretch_with, thing }
 import ./verdict { verdict_on }
 
 fn made(design: Design, change: Change) -> Design {

@@ -1,6 +1,6 @@
 // Compares the chart with a plain survey of the game, at every position of every level.
 import ./levels { levels }
-import ./survey { survey_of }
+import ./testing/survey { survey_of }
 
 test "the chart knows whether the level can be won, from every position" {
   start = Game.start(levels[each(0..levels.size)]) else panic("the level can't start")

@@ -1,9 +1,9 @@
 // Page tests of what the message says once a level can't be won.
 import test_tabs { BrowserTab, css }
 import ./game { Game }
-import ./helpers { Walk, drawn_span, open_level, open_muted, play, status, tally }
 import ./levels { levels }
 import ./solver { shortest_finish }
+import ./testing/helpers { Walk, drawn_span, open_level, open_muted, play, status, tally }
 
 with test_tabs
 

@@ -1,5 +1,5 @@
 import ./levels { levels }
-import ./samples { random_design, thing }
+import ./testing/samples { random_design, thing }
 
 // First Stretch has water at −3, the wire at 4, its landing at 8, 0, a parcel at 4, 2 and a mast.
 fn limit_after(change: fn(edit Layout)) -> Limit? {

@@ -1,11 +1,11 @@
 // Page tests of starting, keeping, saving and discarding a draft.
 import test_tabs { BrowserTab, css, wait }
-import ./helpers {
+import ./link { write_link }
+import ./testing/helpers {
   build, complaint, drawn_span, heading, open_level, open_muted, play, press_discard, tally,
   verdict, your_levels,
 }
-import ./link { write_link }
-import ./samples { detour }
+import ./testing/samples { detour }
 
 with test_tabs
 

@@ -2,11 +2,11 @@
 import test_tabs { css }
 import ./contact { Kind }
 import ./game { Game }
-import ./helpers { open_level, open_muted, status }
 import ./levels { levels }
 import ./span { Bend, anchor }
 import ./spot { Spot }
-import ./survey { survey_of }
+import ./testing/helpers { open_level, open_muted, status }
+import ./testing/survey { survey_of }
 
 with test_tabs
 

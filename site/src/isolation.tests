@@ -1,10 +1,12 @@
 // Compares the list with a plain model, while two tabs build, share, play and delete levels.
 import random
 import test_tabs { BrowserTab, css }
-import ./helpers { add_at, build, heading, marks, open_muted, pieces, play, tally, your_levels }
 import ./link { write_link }
-import ./samples { first_stretch_with, thing }
 import ./span { written }
+import ./testing/helpers {
+  add_at, build, heading, marks, open_muted, pieces, play, tally, your_levels,
+}
+import ./testing/samples { first_stretch_with, thing }
 
 with test_tabs
 

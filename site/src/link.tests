@@ -1,5 +1,5 @@
 import ./design { Proposal }
-import ./samples { detour, random_design }
+import ./testing/samples { detour, random_design }
 
 test "a link reads back as the level that was shared" (seed: u64, name: Text) {
   design = random_design(seed, most_hinges: 7)

@@ -1,4 +1,4 @@
-import ./samples { detour, namesake, random_design, twin }
+import ./testing/samples { detour, namesake, random_design, twin }
 
 test "removing goes by the layout" {
   var list = OlderList { designs: [detour(), namesake()] }

@@ -1,29 +1,13 @@
 // Whatever came before it, a key in the workshop acts on the thing that the page shows it would.
 import random
-import test_tabs { BrowserTab, css, open_blank_tab }
-import ./helpers { build, complaint, open_muted, pieces, selection }
-import ./span { Point }
-import ./spot { spot_of }
+import test_tabs { BrowserTab, css }
+import ./testing/devices { open_each_device }
+import ./testing/helpers { build, complaint, open_muted, pieces, selection }
 
 with test_tabs
 
 // The places of First Stretch's pieces, places that they overlap, and an empty one.
 const places = [(5, -1), (5, -2), (4, 2), (4, 3), (8, 0), (3, -1), (1, 1)]
-
-// Presses the picture at one place, and lets go at the same or another.
-fn stroke(tab: BrowserTab, is_finger: Bool, from: (Int, Int), to: (Int, Int)) {
-  (start, end) = (spot_of(Point { x: from.0, y: from.1 }), spot_of(Point { x: to.0, y: to.1 }))
-  if is_finger {
-    tab.finger_down(css(".board"), start.x, start.y)
-    if to != from { tab.finger_move(css(".board"), end.x, end.y) }
-    tab.finger_up()
-  } else {
-    tab.point_at(css(".board"), start.x, start.y)
-    tab.pointer_down()
-    tab.point_at(css(".board"), end.x, end.y)
-    tab.pointer_up()
-  }
-}
 
 fn expect_key_to_reach_only(tab: BrowserTab, meant: Str, key: Str) {
   var others = pieces(tab)
@@ -46,10 +30,8 @@ fn expect_key_to_reach_only(tab: BrowserTab, meant: Str, key: Str) {
 
 test "a key acts on the thing that's picked or was tabbed to, and on nothing if there's none" {
   set_time_limit(5m)
-  is_finger = each(true, false)
-  tab = open_blank_tab()
-  if is_finger { tab.add_touch_screen() }
-  tab.visit("/")
+  hand = open_each_device()
+  tab = hand.tab
   tab.set_reduced_motion(true)
   other = open_muted()
   for one in [tab, other] { build(one) }
@@ -66,10 +48,7 @@ test "a key acts on the thing that's picked or was tabbed to, and on nothing if 
           tab.click("Add {["parcel", "rock", "lantern"][rng.below(3)]}")
         }
 
-        if way >= 2 {
-          stroke(tab, is_finger, from, if way == 4 { to } else { from })
-        }
-
+        if way == 4 { hand.drag(from, to) } else if way >= 2 { hand.tap(from.0, from.1) }
         has_tabbed = false
       }
     }

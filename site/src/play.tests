@@ -3,11 +3,11 @@ import random
 import test_tabs { BrowserTab, css, wait }
 import ./contact { Contact }
 import ./game { Game }
-import ./helpers { marks, open_level, open_muted, status, tally }
 import ./levels { levels }
 import ./solver { shortest_finish }
 import ./span { Bend }
 import ./spot { spot_of }
+import ./testing/helpers { marks, open_level, open_muted, status, tally }
 
 with test_tabs
 

@@ -1,5 +1,5 @@
-import ./samples { detour, first_stretch_with, thing }
 import ./span { written }
+import ./testing/samples { detour, first_stretch_with, thing }
 
 test "a design plays with a shortest win for its recording, or not at all" {
   expect solved(detour())?.level.recording == written("-^^----")

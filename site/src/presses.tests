@@ -1,7 +1,9 @@
 // Page tests that a press never lands on a control that it wasn't meant for.
 import random
-import test_tabs { BrowserTab, css, open_blank_tab, role, wait }
-import ./helpers { build, open_muted, play, tally }
+import test_tabs { BrowserTab, css, role, wait }
+import ./spot { Spot }
+import ./testing/devices { open_device }
+import ./testing/helpers { build, open_muted, play, tally }
 
 with test_tabs
 
@@ -88,26 +90,23 @@ test "no press that closely follows another leaves the level, by any means" {
 
 test "a second press on the way back from a try's win doesn't turn the hinge that's under it" {
   set_time_limit(120s)
-  tab = open_blank_tab()
-  tab.add_touch_screen()
-  tab.visit("/")
+  hand = open_device(is_finger: true)
+  tab = hand.tab
   tab.resize(360, 640)
   build(tab)
   hinge = tab.bounding_box("Hinge 2: Up")
+  on_hinge = Spot { x: hinge.x + hinge.width / 2.0, y: hinge.y + hinge.height / 2.0 }
   tab.click("Try it")
   play(tab, "----")
   expect tab.bounding_box(css(".result button")).overlaps(hinge)
   for pause in [200ms, 1s] {
-    tap_at(tab, hinge.x + hinge.width / 2.0, hinge.y + hinge.height / 2.0)
+    hand.press_on(css("main"), on_hinge)
+    hand.lift()
     wait(pause)
   }
 
   expect tab.is_visible("Hinge 2: Up") and tab.is_disabled("Undo")
-  tap_at(tab, hinge.x + hinge.width / 2.0, hinge.y + hinge.height / 2.0)
+  hand.press_on(css("main"), on_hinge)
+  hand.lift()
   expect tab.is_visible("Hinge 2: Straight")
-}
-
-fn tap_at(tab: BrowserTab, x: F64, y: F64) {
-  tab.finger_down(css("main"), x, y)
-  tab.finger_up()
 }

@@ -1,7 +1,7 @@
 import random
 import test_tabs { BrowserTab, css, wait }
-import ./helpers { open_muted, drawn_span, open_level, play, status, tally }
 import ./levels { levels }
+import ./testing/helpers { drawn_span, open_level, open_muted, play, status, tally }
 
 with test_tabs
 

@@ -2,12 +2,12 @@
 import json
 import random
 import test_tabs { BrowserTab, css }
-import ./helpers {
-  add_at, build, build_detour, press_delete, go_back, heading, open_level, open_muted, pieces, play,
+import ./link { write_link }
+import ./testing/helpers {
+  add_at, build, build_detour, go_back, heading, open_level, open_muted, pieces, play, press_delete,
   press_discard, question, save_as, stored, tally, verdict, while_away, your_levels,
 }
-import ./link { write_link }
-import ./samples { detour, first_stretch_with }
+import ./testing/samples { detour, first_stretch_with }
 
 with test_tabs
 

@@ -1,5 +1,5 @@
 import test_tabs { css, wait }
-import ./helpers { open_muted, drawn_span, open_level, play, tally }
+import ./testing/helpers { drawn_span, open_level, open_muted, play, tally }
 
 with test_tabs
 

@@ -1,6 +1,6 @@
 // Page tests of leaving a level and coming back to it.
 import test_tabs { BrowserTab, css, open_blank_tab }
-import ./helpers { heading, marks, open_level, open_muted, play, status, tally }
+import ./testing/helpers { heading, marks, open_level, open_muted, play, status, tally }
 
 with test_tabs
 

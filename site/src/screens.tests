@@ -1,13 +1,14 @@
 // Page tests of different screens, and of unplanned use.
-import test_tabs { BrowserTab, css, open_blank_tab, wait }
+import test_tabs { BrowserTab, css, wait }
 import ./attempt { Attempt }
 import ./design { Proposal, design_of }
-import ./helpers { build, go_back, open_level, open_muted, play, tally, your_levels }
 import ./levels { levels }
 import ./link { write_link }
 import ./playable { built_in }
 import ./shapes { Prospect }
 import ./span { Bend }
+import ./testing/devices { expect_on_screen, open_each_device }
+import ./testing/helpers { build, go_back, open_level, open_muted, play, tally, your_levels }
 
 with test_tabs
 
@@ -19,10 +20,7 @@ test "the picture and the feed buttons fit on the screen together" {
   for (width, height) in [(360, 640), (390, 780), (844, 390), (820, 1100), (1280, 720)] {
     tab.resize(width, height)
     expect not tab.overflows_horizontally(css("html"))
-    for part in [css(".stage"), css(".feeds")] {
-      box = tab.bounding_box(part)
-      expect box.y >= 0.0 and box.y + box.height <= F64(height)
-    }
+    expect_on_screen(tab, ".stage, .feeds", width, height)
   }
 }
 
@@ -51,19 +49,12 @@ fn expect_sketch_in_view(tab: BrowserTab) {
   expect tab.bounding_box(css("main")).height <= 640.0
   expect not tab.overflows_horizontally(css("html, .instruction"))
   expect tab.bounding_box(css(".stage")).height >= 210.0
-  for part in [".stage", ".feed", ".steps li", ".instruction"] {
-    for box in tab.bounding_boxes(css(part)) {
-      expect box.y >= 0.0 and box.y + box.height <= 640.0
-      expect box.x >= 0.0 and box.x + box.width <= 360.0
-    }
-  }
+  expect_on_screen(tab, ".stage, .feed, .steps li, .instruction", 360, 640)
 }
 
 test "at 360 by 640, a sketch is in view with the picture and the feed buttons, on every level" {
   set_time_limit(5m)
-  tab = open_blank_tab()
-  if each(true, false) { tab.add_touch_screen() }
-  tab.visit("/")
+  tab = open_each_device().tab
   tab.click("Mute")
   tab.resize(360, 640)
   tab.set_reduced_motion(true)
@@ -91,10 +82,8 @@ test "at 360 by 640, a sketch is in view with the picture and the feed buttons, 
 
 test "at 360 by 640, the widest name leaves room for a sketch and the Levels button" {
   set_time_limit(120s)
-  tab = open_blank_tab()
-  if each(true, false) { tab.add_touch_screen() }
   name = "W".repeat(30)
-  tab.visit("/#{write_link(Proposal { ..design_of(levels[14]), name })}")
+  tab = open_each_device(address: "/#{write_link(Proposal { ..design_of(levels[14]), name })}").tab
   tab.resize(360, 640)
   tab.click("The landing")
   expect_sketch_in_view(tab)
@@ -106,18 +95,16 @@ test "at 360 by 640, the widest name leaves room for a sketch and the Levels but
 
 test "a try, and the buttons to and from it, fit on the screen with any name" {
   set_time_limit(120s)
-  tab = open_blank_tab()
-  if each(true, false) { tab.add_touch_screen() }
-  tab.visit("/")
+  tab = open_each_device().tab
   open_level(tab, "Last Post")
   build(tab)
   tab.type("Name", each(Text("Last Post"), "W".repeat(30)))
   for (width, height) in [(360, 640), (844, 390), (1280, 720)] {
     tab.resize(width, height)
     expect not tab.overflows_horizontally(css(".actions button"))
-    expect_within(tab, ".actions button", width, height)
+    expect_on_screen(tab, ".actions button", width, height)
     tab.click("Try it")
-    expect_within(tab, ".stage, .feed, .about button", width, height)
+    expect_on_screen(tab, ".stage, .feed, .about button", width, height)
     expect not tab.bounding_box(css("h2")).overlaps(tab.bounding_box("Back to the workshop"))
     if width == 360 {
       tab.click("The landing")
@@ -125,13 +112,6 @@ test "a try, and the buttons to and from it, fit on the screen with any name" {
     }
 
     go_back(tab)
-  }
-}
-
-fn expect_within(tab: BrowserTab, parts: Str, width: Int, height: Int) {
-  for box in tab.bounding_boxes(css(parts)) {
-    expect box.x >= 0.0 and box.x + box.width <= F64(width)
-    expect box.y >= 0.0 and box.y + box.height <= F64(height)
   }
 }
 
@@ -206,9 +186,9 @@ test "a small window has a picture, and a level can be won, tried and saved in i
 type Screen = sketch | win | recording | trying | workshop
 
 fn open_screen(screen: Screen) -> BrowserTab {
-  tab = open_blank_tab()
-  if each(true, false) { tab.add_touch_screen() }
-  tab.visit("/#{write_link(Proposal { ..design_of(levels[14]), name: "W".repeat(30) })}")
+  tab = open_each_device(
+    address: "/#{write_link(Proposal { ..design_of(levels[14]), name: "W".repeat(30) })}"
+  ).tab
   tab.set_reduced_motion(true)
   tab.set_frame_rate(4)
   match screen {

@@ -1,7 +1,7 @@
 import ./chart { Chart }
 import ./levels { levels }
 import ./span { Point, written }
-import ./survey { makeable_from, survey_of }
+import ./testing/survey { makeable_from, survey_of }
 
 fn start(index: Int) -> Game {
   Game.start(levels[index]) else panic("the level can't start")

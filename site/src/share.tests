@@ -2,13 +2,13 @@
 import json
 import test_tabs { BrowserTab, css, open_blank_tab }
 import ./design { Proposal }
-import ./helpers {
-  build, copy_link, press_delete, heading, open_level, open_muted, open_with, play, tally,
-  your_levels,
-}
 import ./levels { levels }
 import ./older_list { OlderList }
-import ./samples { detour, first_stretch_with, thing }
+import ./testing/helpers {
+  build, copy_link, heading, open_level, open_muted, open_with, play, press_delete, tally,
+  your_levels,
+}
+import ./testing/samples { detour, first_stretch_with, thing }
 
 with test_tabs
 

@@ -1,4 +1,4 @@
-import ./samples { detour, first_stretch_with, namesake, twin }
+import ./testing/samples { detour, first_stretch_with, namesake, twin }
 
 // Detour and then its namesake, as entries or in an older page's list.
 fn two_levels() -> Shelf {

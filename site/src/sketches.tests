@@ -1,10 +1,10 @@
 // Page tests of what a sketch says when its bends can't be fed straight away.
 import test_tabs { BrowserTab, css }
 import ./game { Game }
-import ./helpers { Walk, open_level, open_muted, play, status }
 import ./levels { levels }
 import ./span { Bend }
-import ./survey { makeable_from }
+import ./testing/helpers { Walk, open_level, open_muted, play, status }
+import ./testing/survey { makeable_from }
 
 with test_tabs
 

@@ -1,7 +1,7 @@
 import ./game { completes }
 import ./levels { levels }
 import ./span { written }
-import ./survey { survey_of }
+import ./testing/survey { survey_of }
 
 fn played(index: Int, moves: Literal) -> Game {
   var game = Game.start(levels[index]) else panic("the level can't start")

@@ -1,5 +1,5 @@
 import test_tabs { open_tab }
-import ./helpers { play, tally }
+import ./testing/helpers { play, tally }
 
 with test_tabs
 

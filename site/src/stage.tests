@@ -1,6 +1,6 @@
 import ./design { unsolved }
 import ./levels { levels }
-import ./samples { random_design }
+import ./testing/samples { random_design }
 
 test "every shape that the span can rest in is inside the picture" {
   built = List.filled_by(60, seed => unsolved(random_design(u64(seed), most_hinges: 7)))

@@ -2,12 +2,12 @@
 import random
 import test_tabs { BrowserTab, open_blank_tab }
 import ./design { Design, Proposal }
-import ./helpers {
-  Stored, build, press_delete, heading, open_level, open_muted, open_with, pass_on, save_as, stored,
+import ./link { write_link }
+import ./testing/helpers {
+  Stored, build, heading, open_level, open_muted, open_with, pass_on, press_delete, save_as, stored,
   your_levels,
 }
-import ./link { write_link }
-import ./samples { first_stretch_with, thing }
+import ./testing/samples { first_stretch_with, thing }
 
 with test_tabs
 

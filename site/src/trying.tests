@@ -1,12 +1,12 @@
 // Page tests of trying a draft.
 import test_tabs { BrowserTab, css, wait }
-import ./helpers {
-  add_at, all_saved, build, build_detour, press_delete, drawn_span, go_back, heading, open_level,
-  open_muted, open_with, pieces, play, press_discard, status, tally, verdict, while_away,
+import ./link { write_link }
+import ./testing/helpers {
+  add_at, all_saved, build, build_detour, drawn_span, go_back, heading, open_level, open_muted,
+  open_with, pieces, play, press_delete, press_discard, status, tally, verdict, while_away,
   your_levels,
 }
-import ./link { write_link }
-import ./samples { detour }
+import ./testing/samples { detour }
 
 with test_tabs
 

@@ -3,9 +3,11 @@ import random
 import test_tabs { BrowserTab, css }
 import ./design { Thing, unsolved }
 import ./game { Game }
-import ./helpers { add_at, all_saved, build, go_back, open_muted, pieces, play, tally, your_levels }
-import ./samples { first_stretch_with, thing }
 import ./span { Bend }
+import ./testing/helpers {
+  add_at, all_saved, build, go_back, open_muted, pieces, play, tally, your_levels,
+}
+import ./testing/samples { first_stretch_with, thing }
 
 with test_tabs
 

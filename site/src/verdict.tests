@@ -1,9 +1,9 @@
 import ./design { Design, Proposal, Thing, design_of, unsolved }
 import ./game { completes }
 import ./levels { levels }
-import ./samples { detour, first_stretch_with, random_design, thing }
 import ./span { written }
-import ./survey { survey_of }
+import ./testing/samples { detour, first_stretch_with, random_design, thing }
+import ./testing/survey { survey_of }
 
 fn verdict_with(things: [Thing]) -> Verdict {
   verdict_on(unsolved(first_stretch_with("A", things)))

@@ -2,13 +2,13 @@
 import json
 import test_tabs { BrowserTab, css }
 import ./design { Proposal }
-import ./helpers {
-  build, press_delete, heading, marks, open_level, open_muted, open_with, play, save_as, status,
-  tally, while_away, your_levels,
-}
 import ./link { write_link }
 import ./older_list { OlderList }
-import ./samples { detour, first_stretch_with, thing }
+import ./testing/helpers {
+  build, heading, marks, open_level, open_muted, open_with, play, press_delete, save_as, status,
+  tally, while_away, your_levels,
+}
+import ./testing/samples { detour, first_stretch_with, thing }
 
 with test_tabs
 

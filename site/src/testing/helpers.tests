@@ -1,9 +1,9 @@
 // Steps and readings that the page tests share.
 import json
 import test_tabs { BrowserTab, css, open_blank_tab, open_tab, wait }
-import ./design { Design }
-import ./older_list { OlderList }
-import ./span { Bend, written }
+import ../design { Design }
+import ../older_list { OlderList }
+import ../span { Bend, written }
 
 // A few moves to try, which is enough to get into a dead end on each level that has one.
 pub type Walk = List<Bend> where it.size <= 8

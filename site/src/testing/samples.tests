@@ -1,9 +1,9 @@
 // Designs that the tests share.
 import random
-import ./design { Design, Layout, Proposal, Sort, Thing, design_of }
-import ./level { Chapter }
-import ./levels { levels }
-import ./span { Bend, Point }
+import ../design { Design, Layout, Proposal, Sort, Thing, design_of }
+import ../level { Chapter }
+import ../levels { levels }
+import ../span { Bend, Point }
 
 pub fn thing(sort: Sort, x: Int, y: Int) -> Thing { Thing { sort, at: Point { x, y } } }
 

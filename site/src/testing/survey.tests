@@ -1,7 +1,7 @@
 // A slow, plain survey of a level, which the searches are compared with.
-import ./contact { first_contact }
-import ./game { Game }
-import ./span { Bend, Point, Span }
+import ../contact { first_contact }
+import ../game { Game }
+import ../span { Bend, Point, Span }
 
 // Every position that a player can get to. `next` has the ones that a move leads to from each.
 pub data Survey { games: List<Game>, next: List<List<Int>> }
