@@ -1,9 +1,8 @@
 // Page tests of starting, keeping, saving and discarding a draft.
 import test_tabs { BrowserTab, css, wait }
-import ./link { write_link }
 import ./testing/helpers {
-  build, complaint, drawn_span, heading, open_level, open_muted, play, press_discard, tally,
-  verdict, your_levels,
+  build, complaint, drawn_span, heading, open_level, open_link, open_muted, play, press_discard,
+  tally, verdict, your_levels,
 }
 import ./testing/samples { detour }
 
@@ -40,7 +39,7 @@ test "Build a level returns to the draft until it's discarded, whatever is opene
   match each(0..3) {
     0 => tab.click("Leave")
     1 => tab.reload()
-    else => tab.visit("/#{write_link(detour())}")
+    else => open_link(tab, detour())
   }
 
   open_level(tab, "Humpback")

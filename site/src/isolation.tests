@@ -1,11 +1,8 @@
 // Compares the list with a plain model, while two tabs build, share, play and delete levels.
 import random
 import test_tabs { BrowserTab, css }
-import ./link { write_link }
 import ./span { written }
-import ./testing/helpers {
-  add_at, build, heading, marks, open_muted, pieces, play, tally, your_levels,
-}
+import ./testing/helpers { add_at, build, heading, marks, open_link, open_muted, pieces, play, tally, your_levels }
 import ./testing/samples { first_stretch_with, thing }
 
 with test_tabs
@@ -70,7 +67,7 @@ test "nothing that's done to one level changes another's layout, attempt or best
       }
       (found, _) => {
         things = course.parcels.map(((x, y)) => thing(:parcel, x, y))
-        tab.visit("/#{write_link(first_stretch_with(name, things))}")
+        open_link(tab, first_stretch_with(name, things))
         entry = if found is some(at) { model[at] } else { Entry { course, name } }
         expect heading(tab) == entry.name and tally(tab)[0] == "{entry.moves}"
         if found is none { model.push(entry) }

@@ -2,12 +2,9 @@
 import json
 import random
 import test_tabs { BrowserTab, css }
-import ./link { write_link }
-import ./testing/helpers {
-  add_at, build, build_detour, go_back, heading, open_level, open_muted, pieces, play, press_delete,
-  press_discard, question, save_as, stored, tally, verdict, while_away, your_levels,
-}
+import ./testing/helpers { add_at, build, build_detour, go_back, heading, open_level, open_link, open_muted, pieces, play, press_delete, press_discard, question, save_as, tally, verdict, your_levels }
 import ./testing/samples { detour, first_stretch_with }
+import ./testing/saved { stored, while_away }
 
 with test_tabs
 
@@ -72,7 +69,7 @@ test "a link closes either question and removes nothing, and only Delete leaves 
   is_about_draft = each(true, false)
   tab = open_on_detour(is_from_older_page: false)
   press_to_ask(tab, is_about_draft)
-  tab.visit("/#{write_link(detour())}")
+  open_link(tab, detour())
   expect question(tab) == ""
   expect tab.has_text(css("body"), "This page changed before you could answer") != is_about_draft
   Model {}.expect_saved(tab)
@@ -112,10 +109,10 @@ fn Model.act(edit self, tab: BrowserTab, deed: Deed) {
     }
     :delete => if @name.take() is some(name) { press_delete(tab, name) }
     :link => {
-      tab.visit("/#{write_link(detour())}")
+      open_link(tab, detour())
       @name = @name else "Detour"
     }
-    :other_link => tab.visit("/#{write_link(first_stretch_with("Other", []))}")
+    :other_link => open_link(tab, first_stretch_with("Other", []))
   }
 
   if @name != before { @is_same_level = false }
@@ -137,7 +134,7 @@ fn open_on_detour(is_from_older_page: Bool) -> BrowserTab {
     tab.store(:local, "draft", json.fill(`{"design":?}`, detour()))
   }
 
-  tab.visit("/#{write_link(detour())}")
+  open_link(tab, detour())
   build(tab)
   tab
 }

@@ -3,12 +3,11 @@ import test_tabs { BrowserTab, css, wait }
 import ./attempt { Attempt }
 import ./design { Proposal, design_of }
 import ./levels { levels }
-import ./link { write_link }
 import ./playable { built_in }
 import ./shapes { Prospect }
 import ./span { Bend }
 import ./testing/devices { expect_on_screen, open_each_device }
-import ./testing/helpers { build, go_back, open_level, open_muted, play, tally, your_levels }
+import ./testing/helpers { build, go_back, link_to, open_level, open_muted, play, tally, your_levels }
 
 with test_tabs
 
@@ -83,7 +82,7 @@ test "at 360 by 640, a sketch is in view with the picture and the feed buttons, 
 test "at 360 by 640, the widest name leaves room for a sketch and the Levels button" {
   set_time_limit(120s)
   name = "W".repeat(30)
-  tab = open_each_device(address: "/#{write_link(Proposal { ..design_of(levels[14]), name })}").tab
+  tab = open_each_device(address: link_to(Proposal { ..design_of(levels[14]), name })).tab
   tab.resize(360, 640)
   tab.click("The landing")
   expect_sketch_in_view(tab)
@@ -187,7 +186,7 @@ type Screen = sketch | win | recording | trying | workshop
 
 fn open_screen(screen: Screen) -> BrowserTab {
   tab = open_each_device(
-    address: "/#{write_link(Proposal { ..design_of(levels[14]), name: "W".repeat(30) })}"
+    address: link_to(Proposal { ..design_of(levels[14]), name: "W".repeat(30) })
   ).tab
   tab.set_reduced_motion(true)
   tab.set_frame_rate(4)

@@ -5,10 +5,11 @@ import ./design { Proposal }
 import ./levels { levels }
 import ./older_list { OlderList }
 import ./testing/helpers {
-  build, copy_link, heading, open_level, open_muted, open_with, play, press_delete, tally,
-  your_levels,
+  build, copy_link, heading, link_to, open_level, open_link, open_muted, open_with, play,
+  press_delete, tally, your_levels,
 }
 import ./testing/samples { detour, first_stretch_with, thing }
+import ./testing/saved { stored }
 
 with test_tabs
 
@@ -21,7 +22,7 @@ fn local(link: Str) -> Text {
 }
 
 // Opens the link in a new tab of this browser.
-fn follow(link: Str, browser: Str = "tab") -> BrowserTab {
+fn open_in_new_tab(link: Str, browser: Str = "tab") -> BrowserTab {
   tab = open_blank_tab(browser)
   tab.store(:local, "muted", "true")
   tab.visit(local(link))
@@ -40,12 +41,12 @@ test "a link opens just that level in another browser, and acts once" {
   play(mine, "-^^----")
   expect copy_link(mine, name) == link
 
-  tab = follow(link, browser: "friend")
+  tab = open_in_new_tab(link, browser: "friend")
   expect heading(tab) == name and tally(tab) == ["0", "7", "0 of 2"]
   expect your_levels(tab) == ["{name} | Par 7"] and not tab.is_visible(bad_link)
   play(tab, "-")
   again = if each(true, false) {
-    follow(link, browser: "friend")
+    open_in_new_tab(link, browser: "friend")
   } else {
     tab.visit(local(link))
     tab
@@ -65,9 +66,9 @@ test "a link to a layout that's already there opens that one, with its name, bes
   open_level(first, "Humpback")
   first.click("Levels")
   layout = design.Layout { ..detour().layout, things: detour().layout.things.reversed() }
-  link = "/#{write_link(Proposal { name: "Twin", sky: :night, layout })}"
+  link = link_to(Proposal { name: "Twin", sky: :night, layout })
   tab = if each(true, false) {
-    follow(link)
+    open_in_new_tab(link)
   } else {
     first.visit(link)
     first
@@ -81,19 +82,19 @@ test "a link that's cut short, unreadable or can't be won is refused, and change
   set_time_limit(120s)
   sender = open_with([detour()])
   link = copy_link(sender, "Detour")
-  first = follow("/", browser: "friend")
+  first = open_in_new_tab("/", browser: "friend")
   open_level(first, "Mind the Mast")
   play(first, "v-^")
-  saved = first.stored_keys(:local).map(key => first.stored(:local, key))
+  saved = stored(first)
   bad = each(
     Text(link[..link.size - 1]),
     Text(link[..link.size / 2]),
     "/#%ff%",
-    "/#{write_link(first_stretch_with("Spoiled", [thing(:parcel, 6, 0)]))}",
-    "/#{write_link(first_stretch_with("Spoiled", [thing(:mast, 1, 1)]))}",
+    link_to(first_stretch_with("Spoiled", [thing(:parcel, 6, 0)])),
+    link_to(first_stretch_with("Spoiled", [thing(:mast, 1, 1)])),
   )
   tab = if each(true, false) {
-    follow(bad, browser: "friend")
+    open_in_new_tab(bad, browser: "friend")
   } else {
     first.visit(local(bad))
     first
@@ -101,7 +102,7 @@ test "a link that's cut short, unreadable or can't be won is refused, and change
 
   expect tab.is_visible(bad_link)
   expect heading(tab) == "Mind the Mast" and tally(tab)[0] == "3" and your_levels(tab).is_empty()
-  expect tab.stored_keys(:local).map(key => tab.stored(:local, key)) == saved
+  expect stored(tab) == saved
   tab.reload()
   expect not tab.is_visible(bad_link) and heading(tab) == "Mind the Mast"
 }
@@ -129,7 +130,7 @@ test "links that are opened in two tabs are both kept, though one tab missed the
   tab = open_muted()
   other = first_stretch_with("Other", [])
   tab.store(:local, "shelf", json.encode(OlderList { designs: [other] }), is_heard: false)
-  tab.visit("/#{write_link(detour())}")
+  open_link(tab, detour())
   expect your_levels(tab) == ["Other | Par 4", "Detour | Par 7"]
 }
 

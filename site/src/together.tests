@@ -2,12 +2,9 @@
 import random
 import test_tabs { BrowserTab, open_blank_tab }
 import ./design { Design, Proposal }
-import ./link { write_link }
-import ./testing/helpers {
-  Stored, build, heading, open_level, open_muted, open_with, pass_on, press_delete, save_as, stored,
-  your_levels,
-}
+import ./testing/helpers { build, heading, open_level, open_link, open_muted, open_with, press_delete, save_as, your_levels }
 import ./testing/samples { first_stretch_with, thing }
+import ./testing/saved { Stored, pass_on, stored }
 
 with test_tabs
 
@@ -24,7 +21,7 @@ fn friends() -> List<Design> {
 fn open_apart(design: Design, seen: Stored, browser: Str) -> BrowserTab {
   tab = open_blank_tab(browser)
   pass_on(tab, Map(), seen)
-  tab.visit("/#{write_link(design)}")
+  open_link(tab, design)
   tab
 }
 

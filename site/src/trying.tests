@@ -1,12 +1,11 @@
 // Page tests of trying a draft.
 import test_tabs { BrowserTab, css, wait }
-import ./link { write_link }
 import ./testing/helpers {
-  add_at, all_saved, build, build_detour, drawn_span, go_back, heading, open_level, open_muted,
-  open_with, pieces, play, press_delete, press_discard, status, tally, verdict, while_away,
-  your_levels,
+  add_at, build, build_detour, drawn_span, go_back, heading, open_level, open_link, open_muted,
+  open_with, pieces, play, press_delete, press_discard, status, tally, verdict, your_levels,
 }
 import ./testing/samples { detour }
+import ./testing/saved { all_saved, while_away }
 
 with test_tabs
 
@@ -135,7 +134,7 @@ test "a draft that can't be saved can't be tried" {
 test "a link ends a try, and leaves the draft" {
   tab = try_detour()
   play(tab, "-")
-  tab.visit("/#{write_link(detour())}")
+  open_link(tab, detour())
   expect heading(tab) == "Detour" and tally(tab)[0] == "0" and not is_trying(tab)
   build(tab)
   expect tab.value("Name") == "First Stretch" and verdict(tab) == "Par 7"
@@ -162,7 +161,7 @@ test "a try goes on if another tab deletes the level behind it" {
   first.click("Try it")
   play(first, "-")
   press_delete(second, "Detour")
-  second.visit("/#{write_link(detour())}")
+  open_link(second, detour())
   expect is_trying(first) and tally(first)[0] == "1"
   go_back(first)
   first.click("Leave")

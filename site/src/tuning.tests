@@ -4,10 +4,9 @@ import test_tabs { BrowserTab, css }
 import ./design { Thing, unsolved }
 import ./game { Game }
 import ./span { Bend }
-import ./testing/helpers {
-  add_at, all_saved, build, go_back, open_muted, pieces, play, tally, your_levels,
-}
+import ./testing/helpers { add_at, build, go_back, open_muted, pieces, play, tally, your_levels }
 import ./testing/samples { first_stretch_with, thing }
+import ./testing/saved { all_saved }
 
 with test_tabs
 

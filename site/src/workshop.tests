@@ -1,9 +1,6 @@
 // Page tests of building a level, and playing what was built.
 import test_tabs { BrowserTab, css, role, wait }
-import ./testing/helpers {
-  add_at, build, complaint, heading, marks, open_level, open_muted, pieces, play, save_as,
-  selection, status, steer, tally, verdict, your_levels,
-}
+import ./testing/helpers { add_at, build, complaint, heading, marks, open_level, open_muted, pieces, play, save_as, selection, status, steer, tally, verdict, your_levels }
 
 with test_tabs
 

@@ -1,14 +1,14 @@
 // Page tests of playing and deleting your own levels.
 import json
-import test_tabs { BrowserTab, css }
+import test_tabs { css }
 import ./design { Proposal }
-import ./link { write_link }
 import ./older_list { OlderList }
 import ./testing/helpers {
-  build, heading, marks, open_level, open_muted, open_with, play, press_delete, save_as, status,
-  tally, while_away, your_levels,
+  build, heading, marks, open_level, open_link, open_muted, open_with, play, press_delete, save_as,
+  status, tally, your_levels,
 }
 import ./testing/samples { detour, first_stretch_with, thing }
+import ./testing/saved { while_away }
 
 with test_tabs
 
@@ -105,11 +105,9 @@ test "a saved level gets its par from its layout, and isn't played if it can't b
   expect heading(tab) == "First Stretch" and your_levels(tab) == ["Detour | Par 7"]
 }
 
-fn follow(tab: BrowserTab, design: Design) { tab.visit("/#{write_link(design)}") }
-
 test "a tab that missed the deletion of a linked level doesn't bring it back" {
   tab = open_muted()
-  follow(tab, detour())
+  open_link(tab, detour())
   tab.store(:local, detour().layout.key(), none, is_heard: false)
   play(tab, "-")
   expect heading(tab) == "First Stretch" and your_levels(tab).is_empty()
@@ -117,7 +115,7 @@ test "a tab that missed the deletion of a linked level doesn't bring it back" {
 
 test "an older page's levels come first, keep their places when renamed, and stay deleted" {
   tab = open_with([detour(), first_stretch_with("Other", [])])
-  follow(tab, first_stretch_with("New", [thing(:lantern, -5, 3)]))
+  open_link(tab, first_stretch_with("New", [thing(:lantern, -5, 3)]))
   open_level(tab, "Detour")
   build(tab)
   save_as(tab, "Long Way")
@@ -126,25 +124,25 @@ test "an older page's levels come first, keep their places when renamed, and sta
   press_delete(tab, "Long Way")
   tab.reload()
   expect your_levels(tab) == ["Other | Par 4", "New | Par 4"]
-  follow(tab, detour())
+  open_link(tab, detour())
   expect your_levels(tab) == ["Other | Par 4", "New | Par 4", "Detour | Par 7"]
 }
 
 test "a damaged entry costs no other level, and its link mends it" {
   (tab, other) = (open_muted(), first_stretch_with("Other", []))
-  for design in [detour(), other] { follow(tab, design) }
+  for design in [detour(), other] { open_link(tab, design) }
   damaged = each(Text("oops"), tab.stored(:local, other.layout.key()) else panic("it isn't saved"))
   tab.store(:local, detour().layout.key(), damaged)
   expect your_levels(tab) == ["Other | Par 4"]
-  follow(tab, detour())
+  open_link(tab, detour())
   expect your_levels(tab) == ["Other | Par 4", "Detour | Par 7"]
 }
 
 test "a level that there's no room for can be played, and is saved once another is deleted" {
   tab = open_muted()
-  follow(tab, first_stretch_with("Other", []))
+  open_link(tab, first_stretch_with("Other", []))
   tab.set_storage_full(true)
-  follow(tab, detour())
+  open_link(tab, detour())
   expect tab.is_visible("This level couldn't be saved on this device.")
   play(tab, "-")
   expect heading(tab) == "Detour" and tally(tab)[0] == "1"
@@ -156,7 +154,7 @@ test "a level that there's no room for can be played, and is saved once another 
 
 test "a new name that there was no room for doesn't bring back a level that another tab deletes" {
   tab = if each(true, false) { open_with([detour()]) } else { open_muted() }
-  follow(tab, detour())
+  open_link(tab, detour())
   build(tab)
   tab.type("Name", "Long Way")
   tab.set_storage_full(true)
@@ -164,17 +162,17 @@ test "a new name that there was no room for doesn't bring back a level that anot
   expect heading(tab) == "Long Way"
   tab.set_storage_full(false)
   press_delete(open_muted(), "Detour")
-  follow(tab, first_stretch_with("Other", []))
+  open_link(tab, first_stretch_with("Other", []))
   expect your_levels(tab) == ["Other | Par 4"]
 }
 
 test "a tab that's away while its level is deleted and added again stays on it, with its moves" {
   tab = open_muted()
-  follow(tab, detour())
+  open_link(tab, detour())
   play(tab, "-^")
   while_away(tab, is_heard: true, steps: other => {
     press_delete(other, "Detour")
-    follow(other, detour())
+    open_link(other, detour())
   })
 
   expect heading(tab) == "Detour" and tally(tab) == ["2", "7", "1 of 2"]
@@ -186,12 +184,12 @@ test "a tab that's away while its level is deleted and added again stays on it, 
 test "levels that there was no room for keep their order, and are saved with the next" {
   tab = open_muted()
   tab.set_storage_full(true)
-  follow(tab, detour())
+  open_link(tab, detour())
   expect tab.is_visible("This level couldn't be saved on this device.")
-  follow(tab, first_stretch_with("Ann", []))
+  open_link(tab, first_stretch_with("Ann", []))
   expect your_levels(tab) == ["Detour | Par 7", "Ann | Par 4"]
   tab.set_storage_full(false)
-  follow(tab, first_stretch_with("Di", [thing(:lantern, -5, 3)]))
+  open_link(tab, first_stretch_with("Di", [thing(:lantern, -5, 3)]))
   tab.reload()
   expect your_levels(tab) == ["Detour | Par 7", "Ann | Par 4", "Di | Par 4"]
 }

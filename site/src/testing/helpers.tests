@@ -1,7 +1,8 @@
 // Steps and readings that the page tests share.
 import json
-import test_tabs { BrowserTab, css, open_blank_tab, open_tab, wait }
+import test_tabs { BrowserTab, css, open_tab, wait }
 import ../design { Design }
+import ../link { write_link }
 import ../older_list { OlderList }
 import ../span { Bend, written }
 
@@ -56,13 +57,6 @@ pub fn open_level(tab: BrowserTab, name: Str) {
 
 pub fn heading(tab: BrowserTab) -> Text { tab.texts(css("h2")).join("") }
 
-// A tab in a browser that already has these levels, as an older page saved them.
-pub fn open_with(designs: [Design]) -> BrowserTab {
-  tab = open_muted()
-  tab.store(:local, "shelf", json.encode(OlderList { designs }))
-  tab
-}
-
 // Opens the list, reads each of your levels with its score and its mark, and closes the list.
 pub fn your_levels(tab: BrowserTab) -> List<Text> {
   tab.click("Levels")
@@ -74,17 +68,17 @@ pub fn your_levels(tab: BrowserTab) -> List<Text> {
   found
 }
 
-pub fn all_saved(tab: BrowserTab) -> List<Text?> {
-  tab.stored_keys(:local).map(key => tab.stored(:local, key))
-    + tab.stored_keys(:session).map(key => tab.stored(:session, key))
-}
-
 pub fn press_delete(tab: BrowserTab, name: Str, answer: Str = "Delete") {
   tab.click("Levels")
   tab.click("Delete {name}")
   tab.click(css(".confirm button", text: answer))
   tab.click("Close")
 }
+
+pub fn link_to(design: Design) -> Text { "/#{write_link(design)}" }
+
+// Opens a link to this level in the same tab, with no reload.
+pub fn open_link(tab: BrowserTab, design: Design) { tab.visit(link_to(design)) }
 
 // Shares one of your levels, and returns the link that's copied.
 pub fn copy_link(tab: BrowserTab, name: Str) -> Text {
@@ -146,22 +140,6 @@ pub fn add_at(tab: BrowserTab, sort: Str, x: Int, y: Int) {
   steer(tab, x, y)
 }
 
-// What all of a browser's tabs share.
-pub type Stored = Map<Text, Text?>
-
-pub fn stored(tab: BrowserTab) -> Stored {
-  Map.of(tab.stored_keys(:local), key => (key, tab.stored(:local, key)))
-}
-
-// Makes these writes reach the tab's browser. A test's tabs take turns and hear of every write, so
-// a tab that runs at the same time as another, or is away, is given a browser of its own.
-pub fn pass_on(tab: BrowserTab, before: Stored, after: Stored, is_heard: Bool = true) {
-  for key in Set.of(before.keys() + after.keys()) {
-    text = after.get(key) else none
-    if text != (before.get(key) else none) { tab.store(:local, key, text, is_heard: is_heard) }
-  }
-}
-
 // Makes First Stretch into the Detour draft.
 pub fn build_detour(tab: BrowserTab) {
   build(tab)
@@ -176,13 +154,9 @@ pub fn save_as(tab: BrowserTab, name: Str) {
 // The question that's waiting for an answer, or "" if there's none.
 pub fn question(tab: BrowserTab) -> Text { tab.texts(css(".confirm h2")).join("") }
 
-// Has another tab take these steps while this one is away or frozen, so that it finds only their
-// outcome.
-pub fn while_away(tab: BrowserTab, is_heard: Bool, steps: fn(BrowserTab)) {
-  (before, other) = (stored(tab), open_blank_tab("elsewhere"))
-  pass_on(other, stored(other), before)
-  other.visit("/")
-  steps(other)
-  pass_on(tab, before, stored(other), is_heard: is_heard)
-  other.close()
+// A tab in a browser that already has these levels, as an older page saved them.
+pub fn open_with(designs: [Design]) -> BrowserTab {
+  tab = open_muted()
+  tab.store(:local, "shelf", json.encode(OlderList { designs }))
+  tab
 }
