@@ -1,15 +1,13 @@
 // Page tests of sharing a level, and of opening a link.
-import json
 import test_tabs { BrowserTab, css, open_blank_tab }
 import ./design { Proposal }
 import ./levels { levels }
-import ./older_list { OlderList }
 import ./testing/helpers {
-  build, copy_link, heading, link_to, open_level, open_link, open_muted, open_with, play,
-  press_delete, tally, your_levels,
+  build, copy_link, heading, link_to, open_level, open_link, open_muted, play, press_delete, tally,
+  your_levels,
 }
 import ./testing/samples { detour, first_stretch_with, thing }
-import ./testing/saved { stored }
+import ./testing/saved { each_form, open_with, store_levels, stored }
 
 with test_tabs
 
@@ -31,7 +29,7 @@ fn open_in_new_tab(link: Str, browser: Str = "tab") -> BrowserTab {
 
 test "a link opens just that level in another browser, and acts once" {
   name = "Zoë & Co. #1 <b>100%"
-  mine = open_with([detour()])
+  mine = open_with(each_form(), [detour()])
   open_level(mine, "Detour")
   build(mine)
   mine.type("Name", name)
@@ -59,7 +57,7 @@ test "a link opens just that level in another browser, and acts once" {
 }
 
 test "a link to a layout that's already there opens that one, with its name, best and attempt" {
-  first = open_with([detour()])
+  first = open_with(each_form(), [detour()])
   open_level(first, "Detour")
   play(first, "-^^----")
   first.click("Undo")
@@ -80,7 +78,7 @@ test "a link to a layout that's already there opens that one, with its name, bes
 
 test "a link that's cut short, unreadable or can't be won is refused, and changes nothing" {
   set_time_limit(120s)
-  sender = open_with([detour()])
+  sender = open_with(each_form(), [detour()])
   link = copy_link(sender, "Detour")
   first = open_in_new_tab("/", browser: "friend")
   open_level(first, "Mind the Mast")
@@ -108,7 +106,7 @@ test "a link that's cut short, unreadable or can't be won is refused, and change
 }
 
 test "a level that was deleted comes back from its link with no best and no attempt" {
-  tab = open_with([detour()])
+  tab = open_with(each_form(), [detour()])
   open_level(tab, "Detour")
   play(tab, "-^^----")
   link = copy_link(tab, "Detour")
@@ -129,14 +127,14 @@ test "a level that was deleted comes back from its link with no best and no atte
 test "links that are opened in two tabs are both kept, though one tab missed the other's" {
   tab = open_muted()
   other = first_stretch_with("Other", [])
-  tab.store(:local, "shelf", json.encode(OlderList { designs: [other] }), is_heard: false)
+  store_levels(tab, each_form(), [other], is_heard: false)
   open_link(tab, detour())
   expect your_levels(tab) == ["Other | Par 4", "Detour | Par 7"]
 }
 
 test "the Share box is in the middle of the window" {
   set_time_limit(120s)
-  tab = open_with([design.design_of(levels[14])])
+  tab = open_with(each_form(), [design.design_of(levels[14])])
   tab.set_reduced_motion(true)
   tab.click("Levels")
   tab.click("Share Last Post")

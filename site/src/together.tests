@@ -2,9 +2,11 @@
 import random
 import test_tabs { BrowserTab, open_blank_tab }
 import ./design { Design, Proposal }
-import ./testing/helpers { build, heading, open_level, open_link, open_muted, open_with, press_delete, save_as, your_levels }
+import ./testing/helpers {
+  build, heading, open_level, open_link, open_muted, press_delete, save_as, your_levels,
+}
 import ./testing/samples { first_stretch_with, thing }
-import ./testing/saved { Stored, pass_on, stored }
+import ./testing/saved { Stored, open_with, pass_on, stored }
 
 with test_tabs
 
@@ -61,7 +63,7 @@ test "a level stays, in its place, until it's deleted, whatever links load at th
 
   // The name of each of those levels that's listed. Some were saved by an older page.
   var model = Map.of(designs[..rng.below(3)], design => (design.layout, design.name))
-  home = open_with(designs[..model.size])
+  home = open_with(:older_list, designs[..model.size])
   for round in 0..6 {
     (seen, listed) = (stored(home), names(home))
 

@@ -2,10 +2,10 @@
 import test_tabs { BrowserTab, css, wait }
 import ./testing/helpers {
   add_at, build, build_detour, drawn_span, go_back, heading, open_level, open_link, open_muted,
-  open_with, pieces, play, press_delete, press_discard, status, tally, verdict, your_levels,
+  pieces, play, press_delete, press_discard, status, tally, verdict, your_levels,
 }
 import ./testing/samples { detour }
-import ./testing/saved { all_saved, while_away }
+import ./testing/saved { all_saved, each_form, open_with, while_away }
 
 with test_tabs
 
@@ -60,7 +60,7 @@ test "a try has dead ends, refusals and a recording" {
 }
 
 test "a try's win shows its stars, and neither uses nor changes a level with the same layout" {
-  tab = open_with([detour()])
+  tab = open_with(each_form(), [detour()])
   open_level(tab, "Detour")
   play(tab, "-^^----")
   tab.click("Undo")
@@ -154,7 +154,7 @@ test "a try goes on if another tab changes the draft, and ends if that saves or 
 }
 
 test "a try goes on if another tab deletes the level behind it" {
-  (first, second) = (open_with([detour()]), open_muted())
+  (first, second) = (open_with(each_form(), [detour()]), open_muted())
   open_level(first, "Detour")
   play(first, "--")
   build(first)

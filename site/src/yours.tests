@@ -2,18 +2,17 @@
 import json
 import test_tabs { css }
 import ./design { Proposal }
-import ./older_list { OlderList }
 import ./testing/helpers {
-  build, heading, marks, open_level, open_link, open_muted, open_with, play, press_delete, save_as,
-  status, tally, your_levels,
+  build, heading, marks, open_level, open_link, open_muted, play, press_delete, save_as, status,
+  tally, your_levels,
 }
 import ./testing/samples { detour, first_stretch_with, thing }
-import ./testing/saved { while_away }
+import ./testing/saved { each_form, open_with, store_levels, while_away }
 
 with test_tabs
 
 test "one of your levels has previews, sketches, hints and its own saved attempt" {
-  tab = open_with([detour()])
+  tab = open_with(each_form(), [detour()])
   expect your_levels(tab) == ["Detour | Par 7"]
   open_level(tab, "Detour")
   expect tally(tab) == ["0", "7", "0 of 2"] and tab.count(css(".preview")) == 3
@@ -33,7 +32,7 @@ test "one of your levels has previews, sketches, hints and its own saved attempt
 }
 
 test "a level of yours that's named as one of the fifteen shares nothing with it" {
-  tab = open_with([first_stretch_with("First Stretch", [])])
+  tab = open_with(each_form(), [first_stretch_with("First Stretch", [])])
   play(tab, "--")
   tab.click("Levels")
   tab.click(css(".own .tile"))
@@ -44,8 +43,9 @@ test "a level of yours that's named as one of the fifteen shares nothing with it
 }
 
 test "Delete asks first, and takes that level's best and attempt and no other's" {
+  form = each_form()
   other = first_stretch_with("Other", [])
-  tab = open_with([detour(), other])
+  tab = open_with(form, [detour(), other])
   play(tab, "-")
   open_level(tab, "Other")
   play(tab, "----")
@@ -60,24 +60,25 @@ test "Delete asks first, and takes that level's best and attempt and no other's"
 
   press_delete(tab, "Detour")
   expect heading(tab) == "First Stretch" and tally(tab)[0] == "1"
-  tab.store(:local, "shelf", json.encode(OlderList { designs: [detour(), other] }))
+  store_levels(tab, form, [detour(), other])
   tab.reload()
   expect heading(tab) == "First Stretch" and your_levels(tab) == ["Detour | Par 7", both[1]]
 }
 
 test "deleting a level that isn't open leaves the one that is" {
-  tab = open_with([detour()])
+  tab = open_with(each_form(), [detour()])
   open_level(tab, "Humpback")
   press_delete(tab, "Detour")
   expect heading(tab) == "Humpback" and your_levels(tab).is_empty()
 }
 
 test "another tab that has the level open follows its new name, and leaves when it's deleted" {
-  first = open_with([detour()])
+  form = each_form()
+  first = open_with(form, [detour()])
   open_level(first, "Detour")
   play(first, "-")
   renamed = Proposal { ..detour(), name: "Long Way", sky: :night }
-  first.store(:local, "shelf", json.encode(OlderList { designs: [renamed] }))
+  store_levels(first, form, [renamed])
   expect heading(first) == "Long Way" and first.count(css(".stage.night")) == 1
   expect tally(first)[0] == "1"
   press_delete(open_muted(), "Long Way")
@@ -85,13 +86,15 @@ test "another tab that has the level open follows its new name, and leaves when 
 }
 
 test "a tab that missed a deletion saves no attempt or win for that level" {
-  tab = open_with([detour()])
+  form = each_form()
+  tab = open_with(form, [detour()])
   open_level(tab, "Detour")
   play(tab, "-^^---")
-  for key in ["shelf", "places"] { tab.store(:local, key, "\{}", is_heard: false) }
+  store_levels(tab, form, [], is_heard: false)
+  tab.store(:local, "places", "\{}", is_heard: false)
   play(tab, "-")
   expect heading(tab) == "First Stretch"
-  tab.store(:local, "shelf", json.encode(OlderList { designs: [detour()] }))
+  store_levels(tab, form, [detour()])
   expect your_levels(tab) == ["Detour | Par 7"]
 }
 
@@ -99,7 +102,12 @@ test "a saved level gets its par from its layout, and isn't played if it can't b
   spoiled = first_stretch_with("Spoiled", [each(thing(:parcel, 6, 0), thing(:mast, 1, 1))])
   forged = json.encode(detour()).replace(`{"name"`, `{"par":2,"recording":["up","up"],"name"`)
   tab = open_muted()
-  tab.store(:local, "shelf", `{"designs":[` + "{json.encode(spoiled)},{forged}]}")
+  form = each_form()
+  store_levels(tab, form, [spoiled, detour()])
+  saved_under = if form == :older_list { Text("shelf") } else { detour().layout.key() }
+  honest = try tab.stored(:local, saved_under)
+  tab.store(:local, saved_under, honest.replace(json.encode(detour()), forged))
+  expect tab.stored(:local, saved_under) != honest
   tab.store(:local, "bookmark", json.fill(`{"level":?,"moves":[]}`, spoiled.layout.key()))
   tab.reload()
   expect heading(tab) == "First Stretch" and your_levels(tab) == ["Detour | Par 7"]
@@ -114,7 +122,7 @@ test "a tab that missed the deletion of a linked level doesn't bring it back" {
 }
 
 test "an older page's levels come first, keep their places when renamed, and stay deleted" {
-  tab = open_with([detour(), first_stretch_with("Other", [])])
+  tab = open_with(:older_list, [detour(), first_stretch_with("Other", [])])
   open_link(tab, first_stretch_with("New", [thing(:lantern, -5, 3)]))
   open_level(tab, "Detour")
   build(tab)
@@ -153,7 +161,7 @@ test "a level that there's no room for can be played, and is saved once another 
 }
 
 test "a new name that there was no room for doesn't bring back a level that another tab deletes" {
-  tab = if each(true, false) { open_with([detour()]) } else { open_muted() }
+  tab = open_with(each_form(), [detour()])
   open_link(tab, detour())
   build(tab)
   tab.type("Name", "Long Way")

@@ -1,9 +1,7 @@
 // Steps and readings that the page tests share.
-import json
 import test_tabs { BrowserTab, css, open_tab, wait }
 import ../design { Design }
 import ../link { write_link }
-import ../older_list { OlderList }
 import ../span { Bend, written }
 
 // A few moves to try, which is enough to get into a dead end on each level that has one.
@@ -153,10 +151,3 @@ pub fn save_as(tab: BrowserTab, name: Str) {
 
 // The question that's waiting for an answer, or "" if there's none.
 pub fn question(tab: BrowserTab) -> Text { tab.texts(css(".confirm h2")).join("") }
-
-// A tab in a browser that already has these levels, as an older page saved them.
-pub fn open_with(designs: [Design]) -> BrowserTab {
-  tab = open_muted()
-  tab.store(:local, "shelf", json.encode(OlderList { designs }))
-  tab
-}
