@@ -2,9 +2,7 @@
 import random
 import test_tabs { BrowserTab, open_blank_tab }
 import ./design { Design, Proposal }
-import ./testing/helpers {
-  build, heading, open_level, open_link, open_muted, press_delete, save_as, your_levels,
-}
+import ./testing/helpers { build, heading, open_level, open_link, open_muted, press_delete, save_as, your_levels }
 import ./testing/samples { first_stretch_with, thing }
 import ./testing/saved { Stored, open_with, pass_on, stored }
 

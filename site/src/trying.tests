@@ -1,9 +1,6 @@
 // Page tests of trying a draft.
 import test_tabs { BrowserTab, css, wait }
-import ./testing/helpers {
-  add_at, build, build_detour, drawn_span, go_back, heading, open_level, open_link, open_muted,
-  pieces, play, press_delete, press_discard, status, tally, verdict, your_levels,
-}
+import ./testing/helpers { add_at, build, build_detour, drawn_span, go_back, heading, open_level, open_link, open_muted, pieces, play, press_delete, press_discard, status, tally, verdict, your_levels }
 import ./testing/samples { detour }
 import ./testing/saved { all_saved, each_form, open_with, while_away }
 

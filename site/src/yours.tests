@@ -2,10 +2,7 @@
 import json
 import test_tabs { css }
 import ./design { Proposal }
-import ./testing/helpers {
-  build, heading, marks, open_level, open_link, open_muted, play, press_delete, save_as, status,
-  tally, your_levels,
-}
+import ./testing/helpers { build, heading, marks, open_level, open_link, open_muted, play, press_delete, save_as, status, tally, your_levels }
 import ./testing/samples { detour, first_stretch_with, thing }
 import ./testing/saved { each_form, open_with, store_levels, while_away }
 

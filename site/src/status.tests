@@ -1,4 +1,4 @@
-// Page tests of what the message says once a level can't be won.
+// Page tests of what the message says: hints, and dead ends.
 import test_tabs { BrowserTab, css }
 import ./game { Game }
 import ./levels { levels }
@@ -132,4 +132,32 @@ test "on any walk and back, the message gives up just when the level can't be wo
     tab.click("Undo")
     expect_true_message(tab, before)
   }
+}
+
+test "following the hints from a poor start wins in as many moves as the first one said" {
+  tab = open_muted()
+  open_level(tab, "Special Delivery")
+  play(tab, "---")
+  tab.click("Hint")
+  expect status(tab) == "Feed Up. The shortest way from here takes 4 moves."
+  for _ in 0..4 {
+    tab.press("h")
+    tab.click(css(".hinted"))
+    expect tab.count(css(".hinted")) == 0
+  }
+
+  tab.press("h")
+  expect status(tab) == "Across in 7 moves, which is 2 over par." and tab.is_disabled("Hint")
+}
+
+test "a dead end is pointed out, and Undo leaves it" {
+  tab = open_muted()
+  open_level(tab, "Tail Chaser")
+  play(tab, "---")
+  expect status(tab) == "Every move from here is refused. Undo to back out."
+  expect tab.count(css(".preview")) == 0
+  tab.click("Hint")
+  expect status(tab) == "There's no way across from here. Undo to back out."
+  tab.click("Undo")
+  expect status(tab) == "Hook 1 parcel with the tip, then reach the landing."
 }

@@ -1,9 +1,9 @@
-// Page tests of what a sketch says when its bends can't be fed straight away.
+// Page tests of sketches.
 import test_tabs { BrowserTab, css }
 import ./game { Game }
 import ./levels { levels }
 import ./span { Bend }
-import ./testing/helpers { Walk, open_level, open_muted, play, status }
+import ./testing/helpers { Walk, open_level, open_muted, play, status, tally }
 import ./testing/survey { makeable_from }
 
 with test_tabs
@@ -12,7 +12,7 @@ const blocked = "It's blocked from here. Feed something else first."
 const cannot_be_made = "This shape can't be made from here. Try another, or Undo."
 const next_bend = css(".steps [aria-current]")
 
-fn instruction(tab: BrowserTab) -> Text { tab.texts(css(".instruction")).join("") }
+fn instruction_in(tab: BrowserTab) -> Text { tab.texts(css(".instruction")).join("") }
 
 // What's said of each of the landing's shapes, in the order that they're shown.
 fn landing_instructions(tab: BrowserTab, count: Int) -> List<Text> {
@@ -21,28 +21,102 @@ fn landing_instructions(tab: BrowserTab, count: Int) -> List<Text> {
     tab.click("The landing")
     expect tab.texts(css(".plan h3")) == ["Shape {number} of {count}"]
     expect tab.count(css(".chalk")) == 1
-    said.push(instruction(tab))
+    said.push(instruction_in(tab))
   }
 
   said
+}
+
+test "picking a parcel sketches the shapes that reach it, one after another" {
+  tab = open_muted()
+  open_level(tab, "Special Delivery")
+  tab.click("Parcel 1")
+  expect tab.texts(css(".plan h3")) == ["Shape 1 of 3"]
+  expect tab.attribute(css(".chalk"), "points") == "0.0,0.0 50.0,-86.6 150.0,-86.6 200.0,-173.2"
+  expect tab.texts(css(".instruction")) == ["1 already in, and 2 to go."]
+
+  tab.click("Next shape")
+  tab.press_in("Parcel 1", "enter")
+  expect tab.texts(css(".plan h3")) == ["Shape 3 of 3"]
+  expect tab.texts(css(".steps li")) == ["Down", "Straight", "Up"]
+  expect tab.texts(css(".numbers text")) == ["3", "2", "1"]
+  expect tab.count(css(".outline [transform='translate(100.0,-173.2)'] .bend-down")) == 1
+  expect tab.texts(css(".instruction")) == ["Feed these in order. The tip's bend goes in first."]
+
+  tab.click("Next shape")
+  expect tab.texts(css(".plan h3")) == ["Shape 1 of 3"] and tally(tab)[0] == "0"
+  tab.click("Rub out the sketch")
+  expect tab.count(css(".chalk")) == 0
+}
+
+test "a sketch follows the moves, goes when its parcel is hooked, and comes back on Undo" {
+  tab = open_muted()
+  open_level(tab, "Special Delivery")
+  tab.click("Parcel 1")
+  play(tab, "v")
+  expect tab.count(css(".steps .done")) == 2
+  expect tab.texts(css(".steps [aria-current]")) == ["Up"]
+  play(tab, "^")
+  expect tally(tab)[2] == "1 of 1" and tab.count(css(".chalk")) == 0
+  tab.click("Undo")
+  expect tab.count(css(".chalk")) == 1
+}
+
+test "a sketch warns when its bends can't be fed from here" {
+  tab = open_muted()
+  open_level(tab, "Tail Chaser")
+  play(tab, "---")
+  tab.click("The landing")
+  warning = "This shape can't be made from here. Try another, or Undo."
+  expect tab.texts(css(".instruction")) == [warning]
+  tab.click("Restart")
+  tab.click("Rub out the sketch")
+  tab.click("The landing")
+  expect tab.texts(css(".steps li")) == ["Straight", "Straight", "Down", "Up", "Straight"]
+  play(tab, "--v^-")
+  expect tab.texts(css(".instruction")) == ["The span is in this shape now."]
+}
+
+test "a sketch doesn't follow the player to another level" {
+  tab = open_muted()
+  tab.click("The landing")
+  expect tab.count(css(".chalk")) == 1
+  open_level(tab, "Mind the Mast")
+  expect tab.count(css(".chalk")) == 0
+}
+
+test "a sketch doesn't count on a win to get its bends past an obstacle" {
+  tab = open_muted()
+  open_level(tab, "Night Freight")
+  play(tab, "^vv--^^---^^-v")
+  tab.click("The landing")
+
+  // Feeding the rest of these would win the level part way, and the next bend would be refused.
+  order: List<Text> = ["Down", "Up", "Straight", "Straight", "Down", "Up"]
+  for _ in 0..20 {
+    if tab.texts(css(".steps li")) != order { tab.click("Next shape") }
+  }
+
+  expect tab.texts(css(".steps li")) == order
+  expect tab.texts(css(".instruction")) == ["It's blocked from here. Feed something else first."]
 }
 
 test "a shape that can't be made says so, until the move is undone" {
   tab = open_muted()
   play(tab, "v")
   tab.click("Parcel 1")
-  expect instruction(tab) == cannot_be_made
+  expect instruction_in(tab) == cannot_be_made
   tab.click("Undo")
-  expect instruction(tab) == "2 already in, and 2 to go."
+  expect instruction_in(tab) == "2 already in, and 2 to go."
 }
 
 test "a shape that can still be made is only blocked, even in a dead end" {
   tab = open_muted()
   play(tab, "v")
   tab.click("The landing")
-  expect instruction(tab) == blocked
+  expect instruction_in(tab) == blocked
   play(tab, "-^----")
-  expect instruction(tab) == "The span is in this shape now."
+  expect instruction_in(tab) == "The span is in this shape now."
   expect status(tab) == "There's no way across from here. Undo to back out."
 }
 
@@ -50,9 +124,9 @@ test "only a shape that can be fed straight away marks its next bend" {
   tab = open_muted()
   play(tab, "v")
   tab.click("Parcel 1")
-  expect instruction(tab) == cannot_be_made and tab.count(next_bend) == 0
+  expect instruction_in(tab) == cannot_be_made and tab.count(next_bend) == 0
   tab.click("The landing")
-  expect instruction(tab) == blocked and tab.count(next_bend) == 0
+  expect instruction_in(tab) == blocked and tab.count(next_bend) == 0
   tab.click("Undo")
   expect tab.texts(css(".steps li")) == ["Straight", "Straight", "Straight", "Straight"]
   expect tab.count(next_bend) == 1
@@ -121,7 +195,7 @@ test "a dead end and its sketch are left behind on opening another level" {
   expect tab.count(css(".instruction")) == 0
   expect status(tab) == "Hook 1 parcel with the tip, then reach the landing."
   tab.click("The landing")
-  expect instruction(tab) == blocked
+  expect instruction_in(tab) == blocked
 }
 
 // The sketched shape's bends, from the base to the tip.
@@ -154,7 +228,7 @@ test "after any walk, just the shapes that can't be made say so, and they come l
   var has_given_up = false
   tab.click(targets[Int(target_choice) % targets.size])
   loop {
-    gives_up = instruction(tab) == cannot_be_made
+    gives_up = instruction_in(tab) == cannot_be_made
     expect gives_up == not makeable.has(sketched_bends(tab))
     expect gives_up or not has_given_up
     has_given_up = gives_up
