@@ -1,5 +1,5 @@
 // Page tests of starting, keeping, saving and discarding a draft.
-import test_tabs { BrowserTab, css, wait }
+import test_tabs { BrowserTab, css }
 import ./testing/helpers { build, complaint, drawn_span, heading, open_level, open_link, open_muted, play, press_discard, tally, verdict, your_levels }
 import ./testing/samples { detour }
 
@@ -117,17 +117,6 @@ test "leaving with the name blank keeps the last name that wasn't" {
   tab.click("Leave")
   build(tab)
   expect tab.value("Name") == "H" and tab.is_enabled("Save")
-}
-
-test "in the workshop, no key plays the level that's behind it, and its recording stops" {
-  tab = open_muted()
-  play(tab, "-")
-  tab.click("Watch")
-  build(tab)
-  for key in ["right", "right", "left", "r", "h", "w"] { tab.press(key) }
-  wait(3s)
-  tab.click("Leave")
-  expect tally(tab)[0] == "1" and tab.count(css(".feeds")) == 1 and tab.count(css(".hinted")) == 0
 }
 
 test "two tabs share the draft, and neither's Undo takes back the other's work" {

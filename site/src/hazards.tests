@@ -1,5 +1,5 @@
 // Page tests that what stops the span is what a player sees, and is told of.
-import test_tabs { css }
+import test_tabs { css, role }
 import ./contact { Kind }
 import ./game { Game }
 import ./levels { levels }
@@ -63,4 +63,13 @@ test "a refusal names and marks each kind of obstacle" {
   for bend in moves { tab.click(bend.label) }
   expect status(tab).contains("is refused") and status(tab).ends_with(" {kind.name}.")
   expect tab.attribute(css(".contact"), "transform") == spot_of(contact).placed()
+}
+
+test "an airship, a rock and a lantern are drawn where the level has them" {
+  tab = open_muted()
+  open_level(tab, "Night Freight")
+  expect tab.attribute(role(:img, "An airship"), "transform") == "translate(200.0,-433.0)"
+  expect tab.attribute(role(:img, "A rock"), "transform") == "translate(350.0,86.6)"
+  open_level(tab, "Lamplighter")
+  expect tab.attribute(role(:img, "A lantern"), "transform") == "translate(250.0,-259.8)"
 }

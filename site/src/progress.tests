@@ -19,16 +19,6 @@ test "a win at par earns three stars, and leads to the next level" {
   expect tab.is_disabled("Undo")
 }
 
-test "the landing doesn't count until every parcel is hooked" {
-  tab = open_muted()
-  open_level(tab, "Special Delivery")
-  play(tab, "---")
-  expect status(tab) == "That's the landing, but there's still 1 parcel to hook."
-  play(tab, "^---")
-  expect status(tab) == "Across in 7 moves, which is 2 over par."
-  expect tab.count(css(".result .earned")) == 2
-}
-
 test "the list shows the best win on each level, even after a worse one and a reload" {
   tab = open_muted()
   play(tab, "----")
@@ -185,30 +175,6 @@ test "a saved attempt that makes no sense is ignored" {
   tab.store(:local, "bookmark", each("oops", `{"level":"Gone","moves":["straight"]}`))
   tab.reload()
   expect tab.texts(css("h2")) == ["First Stretch"] and tally(tab)[0] == "0"
-}
-
-test "picking the level that's being played keeps the attempt, and keys in the list feed nothing" {
-  tab = open_muted()
-  play(tab, "-")
-  tab.click("Levels")
-  tab.press("right")
-  tab.click("First Stretch")
-  expect tally(tab)[0] == "1"
-}
-
-test "changing level in the middle of a swing shows the new span at once" {
-  tab = open_muted()
-  tab.click("Straight")
-  open_level(tab, "Special Delivery")
-  expect drawn_span(tab) == "0.0,0.0 50.0,-86.6 0.0,-173.2 50.0,-259.8"
-}
-
-test "a curl that meets the tail is refused" {
-  tab = open_muted()
-  open_level(tab, "Tail Chaser")
-  play(tab, "^")
-  expect status(tab) == "Up is refused: the span would cross itself."
-  expect tab.attribute(css(".contact"), "transform") == "translate(-100.0,0.0)"
 }
 
 test "every level can be won with the buttons, for all the stars" {

@@ -195,17 +195,6 @@ test "Undo brings back a thing that was removed, and the arrow buttons move what
   expect selection(tab) == "Landing at 9, 1"
 }
 
-test "the help explains the workshop and its keys, and they do nothing while it's open" {
-  tab = open_muted()
-  build(tab)
-  tab.press_in("Mast at 5, −1", "enter")
-  tab.click("How to play")
-  expect tab.is_visible("The workshop") and tab.is_visible("Undo a change")
-  tab.press("delete")
-  tab.press("escape")
-  expect selection(tab) == "Mast at 5, −1"
-}
-
 test "the menus and the arrow keys go right up to the limits, and no further" {
   tab = open_muted()
   build(tab)

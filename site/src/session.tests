@@ -1,4 +1,4 @@
-// Compares the page with a plain model, after any mix of the things that a player can do.
+// Page tests of feeding, Undo and Restart.
 import random
 import test_tabs { BrowserTab, css, wait }
 import ./contact { Contact }
@@ -7,9 +7,108 @@ import ./levels { levels }
 import ./solver { shortest_finish }
 import ./span { Bend }
 import ./spot { spot_of }
-import ./testing/helpers { marks, open_level, open_muted, status, tally }
+import ./testing/helpers {
+  drawn_span, has_bead, marks, open_level, open_muted, play, status, tally,
+}
 
 with test_tabs
+
+test "the page opens on the first level, with its span curled" {
+  tab = open_muted()
+  expect tab.texts(css("h2")) == ["First Stretch"]
+  expect tally(tab) == ["0", "4", "0 of 1"]
+  expect drawn_span(tab) == "0.0,0.0 50.0,-86.6 0.0,-173.2 50.0,-259.8 150.0,-259.8"
+  expect status(tab) == "Hook 1 parcel with the tip, then reach the landing."
+}
+
+test "a move passes each bead one hinge outward, and redraws the span" {
+  tab = open_muted()
+  play(tab, "-")
+  expect drawn_span(tab) == "0.0,0.0 100.0,0.0 150.0,-86.6 100.0,-173.2 150.0,-259.8"
+  expect tab.count(css(".caterpillar .bead")) == 4
+  expect has_bead(tab, "straight", "0.0,0.0") and has_bead(tab, "up", "100.0,0.0")
+  expect has_bead(tab, "up", "150.0,-86.6") and has_bead(tab, "down", "100.0,-173.2")
+  expect tally(tab) == ["1", "4", "0 of 1"]
+}
+
+test "the tip hooks a parcel" {
+  tab = open_muted()
+  play(tab, "--")
+  expect tally(tab) == ["2", "4", "1 of 1"]
+  expect status(tab) == "That's all the parcels. Now rest the tip on the landing."
+}
+
+test "a refused move is explained and marked, and isn't counted" {
+  tab = open_muted()
+  play(tab, "---")
+  before = drawn_span(tab)
+  play(tab, "v")
+  expect status(tab) == "Down is refused: the span would hit the water."
+  expect drawn_span(tab) == before and tally(tab)[0] == "3"
+  expect tab.attribute(css(".contact"), "transform") == "translate(150.0,259.8)"
+  expect tab.attribute(css(".refused-shape"), "points")
+    == "0.0,0.0 50.0,86.6 100.0,173.2 150.0,259.8 200.0,346.4"
+
+  play(tab, "^")
+  expect status(tab) == "Up is refused: the span would hit the wire."
+  expect tab.attribute(css(".contact"), "transform") == "translate(200.0,-346.4)"
+
+  play(tab, "-")
+  expect tab.count(css(".contact")) == 0 and tab.count(css(".refused-shape")) == 0
+}
+
+test "a curl that meets the tail is refused" {
+  tab = open_muted()
+  open_level(tab, "Tail Chaser")
+  play(tab, "^")
+  expect status(tab) == "Up is refused: the span would cross itself."
+  expect tab.attribute(css(".contact"), "transform") == "translate(-100.0,0.0)"
+}
+
+test "the landing doesn't count until every parcel is hooked" {
+  tab = open_muted()
+  open_level(tab, "Special Delivery")
+  play(tab, "---")
+  expect status(tab) == "That's the landing, but there's still 1 parcel to hook."
+  play(tab, "^---")
+  expect status(tab) == "Across in 7 moves, which is 2 over par."
+  expect tab.count(css(".result .earned")) == 2
+}
+
+test "Undo takes back a move, and the parcel that it hooked" {
+  tab = open_muted()
+  expect tab.is_disabled("Undo")
+  play(tab, "-")
+  after_one = drawn_span(tab)
+  play(tab, "-")
+  tab.click("Undo")
+  wait(1s)
+  expect drawn_span(tab) == after_one and tally(tab) == ["1", "4", "0 of 1"]
+  expect tab.count(css(".collected")) == 0
+}
+
+test "a refused move isn't a step to undo, and Undo clears its mark" {
+  tab = open_muted()
+  play(tab, "---v")
+  tab.click("Undo")
+  expect tally(tab)[0] == "2" and tab.count(css(".contact")) == 0
+}
+
+test "Restart can be undone, even if it's pressed twice" {
+  tab = open_muted()
+  start = drawn_span(tab)
+  play(tab, "---")
+  reached = drawn_span(tab)
+  tab.click("Restart")
+  tab.press("r")
+  wait(1s)
+  expect drawn_span(tab) == start and tally(tab) == ["0", "4", "0 of 1"]
+  tab.click("Undo")
+  wait(1s)
+  expect drawn_span(tab) == reached and tally(tab) == ["3", "4", "1 of 1"]
+}
+
+// The rest compares the page with a plain model, after any mix of the things that a player can do.
 
 // `finish` plays on to a win, which moves at random seldom reach.
 type Step = feed(Bend) | finish | hint | undo | restart | pick | watch | reload | open(Int)
@@ -59,8 +158,8 @@ fn Model.feed(edit self, bend: Bend) -> Contact? {
 fn Model.reload(edit self) { @take_up(@index, copy @game.moves) }
 
 fn Model.open(edit self, index: Int) {
-  game = copy @left.get(index) else start_of(index)
-  @take_up(index, if game.is_won() { [] } else { game.moves })
+  last = copy @left.get(index) else start_of(index)
+  @take_up(index, if last.is_won() { [] } else { last.moves })
 }
 
 fn Model.take_up(edit self, index: Int, moves: [Bend]) {
@@ -84,16 +183,16 @@ table key_of(bend: Bend) -> Str {
 }
 
 fn expect_same(tab: BrowserTab, model: Model) {
-  (level, game) = (levels[model.index], model.game)
-  hooked = "{level.parcels.size - game.waiting.size} of {level.parcels.size}"
-  hinges = game.span.bends.map(bend => bend.label).join(", ")
-  expect tab.texts(css("h2")) == [level.name]
-  expect tally(tab) == ["{game.moves.size}", "{level.recording.size}", hooked]
+  (course, played) = (levels[model.index], model.game)
+  hooked = "{course.parcels.size - played.waiting.size} of {course.parcels.size}"
+  hinges = played.span.bends.map(bend => bend.label).join(", ")
+  expect tab.texts(css("h2")) == [course.name]
+  expect tally(tab) == ["{played.moves.size}", "{course.recording.size}", hooked]
   expect tab.attribute(css(".stage"), "aria-label")
     == "The bridge. From the base, its hinges are: {hinges}"
   expect tab.is_disabled("Undo") == model.earlier.is_empty()
-  expect (tab.count(css(".result")) == 1) == game.is_won()
-  expect (tab.count(css(".chalk")) == 1) == (model.has_sketch and not game.is_won())
+  expect (tab.count(css(".result")) == 1) == played.is_won()
+  expect (tab.count(css(".chalk")) == 1) == (model.has_sketch and not played.is_won())
 }
 
 test "whatever a player does, the page shows the right game, marks and records" {
