@@ -7,7 +7,9 @@ import ./playable { built_in }
 import ./shapes { Prospect }
 import ./span { Bend }
 import ./testing/devices { expect_on_screen, open_each_device }
-import ./testing/helpers { build, go_back, link_to, open_level, open_muted, play, tally, your_levels }
+import ./testing/helpers {
+  build, go_back, link_to, open_level, open_muted, play, tally, your_levels,
+}
 
 with test_tabs
 
@@ -161,9 +163,11 @@ test "a small window has a picture, and a level can be won, tried and saved in i
 type Screen = sketch | win | recording | trying | workshop
 
 fn open_screen(screen: Screen) -> BrowserTab {
-  tab = open_each_device(
-    address: link_to(Proposal { ..design_of(levels[14]), name: "W".repeat(30) })
-  ).tab
+  tab = open_each_device(address: link_to(Proposal {
+    ..design_of(levels[14]),
+    name: "W".repeat(30),
+  })).tab
+
   tab.set_reduced_motion(true)
   tab.set_frame_rate(4)
   match screen {

@@ -1,11 +1,5 @@
 // Page tests of the keys.
 import test_tabs { css, wait }
-import ./attempt { Attempt }
-import ./design { Proposal, design_of }
-import ./levels { levels }
-import ./playable { built_in }
-import ./shapes { Prospect }
-import ./span { Bend }
 import ./testing/helpers { build, drawn_span, open_muted, play, tally }
 
 with test_tabs

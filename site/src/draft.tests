@@ -1,6 +1,9 @@
 // Page tests of starting, keeping, saving and discarding a draft.
 import test_tabs { BrowserTab, css }
-import ./testing/helpers { build, complaint, drawn_span, heading, open_level, open_link, open_muted, play, press_discard, tally, verdict, your_levels }
+import ./testing/helpers {
+  build, complaint, drawn_span, heading, open_level, open_link, open_muted, play, press_discard,
+  tally, verdict, your_levels,
+}
 import ./testing/samples { detour }
 
 with test_tabs

@@ -1,7 +1,5 @@
 // Page tests of what happens while the span swings.
-import random
 import test_tabs { wait }
-import ./levels { levels }
 import ./testing/helpers { drawn_span, open_level, open_muted, tally }
 
 with test_tabs

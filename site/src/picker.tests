@@ -1,7 +1,5 @@
 // Page tests of the list of levels.
-import random
 import test_tabs
-import ./levels { levels }
 import ./testing/helpers { open_muted, play, tally }
 
 with test_tabs

@@ -2,7 +2,10 @@
 import json
 import random
 import test_tabs { BrowserTab, css }
-import ./testing/helpers { add_at, build, build_detour, go_back, heading, open_level, open_link, open_muted, pieces, play, press_delete, press_discard, question, save_as, tally, verdict, your_levels }
+import ./testing/helpers {
+  add_at, build, build_detour, go_back, heading, open_level, open_link, open_muted, pieces, play,
+  press_delete, press_discard, question, save_as, tally, verdict, your_levels,
+}
 import ./testing/samples { detour, first_stretch_with }
 import ./testing/saved { stored, while_away }
 

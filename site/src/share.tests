@@ -2,7 +2,10 @@
 import test_tabs { BrowserTab, css, open_blank_tab }
 import ./design { Proposal }
 import ./levels { levels }
-import ./testing/helpers { build, copy_link, heading, link_to, open_level, open_link, open_muted, play, press_delete, tally, your_levels }
+import ./testing/helpers {
+  build, copy_link, heading, link_to, open_level, open_link, open_muted, play, press_delete, tally,
+  your_levels,
+}
 import ./testing/samples { detour, first_stretch_with, thing }
 import ./testing/saved { each_form, open_with, store_levels, stored }
 

@@ -1,6 +1,9 @@
 // Page tests of building a level, and playing what was built.
 import test_tabs { BrowserTab, css, role, wait }
-import ./testing/helpers { add_at, build, complaint, heading, marks, open_level, open_muted, pieces, play, save_as, selection, status, steer, tally, verdict, your_levels }
+import ./testing/helpers {
+  add_at, build, complaint, heading, open_level, open_muted, pieces, play, save_as, selection,
+  status, steer, tally, verdict,
+}
 
 with test_tabs
 
@@ -98,34 +101,6 @@ test "a draft survives a reload, and a parcel under the tip is hooked only by a 
   expect tab.is_visible("The span starts in this shape, but only a move hooks it.")
   play(tab, "-")
   expect tally(tab)[2] == "1 of 2"
-}
-
-test "your levels are told apart by their layouts, and not their names" {
-  tab = open_muted()
-  build(tab)
-  add_at(tab, "parcel", -1, 3)
-  save_as(tab, "Humpback")
-  play(tab, "-^")
-  expect marks(tab) == ["16: 2 moves in"]
-  tab.click("Levels")
-  tab.click(css(".tile:has(#score-3)"))
-  expect tally(tab)[..2] == ["0", "8"]
-
-  tab.click("Levels")
-  tab.click(css(".own .tile"))
-  build(tab)
-  tab.press_in("Parcel at 4, 2", "delete")
-  add_at(tab, "parcel", 4, 2)
-  tab.type("Sky", "Night")
-  save_as(tab, "Detour")
-  expect your_levels(tab) == ["Detour | Par 7 | 2 moves in"] and tally(tab)[0] == "2"
-  expect heading(tab) == "Detour" and tab.count(css(".stage.night")) == 1
-
-  build(tab)
-  add_at(tab, "parcel", 0, 2)
-  tab.click("Save")
-  expect tally(tab)[..2] == ["0", "8"]
-  expect your_levels(tab) == ["Detour | Par 7 | 2 moves in", "Detour | Par 8"]
 }
 
 fn tab_to(tab: BrowserTab, target: Str) {

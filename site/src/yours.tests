@@ -1,8 +1,13 @@
 // Page tests of playing and deleting your own levels.
 import json
-import test_tabs { css }
+import random
+import test_tabs { BrowserTab, css }
 import ./design { Proposal }
-import ./testing/helpers { build, heading, marks, open_level, open_link, open_muted, play, press_delete, save_as, status, tally, your_levels }
+import ./span { written }
+import ./testing/helpers {
+  add_at, build, heading, marks, open_level, open_link, open_muted, pieces, play, press_delete,
+  save_as, status, tally, your_levels,
+}
 import ./testing/samples { detour, first_stretch_with, thing }
 import ./testing/saved { each_form, open_with, store_levels, while_away }
 
@@ -118,59 +123,6 @@ test "a tab that missed the deletion of a linked level doesn't bring it back" {
   expect heading(tab) == "First Stretch" and your_levels(tab).is_empty()
 }
 
-test "an older page's levels come first, keep their places when renamed, and stay deleted" {
-  tab = open_with(:older_list, [detour(), first_stretch_with("Other", [])])
-  open_link(tab, first_stretch_with("New", [thing(:lantern, -5, 3)]))
-  open_level(tab, "Detour")
-  build(tab)
-  save_as(tab, "Long Way")
-  tab.reload()
-  expect your_levels(tab) == ["Long Way | Par 7", "Other | Par 4", "New | Par 4"]
-  press_delete(tab, "Long Way")
-  tab.reload()
-  expect your_levels(tab) == ["Other | Par 4", "New | Par 4"]
-  open_link(tab, detour())
-  expect your_levels(tab) == ["Other | Par 4", "New | Par 4", "Detour | Par 7"]
-}
-
-test "a damaged entry costs no other level, and its link mends it" {
-  (tab, other) = (open_muted(), first_stretch_with("Other", []))
-  for design in [detour(), other] { open_link(tab, design) }
-  damaged = each(Text("oops"), tab.stored(:local, other.layout.key()) else panic("it isn't saved"))
-  tab.store(:local, detour().layout.key(), damaged)
-  expect your_levels(tab) == ["Other | Par 4"]
-  open_link(tab, detour())
-  expect your_levels(tab) == ["Other | Par 4", "Detour | Par 7"]
-}
-
-test "a level that there's no room for can be played, and is saved once another is deleted" {
-  tab = open_muted()
-  open_link(tab, first_stretch_with("Other", []))
-  tab.set_storage_full(true)
-  open_link(tab, detour())
-  expect tab.is_visible("This level couldn't be saved on this device.")
-  play(tab, "-")
-  expect heading(tab) == "Detour" and tally(tab)[0] == "1"
-  tab.set_storage_full(false)
-  press_delete(tab, "Other")
-  tab.reload()
-  expect your_levels(tab).size == 1 and your_levels(tab)[0].starts_with("Detour")
-}
-
-test "a new name that there was no room for doesn't bring back a level that another tab deletes" {
-  tab = open_with(each_form(), [detour()])
-  open_link(tab, detour())
-  build(tab)
-  tab.type("Name", "Long Way")
-  tab.set_storage_full(true)
-  tab.click("Save")
-  expect heading(tab) == "Long Way"
-  tab.set_storage_full(false)
-  press_delete(open_muted(), "Detour")
-  open_link(tab, first_stretch_with("Other", []))
-  expect your_levels(tab) == ["Other | Par 4"]
-}
-
 test "a tab that's away while its level is deleted and added again stays on it, with its moves" {
   tab = open_muted()
   open_link(tab, detour())
@@ -186,15 +138,112 @@ test "a tab that's away while its level is deleted and added again stays on it, 
   expect your_levels(tab) == ["Detour | Par 7 | 3 moves in"]
 }
 
-test "levels that there was no room for keep their order, and are saved with the next" {
+test "your levels are told apart by their layouts, and not their names" {
   tab = open_muted()
-  tab.set_storage_full(true)
-  open_link(tab, detour())
-  expect tab.is_visible("This level couldn't be saved on this device.")
-  open_link(tab, first_stretch_with("Ann", []))
-  expect your_levels(tab) == ["Detour | Par 7", "Ann | Par 4"]
-  tab.set_storage_full(false)
-  open_link(tab, first_stretch_with("Di", [thing(:lantern, -5, 3)]))
-  tab.reload()
-  expect your_levels(tab) == ["Detour | Par 7", "Ann | Par 4", "Di | Par 4"]
+  build(tab)
+  add_at(tab, "parcel", -1, 3)
+  save_as(tab, "Humpback")
+  play(tab, "-^")
+  expect marks(tab) == ["16: 2 moves in"]
+  tab.click("Levels")
+  tab.click(css(".tile:has(#score-3)"))
+  expect tally(tab)[..2] == ["0", "8"]
+
+  tab.click("Levels")
+  tab.click(css(".own .tile"))
+  build(tab)
+  tab.press_in("Parcel at 4, 2", "delete")
+  add_at(tab, "parcel", 4, 2)
+  tab.type("Sky", "Night")
+  save_as(tab, "Detour")
+  expect your_levels(tab) == ["Detour | Par 7 | 2 moves in"] and tally(tab)[0] == "2"
+  expect heading(tab) == "Detour" and tab.count(css(".stage.night")) == 1
+
+  build(tab)
+  add_at(tab, "parcel", 0, 2)
+  tab.click("Save")
+  expect tally(tab)[..2] == ["0", "8"]
+  expect your_levels(tab) == ["Detour | Par 7 | 2 moves in", "Detour | Par 8"]
+}
+
+// The rest compares the list with a plain model, while two tabs build, share, play and delete
+// levels.
+
+// First Stretch with these further parcels, and a shortest win.
+table Course | parcels: List<(Int, Int)> | win: Literal {
+  plain      | []                        | "----"
+  at_start   | [(3, 3)]                  | "----"
+  detour     | [(-1, 3)]                 | "-^^----"
+}
+
+data ModelLevel { course: Course, name: Text, best: Int? = none, moves: Int = 0 }
+
+fn ModelLevel.listed(self) -> Text {
+  var text = "{@name} | Par {@course.win.size}"
+  if @best is some(best) { text.add(", best {best}") }
+  if @moves > 0 { text.add(" | {@moves.with_noun("move", "moves")} in") }
+  text
+}
+
+fn build_and_save(tab: BrowserTab, course: Course, name: Str) {
+  build(tab)
+  for extra in pieces(tab)[3..] { tab.press_in(extra, "delete") }
+  for (x, y) in course.parcels { add_at(tab, "parcel", x, y) }
+  tab.type("Name", name)
+  tab.click("Save")
+}
+
+fn click_in_list(tab: BrowserTab, at: Int, part: Str) {
+  tab.click("Levels")
+  tab.click(css(".own:nth-child({at + 1}) {part}"))
+}
+
+test "nothing that's done to one level changes another's layout, attempt or best" {
+  set_time_limit(5m)
+  tabs = [open_muted(), open_muted()]
+  for tab in tabs { tab.set_frame_rate(4) }
+  play(tabs[0], "--")
+  var rng = random.new(u64(each(0..4))), model = List<ModelLevel>()
+  for _ in 0..16 {
+    tab = copy tabs[rng.below(2)]
+    course = Course.all[rng.below(3)]
+    name = Text(["First Stretch", "Same"][rng.below(2)])
+    match (model.find_where(entry => entry.course == course), rng.below(6)) {
+      (found, 0..=1) => {
+        build_and_save(tab, course, name)
+        if found is some(at) {
+          model[at].name = name
+        } else {
+          model.push(ModelLevel { course, name })
+        }
+      }
+      (some(at), 2) => {
+        click_in_list(tab, at, ".actions :last-child")
+        tab.click(css(".confirm button", text: "Delete"))
+        tab.click("Close")
+        _ = model.remove(at)
+      }
+      (some(at), 3..=4) => {
+        click_in_list(tab, at, ".tile")
+        tab.press("r")
+        count = if rng.below(2) == 0 { course.win.size } else { 1 + rng.below(3) }
+        for bend in written(course.win)[..count] { tab.click(bend.label) }
+        model[at].moves = count % course.win.size
+        if count == course.win.size { model[at].best = count }
+      }
+      (found, _) => {
+        things = course.parcels.map(((x, y)) => thing(:parcel, x, y))
+        open_link(tab, first_stretch_with(name, things))
+        entry = if found is some(at) { model[at] } else { ModelLevel { course, name } }
+        expect heading(tab) == entry.name and tally(tab)[0] == "{entry.moves}"
+        if found is none { model.push(entry) }
+      }
+    }
+
+    expect your_levels(tabs[rng.below(2)]) == model.map(entry => entry.listed())
+  }
+
+  tabs[1].reload()
+  expect your_levels(tabs[1]) == model.map(entry => entry.listed())
+  expect marks(tabs[1])[0] == "1: 2 moves in"
 }

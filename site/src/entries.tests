@@ -1,10 +1,13 @@
-// Page tests of links that are opened at the same moment.
+// Page tests of each level's own entry: links that load at the same moment, damage, and no room.
 import random
 import test_tabs { BrowserTab, open_blank_tab }
 import ./design { Design, Proposal }
-import ./testing/helpers { build, heading, open_level, open_link, open_muted, press_delete, save_as, your_levels }
-import ./testing/samples { first_stretch_with, thing }
-import ./testing/saved { Stored, open_with, pass_on, stored }
+import ./testing/helpers {
+  build, heading, open_level, open_link, open_muted, play, press_delete, save_as, tally,
+  your_levels,
+}
+import ./testing/samples { detour, first_stretch_with, thing }
+import ./testing/saved { Stored, each_form, open_with, pass_on, stored }
 
 with test_tabs
 
@@ -98,4 +101,55 @@ test "a level stays, in its place, until it's deleted, whatever links load at th
     earlier = listed.map(name => name.replace("+", "")).filter(name => kept.has(name))
     expect kept[..earlier.size] == earlier
   }
+}
+
+test "a damaged entry costs no other level, and its link mends it" {
+  (tab, other) = (open_muted(), first_stretch_with("Other", []))
+  for design in [detour(), other] { open_link(tab, design) }
+  damaged = each(Text("oops"), tab.stored(:local, other.layout.key()) else panic("it isn't saved"))
+  tab.store(:local, detour().layout.key(), damaged)
+  expect your_levels(tab) == ["Other | Par 4"]
+  open_link(tab, detour())
+  expect your_levels(tab) == ["Other | Par 4", "Detour | Par 7"]
+}
+
+test "a level that there's no room for can be played, and is saved once another is deleted" {
+  tab = open_muted()
+  open_link(tab, first_stretch_with("Other", []))
+  tab.set_storage_full(true)
+  open_link(tab, detour())
+  expect tab.is_visible("This level couldn't be saved on this device.")
+  play(tab, "-")
+  expect heading(tab) == "Detour" and tally(tab)[0] == "1"
+  tab.set_storage_full(false)
+  press_delete(tab, "Other")
+  tab.reload()
+  expect your_levels(tab).size == 1 and your_levels(tab)[0].starts_with("Detour")
+}
+
+test "a new name that there was no room for doesn't bring back a level that another tab deletes" {
+  tab = open_with(each_form(), [detour()])
+  open_link(tab, detour())
+  build(tab)
+  tab.type("Name", "Long Way")
+  tab.set_storage_full(true)
+  tab.click("Save")
+  expect heading(tab) == "Long Way"
+  tab.set_storage_full(false)
+  press_delete(open_muted(), "Detour")
+  open_link(tab, first_stretch_with("Other", []))
+  expect your_levels(tab) == ["Other | Par 4"]
+}
+
+test "levels that there was no room for keep their order, and are saved with the next" {
+  tab = open_muted()
+  tab.set_storage_full(true)
+  open_link(tab, detour())
+  expect tab.is_visible("This level couldn't be saved on this device.")
+  open_link(tab, first_stretch_with("Ann", []))
+  expect your_levels(tab) == ["Detour | Par 7", "Ann | Par 4"]
+  tab.set_storage_full(false)
+  open_link(tab, first_stretch_with("Di", [thing(:lantern, -5, 3)]))
+  tab.reload()
+  expect your_levels(tab) == ["Detour | Par 7", "Ann | Par 4", "Di | Par 4"]
 }

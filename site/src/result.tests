@@ -1,11 +1,40 @@
-// Page tests that a press never lands on a control that it wasn't meant for.
+// Page tests of a win, and that its button never takes a press or the focus from another control.
 import random
 import test_tabs { BrowserTab, css, role, wait }
+import ./levels { levels }
 import ./spot { Spot }
 import ./testing/devices { open_device }
-import ./testing/helpers { build, open_muted, play, tally }
+import ./testing/helpers { build, drawn_span, open_muted, play, status, tally }
 
 with test_tabs
+
+test "a win at par earns three stars, and leads to the next level" {
+  tab = open_muted()
+  play(tab, "----")
+  expect status(tab) == "Across in 4 moves. It can't be done in fewer!"
+  expect tab.count(css(".result .earned")) == 3 and tab.is_focused("Next level")
+  tab.press("up")
+  expect tally(tab)[0] == "4"
+
+  tab.click("Next level")
+  expect tab.texts(css("h2")) == ["Special Delivery"] and tally(tab) == ["0", "5", "0 of 1"]
+  expect drawn_span(tab) == "0.0,0.0 50.0,-86.6 0.0,-173.2 50.0,-259.8"
+  expect tab.is_disabled("Undo")
+}
+
+test "every level can be won with the buttons, for all the stars" {
+  set_time_limit(5m)
+  tab = open_muted()
+  tab.set_frame_rate(4)
+  for index, level in levels {
+    if index > 0 { tab.click("Next level") }
+    for bend in level.recording { tab.click(bend.label) }
+    wait(1s)
+  }
+
+  tab.click("See all levels")
+  expect tab.texts(css(".total")) == ["45 of 45 stars"]
+}
 
 test "Enter on Undo goes back through a win, and stays on the level" {
   set_time_limit(120s)
