@@ -1,4 +1,6 @@
+import ./levels { levels }
 import ./span { base, written }
+import ./testing/model { all_shapes, collides, trace_span }
 
 fn mast(x: Int, top: Int) -> Obstacle {
   Obstacle { kind: :mast, left: x, right: x, bottom: -3, top }
@@ -29,4 +31,13 @@ test "a span that curls back onto one of its joints touches itself" {
   expect touched_at("^^^^^", []) == some((-2, 0))
   expect first_contact(Span(written("-^^^^^")), []) == Contact { at: base, culprit: :itself }
   expect touched_at("--vvvvv", []) == some((2, 0))
+}
+
+test "on every level, every shape touches something just when the model says so" {
+  level = levels[each(0..levels.size)]
+  obstacles = level.obstacles()
+  for bends in all_shapes(level.start.size) {
+    touches = first_contact(Span(bends), obstacles) is not none
+    expect touches == collides(trace_span(bends), level)
+  }
 }

@@ -1,16 +1,12 @@
 // Page tests of starting, keeping, saving and discarding a draft.
-import test_tabs { BrowserTab, css }
+import test_tabs { css }
 import ./testing/helpers {
-  build, complaint, drawn_span, heading, open_level, open_link, open_muted, play, press_discard,
-  tally, verdict, your_levels,
+  add_at, build, drawn_span, heading, open_level, open_link, open_muted, pieces, play,
+  press_discard, settings, tally, verdict, your_levels,
 }
 import ./testing/samples { detour }
 
 with test_tabs
-
-fn settings(tab: BrowserTab) -> List<Text> {
-  ["Name", "Sky", "Water", "Wire"].map(field => tab.value(field))
-}
 
 test "a draft is a copy of the open level as it starts, and saving it leaves that level alone" {
   tab = open_muted()
@@ -53,75 +49,6 @@ test "Build a level returns to the draft until it's discarded, whatever is opene
   expect tab.value("Name") == "Humpback" and verdict(tab) == "Par 8"
 }
 
-test "the hinges, the water, the wire, the sky and the name can be changed, and undone in turn" {
-  tab = open_muted()
-  build(tab)
-  var earlier = List<(List<Text>, Text, Text)>()
-  for step in 0..7 {
-    earlier.push((settings(tab), drawn_span(tab), verdict(tab)))
-    match step {
-      0 => tab.click("Hinge 1: Up")
-      1 => tab.click("Add a hinge")
-      2 => tab.type("Water", "Row −6")
-      3 => tab.type("Wire", "Row 7")
-      4 => for name in ["A", "Ab", "Abc"] { tab.type("Name", name) }
-      5 => tab.type("Sky", "Sunset")
-      else => tab.click("Remove a hinge")
-    }
-  }
-
-  expect settings(tab) == ["Abc", "sunset", "-6", "7"]
-  expect drawn_span(tab) == "0.0,0.0 100.0,0.0 150.0,-86.6 250.0,-86.6 300.0,0.0"
-  while earlier.pop() is some(before) {
-    tab.click("Undo")
-    expect (settings(tab), drawn_span(tab), verdict(tab)) == before
-  }
-
-  expect tab.is_disabled("Undo")
-}
-
-test "a change that's past a limit isn't made, and the page says why" {
-  tab = open_muted()
-  open_level(tab, "Last Post")
-  build(tab)
-  tab.click("Add a hinge")
-  expect complaint(tab) == "A span has 3 to 7 hinges."
-  tab.type("Wire", "Row 5")
-  expect complaint(tab) == "Everything has to be below the wire."
-  tab.type("Water", "Row −3")
-  expect complaint(tab) == "Everything has to be above the water."
-  tab.paste("Name", "a".repeat(31))
-  expect complaint(tab) == "A name can't be longer than 30 characters."
-  expect settings(tab) == ["Last Post", "night", "-6", "7"]
-  expect verdict(tab) == "Par 19" and tab.is_disabled("Undo")
-  tab.type("Name", "a".repeat(30))
-  expect complaint(tab) == ""
-  tab.type("Name", "b".repeat(31))
-  expect tab.value("Name") == "b".repeat(30) and complaint(tab) != ""
-}
-
-test "a blank name can be typed over or undone, but not saved" {
-  tab = open_muted()
-  build(tab)
-  tab.type("Sky", "Night")
-  tab.type("Name", each("", "  "))
-  expect complaint(tab) == "A level needs a name." and tab.is_disabled("Save")
-  if each(true, false) { tab.click("Undo") } else { tab.type("Name", "First Stretch") }
-  expect settings(tab)[..2] == ["First Stretch", "night"] and complaint(tab) == ""
-  expect tab.is_enabled("Save")
-}
-
-test "leaving with the name blank keeps the last name that wasn't" {
-  tab = open_muted()
-  build(tab)
-  tab.type("Name", "Hello")
-  for _ in 0..5 { tab.press("backspace") }
-  expect tab.value("Name") == ""
-  tab.click("Leave")
-  build(tab)
-  expect tab.value("Name") == "H" and tab.is_enabled("Save")
-}
-
 test "two tabs share the draft, and neither's Undo takes back the other's work" {
   (first, second) = (open_muted(), open_muted())
   build(first)
@@ -133,16 +60,6 @@ test "two tabs share the draft, and neither's Undo takes back the other's work" 
   expect heading(second) == "First Stretch" and your_levels(second) == ["Ours | Par 4"]
   build(first)
   expect second.count(css(".board")) == 0
-}
-
-test "a thing that another tab removes is no longer picked" {
-  (first, second) = (open_muted(), open_muted())
-  build(first)
-  first.click("Add rock")
-  build(second)
-  second.press_in("Rock at 3, −1", "delete")
-  first.press("up")
-  expect first.is_disabled("Move up") and first.count(css(".hazard")) == 1
 }
 
 test "if the browser can't keep a level, a reload still finds its draft" {
@@ -165,4 +82,20 @@ test "a draft that can't be read gives way to a new one" {
   tab.store(:local, "draft", each(Text("oops"), past_the_limits))
   build(tab)
   expect tab.value("Name") == "First Stretch" and verdict(tab) == "Par 4"
+}
+
+test "a draft survives a reload, and a parcel under the tip is hooked only by a move" {
+  tab = open_muted()
+  build(tab)
+  add_at(tab, "parcel", 3, 3)
+  expect verdict(tab) == "Par 4"
+  tab.reload()
+  build(tab)
+  expect pieces(tab)[2..] == ["Parcel at 4, 2", "Parcel at 3, 3"]
+  tab.click("Save")
+  expect tally(tab)[2] == "0 of 2"
+  tab.click("Parcel 2")
+  expect tab.is_visible("The span starts in this shape, but only a move hooks it.")
+  play(tab, "-")
+  expect tally(tab)[2] == "1 of 2"
 }

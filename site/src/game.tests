@@ -1,4 +1,6 @@
+import ./levels { levels }
 import ./span { written }
+import ./testing/model { collides, is_at, trace_span }
 
 // Three segments, a parcel at (4, 2) and a mast that reaches up to (4, -1).
 const creek = Level {
@@ -53,3 +55,28 @@ expect not completes(creek, written("--^--"))
 expect not completes(creek, written("--^----"))
 expect not completes(creek, written("---v^---"))
 expect Game.start(Level { ..creek, start: written("v--") }) is none
+
+test "any moves on any level go as the model says" (choice: u8, moves: List<Bend>) {
+  level = levels[Int(choice) % levels.size]
+  var game = Game.start(level) else panic("the level can't start")
+  var bends = copy level.start, waiting = copy level.parcels
+  for bend in moves {
+    var tried = copy bends
+    _ = tried.pop()
+    tried.insert(0, bend)
+    places = trace_span(tried)
+    if collides(places, level) {
+      expect game.feed(bend) is :refused(_)
+    } else {
+      expect game.feed(bend) == :moved
+      bends = tried
+      tip = places[places.size - 1]
+      waiting.retain(parcel => not is_at(tip, F64(parcel.x), F64(parcel.y)))
+      is_across = is_at(tip, F64(level.landing.x), F64(level.landing.y))
+      expect game.is_won() == (is_across and waiting.is_empty())
+    }
+
+    expect game.span.bends == bends and game.waiting == waiting
+    if game.is_won() { return }
+  }
+}

@@ -1,4 +1,4 @@
-// Whatever came before it, a key in the workshop acts on the thing that the page shows it would.
+// Page tests that a key in the workshop acts on the thing that the page shows it would.
 import random
 import test_tabs { BrowserTab, css }
 import ./testing/devices { open_each_device }
@@ -69,4 +69,14 @@ test "a key acts on the thing that's picked or was tabbed to, and on nothing if 
 
     expect_key_to_reach_only(tab, meant, ["delete", "delete", "up", "left"][rng.below(4)])
   }
+}
+
+test "a thing that another tab removes is no longer picked" {
+  (first, second) = (open_muted(), open_muted())
+  build(first)
+  first.click("Add rock")
+  build(second)
+  second.press_in("Rock at 3, −1", "delete")
+  first.press("up")
+  expect first.is_disabled("Move up") and first.count(css(".hazard")) == 1
 }

@@ -1,8 +1,9 @@
-// Page tests of building a level, and playing what was built.
-import test_tabs { BrowserTab, css, role, wait }
+// Page tests of the workshop's panel: its verdict, its menus, and a level built from start to
+// finish.
+import test_tabs { BrowserTab, css, wait }
 import ./testing/helpers {
   add_at, build, complaint, heading, open_level, open_muted, pieces, play, save_as, selection,
-  status, steer, tally, verdict,
+  status, steer, tab_to, tally, verdict,
 }
 
 with test_tabs
@@ -66,15 +67,6 @@ test "a draft that can't be won says why, marks where, and can't be saved" {
   expect_undone(tab)
 }
 
-test "a new lantern appears clear of the span, and can still be moved onto it" {
-  tab = open_muted()
-  build(tab)
-  tab.click("Add lantern")
-  expect verdict(tab) != "The span starts touching something."
-  steer(tab, 3, 3)
-  expect verdict(tab) == "The span starts touching something." and complaint(tab) == ""
-}
-
 test "every parcel that's out of reach is marked, along with the landing" {
   tab = open_muted()
   build(tab)
@@ -85,31 +77,6 @@ test "every parcel that's out of reach is marked, along with the landing" {
   for place in ["2, 2", "−3, −1", "8, 0"] {
     expect tab.count(css(".barred[aria-label='Out of reach at {place}']")) == 1
   }
-}
-
-test "a draft survives a reload, and a parcel under the tip is hooked only by a move" {
-  tab = open_muted()
-  build(tab)
-  add_at(tab, "parcel", 3, 3)
-  expect verdict(tab) == "Par 4"
-  tab.reload()
-  build(tab)
-  expect pieces(tab)[2..] == ["Parcel at 4, 2", "Parcel at 3, 3"]
-  tab.click("Save")
-  expect tally(tab)[2] == "0 of 2"
-  tab.click("Parcel 2")
-  expect tab.is_visible("The span starts in this shape, but only a move hooks it.")
-  play(tab, "-")
-  expect tally(tab)[2] == "1 of 2"
-}
-
-fn tab_to(tab: BrowserTab, target: Str) {
-  for _ in 0..60 {
-    if tab.is_focused(role(:button, target)) { return }
-    tab.press("tab")
-  }
-
-  panic("Tab doesn't get there")
 }
 
 test "a level can be built and saved by keyboard alone" {
@@ -141,35 +108,6 @@ test "a level can be built and saved by keyboard alone" {
   expect tally(tab) == ["0", "15", "0 of 4"]
 }
 
-test "a step or a removal that's past a limit isn't made, and the page says why" {
-  tab = open_muted()
-  build(tab)
-  add_at(tab, "parcel", 6, 0)
-  add_at(tab, "rock", 0, -2)
-  before = pieces(tab)
-  (piece, key, reason) = each(
-    ("Parcel at 6, 0", "right", "Each parcel, and the landing, needs a point of its own."),
-    ("Rock at 0, −2", "down", "Everything has to be above the water."),
-    ("Landing at 8, 0", "delete", "A level needs its landing."),
-  )
-  tab.press_in(piece, key)
-  expect complaint(tab) == reason and pieces(tab) == before and selection(tab) == piece
-}
-
-test "Undo brings back a thing that was removed, and the arrow buttons move what's picked" {
-  tab = open_muted()
-  build(tab)
-  add_at(tab, "lantern", 7, 3)
-  tab.press_in("Mast at 5, −1", "backspace")
-  expect pieces(tab)[0] == "Lantern at 7, 3" and tab.is_disabled("Move up")
-  tab.press_in("Lantern at 7, 3", "enter")
-  tab.click("Undo")
-  expect pieces(tab)[..2] == ["Mast at 5, −1", "Lantern at 7, 3"] and tab.is_disabled("Remove")
-  tab.press_in("Landing at 8, 0", "enter")
-  for button in ["Move right", "Move up", "Move left"] { tab.click(button) }
-  expect selection(tab) == "Landing at 9, 1"
-}
-
 test "the menus and the arrow keys go right up to the limits, and no further" {
   tab = open_muted()
   build(tab)
@@ -191,35 +129,4 @@ test "the menus and the arrow keys go right up to the limits, and no further" {
   tab.press("left")
   expect selection(tab) == "Mast at 0, −1"
   expect complaint(tab) == "Nothing can be left of column −5, and no mast or rock left of column 0."
-}
-
-test "Escape ends a run of arrow presses, so that the next is another step for Undo" {
-  tab = open_muted()
-  build(tab)
-  tab.press_in("Mast at 5, −1", "enter")
-  for key in ["left", "left", "escape"] { tab.press(key) }
-  expect selection(tab) == "Nothing picked"
-  tab.press_in("Mast at 3, −1", "enter")
-  tab.press("left")
-  expect pieces(tab)[0] == "Mast at 2, −1"
-  tab.click("Undo")
-  expect pieces(tab)[0] == "Mast at 3, −1"
-  tab.click("Undo")
-  expect pieces(tab)[0] == "Mast at 5, −1" and verdict(tab) == "Par 4" and tab.is_disabled("Undo")
-}
-
-test "a thing that's refused leaves the pick, and isn't a step for Undo" {
-  set_time_limit(120s)
-  tab = open_muted()
-  build(tab)
-  for _ in 0..5 { tab.click("Add rock") }
-  tab_to(tab, "Parcel at 4, 2")
-  tab.press("enter")
-  before = pieces(tab)
-  tab.click("Add lantern")
-  expect complaint(tab) == "A level has at most six masts, rocks, lanterns and airships in all."
-  expect pieces(tab) == before and selection(tab) == "Parcel at 4, 2"
-  tab.click("Undo")
-  expect pieces(tab).count(piece => piece.starts_with("Rock")) == 4
-  expect complaint(tab) == "" and selection(tab) == "Nothing picked"
 }

@@ -1,5 +1,5 @@
 // Steps and readings that the page tests share.
-import test_tabs { BrowserTab, css, open_tab, wait }
+import test_tabs { BrowserTab, css, open_tab, role, wait }
 import ../design { Design }
 import ../link { write_link }
 import ../span { Bend, written }
@@ -151,3 +151,17 @@ pub fn save_as(tab: BrowserTab, name: Str) {
 
 // The question that's waiting for an answer, or "" if there's none.
 pub fn question(tab: BrowserTab) -> Text { tab.texts(css(".confirm h2")).join("") }
+
+// The workshop's name, sky, water and wire.
+pub fn settings(tab: BrowserTab) -> List<Text> {
+  ["Name", "Sky", "Water", "Wire"].map(field => tab.value(field))
+}
+
+pub fn tab_to(tab: BrowserTab, target: Str) {
+  for _ in 0..60 {
+    if tab.is_focused(role(:button, target)) { return }
+    tab.press("tab")
+  }
+
+  panic("Tab doesn't get there")
+}
