@@ -118,6 +118,13 @@ spec fn has_a_place_left(shelf: Shelf) -> Bool {
   every _, entry in shelf.entries { entry.place < Int.max_value() }
 }
 
+// The level that's opened after Save or a link is the one that the list has.
+pub proof fn finds_a_listed_level(key: Text, shelf: Shelf) {
+  claim if shelf.find(key) is some(found) {
+    found.layout.key() == key and shelf.designs().has(found)
+  }
+}
+
 // Whatever the places are, writing an entry lists its level, and costs no other.
 pub proof fn writing_loses_no_level(entry: Entry, before: Shelf, after: Shelf) {
   require is_written(entry, before, after)
