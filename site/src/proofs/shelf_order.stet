@@ -41,6 +41,4 @@ proof fn keeps_its_turn(entry: Entry, before: Shelf, after: Shelf) {
 
 proof fn finds_what_is_listed(design: Design, shelf: Shelf) {
   claim (shelf.find(design.layout.key()) is none) == is_new(design, shelf)
-
-  later_keys_are_in_order(shelf)
 }
